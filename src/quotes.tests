@@ -1,0 +1,56 @@
+fn own_lines(body: Str) -> List<Text> {
+  split(body.lines()).own.filter(line => line != "").map(line => "{line}")
+}
+
+test "quoted lines go, and answers between them stay" {
+  expect own_lines("> Add a van\nYes\n  >> Which?\nThe red one") == ["Yes", "The red one"]
+}
+
+test "all below a forward marker goes, and the marker stays" {
+  marker = each(
+    "---------- Forwarded message ---------",
+    "-------- Forwarded Message --------",
+    "-----Original Message-----",
+    "----- Forwarded by Sam Roe on 04/01/2027 -----",
+    "----- Forwarded message from Ann <ann@example.com> -----",
+    "Begin forwarded message:",
+    "On 4 Jan 2027, at 09:00, Ann wrote:",
+  )
+  expect own_lines("See below\n{marker}\n\nAdd a van") == ["See below", marker]
+}
+
+test "Outlook's copy of a header is a forward marker" {
+  expect own_lines("FYI\nFrom: Ann\nSent: Monday\nTo: Sam\nSubject: Van\n\nAdd a van")
+    == ["FYI", "From: Ann"]
+  expect own_lines("*From:* Ann\n*Date:* Monday\n*Subject:* Van\nAdd a van") == ["*From:* Ann"]
+}
+
+test "a client's own From line isn't taken for the header below it" {
+  expect own_lines("From: 1 March\nAdd a van\nFrom: Ann\nSent: Monday\nSubject: Van")
+    == ["From: 1 March", "Add a van", "From: Ann"]
+}
+
+test "lines that only look like markers remove nothing" {
+  line = each(
+    "I forwarded message 3 to you",
+    "Original message",
+    "From: 1 March\nTo: 5 March",
+    "The limit should be > 2m",
+    "On Monday our landlord wrote:",
+    "--",
+    "__________",
+  )
+  expect own_lines("{line}\nAdd a van").join("\n") == "{line}\nAdd a van"
+}
+
+test "the sender can write below a quote, even one that has a marker in it" {
+  expect own_lines("> -----Original Message-----\n> Add a van\nAnd a car") == ["And a car"]
+  expect own_lines("> From: Ann\n> Sent: Monday\n> Subject: Van\nAnd a car") == ["And a car"]
+  expect own_lines("On 4 Jan, Ann\nwrote:\n\n> Add a van\nAnd a car")
+    == ["On 4 Jan, Ann", "wrote:", "And a car"]
+}
+
+test "unquoting keeps each depth apart" {
+  expect unquote("> a\n> b > c\n> > d\n>> e\nf".lines())
+    == ["", "a", "b > c", "", "d", "e", "", "f"]
+}
