@@ -1,0 +1,41 @@
+fn named(book: Str, text: Str) -> List<Policy> { Book.parse(book).named_in(text) }
+
+test "a number is found however it's spaced, in any case" {
+  spelling = each("MOT-1001", "mot 1001", "Mot1001", "MOT/1001", "(MOT-1001's)", "MOT\n1001.")
+  expect named("HOM-2002\nMOT-1001", "About {spelling}") == ["MOT-1001"]
+}
+
+test "a number isn't found inside a longer one" {
+  expect named("MOT-1001", each("MOT-10012", "XMOT-1001", "MOT-1001-B", "MOT-100")) == []
+  expect named("MOT 1001\nMOT 1001 B", "mot 1001 b") == ["MOT 1001 B"]
+}
+
+test "a spelling that could mean two policies names neither" {
+  expect named("AB-123\nAB1-23", "AB123") == []
+  expect named("AB-123\nAB1-23", "AB1-23") == ["AB1-23"]
+  expect named("AB-123\nAB123", "AB123") == ["AB123"]
+}
+
+test "each number is found at its words" {
+  expect Book.parse("A-1\nB-2").find(words.split("On A 1 B-2 and a-1")) == [
+    Found { start: 1, end: 3, policy: "A-1" },
+    Found { start: 3, end: 4, policy: "B-2" },
+    Found { start: 5, end: 6, policy: "A-1" },
+  ]
+}
+
+test "a book can be a spreadsheet's export, and can list a policy twice" {
+  book = "\u{feff}Policy,Client\r\n\"A-1\",Acme\r\n,\r\n# lapsed\r\nB-2\tBolt\r\na-1\r\n"
+  expect named(book, "policy a1 and b2 for Acme") == ["A-1", "B-2"]
+}
+
+test "a book with no numbers, or a line without one, is refused" {
+  expect Book.parse("Policy\n\n") fails :empty
+  expect Book.parse("A-1\nAcme,B-2") fails :not_a_policy(2)
+}
+
+test "a mistyped number resembles the book's" {
+  book = Book.parse("MOT-1001\n123456")
+  expect book.resembles("mot-9999") and book.resembles("mot1010")
+  expect not book.resembles("ab12") and not book.resembles("250000")
+}

@@ -1,0 +1,62 @@
+// Splits text into words, in a form that doesn't depend on case, spacing or typography.
+import unicode
+
+// Returns the words in lower case. A code, a date or a number stays whole, as in "mot-1001",
+// "1/3/27" and "2,500.50". A comma, a colon or a semicolon between words is returned as ",".
+pub fn split(text: Str) -> List<Text> {
+  chars = plain_chars(text)
+  var words = List<Text>(), word = ""
+  for at, char in chars {
+    if is_word_char(char) or joins(chars, at) {
+      word.push_char(char)
+      continue
+    }
+
+    add_word(edit words, word)
+    word.clear()
+    if char is ',' | ':' | ';' { words.push(",") }
+    if char is '£' | '$' | '€' | '%' { words.push("{char}") }
+    if char == '&' { words.push("and") }
+  }
+
+  add_word(edit words, word)
+  words
+}
+
+pub fn has_digit(word: Str) -> Bool { word.bytes.any(byte => byte.is_digit()) }
+
+// Returns the word at this position, or "" if that's before the first or after the last.
+pub fn word_at(words: [Text], at: Int) -> Str { words.get(at) else "" }
+
+// Mail programs swap hyphens and apostrophes for finer ones, and slip in characters of no width.
+fn plain_chars(text: Str) -> List<Char> {
+  unicode.name_key(text)
+    .char_list()
+    .filter(char => not unicode.is_default_ignorable(char))
+    .map(char => match char {
+      '\u{2010}'..='\u{2013}' | '\u{2212}' => '-'
+      '’' => '\''
+      else => char
+    })
+}
+
+fn is_word_char(char: Char) -> Bool { unicode.is_letter(char) or char.is_digit() }
+
+// Whether this is punctuation inside a word.
+fn joins(chars: [Char], at: Int) -> Bool {
+  (some(before), some(after)) = (chars.get(at - 1), chars.get(at + 1)) else return false
+  match chars[at] {
+    '-' | '/' | '\'' => is_word_char(before) and is_word_char(after)
+    '.' | ',' | ':' => before.is_digit() and after.is_digit()
+    else => false
+  }
+}
+
+// Of a contraction, only a "not" matters to a request.
+fn add_word(edit words: List<Text>, word: Str) {
+  match word.cut_last('\'') {
+    (_, some("t")) => words.push("not")
+    (stem, some("s" | "d" | "m" | "ll" | "re" | "ve")) => words.push(stem.replace("'", ""))
+    else => if word != "" { words.push(word.replace("'", "")) }
+  }
+}
