@@ -3,6 +3,7 @@ import time
 import zone
 import extra/mbox
 import extra/mime
+import ./html_text
 
 // Messages are ordered by `at`. `date` is the day on the sender's own calendar.
 pub data Sent { at: Moment, date: time.Date }
@@ -60,7 +61,9 @@ fn body_text(message: mime.Part, edit is_damaged: Bool) -> Text {
   var text = ""
   for part in message.body_parts("text/plain") {
     _ = part.decoded_body_strict() catch _ { is_damaged = true }
-    text.add(part.text_lossy())
+    content = part.text_lossy()
+    is_html = part.headers.content_type() == "text/html"
+    text.add(if is_html { html_text.convert(content) } else { content })
     text.add("\n")
   }
 

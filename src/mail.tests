@@ -70,3 +70,10 @@ test "a message that's cut short or badly encoded is marked, and read as far as 
   expect mail.is_damaged and mail.text == "Add a van\n"
   expect decoded("Content-Transfer-Encoding: base64\n\nQWRk*!").is_damaged
 }
+
+test "HTML is read only where there's no plain version" {
+  page = "Content-Type: text/html\n\nYes<blockquote>Add a van</blockquote>"
+  expect decoded(page).text == "Yes\n> Add a van\n\n"
+  expect decoded(multipart("alternative", ["Content-Type: text/plain\n\nPlain", page])).text
+    == "Plain\n"
+}
