@@ -1,0 +1,221 @@
+// Reads a date as a client writes it, such as "from Monday 1st March" or "on 01/03/27".
+import time { Date }
+import ./words { word_at }
+
+// What a date's words are read against: the day they were sent, and how to take 01/03/2027.
+pub data Calendar { today: Date, is_month_first: Bool = false }
+
+// What the words before a date say about it.
+pub type Role =
+  | start      // "from 1 March"
+  | plain      // "on 1 March"
+  | unrelated  // "born 1 March 1990", "until 5 March"
+
+pub data Phrase {
+  role: Role,
+  date: Date?,        // None for "31 February" or "from renewal", which name no day.
+  is_relative: Bool,  // As "today" is.
+  end: Int,           // The position of the first word after it.
+}
+
+// Reads the date that begins at this word, along with the words that lead in to it.
+pub fn read_at(text: [Text], at: Int, calendar: Calendar) -> Phrase? {
+  (role, from) = lead_in(text, at)
+
+  // In "Monday the 1st of March", the weekday adds nothing.
+  if weekday(word_at(text, from)) is not none or word_at(text, from) is "today" | "tomorrow" {
+    for skipped in 1..=3 {
+      if calendar_date(text, from + skipped, calendar, role) is some(phrase) { return phrase }
+      if word_at(text, from + skipped) is not ("," | "the") { break }
+    }
+  }
+
+  calendar_date(text, from, calendar, role)
+    else relative_date(text, from, calendar.today, role)
+    else if from > at { vague_date(text, from, role) } else { none }
+}
+
+// This is room for "with an effective date of midnight on the".
+const max_lead_in = 10
+
+// Returns the role that the words at this position would give a date, and where it would begin.
+fn lead_in(text: [Text], at: Int) -> (Role, Int) {
+  var role: Role = if word_at(text, at) == "to" { :unrelated } else { :plain }
+  var from = at
+  while from < at + max_lead_in {
+    (word, next) = (word_at(text, from), word_at(text, from + 1))
+    if says_start(word) or (word == "as" and next is "of" | "at") {
+      is_about_mail = word == "from" and word_at(text, from - 1) is "email" | "letter" | "call"
+      role = if is_about_mail { :unrelated } else { :start }
+    } else if says_unrelated(word) or (word == "requested" and next == "on") {
+      role = :unrelated
+    } else if not leads_in(word) or (word == "," and (from == at or leads_in(next))) {
+      break
+    }
+
+    from += 1
+  }
+
+  (role, from)
+}
+
+fn says_start(word: Str) -> Bool {
+  word is "from" | "effective" | "effect" | "wef" | "start" | "starts" | "starting" | "beginning"
+    | "commence" | "commencing" | "backdated"
+}
+
+fn says_unrelated(word: Str) -> Bool {
+  word is "born" | "dob" | "birth" | "until" | "till" | "ending" | "ends" | "expires" | "expiry"
+    | "dated" | "sent" | "email" | "letter" | "call" | "discussed" | "since" | "passed" | "bought"
+    | "purchased" | "registered" | "issued"
+}
+
+// A time of day is passed over, as in "from 9am on 1 March".
+fn leads_in(word: Str) -> Bool {
+  word is "on" | "of" | "at" | "the" | "to" | "by" | "for" | "with" | "date" | "is" | "be" | ","
+      | "midnight" | "noon" | "midday"
+    or (words.has_digit(word) and (word.has(':') or word.ends_with("am") or word.ends_with("pm")))
+}
+
+const numeric_separators = ascii_set("/-.")
+
+fn calendar_date(text: [Text], at: Int, calendar: Calendar, role: Role) -> Phrase? {
+  word = word_at(text, at)
+  if word.split_in(numeric_separators) is [first, second, third] {
+    (year, month, day) = try joined_date(first, second, third, calendar)
+    return Phrase { role, date: Date.of(year, month, day), is_relative: false, end: at + 1 }
+  }
+
+  (month, day, after) = try day_and_month(text, at, calendar, role)
+  if word_at(text, after) is "street" | "st" | "road" | "rd" | "lane" | "avenue" | "close" | "way" {
+    return none
+  }
+
+  year_at = if word_at(text, after) == "," { after + 1 } else { after }
+  if full_year(word_at(text, year_at)) is some(year) {
+    return Phrase { role, date: Date.of(year, month, day), is_relative: false, end: year_at + 1 }
+  }
+
+  Phrase { role, date: next_near(calendar.today, month, day), is_relative: false, end: after }
+}
+
+// Reads the parts of 2027-03-01, 01/03/2027, 1.3.27 or 1-Mar-27 as a year, a month and a day.
+fn joined_date(first: Str, second: Str, third: Str, calendar: Calendar) -> (Int, Int, Int)? {
+  if full_year(first) is some(year) { return (year, try small(second), try small(third)) }
+  year =
+    try (full_year(third) else if third.size == 2 { small(third).map(n => 2000 + n) } else { none })
+  if month_named(second) is some(month) { return (year, month, try small(first)) }
+  (month, day) = calendar.month_and_day(try small(first), try small(second))
+  (year, month, day)
+}
+
+fn Calendar.month_and_day(self, first: Int, second: Int) -> (Int, Int) {
+  if @is_month_first { (first, second) } else { (second, first) }
+}
+
+// Returns the month, the day and the position after them.
+fn day_and_month(text: [Text], at: Int, calendar: Calendar, role: Role) -> (Int, Int, Int)? {
+  word = word_at(text, at)
+  if month_named(word) is some(month) {
+    return (month, try day_number(word_at(text, at + 1)), at + 2)
+  }
+
+  if day_number(word) is some(day) {
+    month_at = if word_at(text, at + 1) == "of" { at + 2 } else { at + 1 }
+    return (try month_named(word_at(text, month_at)), day, month_at + 1)
+  }
+
+  // Without "from" or "on", 1/3 is likelier to be a flat or a fraction.
+  if role != :start and word_at(text, at - 1) != "on" { return none }
+  (first, some(second)) = word.cut('/') else return none
+  (month, day) = calendar.month_and_day(try small(first), try small(second))
+  (month, day, at + 1)
+}
+
+// A date with no year is the next such day, unless there was one in the last 90 days.
+fn next_near(today: Date, month: Int, day: Int) -> Date? {
+  for year in today.year - 1..=today.year + 1 {
+    if Date.of(year, month, day) is some(date) and time.days_between(date, today) <= 90 {
+      return date
+    }
+  }
+
+  none
+}
+
+fn relative_date(text: [Text], at: Int, today: Date, role: Role) -> Phrase? {
+  (days, size) = match (word_at(text, at), word_at(text, at + 1)) {
+    ("today" | "immediately" | "asap", _) => (0, 1)
+    ("now", _) if role == :start => (0, 1)
+    ("immediate", "effect") => (0, 2)
+    ("tomorrow", _) => (1, 1)
+    ("yesterday", _) => (-1, 1)
+    ("last", name) => (-1 - (today.weekday() - 1 - try weekday(name)).floor_mod(7), 2)
+    ("next" | "this", name) => (days_until(try weekday(name), today), 2)
+    (name, _) => (days_until(try weekday(name), today), 1)
+  }
+
+  Phrase { role, date: today.plus_days(days), is_relative: true, end: at + size }
+}
+
+fn days_until(day_of_week: Int, today: Date) -> Int {
+  1 + (day_of_week - today.weekday() - 1).floor_mod(7)
+}
+
+// The client asks for a date, but a person has to work out which.
+fn vague_date(text: [Text], at: Int, role: Role) -> Phrase? {
+  word = word_at(text, at)
+  next = word_at(text, at + 1)
+  is_period = word is "next" | "this" | "last" and next is "week" | "month" | "year" | "renewal"
+  is_ordinal = day_number(word) is not none
+    and small(word) is none
+    and next is "" | "," | "and" | "of" | "please" | "onwards" | "to" | "until"
+  is_named = word is "renewal" | "inception" | "completion" | "end" or month_named(word) is not none
+  if not (is_period or is_ordinal or (is_named and role == :start)) { return none }
+  Phrase { role, date: none, is_relative: true, end: if is_period { at + 2 } else { at + 1 } }
+}
+
+fn small(word: Str) -> Int? {
+  if word.size <= 2 { word.parse_digits(10).map(n => Int(n)) } else { none }
+}
+
+fn full_year(word: Str) -> Int? {
+  if word.size != 4 or not (word.starts_with("19") or word.starts_with("2")) { return none }
+  word.parse_digits(10).map(n => Int(n))
+}
+
+fn day_number(word: Str) -> Int? {
+  small(
+    word.strip_suffix("st")
+      else word.strip_suffix("nd")
+      else word.strip_suffix("rd")
+      else word.trim_suffix("th")
+  )
+}
+
+table month_named(word: Str) -> Int? {
+  "january" or "jan"             => 1
+  "february" or "feb"            => 2
+  "march" or "mar"               => 3
+  "april" or "apr"               => 4
+  "may"                          => 5
+  "june" or "jun"                => 6
+  "july" or "jul"                => 7
+  "august" or "aug"              => 8
+  "september" or "sep" or "sept" => 9
+  "october" or "oct"             => 10
+  "november" or "nov"            => 11
+  "december" or "dec"            => 12
+  else                           => none
+}
+
+table weekday(word: Str) -> Int? {
+  "monday" or "mon"              => 1
+  "tuesday" or "tue" or "tues"   => 2
+  "wednesday" or "wed"           => 3
+  "thursday" or "thu" or "thurs" => 4
+  "friday" or "fri"              => 5
+  "saturday"                     => 6
+  "sunday"                       => 7
+  else                           => none
+}
