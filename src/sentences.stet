@@ -1,0 +1,115 @@
+// Splits lines into paragraphs of sentences, so that it doesn't matter where the lines were
+// wrapped.
+import ./quotes
+import ./vocabulary
+
+pub type Paragraph = List<Text>
+
+pub fn paragraphs(lines: [Str]) -> List<Paragraph> {
+  var done = List<Paragraph>(), current = Paragraph(), previous = ""
+  for line in without_attributions(lines) {
+    text = line.words().list().join(" ")
+    if text == "" {
+      // A colon promises more, so what follows the gap still belongs to it.
+      if not previous.ends_with(":") { finish(edit done, edit current) }
+      continue
+    }
+
+    item = strip_bullet(text)
+    if is_sign_off(text) or is_subject(text) or is_subject(previous) {
+      finish(edit done, edit current)
+    } else if item is not none and current.is_empty() and done.pop() is some(above) {
+      current = above  // A list may have gaps between its items.
+    }
+
+    content = item else text[..]
+    starts_sentence = opens_request(content, is_item: item is not none) or is_greeting(previous)
+    if not starts_sentence and edit current.last() is some(run) {
+      if item is not none and run.ends_with(".") { _ = run.pop() }
+      run.add(if item is not none and not run.ends_with(":") { "; " } else { " " })
+      run.add(content)
+    } else {
+      current.push(content)
+    }
+
+    previous = text
+  }
+
+  finish(edit done, edit current)
+  done.map(runs => runs.flat_map(run => split_at_stops(run)))
+}
+
+// Whether this is the Subject line of a quoted header, which is always a paragraph by itself.
+pub fn is_subject(text: Str) -> Bool { quotes.field_name(text) == "subject" }
+
+fn finish(edit done: List<Paragraph>, edit current: Paragraph) {
+  if not current.is_empty() { done.push(replace(edit current, [])) }
+}
+
+// "On 4 Jan 2027, Ann wrote:" is the mail program's, and its date mustn't be taken for a client's.
+fn without_attributions(lines: [Str]) -> List<Str> {
+  var kept = List<Str>()
+  for line in lines {
+    kept.push(line)
+    size = quotes.attribution_size(kept)
+    for at in kept.size - size..kept.size { kept[at] = "" }
+  }
+
+  kept
+}
+
+fn strip_bullet(text: Str) -> Str? {
+  (bullet, some(item)) = text.cut(' ') else return none
+  number = bullet.strip_suffix(".") else bullet.strip_suffix(")") else ""
+  is_numbered = number.size <= 2 and number.parse_digits(10) is not none
+  if is_numbered or bullet is "-" | "*" | "•" | "·" { item } else { none }
+}
+
+const punctuation = ascii_set(" ,.!:")
+
+fn first_word(text: Str) -> Text { text.cut_in(punctuation).0.lower_ascii() }
+
+fn is_capitalized(text: Str) -> Bool { text.get(0) is some('A'..='Z') }
+
+// People often leave out the full stop at the end of a line.
+fn opens_request(text: Str, is_item: Bool = false) -> Bool {
+  word = first_word(text)
+  (is_item or is_capitalized(text))
+    and (vocabulary.action_of(word) is not none
+      or word is "please" | "kindly" | "can" | "could" | "also")
+}
+
+fn is_greeting(text: Str) -> Bool {
+  first_word(text) is "hi" | "hello" | "dear" | "good" | "morning" and text.words().count() <= 3
+}
+
+fn is_sign_off(text: Str) -> Bool {
+  first_word(text) is "thanks" | "thank" | "many" | "regards" | "kind" | "best" | "cheers" | "yours"
+        | "--"
+      and (is_capitalized(text) or text == "--")
+    or text.starts_with("Sent from my ")
+}
+
+fn split_at_stops(run: Str) -> List<Text> {
+  parts = run.words().list()
+  var sentences = List<Text>(), start = 0
+  for at, part in parts {
+    if parts.get(at + 1) is some(next) and not ends_sentence(part, next) { continue }
+    sentences.push(parts[start..at + 1].join(" "))
+    start = at + 1
+  }
+
+  sentences
+}
+
+fn ends_sentence(word: Str, next: Str) -> Bool {
+  stem = word.strip_suffix(".") else return word.ends_with("?") or word.ends_with("!")
+  if opens_request(next) { return true }
+  is_initial = stem.size == 1 and is_capitalized(stem)
+  is_before_number = next.get(0) is some('0'..='9')  // As in "Mar. 1" and "1 Mar. 2027".
+  not (is_initial or is_before_number or is_abbreviation(stem.lower_ascii()))
+}
+
+fn is_abbreviation(stem: Str) -> Bool {
+  stem is "mr" | "mrs" | "ms" | "dr" | "no" | "ref" | "reg" | "w.e.f" | "d.o.b" | "e.g" | "i.e"
+}
