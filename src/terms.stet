@@ -1,0 +1,113 @@
+// Picks out the policies, dates, registrations, postcodes and amounts among a sentence's words.
+import ./book { Book, Policy }
+import ./dates { Calendar }
+import ./words { word_at }
+
+// Each has one spelling, so "AB12 CDE" is equal to "ab12cde", and "£2m" to "2,000,000".
+pub type Term =
+  | word(Text)
+  | policy(Policy)
+  | unknown_policy  // It looks like a policy's number, but isn't on the book.
+  | date(dates.Phrase)
+  | registration(Text)
+  | postcode(Text)
+  | number(Text)
+
+pub fn read(sentence: Str, book: Book, calendar: Calendar) -> List<Term> {
+  text = words.split(sentence)
+  var terms = List<Term>(), start = 0
+  for found in book.find(text) {
+    terms.append(read_between(text[start..found.start], book, calendar))
+    terms.push(:policy(found.policy))
+    start = found.end
+  }
+
+  terms + read_between(text[start..], book, calendar)
+}
+
+// Returns the plain word at this position, or "" if there's another kind of term or none.
+pub fn word_in(terms: [Term], at: Int) -> Str {
+  if terms.get(at) is some(:word(word)) { word } else { "" }
+}
+
+fn read_between(text: [Text], book: Book, calendar: Calendar) -> List<Term> {
+  var terms = List<Term>(), at = 0
+  while at < text.size {
+    (term, size) = term_at(text, at, book, calendar)
+    terms.push(term)
+    at += size
+  }
+
+  terms
+}
+
+// Returns the term that begins at this word, and how many words it takes up.
+fn term_at(text: [Text], at: Int, book: Book, calendar: Calendar) -> (Term, Int) {
+  if dates.read_at(text, at, calendar) is some(phrase) { return (:date(phrase), phrase.end - at) }
+  (word, next) = (word_at(text, at), word_at(text, at + 1))
+  if book.resembles(word) { return (:unknown_policy, 1) }
+  if words.has_digit(next) and book.resembles("{word} {next}") { return (:unknown_policy, 2) }
+  if not words.has_digit(word) { return (:word(word), 1) }
+  if code(word) is some(term) { return (term, 1) }
+  if code("{word} {next}") is some(term) { return (term, 2) }
+  if word.size >= 4 and follows_policy_label(text, at) { return (:unknown_policy, 1) }
+  if scale_of(next) is not none and amount(word + next) is some(value) {
+    return (:number(value), 2)
+  }
+
+  (if amount(word) is some(value) { :number(value) } else { :word(word) }, 1)
+}
+
+fn follows_policy_label(text: [Text], at: Int) -> Bool {
+  text[..at].last_items(4).last_where(word => word is not ("no" | "number" | "ref" | "is" | ","))
+    is some("policy")
+}
+
+// British registrations and postcodes are known by where their letters and digits fall.
+fn code(text: Str) -> Term? {
+  var pattern = ""
+  for byte in text.bytes {
+    pattern.push(
+      if byte.is_letter() {
+        'A'
+      } else if byte.is_digit() {
+        '9'
+      } else if byte == ' ' {
+        ' '
+      } else {
+        '?'
+      }
+    )
+  }
+
+  spelling = text.replace(" ", "").upper_ascii()
+  if pattern is "AA99 AAA" | "AA99AAA" | "A999 AAA" | "A999AAA" { return :registration(spelling) }
+  district = (try pattern.strip_suffix("9AA")).trim_end()
+  if district is "A9" | "A99" | "AA9" | "AA99" | "A9A" | "AA9A" {
+    :postcode(spelling)
+  } else {
+    none
+  }
+}
+
+// How many zeros the word stands for.
+table scale_of(word: Str) -> Int? {
+  "k" or "thousand" => 3
+  "m" or "million"  => 6
+  else              => none
+}
+
+const number_chars = ascii_set("0123456789,.")
+
+// This works on the digits as text, so no amount is too large or loses a digit.
+fn amount(word: Str) -> Text? {
+  suffix = word.trim_start_chars(number_chars)
+  zeros = if suffix == "" { 0 } else { try scale_of(suffix) }
+  digits = word.trim_suffix(suffix).replace(",", "")
+  (whole, fraction) = digits.cut('.')
+  padded = (fraction else "").pad_end(zeros, '0')
+  if whole == "" or padded.has('.') { return none }
+  units = (whole + padded[..zeros]).trim_start_chars("0").pad_start(1, '0')
+  rest = padded[zeros..].trim_end_chars("0")
+  if rest == "" { units } else { "{units}.{rest}" }
+}
