@@ -18,8 +18,39 @@ pub data Phrase {
   end: Int,           // The position of the first word after it.
 }
 
+// The date from which a client wants a change.
+pub type Asked = not_given | on(Date) | unclear
+
+// Picks the date that's asked for among those in a request. "From 1 March" beats "on 1 March",
+// which beats a bare "today". If the best ones disagree, there's no telling.
+pub fn choose(phrases: [Phrase]) -> Asked {
+  best = phrases.filter(each => each.role != :unrelated).max_by(rank) else return :not_given
+  is_disputed = phrases.any(each => rank(each) == rank(best) and each.date != best.date)
+  if best.date is some(date) and not is_disputed { :on(date) } else { :unclear }
+}
+
+fn rank(phrase: Phrase) -> Int {
+  match phrase.role {
+    :start => 3
+    :plain => if phrase.is_relative { 1 } else { 2 }
+    :unrelated => 0
+  }
+}
+
 // Reads the date that begins at this word, along with the words that lead in to it.
 pub fn read_at(text: [Text], at: Int, calendar: Calendar) -> Phrase? {
+  phrase = try read_as_written(text, at, calendar)
+
+  // As in "add Jo Roe (12/05/1990)".
+  is_long_past = phrase.date is some(date) and time.days_between(date, calendar.today) > 366
+  if phrase.role == :plain and is_long_past {
+    Phrase { ..phrase, role: :unrelated }
+  } else {
+    phrase
+  }
+}
+
+fn read_as_written(text: [Text], at: Int, calendar: Calendar) -> Phrase? {
   (role, from) = lead_in(text, at)
 
   // In "Monday the 1st of March", the weekday adds nothing.

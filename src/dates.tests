@@ -37,7 +37,7 @@ test "the words before a date give its role" {
   expect reading(each("until 1 March", "to 1 March", "email of 1 March")) == "unrelated 2027-03-01"
   expect reading(each("email from 1 March", "requested on 1 March")) == "unrelated 2027-03-01"
   expect reading("discussed, from 1 March") == "start 2027-03-01"
-  expect reading("date of birth: 12/05/1990") == "unrelated 1990-05-12"
+  expect reading(each("date of birth: 12/05/1990", "12/05/1990")) == "unrelated 1990-05-12"
 }
 
 test "the month can come first" {
@@ -79,7 +79,6 @@ test "words that aren't dates" {
 test "any date reads back" (date: Date) {
   if date.year < 1900 or date.year > 2999 { return }
   month = time.month_names[date.month - 1]
-  expect reading(
-    each("{date}", "{date.day}/{date.month}/{date.year}", "{date.day} {month} {date.year}")
-  ) == "plain {date}"
+  written = each("{date}", "{date.day}/{date.month}/{date.year}", "{date.day} {month} {date.year}")
+  expect reading("from {written}") == "start {date}"
 }

@@ -80,7 +80,7 @@ fn opens_request(text: Str, is_item: Bool = false) -> Bool {
 }
 
 fn is_greeting(text: Str) -> Bool {
-  first_word(text) is "hi" | "hello" | "dear" | "good" | "morning" and text.words().count() <= 3
+  vocabulary.is_greeting(first_word(text)) and text.words().count() <= 3
 }
 
 fn is_sign_off(text: Str) -> Bool {

@@ -24,13 +24,16 @@ pub table action_done(word: Str) -> Action? {
   else                                  => none
 }
 
-// A sentence with one of these may ask for a change or withdraw one, in a way that can't be read.
+// These verbs may ask for a change or withdraw one, but it takes a person to say what they mean.
+pub fn is_other_change(word: Str) -> Bool {
+  word is "cancel" | "ignore" | "disregard" | "withdraw" | "extend" | "transfer" | "switch" | "put"
+    | "move"
+}
+
+// A sentence with one of these is worth a look, even if it asks for nothing.
 pub fn hints_at_change(word: Str) -> Bool {
-  action_of(word) is not none
-    or action_done(word) is not none
-    or word is "adding" | "removing" | "changing" | "raising" | "increasing" | "reducing" | "cancel"
-      | "cancelled" | "ignore" | "disregard" | "withdraw" | "instead" | "extend" | "transfer"
-      | "switch" | "put" | "off" | "sold" | "bought" | "move" | "moved" | "moving"
+  word is "adding" | "removing" | "changing" | "raising" | "increasing" | "reducing" | "cancelled"
+    | "instead" | "sold" | "bought" | "moved" | "moving"
 }
 
 // What a change is to.
@@ -46,25 +49,46 @@ pub table topic_of(word: Str) -> Topic? {
   else                                         => none
 }
 
+// These are also used of documents and diaries, as in "please include the invoice".
+pub fn is_everyday_verb(word: Str) -> Bool {
+  word is "include" | "included" | "update" | "updated" | "delete" | "deleted" | "correct"
+}
+
+pub fn is_greeting(word: Str) -> Bool { word is "hi" | "hello" | "dear" | "good" | "morning" }
+
+pub fn is_preposition(word: Str) -> Bool {
+  word is "to" | "on" | "onto" | "for" | "from" | "off" | "in" | "as" | "who"
+}
+
+// Between two vehicles, one of these means that they aren't a plain list.
+pub fn sets_apart(word: Str) -> Bool {
+  word is "not" | "instead" | "place" | "than" | "but" | "or" | "for" | "replace" | "replaces"
+    | "replacing" | "replacement" | "keep" | "leave" | "take" | "drop" | "sold" | "bought" | "as"
+    | "because" | "old"
+}
+
+pub table in_full(word: Str) -> Str {
+  "st"  => "street"
+  "rd"  => "road"
+  "ave" => "avenue"
+  "ltd" => "limited"
+  else  => word
+}
+
 // Words that are no part of what's asked for, so a repeat may have different ones.
 pub fn is_filler(word: Str) -> Bool { filler.has(word) }
 
-const filler: Set<Text> = Set.of(
+const filler_words = """
+  , a an the this that these it its there here our my your their his her him them we i you us me
+  and also then too so as to on onto of for from in into at with under per re regarding about
+  is are am be been was has have had do does get can could would will should must able
+  please kindly like need needs want wants wish request requested ask writing arrange if
+  possible grateful thanks thank hi hello dear sorry just again still now soon urgently
+  chase chasing reminder discussed agreed phone call further earlier previous message
+  go ahead below above following follows attached details records accordingly
+  confirm let know when once done bought sold moved moving
+  policy policies number ref reference insurance cover schedule
+  new named additional reg registration plate date effective effect take £ $ €
   """
-    , a an the this that these those it its them there here our my your their his her we i you us me
-    and also then too so as to on onto of for from in into at with under per re regarding about
-    is are be been was has have had do does get can could would will should must
-    please kindly like need needs want wants wish request requested ask asked asking arrange if
-    possible grateful thanks thank hi hello dear just again still now soon urgently chasing reminder
-    go ahead below above following follows attached details records accordingly
-    policy policies no number ref reference insurance cover schedule
-    new named additional another reg registration plate date effective effect take £ $ €
-    """.words()
-    .map(word => "{word}")
-)
 
-// "If you have received this in error, please delete it" asks for nothing.
-pub fn is_small_print(word: Str) -> Bool {
-  word is "recipient" | "addressee" | "sender" | "senders" | "confidential" | "unsubscribe"
-    | "error"
-}
+const filler: Set<Text> = Set.of(filler_words.words().map(word => "{word}"))

@@ -1,0 +1,123 @@
+// Boils a clause down to the change it asks for, so that equal changes are the same request.
+import ./clauses { Clause }
+import ./dates { Asked }
+import ./terms { Term, word_in }
+import ./vocabulary { Action, Topic }
+
+// `details` tell it from other changes of its kind. They keep their order, since "from 1m to 2m"
+// isn't "from 2m to 1m". The date is no part of a change.
+pub data Change { action: Action, topics: List<Topic>, details: List<Text> }
+
+pub fn Change.label(self) -> Text {
+  kind = (["{@action.name}"] + @topics.map(topic => "{topic.name}")).join(" ")
+  if @details.is_empty() { kind } else { "{kind}: {@details.join(" ")}" }
+}
+
+// Returns each change with the date that the clause asks for, or nothing if it doesn't say what
+// to change. Adding or removing several vehicles is a change for each.
+pub fn read(clause: Clause) -> List<(Change, Asked)> {
+  all = without_greeting(clause.before) + clause.asked
+  topics = topics_in(all)
+  if clause.action is :add | :remove
+      and topics.all(topic => topic is :vehicle)
+      and is_of_vehicles(clause) {
+    return vehicle_changes(clause.action, all)
+  }
+
+  // Beside a registration, "the van" says nothing more.
+  change = Change {
+    action: clause.action,
+    topics: topics.filter(topic => topic is not :vehicle or not all.any(is_registration)),
+    details: all.filter_map(detail),
+  }
+
+  is_about_policy = not topics.is_empty() or all.any(term => term is not (:word(_) | :date(_)))
+  if change.topics.is_empty() and change.details.is_empty() { return [] }
+  if vocabulary.is_everyday_verb(clause.verb) and not is_about_policy { return [] }
+  [(change, date_in(all))]
+}
+
+pub fn date_in(text: [Term]) -> Asked {
+  dates.choose(text.filter_map(term => if term is :date(phrase) { phrase } else { none }))
+}
+
+pub fn is_registration(term: Term) -> Bool { term is :registration(_) }
+
+pub fn detail(term: Term) -> Text? {
+  match term {
+    :word(word) if vocabulary.is_filler(word) or vocabulary.topic_of(word) is not none => none
+    :word(word) => "{vocabulary.in_full(word)}"
+    :registration(text) | :postcode(text) | :number(text) => text
+    :policy(_) | :unknown_policy | :date(_) => none
+  }
+}
+
+fn without_greeting(text: [Term]) -> List<Term> {
+  if not vocabulary.is_greeting(word_in(text, 0)) { return copy text }
+  copy text[text.first_items(4).find(:word(",")) else 0..]
+}
+
+fn topics_in(text: [Term]) -> List<Topic> {
+  var found = Set<Topic>()
+  for at in 0..text.size {
+    word = word_in(text, at)
+    if vocabulary.topic_of(word) is some(topic) { found.add(topic) }
+
+    // "Breakdown cover" is a thing to add, but "our cover" is only the policy.
+    if word == "cover"
+        and at > 0
+        and text[at - 1] is :word(_)
+        and detail(text[at - 1]) is not none {
+      found.add(:cover)
+    }
+  }
+
+  Topic.all.filter(topic => found.has(topic))
+}
+
+// Whether the registrations are themselves what's added or removed, as they are in "add the Ford
+// AB12 CDE" and "we sold AB12 CDE, please remove it". In "add a tow bar to AB12 CDE" they aren't.
+fn is_of_vehicles(clause: Clause) -> Bool {
+  asked = clause.asked
+  (some(first), some(last)) = (
+    asked.find_where(is_registration),
+    asked.find_last_where(is_registration),
+  ) else return clause.before.count(is_registration) == 1 and not asked.any(names_something)
+
+  if clause.before.any(is_registration) { return false }
+  if asked[first..last].any(term => term is :word(word) and vocabulary.sets_apart(word)) {
+    return false
+  }
+
+  object = asked[..first].find_where(names_something) else return true
+  for at in object..first {
+    leads_to_policy =
+      asked[at..first].first_items(4).any(term => term is :policy(_) | :word("policy"))
+    if vocabulary.is_preposition(word_in(asked, at)) and not leads_to_policy { return false }
+  }
+
+  true
+}
+
+fn names_something(term: Term) -> Bool { detail(term) is not none or term is :word("him" | "her") }
+
+// A vehicle's make and color are left out, since a repeat seldom describes it in the same words.
+fn vehicle_changes(action: Action, text: [Term]) -> List<(Change, Asked)> {
+  var vehicles = List<(Text, List<Term>)>()
+  for term in text {
+    if term is :registration(plate) {
+      vehicles.push((plate, []))
+    } else if edit vehicles.last() is some(vehicle) {
+      vehicle.1.push(term)
+    }
+  }
+
+  shared_date = date_in(text)
+  has_own_dates = vehicles.size > 1 and vehicles.all(((_, after)) => date_in(after) != :not_given)
+  vehicles.map(
+    ((plate, after)) => (
+      Change { action, topics: [:vehicle], details: [plate] },
+      if has_own_dates { date_in(after) } else { shared_date },
+    )
+  )
+}

@@ -1,0 +1,154 @@
+// Finds the parts of a sentence that ask for a change, as "please add" does and "we added" doesn't.
+import ./terms { Term, word_in }
+import ./vocabulary { Action }
+
+pub data Clause {
+  verb: Text,
+  action: Action,
+  before: List<Term>,  // What comes ahead of the asking, as in "We have a new van, ...".
+  asked: List<Term>,   // The rest, without its verb.
+}
+
+pub data Clauses {
+  asking: List<Clause> = [],
+  has_others: Bool = false,  // Another part speaks of a change, and wasn't read as asking for it.
+}
+
+// `cue` is where the asking begins, if the verb is asked.
+type Verb { at: Int, action: Action?, cue: Int? }
+
+pub fn split(sentence: [Term]) -> Clauses {
+  verbs = find_verbs(sentence)
+  var clauses = Clauses {}, start = 0, first = 0
+  for index, verb in verbs {
+    var end = sentence.size
+    if verbs.get(index + 1) is some(next) {
+      end = verb.at + (sentence[verb.at..next.at].find_last_where(is_boundary) else continue)
+    }
+
+    if verbs[first..index + 1].first_where(each => each.cue is not none)
+        is some(Verb { at, action: some(action), cue: some(cue) }) {
+      opening = max(cue, start)
+      asked = sentence[opening..at] + sentence[at + 1..end]
+      before = sentence[start..opening]
+      clauses.asking.push(Clause { verb: word_in(sentence, at), action, before, asked })
+    } else {
+      clauses.has_others = true
+    }
+
+    start = end
+    first = index + 1
+  }
+
+  clauses
+}
+
+fn is_boundary(term: Term) -> Bool { term is :word("," | "and" | "but" | "then") }
+
+fn find_verbs(sentence: [Term]) -> List<Verb> {
+  var verbs = List<Verb>()
+  for at in 0..sentence.size {
+    word = word_in(sentence, at)
+    if is_noun_or_adjective(sentence, at) { continue }
+    if vocabulary.action_of(word) is some(action) {
+      cue = cue_before_verb(sentence, at) else bare_command(sentence, at, verbs.last())
+      verbs.push(Verb { at, action, cue })
+    } else if vocabulary.action_done(word) is some(action) {
+      verbs.push(Verb { at, action, cue: cue_before_participle(sentence, at, verbs.last()) })
+    } else if vocabulary.is_other_change(word) {
+      verbs.push(Verb { at, action: none, cue: none })
+    }
+  }
+
+  verbs
+}
+
+// "this change", "an update", "12 Lower Road"
+fn is_noun_or_adjective(sentence: [Term], at: Int) -> Bool {
+  (before, after) = (word_in(sentence, at - 1), word_in(sentence, at + 1))
+  match word_in(sentence, at) {
+    "lower" | "correct" => before is not ("please" | "you")
+      and after is not ("the" | "our" | "my" | "it")
+      and vocabulary.topic_of(after) is none
+    "update" if before is "an" | "any" or after is "me" | "us" => true
+    else => before is "the" | "your" | "our" | "my"
+      or (before is "this" | "that" and after is "is" | "should" | "will")
+  }
+}
+
+// Whether the word is one that asks, and isn't taken back by those around it.
+fn is_cue(sentence: [Term], at: Int) -> Bool {
+  before = word_in(sentence, at - 1)
+  match word_in(sentence, at) {
+    "please" | "kindly" | "possible" | "writing" => before != "not"
+    "can" | "will" => at == 0 or word_in(sentence, at + 1) is "you" | "we" | "i"
+    "could" | "would" =>
+      at == 0 or before == "you" or word_in(sentence, at + 1) is "you" | "we" | "i"
+    "should" | "must" => word_in(sentence, at + 1) == "be"
+    "like" | "need" | "needs" | "want" | "wants" | "wish" | "request" | "ask" => {
+      is_hedged = sentence[..at].last_items(2).any(term => term is :word(word) and hedges(word))
+      not is_hedged and before is not ("my" | "our" | "your" | "the" | "earlier" | "previous")
+    }
+    else => false
+  }
+}
+
+fn hedges(word: Str) -> Bool {
+  word is "not" | "no" | "never" | "you" | "if" | "do" | "may" | "might"
+}
+
+// "could you please add", "we would like to add"
+fn cue_before_verb(sentence: [Term], verb_at: Int) -> Int? {
+  for at in reverse 0..verb_at {
+    if is_cue(sentence, at) { return at }
+    if not links_cue_to_verb(sentence[at]) { break }
+  }
+
+  none
+}
+
+fn links_cue_to_verb(term: Term) -> Bool {
+  match term {
+    :word(word) => word is "you" | "we" | "i" | "to" | "also" | "just" | "now" | "arrange" | "go"
+      | "ahead" | "and" | "be" | "able" | "that" | "a" | "an" | "on" | "policy" | "urgently" | ","
+    :policy(_) | :unknown_policy | :date(_) => true
+    :registration(_) | :postcode(_) | :number(_) => false
+  }
+}
+
+// "Add the van", or the second verb of "please add the van and remove the car"
+fn bare_command(sentence: [Term], verb_at: Int, previous: Verb?) -> Int? {
+  if word_in(sentence, verb_at + 1) is "of" | "in" { return none }
+  was_asking = previous.map(verb => verb.cue is not none)
+  is_command = match sentence[..verb_at].last_where(
+    term => term is not :word("also" | "then" | "just")
+  ) {
+    none | some(:policy(_) | :unknown_policy | :date(_) | :word(",")) => was_asking else true
+    some(:word("and" | "but")) => was_asking else (verb_at == 1)
+    some(_) => false
+  }
+
+  if is_command { verb_at } else { none }
+}
+
+// "we need the van added", or the second verb of "we need the van added and the car removed"
+fn cue_before_participle(sentence: [Term], verb_at: Int, previous: Verb?) -> Int? {
+  before = word_in(sentence, verb_at - 1)
+  if before is "we" | "i" | "you" | "they" | "have" | "has" | "an" | "a" { return none }
+  start = if previous is some(verb) { verb.at + 1 } else { 0 }
+  for at in reverse start..verb_at {
+    if is_cue(sentence, at) { return at }
+    word = word_in(sentence, at)
+    if tells_or_inquires(word) or (word == "," and before != "be") { return none }
+  }
+
+  verb = try previous
+  continues =
+    verb.cue is not none and vocabulary.action_done(word_in(sentence, verb.at)) is not none
+  if continues { start } else { none }
+}
+
+fn tells_or_inquires(word: Str) -> Bool {
+  word is "confirm" | "check" | "know" | "note" | "find" | "see" | "send" | "whether" | "if"
+    | "when" | "once" | "why" | "been" | "was" | "were" | "will" | "not" | "already"
+}
