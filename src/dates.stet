@@ -98,7 +98,7 @@ fn says_start(word: Str) -> Bool {
 fn says_unrelated(word: Str) -> Bool {
   word is "born" | "dob" | "birth" | "until" | "till" | "ending" | "ends" | "expires" | "expiry"
     | "dated" | "sent" | "email" | "letter" | "call" | "discussed" | "since" | "passed" | "bought"
-    | "purchased" | "registered" | "issued"
+    | "purchased" | "registered" | "issued" | "confirm" | "know" | "reply"
 }
 
 // A time of day is passed over, as in "from 9am on 1 March".

@@ -16,7 +16,7 @@ pub fn paragraphs(lines: [Str]) -> List<Paragraph> {
     }
 
     item = strip_bullet(text)
-    if is_sign_off(text) or is_subject(text) or is_subject(previous) {
+    if is_sign_off(text) or is_heading(text, previous) or is_subject(text) or is_subject(previous) {
       finish(edit done, edit current)
     } else if item is not none and current.is_empty() and done.pop() is some(above) {
       current = above  // A list may have gaps between its items.
@@ -81,6 +81,13 @@ fn opens_request(text: Str, is_item: Bool = false) -> Bool {
 
 fn is_greeting(text: Str) -> Bool {
   vocabulary.is_greeting(first_word(text)) and text.words().count() <= 3
+}
+
+// Such as the "Policy MOT-1001:" between two lists.
+fn is_heading(text: Str, previous: Str) -> Bool {
+  text.ends_with(":")
+    and strip_bullet(text) is none
+    and (text.starts_with("Policy ") or strip_bullet(previous) is not none)
 }
 
 fn is_sign_off(text: Str) -> Bool {

@@ -31,3 +31,7 @@ test "a mail program's own lines are kept out of the sentences" {
   expect outline("From: Ann\nSubject: Van\nwe need it added")
     == "From: Ann || Subject: Van || we need it added"
 }
+
+test "a heading ends the list above it" {
+  expect outline("On A-1:\n- add Jo\nOn B-2:\n- add Al") == "On A-1: | add Jo || On B-2: | add Al"
+}

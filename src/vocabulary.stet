@@ -92,3 +92,15 @@ const filler_words = """
   """
 
 const filler: Set<Text> = Set.of(filler_words.words().map(word => "{word}"))
+
+// "If you have received this in error, please delete it" asks for nothing.
+pub fn is_small_print(text: [Text]) -> Bool {
+  text.any(word => word is "recipient" | "addressee" | "sender" | "senders" | "unsubscribe")
+    or (text.has("received") and text.has("error"))
+}
+
+// In a sentence that asks for nothing, these tie a starting date to what's asked for elsewhere.
+pub fn ties_date_to_change(word: Str) -> Bool {
+  word is "effective" | "effect" | "wef" | "start" | "starts" | "starting" | "commence"
+    | "commencing" | "backdated" | "cover" | "change" | "apply" | "this" | "both"
+}

@@ -1,0 +1,223 @@
+// Reads a text's requests. A sentence that leaves out its policy, its date or its details gets them
+// from the sentences around it.
+import unicode
+import ./book { Book, Policy }
+import ./changes { Change }
+import ./clauses { Clause, Clauses }
+import ./dates { Asked, Calendar }
+import ./sentences
+import ./terms { Term }
+import ./vocabulary
+import ./words
+
+// `wording` is the sentence that asks.
+pub data Request { policy: Policy, change: Change, asked: Asked, wording: Text }
+
+// A sentence that a person has to read.
+pub data Doubt { reason: Reason, wording: Text }
+pub type Reason = unread | no_single_policy
+
+pub data Findings { requests: List<Request> = [], doubts: List<Doubt> = [] }
+
+// What the rest of a message says, for a text that doesn't.
+pub data Surroundings {
+  subject: List<Term> = [],      // The subject's policies count as if the text named them.
+  last_resort: List<Term> = [],  // These policies count if neither names any.
+  asked: Asked = :not_given,
+}
+
+pub fn read(lines: [Str], book: Book, calendar: Calendar, around: Surroundings) -> Findings {
+  paragraphs = sentences.paragraphs(lines).map(paragraph => {
+    with_details_gathered(paragraph.filter_map(text => Sentence.read(text, book, calendar)))
+  })
+
+  all_terms = paragraphs.flat_map(paragraph => paragraph.flat_map(sentence => sentence.terms))
+  loose_dates = paragraphs.filter(paragraph => not paragraph.any(asks)).flat_map(shared_dates)
+  outside = Context { policies: policies_in(around.last_resort), asked: around.asked }
+  whole = outside.within(around.subject + all_terms, loose_dates)
+
+  var findings = Findings {}
+  for paragraph in paragraphs {
+    context = whole.within(paragraph.flat_map(sentence => sentence.terms), shared_dates(paragraph))
+    for at, sentence in paragraph {
+      following = shared_dates(paragraph[at + 1..].first_items(1))
+      findings.add_sentence(
+        sentence,
+        context.within([], following).within(sentence.terms, sentence.terms),
+      )
+    }
+  }
+
+  // A date that no request ended up with may be a correction, or may have been misread.
+  dates_taken = Set.of(findings.requests.map(request => request.asked))
+  for paragraph in paragraphs {
+    for sentence in paragraph {
+      if is_unread(sentence, dates_taken, calendar) { findings.doubt(:unread, sentence) }
+    }
+  }
+
+  findings
+}
+
+type Sentence {
+  wording: Text,
+  terms: List<Term>,
+  clauses: Clauses,
+  is_shared_date: Bool,       // As "This should start on 1 March" is.
+  is_borrowed: Bool = false,  // It has become part of the request beside it.
+}
+
+const max_wording_columns = 400
+
+// Returns none for a disclaimer.
+fn Sentence.read(text: Str, book: Book, calendar: Calendar) -> Sentence? {
+  said = words.split(text)
+  found = terms.read(text, book, calendar)
+  is_specific = found.any(term => term is :policy(_) | :registration(_))
+  if vocabulary.is_small_print(said) and not is_specific { return none }
+
+  parts = if sentences.is_subject(text) { Clauses {} } else { clauses.split(found) }
+  has_start = found.any(term => term is :date(phrase) and phrase.role == :start)
+  is_about_change = said.any(word => vocabulary.ties_date_to_change(word)) or not has_details(found)
+  Sentence {
+    wording: unicode.truncate(text, max_wording_columns),
+    terms: found,
+    clauses: parts,
+    is_shared_date: parts.asking.is_empty()
+      and ((has_start and is_about_change) or said.any(word => word is "changes" | "action")),
+  }
+}
+
+fn asks(sentence: Sentence) -> Bool { not sentence.clauses.asking.is_empty() }
+
+fn has_details(text: [Term]) -> Bool { text.any(term => changes.detail(term) is not none) }
+
+fn is_identifier(term: Term) -> Bool {
+  term is :registration(_) | :postcode(_) | :word("£" | "$" | "€")
+}
+
+fn shared_dates(paragraph: [Sentence]) -> List<Term> {
+  paragraph.filter(sentence => sentence.is_shared_date).flat_map(sentence => sentence.terms)
+}
+
+// Makes one request of "We've bought a van, AB12 CDE. Please add it."
+fn with_details_gathered(take paragraph: List<Sentence>) -> List<Sentence> {
+  for at in 0..paragraph.size {
+    [clause] = paragraph[at].clauses.asking else continue
+    neighbors = [at + 1, at - 1].filter(
+      other => paragraph.get(other) is some(next) and completes(next, clause)
+    )
+    lender = neighbors.first_where(other => paragraph[other].terms.any(is_identifier))
+      else neighbors.first()
+      else continue
+    lent = paragraph[lender].terms
+    paragraph[at].clauses.asking = [
+      if lender < at {
+        Clause { ..clause, before: lent + clause.before }
+      } else {
+        Clause { ..clause, asked: clause.asked + lent }
+      },
+    ]
+    paragraph[lender].is_borrowed = true
+  }
+
+  paragraph
+}
+
+fn completes(neighbor: Sentence, clause: Clause) -> Bool {
+  if neighbor.clauses != Clauses {} or neighbor.is_borrowed { return false }
+  if vocabulary.is_greeting(terms.word_in(neighbor.terms, 0)) and neighbor.terms.size <= 4 {
+    return false
+  }
+
+  own = clause.before + clause.asked
+  topics =
+    own.filter_map(term => if term is :word(word) { vocabulary.topic_of(word) } else { none })
+  if not has_details(own) {
+    return neighbor.terms.any(is_identifier)
+      or (not topics.is_empty() and has_details(neighbor.terms))
+  }
+
+  // "Please add the Transit. Its registration is AB12 CDE."
+  not own.any(changes.is_registration)
+    and neighbor.terms.any(changes.is_registration)
+    and (topics == [:vehicle] or neighbor.terms.any(term => term is :word("reg" | "registration")))
+}
+
+// What the nearest text that says anything says. A policy is none if it isn't on the book.
+type Context { policies: List<Policy?>, asked: Asked }
+
+fn Context.within(self, naming: [Term], dating: [Term]) -> Context {
+  (policies, asked) = (policies_in(naming), changes.date_in(dating))
+
+  // Two policies are enough to show that there's no single one.
+  Context {
+    policies: copy (if policies.is_empty() { @policies } else { policies }).first_items(2),
+    asked: if asked == :not_given { @asked } else { asked },
+  }
+}
+
+fn policies_in(text: [Term]) -> List<Policy?> {
+  var named = Set<Policy?>()
+  for term in text {
+    if term is :policy(policy) { named.add(policy) }
+    if term is :unknown_policy { named.add(none) }
+  }
+
+  named.keys()
+}
+
+// A clause is for every policy that it names itself. Otherwise there has to be just one near it.
+fn policies_of(clause: Clause, context: Context) -> List<Policy?> {
+  all = clause.before + clause.asked
+  named = policies_in(all)
+  if named.is_empty() {
+    return if context.policies.size == 1 { context.policies } else { [none] }
+  }
+
+  if named.size > 1 and all.any(term => term is :word("not" | "instead" | "or")) {
+    [none]
+  } else {
+    named
+  }
+}
+
+fn Findings.add_sentence(edit self, sentence: Sentence, context: Context) {
+  for clause in sentence.clauses.asking {
+    wanted = changes.read(clause)
+    if wanted.is_empty() {
+      @doubt(:unread, sentence)
+      continue
+    }
+
+    for named in policies_of(clause, context) {
+      policy = named else {
+        @doubt(:no_single_policy, sentence)
+        continue
+      }
+
+      for (change, own_date) in wanted {
+        asked = if own_date == :not_given { context.asked } else { own_date }
+        @requests.push(Request { policy, change, asked, wording: sentence.wording })
+      }
+    }
+  }
+}
+
+fn Findings.doubt(edit self, reason: Reason, sentence: Sentence) {
+  @doubts.push(Doubt { reason, wording: sentence.wording })
+}
+
+// Whether some of the sentence may matter to a policy, and is part of no request.
+fn is_unread(sentence: Sentence, dates_taken: Set<Asked>, calendar: Calendar) -> Bool {
+  if sentence.clauses.has_others { return true }
+  if asks(sentence) or sentence.is_borrowed { return false }
+  asked = changes.date_in(sentence.terms)
+  is_taken = sentence.is_shared_date and dates_taken.has(asked)
+  (asked != :not_given and asked != :on(calendar.today) and not is_taken)
+    or sentence.terms.any(term => match term {
+      :registration(_) | :word("£" | "$" | "€") => true
+      :word(word) => vocabulary.hints_at_change(word)
+      else => false
+    })
+}
