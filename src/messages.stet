@@ -1,0 +1,116 @@
+// Reads what one message asks for in its sender's own words, and what it only quotes.
+import ./book { Book, Policy }
+import ./changes { Change }
+import ./dates { Asked, Calendar }
+import ./mail { Heading, Mail }
+import ./quotes
+import ./requests { Doubt, Findings, Request, Surroundings }
+import ./terms
+import ./words
+
+// No two of a message's requests, whether its own or quoted, are for the same change to one policy.
+pub data Message {
+  heading: Heading,
+  names_policy: Bool,  // Anywhere in its subject or text, even in a quote.
+  is_damaged: Bool,
+  own: List<Request> = [],
+  quoted: List<Request> = [],
+  doubts: List<Doubt> = [],
+}
+
+pub fn read(source: Mail, book: Book, is_month_first: Bool) -> Message {
+  claim result.heading == source.heading
+
+  body = quotes.split(source.text.lines())
+  own_lines = body.own[..body.marker else body.own.size]
+  quoted_lines = quotes.unquote(body.quoted + source.attached.lines())
+  subject = source.heading.subject
+  named_in_quotes = book.named_in(quoted_lines.join("\n"))
+  named_outside = book.named_in(body.own.join("\n")) + book.named_in(subject)
+  var message = Message {
+    heading: source.heading,
+    names_policy: not named_in_quotes.is_empty() or not named_outside.is_empty(),
+    is_damaged: source.is_damaged,
+  }
+
+  // With no date, there's no telling which message is the earliest, or what "tomorrow" means.
+  sent = source.heading.sent else return message
+  calendar = Calendar { today: sent.date, is_month_first }
+  subject_terms = terms.read(subject, book, calendar)
+  is_subject_own = not source.is_reply and quoted_lines.all(line => line.is_blank())
+
+  // A quote may say which policy the sender means, and that's all that it's allowed to say.
+  around = Surroundings {
+    subject: subject_terms,
+    last_resort: named_in_quotes.map(policy => :policy(policy)),
+    asked: if is_subject_own { starting_date(subject_terms) } else { :not_given },
+  }
+
+  var own = requests.read(own_lines, book, calendar, around)
+  if is_subject_own and own.requests.is_empty() {
+    with_subject = requests.read([subject[..]] + [""] + own_lines, book, calendar, around)
+    if is_complete(with_subject) { own = with_subject }
+  }
+
+  around_quote = Surroundings {
+    subject: subject_terms,
+    last_resort: named_outside.map(policy => :policy(policy)),
+  }
+
+  message.add(own, requests.read(quoted_lines, book, calendar, around_quote))
+  message
+}
+
+// A subject's other dates are as likely to be when it was written.
+fn starting_date(subject: [terms.Term]) -> Asked {
+  changes.date_in(subject.filter(term => term is :date(phrase) and phrase.role == :start))
+}
+
+// A subject is often just a title, so it only counts as a request if it leaves nothing open.
+fn is_complete(findings: Findings) -> Bool {
+  findings.doubts.is_empty()
+    and findings.requests.all(request => not request.change.details.is_empty())
+}
+
+fn Message.add(edit self, own: Findings, quoted: Findings) {
+  claim @heading == old @heading
+
+  var doubts = Set.of(own.doubts), taken = Map<(Policy, Change), Asked>()
+  quoted_changes = Set.of(quoted.requests.map(request => (request.policy, request.change)))
+  for request in own.requests {
+    key = (request.policy, request.change)
+    if taken.get(key) is some(asked) {
+      if asked != request.asked {
+        doubts.add(Doubt { reason: :unread, wording: request.wording })
+      }
+    } else if not quoted_changes.has(key) and points_at_quote(request, quoted.requests) {
+      doubts.add(Doubt { reason: :unread, wording: request.wording })
+    } else {
+      taken[key] = request.asked
+      @own.push(request)
+    }
+  }
+
+  for request in quoted.requests {
+    key = (request.policy, request.change)
+    if taken.has(key) { continue }
+    taken[key] = request.asked
+    @quoted.push(request)
+  }
+
+  // The rest of a quote's doubts belong to the message that it came from.
+  doubts.extend(quoted.doubts.filter(doubt => doubt.reason == :no_single_policy))
+  @doubts = doubts.keys()
+}
+
+// "Could you add the Transit?" above a quote of the full request is a reminder, and no new request.
+fn points_at_quote(request: Request, quoted: [Request]) -> Bool {
+  change = request.change
+  if change.details.any(detail => words.has_digit(detail)) { return false }
+  quoted.any(full => {
+    full.policy == request.policy
+      and full.change.action == change.action
+      and change.topics.all(topic => full.change.topics.has(topic))
+      and change.details.all(detail => words.split(full.wording).has(detail))
+  })
+}

@@ -1,0 +1,79 @@
+import time { Date }
+import ./mail { Sent }
+
+fn letter(subject: Str, text: Str) -> Mail {
+  date = Date { year: 2027, month: 1, day: 7 }
+  sent = Sent { at: date.start_of_day(), date }
+  Mail {
+    heading: Heading { number: 1, sent, sender: "ann", subject },
+    text,
+    is_reply: subject.starts_with("Re:"),
+  }
+}
+
+fn reading(source: Mail) -> Message {
+  read(source, Book.parse("MOT-1001\nHOM-2002"), is_month_first: false)
+}
+
+fn labels(found: [Request]) -> List<Text> {
+  found.map(request => "{request.policy} {request.change.label()}")
+}
+
+const van = "MOT-1001 add vehicle: AB12CDE"
+
+test "a request in a quote or a forward is never the sender's own" {
+  message = reading(
+    each(
+      letter("Re: MOT-1001", "Any news?\n\nOn 4 Jan 2027, Ann wrote:\n> Please add\n> AB12 CDE"),
+      letter("Van", "> > Please add AB12 CDE to MOT-1001"),
+      letter("Van", "FYI\n-----Original Message-----\nSubject: MOT-1001\nPlease add AB12 CDE"),
+      letter("Van", "On MOT-1001\n----- Forwarded by Sam on 04/01/2027 -----\nPlease add AB12 CDE"),
+      Mail { ..letter("Add AB12 CDE", ""), attached: "Subject: MOT-1001\n\nPlease add AB12 CDE" },
+    )
+  )
+  expect message.own == [] and message.doubts == []
+  expect labels(message.quoted) == [van]
+}
+
+test "a new request above a quote can take the quote's policy, but not its date" {
+  message = reading(
+    letter("Re: Van from 1 March", "Please add Jo\n> Add AB12 CDE to MOT-1001 from 1 March")
+  )
+  expect labels(message.own) == ["MOT-1001 add: jo"]
+  expect message.own[0].asked == :not_given
+  expect labels(message.quoted) == [van]
+}
+
+test "a message has each request once" {
+  message =
+    reading(letter("Re: MOT-1001", "Add AB12 CDE. Add AB12 CDE.\n> Add AB12 CDE\n>> Add AB12 CDE"))
+  expect labels(message.own) == [van] and message.quoted == [] and message.doubts == []
+}
+
+test "one change asked for with two dates is shown" {
+  message = reading(letter("MOT-1001", "Add Jo from 1 March. Add Jo from 20 March."))
+  expect message.doubts == [Doubt { reason: :unread, wording: "Add Jo from 20 March." }]
+}
+
+test "a reminder that points at the quote isn't a new request" {
+  reminder = each("Could you add the van?", "Please add the Transit.")
+  message = reading(letter("Re: MOT-1001", "{reminder}\n> Please add our Ford Transit AB12 CDE"))
+  expect message.own == [] and labels(message.quoted) == [van]
+  expect message.doubts == [Doubt { reason: :unread, wording: reminder }]
+}
+
+test "a subject can ask, or give the date, unless it's a reply's or just a title" {
+  expect labels(reading(letter("MOT-1001: add AB12 CDE", "Thanks")).own) == [van]
+  expect reading(letter("MOT-1001 from 1 March", "Add AB12 CDE")).own[0].asked
+    == :on(Date { year: 2027, month: 3, day: 1 })
+  expect reading(letter("Re: MOT-1001: add AB12 CDE", "Thanks")).own == []
+  expect reading(letter("MOT-1001: add vehicle", "Thanks")).own == []
+  expect reading(letter("MOT-1001: add AB12 CDE", "What would it cost to add it?")).own == []
+}
+
+test "a policy counts as named wherever it is" {
+  expect reading(
+    each(letter("MOT-1001", ""), letter("", "mot1001"), letter("", "> MOT\n> 1001"))
+  ).names_policy
+  expect not reading(letter("MOT-1010", "Add AB12 CDE")).names_policy
+}
