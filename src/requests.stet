@@ -111,13 +111,8 @@ fn with_details_gathered(take paragraph: List<Sentence>) -> List<Sentence> {
       else neighbors.first()
       else continue
     lent = paragraph[lender].terms
-    paragraph[at].clauses.asking = [
-      if lender < at {
-        Clause { ..clause, before: lent + clause.before }
-      } else {
-        Clause { ..clause, asked: clause.asked + lent }
-      },
-    ]
+    edit borrower = paragraph[at].clauses.asking[0]
+    if lender < at { borrower.before = lent + borrower.before } else { borrower.asked += lent }
     paragraph[lender].is_borrowed = true
   }
 
