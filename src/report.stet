@@ -1,0 +1,86 @@
+// Writes the review out for the account handler.
+import printf
+import ./endorsements { Endorsement, Mention }
+import ./mail { Heading }
+import ./messages { Message }
+import ./review { Concern, Review }
+
+// A message's number is its place in `mailbox`, from 1.
+pub fn text(result: Review, mailbox: [Message]) -> Text {
+  listed = result.endorsements.values()
+    .sorted_by(each => (each.first.request.policy[..], each.first.sent.at, each.first.number))
+  var out = "Read {mailbox.size.with_noun("message", "messages")}: "
+    + "{listed.size.with_noun("endorsement", "endorsements")}, {result.flagged.size.with_commas()} to look at.\n"
+
+  if not listed.is_empty() { out.add("\nENDORSEMENTS\n") }
+  for endorsement in listed { add_endorsement(edit out, endorsement, mailbox) }
+
+  if not result.flagged.is_empty() { out.add("\nTO LOOK AT\n") }
+  for entry in result.flagged {
+    out.add("\n")
+    add_line(edit out, describe(entry.heading))
+    for concern in entry.concerns { add_line(edit out, "  {explain(concern)}") }
+  }
+
+  out
+}
+
+fn add_endorsement(edit out: Text, endorsement: Endorsement, mailbox: [Message]) {
+  request = endorsement.first.request
+  out.add("\n")
+  add_line(edit out, "{request.policy}  {request.change.label()}")
+  add_field(edit out, "Effective", effective(endorsement))
+  add_field(edit out, "Request", "\"{request.wording}\"")
+  add_field(edit out, "First", describe(message_of(endorsement.first, mailbox).heading))
+  for repeat in endorsement.repeats.sorted_by(each => (each.sent.at, each.number)) {
+    label = if repeat.is_quoted { "Quoted" } else { "Resent" }
+    add_field(edit out, label, describe(message_of(repeat, mailbox).heading))
+  }
+}
+
+fn message_of(mention: Mention, mailbox: [Message]) -> read Message { mailbox[mention.number - 1] }
+
+fn effective(endorsement: Endorsement) -> Text {
+  date = endorsement.effective_date() else return "unclear: read the date in the message"
+  if endorsement.first.request.asked is :not_given {
+    "{date}, the date of the first message"
+  } else {
+    "{date}, as asked"
+  }
+}
+
+fn describe(heading: Heading) -> Text {
+  date = if heading.sent is some(sent) { "{sent.date}" } else { "(no date)" }
+  subject = if heading.subject.is_blank() {
+    "(no subject)"
+  } else {
+    heading.subject.words().list().join(" ")
+  }
+
+  "#{heading.number}  {date}  {heading.sender}  {subject}"
+}
+
+fn explain(concern: Concern) -> Text {
+  match concern {
+    :no_policy => "Names no policy on the book."
+    :no_date => "Has no date, so its requests weren't read."
+    :damaged => "Is damaged, so some of its text may be missing."
+    :no_request => "No request was found in it."
+    :only_quoted(request) =>
+      "Quotes a request on {request.policy} that no earlier message makes: \"{request.wording}\""
+    :doubt(doubt) => match doubt.reason {
+      :unread => "May ask for something that isn't listed: \"{doubt.wording}\""
+      :no_single_policy => "Asks for a change, but its policy is unclear: \"{doubt.wording}\""
+    }
+  }
+}
+
+fn add_field(edit out: Text, label: Str, value: Str) {
+  add_line(edit out, "  {label.pad_end(9)}  {value}")
+}
+
+// Senders choose this text, and mustn't be able to forge a line or drive the terminal.
+fn add_line(edit out: Text, line: Str) {
+  out.add(printf.replace_control_chars(line))
+  out.add("\n")
+}
