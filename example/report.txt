@@ -13,6 +13,7 @@ MOT-1001  add vehicle: AB12CDE
   First      #1  2027-01-04  ann@acme.example  New van
   Quoted     #3  2027-01-06  ann@acme.example  Re: New van
   Resent     #4  2027-01-08  ann@acme.example  Van
+  Check      #4 asks for 2027-02-08 instead.
 
 TO LOOK AT
 

@@ -83,3 +83,41 @@ test "input that can't be read gives no report, and exit code 2" with scenarios 
       == CommandResult { exit_code: 2, stderr: "endorsements: {message}\n" }
   })
 }
+
+// The report's Check lines for messages that were sent a day apart.
+fn checks_on(bodies: [Str]) -> List<Text> {
+  var mailbox = ""
+  for at, body in bodies { mailbox.add(letter(at + 4, "MOT-1001", body)) }
+  report_on(mailbox)
+    .lines()
+    .filter_map(line => line.strip_prefix("  Check").map(rest => "{rest.trim()}"))
+}
+
+test "a repeat that asks for another date is pointed out" with scenarios {
+  with_tool(() => {
+    expect checks_on(["Add Jo", "Add Jo from 1 March", "Add Jo from renewal"])
+      == ["#2 asks for 2027-03-01 instead.", "#3 asks for a date that's unclear."]
+    expect checks_on(["Add Jo from 1 March", "Add Jo from 01/03/27", "Add Jo"]) == []
+    expect checks_on(["Add Jo from tomorrow", "> Add Jo from tomorrow"]) == []
+  })
+}
+
+test "a repeat of something that was undone meanwhile is pointed out" with scenarios {
+  with_tool(() => {
+    advice: List<Text> = ["#3 may be a new request, as it follows the change in #2."]
+    expect checks_on(["Add AB12 CDE", "Remove AB12 CDE", "Add AB12 CDE"]) == advice
+    expect checks_on(["Raise the limit to 2m", "Lower the limit to 1m", "Raise the limit to 2m"])
+      == advice
+    expect checks_on(["Add AB12 CDE", "Remove XY34 ZZZ", "Add AB12 CDE"]) == []
+  })
+}
+
+test "a reply that withdraws a request, or a request with no details, is pointed out"
+    with scenarios {
+  with_tool(() => {
+    expect checks_on(["Add Jo", "Please ignore this.\n> Add Jo"])
+      == ["#2 is listed under TO LOOK AT."]
+    expect checks_on(["Please add a vehicle"])
+      == ["The request gives no details, so the messages may not all mean the same change."]
+  })
+}

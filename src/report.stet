@@ -1,5 +1,6 @@
 // Writes the review out for the account handler.
 import printf
+import ./checks { Check }
 import ./endorsements { Endorsement, Mention }
 import ./mail { Heading }
 import ./messages { Message }
@@ -13,7 +14,11 @@ pub fn text(result: Review, mailbox: [Message]) -> Text {
     + "{listed.size.with_noun("endorsement", "endorsements")}, {result.flagged.size.with_commas()} to look at.\n"
 
   if not listed.is_empty() { out.add("\nENDORSEMENTS\n") }
-  for endorsement in listed { add_endorsement(edit out, endorsement, mailbox) }
+  flagged = Set.of(result.flagged.map(entry => entry.heading.number))
+  for at, to_check in checks.of(listed, flagged) {
+    add_endorsement(edit out, listed[at], mailbox)
+    for check in to_check { add_field(edit out, "Check", advise(check)) }
+  }
 
   if not result.flagged.is_empty() { out.add("\nTO LOOK AT\n") }
   for entry in result.flagged {
@@ -58,6 +63,17 @@ fn describe(heading: Heading) -> Text {
   }
 
   "#{heading.number}  {date}  {heading.sender}  {subject}"
+}
+
+fn advise(check: Check) -> Text {
+  match check {
+    :no_details => "The request gives no details, so the messages may not all mean the same change."
+    :other_date(number, some(date)) => "#{number} asks for {date} instead."
+    :other_date(number, none) => "#{number} asks for a date that's unclear."
+    :asked_again(number, after) =>
+      "#{number} may be a new request, as it follows the change in #{after}."
+    :flagged(number) => "#{number} is listed under TO LOOK AT."
+  }
 }
 
 fn explain(concern: Concern) -> Text {

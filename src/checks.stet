@@ -1,0 +1,63 @@
+// Points out where a listed endorsement may not be the whole story.
+import time { Date }
+import ./book { Policy }
+import ./endorsements { Endorsement, Mention }
+import ./vocabulary { Topic }
+
+// Each `number` is a message's.
+pub type Check =
+  | no_details                            // So different requests may have been grouped.
+  | other_date(number: Int, date: Date?)  // A repeat asks for it, and it's none if it's unclear.
+  | asked_again(number: Int, after: Int)  // A repeat follows a change that may have undone it.
+  | flagged(number: Int)
+
+// Returns the checks for each endorsement. They have to be in the order that they were first asked
+// for.
+pub fn of(listed: [Endorsement], flagged: Set<Int>) -> List<List<Check>> {
+  claim result.size == listed.size
+
+  var checks = List<List<Check>>(), next_for = Map<Target, Mention>()
+  for endorsement in reverse listed {
+    target = target_of(endorsement.first)
+    checks.push(checks_for(endorsement, next_for.get(target), flagged))
+    next_for[target] = endorsement.first
+  }
+
+  checks.reversed()
+}
+
+// One change can undo another with the same target: removing a van undoes adding that van, and any
+// new address undoes the last.
+data Target { policy: Policy, topics: List<Topic>, details: List<Text> }
+
+fn target_of(mention: Mention) -> Target {
+  change = mention.request.change
+  details = if change.action is :add | :remove { change.details } else { [] }
+  Target { policy: mention.request.policy, topics: change.topics, details }
+}
+
+fn checks_for(endorsement: Endorsement, next: read Mention?, flagged: Set<Int>) -> List<Check> {
+  first = endorsement.first
+  var checks = List<Check>()
+  if first.request.change.details.is_empty() { checks.push(:no_details) }
+  if flagged.has(first.number) { checks.push(:flagged(first.number)) }
+
+  for repeat in endorsement.repeats {
+    if flagged.has(repeat.number) { checks.push(:flagged(repeat.number)) }
+    if repeat.is_quoted { continue }
+
+    match repeat.request.asked {
+      :on(date) => if date != endorsement.effective_date() {
+        checks.push(:other_date(repeat.number, date))
+      }
+      :unclear => checks.push(:other_date(repeat.number, none))
+      :not_given => {}
+    }
+
+    if next is some(other) and first.is_before(other) and other.is_before(repeat) {
+      checks.push(:asked_again(repeat.number, other.number))
+    }
+  }
+
+  checks
+}
