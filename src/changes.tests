@@ -91,3 +91,18 @@ test "a clause has to say what to change" {
     == []
   expect labels("Please add a vehicle") == ["add vehicle"]
 }
+
+test "a loosely worded date isn't taken for no date" {
+  when = each(
+    "in March",
+    "in two weeks",
+    "at renewal",
+    "next week",
+    "from 1-5 March",
+    "from the first of March",
+    "from the end of March",
+  )
+  expect dates_asked("Add Jo {when}") == [:unclear]
+  expect dates_asked(each("Add April Roe", "Add cover for May Roe", "Add 12 May Street"))
+    == [:not_given]
+}

@@ -63,7 +63,7 @@ fn read_as_written(text: [Text], at: Int, calendar: Calendar) -> Phrase? {
 
   calendar_date(text, from, calendar, role)
     else relative_date(text, from, calendar.today, role)
-    else if from > at { vague_date(text, from, role) } else { none }
+    else vague_date(text, from, role, has_lead_in: from > at)
 }
 
 // This is room for "with an effective date of midnight on the".
@@ -118,12 +118,11 @@ fn calendar_date(text: [Text], at: Int, calendar: Calendar, role: Role) -> Phras
   }
 
   (month, day, after) = try day_and_month(text, at, calendar, role)
-  if word_at(text, after) is "street" | "st" | "road" | "rd" | "lane" | "avenue" | "close" | "way" {
-    return none
-  }
+  if is_street(word_at(text, after)) { return none }
 
   year_at = if word_at(text, after) == "," { after + 1 } else { after }
-  if full_year(word_at(text, year_at)) is some(year) {
+  year_word = word_at(text, year_at)
+  if (full_year(year_word) else near_short_year(year_word, calendar.today)) is some(year) {
     return Phrase { role, date: Date.of(year, month, day), is_relative: false, end: year_at + 1 }
   }
 
@@ -194,16 +193,33 @@ fn days_until(day_of_week: Int, today: Date) -> Int {
 }
 
 // The client asks for a date, but a person has to work out which.
-fn vague_date(text: [Text], at: Int, role: Role) -> Phrase? {
-  word = word_at(text, at)
-  next = word_at(text, at + 1)
+fn vague_date(text: [Text], at: Int, role: Role, has_lead_in: Bool) -> Phrase? {
+  (before, word, next) = (word_at(text, at - 1), word_at(text, at), word_at(text, at + 1))
   is_period = word is "next" | "this" | "last" and next is "week" | "month" | "year" | "renewal"
-  is_ordinal = day_number(word) is not none
+  is_delay =
+    word == "in" and word_at(text, at + 2) is "day" | "days" | "week" | "weeks" | "month" | "months"
+  is_event = word is "renewal" | "inception" | "completion" | "end"
+    and (role == :start or before is "at" | "on")
+  is_day_alone = has_lead_in
+    and day_number(word) is not none
     and small(word) is none
     and next is "" | "," | "and" | "of" | "please" | "onwards" | "to" | "until"
-  is_named = word is "renewal" | "inception" | "completion" | "end" or month_named(word) is not none
-  if not (is_period or is_ordinal or (is_named and role == :start)) { return none }
-  Phrase { role, date: none, is_relative: true, end: if is_period { at + 2 } else { at + 1 } }
+  is_month_alone = month_named(word) is not none
+    and not is_street(next)
+    and (role == :start or before is "in" | "of" | "early" | "mid" | "late" or is_range(before))
+  if not (is_period or is_delay or is_event or is_day_alone or is_month_alone) { return none }
+  size = if is_delay { 3 } else if is_period { 2 } else { 1 }
+  Phrase { role, date: none, is_relative: true, end: at + size }
+}
+
+fn is_range(word: Str) -> Bool {
+  word.cut('-') is (first, some(last))
+    and day_number(first) is not none
+    and day_number(last) is not none
+}
+
+fn is_street(word: Str) -> Bool {
+  word is "street" | "st" | "road" | "rd" | "lane" | "avenue" | "close" | "way"
 }
 
 fn small(word: Str) -> Int? {
@@ -213,6 +229,12 @@ fn small(word: Str) -> Int? {
 fn full_year(word: Str) -> Int? {
   if word.size != 4 or not (word.starts_with("19") or word.starts_with("2")) { return none }
   word.parse_digits(10).map(n => Int(n))
+}
+
+// Two digits after "1 March" could be anything, unless they're close to this year's.
+fn near_short_year(word: Str, today: Date) -> Int? {
+  year = 2000 + try small(word)
+  if word.size == 2 and (year - today.year).abs() <= 2 { year } else { none }
 }
 
 fn day_number(word: Str) -> Int? {

@@ -82,3 +82,8 @@ test "any date reads back" (date: Date) {
   written = each("{date}", "{date.day}/{date.month}/{date.year}", "{date.day} {month} {date.year}")
   expect reading("from {written}") == "start {date}"
 }
+
+test "a year can have two digits" {
+  expect reading("w.e.f. 1 March 28") == "start 2028-03-01"
+  expect reading("1 March 12") == "plain 2027-03-01 12"
+}

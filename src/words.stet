@@ -31,6 +31,8 @@ pub fn word_at(words: [Text], at: Int) -> Str { words.get(at) else "" }
 // Mail programs swap hyphens and apostrophes for finer ones, and slip in characters of no width.
 fn plain_chars(text: Str) -> List<Char> {
   unicode.name_key(text)
+    .replace("w.e.f", "wef")
+    .replace("d.o.b", "dob")
     .char_list()
     .filter(char => not unicode.is_default_ignorable(char))
     .map(char => match char {
