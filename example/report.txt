@@ -4,7 +4,7 @@ ENDORSEMENTS
 
 HOM-2002  change address: 12 high street leeds LS14AB
   Effective  2027-01-05, the date of the first message
-  Request    "Could you update our address?"
+  Request    "We have moved to 12 High St, Leeds LS1 4AB. Could you update our address?"
   First      #2  2027-01-05  priya@home.example  HOM 2002
 
 MOT-1001  add vehicle: AB12CDE

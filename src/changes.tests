@@ -106,3 +106,11 @@ test "a loosely worded date isn't taken for no date" {
   expect dates_asked(each("Add April Roe", "Add cover for May Roe", "Add 12 May Street"))
     == [:not_given]
 }
+
+test "putting on cover is adding, and taking off is removing" {
+  expect labels("Please put AB12 CDE on cover and take XY34 ZZZ off")
+    == ["add vehicle: AB12CDE", "remove vehicle: XY34ZZZ"]
+  expect labels(
+    each("Please put AB12 CDE on hold", "Please take Friday off", "Please swap them over")
+  ) == []
+}

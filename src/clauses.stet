@@ -50,7 +50,7 @@ fn find_verbs(sentence: [Term]) -> List<Verb> {
   for at in 0..sentence.size {
     word = word_in(sentence, at)
     if is_noun_or_adjective(sentence, at) { continue }
-    if vocabulary.action_of(word) is some(action) {
+    if (vocabulary.action_of(word) else phrasal_action(sentence, at)) is some(action) {
       cue = cue_before_verb(sentence, at) else bare_command(sentence, at, verbs.last())
       verbs.push(Verb { at, action, cue })
     } else if vocabulary.action_done(word) is some(action) {
@@ -63,13 +63,29 @@ fn find_verbs(sentence: [Term]) -> List<Verb> {
   verbs
 }
 
-// "this change", "an update", "12 Lower Road"
+// "put the van on cover", "take Jo off"
+fn phrasal_action(sentence: [Term], at: Int) -> Action? {
+  rest = sentence[at + 1..].first_items(12)
+  match word_in(sentence, at) {
+    "take" if rest.has(:word("off")) and word_in(rest, 0) != "effect" => :remove
+    "put" if rest.find(:word("on")) is some(on) and rest[on..].first_items(3).any(is_the_policy) =>
+      :add
+    else => none
+  }
+}
+
+fn is_the_policy(term: Term) -> Bool {
+  term is :policy(_) | :word("policy" | "cover" | "insurance")
+}
+
+// "this change", "an update", "12 Lower Road", "Change: add a van"
 fn is_noun_or_adjective(sentence: [Term], at: Int) -> Bool {
   (before, after) = (word_in(sentence, at - 1), word_in(sentence, at + 1))
   match word_in(sentence, at) {
     "lower" | "correct" => before is not ("please" | "you")
       and after is not ("the" | "our" | "my" | "it")
       and vocabulary.topic_of(after) is none
+    "change" if after == "," => vocabulary.action_of(word_in(sentence, at + 2)) is not none
     "update" if before is "an" | "any" or after is "me" | "us" => true
     else => before is "the" | "your" | "our" | "my"
       or (before is "this" | "that" and after is "is" | "should" | "will")

@@ -113,6 +113,8 @@ fn with_details_gathered(take paragraph: List<Sentence>) -> List<Sentence> {
     lent = paragraph[lender].terms
     edit borrower = paragraph[at].clauses.asking[0]
     if lender < at { borrower.before = lent + borrower.before } else { borrower.asked += lent }
+    paragraph[at].wording =
+      "{paragraph[min(at, lender)].wording} {paragraph[max(at, lender)].wording}"
     paragraph[lender].is_borrowed = true
   }
 

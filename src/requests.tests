@@ -92,3 +92,10 @@ test "pleasantries and small print are passed over" {
     """)
     == []
 }
+
+test "a request can be laid out as a form" {
+  expect found("Policy: HOM-2002\nChange: add driver Jo Roe\nEffective: 1 March")
+    == ["HOM-2002 add driver: jo roe on 2027-03-01"]
+  expect found("Please change the address.\n\nNew address: 9 Elm Rd, YO1 7HH\nFrom: 1 March")
+    == ["MOT-1001 change address: 9 elm road YO17HH on 2027-03-01"]
+}

@@ -18,8 +18,10 @@ pub fn paragraphs(lines: [Str]) -> List<Paragraph> {
     item = strip_bullet(text)
     if is_sign_off(text) or is_heading(text, previous) or is_subject(text) or is_subject(previous) {
       finish(edit done, edit current)
-    } else if item is not none and current.is_empty() and done.pop() is some(above) {
-      current = above  // A list may have gaps between its items.
+    } else if (item is not none or is_detail(text))
+        and current.is_empty()
+        and done.pop() is some(above) {
+      current = above  // A list, or a request's details, may come after a gap.
     }
 
     content = item else text[..]
@@ -88,6 +90,10 @@ fn is_heading(text: Str, previous: Str) -> Bool {
   text.ends_with(":")
     and strip_bullet(text) is none
     and (text.starts_with("Policy ") or strip_bullet(previous) is not none)
+}
+
+fn is_detail(text: Str) -> Bool {
+  quotes.field_name(text) is "new address" | "vehicle" | "make" | "reg" | "registration" | "driver"
 }
 
 fn is_sign_off(text: Str) -> Bool {

@@ -51,7 +51,7 @@ pub table topic_of(word: Str) -> Topic? {
 
 // These are also used of documents and diaries, as in "please include the invoice".
 pub fn is_everyday_verb(word: Str) -> Bool {
-  word is "include" | "included" | "update" | "updated" | "delete" | "deleted" | "correct"
+  word is "include" | "included" | "update" | "updated" | "delete" | "deleted" | "correct" | "take"
 }
 
 pub fn is_greeting(word: Str) -> Bool { word is "hi" | "hello" | "dear" | "good" | "morning" }
@@ -80,7 +80,7 @@ pub fn is_filler(word: Str) -> Bool { filler.has(word) }
 
 const filler_words = """
   , a an the this that these it its there here our my your their his her him them we i you us me
-  and also then too so as to on onto of for from in into at with under per re regarding about
+  and also then too so as to on onto off over of for from in into at with under per re regarding about
   is are am be been was has have had do does get can could would will should must able
   please kindly like need needs want wants wish request requested ask writing arrange if
   possible grateful thanks thank hi hello dear sorry just again still now soon urgently
@@ -88,7 +88,7 @@ const filler_words = """
   go ahead below above following follows attached details records accordingly
   confirm let know when once done bought sold moved moving
   policy policies number ref reference insurance cover schedule
-  new named additional reg registration plate date effective effect take £ $ €
+  change new named additional reg registration plate date effective effect take £ $ €
   """
 
 const filler: Set<Text> = Set.of(filler_words.words().map(word => "{word}"))
