@@ -55,7 +55,7 @@ fn Page.open(edit self, name: Str) {
       @end_line()
       @line = "- "
     }
-    :cell => @line.add(" ")
+    :cell => @add_space()
     :line_break => @break_line()
     :in_line => {}
   }
@@ -86,10 +86,16 @@ fn Page.add_text(edit self, text: Str) {
   for char in text.chars {
     if char == '\n' and @is_preformatted {
       @break_line()
+    } else if char.is_space() or char == '\u{a0}' {
+      @add_space()
     } else {
-      @line.push_char(if char.is_space() or char == '\u{a0}' { ' ' } else { char })
+      @line.push_char(char)
     }
   }
+}
+
+fn Page.add_space(edit self) {
+  if @line != "" and not @line.ends_with(" ") { @line.add(" ") }
 }
 
 // Ends the line if it has text. An item's dash waits for the text, which may be in a block of its
@@ -101,6 +107,6 @@ fn Page.end_line(edit self) {
 // Two marks are enough to keep a quote apart from the one around it, however deep it is.
 fn Page.break_line(edit self) {
   marks = if @quote_depth == 0 { "" } else if @quote_depth % 2 == 1 { "> " } else { ">> " }
-  @done.add(marks + @line.words().list().join(" ") + "\n")
+  @done.add(marks + @line.trim_end() + "\n")
   @line.clear()
 }

@@ -77,13 +77,15 @@ fn Message.add(edit self, own: Findings, quoted: Findings) {
 
   var doubts = Set.of(own.doubts), taken = Map<(Policy, Change), Asked>()
   quoted_changes = Set.of(quoted.requests.map(request => (request.policy, request.change)))
+  quoted_words = quoted.requests.map(request => Set.of(words.split(request.wording)))
   for request in own.requests {
     key = (request.policy, request.change)
     if taken.get(key) is some(asked) {
       if asked != request.asked {
         doubts.add(Doubt { reason: :unread, wording: request.wording })
       }
-    } else if not quoted_changes.has(key) and points_at_quote(request, quoted.requests) {
+    } else if not quoted_changes.has(key)
+        and points_at_quote(request, quoted.requests, quoted_words) {
       doubts.add(Doubt { reason: :unread, wording: request.wording })
     } else {
       taken[key] = request.asked
@@ -104,13 +106,17 @@ fn Message.add(edit self, own: Findings, quoted: Findings) {
 }
 
 // "Could you add the Transit?" above a quote of the full request is a reminder, and no new request.
-fn points_at_quote(request: Request, quoted: [Request]) -> Bool {
+fn points_at_quote(request: Request, quoted: [Request], quoted_words: [Set<Text>]) -> Bool {
   change = request.change
   if change.details.any(detail => words.has_digit(detail)) { return false }
-  quoted.any(full => {
-    full.policy == request.policy
-      and full.change.action == change.action
-      and change.topics.all(topic => full.change.topics.has(topic))
-      and change.details.all(detail => words.split(full.wording).has(detail))
-  })
+  for at, full in quoted {
+    if full.policy == request.policy
+        and full.change.action == change.action
+        and change.topics.all(topic => full.change.topics.has(topic))
+        and change.details.all(detail => quoted_words[at].has(detail)) {
+      return true
+    }
+  }
+
+  false
 }

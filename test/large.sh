@@ -1,0 +1,34 @@
+#!/bin/sh
+# Runs the built program on far more than a month's mail, and on messages that once made it slow.
+set -eu
+
+awk 'BEGIN { for (i = 0; i < 100000; i++) printf "MOT-%06d,Client %d\n", i, i }' > book
+
+# Each of 20,000 requests is made once, quoted in a reply, and sent again.
+awk 'function start(day, subject) {
+  printf "From ann@x Mon Jan  4 09:00:00 2027\nDate: %d Jan 2027 09:00 +0000\n", day
+  printf "Subject: %s\n\n", subject
+}
+BEGIN {
+  for (i = 0; i < 20000; i++) {
+    request = sprintf("Please add AB12 CDE to policy MOT-%06d from 1 March.", i * 5)
+    start(8, "Van"); print request "\n"
+    start(6, "Re: Van"); print "Any news?\n\n> " request "\n"
+    start(4, "Van"); print "Hi Sam,\n\n" request "\n\nThanks,\nAnn\n"
+  }
+}' > mailbox
+
+timeout 60 "$PROGRAM" book mailbox > out
+test "$(head -n 1 out)" = "Read 60,000 messages: 20,000 endorsements, 0 to look at."
+for line in 'Effective  2027-03-01' 'First .* 2027-01-04' 'Quoted .* 2027-01-06' 'Resent .* 2027-01-08'; do
+  test "$(grep -c "^  $line" out)" = 20000
+done
+
+awk 'BEGIN {
+  print "From ann@x Mon Jan  4 09:00:00 2027\nContent-Type: text/html\n"
+  for (i = 0; i < 500000; i++) print "<div> </div>"
+  print "Please add AB12 CDE to MOT-000001"
+}' > mailbox
+
+timeout 60 "$PROGRAM" book mailbox > out
+test "$(head -n 1 out)" = "Read 1 message: 1 endorsement, 0 to look at."
