@@ -22,7 +22,7 @@ pub fn read(source: Mail, book: Book, is_month_first: Bool) -> Message {
   claim result.heading == source.heading
 
   body = quotes.split(source.text.lines())
-  own_lines = body.own[..body.marker else body.own.size]
+  own_lines = body.above_marker()
   quoted_lines = quotes.unquote(body.quoted + source.attached.lines())
   subject = source.heading.subject
   named_in_quotes = book.named_in(quoted_lines.join("\n"))

@@ -77,3 +77,14 @@ test "a policy counts as named wherever it is" {
   ).names_policy
   expect not reading(letter("MOT-1010", "Add AB12 CDE")).names_policy
 }
+
+test "a marker isn't read as part of the request above it" {
+  message = reading(
+    letter(
+      "Re: MOT-1001",
+      "Add Jo\nOn 4 Jan 2027, Ann\nwrote:\nAdd Al\n-----Original Message-----\nAdd Di",
+    )
+  )
+  expect labels(message.own) == ["MOT-1001 add: jo"] and message.own[0].asked == :not_given
+  expect labels(message.quoted) == ["MOT-1001 add: al", "MOT-1001 add: di"]
+}

@@ -45,7 +45,15 @@ pub fn split(lines: [Str]) -> Body {
   }
 }
 
-// Removes the quote marks from each line, with an empty line wherever the depth of quoting changes.
+// Returns the own lines without the forward marker, which the mail program wrote. It may be
+// wrapped.
+pub fn Body.above_marker(self) -> [Str] {
+  marker = @marker else return @own
+  @own[..marker + 1 - max(attribution_size(@own[..marker + 1]), 1)]
+}
+
+// Removes the quote marks from each line, with an empty line wherever the depth of quoting changes
+// or another forward begins.
 pub fn unquote(lines: [Str]) -> List<Str> {
   var plain = List<Str>(), depth = 0
   for line in lines {
@@ -53,7 +61,7 @@ pub fn unquote(lines: [Str]) -> List<Str> {
     line_depth = line.count(">") - text.count(">")
     if line_depth != depth { plain.push("") }
     depth = line_depth
-    plain.push(text)
+    plain.push(if is_banner(text) { "" } else { text })
   }
 
   plain
