@@ -18,3 +18,42 @@
    message if none was given. A later repeat never moves it.
 4. No message is dropped. One that names no policy on the book is reported.
 5. Stripping quotes only removes a line that's marked as quoted or sits below a forward marker.
+
+## Other rules
+**The book**
+- A line's number ends at its first comma, semicolon or tab. Blank lines and `#` lines are skipped.
+- A number has to have a digit. A first line without one is a heading, and any other is an error.
+- Numbers match in any case, and with spaces, hyphens, slashes or nothing between their parts, but
+  never inside a longer number.
+
+**Quotes and forwards**
+- A line is quoted if it begins with `>`, after any blanks, or is inside an HTML blockquote.
+- The forward markers are the "Forwarded message", "Forwarded by", "Original Message" and "Begin
+  forwarded message:" banners, Outlook's From/Sent/Subject block, and an "On …, Ann wrote:" whose
+  next line isn't quoted. A marker that's itself quoted doesn't count.
+- An attached message is forwarded text. Past 20 levels of those, the message is marked as damaged.
+
+**Requests**
+- A request asks to add, remove, change, raise, lower or replace something. A statement, a refusal,
+  a question about cost or a cancellation makes no endorsement, and is shown to the handler.
+- Any sender can make a request, so the broker's own "please add" to an insurer counts as one.
+- A subject counts as a request only if the body has none, and the message is no reply or forward.
+- Vehicles that are added or removed are told apart by their British registrations, and each is an
+  endorsement. Other changes are the same if their words are, apart from the date, politeness and
+  common synonyms. Two drivers in one clause are one endorsement.
+- A vague reminder above a quote of the full request, such as "could you add the van?", is a repeat.
+- A request that's made again after it was undone is still a repeat, and is marked for checking.
+
+**Policies**
+- A request is for each policy that its own clause names. Failing that, it's for the one in its
+  sentence, its paragraph, the sender's text and the subject, or the quoted text, in that order. If
+  the first of those to name any names several, or one that's not on the book, it's reported.
+
+**Dates**
+- A message's date is the day in its Date header, in the sender's zone, or else the mailbox's own
+  date for it. A message with neither is reported, and its requests aren't read.
+- Messages are ordered by the moment they were sent, and then by their place in the mailbox. A quote
+  that's older than the request it matches isn't a repeat, and is reported.
+- A date with no year is the next such day, unless there was one in the 90 days before the message.
+  "Monday" and "next Monday" are both the first Monday after the message.
+- A date that names no single day ("from renewal", "31 February") is listed as unclear.
