@@ -1,15 +1,5 @@
 # Notes
 
-## Open questions
-- **A repeat asks for another date than the earliest message did, or is the first to give one.
-  Which counts?** The spec says "the date the client asked for", and also "never the date of a
-  later repeat". The earliest message decides, and the repeat is marked for the handler to check.
-- **When are two requests the same?** The spec doesn't say. They have to name the same change to
-  the same policy. In doubt they're listed apart, since a handler can see a double in the list,
-  but can't see a change that was merged away.
-- **A request is only ever seen in a quote or a forward,** as when a colleague passes it on. By the
-  spec it makes no endorsement, so its message is reported for the handler to read.
-
 ## Rules that must always hold
 1. Text in a quoted reply or a forwarded block never creates an endorsement.
 2. A request is listed once, with the earliest message that asked for it and every later message
@@ -42,6 +32,9 @@
   endorsement. Other changes are the same if their words are, apart from the date, politeness and
   common synonyms. Two drivers in one clause are one endorsement.
 - A vague reminder above a quote of the full request, such as "could you add the van?", is a repeat.
+- Two requests are the same if they name the same change to the same policy. In doubt they're listed
+  apart, since a handler can see a double in the list, but can't see a change that was merged away.
+- A request that's only ever seen in a quote or a forward makes no endorsement, and is reported.
 - A request that's made again after it was undone is still a repeat, and is marked for checking.
 
 **Policies**
@@ -54,6 +47,8 @@
   date for it. A message with neither is reported, and its requests aren't read.
 - Messages are ordered by the moment they were sent, and then by their place in the mailbox. A quote
   that's older than the request it matches isn't a repeat, and is reported.
+- The earliest message decides the date. A repeat that asks for another, or is the first to give
+  one, is marked for the handler to check.
 - A date with no year is the next such day, unless there was one in the 90 days before the message.
   "Monday" and "next Monday" are both the first Monday after the message.
 - A date that names no single day ("from renewal", "31 February") is listed as unclear.
