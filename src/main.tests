@@ -121,3 +121,55 @@ test "a reply that withdraws a request, or a request with no details, is pointed
       == ["The request gives no details, so the messages may not all mean the same change."]
   })
 }
+
+// The report on messages that were all sent on Monday 4 January, without its headings.
+fn report_lines(bodies: [Str]) -> List<Text> {
+  report_on(bodies.map(body => letter(4, "Van", body)).join(""))
+    .lines()
+    .filter(line => line.starts_with("  ") or line.starts_with("MOT-"))
+    .map(line => line.words().list().join(" "))
+}
+
+const add_van = "Please add AB12 CDE to MOT-1001."
+
+test "a forward is only reported, wherever its marker's line ends" with scenarios {
+  with_tool(() => {
+    marker = each(
+      "----- Forwarded Message ----- From: Ann <ann@acme.example>To: Sam",
+      "---- On Mon, 04 Jan 2027 09:00 Ann <ann@acme.example> wrote ---",
+      "---- Ann Lee wrote ----",
+      "Begin forwarded message:\u{a0}",
+    )
+    expect report_lines(["FYI\n\n{marker}\n\n{add_van}"])
+      == ["Quotes a request on MOT-1001 that no earlier message makes: \"{add_van}\""]
+  })
+}
+
+test "a request on a marker's own line is quoted" with scenarios {
+  with_tool(() => {
+    expect report_lines([
+      add_van,
+      "FYI\n\n-------- Original message --------From: Ann Subject: Van {add_van}",
+      "Any news?\n\nOn 4 Jan 2027 09:00, Ann <ann@acme.example> wrote:{add_van}",
+    ])
+      == [
+        "MOT-1001 add vehicle: AB12CDE",
+        "Effective 2027-01-04, the date of the first message",
+        "Request \"{add_van}\"",
+        "First #1 2027-01-04 ann@x Van",
+        "Quoted #2 2027-01-04 ann@x Van",
+        "Quoted #3 2027-01-04 ann@x Van",
+      ]
+  })
+}
+
+test "a sentence that mentions a forwarded message is no marker" with scenarios {
+  with_tool(() => {
+    expect report_lines(["Thanks for the forwarded message from Al.\n\n{add_van}"]) == [
+      "MOT-1001 add vehicle: AB12CDE",
+      "Effective 2027-01-04, the date of the first message",
+      "Request \"{add_van}\"",
+      "First #1 2027-01-04 ann@x Van",
+    ]
+  })
+}
