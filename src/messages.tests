@@ -88,3 +88,59 @@ test "a marker isn't read as part of the request above it" {
   expect labels(message.own) == ["MOT-1001 add: jo"] and message.own[0].asked == :not_given
   expect labels(message.quoted) == ["MOT-1001 add: al", "MOT-1001 add: di"]
 }
+
+// Each ~ is a place where a mail program may write a non-breaking space.
+const markers = [
+  "----------~Forwarded message~---------",
+  "-----Original~Message-----",
+  "----- Forwarded by Sam Roe on 04/01/2027 -----",
+  "----- Forwarded message from Ann <ann@x> -----",
+  "Begin forwarded message:",
+  "----~Ann Lee wrote~----",
+  "---- On Mon, 04 Jan 2027 09:00 Ann <ann@x> wrote ---",
+  "---- On Mon, 04 Jan 2027 09:00 Ann\n<ann@x> wrote ---",
+  "On~4 Jan 2027 09:00, Ann <ann@x>~wrote:",
+  "On 4 Jan, Ann Lee wrote:",
+  "On 4 Jan 2027, Ann\n<ann@x> wrote:",
+  "From: Ann\nSent: 4 January 2027\nTo: Sam\nSubject: Van\nImportance: High\n",
+  "From: Ann Sent: 4 January 2027 To: Sam Subject: Van ",
+  "From: Ann <ann@x>Date: 4 January 2027\nTo: SamSubject: Van ",
+]
+
+test "all before a marker is the sender's and all after it is quoted, however it's laid out" {
+  marker = each(markers).replace("~", each(" ", "\u{a0}"))
+  gap = each("", " ", "\u{a0}", "\n", "\u{a0}\n\n", "\u{200b}\n", " From: Ann <ann@x>To: Sam\n\n")
+  forward = "{marker}{gap}Please add AB12 CDE.\n\nPlease remove XY34 ZZZ."
+  message = reading(letter("MOT-1001", "Please add Jo\n{forward}"))
+  expect labels(message.own) == ["MOT-1001 add: jo"] and message.own[0].asked == :not_given
+  expect labels(message.quoted) == [van, "MOT-1001 remove vehicle: XY34ZZZ"]
+  expect message.doubts == []
+}
+
+test "a marker can be run on to the sender's last line" {
+  marker = each(
+    "-------- Original message --------From: Ann Subject: Van ",
+    " ---- Ann Lee wrote ----\n",
+    " Begin forwarded message: ",
+    "On 4 Jan 2027 09:00, Ann <ann@x> wrote:",
+  )
+  message = reading(letter("MOT-1001", "Please add Jo.{marker}Please add AB12 CDE."))
+  expect labels(message.own) == ["MOT-1001 add: jo"] and labels(message.quoted) == [van]
+}
+
+test "a sender's own words are never taken for a marker" {
+  words = each(
+    "Thanks for the forwarded message from Al.",
+    "Forwarded message received, thanks.",
+    "Your mail ended at the ----- Original Message ----- line.",
+    "It only said \"Begin forwarded message:\".",
+    "-- as my manager wrote --",
+    "Here is what Al wrote: it's urgent.",
+    "On 3 January our landlord wrote: it has to be insured.",
+    "On MOT-1001, as I wrote: it's urgent.",
+    "On 4 Jan 2027, Sam <sam@x> wrote:> Which van?\n> And when?",
+    "On 4 Jan 2027, Sam <sam@x> wrote:\u{a0}\n\u{a0}\n> Which van?",
+  )
+  message = reading(letter("MOT-1001", "{words}\nPlease add AB12 CDE."))
+  expect labels(message.own) == [van] and message.quoted == []
+}
