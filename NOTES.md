@@ -1,7 +1,8 @@
 # Notes
 
 ## Rules that must always hold
-1. Text in a quoted reply or a forwarded block never creates an endorsement.
+1. Text in a quoted reply or a forwarded block never creates an endorsement, wherever its marker's
+   line ends.
 2. A request is listed once, with the earliest message that asked for it and every later message
    that repeated it.
 3. An endorsement takes effect on the date the client asked for, or on the date of its earliest
@@ -18,9 +19,12 @@
 
 **Quotes and forwards**
 - A line is quoted if it begins with `>`, after any blanks, or is inside an HTML blockquote.
-- The forward markers are the "Forwarded message", "Forwarded by", "Original Message" and "Begin
-  forwarded message:" banners, Outlook's From/Sent/Subject block, and an "On …, Ann wrote:" whose
-  next line isn't quoted. A marker that's itself quoted doesn't count.
+- The forward markers are the "Forwarded message", "Forwarded by", "Original Message" and "Ann
+  wrote" banners with their dashes, "Begin forwarded message:", Outlook's From/Sent/Subject block,
+  and an "On …, Ann wrote:" that isn't followed by a quote. A marker that's itself quoted doesn't
+  count, and nor does a sentence that only mentions one.
+- Text after a marker on its line counts as below it, and text before it is the sender's own. A
+  non-breaking space in or after a marker counts as a space.
 - An attached message is forwarded text. Past 20 levels of those, the message is marked as damaged.
 
 **Requests**

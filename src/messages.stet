@@ -21,7 +21,7 @@ pub data Message {
 pub fn read(source: Mail, book: Book, is_month_first: Bool) -> Message {
   claim result.heading == source.heading
 
-  body = quotes.split(source.text.lines())
+  body = quotes.split(quotes.lines_of(source.text))
   own_lines = body.above_marker()
   quoted_lines = quotes.unquote(body.quoted + source.attached.lines())
   subject = source.heading.subject

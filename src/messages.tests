@@ -122,6 +122,7 @@ test "a marker can be run on to the sender's last line" {
     "-------- Original message --------From: Ann Subject: Van ",
     " ---- Ann Lee wrote ----\n",
     " Begin forwarded message: ",
+    "From: Ann Sent: 4 January 2027 To: Sam Subject: Van ",
     "On 4 Jan 2027 09:00, Ann <ann@x> wrote:",
   )
   message = reading(letter("MOT-1001", "Please add Jo.{marker}Please add AB12 CDE."))

@@ -1,4 +1,5 @@
 // Separates what a message's sender wrote from what they quoted or forwarded.
+import unicode
 
 const rule_chars = ascii_set("-_ \t")
 const quote_chars = ascii_set("> \t")
@@ -12,6 +13,18 @@ pub data Body {
   marker: Int?,  // The first forward marker. It isn't below one, so it stays in `own`.
 }
 
+// Returns a body's lines, with each marker on a line of its own, so that what follows a marker is
+// below it. A quoted line stays whole, since its mark covers all of it.
+pub fn lines_of(body: Str) -> List<Str> {
+  var lines = List<Str>()
+  for line in body.lines() {
+    lines += if is_quoted(line) { [line] } else { break_at_marker(line, lines.last() else "") }
+  }
+
+  lines
+}
+
+// The lines come from `lines_of`.
 pub fn split(lines: [Str]) -> Body {
   claim result.own.size == lines.size and result.quoted.size == lines.size
 
@@ -61,7 +74,9 @@ pub fn unquote(lines: [Str]) -> List<Str> {
     line_depth = line.count(">") - text.count(">")
     if line_depth != depth { plain.push("") }
     depth = line_depth
-    plain.push(if is_banner(text) { "" } else { text })
+    for part in break_at_marker(text, plain.last() else "") {
+      plain.push(if is_banner(part) { "" } else { part })
+    }
   }
 
   plain
@@ -80,6 +95,52 @@ fn is_quoted(line: Str) -> Bool {
   line.bytes.find_where(byte => byte != ' ' and byte != '\t') is some(at) and line[at] == '>'
 }
 
+// Mail programs run a marker together with the text on either side of it.
+fn break_at_marker(line: Str, previous: Str) -> List<Str> {
+  for opening in ["", "---", "Begin forwarded message:", "From:", "On "] {
+    start = line.bytes.find_bytes(opening) else continue
+    end = start + (marker_size(line[start..], if start == 0 { previous } else { "" }) else continue)
+    if start > 0 and is_mention(line[start..end], line[end..]) { continue }
+    return [line[..start], line[start..end], line[end..]].filter(part => trimmed(part) != "")
+  }
+
+  [line]
+}
+
+// How much of the text a marker at its start takes up. Of a header, that's the From field.
+fn marker_size(text: Str, previous: Str) -> Int? {
+  if banner_size(text) is some(size) { return size }
+  if field_name(text) == "from" {
+    return text.bytes.find_bytes("Sent:") else text.bytes.find_bytes("Date:")
+  }
+
+  size = (try text.bytes.find_bytes("wrote:")) + "wrote:".size
+  candidate = [previous, text[..size]]
+  attribution = candidate.last_items(attribution_size(candidate))
+  if attribution.is_empty() or is_prose(attribution.join(" ")) { none } else { size }
+}
+
+// In the middle of a line, a marker's words may be the sender's, whose sentence then goes on.
+fn is_mention(marker: Str, after: Str) -> Bool {
+  if marker.starts_with("On ") { return not marker.has('@') }
+  trimmed(after).get(0) is some('a'..='z' | '"' | '\'' | '.' | ',' | ')' | '?')
+}
+
+// Tells "On 3 January our landlord wrote" from a mail program's date and name.
+fn is_prose(text: Str) -> Bool {
+  has_address_or_time = text.has('@') or text.trim_suffix(":").has(':')
+  not has_address_or_time
+    and text.words().any(
+      word => word is "I" | "we" | "you" | "he" | "she" | "they" | "my" | "our" | "your" | "the"
+        | "as" | "please"
+    )
+}
+
+// Removes non-breaking spaces too, and characters of no width.
+fn trimmed(text: Str) -> Str {
+  unicode.trim_where(text, char => char.is_space() or unicode.is_default_ignorable(char))
+}
+
 fn first_marker(lines: [Str]) -> Int? {
   for at in 0..lines.size {
     if is_forward_marker(lines, at) { return at }
@@ -93,32 +154,67 @@ fn first_marker(lines: [Str]) -> Int? {
 fn is_forward_marker(lines: [Str], at: Int) -> Bool {
   require 0 <= at < lines.size
 
-  is_banner(lines[at]) or starts_header(lines[at..]) or starts_unmarked_quote(lines, at)
+  starts_banner(lines[at..]) or starts_header(lines[at..]) or starts_unmarked_quote(lines, at)
 }
 
-fn is_banner(line: Str) -> Bool {
-  text = line.trim().lower_ascii()
-  if text == "begin forwarded message:" { return true }
-  title = text.trim_chars(rule_chars)
-  text.starts_with("--")
-    and (title is "original message" | "forwarded message"
-      or title.starts_with("forwarded by ")
-      or title.starts_with("forwarded message from "))
+// A long banner is wrapped.
+fn starts_banner(lines: [Str]) -> Bool {
+  first = trimmed(lines.first() else "")
+  is_banner(first)
+    or (first.starts_with("--")
+      and first.trim_chars(rule_chars) != ""
+      and is_banner(lines.first_items(2).join(" ")))
 }
+
+fn is_banner(line: Str) -> Bool { banner_size(line) is not none }
+
+// If the line begins with the likes of "--- Original Message ---", returns where that ends.
+fn banner_size(line: Str) -> Int? {
+  text = trimmed(line)
+  if text.bytes.first_items(5).equals_no_case_ascii("begin") {
+    (title, some(rest)) = line.cut(':') else return none
+    return if plain_title(title) == "begin forwarded message" {
+      line.size - rest.size
+    } else {
+      none
+    }
+  }
+
+  if not text.starts_with("--") { return none }
+  (title, rest) = (try line.cut_text("--").1).trim_start_chars(rule_chars).cut_text("--")
+  name = plain_title(title.trim_end_chars(rule_chars))
+  is_known = name is "original message" | "forwarded message"
+    or name.starts_with("forwarded by ")
+    or name.starts_with("forwarded message from ")
+    or (name.trim_suffix(":").ends_with(" wrote") and rest is not none and not is_prose(title))
+  if is_known { line.size - (rest else "").trim_start_chars(rule_chars).size } else { none }
+}
+
+fn plain_title(text: Str) -> Text { unicode.words(trimmed(text)).join(" ").lower_ascii() }
 
 // Outlook has no banner, and begins the old message with a copy of its header. It takes three
 // fields to tell that from a client's own "From: 1 March" and "To: 5 March".
 fn starts_header(lines: [Str]) -> Bool {
   if not (lines.first() is some(first) and field_name(first) == "from") { return false }
-  var names = lines[1..].first_items(12).map(line => field_name(line))
-  if names.find("from") is some(next_header) { names.truncate(next_header) }
+  below = lines[1..].first_items(12)
+  size = 1 + (below.find_where(line => field_name(line) == "from") else below.size)
+  names = lines[..size].flat_map(line => header_fields(line))
   names.has("subject") and (names.has("sent") or names.has("date"))
+}
+
+// A header's fields may be run together on one line.
+fn header_fields(line: Str) -> List<Text> {
+  name = field_name(line)
+  if name is not ("from" | "sent" | "date" | "to" | "cc" | "subject") { return [] }
+  [name] + ["Sent", "Date", "Subject"]
+    .filter(other => line.contains("{other}:"))
+    .map(other => other.lower_ascii())
 }
 
 // Returns "subject" for "Subject: Van", and for "*Subject:* Van", which is Gmail's bold.
 pub fn field_name(line: Str) -> Text {
   (name, some(_)) = line.cut(':') else return ""
-  name.trim().trim_prefix("*").lower_ascii()
+  trimmed(name).trim_prefix("*").lower_ascii()
 }
 
 // Some phones follow "On 4 Jan 2027, Ann wrote:" with the old message, and don't mark its lines.
@@ -126,7 +222,7 @@ fn starts_unmarked_quote(lines: [Str], at: Int) -> Bool {
   require 0 <= at < lines.size
 
   attribution_size(lines[..at + 1]) > 0
-    and lines[at + 1..].first_where(line => not line.is_blank()) is some(next)
+    and lines[at + 1..].first_where(line => trimmed(line) != "") is some(next)
     and not is_quoted(next)
 }
 
@@ -136,11 +232,11 @@ pub fn attribution_size(lines: [Str]) -> Size {
   claim result <= lines.size
 
   last = lines.last() else return 0
-  if is_quoted(last) or not last.trim_end().ends_with("wrote:") { return 0 }
+  if is_quoted(last) or not trimmed(last).ends_with("wrote:") { return 0 }
   if opens_attribution(last) { return 1 }
   if lines.size >= 2 and opens_attribution(lines[lines.size - 2]) { 2 } else { 0 }
 }
 
 fn opens_attribution(line: Str) -> Bool {
-  line.trim_start().starts_with("On ") and line.bytes.any(byte => byte.is_digit())
+  unicode.words(trimmed(line)) is ["On", ..] and line.bytes.any(byte => byte.is_digit())
 }

@@ -1,5 +1,5 @@
 fn own_lines(body: Str) -> List<Text> {
-  split(body.lines()).own.filter(line => line != "").map(line => "{line}")
+  split(lines_of(body)).own.filter(line => line != "").map(line => "{line}")
 }
 
 test "quoted lines go, and answers between them stay" {
@@ -53,4 +53,33 @@ test "the sender can write below a quote, even one that has a marker in it" {
 test "unquoting keeps each depth apart" {
   expect unquote("> a\n> b > c\n> > d\n>> e\nf".lines())
     == ["", "a", "b > c", "", "d", "e", "", "f"]
+}
+
+test "a marker in a quote is set apart from the text on its line" {
+  expect unquote(["> ---- Ann wrote ----Add a van"]) == ["", "", "Add a van"]
+}
+
+const pieces = [
+  "--",
+  "-",
+  " ",
+  "\u{a0}",
+  "é",
+  "\n",
+  ">",
+  "Ann",
+  "On 4 Jan",
+  "a@x",
+  " wrote",
+  ":",
+  "From:",
+  "Sent:",
+  "Subject:",
+  "Original Message",
+  "Begin forwarded message",
+]
+
+test "breaking lines at markers loses nothing but blanks" (picks: List<u8>) {
+  body = picks.map(pick => pieces[Int(pick) % pieces.size]).join("")
+  expect unicode.words(lines_of(body).join("")).join("") == unicode.words(body).join("")
 }
