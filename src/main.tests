@@ -173,3 +173,48 @@ test "a sentence that mentions a forwarded message is no marker" with scenarios 
     ]
   })
 }
+
+// What the report says of the date of the one endorsement that this message asks for.
+fn effective(body: Str) -> Text {
+  lines = report_lines([body])
+  expect lines.size == 4 and lines[0].ends_with(" vehicle: AB12CDE")
+  expect lines[2] == "Request \"{body}\""
+  lines[1].trim_prefix("Effective ")
+}
+
+const unclear = "unclear: read the date in the message"
+const day_sent = "2027-01-04, the date of the first message"
+
+test "timing that names no day is unclear, and isn't taken for no date" with scenarios {
+  with_tool(() => {
+    timing = each(
+      "at the end of the month",
+      "from the end of the month",
+      "at month end",
+      "at the end of the week",
+      "this weekend",
+      "in a fortnight",
+      "after Easter",
+      "on delivery",
+      "when it is sold",
+      "from then",
+      "from 1 Febuary",
+    )
+    expect effective("Please remove AB12 CDE from MOT-1001 {timing}.") == unclear
+    expect effective("Please remove AB12 CDE from MOT-1001.") == day_sent
+  })
+}
+
+test "a day that's only part of the timing isn't the date" with scenarios {
+  with_tool(() => {
+    (timing, expected) = each(
+      ("from the day after tomorrow", unclear),
+      ("the day after tomorrow", unclear),
+      ("a week today", unclear),
+      ("a week on Monday", unclear),
+      ("tomorrow", "2027-01-05, as asked"),
+      ("on Monday", "2027-01-11, as asked"),
+    )
+    expect effective("Please add AB12 CDE to MOT-1001 {timing}.") == expected
+  })
+}
