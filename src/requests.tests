@@ -99,3 +99,92 @@ test "a request can be laid out as a form" {
   expect found("Please change the address.\n\nNew address: 9 Elm Rd, YO1 7HH\nFrom: 1 March")
     == ["MOT-1001 change address: 9 elm road YO17HH on 2027-03-01"]
 }
+
+// Tries each of the phrases between the bars and line ends.
+fn one_of(phrases: Str) -> Text {
+  each(phrases.replace("\n", " | ").split_text(" | ").map(phrase => "{phrase}"))
+}
+
+// The date of the one request in the body, which is "?" if it's unclear and "" if there's none.
+fn date_asked(body: Str) -> Text {
+  listed = found(body)
+  expect listed.size == 1 and listed[0].starts_with("MOT-1001 add vehicle: AB12CDE")
+  listed[0].cut_text(" on ").1 else ""
+}
+
+// Wherever a client may say when, the date has to be the one that's expected.
+fn expect_timing(timing: Str, expected: Str) {
+  for body in [
+    "Please add AB12 CDE to MOT-1001 {timing}.",
+    "{timing}, please add AB12 CDE.",
+    "We need AB12 CDE added with effect from {timing}, thanks.",
+    "Please add AB12 CDE. Cover should start {timing}.",
+  ] {
+    expect (body, date_asked(body)) == (body, expected)
+  }
+}
+
+test "a day is the date only if it's the whole of the timing" {
+  (day, date) = each(
+    ("today", "2027-01-07"),
+    ("tomorrow", "2027-01-08"),
+    ("Monday", "2027-01-11"),
+    ("next Friday", "2027-01-08"),
+    ("1 March", "2027-03-01"),
+    ("Monday the 1st of March", "2027-03-01"),
+    ("01/03/2027", "2027-03-01"),
+  )
+  for whole in ["_", "9am on _", "_ at 9am", "_ before noon", "_ for a week", "_ until Easter"] {
+    expect_timing(whole.replace("_", day), date)
+  }
+
+  expect date_asked("Please add AB12 CDE for a couple of weeks from {day}") == date
+  longer = one_of("""
+    the day after _ | the day before _ | a week _ | a week on _ | a fortnight from _
+    3 working days after _ | two months from _ | a year from _ | the week of _ | week commencing _
+    w/c _ | after _ | before _ | around _ | on or about _ | no earlier than _
+    between _ and Easter | the end of _ | _ or later | _ or when it arrives | delivery or _
+    _ at the earliest | _ next year | _ plus 2 days
+    """)
+  expect_timing(longer.replace("_", day), "?")
+}
+
+test "a weekday that's pinned down by other words isn't the next one" {
+  longer = one_of("""
+    _ week | _ fortnight | _ next week | _ morning of next week | next week from _
+    the _ after next | the _ before Easter | the first _ in March | the last _ of the month
+    the following _ | the 2nd _ | _ in two weeks | _ 18th | _, the 18th | _ 1 Febuary | Easter _
+    bank holiday _
+    """)
+  expect_timing(longer.replace("_", each("Monday", "Fri")), "?")
+}
+
+test "timing that names no day is never taken for no date" {
+  timing = one_of("""
+    at the end of the month | by the end of the lease | at month end | at year-end
+    at the start of the month | in the middle of the month | mid-March | on the first of the month
+    on the last day of the month | this weekend | over the weekend | next quarter | the next day
+    in a fortnight | in a couple of days | in 2 weeks' time | two weeks from now | after Easter
+    at Christmas | in the new year | in the spring | on delivery | upon collection
+    on the date of sale | on the day it arrives | when it arrives | once we have the keys
+    as soon as it arrives | after the auction | before we collect it | from then | from that date
+    on 1 Febuary | on Febuary 1st | on 1 Marhc | on 1Feb | on 1/2/202 | tommorow | on Wensday
+    1 or 2 March | from 1 to 5 March | from 1/2 March
+    """)
+  expect_timing(timing, "?")
+}
+
+test "words that only look like timing leave the date alone" {
+  words = one_of("""
+    when you can | when you get a chance | as soon as possible | at once | as before
+    and let me know when it's done | and send the certificate once it's ready
+    and confirm by the end of the week | until the end of the month | for two weeks
+    for delivery work | (it's 3 years old) | (it's kept at Spring Cottage, Mill End)
+    """)
+  expect date_asked("Please add AB12 CDE to MOT-1001 {words}") == ""
+  expect date_asked("Please add AB12 CDE to MOT-1001 on 1 March {words}") == "2027-03-01"
+  expect found("Add Jo Day from 1 March") == ["MOT-1001 add: jo day on 2027-03-01"]
+  expect found("Change the address from 1 Marsh View to 2 Easter Road")
+    == ["MOT-1001 change address: 1 marsh view 2 easter road"]
+  expect found("Let me know when it's done. Enjoy the weekend. Best wishes for the New Year.") == []
+}
