@@ -6,7 +6,8 @@
 2. A request is listed once, with the earliest message that asked for it and every later message
    that repeated it.
 3. An endorsement takes effect on the date the client asked for, or on the date of its earliest
-   message if none was given. A later repeat never moves it.
+   message if none was given. A later repeat never moves it, and it's never taken from part of a
+   longer timing phrase.
 4. No message is dropped. One that names no policy on the book is reported.
 5. Stripping quotes only removes a line that's marked as quoted or sits below a forward marker.
 
@@ -55,4 +56,6 @@
   one, is marked for the handler to check.
 - A date with no year is the next such day, unless there was one in the 90 days before the message.
   "Monday" and "next Monday" are both the first Monday after the message.
-- A date that names no single day ("from renewal", "31 February") is listed as unclear.
+- Timing that isn't read in full as one day is listed as unclear: "from renewal", "31 February",
+  "at month end", "a week on Monday", "after 1 March", "1 March or later", "from 1 Febuary".
+- A time of day, or how long cover lasts ("for two weeks from Monday"), leaves the date as it is.

@@ -1,6 +1,9 @@
 // Reads a date as a client writes it, such as "from Monday 1st March" or "on 01/03/27".
 import time { Date }
+import ./vocabulary
 import ./words { word_at }
+
+part vague_dates
 
 // What a date's words are read against: the day they were sent, and how to take 01/03/2027.
 pub data Calendar { today: Date, is_month_first: Bool = false }
@@ -52,7 +55,26 @@ pub fn read_at(text: [Text], at: Int, calendar: Calendar) -> Phrase? {
 
 fn read_as_written(text: [Text], at: Int, calendar: Calendar) -> Phrase? {
   (role, from) = lead_in(text, at)
+  if is_postponed(text, at) { return vague_phrase(text, at + 1, calendar, :plain) }
+  if one_day(text, from, calendar, role) is some(day) {
+    is_whole = word_at(text, at - 1) != "or" and not goes_on(text, day)
+    if is_whole { return day }
+    return Phrase { ..vague_phrase(text, day.end, calendar, role), is_relative: day.is_relative }
+  }
 
+  // A starting word carries over a few more, as in "starting no later than Monday".
+  for opening in from..from + 3 {
+    if vague_opening(text, opening, calendar, role, has_lead_in: opening > at) is some(opened) {
+      return vague_phrase(text, opened, calendar, role)
+    }
+
+    if role != :start or not leads_to_vague(word_at(text, opening)) { break }
+  }
+
+  none
+}
+
+fn one_day(text: [Text], from: Int, calendar: Calendar, role: Role) -> Phrase? {
   // In "Monday the 1st of March", the weekday adds nothing.
   if weekday(word_at(text, from)) is not none or word_at(text, from) is "today" | "tomorrow" {
     for skipped in 1..=3 {
@@ -61,9 +83,7 @@ fn read_as_written(text: [Text], at: Int, calendar: Calendar) -> Phrase? {
     }
   }
 
-  calendar_date(text, from, calendar, role)
-    else relative_date(text, from, calendar.today, role)
-    else vague_date(text, from, role, has_lead_in: from > at)
+  calendar_date(text, from, calendar, role) else relative_date(text, from, calendar.today, role)
 }
 
 // This is room for "with an effective date of midnight on the".
@@ -104,7 +124,11 @@ fn says_unrelated(word: Str) -> Bool {
 // A time of day is passed over, as in "from 9am on 1 March".
 fn leads_in(word: Str) -> Bool {
   word is "on" | "of" | "at" | "the" | "to" | "by" | "for" | "with" | "date" | "is" | "be" | ","
-      | "midnight" | "noon" | "midday"
+    or is_time_of_day(word)
+}
+
+fn is_time_of_day(word: Str) -> Bool {
+  word is "midnight" | "noon" | "midday"
     or (words.has_digit(word) and (word.has(':') or word.ends_with("am") or word.ends_with("pm")))
 }
 
@@ -190,32 +214,6 @@ fn relative_date(text: [Text], at: Int, today: Date, role: Role) -> Phrase? {
 
 fn days_until(day_of_week: Int, today: Date) -> Int {
   1 + (day_of_week - today.weekday() - 1).floor_mod(7)
-}
-
-// The client asks for a date, but a person has to work out which.
-fn vague_date(text: [Text], at: Int, role: Role, has_lead_in: Bool) -> Phrase? {
-  (before, word, next) = (word_at(text, at - 1), word_at(text, at), word_at(text, at + 1))
-  is_period = word is "next" | "this" | "last" and next is "week" | "month" | "year" | "renewal"
-  is_delay =
-    word == "in" and word_at(text, at + 2) is "day" | "days" | "week" | "weeks" | "month" | "months"
-  is_event = word is "renewal" | "inception" | "completion" | "end"
-    and (role == :start or before is "at" | "on")
-  is_day_alone = has_lead_in
-    and day_number(word) is not none
-    and small(word) is none
-    and next is "" | "," | "and" | "of" | "please" | "onwards" | "to" | "until"
-  is_month_alone = month_named(word) is not none
-    and not is_street(next)
-    and (role == :start or before is "in" | "of" | "early" | "mid" | "late" or is_range(before))
-  if not (is_period or is_delay or is_event or is_day_alone or is_month_alone) { return none }
-  size = if is_delay { 3 } else if is_period { 2 } else { 1 }
-  Phrase { role, date: none, is_relative: true, end: at + size }
-}
-
-fn is_range(word: Str) -> Bool {
-  word.cut('-') is (first, some(last))
-    and day_number(first) is not none
-    and day_number(last) is not none
 }
 
 fn is_street(word: Str) -> Bool {

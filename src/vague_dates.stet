@@ -1,0 +1,297 @@
+// Finds timing that isn't just one day, such as "a week on Monday" or "at month end". The client
+// asks for a date, but a person has to work out which.
+part of dates
+
+// Takes in the rest of the timing, so that no day in it is later read by itself.
+fn vague_phrase(text: [Text], opened: Int, calendar: Calendar, role: Role) -> Phrase {
+  var end = opened, at = opened
+  loop {
+    if one_day(text, at, calendar, :plain) is some(day) {
+      // "At renewal on 1 March" goes on to say which day it means.
+      if at > end and not day.is_relative and leads_to_day(word_at(text, at - 1)) { break }
+      end = day.end
+    } else if is_timing_word(text, at) {
+      end = at + 1
+    } else if not is_link(word_at(text, at)) {
+      break
+    }
+
+    at = max(at + 1, end)
+  }
+
+  Phrase { role, date: none, is_relative: true, end }
+}
+
+fn is_timing_word(text: [Text], at: Int) -> Bool {
+  (word, next) = (word_at(text, at), word_at(text, at + 1))
+  is_unit(word)
+    or is_season(word)
+    or is_event(word)
+    or is_misspelled(word)
+    or month_named(word) is not none
+    or word is "next" | "this" | "last" | "end" | "now" | "time" | "later" | "earlier"
+    or (is_count(word) and (is_unit(next) or resembles_month(next)))
+    or (day_number(word) is not none and small(word) is none)
+}
+
+fn is_link(word: Str) -> Bool {
+  leads_to_day(word) or word is "the" | "a" | "of" | "in" | "or" | "plus" | "after" | "before"
+}
+
+fn leads_to_day(word: Str) -> Bool {
+  word is "on" | "from" | "starting" | "commencing" | "beginning"
+}
+
+fn leads_to_vague(word: Str) -> Bool {
+  word is "or" | "no" | "not" | "earlier" | "later" | "early" | "late" | "in" | "over" | "upon"
+    | "the" | "bank"
+}
+
+// "not until 1 March"
+fn is_postponed(text: [Text], at: Int) -> Bool {
+  word_at(text, at) is "until" | "till" and word_at(text, at - 1) is "not" | "wait"
+}
+
+// Whether the words after a day make it part of something longer, as in "tomorrow week".
+fn goes_on(text: [Text], day: Phrase) -> Bool {
+  is_set_off = word_at(text, day.end) is "," | "morning" | "afternoon" | "evening" | "night"
+  at = if is_set_off { day.end + 1 } else { day.end }
+  (word, next) = (word_at(text, at), word_at(text, at + 1))
+  if word == "or" or (word == "at" and word_at(text, at + 2) is "earliest" | "latest") {
+    return true
+  }
+
+  if weekday(word_at(text, day.end - 1)) is not none and says_which(text, at) { return true }
+  not is_set_off and match word {
+    "plus" | "minus" => span_end(text, at + 1) is not none
+    "next" | "last" => is_unit(next)
+    "week" | "fortnight" => day.is_relative
+    "in" => day.is_relative and span_end(text, at + 1) is not none
+    else => month_named(word) is not none  // "1/2 March"
+  }
+}
+
+// Whether the words after a weekday say which one it is, as "after next" and "the 18th" do.
+fn says_which(text: [Text], at: Int) -> Bool {
+  (word, next) = (word_at(text, at), word_at(text, at + 1))
+  match word {
+    "after" | "before" | "following" => not is_time_of_day(next)
+    "of" | "in" => is_timing_word(text, if next == "the" { at + 2 } else { at + 1 })
+    "the" => day_number(next) is not none
+    "last" => true
+    else =>
+      is_period(text, at, :plain) or (day_number(word) is not none and next is not ("am" | "pm"))
+  }
+}
+
+// If vague timing begins at this word, returns the position after the words that show it.
+fn vague_opening(text: [Text], at: Int, calendar: Calendar, role: Role, has_lead_in: Bool) -> Int? {
+  if offset_end(text, at) is some(end) { return end }
+  if bound_end(text, at, calendar, has_lead_in) is some(end) { return end }
+  if word_at(text, at) == "new" and is_occasion(text, at, role) { return at + 2 }
+  if names_time(text, at, role, has_lead_in) { at + 1 } else { none }
+}
+
+// "in a fortnight", "a week today", "two days after", "the week of"
+fn offset_end(text: [Text], at: Int) -> Int? {
+  word = word_at(text, at)
+  if word == "w/c" { return at + 1 }
+  if word is "in" | "next" {
+    end = try span_end(text, at + 1)
+    return if word_at(text, end - 1) == "years" { none } else { end }  // "No claims in 5 years"
+  }
+
+  // "Jo Day from 1 March" and "£50 per week from 1 March" have no offset.
+  before = word_at(text, at - 1)
+  is_bare_unit = is_unit(word) and (before == "the" or (word == "week" and before != "per"))
+  end = span_end(text, at) else if is_bare_unit { at + 1 } else { return none }
+  next = word_at(text, end)
+
+  // Nor do "aged 25 years from 1 March" and "for two weeks from 1 March".
+  if word_at(text, end - 1) == "years" and word_at(text, end + 1) is not ("today" | "now") {
+    return none
+  }
+
+  if leads_to_day(next) and next != "on" and is_duration(text, at) { return none }
+  if next is "today" | "tomorrow" | "yesterday" | "later" | "earlier" | "time" { return end }
+  is_offset = next is "after" | "before" | "prior" | "following" | "ago" | "of" | "ending"
+    or (leads_to_day(next) and may_begin_day(word_at(text, end + 1)))
+  if is_offset { end + 1 } else if may_begin_day(next) { end } else { none }
+}
+
+fn is_duration(text: [Text], at: Int) -> Bool {
+  text[..at].last_items(5).last_where(word => not is_count(word) and word is not ("the" | "next"))
+    is some("for")
+}
+
+fn may_begin_day(word: Str) -> Bool {
+  word is "today" | "tomorrow" | "now" | "then" | "next" | "this" | "the"
+    or weekday(word) is not none
+    or month_named(word) is not none
+    or word.get(0) is some('0'..='9')
+}
+
+// "a week", "a couple of days"
+fn span_end(text: [Text], at: Int) -> Int? {
+  for end in at..at + 4 {
+    if not is_count(word_at(text, end)) { return none }
+    if is_unit(word_at(text, end + 1)) { return end + 2 }
+  }
+
+  none
+}
+
+// "after Easter", "around 1 March", "1 or 2 March"
+fn bound_end(text: [Text], at: Int, calendar: Calendar, has_lead_in: Bool) -> Int? {
+  (word, next) = (word_at(text, at), word_at(text, at + 1))
+  is_range = day_number(word) is not none
+    and (next == "or" or (has_lead_in and next is "and" | "to" | "until" | "till"))
+  is_side = word is "after" | "before" | "prior"
+  is_rough = word is "around" | "about" | "approximately" | "approx" | "than" | "between"
+  if not (is_range or is_side or is_rough) { return none }
+
+  var from = if is_range or next == "to" { at + 2 } else { at + 1 }
+  if word_at(text, from) == "the" { from += 1 }
+  if one_day(text, from, calendar, :plain) is some(day) { return day.end }
+  is_bound = not is_range
+    and (span_end(text, from) is not none
+      or names_time(text, from, if is_side { :start } else { :plain }, has_lead_in: true))
+  if is_bound { from + 1 } else { none }
+}
+
+// Whether the word names a time, or begins to, without naming a day.
+fn names_time(text: [Text], at: Int, role: Role, has_lead_in: Bool) -> Bool {
+  is_period(text, at, role)
+    or is_occasion(text, at, role)
+    or is_partial_date(text, at, role, has_lead_in)
+    or is_mistyped_date(text, at, role)
+}
+
+// "next week", "month end", "the first Monday", "from then"
+fn is_period(text: [Text], at: Int, role: Role) -> Bool {
+  (before, word, next) = (word_at(text, at - 1), word_at(text, at), word_at(text, at + 1))
+  match word {
+    "next" | "this" | "last" | "coming" => is_unit(next) or is_season(next) or next == "renewal"
+    "that" | "same" => next is "day" | "date" | "point"
+    "following" | "every" => is_unit(next) or weekday(next) is not none
+    "first" | "second" | "third" | "fourth" => is_unit(next)
+      or weekday(next) is not none
+      or month_named(next) is not none
+      or (next == "of" and is_unit(word_at(text, at + 3)))
+    "end" | "middle" => role == :start
+      or before is "at" | "on"
+      or (next == "of" and (before is "the" | "by" | "" | "," or is_unit(word_at(text, at + 2))))
+    "then" => before is "from" | "by" | "effective" | "of"
+    "day" if before == "the" => next is "it" | "he" | "she" | "we" | "i" | "they" | "the" | "that"
+    else => (is_unit(word) and (role == :start or next == "end"))
+      or (word.cut('-') is (first, some(last))
+        and ((is_unit(first) and last == "end")
+          or (first == "mid" and (is_unit(last) or month_named(last) is not none))))
+  }
+}
+
+// "at renewal", "on delivery", "over the weekend", "Easter Monday"
+fn is_occasion(text: [Text], at: Int, role: Role) -> Bool {
+  (word, next) = (word_at(text, at), word_at(text, at + 1))
+  if word is "easter" | "good" | "holiday" | "whit" and weekday(next) is not none { return true }
+  is_new_year = word == "new" and next == "year"
+  if not (is_event(word) or is_season(word) or is_new_year) { return false }
+
+  lead = text[..at].last_items(4)
+      .last_where(each => each is not ("the" | "its" | "date" | "of" | "bank"))
+    else ""
+  is_led = role == :start
+    or lead is "at" | "on" | "upon"
+    or (not is_event(word) and lead is "in" | "over" | "by" | "during")
+    or (is_season(word) and lead == "for")
+  is_led and (is_new_year or word is "renewal" | "inception" | "completion" or ends_timing(next))
+}
+
+// "the 15th", "in March", "1-5 March"
+fn is_partial_date(text: [Text], at: Int, role: Role, has_lead_in: Bool) -> Bool {
+  (before, word, next) = (word_at(text, at - 1), word_at(text, at), word_at(text, at + 1))
+  is_day_alone = has_lead_in
+    and day_number(word) is not none
+    and small(word) is none
+    and (next is "" | "," | "and" | "of" | "please" | "onwards" | "to" | "until" | "or" | "if"
+        | "at"
+      or weekday(next) is not none)
+  is_month_alone = month_named(word) is not none
+    and not is_street(next)
+    and (role == :start or before is "in" | "of" | "early" | "mid" | "late" or is_range(before))
+  is_day_alone or is_month_alone
+}
+
+fn is_range(word: Str) -> Bool {
+  word.cut('-') is (first, some(last))
+    and day_number(first) is not none
+    and day_number(last) is not none
+}
+
+const day_chars = ascii_set("0123456789-/")
+
+// "1 Febuary", "1Feb", "1/2/202"
+fn is_mistyped_date(text: [Text], at: Int, role: Role) -> Bool {
+  (word, next) = (word_at(text, at), word_at(text, at + 1))
+  if is_misspelled(word) or (day_number(word) is not none and is_misspelled(next)) { return true }
+
+  // Without "from" or "on", these are likelier to be part of an address.
+  if role != :start and word_at(text, at - 1) != "on" { return false }
+  if not words.has_digit(word) { return false }
+  after = word_at(text, at + 2)
+  word.count("/") == 2
+    or month_named(word.trim_chars(day_chars)) is not none
+    or (day_number(word) is not none
+      and resembles_month(next)
+      and (ends_timing(after) or full_year(after) is not none))
+}
+
+// Whether the word before this one stands by itself, as it doesn't in "Spring Cottage".
+fn ends_timing(next: Str) -> Bool {
+  next is "" | "or" | "but" | "onwards" | "next" | "day" | "eve" | "break"
+    or is_season(next)
+    or vocabulary.is_filler(next)
+    or vocabulary.action_of(next) is not none
+}
+
+// Only the long names are far enough from other words to be known by themselves.
+fn is_misspelled(word: Str) -> Bool {
+  if word.size < 6 or month_named(word) is not none or weekday(word) is not none { return false }
+  (word.ends_with("day") and word.first_bytes(2) is "mo" | "tu" | "we" | "th" | "fr" | "sa")
+    or (word != "tomorrow"
+      and ["tomorrow", "january", "february", "september", "october", "november", "december"].any(
+        name => is_near(word, name)
+      ))
+}
+
+fn resembles_month(word: Str) -> Bool {
+  word.size >= 4 and time.month_names.any(name => is_near(word, name.lower_ascii()))
+}
+
+// Whether they begin alike, and differ only in a run of two letters at most.
+fn is_near(word: Str, name: Str) -> Bool {
+  same = word.common_prefix(name).size
+  same > 0 and max(word.size, name.size) - same - word[same..].common_suffix(name[same..]).size <= 2
+}
+
+fn is_count(word: Str) -> Bool {
+  word is "a" | "an" | "one" | "two" | "three" | "four" | "five" | "six" | "seven" | "eight"
+      | "nine" | "ten" | "twelve" | "fourteen" | "thirty" | "few" | "couple" | "of" | "several"
+      | "another" | "further" | "extra" | "working" | "business"
+    or small(word) is not none
+}
+
+fn is_unit(word: Str) -> Bool {
+  word is "hours" | "day" | "days" | "week" | "weeks" | "fortnight" | "month" | "months" | "quarter"
+    | "year" | "years"
+}
+
+fn is_event(word: Str) -> Bool {
+  word is "renewal" | "inception" | "completion" | "delivery" | "collection" | "arrival" | "sale"
+    | "purchase" | "handover" | "exchange"
+}
+
+fn is_season(word: Str) -> Bool {
+  word is "weekend" | "easter" | "christmas" | "xmas" | "boxing" | "holiday" | "holidays" | "spring"
+    | "summer" | "autumn" | "winter"
+}
