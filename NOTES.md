@@ -58,4 +58,6 @@
   "Monday" and "next Monday" are both the first Monday after the message.
 - Timing that isn't read in full as one day is listed as unclear: "from renewal", "31 February",
   "at month end", "a week on Monday", "after 1 March", "1 March or later", "from 1 Febuary".
+- So is a request that waits on something ("when it is sold"), unless it has a calendar date or a
+  starting date too. "When you can" and "let me know when it's done" aren't timing.
 - A time of day, or how long cover lasts ("for two weeks from Monday"), leaves the date as it is.

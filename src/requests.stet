@@ -4,6 +4,7 @@ import unicode
 import ./book { Book, Policy }
 import ./changes { Change }
 import ./clauses { Clause, Clauses }
+import ./conditions
 import ./dates { Asked, Calendar }
 import ./sentences
 import ./terms { Term }
@@ -72,11 +73,17 @@ const max_wording_columns = 400
 // Returns none for a disclaimer.
 fn Sentence.read(text: Str, book: Book, calendar: Calendar) -> Sentence? {
   said = words.split(text)
-  found = terms.read(text, book, calendar)
+  var found = terms.read(text, book, calendar)
   is_specific = found.any(term => term is :policy(_) | :registration(_))
   if vocabulary.is_small_print(said) and not is_specific { return none }
 
-  parts = if sentences.is_subject(text) { Clauses {} } else { clauses.split(found) }
+  var parts = if sentences.is_subject(text) { Clauses {} } else { clauses.split(found) }
+  if not parts.asking.is_empty() {
+    timed = conditions.dated(found)
+    if timed != found { parts = clauses.split(timed) }
+    found = timed
+  }
+
   has_start = found.any(term => term is :date(phrase) and phrase.role == :start)
   is_about_change = said.any(word => vocabulary.ties_date_to_change(word)) or not has_details(found)
   Sentence {

@@ -88,8 +88,41 @@ fn says_which(text: [Text], at: Int) -> Bool {
 fn vague_opening(text: [Text], at: Int, calendar: Calendar, role: Role, has_lead_in: Bool) -> Int? {
   if offset_end(text, at) is some(end) { return end }
   if bound_end(text, at, calendar, has_lead_in) is some(end) { return end }
+  if role == :start and opens_condition(text, at) { return at + 1 }
   if word_at(text, at) == "new" and is_occasion(text, at, role) { return at + 2 }
   if names_time(text, at, role, has_lead_in) { at + 1 } else { none }
+}
+
+// Whether the word makes something wait, as "when" does in "when it's sold" and not "when you can".
+pub fn opens_condition(text: [Text], at: Int) -> Bool {
+  (before, next) = (word_at(text, at - 1), word_at(text, at + 1))
+  match word_at(text, at) {
+    "when" | "whenever" | "upon" | "before" | "within" | "pending" => names_a_wait(text, at + 1)
+    "once" => before != "at" and names_a_wait(text, at + 1)
+    "as" => next == "soon" and names_a_wait(text, at + 3)
+    "after" => before is not ("look" | "looks")
+      and not text[at..].first_items(3).any(word => vocabulary.is_about_contact(word))
+      and names_a_wait(text, at + 1)
+    "later" | "shortly" => next is "" | "," | "and" | "on" | "please"
+
+    // A starting word that no date was read after, as in "effective date: TBC".
+    "effective" | "wef" | "starting" | "commencing" | "backdated" => next is not ("straight"
+        | "right" | "as" | "at" | "when" | "once")
+      and names_a_wait(text, at + 1)
+    else => false
+  }
+}
+
+fn names_a_wait(text: [Text], at: Int) -> Bool {
+  word = word_at(text, at)
+  is_politeness = word == "you"
+    and (word_at(text, at + 1) is "can" | "could" | "are"
+      or word_at(text, at + 2) is "time"
+      or word_at(text, at + 3) is "chance" | "moment" | "minute")
+  not is_politeness
+    and not is_time_of_day(word)
+    and word is not ("" | "," | "and" | "please" | "possible" | "convenient" | "done" | "again"
+      | "more")
 }
 
 // "in a fortnight", "a week today", "two days after", "the week of"

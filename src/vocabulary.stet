@@ -54,6 +54,13 @@ pub fn is_everyday_verb(word: Str) -> Bool {
   word is "include" | "included" | "update" | "updated" | "delete" | "deleted" | "correct" | "take"
 }
 
+// These speak of getting in touch, and not of the change itself.
+pub fn is_about_contact(word: Str) -> Bool {
+  word is "confirm" | "know" | "advise" | "tell" | "send" | "email" | "reply" | "call" | "ring"
+    | "phone" | "invoice" | "discussed" | "agreed" | "said" | "speaking" | "talking"
+    | "conversation"
+}
+
 pub fn is_greeting(word: Str) -> Bool { word is "hi" | "hello" | "dear" | "good" | "morning" }
 
 pub fn is_preposition(word: Str) -> Bool {
