@@ -144,7 +144,7 @@ test "a day is the date only if it's the whole of the timing" {
     3 working days after _ | two months from _ | a year from _ | the week of _ | week commencing _
     w/c _ | after _ | before _ | around _ | on or about _ | no earlier than _
     between _ and Easter | the end of _ | _ or later | _ or when it arrives | delivery or _
-    _ at the earliest | _ next year | _ plus 2 days
+    _ at the earliest | _ next year | _ plus 2 days | a week before _ | within 7 days of _
     """)
   expect_timing(longer.replace("_", day), "?")
 }
@@ -154,7 +154,7 @@ test "a weekday that's pinned down by other words isn't the next one" {
     _ week | _ fortnight | _ next week | _ morning of next week | next week from _
     the _ after next | the _ before Easter | the first _ in March | the last _ of the month
     the following _ | the 2nd _ | _ in two weeks | _ 18th | _, the 18th | _ 1 Febuary | Easter _
-    bank holiday _
+    bank holiday _ | a week last _
     """)
   expect_timing(longer.replace("_", each("Monday", "Fri")), "?")
 }
@@ -169,9 +169,18 @@ test "timing that names no day is never taken for no date" {
     on the date of sale | on the day it arrives | when it arrives | once we have the keys
     as soon as it arrives | after the auction | before we collect it | from then | from that date
     on 1 Febuary | on Febuary 1st | on 1 Marhc | on 1Feb | on 1/2/202 | tommorow | on Wensday
-    1 or 2 March | from 1 to 5 March | from 1/2 March
+    1 or 2 March | from 1 to 5 March | from 1/2 March | in two or three weeks | in 100 days
+    from the first | on the twentieth | on his birthday | at half term
     """)
   expect_timing(timing, "?")
+}
+
+test "looser timing counts in the request's own sentence" {
+  timing = one_of("""
+    on the date it is sold | the moment it's sold | following the sale | on expiry | on Sat | later
+    at a later date | in due course | within 7 days | effective TBC | but not until 1 March
+    """)
+  expect date_asked("Please add AB12 CDE to MOT-1001 {timing}") == "?"
 }
 
 test "words that only look like timing leave the date alone" {
@@ -180,9 +189,11 @@ test "words that only look like timing leave the date alone" {
     and let me know when it's done | and send the certificate once it's ready
     and confirm by the end of the week | until the end of the month | for two weeks
     for delivery work | (it's 3 years old) | (it's kept at Spring Cottage, Mill End)
+    with 6 months of warranty | for its first year | or let me know if you can't
     """)
   expect date_asked("Please add AB12 CDE to MOT-1001 {words}") == ""
   expect date_asked("Please add AB12 CDE to MOT-1001 on 1 March {words}") == "2027-03-01"
+  expect date_asked("Add AB12 CDE, 9,000 miles a year from 1 March") == "2027-03-01"
   expect found("Add Jo Day from 1 March") == ["MOT-1001 add: jo day on 2027-03-01"]
   expect found("Change the address from 1 Marsh View to 2 Easter Road")
     == ["MOT-1001 change address: 1 marsh view 2 easter road"]

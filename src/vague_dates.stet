@@ -31,7 +31,7 @@ fn is_timing_word(text: [Text], at: Int) -> Bool {
     or month_named(word) is not none
     or word is "next" | "this" | "last" | "end" | "now" | "time" | "later" | "earlier"
     or (is_count(word) and (is_unit(next) or resembles_month(next)))
-    or (day_number(word) is not none and small(word) is none)
+    or is_ordinal(word)
 }
 
 fn is_link(word: Str) -> Bool {
@@ -44,7 +44,7 @@ fn leads_to_day(word: Str) -> Bool {
 
 fn leads_to_vague(word: Str) -> Bool {
   word is "or" | "no" | "not" | "earlier" | "later" | "early" | "late" | "in" | "over" | "upon"
-    | "the" | "bank"
+    | "the" | "his" | "her" | "half" | "bank"
 }
 
 // "not until 1 March"
@@ -57,7 +57,8 @@ fn goes_on(text: [Text], day: Phrase) -> Bool {
   is_set_off = word_at(text, day.end) is "," | "morning" | "afternoon" | "evening" | "night"
   at = if is_set_off { day.end + 1 } else { day.end }
   (word, next) = (word_at(text, at), word_at(text, at + 1))
-  if word == "or" or (word == "at" and word_at(text, at + 2) is "earliest" | "latest") {
+  is_alternative = word == "or" and next != "let" and not vocabulary.is_about_contact(next)
+  if is_alternative or (word == "at" and word_at(text, at + 2) is "earliest" | "latest") {
     return true
   }
 
@@ -103,7 +104,10 @@ pub fn opens_condition(text: [Text], at: Int) -> Bool {
     "after" => before is not ("look" | "looks")
       and not text[at..].first_items(3).any(word => vocabulary.is_about_contact(word))
       and names_a_wait(text, at + 1)
-    "later" | "shortly" => next is "" | "," | "and" | "on" | "please"
+    "later" | "shortly" => next is "" | "," | "and" | "on" | "please" | "date"
+    "date" | "moment" => before == "the" and next is "it" | "he" | "she" | "we" | "i" | "that"
+    "course" => before == "due"
+    "expiry" | "sat" | "sun" => before is "on" | "at" | "from" | "this" | "next"
 
     // A starting word that no date was read after, as in "effective date: TBC".
     "effective" | "wef" | "starting" | "commencing" | "backdated" => next is not ("straight"
@@ -130,7 +134,9 @@ fn offset_end(text: [Text], at: Int) -> Int? {
   word = word_at(text, at)
   if word == "w/c" { return at + 1 }
   if word is "in" | "next" {
-    end = try span_end(text, at + 1)
+    from = if word_at(text, at + 2) is "or" | "to" { at + 3 } else { at + 1 }
+    end = span_end(text, from)
+      else if is_unit(word_at(text, at + 2)) { at + 3 } else { return none }
     return if word_at(text, end - 1) == "years" { none } else { end }  // "No claims in 5 years"
   }
 
@@ -140,13 +146,14 @@ fn offset_end(text: [Text], at: Int) -> Int? {
   end = span_end(text, at) else if is_bare_unit { at + 1 } else { return none }
   next = word_at(text, end)
 
-  // Nor do "aged 25 years from 1 March" and "for two weeks from 1 March".
+  // Nor do "aged 25 years from 1 March", "for two weeks from 1 March" or "6 months of driving".
   if word_at(text, end - 1) == "years" and word_at(text, end + 1) is not ("today" | "now") {
     return none
   }
 
   if leads_to_day(next) and next != "on" and is_duration(text, at) { return none }
-  if next is "today" | "tomorrow" | "yesterday" | "later" | "earlier" | "time" { return end }
+  if next == "of" and not is_bare_unit and not may_begin_day(word_at(text, end + 1)) { return none }
+  if next is "later" | "earlier" | "time" { return end }
   is_offset = next is "after" | "before" | "prior" | "following" | "ago" | "of" | "ending"
     or (leads_to_day(next) and may_begin_day(word_at(text, end + 1)))
   if is_offset { end + 1 } else if may_begin_day(next) { end } else { none }
@@ -154,11 +161,11 @@ fn offset_end(text: [Text], at: Int) -> Int? {
 
 fn is_duration(text: [Text], at: Int) -> Bool {
   text[..at].last_items(5).last_where(word => not is_count(word) and word is not ("the" | "next"))
-    is some("for")
+    is some("for" | "period" | "miles")
 }
 
 fn may_begin_day(word: Str) -> Bool {
-  word is "today" | "tomorrow" | "now" | "then" | "next" | "this" | "the"
+  word is "today" | "tomorrow" | "yesterday" | "now" | "then" | "next" | "this" | "last" | "the"
     or weekday(word) is not none
     or month_named(word) is not none
     or word.get(0) is some('0'..='9')
@@ -207,7 +214,8 @@ fn is_period(text: [Text], at: Int, role: Role) -> Bool {
     "next" | "this" | "last" | "coming" => is_unit(next) or is_season(next) or next == "renewal"
     "that" | "same" => next is "day" | "date" | "point"
     "following" | "every" => is_unit(next) or weekday(next) is not none
-    "first" | "second" | "third" | "fourth" => is_unit(next)
+    "first" | "second" | "third" | "fourth" => next is "day" | "week" | "working"
+      or (next is "" | "," and role == :start)
       or weekday(next) is not none
       or month_named(next) is not none
       or (next == "of" and is_unit(word_at(text, at + 3)))
@@ -230,11 +238,11 @@ fn is_occasion(text: [Text], at: Int, role: Role) -> Bool {
   is_new_year = word == "new" and next == "year"
   if not (is_event(word) or is_season(word) or is_new_year) { return false }
 
-  lead = text[..at].last_items(4)
-      .last_where(each => each is not ("the" | "its" | "date" | "of" | "bank"))
-    else ""
+  lead = text[..at].last_items(4).last_where(
+    each => each is not ("the" | "its" | "his" | "her" | "date" | "of" | "bank" | "half")
+  ) else ""
   is_led = role == :start
-    or lead is "at" | "on" | "upon"
+    or lead is "at" | "on" | "upon" | "following"
     or (not is_event(word) and lead is "in" | "over" | "by" | "during")
     or (is_season(word) and lead == "for")
   is_led and (is_new_year or word is "renewal" | "inception" | "completion" or ends_timing(next))
@@ -244,8 +252,7 @@ fn is_occasion(text: [Text], at: Int, role: Role) -> Bool {
 fn is_partial_date(text: [Text], at: Int, role: Role, has_lead_in: Bool) -> Bool {
   (before, word, next) = (word_at(text, at - 1), word_at(text, at), word_at(text, at + 1))
   is_day_alone = has_lead_in
-    and day_number(word) is not none
-    and small(word) is none
+    and is_ordinal(word)
     and (next is "" | "," | "and" | "of" | "please" | "onwards" | "to" | "until" | "or" | "if"
         | "at"
       or weekday(next) is not none)
@@ -253,6 +260,13 @@ fn is_partial_date(text: [Text], at: Int, role: Role, has_lead_in: Bool) -> Bool
     and not is_street(next)
     and (role == :start or before is "in" | "of" | "early" | "mid" | "late" or is_range(before))
   is_day_alone or is_month_alone
+}
+
+fn is_ordinal(word: Str) -> Bool {
+  (day_number(word) is not none and small(word) is none)
+    or word is "fifth" | "sixth" | "seventh" | "eighth" | "ninth" | "tenth" | "eleventh" | "twelfth"
+    or word.ends_with("teenth")
+    or word.ends_with("tieth")
 }
 
 fn is_range(word: Str) -> Bool {
@@ -272,7 +286,7 @@ fn is_mistyped_date(text: [Text], at: Int, role: Role) -> Bool {
   if role != :start and word_at(text, at - 1) != "on" { return false }
   if not words.has_digit(word) { return false }
   after = word_at(text, at + 2)
-  word.count("/") == 2
+  (word.count("/") == 2 and ends_timing(next))
     or month_named(word.trim_chars(day_chars)) is not none
     or (day_number(word) is not none
       and resembles_month(next)
@@ -321,10 +335,10 @@ fn is_unit(word: Str) -> Bool {
 
 fn is_event(word: Str) -> Bool {
   word is "renewal" | "inception" | "completion" | "delivery" | "collection" | "arrival" | "sale"
-    | "purchase" | "handover" | "exchange"
+    | "purchase" | "handover" | "exchange" | "birthday"
 }
 
 fn is_season(word: Str) -> Bool {
   word is "weekend" | "easter" | "christmas" | "xmas" | "boxing" | "holiday" | "holidays" | "spring"
-    | "summer" | "autumn" | "winter"
+    | "summer" | "autumn" | "winter" | "term"
 }
