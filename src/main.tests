@@ -218,3 +218,19 @@ test "a day that's only part of the timing isn't the date" with scenarios {
     expect effective("Please add AB12 CDE to MOT-1001 {timing}.") == expected
   })
 }
+
+test "a date in a passing remark isn't the one that's asked for" with scenarios {
+  with_tool(() => {
+    add = "Please add AB12 CDE to MOT-1001"
+    (body, expected) = each(
+      ("{add}, the MOT runs out on 3 March.", unclear),
+      ("{add} and call me tomorrow.", unclear),
+      ("{add} as per your quote of 22 December.", unclear),
+      ("As I said yesterday, please add AB12 CDE to MOT-1001.", unclear),
+      ("{add} from 1 February, the MOT runs out on 3 March.", "2027-02-01, as asked"),
+      ("{add} on 3 March.", "2027-03-03, as asked"),
+      ("{add} and confirm by Friday.", day_sent),
+    )
+    expect effective(body) == expected
+  })
+}
