@@ -60,4 +60,9 @@
   "at month end", "a week on Monday", "after 1 March", "1 March or later", "from 1 Febuary".
 - So is a request that waits on something ("when it is sold"), unless it has a calendar date or a
   starting date too. "When you can" and "let me know when it's done" aren't timing.
+- A remark begins at punctuation or at a word such as "and", "as" or "which". Words that only name
+  more things ("and Al", "a Ford Transit") go on with the request. In doubt, it's a remark.
+- A remark's date makes even "on 3 March" unclear, in every request of its sentence. For a request
+  with no date of its own, so does a remark in the sentence that gives its details, and a starting
+  date in a nearby sentence or the subject wins over either.
 - A time of day, or how long cover lasts ("for two weeks from Monday"), leaves the date as it is.

@@ -41,6 +41,11 @@ pub fn date_in(text: [Term]) -> Asked {
   dates.choose(text.filter_map(term => if term is :date(phrase) { phrase } else { none }))
 }
 
+// The date that a starting word gives, such as "from" or "effective".
+pub fn starting_date(text: [Term]) -> Asked {
+  date_in(text.filter(term => term is :date(phrase) and phrase.role == :start))
+}
+
 pub fn is_registration(term: Term) -> Bool { term is :registration(_) }
 
 pub fn detail(term: Term) -> Text? {

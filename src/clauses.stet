@@ -7,6 +7,8 @@ pub data Clause {
   action: Action,
   before: List<Term>,  // What comes ahead of the asking, as in "We have a new van, ...".
   asked: List<Term>,   // The rest, without its verb.
+  cue_at: Int,         // Where in the sentence the asking begins.
+  verb_at: Int,
 }
 
 pub data Clauses {
@@ -31,7 +33,14 @@ pub fn split(sentence: [Term]) -> Clauses {
       opening = max(cue, start)
       asked = sentence[opening..at] + sentence[at + 1..end]
       before = sentence[start..opening]
-      clauses.asking.push(Clause { verb: word_in(sentence, at), action, before, asked })
+      clauses.asking.push(Clause {
+        verb: word_in(sentence, at),
+        action,
+        before,
+        asked,
+        cue_at: opening,
+        verb_at: at,
+      })
     } else {
       clauses.has_others = true
     }

@@ -61,7 +61,9 @@ test "a part that doesn't ask is left out, and noted" {
   clauses = clauses_of(
     each("Add Jo but do not remove Al", "Add Jo and cancel the rest", "Add Jo, we changed staff")
   )
-  expect clauses.asking == [Clause { verb: "add", action: :add, before: [], asked: [:word("jo")] }]
+  expect clauses.asking == [
+    Clause { verb: "add", action: :add, before: [], asked: [:word("jo")], cue_at: 0, verb_at: 0 },
+  ]
   expect clauses.has_others
 }
 

@@ -13,6 +13,7 @@ pub type Role =
   | start      // "from 1 March"
   | plain      // "on 1 March"
   | unrelated  // "born 1 March 1990", "until 5 March"
+  | aside      // "the MOT runs out on 1 March", which only the whole sentence shows
 
 pub data Phrase {
   role: Role,
@@ -27,7 +28,7 @@ pub type Asked = not_given | on(Date) | unclear
 // Picks the date that's asked for among those in a request. "From 1 March" beats "on 1 March",
 // which beats a bare "today". If the best ones disagree, there's no telling.
 pub fn choose(phrases: [Phrase]) -> Asked {
-  best = phrases.filter(each => each.role != :unrelated).max_by(rank) else return :not_given
+  best = phrases.filter(each => rank(each) > 0).max_by(rank) else return :not_given
   is_disputed = phrases.any(each => rank(each) == rank(best) and each.date != best.date)
   if best.date is some(date) and not is_disputed { :on(date) } else { :unclear }
 }
@@ -36,7 +37,7 @@ fn rank(phrase: Phrase) -> Int {
   match phrase.role {
     :start => 3
     :plain => if phrase.is_relative { 1 } else { 2 }
-    :unrelated => 0
+    :unrelated | :aside => 0
   }
 }
 
@@ -95,6 +96,7 @@ fn lead_in(text: [Text], at: Int) -> (Role, Int) {
   var from = at
   while from < at + max_lead_in {
     (word, next) = (word_at(text, from), word_at(text, from + 1))
+    if word == "immediate" and next == "effect" { return (:start, from) }
     if says_start(word) or (word == "as" and next is "of" | "at") {
       is_about_mail = word == "from" and word_at(text, from - 1) is "email" | "letter" | "call"
       role = if is_about_mail { :unrelated } else { :start }

@@ -55,7 +55,7 @@ test "a date with no year is the next one, unless one has just passed" {
 
 test "relative dates count from the day the message was sent" {
   expect reading(each("from today", "effective immediately", "from now")) == "start 2027-01-07"
-  expect reading("with immediate effect") == "plain 2027-01-07"
+  expect reading("with immediate effect") == "start 2027-01-07"
   expect reading("tomorrow") == "plain 2027-01-08"
   expect reading(each("on Monday", "next Monday")) == "plain 2027-01-11"
   expect reading("Thursday") == "plain 2027-01-14"

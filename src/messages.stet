@@ -43,7 +43,8 @@ pub fn read(source: Mail, book: Book, is_month_first: Bool) -> Message {
   around = Surroundings {
     subject: subject_terms,
     last_resort: named_in_quotes.map(policy => :policy(policy)),
-    asked: if is_subject_own { starting_date(subject_terms) } else { :not_given },
+    // A subject's other dates are as likely to be when it was written.
+    asked: if is_subject_own { changes.starting_date(subject_terms) } else { :not_given },
   }
 
   var own = requests.read(own_lines, book, calendar, around)
@@ -59,11 +60,6 @@ pub fn read(source: Mail, book: Book, is_month_first: Bool) -> Message {
 
   message.add(own, requests.read(quoted_lines, book, calendar, around_quote))
   message
-}
-
-// A subject's other dates are as likely to be when it was written.
-fn starting_date(subject: [terms.Term]) -> Asked {
-  changes.date_in(subject.filter(term => term is :date(phrase) and phrase.role == :start))
 }
 
 // A subject is often just a title, so it only counts as a request if it leaves nothing open.

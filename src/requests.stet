@@ -6,6 +6,7 @@ import ./changes { Change }
 import ./clauses { Clause, Clauses }
 import ./conditions
 import ./dates { Asked, Calendar }
+import ./remarks { Anchors }
 import ./sentences
 import ./terms { Term }
 import ./vocabulary
@@ -34,7 +35,12 @@ pub fn read(lines: [Str], book: Book, calendar: Calendar, around: Surroundings) 
 
   all_terms = paragraphs.flat_map(paragraph => paragraph.flat_map(sentence => sentence.terms))
   loose_dates = paragraphs.filter(paragraph => not paragraph.any(asks)).flat_map(shared_dates)
-  outside = Context { policies: policies_in(around.last_resort), asked: around.asked }
+  outside = Context {
+    policies: policies_in(around.last_resort),
+    asked: around.asked,
+    starting: around.asked,
+  }
+
   whole = outside.within(around.subject + all_terms, loose_dates)
 
   var findings = Findings {}
@@ -73,15 +79,16 @@ const max_wording_columns = 400
 // Returns none for a disclaimer.
 fn Sentence.read(text: Str, book: Book, calendar: Calendar) -> Sentence? {
   said = words.split(text)
-  var found = terms.read(text, book, calendar)
-  is_specific = found.any(term => term is :policy(_) | :registration(_))
+  placed = terms.place(said, book, calendar)
+  is_specific = placed.terms.any(term => term is :policy(_) | :registration(_))
   if vocabulary.is_small_print(said) and not is_specific { return none }
 
-  var parts = if sentences.is_subject(text) { Clauses {} } else { clauses.split(found) }
+  // The clauses show which timing is the request's, and are then cut again to take that in.
+  var parts = if sentences.is_subject(text) { Clauses {} } else { clauses.split(placed.terms) }
+  var found = remarks.set_aside(text, placed, anchors_of(placed.terms, parts.asking))
   if not parts.asking.is_empty() {
-    timed = conditions.dated(found)
-    if timed != found { parts = clauses.split(timed) }
-    found = timed
+    found = conditions.dated(found)
+    if found != placed.terms { parts = clauses.split(found) }
   }
 
   has_start = found.any(term => term is :date(phrase) and phrase.role == :start)
@@ -91,9 +98,30 @@ fn Sentence.read(text: Str, book: Book, calendar: Calendar) -> Sentence? {
     terms: found,
     clauses: parts,
     is_shared_date: parts.asking.is_empty()
-      and ((has_start and is_about_change) or said.any(word => word is "changes" | "action")),
+      and ((has_start and is_about_change) or said.any(word => speaks_of_all(word))),
   }
 }
+
+fn speaks_of_all(word: Str) -> Bool { word is "changes" | "action" }
+
+// A sentence that doesn't ask may still give a request its details or its date.
+fn anchors_of(sentence: [Term], asking: [Clause]) -> Anchors {
+  if asking.is_empty() {
+    lent = List
+      .filled_by(sentence.size, at => at)
+      .filter(at => is_identifier(sentence[at]) or speaks_of_all(terms.word_in(sentence, at)))
+    return Anchors { others: Set.of(lent) }
+  }
+
+  // A lone clause may get its details from the next sentence.
+  wanted = asking.filter(clause => asking.size == 1 or not changes.read(clause).is_empty())
+  Anchors {
+    cues: Set.of(wanted.map(clause => clause.cue_at)),
+    others: Set.of(wanted.map(clause => clause.verb_at)),
+  }
+}
+
+fn is_aside(term: Term) -> Bool { term is :date(phrase) and phrase.role == :aside }
 
 fn asks(sentence: Sentence) -> Bool { not sentence.clauses.asking.is_empty() }
 
@@ -149,16 +177,23 @@ fn completes(neighbor: Sentence, clause: Clause) -> Bool {
 }
 
 // What the nearest text that says anything says. A policy is none if it isn't on the book.
-type Context { policies: List<Policy?>, asked: Asked }
+type Context { policies: List<Policy?>, asked: Asked, starting: Asked }
 
 fn Context.within(self, naming: [Term], dating: [Term]) -> Context {
   (policies, asked) = (policies_in(naming), changes.date_in(dating))
+  starting = changes.starting_date(dating)
 
   // Two policies are enough to show that there's no single one.
   Context {
     policies: copy (if policies.is_empty() { @policies } else { policies }).first_items(2),
     asked: if asked == :not_given { @asked } else { asked },
+    starting: if starting == :not_given { @starting } else { starting },
   }
+}
+
+// The date of a request that gives none itself. Only a starting word wins over a remark's date.
+fn Context.date(self, has_aside: Bool) -> Asked {
+  if not has_aside { @asked } else if @starting == :not_given { :unclear } else { @starting }
 }
 
 fn policies_in(text: [Term]) -> List<Policy?> {
@@ -187,7 +222,11 @@ fn policies_of(clause: Clause, context: Context) -> List<Policy?> {
 }
 
 fn Findings.add_sentence(edit self, sentence: Sentence, context: Context) {
+  has_aside = sentence.terms.any(is_aside)
   for clause in sentence.clauses.asking {
+    // A clause may have borrowed another sentence's terms.
+    shared_date =
+      context.date(has_aside or clause.before.any(is_aside) or clause.asked.any(is_aside))
     wanted = changes.read(clause)
     if wanted.is_empty() {
       @doubt(:unread, sentence)
@@ -201,7 +240,7 @@ fn Findings.add_sentence(edit self, sentence: Sentence, context: Context) {
       }
 
       for (change, own_date) in wanted {
-        asked = if own_date == :not_given { context.asked } else { own_date }
+        asked = if own_date == :not_given { shared_date } else { own_date }
         @requests.push(Request { policy, change, asked, wording: sentence.wording })
       }
     }
@@ -222,6 +261,6 @@ fn is_unread(sentence: Sentence, dates_taken: Set<Asked>, calendar: Calendar) ->
     or sentence.terms.any(term => match term {
       :registration(_) | :word("£" | "$" | "€") => true
       :word(word) => vocabulary.hints_at_change(word)
-      else => false
+      else => is_aside(term)
     })
 }

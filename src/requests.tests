@@ -190,6 +190,7 @@ test "words that only look like timing leave the date alone" {
     and confirm by the end of the week | until the end of the month | for two weeks
     for delivery work | (it's 3 years old) | (it's kept at Spring Cottage, Mill End)
     with 6 months of warranty | for its first year | or let me know if you can't
+    as ours was written off after a crash
     """)
   expect date_asked("Please add AB12 CDE to MOT-1001 {words}") == ""
   expect date_asked("Please add AB12 CDE to MOT-1001 on 1 March {words}") == "2027-03-01"
@@ -227,7 +228,8 @@ test "a remark needs no punctuation, and may be in the sentence that gives the d
     Add AB12 CDE per your quote of 22 December | Add AB12 CDE at the price quoted yesterday
     Add AB12 CDE which arrives on Friday | Add the van AB12 CDE we collect on Friday
     Add AB12 CDE to MOT-1001 the lease runs out on 3 March
-    Add AB12 CDE following our chat yesterday
+    Add AB12 CDE following our chat yesterday | Add AB12 CDE call me tomorrow
+    Add AB12 CDE ready for its service on 3 March
     Please add the van. Its registration is AB12 CDE and the MOT runs out on 3 March.
     """)
   expect date_asked(body) == "?"
@@ -245,7 +247,9 @@ test "a request's own date is kept, however many parts the request has" {
     Change the address to 12 High St, Leeds, LS1 4AB on 3 March, thanks
     Raise the public and products liability limit to £5m on 3 March
     Add Jo on 3 March, born 1 May 1990, and confirm by Friday
-    We collect AB12 CDE on 3 March. Please add it.
+    Add Jo as main driver, at 9 am on 3 March | Add our van, white AB12 CDE to MOT-1001 on 3 March
+    Please add this van: Make: Ford Reg: AB12 CDE Date: 3 March
+    We collect AB12 CDE on 3 March. Please add it. | On 3 March please make these changes. Add Jo.
     """)
   listed = found(body)
   expect not listed.is_empty() and listed.all(line => line.ends_with(" on 2027-03-03"))

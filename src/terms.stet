@@ -13,16 +13,24 @@ pub type Term =
   | postcode(Text)
   | number(Text)
 
+// `starts` has the position of each term's first word.
+pub data Placed { terms: List<Term> = [], starts: List<Int> = [] }
+
 pub fn read(sentence: Str, book: Book, calendar: Calendar) -> List<Term> {
-  text = words.split(sentence)
-  var terms = List<Term>(), start = 0
+  place(words.split(sentence), book, calendar).terms
+}
+
+// The words come from `words.split`.
+pub fn place(text: [Text], book: Book, calendar: Calendar) -> Placed {
+  var placed = Placed {}, start = 0
   for found in book.find(text) {
-    terms.append(read_between(text[start..found.start], book, calendar))
-    terms.push(:policy(found.policy))
+    placed.add_words(text[start..found.start], start, book, calendar)
+    placed.add(:policy(found.policy), found.start)
     start = found.end
   }
 
-  terms + read_between(text[start..], book, calendar)
+  placed.add_words(text[start..], start, book, calendar)
+  placed
 }
 
 // Returns the plain word at this position, or "" if there's another kind of term or none.
@@ -30,15 +38,18 @@ pub fn word_in(terms: [Term], at: Int) -> Str {
   if terms.get(at) is some(:word(word)) { word } else { "" }
 }
 
-fn read_between(text: [Text], book: Book, calendar: Calendar) -> List<Term> {
-  var terms = List<Term>(), at = 0
+fn Placed.add(edit self, take term: Term, start: Int) {
+  @terms.push(term)
+  @starts.push(start)
+}
+
+fn Placed.add_words(edit self, text: [Text], offset: Int, book: Book, calendar: Calendar) {
+  var at = 0
   while at < text.size {
     (term, size) = term_at(text, at, book, calendar)
-    terms.push(term)
+    @add(term, offset + at)
     at += size
   }
-
-  terms
 }
 
 // Returns the term that begins at this word, and how many words it takes up.

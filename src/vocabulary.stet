@@ -61,6 +61,26 @@ pub fn is_about_contact(word: Str) -> Bool {
     | "conversation"
 }
 
+// A remark within a sentence may begin with one of these.
+pub fn opens_remark(word: Str) -> Bool {
+  word is "," | "and" | "but" | "so" | "because" | "since" | "if" | "although" | "though" | "while"
+    | "which" | "who" | "that" | "when" | "once" | "after" | "before" | "per" | "following"
+    | "further" | "regarding" | "re" | "quote" | "quoted" | "quotation" | "mot" | "due" | "sold"
+    | "ready"
+}
+
+// These can stand between the things that a request names, and say nothing of their own.
+pub fn links_things(word: Str) -> Bool { links.has(word) }
+
+const link_words = """
+  , a an the this that these both our my and also as to on onto off of for from in at with
+  new named additional following reg registration number policy cover insurance £ $ €
+  please kindly could can would i we you if possible ideally preferably urgent urgently hi hello dear
+  morning afternoon evening night onwards
+  """
+
+const links: Set<Text> = Set.of(link_words.words().map(word => "{word}"))
+
 pub fn is_greeting(word: Str) -> Bool { word is "hi" | "hello" | "dear" | "good" | "morning" }
 
 pub fn is_preposition(word: Str) -> Bool {

@@ -1,0 +1,140 @@
+// Tells a request's own dates from those in a passing remark, such as "call me tomorrow".
+import unicode
+import ./dates
+import ./terms { Term, word_in }
+import ./vocabulary
+import ./words
+
+// The positions of terms that are surely a request's, and of no remark.
+pub data Anchors {
+  cues: Set<Int> = Set(),  // Where the asking begins, so whatever comes before is another part.
+  others: Set<Int>,
+}
+
+// Returns the terms, with each remark's date set aside. If there is one, there's no telling which
+// date is meant, so the request's own are made unclear too, unless they have a starting word.
+pub fn set_aside(text: Str, read: terms.Placed, anchors: Anchors) -> List<Term> {
+  var sentence = read.terms
+  if anchors.others.is_empty() or not sentence.any(is_plain_date) { return sentence }
+  in_remark = find_remarks(sentence, anchors, Layout.of(text, read.starts))
+  if not in_remark.any(at => is_plain_date(sentence[at])) { return sentence }
+
+  for at in 0..sentence.size {
+    :date(phrase) = sentence[at] else continue
+    if phrase.role != :plain { continue }
+    role = if in_remark.has(at) { dates.Role.aside } else { :plain }
+    sentence[at] = :date(dates.Phrase { ..phrase, role, date: none })
+  }
+
+  sentence
+}
+
+fn is_plain_date(term: Term) -> Bool { term is :date(phrase) and phrase.role == :plain }
+
+// What the terms leave out of a sentence. The positions are those of terms.
+data Layout {
+  after_lead: Set<Int>,     // After a dash, a colon or an opening bracket.
+  after_bracket: Set<Int>,  // After a closing bracket.
+  names: Set<Text>,         // The words with a capital, but for the first and a form's labels.
+}
+
+fn Layout.of(text: Str, starts: [Int]) -> Layout {
+  names = unicode.words(text)[1..].filter(word => is_capitalized(word) and not word.ends_with(":"))
+  Layout {
+    after_lead: terms_after(text, ["(", "—", " - ", " – ", " -- ", ": "], starts),
+    after_bracket: terms_after(text, [")"], starts),
+    names: Set.of(names.flat_map(name => words.split(name))),
+  }
+}
+
+fn is_capitalized(word: Str) -> Bool {
+  word.char_list() is [first, _, ..] and unicode.is_upper(first) and word != word.upper_ascii()
+}
+
+fn terms_after(text: Str, marks: [Str], starts: [Int]) -> Set<Int> {
+  var broken = "{text}", word_starts = Set<Int>(), count = 0
+  for mark in marks { broken = broken.replace(mark, "{mark}\n") }
+  for piece in broken.lines() {
+    count += words.split(piece).size
+    word_starts.add(count)
+  }
+
+  Set.of(List.filled_by(starts.size, at => at).filter(at => word_starts.has(starts[at])))
+}
+
+// Cuts the sentence into parts, and returns the positions of the terms in those that are remarks.
+fn find_remarks(sentence: [Term], anchors: Anchors, layout: Layout) -> Set<Int> {
+  var in_remark = Set<Int>(), start = 0, is_anchored = false, was_remark = false
+  for at in 0..sentence.size {
+    if anchors.cues.has(at) or anchors.others.has(at) { is_anchored = true }
+    end = at + 1
+    is_cut = end == sentence.size
+      or layout.after_lead.has(end)
+      or layout.after_bracket.has(end)
+      or opens_part(sentence, end, is_anchored)
+      or anchors.cues.has(end)
+    if not is_cut { continue }
+
+    // The date in "MOT due: 3 March" belongs to the words before it.
+    part = sentence[start..end]
+    is_tail = was_remark
+      and (part == [:word(",")] or (layout.after_lead.has(start) and part[0] is :date(_)))
+    was_remark = not is_anchored
+      and (is_tail or not (only_names_things(part, layout.names) or ends_list(part)))
+    if was_remark {
+      in_remark.extend(List.filled_by(part.size, offset => start + offset))
+    }
+
+    start = end
+    is_anchored = false
+  }
+
+  in_remark
+}
+
+fn opens_part(sentence: [Term], at: Int, is_anchored: Bool) -> Bool {
+  match word_in(sentence, at) {
+    "as" => word_in(sentence, at + 1) is not ("a" | "an")
+    "i" | "we" | "he" | "she" | "they" => is_anchored
+    "for" | "until" | "till" => sentence[at - 1] is :date(_)
+    "the" | "its" | "it" | "our" | "my" => sentence[at - 1] is :policy(_)
+    word => vocabulary.opens_remark(word)
+      or (vocabulary.is_about_contact(word) and sentence[at - 1] is :policy(_) | :registration(_))
+  }
+}
+
+// "Jo, Al and the white van" goes on with a request, as words that say something new don't.
+fn only_names_things(part: [Term], names: Set<Text>) -> Bool {
+  for at, term in part {
+    if is_thing(term, names) or vocabulary.links_things(word_in(part, at)) { continue }
+    if word_in(part, at) is "am" | "pm" and part.get(at - 1) is some(:number(_)) { continue }
+    is_adjective = word_in(part, at - 1) is "a" | "an" | "the" | "our" | "my" | "as"
+      and part.get(at + 1) is some(next)
+      and next is not :date(_)
+      and is_thing(next, names)
+    if not is_adjective { return false }
+  }
+
+  true
+}
+
+fn is_thing(term: Term, names: Set<Text>) -> Bool {
+  :word(word) = term else return true
+  names.has(word) or words.has_digit(word) or vocabulary.topic_of(word) is not none
+}
+
+// "... and roof rack to MOT-1001", "... and products limit to £5m"
+fn ends_list(part: [Term]) -> Bool {
+  to = part.find_where(term => term is :word("to" | "from" | "off")) else return false
+  is_item = word_in(part, 0) == "and"
+    or (word_in(part, 0) == "," and part.any(term => term is :registration(_)))
+  has_verb = part.any(
+    term => term is :word(word)
+      and (vocabulary.is_about_contact(word)
+        or (vocabulary.action_of(word) else vocabulary.action_done(word)) is not none)
+  )
+  is_item
+    and not has_verb
+    and (part[to..].first_items(3).any(term => term is :policy(_) | :word("policy"))
+      or word_in(part, to - 1) is "limit" | "excess")
+}
