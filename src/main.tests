@@ -234,3 +234,27 @@ test "a date in a passing remark isn't the one that's asked for" with scenarios 
     expect effective(body) == expected
   })
 }
+
+test "paperwork makes no endorsement, and is shown" with scenarios {
+  with_tool(() => {
+    (invoice, footer) =
+      ("Please raise an invoice for the premium.", "Please add us to your safe list.")
+    expect report_lines([
+      "{add_van} {invoice}\n\nThanks,\nAnn\n\n{footer}",
+      "Please add XY70 ZZZ to MOT-1001 and confirm the premium.",
+    ])
+      == [
+        "MOT-1001 add vehicle: AB12CDE",
+        "Effective {day_sent}",
+        "Request \"{add_van}\"",
+        "First #1 2027-01-04 ann@x Van",
+        "Check #1 is listed under TO LOOK AT.",
+        "MOT-1001 add vehicle: XY70ZZZ",
+        "Effective {day_sent}",
+        "Request \"Please add XY70 ZZZ to MOT-1001 and confirm the premium.\"",
+        "First #2 2027-01-04 ann@x Van",
+        "May ask for something that isn't listed: \"{invoice}\"",
+        "May ask for something that isn't listed: \"{footer}\"",
+      ]
+  })
+}
