@@ -8,7 +8,8 @@
 3. An endorsement takes effect on the date the client asked for, or on the date of its earliest
    message if none was given. A later repeat never moves it, and it's never taken from part of a
    longer timing phrase.
-4. No message is dropped. One that names no policy on the book is reported.
+4. No message is dropped. One that names no policy on the book is reported, and a request that makes
+   no endorsement is still shown.
 5. Stripping quotes only removes a line that's marked as quoted or sits below a forward marker.
 
 ## Other rules
@@ -31,6 +32,8 @@
 **Requests**
 - A request asks to add, remove, change, raise, lower or replace something. A statement, a refusal,
   a question about cost or a cancellation makes no endorsement, and is shown to the handler.
+- A request is paperwork if that's what it changes ("raise an invoice for the van") or adds to ("add
+  the van to the invoice"). One that also names something insured to change is an endorsement.
 - Any sender can make a request, so the broker's own "please add" to an insurer counts as one.
 - A subject counts as a request only if the body has none, and the message is no reply or forward.
 - Vehicles that are added or removed are told apart by their British registrations, and each is an

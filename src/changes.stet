@@ -1,6 +1,7 @@
 // Boils a clause down to the change it asks for, so that equal changes are the same request.
 import ./clauses { Clause }
 import ./dates { Asked }
+import ./paperwork
 import ./terms { Term, word_in }
 import ./vocabulary { Action, Topic }
 
@@ -14,8 +15,9 @@ pub fn Change.label(self) -> Text {
 }
 
 // Returns each change with the date that the clause asks for, or nothing if it doesn't say what
-// to change. Adding or removing several vehicles is a change for each.
+// to change or is only about paperwork. Adding or removing several vehicles is a change for each.
 pub fn read(clause: Clause) -> List<(Change, Asked)> {
+  if paperwork.is_all_of(clause) { return [] }
   all = without_greeting(clause.before) + clause.asked
   topics = topics_in(all)
   if clause.action is :add | :remove
@@ -104,7 +106,9 @@ fn is_of_vehicles(clause: Clause) -> Bool {
   true
 }
 
-fn names_something(term: Term) -> Bool { detail(term) is not none or term is :word("him" | "her") }
+pub fn names_something(term: Term) -> Bool {
+  detail(term) is not none or term is :word("him" | "her")
+}
 
 // A vehicle's make and color are left out, since a repeat seldom describes it in the same words.
 fn vehicle_changes(action: Action, text: [Term]) -> List<(Change, Asked)> {

@@ -54,6 +54,21 @@ pub fn is_everyday_verb(word: Str) -> Bool {
   word is "include" | "included" | "update" | "updated" | "delete" | "deleted" | "correct" | "take"
 }
 
+// Whether the word, or it and the next, are about paying or corresponding. README.md lists them.
+pub fn is_paperwork(word: Str, next: Str) -> Bool {
+  word.trim_suffix("s") is "invoice" | "premium" | "payment" | "instalment" | "debit" | "billing"
+      | "refund" | "receipt" | "email" | "e-mail" | "mailing" | "newsletter" | "whitelist"
+      | "safelist"
+    or word == "contacts"
+    or (word, next) is ("bank" | "card", "details" | "account")
+      | ("the" | "our" | "my", "bill")
+      | ("standing", "order")
+      | ("credit", "note" | "card")
+      | ("safe" | "distribution" | "contact", "list")
+      | ("address", "book")
+      | ("phone", "number")
+}
+
 // These speak of getting in touch, and not of the change itself.
 pub fn is_about_contact(word: Str) -> Bool {
   word is "confirm" | "know" | "advise" | "tell" | "send" | "email" | "reply" | "call" | "ring"
