@@ -258,3 +258,13 @@ test "paperwork makes no endorsement, and is shown" with scenarios {
       ]
   })
 }
+
+test "quoted paperwork is shown, unless its own message shows it" with scenarios {
+  with_tool(() => {
+    invoice = "Please raise an invoice."
+    shown = "May ask for something that isn't listed: \"{invoice}\""
+    reply = "{add_van}\n> {invoice}"
+    expect report_lines([reply]).last() == shown
+    expect report_lines([invoice, reply]).count(line => line == shown) == 1
+  })
+}

@@ -16,6 +16,7 @@ pub data Message {
   own: List<Request> = [],
   quoted: List<Request> = [],
   doubts: List<Doubt> = [],
+  quoted_paperwork: List<Doubt> = [],
 }
 
 pub fn read(source: Mail, book: Book, is_month_first: Bool) -> Message {
@@ -99,6 +100,7 @@ fn Message.add(edit self, own: Findings, quoted: Findings) {
   // The rest of a quote's doubts belong to the message that it came from.
   doubts.extend(quoted.doubts.filter(doubt => doubt.reason == :no_single_policy))
   @doubts = doubts.keys()
+  @quoted_paperwork = Set.of(quoted.paperwork).keys()
 }
 
 // "Could you add the Transit?" above a quote of the full request is a reminder, and no new request.

@@ -6,6 +6,7 @@ import ./changes { Change }
 import ./clauses { Clause, Clauses }
 import ./conditions
 import ./dates { Asked, Calendar }
+import ./paperwork
 import ./remarks { Anchors }
 import ./sentences
 import ./terms { Term }
@@ -19,7 +20,11 @@ pub data Request { policy: Policy, change: Change, asked: Asked, wording: Text }
 pub data Doubt { reason: Reason, wording: Text }
 pub type Reason = unread | no_single_policy
 
-pub data Findings { requests: List<Request> = [], doubts: List<Doubt> = [] }
+pub data Findings {
+  requests: List<Request> = [],
+  doubts: List<Doubt> = [],
+  paperwork: List<Doubt> = [],  // Those of the doubts that are requests about paperwork.
+}
 
 // What the rest of a message says, for a text that doesn't.
 pub data Surroundings {
@@ -230,6 +235,10 @@ fn Findings.add_sentence(edit self, sentence: Sentence, context: Context) {
     wanted = changes.read(clause)
     if wanted.is_empty() {
       @doubt(:unread, sentence)
+      if paperwork.is_all_of(clause) {
+        @paperwork.push(Doubt { reason: :unread, wording: sentence.wording })
+      }
+
       continue
     }
 

@@ -36,9 +36,10 @@ pub fn of(mailbox: [Message]) -> Review {
 
   grouped = endorsements.group(mentions_in(mailbox))
   strays = grouped.strays.group_by(stray => stray.number)
+  shown = Set.of(mailbox.flat_map(message => message.doubts))
   var flagged = List<Flagged>()
   for message in mailbox {
-    concerns = concerns_of(message, strays.get(message.heading.number) else [])
+    concerns = concerns_of(message, strays.get(message.heading.number) else [], shown)
     if not concerns.is_empty() { flagged.push(Flagged { heading: message.heading, concerns }) }
   }
 
@@ -77,7 +78,8 @@ fn mentions_of(message: Message) -> List<Mention> {
     + message.quoted.map(request => Mention { number, sent, request, is_quoted: true })
 }
 
-fn concerns_of(message: Message, strays: [Mention]) -> List<Concern> {
+// `shown` has the doubts of every message, so paperwork isn't shown again each time it's quoted.
+fn concerns_of(message: Message, strays: [Mention], shown: Set<Doubt>) -> List<Concern> {
   claim message.names_policy or result.has(:no_policy)
   claim has_dated_request(message) or result.size > 0
 
@@ -87,6 +89,9 @@ fn concerns_of(message: Message, strays: [Mention]) -> List<Concern> {
   if message.is_damaged { concerns.push(:damaged) }
   concerns += strays.map(stray => Concern.only_quoted(stray.request))
   concerns += message.doubts.map(doubt => Concern.doubt(doubt))
+  concerns += message.quoted_paperwork
+    .filter(doubt => not shown.has(doubt))
+    .map(doubt => Concern.doubt(doubt))
   if concerns.is_empty() and message.own.is_empty() and message.quoted.is_empty() {
     concerns.push(:no_request)
   }
