@@ -87,3 +87,16 @@ test "a year can have two digits" {
   expect reading("w.e.f. 1 March 28") == "start 2028-03-01"
   expect reading("1 March 12") == "plain 2027-03-01 12"
 }
+
+const timing_words = """
+  from on the a two week weeks day month end of in next last after before or not until when as soon
+  Monday tomorrow 1 2nd March Febuary Easter new year delivery w/c , between to at latest éé
+  """
+
+test "a phrase takes up some of the words, and no more than there are" (picks: List<u8>) {
+  choices = words.split(timing_words)
+  text = picks.map(pick => choices[Int(pick) % choices.size])
+  for at in 0..text.size {
+    if read_at(text, at, Calendar { today }) is some(phrase) { expect at < phrase.end <= text.size }
+  }
+}
