@@ -141,7 +141,8 @@ test "a day is the date only if it's the whole of the timing" {
   expect date_asked("Please add AB12 CDE for a couple of weeks from {day}") == date
   longer = one_of("""
     the day after _ | the day before _ | a week _ | a week on _ | a fortnight from _
-    3 working days after _ | two months from _ | a year from _ | the week of _ | week commencing _
+    3 working days after _ | two months from _ | 2 years from _ | the week of _ | week commencing _
+    a year from _
     w/c _ | after _ | before _ | around _ | on or about _ | no earlier than _
     between _ and Easter | the end of _ | _ or later | _ or when it arrives | delivery or _
     _ at the earliest | _ next year | _ plus 2 days | a week before _ | within 7 days of _
@@ -194,6 +195,7 @@ test "words that only look like timing leave the date alone" {
     """)
   expect date_asked("Please add AB12 CDE to MOT-1001 {words}") == ""
   expect date_asked("Please add AB12 CDE to MOT-1001 on 1 March {words}") == "2027-03-01"
+  expect date_asked("Add AB12 CDE for 12 months on 1 March") == "2027-03-01"
   expect date_asked("Add AB12 CDE, 9,000 miles a year from 1 March") == "2027-03-01"
   expect found("Add Jo Day from 1 March") == ["MOT-1001 add: jo day on 2027-03-01"]
   expect found("Change the address from 1 Marsh View to 2 Easter Road")

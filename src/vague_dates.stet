@@ -146,12 +146,10 @@ fn offset_end(text: [Text], at: Int) -> Int? {
   end = span_end(text, at) else if is_bare_unit { at + 1 } else { return none }
   next = word_at(text, end)
 
-  // Nor do "aged 25 years from 1 March", "for two weeks from 1 March" or "6 months of driving".
-  if word_at(text, end - 1) == "years" and word_at(text, end + 1) is not ("today" | "now") {
-    return none
-  }
-
-  if leads_to_day(next) and next != "on" and is_duration(text, at) { return none }
+  // Nor do "for two weeks from 1 March", "passed 2 years ago" or "6 months of driving".
+  is_on_weekday = next == "on" and weekday(word_at(text, end + 1)) is not none
+  if leads_to_day(next) and not is_on_weekday and is_duration(text, at) { return none }
+  if word_at(text, end - 1) == "years" and next == "ago" { return none }
   if next == "of" and not is_bare_unit and not may_begin_day(word_at(text, end + 1)) { return none }
   if next is "later" | "earlier" | "time" { return end }
   is_offset = next is "after" | "before" | "prior" | "following" | "ago" | "of" | "ending"
@@ -161,7 +159,7 @@ fn offset_end(text: [Text], at: Int) -> Int? {
 
 fn is_duration(text: [Text], at: Int) -> Bool {
   text[..at].last_items(5).last_where(word => not is_count(word) and word is not ("the" | "next"))
-    is some("for" | "period" | "miles")
+    is some("for" | "period" | "miles" | "aged" | "held")
 }
 
 fn may_begin_day(word: Str) -> Bool {
