@@ -3,10 +3,11 @@ import ./dates { Phrase }
 import ./terms { Term }
 import ./vocabulary
 
-// Puts an unclear date before each condition. Its words stay, since they may ask for something.
-pub fn dated(sentence: [Term]) -> List<Term> {
+// Returns the sentence with an unclear date before each condition, or none if it has no condition.
+// The words stay, since they may ask for something.
+pub fn dated(sentence: [Term]) -> List<Term>? {
   text: List<Text> = sentence.map(term => if term is :word(word) { word } else { "*" })
-  var marked = List<Term>(), is_other_matter = false
+  var found = Set<Int>(), is_other_matter = false
   for at, word in text {
     // "Let me know when it's done" and "it was written off after a crash" don't time the change.
     if vocabulary.is_about_contact(word) or word is "was" | "were" { is_other_matter = true }
@@ -14,11 +15,17 @@ pub fn dated(sentence: [Term]) -> List<Term> {
       is_other_matter = false
     }
 
-    if not is_other_matter and dates.opens_condition(text, at) {
+    if not is_other_matter and dates.opens_condition(text, at) { found.add(at) }
+  }
+
+  if found.is_empty() { return none }
+  var marked = List<Term>()
+  for at, term in sentence {
+    if found.has(at) {
       marked.push(:date(Phrase { role: :plain, date: none, is_relative: true, end: at }))
     }
 
-    marked.push(sentence[at])
+    marked.push(term)
   }
 
   marked

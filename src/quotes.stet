@@ -97,6 +97,7 @@ fn is_quoted(line: Str) -> Bool {
 
 // Mail programs run a marker together with the text on either side of it.
 fn break_at_marker(line: Str, previous: Str) -> List<Str> {
+  if not line.has(':') and not line.has('-') { return [line] }
   for opening in ["", "---", "Begin forwarded message:", "From:", "On "] {
     start = line.bytes.find_bytes(opening) else continue
     end = start + (marker_size(line[start..], if start == 0 { previous } else { "" }) else continue)

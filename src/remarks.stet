@@ -11,13 +11,12 @@ pub data Anchors {
   others: Set<Int>,
 }
 
-// Returns the terms, with each remark's date set aside. If there is one, there's no telling which
+// Sets each remark's date aside, and returns whether there was one. There's then no telling which
 // date is meant, so the request's own are made unclear too, unless they have a starting word.
-pub fn set_aside(text: Str, read: terms.Placed, anchors: Anchors) -> List<Term> {
-  var sentence = read.terms
-  if anchors.others.is_empty() or not sentence.any(is_plain_date) { return sentence }
-  in_remark = find_remarks(sentence, anchors, Layout.of(text, read.starts))
-  if not in_remark.any(at => is_plain_date(sentence[at])) { return sentence }
+pub fn set_aside(edit sentence: List<Term>, starts: [Int], text: Str, anchors: Anchors) -> Bool {
+  if anchors.others.is_empty() { return false }
+  in_remark = find_remarks(sentence, anchors, Layout.of(text, starts))
+  if not in_remark.any(at => is_plain_date(sentence[at])) { return false }
 
   for at in 0..sentence.size {
     :date(phrase) = sentence[at] else continue
@@ -26,10 +25,10 @@ pub fn set_aside(text: Str, read: terms.Placed, anchors: Anchors) -> List<Term> 
     sentence[at] = :date(dates.Phrase { ..phrase, role, date: none })
   }
 
-  sentence
+  true
 }
 
-fn is_plain_date(term: Term) -> Bool { term is :date(phrase) and phrase.role == :plain }
+pub fn is_plain_date(term: Term) -> Bool { term is :date(phrase) and phrase.role == :plain }
 
 // What the terms leave out of a sentence. The positions are those of terms.
 data Layout {
@@ -52,6 +51,7 @@ fn is_capitalized(word: Str) -> Bool {
 }
 
 fn terms_after(text: Str, marks: [Str], starts: [Int]) -> Set<Int> {
+  if not marks.any(mark => text.contains(mark)) { return Set() }
   var broken = "{text}", word_starts = Set<Int>(), count = 0
   for mark in marks { broken = broken.replace(mark, "{mark}\n") }
   for piece in broken.lines() {

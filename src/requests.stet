@@ -89,11 +89,18 @@ fn Sentence.read(text: Str, book: Book, calendar: Calendar) -> Sentence? {
   if vocabulary.is_small_print(said) and not is_specific { return none }
 
   // The clauses show which timing is the request's, and are then cut again to take that in.
-  var parts = if sentences.is_subject(text) { Clauses {} } else { clauses.split(placed.terms) }
-  var found = remarks.set_aside(text, placed, anchors_of(placed.terms, parts.asking))
-  if not parts.asking.is_empty() {
-    found = conditions.dated(found)
-    if found != placed.terms { parts = clauses.split(found) }
+  var found = take placed.terms
+  var parts = if sentences.is_subject(text) { Clauses {} } else { clauses.split(found) }
+  if found.any(remarks.is_plain_date) {
+    anchors = anchors_of(found, parts.asking)
+    if remarks.set_aside(edit found, placed.starts, text, anchors) and not parts.asking.is_empty() {
+      parts = clauses.split(found)
+    }
+  }
+
+  if not parts.asking.is_empty() and conditions.dated(found) is some(timed) {
+    parts = clauses.split(timed)
+    found = timed
   }
 
   has_start = found.any(term => term is :date(phrase) and phrase.role == :start)
