@@ -101,6 +101,7 @@ const markers = [
   "---- On Mon, 04 Jan 2027 09:00 Ann\n<ann@x> wrote ---",
   "On~4 Jan 2027 09:00, Ann <ann@x>~wrote:",
   "On 4 Jan, Ann Lee wrote:",
+  "On Mon, 4 Jan 2027, you wrote:",
   "On 4 Jan 2027, Ann\n<ann@x> wrote:",
   "From: Ann\nSent: 4 January 2027\nTo: Sam\nSubject: Van\nImportance: High\n",
   "From: Ann Sent: 4 January 2027 To: Sam Subject: Van ",

@@ -130,7 +130,11 @@ fn is_mention(marker: Str, after: Str) -> Bool {
 // Tells "On 3 January our landlord wrote" from a mail program's date and name.
 fn is_prose(text: Str) -> Bool {
   has_address_or_time = text.has('@') or text.trim_suffix(":").has(':')
+  has_year = text.words().any(
+    word => word.strip_suffix(",") is some(year) and year.size == 4 and year.to_u64() is not none
+  )
   not has_address_or_time
+    and not has_year
     and text.words().any(
       word => word is "I" | "we" | "you" | "he" | "she" | "they" | "my" | "our" | "your" | "the"
         | "as" | "please"
