@@ -268,3 +268,58 @@ test "quoted paperwork is shown, unless its own message shows it" with scenarios
     expect report_lines([invoice, reply]).count(line => line == shown) == 1
   })
 }
+
+test "a new length of time is part of the change, and leaves the date as it's asked for"
+    with scenarios {
+  with_tool(() => {
+    raise = "Please increase the indemnity period on MOT-1001 to"
+    lines = report_lines([
+      "{raise} 24 months from 1 February.",
+      "{raise} 36 months from 1 March.",
+      "{raise} 24 months with effect from 1 February.",
+      "Please increase the foreign use on MOT-1001 to 90 days on 1 February.",
+      "{raise} two years from tomorrow.",
+    ])
+    expect lines.filter(line => not line.starts_with("Request")) == [
+      "MOT-1001 raise: indemnity period 24 months",
+      "Effective 2027-02-01, as asked",
+      "First #1 2027-01-04 ann@x Van",
+      "Resent #3 2027-01-04 ann@x Van",
+      "MOT-1001 raise: indemnity period 36 months",
+      "Effective 2027-03-01, as asked",
+      "First #2 2027-01-04 ann@x Van",
+      "MOT-1001 raise: foreign use 90 days",
+      "Effective 2027-02-01, as asked",
+      "First #4 2027-01-04 ann@x Van",
+      "MOT-1001 raise: indemnity period two years",
+      "Effective 2027-01-05, as asked",
+      "First #5 2027-01-04 ann@x Van",
+    ]
+  })
+}
+
+test "a new date is part of the change, and isn't when it takes effect" with scenarios {
+  with_tool(() => {
+    change = "Please change the renewal date on MOT-1001 to"
+    mailbox = letter(4, "Change", "{change} 1 April.")
+      + letter(8, "Change", "{change} 1 May.")
+      + letter(11, "Change", "{change} 1 May.")
+    expect report_on(mailbox) == """
+      Read 3 messages: 2 endorsements, 0 to look at.
+
+      ENDORSEMENTS
+
+      MOT-1001  change: renewal 2027-04-01
+        Effective  2027-01-04, the date of the first message
+        Request    "{change} 1 April."
+        First      #1  2027-01-04  ann@x  Change
+
+      MOT-1001  change: renewal 2027-05-01
+        Effective  2027-01-08, the date of the first message
+        Request    "{change} 1 May."
+        First      #2  2027-01-08  ann@x  Change
+        Resent     #3  2027-01-11  ann@x  Change
+
+      """
+  })
+}
