@@ -1,13 +1,14 @@
 import time { Date }
 
-// Returns a line for each request, and then one for each doubt.
-fn found(body: Str, subject: Str = "MOT-1001") -> List<Text> {
+fn findings_in(body: Str, subject: Str = "MOT-1001") -> Findings {
   book = Book.parse("MOT-1001\nHOM-2002")
   calendar = Calendar { today: Date { year: 2027, month: 1, day: 7 } }
-  findings = read(body.lines(), book, calendar, Surroundings {
-    subject: terms.read(subject, book, calendar),
-  })
+  read(body.lines(), book, calendar, Surroundings { subject: terms.read(subject, book, calendar) })
+}
 
+// Returns a line for each request, and then one for each doubt.
+fn found(body: Str, subject: Str = "MOT-1001") -> List<Text> {
+  findings = findings_in(body, subject)
   findings.requests.map(request => {
     date = match request.asked {
       :on(date) => " on {date}"
@@ -100,10 +101,12 @@ test "a request can be laid out as a form" {
     == ["MOT-1001 change address: 9 elm road YO17HH on 2027-03-01"]
 }
 
-// Tries each of the phrases between the bars and line ends.
-fn one_of(phrases: Str) -> Text {
-  each(phrases.replace("\n", " | ").split_text(" | ").map(phrase => "{phrase}"))
+// Returns the phrases between the bars and line ends.
+fn all_of(phrases: Str) -> List<Text> {
+  phrases.replace("\n", " | ").split_text(" | ").map(phrase => "{phrase}")
 }
+
+fn one_of(phrases: Str) -> Text { each(all_of(phrases)) }
 
 // The date of the one request in the body, which is "?" if it's unclear and "" if there's none.
 fn date_asked(body: Str) -> Text {
@@ -289,4 +292,122 @@ test "a change to the policy is listed, whatever paperwork it mentions" {
   before = each("", "The invoice is paid, so ")
   listed = found("{before}please {change} {mention}.")
   expect listed.size == 1 and listed[0].starts_with("MOT-1001 {change.cut(' ').0}")
+}
+
+fn day_in_2027(month: Int, day: Int) -> Asked { :on(Date { year: 2027, month, day }) }
+
+// The wording has _ for the value and # for the timing. Each value has to make a change of its own,
+// which is the same whatever its timing, and the date has to come from that timing alone.
+fn expect_values_apart(wording: Str, values: [Text]) {
+  var seen = Set<Change>()
+  for value in values {
+    for (timing, asked) in [
+      ("", Asked.not_given),
+      (" from 1 February", day_in_2027(2, 1)),
+      (" on 1 February", day_in_2027(2, 1)),
+      (" with effect from tomorrow", day_in_2027(1, 8)),
+      (" starting on Monday", day_in_2027(1, 11)),
+      (" from 10 January to 24 January", day_in_2027(1, 10)),
+      (" until 24 January", Asked.not_given),
+      (" at renewal", Asked.unclear),
+      (", effective two weeks from Monday", Asked.unclear),
+    ] {
+      body = wording.replace("_", value).replace("#", timing)
+      listed = findings_in(body).requests
+      expect (body, listed.map(request => request.asked)) == (body, [asked])
+      expect (body, seen.has(listed[0].change)) == (body, timing != "")
+      seen.add(listed[0].change)
+    }
+  }
+}
+
+const new_lengths = """
+  24 months | 36 months | 24 days | 365 days | two years | a year | a fortnight | 1 week | 4 weeks
+  eighteen months | twenty four months | 10 working days | 2 years 6 months | 2 years and 3 months
+  90 days a year | a maximum of 60 days | about 30 days | 12 | 15
+  """
+
+test "each new length of time is a change of its own, and is never its timing" {
+  wording = one_of("""
+    Please increase the indemnity period on MOT-1001 to _#. | Reduce the waiting period to _#
+    We need the foreign use changed to _#, thanks. | Change the renewal period from 6 months to _#
+    Raise the limit to £2m and the indemnity period to _# | Raise the indemnity period by _#
+    Replace the indemnity period with _#
+    """)
+  expect_values_apart(wording, all_of(new_lengths))
+}
+
+const new_days = "1 April | the 1st of May | 02/04/2027 | 1 April 2028 | Friday 2 July | 12/05/1990"
+
+const new_rough_dates = """
+  Friday | tomorrow | 31 February | the end of March | the end of April | the start of April
+  mid April | mid May | the 15th | the 16th | next month | 1 April or 1 May | two weeks from Monday
+  """
+
+test "each new date is a change of its own, and is never its timing" {
+  wording = one_of("""
+    Please change the renewal date on MOT-1001 to _#. | Please change the renewal date to _#.
+    Amend the expiry date to _# | We need the renewal changed to _#, thanks.
+    Change the review to _# | Change Jo's start date to _# | Correct Jo's date of birth on MOT-1001 to _#
+    Change the renewal date on MOT-1001 from 1 March to _#
+    Our renewal date is wrong, so please change it from 1 March to _#
+    Change the address to 1 High St and the renewal date to _#
+    """)
+  expect_values_apart(wording, all_of(new_days) + all_of(new_rough_dates))
+}
+
+test "a new date needs no \"to\", if it's a date that's changed" {
+  wording = one_of("""
+    Please change the renewal date: _# | Please amend Jo's date of birth, it should be _#
+    Replace the expiry date with _#
+    """)
+  expect_values_apart(wording, all_of(new_days))
+}
+
+test "a new date is the same change however it's written" {
+  written = one_of("1 April | the 1st of April 2027 | 01/04/27 | Thursday, April 1")
+  expect found("Change the renewal date to {written}") == ["MOT-1001 change: renewal 2027-04-01"]
+}
+
+test "a new value can be in the next sentence" {
+  wording = each("It should be _#.", "The new one is _#.")
+  expect_values_apart("Change the renewal date. {wording}", all_of(new_days))
+  expect_values_apart("Raise the indemnity period. {wording}", all_of("24 months | two years"))
+  expect_values_apart("Raise the liability limit. {wording}", all_of("£2m | £5m"))
+  expect_values_apart("Change the trading name. {wording}", all_of("Acme | Bolt"))
+}
+
+test "values that differ only in their currency or kind of vehicle are different" {
+  expect_values_apart("Raise the excess to _#", all_of("£50 | $50 | €50 | 50% | £60"))
+  expect_values_apart("Change the vehicle type to _#", all_of("van | a car | a lorry"))
+}
+
+test "a request's timing is never taken for its new value" {
+  (change, label) = each(
+    ("Raise the limit to £2m", "raise limit: 2000000"),
+    ("Raise the limit by 50", "raise limit: 50"),
+    ("Raise the number of staff to 12", "raise: staff 12"),
+    ("Change the driver to Jo", "change driver: jo"),
+    ("Change the address: 1 High St", "change address: 1 high street"),
+    ("Replace AB12 CDE with XY34 ZZZ", "replace: AB12CDE XY34ZZZ"),
+  )
+  for (timing, date) in [
+    (" two weeks from Monday", " on ?"),
+    (" by a week on Monday", " on ?"),
+    (" from 10 January to 24 January", " on 2027-01-10"),
+    (" to start on 1 February", " on 2027-02-01"),
+    (", effective date to be 1 February", " on 2027-02-01"),
+    (", date: 1 February", " on 2027-02-01"),
+    (", further to Monday's call", ""),
+    (". Please set the effective date to 1 February.", " on 2027-02-01"),
+    (". Please set the effective date to two weeks from Monday.", " on ?"),
+  ] {
+    expect (timing, found(change + timing)) == (timing, ["MOT-1001 {label}{date}"])
+  }
+}
+
+test "a new date for nothing in particular is shown, and makes no endorsement" {
+  sentence =
+    "Please change {each("it", "the date", "the start date", "the effective date")} to 1 May."
+  expect found(sentence) == ["unread: {sentence}"]
 }
