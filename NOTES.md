@@ -11,6 +11,7 @@
 4. No message is dropped. One that names no policy on the book is reported, and a request that makes
    no endorsement is still shown.
 5. Stripping quotes only removes a line that's marked as quoted or sits below a forward marker.
+6. Two requests that change something to different values are never listed as one.
 
 ## Other rules
 **The book**
@@ -42,6 +43,10 @@
 - Vehicles that are added or removed are told apart by their British registrations, and each is an
   endorsement. Other changes are the same if their words are, apart from the date, politeness and
   common synonyms. Two drivers in one clause are one endorsement.
+- What something is changed to is part of the change, and isn't its timing, even if it's a length of
+  time or a date. A new date is known by its day, or by its words if it names none ("the end of
+  March"). In "change the renewal date from 1 March to 1 April", neither is the effective date.
+- "Change the start date to 1 March", with nothing else named, makes no endorsement, and is shown.
 - A vague reminder above a quote of the full request, such as "could you add the van?", is a repeat.
 - Two requests are the same if they name the same change to the same policy. In doubt they're listed
   apart, since a handler can see a double in the list, but can't see a change that was merged away.

@@ -6,7 +6,7 @@ import ./terms { Term, word_in }
 import ./vocabulary { Action, Topic }
 
 // `details` tell it from other changes of its kind. They keep their order, since "from 1m to 2m"
-// isn't "from 2m to 1m". The date is no part of a change.
+// isn't "from 2m to 1m". The date that it takes effect is no part of a change.
 pub data Change { action: Action, topics: List<Topic>, details: List<Text> }
 
 pub fn Change.label(self) -> Text {
@@ -33,7 +33,8 @@ pub fn read(clause: Clause) -> List<(Change, Asked)> {
     details: all.filter_map(detail),
   }
 
-  is_about_policy = not topics.is_empty() or all.any(term => term is not (:word(_) | :date(_)))
+  is_about_policy =
+    not topics.is_empty() or all.any(term => term is not (:word(_) | :date(_) | :new_date(_)))
   if change.topics.is_empty() and change.details.is_empty() { return [] }
   if vocabulary.is_everyday_verb(clause.verb) and not is_about_policy { return [] }
   [(change, date_in(all))]
@@ -54,7 +55,7 @@ pub fn detail(term: Term) -> Text? {
   match term {
     :word(word) if vocabulary.is_filler(word) or vocabulary.topic_of(word) is not none => none
     :word(word) => "{vocabulary.in_full(word)}"
-    :registration(text) | :postcode(text) | :number(text) => text
+    :registration(text) | :postcode(text) | :number(text) | :new_date(text) => text
     :policy(_) | :unknown_policy | :date(_) => none
   }
 }

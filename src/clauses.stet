@@ -11,6 +11,8 @@ pub data Clause {
   verb_at: Int,
 }
 
+pub fn Clause.after_verb(self) -> [Term] { @asked[@verb_at - @cue_at..] }
+
 pub data Clauses {
   asking: List<Clause> = [],
   has_others: Bool = false,  // Another part speaks of a change, and wasn't read as asking for it.
@@ -137,7 +139,7 @@ fn links_cue_to_verb(term: Term) -> Bool {
     :word(word) => word is "you" | "we" | "i" | "to" | "also" | "just" | "now" | "arrange" | "go"
       | "ahead" | "and" | "be" | "able" | "that" | "a" | "an" | "on" | "policy" | "urgently" | ","
     :policy(_) | :unknown_policy | :date(_) => true
-    :registration(_) | :postcode(_) | :number(_) => false
+    :registration(_) | :postcode(_) | :number(_) | :new_date(_) => false
   }
 }
 

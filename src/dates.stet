@@ -87,6 +87,9 @@ fn one_day(text: [Text], from: Int, calendar: Calendar, role: Role) -> Phrase? {
   calendar_date(text, from, calendar, role) else relative_date(text, from, calendar.today, role)
 }
 
+// Returns where the date itself begins, in a phrase that begins at this word.
+pub fn past_lead_in(text: [Text], at: Int) -> Int { lead_in(text, at).1 }
+
 // This is room for "with an effective date of midnight on the".
 const max_lead_in = 10
 

@@ -5,7 +5,7 @@ import ./dates { Asked, Calendar }
 import ./mail { Heading, Mail }
 import ./quotes
 import ./requests { Doubt, Findings, Request, Surroundings }
-import ./terms
+import ./values
 import ./words
 
 // No two of a message's requests, whether its own or quoted, are for the same change to one policy.
@@ -37,7 +37,7 @@ pub fn read(source: Mail, book: Book, is_month_first: Bool) -> Message {
   // With no date, there's no telling which message is the earliest, or what "tomorrow" means.
   sent = source.heading.sent else return message
   calendar = Calendar { today: sent.date, is_month_first }
-  subject_terms = terms.read(subject, book, calendar)
+  subject_terms = values.place(words.split(subject), book, calendar).terms
   is_subject_own = not source.is_reply and quoted_lines.all(line => line.is_blank())
 
   // A quote may say which policy the sender means, and that's all that it's allowed to say.

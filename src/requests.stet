@@ -10,6 +10,7 @@ import ./paperwork
 import ./remarks { Anchors }
 import ./sentences
 import ./terms { Term }
+import ./values
 import ./vocabulary
 import ./words
 
@@ -84,7 +85,7 @@ const max_wording_columns = 400
 // Returns none for a disclaimer.
 fn Sentence.read(text: Str, book: Book, calendar: Calendar) -> Sentence? {
   said = words.split(text)
-  placed = terms.place(said, book, calendar)
+  placed = values.place(said, book, calendar)
   is_specific = placed.terms.any(term => term is :policy(_) | :registration(_))
   if vocabulary.is_small_print(said) and not is_specific { return none }
 

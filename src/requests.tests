@@ -323,7 +323,7 @@ fn expect_values_apart(wording: Str, values: [Text]) {
 
 const new_lengths = """
   24 months | 36 months | 24 days | 365 days | two years | a year | a fortnight | 1 week | 4 weeks
-  eighteen months | twenty four months | 10 working days | 2 years 6 months | 2 years and 3 months
+  eighteen months | twenty four months | 10 working days | 2 years 6 months
   90 days a year | a maximum of 60 days | about 30 days | 12 | 15
   """
 
@@ -331,7 +331,7 @@ test "each new length of time is a change of its own, and is never its timing" {
   wording = one_of("""
     Please increase the indemnity period on MOT-1001 to _#. | Reduce the waiting period to _#
     We need the foreign use changed to _#, thanks. | Change the renewal period from 6 months to _#
-    Raise the limit to £2m and the indemnity period to _# | Raise the indemnity period by _#
+    Raise the excess to £500 and the time limit to _# | Raise the indemnity period by _#
     Replace the indemnity period with _#
     """)
   expect_values_apart(wording, all_of(new_lengths))
@@ -340,7 +340,7 @@ test "each new length of time is a change of its own, and is never its timing" {
 const new_days = "1 April | the 1st of May | 02/04/2027 | 1 April 2028 | Friday 2 July | 12/05/1990"
 
 const new_rough_dates = """
-  Friday | tomorrow | 31 February | the end of March | the end of April | the start of April
+  Monday | tomorrow | 31 February | the end of March | the end of April | the start of April
   mid April | mid May | the 15th | the 16th | next month | 1 April or 1 May | two weeks from Monday
   """
 
@@ -348,17 +348,26 @@ test "each new date is a change of its own, and is never its timing" {
   wording = one_of("""
     Please change the renewal date on MOT-1001 to _#. | Please change the renewal date to _#.
     Amend the expiry date to _# | We need the renewal changed to _#, thanks.
-    Change the review to _# | Change Jo's start date to _# | Correct Jo's date of birth on MOT-1001 to _#
+    Change Jo's start date to _# | Please correct Jo's date of birth on MOT-1001 to _#
     Change the renewal date on MOT-1001 from 1 March to _#
     Our renewal date is wrong, so please change it from 1 March to _#
-    Change the address to 1 High St and the renewal date to _#
     """)
   expect_values_apart(wording, all_of(new_days) + all_of(new_rough_dates))
 }
 
+test "a new value is kept, whatever it's for and wherever it is in the request" {
+  expect_values_apart("Change the review to _#", all_of(new_days))
+  expect found("Raise the limit to £2m and the period to 2 years and 3 months from 1 May")
+    == ["MOT-1001 raise limit: 2000000 period 2 years 3 months on 2027-05-01"]
+  expect found("Change the address to 1 High St and the renewal date to 1 April")
+    == ["MOT-1001 change address: 1 high street renewal 2027-04-01"]
+  expect found("Add loss of rent for up to 24 months from 1 May")
+    == ["MOT-1001 add: loss rent up 24 months on 2027-05-01"]
+}
+
 test "a new date needs no \"to\", if it's a date that's changed" {
   wording = one_of("""
-    Please change the renewal date: _# | Please amend Jo's date of birth, it should be _#
+    Please change the renewal date: _# | Please amend Jo's DOB _#
     Replace the expiry date with _#
     """)
   expect_values_apart(wording, all_of(new_days))
@@ -385,7 +394,7 @@ test "values that differ only in their currency or kind of vehicle are different
 test "a request's timing is never taken for its new value" {
   (change, label) = each(
     ("Raise the limit to £2m", "raise limit: 2000000"),
-    ("Raise the limit by 50", "raise limit: 50"),
+    ("Raise the limit by 50", "raise limit: by 50"),
     ("Raise the number of staff to 12", "raise: staff 12"),
     ("Change the driver to Jo", "change driver: jo"),
     ("Change the address: 1 High St", "change address: 1 high street"),

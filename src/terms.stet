@@ -9,6 +9,7 @@ pub type Term =
   | policy(Policy)
   | unknown_policy  // It looks like a policy's number, but isn't on the book.
   | date(dates.Phrase)
+  | new_date(Text)  // A date that something is changed to or from, which isn't timing.
   | registration(Text)
   | postcode(Text)
   | number(Text)
@@ -16,20 +17,28 @@ pub type Term =
 // `starts` has the position of each term's first word.
 pub data Placed { terms: List<Term> = [], starts: List<Int> = [] }
 
+// Words that say what something is changed to. `date` is their one spelling, if they're a date.
+pub data Value { start: Int, end: Int, date: Text? = none }
+
 pub fn read(sentence: Str, book: Book, calendar: Calendar) -> List<Term> {
   place(words.split(sentence), book, calendar).terms
 }
 
-// The words come from `words.split`.
-pub fn place(text: [Text], book: Book, calendar: Calendar) -> Placed {
+// The words come from `words.split`. No timing is read in the values, which have to be in order.
+pub fn place(text: [Text], book: Book, calendar: Calendar, values: [Value] = []) -> Placed {
   var placed = Placed {}, start = 0
-  for found in book.find(text) {
-    placed.add_words(text[start..found.start], start, book, calendar)
-    placed.add(:policy(found.policy), found.start)
-    start = found.end
+  for value in values {
+    placed.add_text(text[start..value.start], start, book, calendar)
+    if value.date is some(date) {
+      placed.add(:new_date(date), value.start)
+    } else {
+      placed.add_text(text[value.start..value.end], value.start, book, calendar: none)
+    }
+
+    start = value.end
   }
 
-  placed.add_words(text[start..], start, book, calendar)
+  placed.add_text(text[start..], start, book, calendar)
   placed
 }
 
@@ -43,7 +52,19 @@ fn Placed.add(edit self, take term: Term, start: Int) {
   @starts.push(start)
 }
 
-fn Placed.add_words(edit self, text: [Text], offset: Int, book: Book, calendar: Calendar) {
+// With no calendar, no dates are read.
+fn Placed.add_text(edit self, text: [Text], offset: Int, book: Book, calendar: Calendar?) {
+  var start = 0
+  for found in book.find(text) {
+    @add_words(text[start..found.start], offset + start, book, calendar)
+    @add(:policy(found.policy), offset + found.start)
+    start = found.end
+  }
+
+  @add_words(text[start..], offset + start, book, calendar)
+}
+
+fn Placed.add_words(edit self, text: [Text], offset: Int, book: Book, calendar: Calendar?) {
   var at = 0
   while at < text.size {
     (term, size) = term_at(text, at, book, calendar)
@@ -53,8 +74,11 @@ fn Placed.add_words(edit self, text: [Text], offset: Int, book: Book, calendar: 
 }
 
 // Returns the term that begins at this word, and how many words it takes up.
-fn term_at(text: [Text], at: Int, book: Book, calendar: Calendar) -> (Term, Int) {
-  if dates.read_at(text, at, calendar) is some(phrase) { return (:date(phrase), phrase.end - at) }
+fn term_at(text: [Text], at: Int, book: Book, calendar: Calendar?) -> (Term, Int) {
+  if calendar is some(known) and dates.read_at(text, at, known) is some(phrase) {
+    return (:date(phrase), phrase.end - at)
+  }
+
   (word, next) = (word_at(text, at), word_at(text, at + 1))
   if book.resembles(word) { return (:unknown_policy, 1) }
   if words.has_digit(next) and book.resembles("{word} {next}") { return (:unknown_policy, 2) }

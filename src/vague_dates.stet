@@ -38,7 +38,7 @@ fn is_link(word: Str) -> Bool {
   leads_to_day(word) or word is "the" | "a" | "of" | "in" | "or" | "plus" | "after" | "before"
 }
 
-fn leads_to_day(word: Str) -> Bool {
+pub fn leads_to_day(word: Str) -> Bool {
   word is "on" | "from" | "starting" | "commencing" | "beginning"
 }
 
@@ -158,8 +158,9 @@ fn offset_end(text: [Text], at: Int) -> Int? {
 }
 
 fn is_duration(text: [Text], at: Int) -> Bool {
-  text[..at].last_items(5).last_where(word => not is_count(word) and word is not ("the" | "next"))
-    is some("for" | "period" | "miles" | "aged" | "held")
+  before =
+    text[..at].last_items(5).filter(word => not is_count(word) and word is not ("the" | "next"))
+  before is [.., "for" | "period" | "miles" | "aged" | "held"] | [.., "up", "to"]
 }
 
 fn may_begin_day(word: Str) -> Bool {
@@ -172,21 +173,45 @@ fn may_begin_day(word: Str) -> Bool {
 // "a week", "a couple of days"
 fn span_end(text: [Text], at: Int) -> Int? {
   for end in at..at + 4 {
-    if not is_count(word_at(text, end)) { return none }
-    if is_unit(word_at(text, end + 1)) { return end + 2 }
+    (word, next) = (word_at(text, end), word_at(text, end + 1))
+    if not is_count(word) { return none }
+    if is_unit(next) { return end + 2 }
+
+    // The 50 in "£50 a week from now" counts something else.
+    is_whole = small(next) is none and next is not ("working" | "business" | "further" | "extra")
+    if small(word) is not none and is_whole { return none }
   }
 
   none
+}
+
+// If a length of time begins at this word, returns the position after it. It may have two parts, as
+// "2 years and 6 months" and "90 days a year" do.
+pub fn length_end(text: [Text], at: Int) -> Int? {
+  end = try span_end(text, if is_rough(word_at(text, at)) { at + 1 } else { at })
+  (unit, next) = (text[end - 1], word_at(text, end))
+  second = span_end(text, if next == "and" { end + 1 } else { end }) else return end
+  is_joined = match text[second - 1] {
+    "year" => next == "a" and unit is "days" | "weeks"
+    "month" | "months" => unit is "year" | "years"
+    else => false
+  }
+
+  if is_joined { second } else { end }
+}
+
+fn is_rough(word: Str) -> Bool {
+  word is "around" | "about" | "approximately" | "approx" | "than" | "between"
 }
 
 // "after Easter", "around 1 March", "1 or 2 March"
 fn bound_end(text: [Text], at: Int, calendar: Calendar, has_lead_in: Bool) -> Int? {
   (word, next) = (word_at(text, at), word_at(text, at + 1))
   is_range = day_number(word) is not none
+    and word_at(text, at - 1) is not ("to" | "by" | "with")  // "raise it to 12 until 1 March"
     and (next == "or" or (has_lead_in and next is "and" | "to" | "until" | "till"))
   is_side = word is "after" | "before" | "prior"
-  is_rough = word is "around" | "about" | "approximately" | "approx" | "than" | "between"
-  if not (is_range or is_side or is_rough) { return none }
+  if not (is_range or is_side or is_rough(word)) { return none }
 
   var from = if is_range or next == "to" { at + 2 } else { at + 1 }
   if word_at(text, from) == "the" { from += 1 }

@@ -24,6 +24,9 @@ pub table action_done(word: Str) -> Action? {
   else                                  => none
 }
 
+// Whether the action gives something a new value.
+pub fn sets_value(action: Action) -> Bool { action is not (:add | :remove) }
+
 // These verbs may ask for a change or withdraw one, but it takes a person to say what they mean.
 pub fn is_other_change(word: Str) -> Bool {
   word is "cancel" | "ignore" | "disregard" | "withdraw" | "extend" | "transfer" | "switch" | "put"
@@ -101,6 +104,9 @@ pub fn is_greeting(word: Str) -> Bool { word is "hi" | "hello" | "dear" | "good"
 pub fn is_preposition(word: Str) -> Bool {
   word is "to" | "on" | "onto" | "for" | "from" | "off" | "in" | "as" | "who"
 }
+
+// After one of these, "to" leads to neither a value nor an end, as in "further to Monday's call".
+pub fn makes_idiom_of_to(word: Str) -> Bool { word is "further" | "due" | "owing" | "forward" }
 
 // Between two vehicles, one of these means that they aren't a plain list.
 pub fn sets_apart(word: Str) -> Bool {
