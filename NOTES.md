@@ -1,5 +1,9 @@
 # Notes
 
+## Open questions
+- Should a resend of "raise it to 24 months from 1 February" be marked for checking when "raise it
+  to 36 months from 1 March" came between? The ticket's case has no Check line, so it isn't.
+
 ## Rules that must always hold
 1. Text in a quoted reply or a forwarded block never creates an endorsement, wherever its marker's
    line ends.
@@ -52,6 +56,7 @@
   apart, since a handler can see a double in the list, but can't see a change that was merged away.
 - A request that's only ever seen in a quote or a forward makes no endorsement, and is reported.
 - A request that's made again after it was undone is still a repeat, and is marked for checking.
+  A second raise, or any change with the same verb, doesn't undo one that asks for an earlier day.
 
 **Policies**
 - A request is for each policy that its own clause names. Failing that, it's for the one in its

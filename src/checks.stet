@@ -2,6 +2,7 @@
 import time { Date }
 import ./book { Policy }
 import ./endorsements { Endorsement, Mention }
+import ./requests { Request }
 import ./vocabulary { Topic }
 
 // Each `number` is a message's.
@@ -36,6 +37,13 @@ fn target_of(mention: Mention) -> Target {
   Target { policy: mention.request.policy, topics: change.topics, details }
 }
 
+// "Raise it to 36 from 1 March" doesn't undo "raise it to 24 from 1 February", but follows on.
+fn is_later_step(other: Request, request: Request) -> Bool {
+  other.change.action == request.change.action
+    and (request.asked, other.asked) is (:on(date), :on(later))
+    and date < later
+}
+
 fn checks_for(endorsement: Endorsement, next: read Mention?, flagged: Set<Int>) -> List<Check> {
   first = endorsement.first
   var checks = List<Check>()
@@ -54,7 +62,10 @@ fn checks_for(endorsement: Endorsement, next: read Mention?, flagged: Set<Int>) 
       :not_given => {}
     }
 
-    if next is some(other) and first.is_before(other) and other.is_before(repeat) {
+    if next is some(other)
+        and first.is_before(other)
+        and other.is_before(repeat)
+        and not is_later_step(other.request, repeat.request) {
       checks.push(:asked_again(repeat.number, other.number))
     }
   }

@@ -112,6 +112,21 @@ test "a repeat of something that was undone meanwhile is pointed out" with scena
   })
 }
 
+test "a change that only follows on from another doesn't undo it" with scenarios {
+  with_tool(() => {
+    (first, second) = ("Raise the limit to 2m from", "Raise the limit to 3m from")
+    advice: List<Text> = ["#3 may be a new request, as it follows the change in #2."]
+    expect checks_on(["{first} 1 May", "{second} 2 May", "{first} 1 May"]) == []
+    expect checks_on([
+      "{first} 1 May",
+      "{second} {each("1 May", "1 April", "renewal")}",
+      "{first} 1 May",
+    ]) == advice
+    expect checks_on(["{first} 1 May", "Lower the limit to 1m from 2 May", "{first} 1 May"])
+      == advice
+  })
+}
+
 test "a reply that withdraws a request, or a request with no details, is pointed out"
     with scenarios {
   with_tool(() => {
