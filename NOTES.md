@@ -50,6 +50,9 @@
 - What something is changed to is part of the change, and isn't its timing, even if it's a length of
   time or a date. A new date is known by its day, or by its words if it names none ("the end of
   March"). In "change the renewal date from 1 March to 1 April", neither is the effective date.
+- A request that gives no new value takes one that the next sentence states ("It should be 1 April"),
+  or an amount of money or a postcode from the sentence on either side.
+- An amount with no currency sign is in pounds, so "$500" and "€500" are other values.
 - "Change the start date to 1 March", with nothing else named, makes no endorsement, and is shown.
 - A vague reminder above a quote of the full request, such as "could you add the van?", is a repeat.
 - Two requests are the same if they name the same change to the same policy. In doubt they're listed

@@ -7,7 +7,12 @@ import ./vocabulary { Action, Topic }
 
 // `details` tell it from other changes of its kind. They keep their order, since "from 1m to 2m"
 // isn't "from 2m to 1m". The date that it takes effect is no part of a change.
-pub data Change { action: Action, topics: List<Topic>, details: List<Text> }
+pub data Change {
+  action: Action,
+  topics: List<Topic>,
+  details: List<Text>,
+  units: List<Text> = [],  // Words that are no details, but tell one new value from another.
+}
 
 pub fn Change.label(self) -> Text {
   kind = (["{@action.name}"] + @topics.map(topic => "{topic.name}")).join(" ")
@@ -31,6 +36,7 @@ pub fn read(clause: Clause) -> List<(Change, Asked)> {
     action: clause.action,
     topics: topics.filter(topic => topic is not :vehicle or not all.any(is_registration)),
     details: all.filter_map(detail),
+    units: if vocabulary.sets_value(clause.action) { units_in(all) } else { [] },
   }
 
   is_about_policy =
@@ -58,6 +64,20 @@ pub fn detail(term: Term) -> Text? {
     :registration(text) | :postcode(text) | :number(text) | :new_date(text) => text
     :policy(_) | :unknown_policy | :date(_) => none
   }
+}
+
+// "$500" isn't "£500", though "500" is, and "to a van" isn't "to a car".
+fn units_in(text: [Term]) -> List<Text> {
+  var units = Set<Text>()
+  for at in 0..text.size {
+    word = word_in(text, at)
+    is_new_kind = vocabulary.topic_of(word) is some(:vehicle)
+      and text[..at].last_items(2).has(:word("to"))
+      and not text[at..].any(is_registration)
+    if is_new_kind or word is "$" | "€" { units.add(word) }
+  }
+
+  units.keys()
 }
 
 fn without_greeting(text: [Term]) -> List<Term> {

@@ -36,7 +36,7 @@ pub data Surroundings {
 
 pub fn read(lines: [Str], book: Book, calendar: Calendar, around: Surroundings) -> Findings {
   paragraphs = sentences.paragraphs(lines).map(paragraph => {
-    with_details_gathered(paragraph.filter_map(text => Sentence.read(text, book, calendar)))
+    with_details_gathered(read_sentences(paragraph, book, calendar))
   })
 
   all_terms = paragraphs.flat_map(paragraph => paragraph.flat_map(sentence => sentence.terms))
@@ -78,6 +78,31 @@ type Sentence {
   clauses: Clauses,
   is_shared_date: Bool,       // As "This should start on 1 March" is.
   is_borrowed: Bool = false,  // It has become part of the request beside it.
+}
+
+// Reads "Please change the renewal date. It should be 1 April." as one sentence.
+fn read_sentences(paragraph: [Text], book: Book, calendar: Calendar) -> List<Sentence> {
+  var done = List<Sentence>(), previous: Str? = none
+  for text in paragraph {
+    sentence = Sentence.read(text, book, calendar) else continue
+    if previous is some(asking)
+        and edit done.last() is some(last)
+        and last.clauses.asking.last() is some(clause)
+        and values.is_missing(clause)
+        and has_details(clause.before + clause.asked)
+        and sentence.clauses == Clauses {}
+        and values.is_stated(words.split(text))
+        and Sentence.read("{asking} {text}", book, calendar) is some(joined)
+        and joined.terms.count(is_detail) > last.terms.count(is_detail) {
+      last = joined
+      previous = none
+    } else {
+      done.push(sentence)
+      previous = text
+    }
+  }
+
+  done
 }
 
 const max_wording_columns = 400
@@ -138,7 +163,9 @@ fn is_aside(term: Term) -> Bool { term is :date(phrase) and phrase.role == :asid
 
 fn asks(sentence: Sentence) -> Bool { not sentence.clauses.asking.is_empty() }
 
-fn has_details(text: [Term]) -> Bool { text.any(term => changes.detail(term) is not none) }
+fn is_detail(term: Term) -> Bool { changes.detail(term) is not none }
+
+fn has_details(text: [Term]) -> Bool { text.any(is_detail) }
 
 fn is_identifier(term: Term) -> Bool {
   term is :registration(_) | :postcode(_) | :word("£" | "$" | "€")
@@ -182,6 +209,10 @@ fn completes(neighbor: Sentence, clause: Clause) -> Bool {
     return neighbor.terms.any(is_identifier)
       or (not topics.is_empty() and has_details(neighbor.terms))
   }
+
+  // "We've moved to 1 High St, LS1 4AB. Please change our postal address."
+  has_value = neighbor.terms.any(term => is_identifier(term) and not changes.is_registration(term))
+  if has_value and values.is_missing(clause) { return true }
 
   // "Please add the Transit. Its registration is AB12 CDE."
   not own.any(changes.is_registration)

@@ -386,6 +386,16 @@ test "a new value can be in the next sentence" {
   expect_values_apart("Change the trading name. {wording}", all_of("Acme | Bolt"))
 }
 
+test "a neighboring sentence gives a value only to a request that has none" {
+  expect found("Raise the foreign use. We need 60 days from 1 May.")
+    == ["MOT-1001 raise: foreign use 60 days on 2027-05-01"]
+  expect_values_apart("We're now at _. Change our postal address#.", all_of("LS1 4AB | YO1 7HH"))
+  expect found("Raise the liability limit to £2m. It should be cheaper.")
+    == ["MOT-1001 raise limit: liability 2000000"]
+  expect found("Raise the liability limit. This should be effective from 1 May.")
+    == ["MOT-1001 raise limit: liability on 2027-05-01"]
+}
+
 test "values that differ only in their currency or kind of vehicle are different" {
   expect_values_apart("Raise the excess to _#", all_of("£50 | $50 | €50 | 50% | £60"))
   expect_values_apart("Change the vehicle type to _#", all_of("van | a car | a lorry"))

@@ -16,6 +16,18 @@ pub fn place(said: [Text], book: Book, calendar: Calendar) -> Placed {
   if found.is_empty() { placed } else { terms.place(said, book, calendar, found) }
 }
 
+// Whether the clause names a thing to change, and doesn't say what to.
+pub fn is_missing(clause: Clause) -> Bool {
+  vocabulary.sets_value(clause.action)
+    and not clause.after_verb()
+      .any(term => is_plain_value(term) or term is :new_date(_) | :word("with" | "for"))
+}
+
+// Whether the sentence gives a value, as "It should be 24 months" does.
+pub fn is_stated(said: [Text]) -> Bool {
+  List.filled_by(said.size, at => at).any(at => states_value(said, at))
+}
+
 fn is_date(term: Term) -> Bool { term is :date(_) }
 
 fn is_changing_verb(word: Str) -> Bool {
@@ -26,7 +38,8 @@ fn is_changing_verb(word: Str) -> Bool {
 // What a clause has said so far of the thing that it changes. An "and" may begin another thing.
 data Thing {
   action: Action,
-  plain_at: Int?,  // Where the clause first gives a value that has nothing to do with time.
+  plain_at: Int?,   // Where the clause first gives a value that has nothing to do with time.
+  has_topic: Bool,  // Such as an address or a limit, whose value is never a date.
   is_first: Bool = true,
   is_named: Bool = false,  // The words that name it are over.
   is_date: Bool = false,   // As "the renewal date" is.
@@ -42,6 +55,7 @@ fn find(said: [Text], placed: Placed, clause: Clause) -> List<Value> {
   var thing = Thing {
     action: clause.action,
     plain_at: plain.map(offset => placed.starts[clause.verb_at + 1 + offset]),
+    has_topic: text[cue..].any(word => vocabulary.topic_of(word) is not none),
   }
 
   // A bare "change the start date to 1 March" is about another request.
@@ -76,7 +90,7 @@ fn is_plain_value(term: Term) -> Bool { term is :word("to" | "by") | :number(_) 
 // Takes in a word that leads to no length of time or date.
 fn Thing.pass(edit self, text: [Text], at: Int) {
   word = text[at]
-  if word is "," | "to" { @is_named = true }
+  if word is "," | "to" or states_value(text, at) { @is_named = true }
 
   // "to 1 to 5 May"
   if word == "to" {
@@ -120,8 +134,11 @@ fn date_after(text: [Text], at: Int, thing: Thing, placed: Placed) -> Value? {
   is_timing = phrase.role == :start
     and not (before == "date" and thing.is_first and not thing.is_named)  // "Jo's start date to"
     and text[start - 1] != "of"                                           // "to the start of April"
-  ends_period =
-    placed.terms[index - 1] is :date(_) and (thing.plain_at is not none or thing.action == :replace)
+  ends_period = placed.terms[index - 1] is :date(_)
+    and (thing.is_named
+      or thing.has_topic
+      or thing.plain_at is not none
+      or thing.action == :replace)
   is_value = match word {
     "to" => not is_timing
       and not vocabulary.makes_idiom_of_to(before)
@@ -144,11 +161,13 @@ fn date_after(text: [Text], at: Int, thing: Thing, placed: Placed) -> Value? {
   Value { start: at + 1, end: last, date: spelling }
 }
 
-// Whether this is the verb of "it should be 24 months" or "the new one is 24 months".
+// Whether this is the verb of "it should be 24 months", "the new one is 1 May" or "we need 90
+// days".
 fn states_value(text: [Text], at: Int) -> Bool {
   match text[at] {
     "be" => word_at(text, at - 1) is "should" | "must"
     "is" => text[..at].last_items(4).any(word => word is "new" | "correct")
+    "need" | "want" | "like" => words.has_digit(word_at(text, at + 1))
     else => false
   }
 }
