@@ -338,3 +338,21 @@ test "a new date is part of the change, and isn't when it takes effect" with sce
       """
   })
 }
+
+test "temporary cover starts on its first day, or is unclear if that has no month" with scenarios {
+  with_tool(() => {
+    (timing, expected) = each(
+      ("between 10 January and 24 January", "2027-01-10, as asked"),
+      ("between 10/01/2027 and 24/01/2027", "2027-01-10, as asked"),
+      ("from 10 January to 24 January", "2027-01-10, as asked"),
+      ("from 10 to 24 January", unclear),
+      ("between 10 and 24 January", unclear),
+      ("from 10 through 24 January", unclear),
+      ("on the 10th, 11th and 12th January", unclear),
+      ("10th to 24th January", unclear),
+    )
+    expect effective("Please add AB12 CDE to MOT-1001 {timing}.") == expected
+    expect report_lines(["Please add Lee Wu as a driver on MOT-1001 {timing}."])[..2]
+      == ["MOT-1001 add driver: lee wu", "Effective {expected}"]
+  })
+}
