@@ -430,3 +430,96 @@ test "a new date for nothing in particular is shown, and makes no endorsement" {
     "Please change {each("it", "the date", "the start date", "the effective date")} to 1 May."
   expect found(sentence) == ["unread: {sentence}"]
 }
+
+const last_days =
+  "24 January | the 24th of January | Sunday 24th January | 24/01/2027 | 5pm on 24 Jan"
+
+// Wherever a client may give a period of cover, the date has to be the one that's expected.
+fn expect_period(period: Str, expected: Str) {
+  for body in [
+    "Please add AB12 CDE to MOT-1001 {period}.",
+    "{period}, please add AB12 CDE.",
+    "We need AB12 CDE added {period}, thanks.",
+  ] {
+    expect (body, date_asked(body)) == (body, expected)
+  }
+}
+
+test "a period starts on its first day" {
+  (first, date) = each(
+    ("10 January", "2027-01-10"),
+    ("Sunday the 10th of January", "2027-01-10"),
+    ("10/01/2027", "2027-01-10"),
+    ("9am on 10 January", "2027-01-10"),
+    ("today", "2027-01-07"),
+    ("tomorrow", "2027-01-08"),
+    ("Monday", "2027-01-11"),
+  )
+  for last in all_of(last_days) {
+    for period in all_of("""
+      between _ and # | from _ to # | from _ through # | _ until # | _ through # | _ til #
+      _ up to and including # | _ for two weeks to end on #
+      """) {
+      expect_period(period.replace("_", first).replace("#", last), date)
+    }
+
+    expect date_asked("Add AB12 CDE. We need cover between {first} and {last}.") == date
+  }
+}
+
+test "a period whose first day has no month is unclear, and is no part of the change" {
+  period = one_of("""
+    between 10 and _ | between the 10th and _ | from 10 to _ | from 10 through _ | from 10 thru _
+    from the 10th until _ | 10th to _ | 10 to _ | 10th through to _ | 10 - _ | from 10 - _
+    on the 22nd, 23rd and _ | on 22, 23 & _ | for the 23rd and _ | Saturday 23rd and _
+    between Sunday 10th and _ | from the 30th to _
+    """)
+  for last in all_of(last_days)[..4] {
+    expect_period(period.replace("_", last), "?")
+    expect found("Add Jo to MOT-1001 {period.replace("_", last)}") == ["MOT-1001 add: jo on ?"]
+  }
+}
+
+test "a period's last day is never its date, whatever comes before it" {
+  period = one_of("""
+    between Christmas and _ | between delivery and _ | between the sale and _ | between then and _
+    tomorrow - _ | from today - _ | from Monday - _ | tomorrow and _ | Saturday and _
+    10 January - _ | until Lee leaves on _ | until close of business on _ | until renewal on _
+    for two weeks ending on _ | with the last day on _
+    """)
+  for last in all_of(last_days)[..4] {
+    body = "Please add AB12 CDE to MOT-1001 {period.replace("_", last)}."
+    expect (body, date_asked(body)) == (body, "?")
+  }
+}
+
+const end_words = """
+  until | till | til | to | up to | through | thru | up to and including | to end on | expiring on
+  ending | with an end date of | finishing
+  """
+
+test "an end date by itself is ignored" {
+  end = "{one_of(end_words)} {each("24 January", "Sunday 24th January", "24/01/2027")}"
+  expect date_asked("Please add AB12 CDE to MOT-1001 {end}.") == ""
+}
+
+test "a day that only looks like the end of a period is still the date" {
+  body = one_of("""
+    Add Jo today, 7 January | Add Jo today - 7 January | Add Jo today, Thursday 7 January
+    Add Jo this week, 7 January | Add Jo until further notice, on 7 January
+    Add Jo at renewal on 7 January | Change the address to 4 Mill End on 7 January
+    Add Unit 4 on 7 January | Add Jo between now and Friday | Add Jo between January 7 and 24
+    Swap the cover between AB12 CDE and XY34 ZZZ on 7 January
+    Add Jo from today, as I'm away between 10 January and 24 January
+    """)
+  listed = found(body)
+  expect listed.size == 1 and listed[0].ends_with(" on 2027-01-07")
+}
+
+test "a period elsewhere is treated as other timing is" {
+  expect date_asked("Add AB12 CDE, I'm away between 10 January and 24 January") == "?"
+  expect date_asked("Add AB12 CDE. We need cover between 10 and 24 January.") == "?"
+  expect found("Add Unit 4 until 24 January") == ["MOT-1001 add: unit 4"]
+  other = each("I'm away between 10 January and 24 January.", "Al should finish on 24 January.")
+  expect found("Add Jo. {other}") == ["MOT-1001 add: jo", "unread: {other}"]
+}
