@@ -16,6 +16,7 @@
    no endorsement is still shown.
 5. Stripping quotes only removes a line that's marked as quoted or sits below a forward marker.
 6. Two requests that change something to different values are never listed as one.
+7. The last day of a period of cover is never listed as the day that it starts.
 
 ## Other rules
 **The book**
@@ -84,4 +85,8 @@
 - A remark's date makes even "on 3 March" unclear, in every request of its sentence. For a request
   with no date of its own, so does a remark in the sentence that gives its details, and a starting
   date in a nearby sentence or the subject wins over either.
+- "Between 10 January and 24 January" starts on its first day, as "from … to …" does, but in a remark
+  it's a remark's date. It's unclear if either end names no day ("between 1 March and Easter").
+- A period or a list of days whose first has no month is unclear: "10th to 24th January". So is a day
+  that may be a period's last: "Monday - 24 January", "until Lee leaves on 24 January".
 - A time of day, or how long cover lasts ("for two weeks from Monday"), leaves the date as it is.

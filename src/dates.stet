@@ -17,9 +17,10 @@ pub type Role =
 
 pub data Phrase {
   role: Role,
-  date: Date?,        // None for "31 February" or "from renewal", which name no day.
-  is_relative: Bool,  // As "today" is.
-  end: Int,           // The position of the first word after it.
+  date: Date?,               // None for "31 February" or "from renewal", which name no day.
+  is_relative: Bool,         // As "today" is.
+  is_between: Bool = false,  // "between 1 March and 5 March" starts on its first day.
+  end: Int,                  // The position of the first word after it.
 }
 
 // The date from which a client wants a change.
@@ -57,6 +58,7 @@ pub fn read_at(text: [Text], at: Int, calendar: Calendar) -> Phrase? {
 fn read_as_written(text: [Text], at: Int, calendar: Calendar) -> Phrase? {
   (role, from) = lead_in(text, at)
   if is_postponed(text, at) { return vague_phrase(text, at + 1, calendar, :plain) }
+  if role == :plain and period_between(text, from, calendar) is some(period) { return period }
   if one_day(text, from, calendar, role) is some(day) {
     is_whole = word_at(text, at - 1) != "or" and not goes_on(text, day)
     if is_whole { return day }
@@ -73,6 +75,26 @@ fn read_as_written(text: [Text], at: Int, calendar: Calendar) -> Phrase? {
   }
 
   none
+}
+
+// "Between 1 March and 5 March" is read as "from 1 March to 5 March" is.
+fn period_between(text: [Text], at: Int, calendar: Calendar) -> Phrase? {
+  if word_at(text, at) != "between" { return none }
+  if word_at(text, at - 1) is "time" | "sometime" | "anytime" | "point" { return none }
+  from = past_lead_in(text, at + 1)
+  if days_end(text, from, calendar) is some(end) {
+    return Phrase { role: :start, date: none, is_relative: false, is_between: true, end }
+  }
+
+  first = try one_day(text, from, calendar, :start)
+  if word_at(text, first.end) != "and" { return none }
+  to = past_lead_in(text, first.end + 1)
+  end = match one_day(text, to, calendar, :start) {
+    some(last) => if goes_on(text, last) { return none } else { last.end }
+    none => if is_day_of_month(word_at(text, to)) { to + 1 } else { return none }
+  }
+
+  Phrase { ..first, is_between: true, end }
 }
 
 fn one_day(text: [Text], from: Int, calendar: Calendar, role: Role) -> Phrase? {
@@ -239,6 +261,8 @@ fn near_short_year(word: Str, today: Date) -> Int? {
   year = 2000 + try small(word)
   if word.size == 2 and (year - today.year).abs() <= 2 { year } else { none }
 }
+
+pub fn is_day_of_month(word: Str) -> Bool { day_number(word) is some(1..=31) }
 
 fn day_number(word: Str) -> Int? {
   small(

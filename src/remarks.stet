@@ -16,11 +16,11 @@ pub data Anchors {
 pub fn set_aside(edit sentence: List<Term>, starts: [Int], text: Str, anchors: Anchors) -> Bool {
   if anchors.others.is_empty() { return false }
   in_remark = find_remarks(sentence, anchors, Layout.of(text, starts))
-  if not in_remark.any(at => is_plain_date(sentence[at])) { return false }
+  if not in_remark.any(at => has_no_starting_word(sentence[at])) { return false }
 
   for at in 0..sentence.size {
     :date(phrase) = sentence[at] else continue
-    if phrase.role != :plain { continue }
+    if not (phrase.role == :plain or (phrase.is_between and in_remark.has(at))) { continue }
     role = if in_remark.has(at) { dates.Role.aside } else { :plain }
     sentence[at] = :date(dates.Phrase { ..phrase, role, date: none })
   }
@@ -28,7 +28,9 @@ pub fn set_aside(edit sentence: List<Term>, starts: [Int], text: Str, anchors: A
   true
 }
 
-pub fn is_plain_date(term: Term) -> Bool { term is :date(phrase) and phrase.role == :plain }
+pub fn has_no_starting_word(term: Term) -> Bool {
+  term is :date(phrase) and (phrase.role == :plain or phrase.is_between)
+}
 
 // What the terms leave out of a sentence. The positions are those of terms.
 data Layout {
@@ -51,14 +53,7 @@ fn is_capitalized(word: Str) -> Bool {
 }
 
 fn terms_after(text: Str, marks: [Str], starts: [Int]) -> Set<Int> {
-  if not marks.any(mark => text.contains(mark)) { return Set() }
-  var broken = "{text}", word_starts = Set<Int>(), count = 0
-  for mark in marks { broken = broken.replace(mark, "{mark}\n") }
-  for piece in broken.lines() {
-    count += words.split(piece).size
-    word_starts.add(count)
-  }
-
+  word_starts = words.positions_after(text, marks)
   Set.of(List.filled_by(starts.size, at => at).filter(at => word_starts.has(starts[at])))
 }
 

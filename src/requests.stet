@@ -7,6 +7,7 @@ import ./clauses { Clause, Clauses }
 import ./conditions
 import ./dates { Asked, Calendar }
 import ./paperwork
+import ./periods
 import ./remarks { Anchors }
 import ./sentences
 import ./terms { Term }
@@ -117,7 +118,13 @@ fn Sentence.read(text: Str, book: Book, calendar: Calendar) -> Sentence? {
   // The clauses show which timing is the request's, and are then cut again to take that in.
   var found = take placed.terms
   var parts = if sentences.is_subject(text) { Clauses {} } else { clauses.split(found) }
-  if found.any(remarks.is_plain_date) {
+  source = periods.Source { text, said, starts: placed.starts }
+  is_request = not parts.asking.is_empty()
+  if periods.drop_last_days(edit found, source, calendar, is_request) and is_request {
+    parts = clauses.split(found)
+  }
+
+  if found.any(remarks.has_no_starting_word) {
     anchors = anchors_of(found, parts.asking)
     if remarks.set_aside(edit found, placed.starts, text, anchors) and not parts.asking.is_empty() {
       parts = clauses.split(found)

@@ -472,7 +472,7 @@ test "a period whose first day has no month is unclear, and is no part of the ch
     between 10 and _ | between the 10th and _ | from 10 to _ | from 10 through _ | from 10 thru _
     from the 10th until _ | 10th to _ | 10 to _ | 10th through to _ | 10 - _ | from 10 - _
     on the 22nd, 23rd and _ | on 22, 23 & _ | for the 23rd and _ | Saturday 23rd and _
-    between Sunday 10th and _ | from the 30th to _
+    between Sunday 10th and _ | from the 30th to _ | from 10 up to and including _
     """)
   for last in all_of(last_days)[..4] {
     expect_period(period.replace("_", last), "?")
@@ -483,14 +483,20 @@ test "a period whose first day has no month is unclear, and is no part of the ch
 test "a period's last day is never its date, whatever comes before it" {
   period = one_of("""
     between Christmas and _ | between delivery and _ | between the sale and _ | between then and _
-    tomorrow - _ | from today - _ | from Monday - _ | tomorrow and _ | Saturday and _
+    tomorrow - _ | Monday - _ | tomorrow and _ | Saturday and _
     10 January - _ | until Lee leaves on _ | until close of business on _ | until renewal on _
-    for two weeks ending on _ | with the last day on _
+    for two weeks ending on _ | with the last day on _ | until the end of the month, _
     """)
   for last in all_of(last_days)[..4] {
     body = "Please add AB12 CDE to MOT-1001 {period.replace("_", last)}."
     expect (body, date_asked(body)) == (body, "?")
   }
+}
+
+test "a dash between two days doesn't make one day of them" {
+  (first, date) = each(("today", "2027-01-07"), ("Monday", "2027-01-11"))
+  expect date_asked("Add AB12 CDE from {first} - 24 January") == "?"
+  expect date_asked("Add AB12 CDE from {first} - Sunday 24 January") == date
 }
 
 const end_words = """

@@ -88,6 +88,7 @@ fn says_which(text: [Text], at: Int) -> Bool {
 // If vague timing begins at this word, returns the position after the words that show it.
 fn vague_opening(text: [Text], at: Int, calendar: Calendar, role: Role, has_lead_in: Bool) -> Int? {
   if offset_end(text, at) is some(end) { return end }
+  if opens_days(text, at, has_lead_in) and days_end(text, at, calendar) is some(end) { return end }
   if bound_end(text, at, calendar, has_lead_in) is some(end) { return end }
   if role == :start and opens_condition(text, at) { return at + 1 }
   if word_at(text, at) == "new" and is_occasion(text, at, role) { return at + 2 }
@@ -202,6 +203,34 @@ pub fn length_end(text: [Text], at: Int) -> Int? {
 
 fn is_rough(word: Str) -> Bool {
   word is "around" | "about" | "approximately" | "approx" | "than" | "between"
+}
+
+// A bare number may be a detail, as in "Unit 4 until 1 March", and then isn't taken for a day.
+fn opens_days(text: [Text], at: Int, has_lead_in: Bool) -> Bool {
+  is_ordinal(word_at(text, at))
+    or at == 0
+    or (has_lead_in and text[at - 1] is not ("to" | "by" | "with"))
+}
+
+// Days that share the last one's month: "10 through 24 January", "10th, 11th and 12th January".
+fn days_end(text: [Text], from: Int, calendar: Calendar) -> Int? {
+  var at = from
+  for _ in 0..31 {
+    if weekday(word_at(text, at)) is not none { at += 1 }
+    is_day = is_day_of_month(word_at(text, at)) and month_named(word_at(text, at + 1)) is none
+    if not is_day { break }
+    links = text[at + 1..].first_items(5)
+    at += 1 + (links.find_where(word => not links_days(word)) else links.size)
+    if one_day(text, at, calendar, :plain) is some(day) and not day.is_relative { return day.end }
+    if text[at - 1] == "to" { break }  // "from 10 to 20, 1 March"
+  }
+
+  none
+}
+
+fn links_days(word: Str) -> Bool {
+  word is "," | "and" | "up" | "to" | "until" | "till" | "til" | "through" | "thru" | "including"
+    | "the" | "sat" | "sun"
 }
 
 // "after Easter", "around 1 March", "1 or 2 March"

@@ -94,7 +94,7 @@ const link_words = """
   , a an the this that these both our my and also as to on onto off of for from in at with
   new named additional following reg registration number policy cover insurance £ $ €
   please kindly could can would i we you if possible ideally preferably urgent urgently hi hello dear
-  morning afternoon evening night onwards
+  morning afternoon evening night onwards through thru til up including inclusive
   """
 
 const links: Set<Text> = Set.of(link_words.words().map(word => "{word}"))

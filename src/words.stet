@@ -28,6 +28,19 @@ pub fn has_digit(word: Str) -> Bool { word.bytes.any(byte => byte.is_digit()) }
 // Returns the word at this position, or "" if that's before the first or after the last.
 pub fn word_at(words: [Text], at: Int) -> Str { words.get(at) else "" }
 
+// Returns the position of each word that comes just after one of the marks, which `split` may drop.
+pub fn positions_after(text: Str, marks: [Str]) -> Set<Int> {
+  if not marks.any(mark => text.contains(mark)) { return Set() }
+  var broken = "{text}", positions = Set<Int>(), count = 0
+  for mark in marks { broken = broken.replace(mark, "{mark}\n") }
+  for piece in broken.lines() {
+    count += split(piece).size
+    positions.add(count)
+  }
+
+  positions
+}
+
 // Mail programs swap hyphens and apostrophes for finer ones, and slip in characters of no width.
 fn plain_chars(text: Str) -> List<Char> {
   unicode.name_key(text)
