@@ -356,3 +356,24 @@ test "temporary cover starts on its first day, or is unclear if that has no mont
       == ["MOT-1001 add driver: lee wu", "Effective {expected}"]
   })
 }
+
+test "a backdated request takes effect on the day that it's backdated to" with scenarios {
+  with_tool(() => {
+    remove = "Please remove AB12 CDE from MOT-1001"
+    (rest, expected) = each(
+      (" and backdate it to 1 January.", "2027-01-01, as asked"),
+      (" backdated to 1 January.", "2027-01-01, as asked"),
+      (" back-dated to 1 January.", "2027-01-01, as asked"),
+      (" back dated to 1 January.", "2027-01-01, as asked"),
+      (", backdating to 1 January.", "2027-01-01, as asked"),
+      (" and backdate it to the date of sale.", unclear),
+    )
+    expect effective(remove + rest) == expected
+    expect report_lines(["{remove}. Please backdate this to 1 January."]) == [
+      "MOT-1001 remove vehicle: AB12CDE",
+      "Effective 2027-01-01, as asked",
+      "Request \"{remove}.\"",
+      "First #1 2027-01-04 ann@x Van",
+    ]
+  })
+}
