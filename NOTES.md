@@ -89,4 +89,6 @@
   it's a remark's date. It's unclear if either end names no day ("between 1 March and Easter").
 - A period or a list of days whose first has no month is unclear: "10th to 24th January". So is a day
   that may be a period's last: "Monday - 24 January", "until Lee leaves on 24 January".
+- Backdating is a starting word in any spelling, unless it's turned down ("no need to backdate it").
+  It's unclear if it gives no day, or one that would be after the message ("backdate it to Friday").
 - A time of day, or how long cover lasts ("for two weeks from Monday"), leaves the date as it is.

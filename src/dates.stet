@@ -46,6 +46,13 @@ fn rank(phrase: Phrase) -> Int {
 pub fn read_at(text: [Text], at: Int, calendar: Calendar) -> Phrase? {
   phrase = try read_as_written(text, at, calendar)
 
+  // Backdating always asks for a start, and "backdated to Friday" can't mean the next one.
+  if text[at..phrase.end].find("backdated") is some(offset)
+      and asks_to_backdate(text, at + offset) {
+    is_past = phrase.role == :start and phrase.date is some(date) and date <= calendar.today
+    return Phrase { ..phrase, role: :start, date: if is_past { phrase.date } else { none } }
+  }
+
   // As in "add Jo Roe (12/05/1990)".
   is_long_past = phrase.date is some(date) and time.days_between(date, calendar.today) > 366
   if phrase.role == :plain and is_long_past {
@@ -122,7 +129,10 @@ fn lead_in(text: [Text], at: Int) -> (Role, Int) {
   while from < at + max_lead_in {
     (word, next) = (word_at(text, from), word_at(text, from + 1))
     if word == "immediate" and next == "effect" { return (:start, from) }
-    if says_start(word) or (word == "as" and next is "of" | "at") {
+    if word == "backdated" {
+      role = if asks_to_backdate(text, from) { :start } else { :unrelated }
+      from += backdated_object_size(text, from + 1)
+    } else if says_start(word) or (word == "as" and next is "of" | "at") {
       is_about_mail = word == "from" and word_at(text, from - 1) is "email" | "letter" | "call"
       role = if is_about_mail { :unrelated } else { :start }
     } else if says_unrelated(word) or (word == "requested" and next == "on") {
@@ -139,7 +149,31 @@ fn lead_in(text: [Text], at: Int) -> (Role, Int) {
 
 fn says_start(word: Str) -> Bool {
   word is "from" | "effective" | "effect" | "wef" | "start" | "starts" | "starting" | "beginning"
-    | "commence" | "commencing" | "backdated"
+    | "commence" | "commencing"
+}
+
+// Whether this word speaks of backdating, and doesn't turn it down as "no need to backdate" does.
+pub fn asks_to_backdate(text: [Text], at: Int) -> Bool {
+  word_at(text, at) == "backdated"
+    and text[..at].last_items(4)
+        .last_where(word => word is not ("be" | "to" | "need" | "it" | "for"))
+      is not some("not" | "no" | "cannot" | "never" | "without" | "unable")
+}
+
+// How many words say what's backdated, as "it" and "the removal" do.
+fn backdated_object_size(text: [Text], at: Int) -> Int {
+  (word, next) = (word_at(text, at), word_at(text, at + 1))
+  if word is "the" | "this" | "that" | "these" | "both" | "our" | "my" | "his" | "her" | "its"
+      and next is "change" | "changes" | "removal" | "addition" | "cover" | "endorsement"
+        | "amendment" | "cancellation" | "request" | "policy" | "increase" | "reduction" {
+    return 2
+  }
+
+  if word is "it" | "this" | "that" | "them" | "these" | "both" | "cover" | "removal" {
+    1
+  } else {
+    0
+  }
 }
 
 fn says_unrelated(word: Str) -> Bool {

@@ -136,7 +136,15 @@ fn Sentence.read(text: Str, book: Book, calendar: Calendar) -> Sentence? {
     found = timed
   }
 
-  has_start = found.any(term => term is :date(phrase) and phrase.role == :start)
+  // "Please backdate this" asks for a start, even if it names none.
+  if not is_request
+      and not found.any(is_start)
+      and said.find("backdated") is some(at)
+      and dates.asks_to_backdate(said, at) {
+    found.push(:date(dates.Phrase { role: :start, date: none, is_relative: true, end: at }))
+  }
+
+  has_start = found.any(is_start)
   is_about_change = said.any(word => vocabulary.ties_date_to_change(word)) or not has_details(found)
   Sentence {
     wording: unicode.truncate(text, max_wording_columns),
@@ -165,6 +173,8 @@ fn anchors_of(sentence: [Term], asking: [Clause]) -> Anchors {
     others: Set.of(wanted.map(clause => clause.verb_at)),
   }
 }
+
+fn is_start(term: Term) -> Bool { term is :date(phrase) and phrase.role == :start }
 
 fn is_aside(term: Term) -> Bool { term is :date(phrase) and phrase.role == :aside }
 

@@ -540,7 +540,7 @@ fn expect_backdating(target: Str, expected: Str) {
         + [".\n\nPlease ~e the cover _."] {
       rest = wording.replace("~", stem).replace("_", target)
       body = "Please remove Jo Roe from MOT-1001 {rest}".replace(" .", ".")
-      listed = found(body)
+      listed = found(body).filter(line => not line.starts_with("unread: "))
       expect (body, listed.size, listed[0].cut_text(" on ").1) == (body, 1, expected)
     }
   }
@@ -561,7 +561,7 @@ test "backdating gives the date, however it's spelled and wherever it is" {
 test "backdating to no day that can be read is unclear" {
   target = one_of("""
     to the date of sale | to the accident | to when she left | to the 1st | to last month
-    to two weeks ago | by a week | accordingly | to Friday | to 1 September
+    to two weeks ago | by a week | accordingly | to Friday | to 1 September | until 1 January
     """)
   expect_backdating(target, "?")
 }

@@ -111,9 +111,10 @@ pub fn opens_condition(text: [Text], at: Int) -> Bool {
     "expiry" | "sat" | "sun" => before is "on" | "at" | "from" | "this" | "next"
 
     // A starting word that no date was read after, as in "effective date: TBC".
-    "effective" | "wef" | "starting" | "commencing" | "backdated" => next is not ("straight"
-        | "right" | "as" | "at" | "when" | "once")
+    "effective" | "wef" | "starting" | "commencing" => next is not ("straight" | "right" | "as"
+        | "at" | "when" | "once")
       and names_a_wait(text, at + 1)
+    "backdated" => asks_to_backdate(text, at)
     else => false
   }
 }

@@ -136,7 +136,7 @@ const filler_words = """
   go ahead below above following follows attached details records accordingly
   confirm let know when once done bought sold moved moving
   policy policies number ref reference insurance cover schedule
-  change new named additional reg registration plate date effective effect take £ $ €
+  change new named additional reg registration plate date effective effect backdated take £ $ €
   """
 
 const filler: Set<Text> = Set.of(filler_words.words().map(word => "{word}"))

@@ -3,6 +3,7 @@ import unicode
 
 // Returns the words in lower case. A code, a date or a number stays whole, as in "mot-1001",
 // "1/3/27" and "2,500.50". A comma, a colon or a semicolon between words is returned as ",".
+// Every form of "backdate" is returned as "backdated".
 pub fn split(text: Str) -> List<Text> {
   chars = plain_chars(text)
   var words = List<Text>(), word = ""
@@ -20,7 +21,7 @@ pub fn split(text: Str) -> List<Text> {
   }
 
   add_word(edit words, word)
-  words
+  if words.any(each => each.starts_with("back")) { with_one_backdated(words) } else { words }
 }
 
 pub fn has_digit(word: Str) -> Bool { word.bytes.any(byte => byte.is_digit()) }
@@ -65,6 +66,23 @@ fn joins(chars: [Char], at: Int) -> Bool {
     '.' | ',' | ':' => before.is_digit() and after.is_digit()
     else => false
   }
+}
+
+fn with_one_backdated(words: [Text]) -> List<Text> {
+  var done = List<Text>()
+  for at, word in words {
+    // Neither "send it back dated 1 May" nor "hand back date: 1 May" is backdating.
+    next = word_at(words, at + 1)
+    is_second_half = word_at(words, at - 1) == "back"
+      and word is "date" | "dated" | "dating"
+      and not has_digit(next)
+      and not (word == "date" and next is "," | "is" | "of")
+    if is_second_half { _ = done.pop() }
+    is_whole = word.replace("-", "") is "backdate" | "backdated" | "backdating"
+    done.push(if is_second_half or is_whole { "backdated" } else { word })
+  }
+
+  done
 }
 
 // Of a contraction, only a "not" matters to a request.
