@@ -377,3 +377,17 @@ test "a backdated request takes effect on the day that it's backdated to" with s
     ]
   })
 }
+
+test "an end date makes a removal's date unclear, and is ignored for an addition" with scenarios {
+  with_tool(() => {
+    (remove, add) = ("Please remove AB12 CDE from MOT-1001", "Please add AB12 CDE to MOT-1001")
+    (body, expected) = each(
+      ("{remove} but keep it covered until 31 January.", unclear),
+      ("{remove} from 10 January until 31 January.", "2027-01-10, as asked"),
+      ("{add} until 31 January.", day_sent),
+      ("{add} two weeks from Monday.", unclear),
+      ("{add} for two weeks from Monday.", "2027-01-11, as asked"),
+    )
+    expect effective(body) == expected
+  })
+}
