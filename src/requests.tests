@@ -582,3 +582,55 @@ test "backdating that's turned down, or only looks like it, gives no date" {
     """)
   expect date_asked("Please add AB12 CDE to MOT-1001 {rest}") == ""
 }
+
+fn dates_asked(body: Str) -> List<Asked> {
+  findings_in(body).requests.map(request => request.asked)
+}
+
+const end_dates = """
+  until 31 January | till Friday | to 31/01/2027 | up to the 31st | through 31 January
+  until the end of the month | until renewal | until March | until 5 pm on 31 January
+  up to and including 31 January | to end on 31 January | as the lease expires on 31 January
+  """
+
+test "an end date in a removal's sentence or the next makes it unclear, unless it has a date" {
+  end = one_of(end_dates)
+  for layout in all_of("""
+    _ but keep it covered # | _, it needs cover # | _. Keep it covered #. | _. It's needed #. Thanks.
+    """)
+      + ["_.\n\nKeep it covered #."] {
+    for (request, asked) in [
+      ("Please remove AB12 CDE from MOT-1001", Asked.unclear),
+      ("We need Jo removed", Asked.unclear),
+      ("Please take AB12 CDE off", Asked.unclear),
+      ("Please remove the van. Its reg is AB12 CDE", Asked.unclear),
+      ("Please remove AB12 CDE from 10 January", day_in_2027(1, 10)),
+      ("Please remove AB12 CDE, backdated to 1 January", day_in_2027(1, 1)),
+    ] {
+      body = layout.replace("_", request).replace("#", end)
+      expect (body, dates_asked(body)) == (body, [asked])
+    }
+  }
+
+  expect dates_asked("Remove AB12 CDE. Keep it covered {end}. This is effective from 1 May.")
+    == [day_in_2027(5, 1)]
+  expect dates_asked("Remove AB12 CDE on 1 May. It's covered {end}.") == [day_in_2027(5, 1)]
+  expect dates_asked("Remove AB12 CDE. It's in the yard. Al is away {end}.") == [:not_given]
+  expect dates_asked("Al is away {end}. Remove AB12 CDE.") == [:not_given]
+  other = each("Add AB12 CDE", "Raise the limit to £2m", "Change the address to 1 High St")
+  expect dates_asked("{other}. We need it {end}.") == [:not_given]
+}
+
+test "an end date only unsettles the removals near it" {
+  expect dates_asked("Remove AB12 CDE and add XY34 ZZZ until 31 January") == [:unclear, :not_given]
+  expect dates_asked("AB12 CDE is needed until 31 January. Please remove it.") == [:unclear]
+  expect dates_asked("Remove AB12 CDE but keep it covered until it's sold") == [:unclear]
+}
+
+test "other ignored dates, and a condition in its own sentence, leave a removal's date alone" {
+  rest = one_of("""
+    , born 1 May 1990 | and confirm by Friday | , further to Monday's call | until further notice
+    . She passed her test on 1 May. | . Do nothing until she leaves. | . The lease is ending.
+    """)
+  expect dates_asked("Please remove Jo {rest}") == [:not_given]
+}
