@@ -3,6 +3,8 @@
 ## Open questions
 - Should a resend of "raise it to 24 months from 1 February" be marked for checking when "raise it
   to 36 months from 1 March" came between? The ticket's case has no Check line, so it isn't.
+- Has a removal "on 10 January" or "today" got a starting date, for the rule on end dates? It's
+  taken to have one, so "remove it today but keep it covered until 31 January" is listed for today.
 
 ## Rules that must always hold
 1. Text in a quoted reply or a forwarded block never creates an endorsement, wherever its marker's
@@ -51,8 +53,8 @@
 - What something is changed to is part of the change, and isn't its timing, even if it's a length of
   time or a date. A new date is known by its day, or by its words if it names none ("the end of
   March"). In "change the renewal date from 1 March to 1 April", neither is the effective date.
-- A request that gives no new value takes one that the next sentence states ("It should be 1 April"),
-  or an amount of money or a postcode from the sentence on either side.
+- A request that gives no new value takes one that the next sentence states ("It should be 1
+  April"), or an amount of money or a postcode from the sentence on either side.
 - An amount with no currency sign is in pounds, so "$500" and "€500" are other values.
 - "Change the start date to 1 March", with nothing else named, makes no endorsement, and is shown.
 - A vague reminder above a quote of the full request, such as "could you add the van?", is a repeat.
@@ -85,10 +87,14 @@
 - A remark's date makes even "on 3 March" unclear, in every request of its sentence. For a request
   with no date of its own, so does a remark in the sentence that gives its details, and a starting
   date in a nearby sentence or the subject wins over either.
-- "Between 10 January and 24 January" starts on its first day, as "from … to …" does, but in a remark
-  it's a remark's date. It's unclear if either end names no day ("between 1 March and Easter").
-- A period or a list of days whose first has no month is unclear: "10th to 24th January". So is a day
-  that may be a period's last: "Monday - 24 January", "until Lee leaves on 24 January".
+- "Between 10 January and 24 January" starts on its first day, as "from … to …" does, but in a
+  remark it's a remark's date. It's unclear if either end names no day ("between 1 March and
+  Easter").
+- A period or a list of days whose first has no month is unclear: "10th to 24th January". So is a
+  day that may be a period's last: "Monday - 24 January", "until Lee leaves on 24 January".
 - Backdating is a starting word in any spelling, unless it's turned down ("no need to backdate it").
   It's unclear if it gives no day, or one that would be after the message ("backdate it to Friday").
+- An end date is one after "until", "to", "through", "ends", "expires" or the like, even if it names
+  no day ("until renewal"). "Until it's sold" counts only in the request's own sentence, and "until
+  further notice" never does. A sentence that gives a removal its details counts as its own.
 - A time of day, or how long cover lasts ("for two weeks from Monday"), leaves the date as it is.

@@ -1,4 +1,4 @@
-// Keeps the last day of a period of cover from being taken for its first.
+// Finds where a period of cover ends, and keeps its last day from being taken for its first.
 import ./dates { Calendar, Phrase }
 import ./terms { Term }
 import ./vocabulary
@@ -6,6 +6,32 @@ import ./words { word_at }
 
 // A sentence as it was written and as words, with the position of each term's first word.
 pub data Source { text: Str, said: [Text], starts: [Int] }
+
+// Whether the sentence says when something ends. A condition, such as "until it's sold", only
+// counts in a request's own sentence.
+pub fn has_end(sentence: [Term], source: Source, is_request: Bool) -> Bool {
+  said = source.said
+  for at, word in said {
+    next = word_at(said, at + 1)
+    is_condition = next is "it" | "i" | "we" | "you" | "he" | "she" | "they"
+    if is_until(word) and next != "further" and (is_request or not is_condition) { return true }
+  }
+
+  for at, term in sentence {
+    :date(phrase) = term else continue
+    start = source.starts[at]
+    is_end = follows_end_word(said, start)
+      or said[start..dates.past_lead_in(said, start)].any(
+        word => word is "ends" | "ending" | "expires" | "expiry"
+      )
+      or (said[start] == "to" and not vocabulary.makes_idiom_of_to(word_at(said, start - 1)))
+    if phrase.is_between or (is_end and phrase.role != :start) { return true }
+  }
+
+  false
+}
+
+fn is_until(word: Str) -> Bool { word is "until" | "till" | "til" | "untill" }
 
 // Takes away each date that is or may be a last day, and returns whether there was one. A request's
 // end date is ignored, but in another sentence it's left as timing, so that it's still shown.
@@ -59,12 +85,11 @@ fn goes_with_through(word: Str) -> Bool {
 fn says_end(said: [Text], at: Int) -> Bool {
   (before, next) = (word_at(said, at - 1), word_at(said, at + 1))
   match word_at(said, at) {
-    "until" | "till" | "til" | "untill" => before is not ("not" | "wait")
     "ends" | "ending" | "expire" | "expires" | "expiring" => true
     "finish" | "finishes" | "finishing" | "cease" | "ceases" => true
     "end" => before is "to" | "should" | "will" | "must" or next == "date"
     "last" => next == "day"
-    else => false
+    word => is_until(word) and before is not ("not" | "wait")
   }
 }
 

@@ -50,7 +50,8 @@ pub fn read(lines: [Str], book: Book, calendar: Calendar, around: Surroundings) 
 
   whole = outside.within(around.subject + all_terms, loose_dates)
 
-  var findings = Findings {}
+  var findings = Findings {}, position = 0
+  near_end = near_ends(paragraphs)
   for paragraph in paragraphs {
     context = whole.within(paragraph.flat_map(sentence => sentence.terms), shared_dates(paragraph))
     for at, sentence in paragraph {
@@ -58,7 +59,9 @@ pub fn read(lines: [Str], book: Book, calendar: Calendar, around: Surroundings) 
       findings.add_sentence(
         sentence,
         context.within([], following).within(sentence.terms, sentence.terms),
+        is_near_end: near_end[position],
       )
+      position += 1
     }
   }
 
@@ -77,6 +80,7 @@ type Sentence {
   wording: Text,
   terms: List<Term>,
   clauses: Clauses,
+  has_end: Bool,              // As "keep it until 1 March" has.
   is_shared_date: Bool,       // As "This should start on 1 March" is.
   is_borrowed: Bool = false,  // It has become part of the request beside it.
 }
@@ -120,18 +124,19 @@ fn Sentence.read(text: Str, book: Book, calendar: Calendar) -> Sentence? {
   var parts = if sentences.is_subject(text) { Clauses {} } else { clauses.split(found) }
   source = periods.Source { text, said, starts: placed.starts }
   is_request = not parts.asking.is_empty()
+  has_end = periods.has_end(found, source, is_request)
   if periods.drop_last_days(edit found, source, calendar, is_request) and is_request {
     parts = clauses.split(found)
   }
 
   if found.any(remarks.has_no_starting_word) {
     anchors = anchors_of(found, parts.asking)
-    if remarks.set_aside(edit found, placed.starts, text, anchors) and not parts.asking.is_empty() {
+    if remarks.set_aside(edit found, placed.starts, text, anchors) and is_request {
       parts = clauses.split(found)
     }
   }
 
-  if not parts.asking.is_empty() and conditions.dated(found) is some(timed) {
+  if is_request and conditions.dated(found) is some(timed) {
     parts = clauses.split(timed)
     found = timed
   }
@@ -150,6 +155,7 @@ fn Sentence.read(text: Str, book: Book, calendar: Calendar) -> Sentence? {
     wording: unicode.truncate(text, max_wording_columns),
     terms: found,
     clauses: parts,
+    has_end,
     is_shared_date: parts.asking.is_empty()
       and ((has_start and is_about_change) or said.any(word => speaks_of_all(word))),
   }
@@ -190,6 +196,17 @@ fn is_identifier(term: Term) -> Bool {
 
 fn shared_dates(paragraph: [Sentence]) -> List<Term> {
   paragraph.filter(sentence => sentence.is_shared_date).flat_map(sentence => sentence.terms)
+}
+
+// For each sentence, whether it or the next has an end date. One that lends details counts as part
+// of the request's own.
+fn near_ends(paragraphs: [List<Sentence>]) -> List<Bool> {
+  all = paragraphs.flat_map(paragraph => paragraph.map(each => (each.has_end, each.is_borrowed)))
+  List.filled_by(all.size, at => {
+    from = if all.get(at - 1) is some((_, true)) { at - 1 } else { at }
+    next = if all.get(at + 1) is some((_, true)) { at + 2 } else { at + 1 }
+    all[from..].first_items(next + 1 - from).any(((has_end, _)) => has_end)
+  })
 }
 
 // Makes one request of "We've bought a van, AB12 CDE. Please add it."
@@ -282,12 +299,18 @@ fn policies_of(clause: Clause, context: Context) -> List<Policy?> {
   }
 }
 
-fn Findings.add_sentence(edit self, sentence: Sentence, context: Context) {
+fn Findings.add_sentence(edit self, sentence: Sentence, context: Context, is_near_end: Bool) {
   has_aside = sentence.terms.any(is_aside)
   for clause in sentence.clauses.asking {
     // A clause may have borrowed another sentence's terms.
-    shared_date =
+    var shared_date =
       context.date(has_aside or clause.before.any(is_aside) or clause.asked.any(is_aside))
+
+    // The end date may be the day that it's to come off cover.
+    if shared_date == :not_given and clause.action == :remove and is_near_end {
+      shared_date = :unclear
+    }
+
     wanted = changes.read(clause)
     if wanted.is_empty() {
       @doubt(:unread, sentence)
