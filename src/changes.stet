@@ -68,12 +68,13 @@ pub fn detail(term: Term) -> Text? {
 
 // "$500" isn't "£500", though "500" is, and "to a van" isn't "to a car".
 fn units_in(text: [Term]) -> List<Text> {
+  last_plate = text.find_last_where(is_registration) else -1
   var units = Set<Text>()
   for at in 0..text.size {
     word = word_in(text, at)
-    is_new_kind = vocabulary.topic_of(word) is some(:vehicle)
-      and text[..at].last_items(2).has(:word("to"))
-      and not text[at..].any(is_registration)
+    is_new_kind = at > last_plate
+      and (word_in(text, at - 1) == "to" or word_in(text, at - 2) == "to")
+      and vocabulary.topic_of(word) is some(:vehicle)
     if is_new_kind or word is "$" | "€" { units.add(word) }
   }
 

@@ -41,6 +41,7 @@ pub fn drop_last_days(
   calendar: Calendar,
   is_request: Bool,
 ) -> Bool {
+  if not sentence.any(term => term is :date(_)) { return false }
   dashes = words.positions_after(source.text, [" - ", " – ", "—", " -- "])
   var has_last_day = false
   for at in 0..sentence.size {
