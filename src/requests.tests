@@ -361,6 +361,8 @@ test "a new value is kept, whatever it's for and wherever it is in the request" 
     == ["MOT-1001 raise limit: 2000000 period 2 years 3 months on 2027-05-01"]
   expect found("Change the address to 1 High St and the renewal date to 1 April")
     == ["MOT-1001 change address: 1 high street renewal 2027-04-01"]
+  expect found("Change the address to 1 High St and the review to 1 April")
+    == ["MOT-1001 change address: 1 high street review 2027-04-01"]
   expect found("Add loss of rent for up to 24 months from 1 May")
     == ["MOT-1001 add: loss rent up 24 months on 2027-05-01"]
 }

@@ -58,9 +58,6 @@ fn find(said: [Text], placed: Placed, clause: Clause) -> List<Value> {
     has_topic: text[cue..].any(word => vocabulary.topic_of(word) is not none),
   }
 
-  // A bare "change the start date to 1 March" is about another request.
-  may_be_date = not changes.read(clause).is_empty() or text[cue..].any(word => is_date_name(word))
-
   // "The renewal date is wrong, please change it."
   is_named_before = word_at(text, verb + 1) is "it" | "this"
   var at = if is_named_before { placed.starts[clause.cue_at - clause.before.size] } else { cue }
@@ -69,8 +66,7 @@ fn find(said: [Text], placed: Placed, clause: Clause) -> List<Value> {
     if not thing.is_named and names_date(text, at) { thing.is_date = true }
     if at <= verb {
       at += 1
-    } else if (length_after(text, at, thing)
-          else if may_be_date { date_after(text, at, thing, placed) } else { none })
+    } else if (length_after(text, at, thing) else date_after(text, at, thing, placed))
         is some(value) {
       found.push(value)
       thing.is_named = true
@@ -82,7 +78,11 @@ fn find(said: [Text], placed: Placed, clause: Clause) -> List<Value> {
     }
   }
 
-  found
+  // A bare "change the start date to 1 March" is about another request.
+  is_bare = found.any(value => value.date is not none)
+    and changes.read(clause).is_empty()
+    and not text[cue..].any(word => is_date_name(word))
+  if is_bare { [] } else { found }
 }
 
 fn is_plain_value(term: Term) -> Bool { term is :word("to" | "by") | :number(_) | :postcode(_) }
@@ -92,7 +92,7 @@ fn Thing.pass(edit self, text: [Text], at: Int) {
   word = text[at]
   if word is "," | "to" or states_value(text, at) { @is_named = true }
 
-  // "to 1 to 5 May"
+  // A date's value goes on in "to 1 to 5 May".
   if word == "to" {
     @has_value = not (@is_date and word_at(text, at + 2) == "to")
   }
@@ -139,10 +139,13 @@ fn date_after(text: [Text], at: Int, thing: Thing, placed: Placed) -> Value? {
       or thing.has_topic
       or thing.plain_at is not none
       or thing.action == :replace)
+
+  // "and set the date to"
+  is_about_request = not thing.is_first and before is "date" | "it" | "this"
   is_value = match word {
     "to" => not is_timing
       and not vocabulary.makes_idiom_of_to(before)
-      and (thing.is_date or (thing.is_first and not ends_period))
+      and (thing.is_date or not (ends_period or is_about_request))
 
     // The old date, in "from 1 March to 1 April".
     "from" => thing.is_date
@@ -161,8 +164,7 @@ fn date_after(text: [Text], at: Int, thing: Thing, placed: Placed) -> Value? {
   Value { start: at + 1, end: last, date: spelling }
 }
 
-// Whether this is the verb of "it should be 24 months", "the new one is 1 May" or "we need 90
-// days".
+// Whether this is the verb of "it should be 2 years", "the new one is 1 May" or "we need 90 days".
 fn states_value(text: [Text], at: Int) -> Bool {
   match text[at] {
     "be" => word_at(text, at - 1) is "should" | "must"
