@@ -636,3 +636,20 @@ test "other ignored dates, and a condition in its own sentence, leave a removal'
     """)
   expect dates_asked("Please remove Jo {rest}") == [:not_given]
 }
+
+const value_words = """
+  change increase replace add remove it the renewal date dob to to from by with should be and , . -
+  ( a end of 24 months 1 10th January Monday between through until back dated backdate MOT-1001 £
+  """
+
+test "any run of such words is read, and different new days never make one change" (
+  picks: List<u8>,
+) {
+  choices = value_words.words().list()
+  rest = picks.map(pick => choices[Int(pick) % choices.size]).join(" ")
+  _ = found(each("Please change ", "Remove Jo ", "") + rest)
+
+  april = findings_in("Change the renewal date to 1 April 2027 {rest}").requests.first()
+  may = findings_in("Change the renewal date to 1 May 2027 {rest}").requests.first()
+  expect april is none or april?.change != may?.change
+}
