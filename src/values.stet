@@ -11,7 +11,12 @@ import ./words { word_at }
 // Reads a sentence's terms, with none of its new values among the dates.
 pub fn place(said: [Text], book: Book, calendar: Calendar) -> Placed {
   placed = terms.place(said, book, calendar)
-  if not (placed.terms.any(is_date) and said.any(word => is_changing_verb(word))) { return placed }
+
+  // Most requests have no date but a starting day, which is only a value in "start date to 1 May".
+  may_have_value = placed.terms.any(
+    term => term is :date(phrase) and (phrase.role != :start or phrase.date is none)
+  ) or said.has("date")
+  if not (may_have_value and said.any(word => is_changing_verb(word))) { return placed }
   found = clauses.split(placed.terms).asking.flat_map(clause => find(said, placed, clause))
   if found.is_empty() { placed } else { terms.place(said, book, calendar, found) }
 }
@@ -27,8 +32,6 @@ pub fn is_missing(clause: Clause) -> Bool {
 pub fn is_stated(said: [Text]) -> Bool {
   List.filled_by(said.size, at => at).any(at => states_value(said, at))
 }
-
-fn is_date(term: Term) -> Bool { term is :date(_) }
 
 fn is_changing_verb(word: Str) -> Bool {
   (vocabulary.action_of(word) else vocabulary.action_done(word)) is some(action)
