@@ -33,6 +33,8 @@
   wrote" banners with their dashes, "Begin forwarded message:", Outlook's From/Sent/Subject block,
   and an "On …, Ann wrote:" that isn't followed by a quote. A marker that's itself quoted doesn't
   count, and nor does a sentence that only mentions one.
+- An "On …, Ann wrote:" is the mail program's, and isn't read. It's the sender's if it says "please"
+  or asks for a change. If it's wrapped, its first line has to begin with a date and be no sentence.
 - Text after a marker on its line counts as below it, and text before it is the sender's own. A
   non-breaking space in or after a marker counts as a space.
 - An attached message is forwarded text. Past 20 levels of those, the message is marked as damaged.

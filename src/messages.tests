@@ -146,3 +146,17 @@ test "a sender's own words are never taken for a marker" {
   message = reading(letter("MOT-1001", "{words}\nPlease add AB12 CDE."))
   expect labels(message.own) == [van] and message.quoted == []
 }
+
+test "a sender's line that begins with \"On\" isn't taken for half of an attribution" {
+  own = each(
+    "On MOT-1001 please add XY34 ZZZ.",
+    "On MOT-1001: Add XY34 ZZZ",
+    "On 1 March 2027, add XY34 ZZZ",
+    "On 1 March at 09:00 we need XY34 ZZZ added",
+    "On 4 Jan 2027, Al gets a van\nPlease add XY34 ZZZ.",
+  )
+  attribution = each("\nAnn Lee wrote:", "\nAnn <ann@x> wrote:", "\nwrote:", ", as Al wrote:")
+  message = reading(letter("Re: MOT-1001", "{own}{attribution}\n> Please add AB12 CDE."))
+  expect labels(message.own) == ["MOT-1001 add vehicle: XY34ZZZ"]
+  expect labels(message.quoted) == [van]
+}

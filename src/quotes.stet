@@ -1,5 +1,6 @@
 // Separates what a message's sender wrote from what they quoted or forwarded.
 import unicode
+import ./vocabulary
 
 const rule_chars = ascii_set("-_ \t")
 const quote_chars = ascii_set("> \t")
@@ -129,17 +130,23 @@ fn is_mention(marker: Str, after: Str) -> Bool {
 
 // Tells "On 3 January our landlord wrote" from a mail program's date and name.
 fn is_prose(text: Str) -> Bool {
-  has_address_or_time = text.has('@') or text.trim_suffix(":").has(':')
-  has_year = text.words().any(
-    word => word.strip_suffix(",") is some(year) and year.size == 4 and year.to_u64() is not none
-  )
-  not has_address_or_time
-    and not has_year
+  not has_stamp(text)
     and text.words().any(
       word => word is "I" | "we" | "you" | "he" | "she" | "they" | "my" | "our" | "your" | "the"
         | "as" | "please"
     )
 }
+
+// Whether the text has an address, a time or a year, as a mail program writes them.
+fn has_stamp(text: Str) -> Bool {
+  text.has('@')
+    or text.trim_suffix(":").has(':')
+    or text.words().any(
+      word => word.strip_suffix(",") is some(year) and year.size == 4 and year.to_u64() is not none
+    )
+}
+
+fn ends_sentence(text: Str) -> Bool { trimmed(text).bytes.last() is some('.' | '?' | '!') }
 
 // Removes non-breaking spaces too, and characters of no width.
 fn trimmed(text: Str) -> Str {
@@ -237,11 +244,47 @@ pub fn attribution_size(lines: [Str]) -> Size {
   claim result <= lines.size
 
   last = lines.last() else return 0
-  if is_quoted(last) or not trimmed(last).ends_with("wrote:") { return 0 }
+  if is_quoted(last) or not trimmed(last).ends_with("wrote:") or asks(last) { return 0 }
   if opens_attribution(last) { return 1 }
-  if lines.size >= 2 and opens_attribution(lines[lines.size - 2]) { 2 } else { 0 }
+  if lines.size >= 2 and opens_wrapped_attribution(lines[lines.size - 2]) { 2 } else { 0 }
 }
 
 fn opens_attribution(line: Str) -> Bool {
   unicode.words(trimmed(line)) is ["On", ..] and line.bytes.any(byte => byte.is_digit())
+}
+
+// The line above a bare "Ann wrote:" is usually the sender's, even if it begins with "On".
+fn opens_wrapped_attribution(line: Str) -> Bool {
+  opens_with_date(trimmed(line))
+    and not asks(line)
+    and not is_prose(line)
+    and (has_stamp(line) or not ends_sentence(line))
+}
+
+const longest_date_opening = "On\u{a0}Wednesday,\u{a0}September\u{a0}30"
+
+fn opens_with_date(text: Str) -> Bool {
+  said = unicode.words(text.first_bytes(longest_date_opening.size))
+  said is ["On", ..] and said.first_items(4).any(word => word[0].is_digit())
+}
+
+const punctuation = ascii_set(",.?!:")
+
+// Whether the line has a word that no mail program writes. A verb with a capital may be a name,
+// unless it follows a colon.
+fn asks(line: Str) -> Bool {
+  var follows_colon = false
+  for each in line.words() {
+    word = each.trim_end_chars(punctuation)
+    if word is "Please" | "Kindly" or is_asking_word(word) { return true }
+    if follows_colon and is_asking_word(word.lower_ascii()) { return true }
+    follows_colon = each.ends_with(":")
+  }
+
+  false
+}
+
+fn is_asking_word(word: Str) -> Bool {
+  word is "please" | "kindly"
+    or (vocabulary.action_of(word) else vocabulary.action_done(word)) is not none
 }

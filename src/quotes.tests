@@ -83,3 +83,15 @@ test "breaking lines at markers loses nothing but blanks" (picks: List<u8>) {
   body = picks.map(pick => pieces[Int(pick) % pieces.size]).join("")
   expect unicode.words(lines_of(body).join("")).join("") == unicode.words(body).join("")
 }
+
+test "a wrapped attribution begins with a date, and isn't a sentence" {
+  (first, size) = each(
+    ("On 4 Jan, Ann", 2),
+    ("On Wednesday, September 30, 2027 at 9:00 AM Ann J.", 2),
+    ("On 4 Jan 2027, Insure Direct <please-reply@x>", 2),
+    ("On 1 March.", 0),
+    ("On 1 March we collect it", 0),
+    ("On the van, AB12 CDE", 0),
+  )
+  expect attribution_size([first, "Lee wrote:"]) == size
+}
