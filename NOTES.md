@@ -37,6 +37,8 @@
   or asks for a change. If it's wrapped, its first line has to begin with a date and be no sentence.
 - Text after a marker on its line counts as below it, and text before it is the sender's own. A
   non-breaking space in or after a marker counts as a space.
+- After the sender's text on a line, "On …, Ann wrote:" is a marker only if it has an address, or
+  follows a full stop and has a time or a year.
 - An attached message is forwarded text. Past 20 levels of those, the message is marked as damaged.
 
 **Requests**

@@ -118,16 +118,43 @@ test "all before a marker is the sender's and all after it is quoted, however it
   expect message.doubts == []
 }
 
+const run_on_markers = [
+  "--------~Original message --------From: Ann Subject: Van ",
+  " ---- Ann Lee wrote ----\n",
+  " Begin~forwarded message: ",
+  "From: Ann Sent: 4 January 2027 To: Sam Subject: Van ",
+  "On~4 Jan 2027 09:00, Ann <ann@x> wrote:",
+  " On 4 Jan 2027, at 09:00, Ann Lee wrote:\n",
+]
+
 test "a marker can be run on to the sender's last line" {
-  marker = each(
-    "-------- Original message --------From: Ann Subject: Van ",
-    " ---- Ann Lee wrote ----\n",
-    " Begin forwarded message: ",
-    "From: Ann Sent: 4 January 2027 To: Sam Subject: Van ",
-    "On 4 Jan 2027 09:00, Ann <ann@x> wrote:",
-  )
-  message = reading(letter("MOT-1001", "Please add Jo.{marker}Please add AB12 CDE."))
+  marker = each(run_on_markers).replace("~", each(" ", "\u{a0}"))
+  please = each("Please", "please")
+  message = reading(letter("MOT-1001", "Please add Jo.{marker}{please} add AB12 CDE."))
   expect labels(message.own) == ["MOT-1001 add: jo"] and labels(message.quoted) == [van]
+}
+
+test "a marker is found after words that begin like one, and before another" {
+  own = each(
+    "Hello --- please add Jo.",
+    "On MOT-1001 please add Jo.",
+    "On 1 March please add Jo.",
+    "On MOT-1001: Add Jo.",
+    "From: 1 March, please add Jo.",
+    "Please add Jo. On Monday Al wrote: it's urgent.",
+    "Please add Jo. It ended at the ----- Original Message ----- line.",
+  )
+  (marker, next) = (each(run_on_markers), each(run_on_markers).repeat(each(0, 1)))
+  forward = "{marker}Please add AB12 CDE.{next}\n\nPlease remove XY34 ZZZ.".replace("~", " ")
+  message = reading(letter("MOT-1001", own + forward))
+  expect labels(message.own) == ["MOT-1001 add: jo"]
+  expect labels(message.quoted) == [van, "MOT-1001 remove vehicle: XY34ZZZ"]
+}
+
+test "a name with \"On\" in it doesn't begin an attribution" {
+  text = "Please add Jo\nOn 4 Jan 2027, Chi On Lee <lee88@x> wrote: 2 vans. Please add AB12 CDE."
+  message = reading(letter("MOT-1001", text))
+  expect labels(message.own) == ["MOT-1001 add: jo"] and message.own[0].asked == :not_given
 }
 
 test "a sender's own words are never taken for a marker" {

@@ -19,7 +19,7 @@ pub data Body {
 pub fn lines_of(body: Str) -> List<Str> {
   var lines = List<Str>()
   for line in body.lines() {
-    lines += if is_quoted(line) { [line] } else { break_at_marker(line, lines.last() else "") }
+    lines += if is_quoted(line) { [line] } else { break_at_markers(line, lines.last() else "") }
   }
 
   lines
@@ -75,7 +75,7 @@ pub fn unquote(lines: [Str]) -> List<Str> {
     line_depth = line.count(">") - text.count(">")
     if line_depth != depth { plain.push("") }
     depth = line_depth
-    for part in break_at_marker(text, plain.last() else "") {
+    for part in break_at_markers(text, plain.last() else "") {
       plain.push(if is_banner(part) { "" } else { part })
     }
   }
@@ -97,35 +97,94 @@ fn is_quoted(line: Str) -> Bool {
 }
 
 // Mail programs run a marker together with the text on either side of it.
-fn break_at_marker(line: Str, previous: Str) -> List<Str> {
+fn break_at_markers(line: Str, previous: Str) -> List<Str> {
   if not line.has(':') and not line.has('-') { return [line] }
-  for opening in ["", "---", "Begin forwarded message:", "From:", "On "] {
-    start = line.bytes.find_bytes(opening) else continue
-    end = start + (marker_size(line[start..], if start == 0 { previous } else { "" }) else continue)
-    if start > 0 and is_mention(line[start..end], line[end..]) { continue }
-    return [line[..start], line[start..end], line[end..]].filter(part => trimmed(part) != "")
+  var parts = List<Str>(), rest = line, found = leading_marker(line, previous) else marker_in(line)
+  while found is some(marker) {
+    // Blanks stay with the marker, since an empty line would end a paragraph.
+    start = if is_blank(rest[..marker.start]) { 0 } else { marker.start }
+    end = if is_blank(rest[marker.end..]) { rest.size } else { marker.end }
+    if start > 0 { parts.push(rest[..start]) }
+    parts.push(rest[start..end])
+    rest = rest[end..]
+    found = if is_quoted(rest) { none } else { marker_in(rest) }
   }
 
-  [line]
+  if rest != "" { parts.push(rest) }
+  parts
 }
 
-// How much of the text a marker at its start takes up. Of a header, that's the From field.
-fn marker_size(text: Str, previous: Str) -> Int? {
-  if banner_size(text) is some(size) { return size }
-  if field_name(text) == "from" {
-    return text.bytes.find_bytes("Sent:") else text.bytes.find_bytes("Date:")
+// Where a marker is in a line. Of a header, that's the From field.
+data Span { start: Int, end: Int }
+
+// At the start of a line, a marker may be in any case, or be wrapped from the line before.
+fn leading_marker(line: Str, previous: Str) -> Span? {
+  end = try (banner_size(line)
+    else if field_name(line) == "from" { from_size(line) } else { attribution_end(line, previous) })
+  Span { start: 0, end }
+}
+
+const first_letters = ascii_set("-BFO")
+
+// No try reads past the next of its kind, so a long line takes no more than its share of time.
+fn marker_in(line: Str) -> Span? {
+  var at = 0
+  while line.bytes[at..].find_in(first_letters) is some(offset) {
+    start = at + offset
+    text = line[start..]
+    size = match line[start] {
+      '-' if text.starts_with("---") => banner_size(text)
+      'B' if text.starts_with("Begin") => banner_size(text.first_bytes(longest_begin.size))
+      'F' if text.starts_with("From:") => from_size(text)
+      'O' if opens_with_date(text) => attribution_end(text, "")
+      else => none
+    }
+
+    if size is some(end) and not is_mention(line[..start], text[..end], text[end..]) {
+      return Span { start, end: start + end }
+    }
+
+    at = max(line.bytes.skip(start, rule_chars), start + 1)
   }
 
-  size = (try text.bytes.find_bytes("wrote:")) + "wrote:".size
+  none
+}
+
+const longest_begin = "Begin\u{a0}forwarded\u{a0}message\u{a0}:"
+
+// Returns the size of the From field that the text begins with, if another field follows it.
+fn from_size(text: Str) -> Int? {
+  value = try text.cut(':').1
+  fields = value.cut_text("From:").0.bytes
+  text.size - value.size + (try (fields.find_bytes("Sent:") else fields.find_bytes("Date:")))
+}
+
+// Returns where the "wrote:" ends, if the text begins with an attribution or the end of one.
+fn attribution_end(text: Str, previous: Str) -> Int? {
+  size = (try until_next_date(text).bytes.find_bytes("wrote:")) + "wrote:".size
   candidate = [previous, text[..size]]
   attribution = candidate.last_items(attribution_size(candidate))
   if attribution.is_empty() or is_prose(attribution.join(" ")) { none } else { size }
 }
 
+// Of two such openings as "On 4 Jan" before a "wrote:", the first is the sender's.
+fn until_next_date(text: Str) -> Str {
+  for at in 1..text.size {
+    if text[at] == 'O' and opens_with_date(text[at..]) { return text[..at] }
+  }
+
+  text
+}
+
 // In the middle of a line, a marker's words may be the sender's, whose sentence then goes on.
-fn is_mention(marker: Str, after: Str) -> Bool {
-  if marker.starts_with("On ") { return not marker.has('@') }
-  trimmed(after).get(0) is some('a'..='z' | '"' | '\'' | '.' | ',' | ')' | '?')
+fn is_mention(before: Str, marker: Str, after: Str) -> Bool {
+  if unicode.split_suffix_where(before, is_blank_char).0 == "" { return false }
+  if marker.starts_with("On") {
+    return not (marker.has('@') or (ends_sentence(before) and has_stamp(marker)))
+  }
+
+  not ends_sentence(before)
+    and past_blanks(after).get(0) is some('a'..='z' | '"' | '\'' | '.' | ',' | ')' | '?')
 }
 
 // Tells "On 3 January our landlord wrote" from a mail program's date and name.
@@ -146,12 +205,18 @@ fn has_stamp(text: Str) -> Bool {
     )
 }
 
-fn ends_sentence(text: Str) -> Bool { trimmed(text).bytes.last() is some('.' | '?' | '!') }
-
-// Removes non-breaking spaces too, and characters of no width.
-fn trimmed(text: Str) -> Str {
-  unicode.trim_where(text, char => char.is_space() or unicode.is_default_ignorable(char))
+fn ends_sentence(text: Str) -> Bool {
+  unicode.split_suffix_where(text, is_blank_char).0.bytes.last() is some('.' | '?' | '!')
 }
+
+// Non-breaking spaces are blanks too, and so are characters of no width.
+fn is_blank_char(char: Char) -> Bool { char.is_space() or unicode.is_default_ignorable(char) }
+
+fn trimmed(text: Str) -> Str { unicode.trim_where(text, is_blank_char) }
+
+fn past_blanks(text: Str) -> Str { unicode.split_prefix_where(text, is_blank_char).1 }
+
+fn is_blank(text: Str) -> Bool { past_blanks(text) == "" }
 
 fn first_marker(lines: [Str]) -> Int? {
   for at in 0..lines.size {
@@ -182,7 +247,7 @@ fn is_banner(line: Str) -> Bool { banner_size(line) is not none }
 
 // If the line begins with the likes of "--- Original Message ---", returns where that ends.
 fn banner_size(line: Str) -> Int? {
-  text = trimmed(line)
+  text = past_blanks(line)
   if text.bytes.first_items(5).equals_no_case_ascii("begin") {
     (title, some(rest)) = line.cut(':') else return none
     return if plain_title(title) == "begin forwarded message" {
@@ -264,6 +329,7 @@ fn opens_wrapped_attribution(line: Str) -> Bool {
 const longest_date_opening = "On\u{a0}Wednesday,\u{a0}September\u{a0}30"
 
 fn opens_with_date(text: Str) -> Bool {
+  if not text.starts_with("On") { return false }
   said = unicode.words(text.first_bytes(longest_date_opening.size))
   said is ["On", ..] and said.first_items(4).any(word => word[0].is_digit())
 }

@@ -79,9 +79,9 @@ const pieces = [
   "Begin forwarded message",
 ]
 
-test "breaking lines at markers loses nothing but blanks" (picks: List<u8>) {
+test "breaking lines at markers loses nothing" (picks: List<u8>) {
   body = picks.map(pick => pieces[Int(pick) % pieces.size]).join("")
-  expect unicode.words(lines_of(body).join("")).join("") == unicode.words(body).join("")
+  expect lines_of(body).join("") == body.replace("\n", "")
 }
 
 test "a wrapped attribution begins with a date, and isn't a sentence" {

@@ -32,3 +32,16 @@ awk 'BEGIN {
 
 timeout 60 "$PROGRAM" book mailbox > out
 test "$(head -n 1 out)" = "Read 1 message: 1 endorsement, 0 to look at."
+
+# One line is full of markers, and of words that begin like them.
+for words in '--- ' '--- a ' 'From: a ' 'On 4 Jan ' 'Begin ' '--- Original Message --- '; do
+  awk -v words="$words" 'BEGIN {
+    print "From ann@x Mon Jan  4 09:00:00 2027\n\nPlease add AB12 CDE to MOT-000001.\n"
+    printf "x: "
+    for (i = 0; i < 200000; i++) printf "%s", words
+    print ""
+  }' > mailbox
+
+  timeout 60 "$PROGRAM" book mailbox > out
+  head -n 1 out | grep -q "^Read 1 message: 1 endorsement"
+done
