@@ -28,7 +28,8 @@
   never inside a longer number.
 
 **Quotes and forwards**
-- A line is quoted if it begins with `>`, after any blanks, or is inside an HTML blockquote.
+- A line is quoted if it begins with `>`, after any spaces, tabs or non-breaking spaces, or is
+  inside an HTML blockquote.
 - The forward markers are the "Forwarded message", "Forwarded by", "Original Message" and "Ann
   wrote" banners with their dashes, "Begin forwarded message:", Outlook's From/Sent/Subject block,
   and an "On …, Ann wrote:" that isn't followed by a quote. A marker that's itself quoted doesn't

@@ -26,6 +26,7 @@ test "a request in a quote or a forward is never the sender's own" {
     each(
       letter("Re: MOT-1001", "Any news?\n\nOn 4 Jan 2027, Ann wrote:\n> Please add\n> AB12 CDE"),
       letter("Van", "> > Please add AB12 CDE to MOT-1001"),
+      letter("Van", "\u{a0} >\u{a0}> Please add AB12 CDE to MOT-1001"),
       letter("Van", "FYI\n-----Original Message-----\nSubject: MOT-1001\nPlease add AB12 CDE"),
       letter("Van", "On MOT-1001\n----- Forwarded by Sam on 04/01/2027 -----\nPlease add AB12 CDE"),
       Mail { ..letter("Add AB12 CDE", ""), attached: "Subject: MOT-1001\n\nPlease add AB12 CDE" },

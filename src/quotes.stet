@@ -3,7 +3,6 @@ import unicode
 import ./vocabulary
 
 const rule_chars = ascii_set("-_ \t")
-const quote_chars = ascii_set("> \t")
 
 // A body's lines, sorted by who wrote them. Both lists have a place for every line, and it's empty
 // in the list that the line doesn't belong to, so text on either side of a quote never runs
@@ -71,7 +70,7 @@ pub fn Body.above_marker(self) -> [Str] {
 pub fn unquote(lines: [Str]) -> List<Str> {
   var plain = List<Str>(), depth = 0
   for line in lines {
-    text = line.trim_start_chars(quote_chars)
+    text = unicode.split_prefix_where(line, char => char is '>' | ' ' | '\t' | '\u{a0}').1
     line_depth = line.count(">") - text.count(">")
     if line_depth != depth { plain.push("") }
     depth = line_depth
@@ -84,17 +83,16 @@ pub fn unquote(lines: [Str]) -> List<Str> {
 }
 
 fn is_quoted(line: Str) -> Bool {
-  // Only blanks come before the mark.
-  claim if result {
-    any at in 0..line.size {
-      line[at] == '>' and every before in 0..at { line[before] <= ' ' }
-    }
+  // Just the lines whose mark comes after nothing but blanks.
+  claim result == any at in 0..line.size {
+    line[at] == '>' and every before in 0..at { line[before] is ' ' | '\t' | 0xc2 | 0xa0 }
   }
 
-  claim if line.size > 0 and line[0] == '>' { result }
-
-  line.bytes.find_where(byte => byte != ' ' and byte != '\t') is some(at) and line[at] == '>'
+  line.bytes.find_where(byte => not is_indent(byte)) is some(at) and line[at] == '>'
 }
+
+// The last two bytes make a non-breaking space, and no other character.
+fn is_indent(byte: u8) -> Bool { byte is ' ' | '\t' | 0xc2 | 0xa0 }
 
 // Mail programs run a marker together with the text on either side of it.
 fn break_at_markers(line: Str, previous: Str) -> List<Str> {
@@ -219,6 +217,9 @@ fn past_blanks(text: Str) -> Str { unicode.split_prefix_where(text, is_blank_cha
 fn is_blank(text: Str) -> Bool { past_blanks(text) == "" }
 
 fn first_marker(lines: [Str]) -> Int? {
+  claim if result is some(at) { 0 <= at < lines.size and is_forward_marker(lines, at) }
+  claim every above in 0..(result else lines.size) { not is_forward_marker(lines, above) }
+
   for at in 0..lines.size {
     if is_forward_marker(lines, at) { return at }
   }

@@ -53,6 +53,7 @@ test "the sender can write below a quote, even one that has a marker in it" {
 test "unquoting keeps each depth apart" {
   expect unquote("> a\n> b > c\n> > d\n>> e\nf".lines())
     == ["", "a", "b > c", "", "d", "e", "", "f"]
+  expect unquote(["\u{a0}>\u{a0}> a", ">> b"]) == ["", "a", "b"]
 }
 
 test "a marker in a quote is set apart from the text on its line" {
