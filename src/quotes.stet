@@ -7,17 +7,35 @@ const rule_chars = ascii_set("-_ \t")
 // A body's lines, sorted by who wrote them. Both lists have a place for every line, and it's empty
 // in the list that the line doesn't belong to, so text on either side of a quote never runs
 // together.
-pub data Body {
-  own: List<Str>,
-  quoted: List<Str>,
+pub type Body {
+  pub readonly own: List<Str>,
+  pub readonly quoted: List<Str>,
   marker: Int?,  // The first forward marker. It isn't below one, so it stays in `own`.
 }
+  claim if @marker is some(marker) { 0 <= marker < @own.size }
 
 // Returns a body's lines, with each marker on a line of its own, so that what follows a marker is
 // below it. A quoted line stays whole, since its mark covers all of it.
 pub fn lines_of(body: Str) -> List<Str> {
+  // Nothing is lost, added or moved.
+  claim result.join("") == body.lines().join("")
+
+  // No quoted text gets away from its mark.
+  claim every part in result {
+    any line in body.lines() {
+      part == line or (not is_quoted(line) and line.contains(part))
+    }
+  }
+
+  // A line that can have no marker in it stays as it is.
+  claim every line in body.lines() {
+    if is_quoted(line) or not (line.has(':') or line.has('-')) { result.has(line) }
+  }
+
   var lines = List<Str>()
-  for line in body.lines() {
+  for at, line in body.lines() {
+    invariant lines.join("") == body.lines()[..at].join("")
+
     lines += if is_quoted(line) { [line] } else { break_at_markers(line, lines.last() else "") }
   }
 
@@ -49,6 +67,9 @@ pub fn split(lines: [Str]) -> Body {
   // No line is lost.
   claim every at, line in lines { result.own[at] == line or result.quoted[at] == line }
 
+  claim if result.marker is some(at) { at < lines.size and is_forward_marker(lines, at) }
+  claim every above in 0..(result.marker else lines.size) { not is_forward_marker(lines, above) }
+
   marker = first_marker(lines)
   is_own = List.filled_by(lines.size, at => at <= (marker else at) and not is_quoted(lines[at]))
   Body {
@@ -61,8 +82,38 @@ pub fn split(lines: [Str]) -> Body {
 // Returns the own lines without the forward marker, which the mail program wrote. It may be
 // wrapped.
 pub fn Body.above_marker(self) -> [Str] {
+  claim result.is_prefix_of(@own)
+  claim if @marker is some(marker) {
+    result.size == marker
+      or (result.size == marker - 1
+        and opens_wrapped_attribution(@own[marker - 1])
+        and ends_attribution(@own[marker]))
+  } else {
+    result.size == @own.size
+  }
+
   marker = @marker else return @own
   @own[..marker + 1 - max(attribution_size(@own[..marker + 1]), 1)]
+}
+
+// The lines that are read for the sender's requests are the sender's, and are all of them.
+pub proof fn reads_just_the_senders_lines(lines: [Str]) {
+  spec read = split(lines).above_marker()
+  claim read.size <= lines.size
+  claim every at, line in read {
+    not is_forwarded(lines, at) and line == if is_quoted(lines[at]) { "" } else { lines[at] }
+  }
+
+  claim every at in read.size..lines.size {
+    is_quoted(lines[at])
+      or is_forwarded(lines, at)
+      or (is_forwarded(lines, at + 1) and opens_wrapped_attribution(lines[at]))
+  }
+}
+
+// Whether this line is a forward marker, or is below one.
+spec fn is_forwarded(lines: [Str], at: Int) -> Bool {
+  any marker in 0..lines.size { marker <= at and is_forward_marker(lines, marker) }
 }
 
 // Removes the quote marks from each line, with an empty line wherever the depth of quoting changes
@@ -96,9 +147,15 @@ fn is_indent(byte: u8) -> Bool { byte is ' ' | '\t' | 0xc2 | 0xa0 }
 
 // Mail programs run a marker together with the text on either side of it.
 fn break_at_markers(line: Str, previous: Str) -> List<Str> {
+  claim result.join("") == line
+  claim every part in result { line.contains(part) } by { join_has_each(result) }
+  claim if not (line.has(':') or line.has('-')) { result == [line] }
+
   if not line.has(':') and not line.has('-') { return [line] }
   var parts = List<Str>(), rest = line, found = leading_marker(line, previous) else marker_in(line)
   while found is some(marker) {
+    invariant parts.join("") + rest == line
+
     // Blanks stay with the marker, since an empty line would end a paragraph.
     start = if is_blank(rest[..marker.start]) { 0 } else { marker.start }
     end = if is_blank(rest[marker.end..]) { rest.size } else { marker.end }
@@ -110,6 +167,22 @@ fn break_at_markers(line: Str, previous: Str) -> List<Str> {
 
   if rest != "" { parts.push(rest) }
   parts
+}
+
+proof fn join_has_each(parts: [[u8]]) {
+  claim every part in parts { parts.join("").contains(part) }
+
+  if parts.last() is some(last) {
+    earlier = parts[..parts.size - 1]
+    join_has_each(earlier)
+    prove parts.join("") == earlier.join("") + last
+    prove appears_at(parts.join(""), last, earlier.join("").size)
+    prove every part in earlier { parts.join("").contains(part) } by {
+      if earlier.join("").find_bytes(part) is some(at) {
+        prove appears_at(parts.join(""), part, at)
+      }
+    }
+  }
 }
 
 // Where a marker is in a line. Of a header, that's the From field.
@@ -307,12 +380,25 @@ fn starts_unmarked_quote(lines: [Str], at: Int) -> Bool {
 // If the lines end with the likes of "On 4 Jan 2027, Ann wrote:", returns how many of them that
 // takes up, since a long one is wrapped. Otherwise returns 0.
 pub fn attribution_size(lines: [Str]) -> Size {
-  claim result <= lines.size
+  claim result <= min(lines.size, 2)
+  claim if result > 0 { ends_attribution(lines[lines.size - 1]) }
+  claim if result == 1 { opens_attribution(lines[lines.size - 1]) }
+  claim if result == 2 { opens_wrapped_attribution(lines[lines.size - 2]) }
 
   last = lines.last() else return 0
-  if is_quoted(last) or not trimmed(last).ends_with("wrote:") or asks(last) { return 0 }
+  if not ends_attribution(last) { return 0 }
   if opens_attribution(last) { return 1 }
   if lines.size >= 2 and opens_wrapped_attribution(lines[lines.size - 2]) { 2 } else { 0 }
+}
+
+pub fn ends_attribution(line: Str) -> Bool {
+  claim if says_please(line) { not result }
+
+  not is_quoted(line) and trimmed(line).ends_with("wrote:") and not asks(line)
+}
+
+pub spec fn says_please(line: Str) -> Bool {
+  any word in line.word_list() { word == "please" or word == "Please" }
 }
 
 fn opens_attribution(line: Str) -> Bool {
@@ -320,7 +406,9 @@ fn opens_attribution(line: Str) -> Bool {
 }
 
 // The line above a bare "Ann wrote:" is usually the sender's, even if it begins with "On".
-fn opens_wrapped_attribution(line: Str) -> Bool {
+pub fn opens_wrapped_attribution(line: Str) -> Bool {
+  claim if says_please(line) { not result }
+
   opens_with_date(trimmed(line))
     and not asks(line)
     and not is_prose(line)
@@ -340,6 +428,8 @@ const punctuation = ascii_set(",.?!:")
 // Whether the line has a word that no mail program writes. A verb with a capital may be a name,
 // unless it follows a colon.
 fn asks(line: Str) -> Bool {
+  claim if says_please(line) { result }
+
   var follows_colon = false
   for each in line.words() {
     word = each.trim_end_chars(punctuation)

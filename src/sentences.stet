@@ -50,14 +50,38 @@ fn finish(edit done: List<Paragraph>, edit current: Paragraph) {
 
 // "On 4 Jan 2027, Ann wrote:" is the mail program's, and its date mustn't be taken for a client's.
 fn without_attributions(lines: [Str]) -> List<Str> {
+  claim result.size == lines.size
+  claim every at, line in lines {
+    result[at] == line or (result[at] == "" and is_in_attribution(lines, at))
+  }
+
+  // A request is never taken for the mail program's words.
+  claim every at, line in lines {
+    if quotes.says_please(line) { result[at] == line }
+  }
+
   var kept = List<Str>()
-  for line in lines {
+  for done, line in lines {
+    invariant kept.size == done
+    invariant every at in 0..done {
+      kept[at] == lines[at] or (kept[at] == "" and is_in_attribution(lines, at))
+    }
+
     kept.push(line)
     size = quotes.attribution_size(kept)
     for at in kept.size - size..kept.size { kept[at] = "" }
   }
 
   kept
+}
+
+spec fn is_in_attribution(lines: [Str], at: Int) -> Bool {
+  require 0 <= at < lines.size
+
+  quotes.ends_attribution(lines[at])
+    or (quotes.opens_wrapped_attribution(lines[at])
+      and lines.get(at + 1) is some(next)
+      and quotes.ends_attribution(next))
 }
 
 fn strip_bullet(text: Str) -> Str? {
