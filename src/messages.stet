@@ -6,6 +6,7 @@ import ./mail { Heading, Mail }
 import ./quotes
 import ./requests { Doubt, Findings, Request, Surroundings }
 import ./values
+import ./vocabulary
 import ./words
 
 // No two of a message's requests, whether its own or quoted, are for the same change to one policy.
@@ -74,7 +75,7 @@ fn Message.add(edit self, own: Findings, quoted: Findings) {
 
   var doubts = Set.of(own.doubts), taken = Map<(Policy, Change), Asked>()
   quoted_changes = Set.of(quoted.requests.map(request => (request.policy, request.change)))
-  quoted_words = quoted.requests.map(request => Set.of(words.split(request.wording)))
+  quoted_words = quoted.requests.map(request => words.split(request.wording))
   for request in own.requests {
     key = (request.policy, request.change)
     if taken.get(key) is some(asked) {
@@ -104,17 +105,30 @@ fn Message.add(edit self, own: Findings, quoted: Findings) {
 }
 
 // "Could you add the Transit?" above a quote of the full request is a reminder, and no new request.
-fn points_at_quote(request: Request, quoted: [Request], quoted_words: [Set<Text>]) -> Bool {
+fn points_at_quote(request: Request, quoted: [Request], quoted_words: [List<Text>]) -> Bool {
   change = request.change
   if change.details.any(detail => words.has_digit(detail)) { return false }
   for at, full in quoted {
-    if full.policy == request.policy
-        and full.change.action == change.action
-        and change.topics.all(topic => full.change.topics.has(topic))
-        and change.details.all(detail => quoted_words[at].has(detail)) {
+    if full.policy == request.policy and is_outline(change, full.change, quoted_words[at]) {
       return true
     }
   }
 
   false
+}
+
+// Whether the change says nothing that the full one doesn't, in the words that ask for it.
+fn is_outline(change: Change, full: Change, said: [Text]) -> Bool {
+  if full.action != change.action or not change.topics.all(topic => full.topics.has(topic)) {
+    return false
+  }
+
+  if not vocabulary.sets_value(change.action) {
+    return change.details.all(detail => said.has(detail))
+  }
+
+  // "From Roe to Lee" isn't "from Lee to Roe", and "to a van" isn't "to a car".
+  var rest = said
+  for detail in change.details { rest = rest[(rest.find(detail) else return false) + 1..] }
+  full.units.is_empty() or change.units.all(unit => full.units.has(unit))
 }

@@ -63,6 +63,27 @@ test "a reminder that points at the quote isn't a new request" {
   expect message.doubts == [Doubt { reason: :unread, wording: reminder }]
 }
 
+test "a request for another value isn't a reminder, though the quote has all of its words" {
+  (request, quote) = each(
+    ("Change the name from Roe to Lee.", "Change the name from Lee to Roe."),
+    ("Change the vehicle to a van.", "Change the vehicle to a car."),
+    ("Replace the Ford with the Fiat.", "Replace the Fiat with the Ford."),
+  )
+  message = reading(letter("Re: MOT-1001", "{request}\n> {quote}"))
+  expect message.own.map(each => each.wording) == [request] and message.doubts == []
+  expect message.quoted.map(each => each.wording) == [quote]
+}
+
+test "a reminder may leave out some of a new value" {
+  (reminder, quote) = each(
+    ("Could you change the address to High Street?", "Change our address to 1 High Street."),
+    ("Could you change the vehicle?", "Change the vehicle to a car."),
+    ("Could you change the vehicle to the van?", "Change the vehicle to our Transit."),
+  )
+  message = reading(letter("Re: MOT-1001", "{reminder}\n> {quote}"))
+  expect message.own == [] and message.doubts == [Doubt { reason: :unread, wording: reminder }]
+}
+
 test "a subject can ask, or give the date, unless it's a reply's or just a title" {
   expect labels(reading(letter("MOT-1001: add AB12 CDE", "Thanks")).own) == [van]
   expect reading(letter("MOT-1001 from 1 March", "Add AB12 CDE")).own[0].asked
