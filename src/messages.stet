@@ -5,6 +5,7 @@ import ./dates { Asked, Calendar }
 import ./mail { Heading, Mail }
 import ./quotes
 import ./requests { Doubt, Findings, Request, Surroundings }
+import ./terms { Term }
 import ./values
 import ./vocabulary
 import ./words
@@ -21,14 +22,35 @@ pub data Message {
 }
 
 pub fn read(source: Mail, book: Book, is_month_first: Bool) -> Message {
-  claim result.heading == source.heading
+  spec sorted = quotes.split(quotes.lines_of(source.text))
+  spec quote = quoted_lines_of(sorted, source.attached)
+  claim result.heading == source.heading and result.is_damaged == source.is_damaged
+
+  // The sender's own requests are those that are read from their own lines and subject.
+  claim if source.heading.sent is some(sent) {
+    reader = Reader.new(source, book, Calendar { today: sent.date, is_month_first })
+    own = reader.own(sorted.above_marker(), is_subject_own(source, quote), named_in(quote, book))
+    has_own(result, own)
+      and has_quoted(result, reader.quoted(quote, named_by_sender(sorted, source, book)))
+  } else {
+    result.own.is_empty() and result.quoted.is_empty()
+  }
+
+  // A bare reply or forward asks for nothing, whatever it quotes or has attached.
+  claim if source.is_reply and quotes.is_all_quoted(quotes.lines_of(source.text)) {
+    result.own.is_empty()
+  } by {
+    quotes.reads_just_the_senders_lines(quotes.lines_of(source.text))
+  }
+
+  claim has_each_once(result)
+  claim result.names_policy
+    == (named_in(quote, book).size + named_by_sender(sorted, source, book).size > 0)
 
   body = quotes.split(quotes.lines_of(source.text))
-  own_lines = body.above_marker()
-  quoted_lines = quotes.unquote(body.quoted + source.attached.lines())
-  subject = source.heading.subject
-  named_in_quotes = book.named_in(quoted_lines.join("\n"))
-  named_outside = book.named_in(body.own.join("\n")) + book.named_in(subject)
+  quoted_lines = quoted_lines_of(body, source.attached)
+  named_in_quotes = named_in(quoted_lines, book)
+  named_outside = named_by_sender(body, source, book)
   var message = Message {
     heading: source.heading,
     names_policy: not named_in_quotes.is_empty() or not named_outside.is_empty(),
@@ -37,31 +59,67 @@ pub fn read(source: Mail, book: Book, is_month_first: Bool) -> Message {
 
   // With no date, there's no telling which message is the earliest, or what "tomorrow" means.
   sent = source.heading.sent else return message
-  calendar = Calendar { today: sent.date, is_month_first }
-  subject_terms = values.place(words.split(subject), book, calendar).terms
-  is_subject_own = not source.is_reply and quoted_lines.all(line => line.is_blank())
+  reader = Reader.new(source, book, Calendar { today: sent.date, is_month_first })
+  message.add(
+    reader.own(body.above_marker(), is_subject_own(source, quoted_lines), named_in_quotes),
+    reader.quoted(quoted_lines, named_outside),
+  )
+  message
+}
 
-  // A quote may say which policy the sender means, and that's all that it's allowed to say.
+fn quoted_lines_of(body: quotes.Body, attached: Str) -> List<Str> {
+  quotes.unquote(body.quoted + attached.lines())
+}
+
+fn named_in(lines: [Str], book: Book) -> List<Policy> { book.named_in(lines.join("\n")) }
+
+fn named_by_sender(body: quotes.Body, source: Mail, book: Book) -> List<Policy> {
+  named_in(body.own, book) + book.named_in(source.heading.subject)
+}
+
+// A reply's or a forward's subject was written by someone before.
+fn is_subject_own(source: Mail, quoted_lines: [Str]) -> Bool {
+  claim if source.is_reply { not result }
+
+  not source.is_reply and quoted_lines.all(line => line.is_blank())
+}
+
+// What both a message's own lines and its quoted ones are read by. It has none of either.
+data Reader { book: read Book, calendar: Calendar, subject: Str, subject_terms: List<Term> }
+
+fn Reader.new(source: Mail, book: Book, calendar: Calendar) -> Reader {
+  subject = source.heading.subject[..]
+  subject_terms = values.place(words.split(subject), book, calendar).terms
+  Reader { book, calendar, subject, subject_terms }
+}
+
+// A quote may say which policy the sender means, and that's all that it's allowed to say.
+fn Reader.own(self, lines: [Str], is_subject_own: Bool, named_in_quotes: [Policy]) -> Findings {
+  claim if not is_subject_own and lines.all(line => line == "") { result.requests.is_empty() }
+
   around = Surroundings {
-    subject: subject_terms,
+    subject: @subject_terms,
     last_resort: named_in_quotes.map(policy => :policy(policy)),
     // A subject's other dates are as likely to be when it was written.
-    asked: if is_subject_own { changes.starting_date(subject_terms) } else { :not_given },
+    asked: if is_subject_own { changes.starting_date(@subject_terms) } else { :not_given },
   }
 
-  var own = requests.read(own_lines, book, calendar, around)
+  own = requests.read(lines, @book, @calendar, around)
   if is_subject_own and own.requests.is_empty() {
-    with_subject = requests.read([subject[..]] + [""] + own_lines, book, calendar, around)
-    if is_complete(with_subject) { own = with_subject }
+    with_subject = requests.read([@subject] + [""] + lines, @book, @calendar, around)
+    if is_complete(with_subject) { return with_subject }
   }
 
-  around_quote = Surroundings {
-    subject: subject_terms,
+  own
+}
+
+fn Reader.quoted(self, lines: [Str], named_outside: [Policy]) -> Findings {
+  around = Surroundings {
+    subject: @subject_terms,
     last_resort: named_outside.map(policy => :policy(policy)),
   }
 
-  message.add(own, requests.read(quoted_lines, book, calendar, around_quote))
-  message
+  requests.read(lines, @book, @calendar, around)
 }
 
 // A subject is often just a title, so it only counts as a request if it leaves nothing open.

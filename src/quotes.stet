@@ -111,6 +111,10 @@ pub proof fn reads_just_the_senders_lines(lines: [Str]) {
   }
 }
 
+pub spec fn is_all_quoted(lines: [Str]) -> Bool {
+  every at, line in lines { is_quoted(line) or is_forwarded(lines, at) }
+}
+
 // Whether this line is a forward marker, or is below one.
 spec fn is_forwarded(lines: [Str], at: Int) -> Bool {
   any marker in 0..lines.size { marker <= at and is_forward_marker(lines, marker) }

@@ -36,6 +36,9 @@ pub data Surroundings {
 }
 
 pub fn read(lines: [Str], book: Book, calendar: Calendar, around: Surroundings) -> Findings {
+  // The surroundings ask for nothing by themselves.
+  claim if lines.all(line => line == "") { result.requests.is_empty() }
+
   paragraphs = sentences.paragraphs(lines).map(paragraph => {
     with_details_gathered(read_sentences(paragraph, book, calendar))
   })

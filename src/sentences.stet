@@ -6,8 +6,12 @@ import ./vocabulary
 pub type Paragraph = List<Text>
 
 pub fn paragraphs(lines: [Str]) -> List<Paragraph> {
+  claim if lines.all(line => line == "") { result.is_empty() }
+
   var done = List<Paragraph>(), current = Paragraph(), previous = ""
   for line in without_attributions(lines) {
+    invariant if lines.all(each => each == "") { done.is_empty() and current.is_empty() }
+
     text = line.words().list().join(" ")
     if text == "" {
       // A colon promises more, so what follows the gap still belongs to it.
