@@ -9,6 +9,37 @@ pub type Book {
   searcher: multi_search.Searcher,
   policies: List<Policy>,  // One for each of the searcher's needles.
   shapes: Set<Text>,
+  needles: ProofOnly<List<Text>>,  // Each spelling of a number, between spaces.
+}
+  claim searcher_for(@needles) is some(searcher) and identical(searcher, @searcher)
+  claim @needles.size == @policies.size
+  claim every at, needle in @needles { is_needle_for(needle, @policies[at]) }
+
+pub spec fn Book.has_number_in(self, text: [Text]) -> Bool {
+  opaque
+  any policy in @policies { @is_named(policy, text) }
+}
+
+// Whether the text has the number of a policy on the book, in whole words.
+spec fn Book.is_named(self, policy: Policy, text: [Text]) -> Bool {
+  @policies.has(policy) and any needle in @needles {
+    is_needle_for(needle, policy) and (" " + text.join(" ") + " ").contains(needle)
+  }
+}
+
+spec fn is_needle_for(needle: Text, policy: Policy) -> Bool {
+  any spelling: Text {
+    needle == " " + spelling + " " and is_spelling(spelling, policy)
+  }
+}
+
+spec fn is_spelling(spelling: Text, policy: Policy) -> Bool {
+  spelling == in_words(policy)
+    or any joiner in [" ", "-", "/", ""] { spelling == rejoined(in_words(policy), joiner) }
+}
+
+fn searcher_for(needles: [Text]) -> multi_search.Searcher? {
+  multi_search.compile(needles.map(needle => needle.bytes), :longest, ignore_case: false)
 }
 
 // The words at `start..end` name `policy`.
@@ -32,11 +63,32 @@ const joiners = ascii_set(" -/")
 
 // Reads a policy number from the start of each line, so a spreadsheet's export will do.
 pub fn Book.parse(text: Str) -> Book {
+  claim if succeeds {
+    every policy in result.policies {
+      any line in text.lines() { is_entry(line) and policy == first_column(line) }
+    }
+  }
+
+  // Each number on the book is searched for.
+  claim if succeeds {
+    every line in text.lines() {
+      if is_entry(line) { result.needles.has(" " + in_words(first_column(line)) + " ") }
+    }
+  }
+
   var listed = List<Policy>(), may_be_heading = true
   for index, line in text.lines() {
+    invariant every policy in listed {
+      any each in text.lines() { is_entry(each) and policy == first_column(each) }
+    }
+
+    invariant every each in text.lines()[..index] {
+      if is_entry(each) { listed.has(first_column(each)) }
+    }
+
     if line.bytes.all(byte => padding.has(byte) or column_separators.has(byte)) { continue }
     if line.starts_with("#") { continue }
-    number = line.cut_in(column_separators).0.trim_chars(padding)
+    number = first_column(line)
 
     // A number without a digit would match ordinary words in every message.
     if words.has_digit(number) {
@@ -53,17 +105,38 @@ pub fn Book.parse(text: Str) -> Book {
 
   // The spaces keep a number from matching inside a longer one.
   needles = by_spelling.map((spelling, _) => " {spelling} ")
-  searcher = multi_search.compile(needles.map(needle => needle.bytes), :longest, ignore_case: false)
-    else fail Problem.too_large
+  searcher = searcher_for(needles) else fail Problem.too_large
   shapes = Set.of(by_spelling.map((spelling, _) => shape(spelling)))
-  Book { searcher, policies: by_spelling.values(), shapes }
+  Book { searcher, policies: by_spelling.values(), shapes, needles: proof_only(needles) }
 }
+
+spec fn is_entry(line: Str) -> Bool {
+  not line.starts_with("#") and any byte in first_column(line).bytes { byte is '0'..='9' }
+}
+
+fn first_column(line: Str) -> Str { line.cut_in(column_separators).0.trim_chars(padding) }
 
 // Returns the policies that these words name, in order. The words come from `words.split`.
 pub fn Book.find(self, text: [Text]) -> List<Found> {
+  claim every found in result { @is_named(found.policy, text) }
+  claim if not result.is_empty() { @has_number_in(text) } by {
+    unfold @has_number_in(text)
+    prove @is_named(result[0].policy, text)
+  }
+
+  // None is missed.
+  claim if result.is_empty() {
+    every needle in @needles { not (" " + text.join(" ") + " ").contains(needle) }
+  }
+
   line = " " + text.join(" ") + " "
   var found = List<Found>(), offset = 0, word_index = 0
   while @searcher.find(line.bytes, offset) is some(hit) {
+    invariant every each in found { @is_named(each.policy, text) }
+    invariant if found.is_empty() { offset == 0 }
+
+    prove 0 <= hit.index < @needles.size
+    prove appears_at(line, @needles[hit.index], hit.start)
     start = word_index + line.bytes[offset..hit.start].count(byte => byte == ' ')
     offset = hit.end - 1  // The last space may begin the next match.
     word_index = start + line.bytes[hit.start..offset].count(byte => byte == ' ')
@@ -75,6 +148,10 @@ pub fn Book.find(self, text: [Text]) -> List<Found> {
 
 // Returns each policy that the text names, once.
 pub fn Book.named_in(self, text: Str) -> List<Policy> {
+  claim every policy in result { @is_named(policy, words.split(text)) }
+  claim if not result.is_empty() { @has_number_in(words.split(text)) }
+  claim result.is_empty() == @find(words.split(text)).is_empty()
+
   Set.of(@find(words.split(text)).map(found => found.policy)).keys()
 }
 
@@ -96,19 +173,40 @@ fn shape(spelling: Str) -> Text {
 // Clients write MOT-1001 as MOT 1001, MOT/1001 and MOT1001 too. Such a spelling is left out if it
 // could mean two policies, and the book's own always wins.
 fn spellings(policies: [Policy]) -> Map<Text, Policy> {
+  claim every spelling, policy in result { policies.has(policy) and is_spelling(spelling, policy) }
+  claim every policy in policies { result.has(in_words(policy)) }
+
   var exact = Map<Text, Policy>(), loose = Map<Text, List<Policy>>()
-  for policy in policies {
-    spelling = words.split(policy).join(" ")
+  for at, policy in policies {
+    invariant every key, each in exact { policies.has(each) and is_spelling(key, each) }
+    invariant every key, meanings in loose {
+      every each in meanings { policies.has(each) and is_spelling(key, each) }
+    }
+
+    invariant every each in policies[..at] { exact.has(in_words(each)) }
+
+    spelling = in_words(policy)
     if exact.has(spelling) { continue }
     exact[spelling] = policy
     for joiner in [" ", "-", "/", ""] {
-      loose.get_or_insert(spelling.split_in(joiners).join(joiner), []).push_unique(policy)
+      invariant every key, meanings in loose {
+        every each in meanings { policies.has(each) and is_spelling(key, each) }
+      }
+
+      loose.get_or_insert(rejoined(spelling, joiner), []).push_unique(policy)
     }
   }
 
   for spelling, meanings in loose {
+    invariant every key, each in exact { policies.has(each) and is_spelling(key, each) }
+    invariant every each in policies { exact.has(in_words(each)) }
+
     if meanings is [policy] and not exact.has(spelling) { exact[spelling] = policy }
   }
 
   exact
 }
+
+fn in_words(policy: Policy) -> Text { words.split(policy).join(" ") }
+
+fn rejoined(spelling: Str, joiner: Str) -> Text { spelling.split_in(joiners).join(joiner) }

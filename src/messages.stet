@@ -46,6 +46,11 @@ pub fn read(source: Mail, book: Book, is_month_first: Bool) -> Message {
   claim has_each_once(result)
   claim result.names_policy
     == (named_in(quote, book).size + named_by_sender(sorted, source, book).size > 0)
+  claim if result.names_policy {
+    book.has_number_in(words.split(source.heading.subject))
+      or book.has_number_in(words.split(as_text(sorted.own)))
+      or book.has_number_in(words.split(as_text(quote)))
+  }
 
   body = quotes.split(quotes.lines_of(source.text))
   quoted_lines = quoted_lines_of(body, source.attached)
@@ -71,9 +76,20 @@ fn quoted_lines_of(body: quotes.Body, attached: Str) -> List<Str> {
   quotes.unquote(body.quoted + attached.lines())
 }
 
-fn named_in(lines: [Str], book: Book) -> List<Policy> { book.named_in(lines.join("\n")) }
+fn named_in(lines: [Str], book: Book) -> List<Policy> {
+  claim if not result.is_empty() { book.has_number_in(words.split(as_text(lines))) }
+
+  book.named_in(as_text(lines))
+}
+
+fn as_text(lines: [Str]) -> Text { lines.join("\n") }
 
 fn named_by_sender(body: quotes.Body, source: Mail, book: Book) -> List<Policy> {
+  claim if not result.is_empty() {
+    book.has_number_in(words.split(as_text(body.own)))
+      or book.has_number_in(words.split(source.heading.subject))
+  }
+
   named_in(body.own, book) + book.named_in(source.heading.subject)
 }
 

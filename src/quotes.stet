@@ -123,6 +123,11 @@ spec fn is_forwarded(lines: [Str], at: Int) -> Bool {
 // Removes the quote marks from each line, with an empty line wherever the depth of quoting changes
 // or another forward begins.
 pub fn unquote(lines: [Str]) -> List<Str> {
+  // It makes up no text.
+  claim every part in result {
+    part == "" or any line in lines { line.contains(part) }
+  }
+
   var plain = List<Str>(), depth = 0
   for line in lines {
     text = unicode.split_prefix_where(line, char => char is '>' | ' ' | '\t' | '\u{a0}').1
