@@ -27,6 +27,10 @@ pub fn Mention.is_before(self, other: Mention) -> Bool {
 
 pub data Endorsement { first: Mention, repeats: List<Mention> }
 
+pub spec fn Endorsement.lists(self, number: Int) -> Bool {
+  @first.number == number or any repeat in @repeats { repeat.number == number }
+}
+
 // Returns none if the client asked for a date that couldn't be read.
 pub fn Endorsement.effective_date(self) -> Date? {
   claim if @first.request.asked is :on(date) { result == date }

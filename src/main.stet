@@ -21,6 +21,8 @@ Options is cli.Cli { book as "BOOK", mailbox as "MAILBOX" }
 
 // Only one message's bytes are held at a time, so attachments don't add up.
 fn read_mailbox(path: Path, policies: Book, is_month_first: Bool) -> List<Message> {
+  claim if succeeds { messages.are_numbered(result) }
+
   var file = io.reader(path), reader = mbox.Reader.new(), mailbox = List<Message>()
   reader.max_message_bytes = system.no_limit
   while reader.next(() => file.next()) is some(raw) {

@@ -21,6 +21,11 @@ pub data Message {
   quoted_paperwork: List<Doubt> = [],
 }
 
+// Each message's number is its place in the mailbox, from 1, so no two can be mixed up.
+pub spec fn are_numbered(mailbox: [Message]) -> Bool {
+  every at, message in mailbox { message.heading.number == at + 1 }
+}
+
 pub fn read(source: Mail, book: Book, is_month_first: Bool) -> Message {
   spec sorted = quotes.split(quotes.lines_of(source.text))
   spec quote = quoted_lines_of(sorted, source.attached)

@@ -6,8 +6,9 @@ import ./mail { Heading }
 import ./messages { Message }
 import ./review { Concern, Review }
 
-// A message's number is its place in `mailbox`, from 1.
 pub fn text(result: Review, mailbox: [Message]) -> Text {
+  proved require messages.are_numbered(mailbox)
+
   listed = result.endorsements.values()
     .sorted_by(each => (each.first.request.policy[..], each.first.sent.at, each.first.number))
   var out = "Read {mailbox.size.with_noun("message", "messages")}: "

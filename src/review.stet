@@ -24,26 +24,99 @@ pub fn of(mailbox: [Message]) -> Review {
   }
 
   // Every endorsement was asked for in a sender's own words.
-  claim every _, endorsement in result.endorsements { is_own(endorsement.first, mailbox) }
+  claim every key, endorsement in result.endorsements {
+    is_own(endorsement.first, mailbox) and endorsement.first.key() == key
+  }
 
-  // Everything that a dated message asks for in its own words has an endorsement.
+  // Everything that a dated message asks for in its own words has an endorsement, which begins
+  // with that message or an earlier one. If it's an earlier one, this is listed as a repeat.
   claim every message in mailbox {
     every request in message.own {
-      message.heading.sent is none
-        or result.endorsements.has(Key { policy: request.policy, change: request.change })
+      if message.heading.sent is some(sent) {
+        is_listed(
+          Mention { number: message.heading.number, sent, request, is_quoted: false },
+          result.endorsements,
+        )
+      }
+    }
+  }
+
+  // So is a quote of an earlier request. Any other quoted request is reported.
+  claim every message in mailbox {
+    every request in message.quoted {
+      if message.heading.sent is some(sent) {
+        is_listed(
+          Mention { number: message.heading.number, sent, request, is_quoted: true },
+          result.endorsements,
+        ) or is_shown(:only_quoted(request), message, result.flagged)
+      }
+    }
+  }
+
+  // Nothing else is listed as a repeat.
+  claim every key, endorsement in result.endorsements {
+    every repeat in endorsement.repeats {
+      is_in(repeat, mailbox) and repeat.key() == key and endorsement.first.is_before(repeat)
+    }
+  }
+
+  // Each sentence that a person has to read is shown, and so is damage.
+  claim every message in mailbox {
+    every doubt in message.doubts { is_shown(:doubt(doubt), message, result.flagged) }
+  }
+
+  claim every message in mailbox {
+    if message.is_damaged { is_shown(:damaged, message, result.flagged) }
+  }
+
+  // No message is dropped.
+  claim every message in mailbox {
+    any entry in result.flagged { entry.heading == message.heading }
+      or any _, endorsement in result.endorsements { endorsement.lists(message.heading.number) }
+  } by {
+    if message.heading.sent is some(sent) {
+      number = message.heading.number
+      if message.own.first() is some(request) {
+        prove is_listed(Mention { number, sent, request, is_quoted: false }, result.endorsements)
+      } else if message.quoted.first() is some(request) {
+        prove is_listed(Mention { number, sent, request, is_quoted: true }, result.endorsements)
+          or is_shown(:only_quoted(request), message, result.flagged)
+      }
     }
   }
 
   grouped = endorsements.group(mentions_in(mailbox))
-  strays = grouped.strays.group_by(stray => stray.number)
+  flagged = flag(mailbox, grouped.strays)
+  Review { endorsements: grouped.endorsements, flagged }
+}
+
+fn flag(mailbox: [Message], strays: [Mention]) -> List<Flagged> {
+  claim every message in mailbox {
+    (message.names_policy or is_shown(:no_policy, message, result))
+      and (not message.is_damaged or is_shown(:damaged, message, result))
+      and (has_dated_request(message) or any entry in result { entry.heading == message.heading })
+  }
+
+  claim every message in mailbox {
+    every doubt in message.doubts { is_shown(:doubt(doubt), message, result) }
+  }
+
+  claim every message in mailbox {
+    every stray in strays {
+      stray.number != message.heading.number
+        or is_shown(:only_quoted(stray.request), message, result)
+    }
+  }
+
+  strays_in = strays.group_by(stray => stray.number)
   shown = Set.of(mailbox.flat_map(message => message.doubts))
   var flagged = List<Flagged>()
   for message in mailbox {
-    concerns = concerns_of(message, strays.get(message.heading.number) else [], shown)
+    concerns = concerns_of(message, strays_in.get(message.heading.number) else [], shown)
     if not concerns.is_empty() { flagged.push(Flagged { heading: message.heading, concerns }) }
   }
 
-  Review { endorsements: grouped.endorsements, flagged }
+  flagged
 }
 
 spec fn has_dated_request(message: Message) -> Bool {
@@ -58,12 +131,42 @@ spec fn is_own(mention: Mention, mailbox: [Message]) -> Bool {
   }
 }
 
+spec fn is_in(mention: Mention, mailbox: [Message]) -> Bool {
+  any message in mailbox {
+    message.heading.number == mention.number
+      and message.heading.sent == mention.sent
+      and (if mention.is_quoted { message.quoted } else { message.own }).has(mention.request)
+  }
+}
+
+// The mention is of its endorsement's first message, or else is among its repeats.
+spec fn is_listed(mention: Mention, listed: Map<Key, Endorsement>) -> Bool {
+  listed.get(mention.key()) is some(endorsement)
+    and ((endorsement.first.number == mention.number
+        and endorsement.first.sent.at == mention.sent.at)
+      or (endorsement.first.is_before(mention) and endorsement.repeats.has(mention)))
+}
+
+spec fn is_shown(concern: Concern, message: Message, flagged: [Flagged]) -> Bool {
+  any entry in flagged {
+    entry.heading == message.heading and entry.concerns.has(concern)
+  }
+}
+
 fn mentions_in(mailbox: [Message]) -> List<Mention> {
-  claim every mention in result { mention.is_quoted or is_own(mention, mailbox) }
+  claim every mention in result { is_in(mention, mailbox) }
   claim every message in mailbox {
     every request in message.own {
       if message.heading.sent is some(sent) {
         result.has(Mention { number: message.heading.number, sent, request, is_quoted: false })
+      }
+    }
+  }
+
+  claim every message in mailbox {
+    every request in message.quoted {
+      if message.heading.sent is some(sent) {
+        result.has(Mention { number: message.heading.number, sent, request, is_quoted: true })
       }
     }
   }
@@ -82,6 +185,9 @@ fn mentions_of(message: Message) -> List<Mention> {
 fn concerns_of(message: Message, strays: [Mention], shown: Set<Doubt>) -> List<Concern> {
   claim message.names_policy or result.has(:no_policy)
   claim has_dated_request(message) or result.size > 0
+  claim if message.is_damaged { result.has(:damaged) }
+  claim every stray in strays { result.has(:only_quoted(stray.request)) }
+  claim every doubt in message.doubts { result.has(:doubt(doubt)) }
 
   var concerns = List<Concern>()
   if not message.names_policy { concerns.push(:no_policy) }
