@@ -58,14 +58,32 @@ pub fn drop_last_days(
     } else if is_end or is_doubtful {
       role = if phrase.role == :start { phrase.role } else { :plain }
       sentence[at] = :date(Phrase { ..phrase, role, date: none })
-    } else {
-      continue
     }
 
-    has_last_day = true
+    if is_end or is_doubtful { has_last_day = true }
+
+    // The words that lead to it go with it, or "add Jo through 24 January" wouldn't be "add Jo".
+    if not is_request or is_doubtful or not (is_end or phrase.role == :unrelated) { continue }
+    first = start - end_words_size(said, start)
+    for before in reverse 0..at {
+      if source.starts[before] < first or sentence[before] is not :word(_) { break }
+      sentence[before] = :date(Phrase { ..phrase, role: :unrelated })
+      has_last_day = true
+    }
   }
 
   has_last_day
+}
+
+// How many of the words before an end date's own phrase say that it's one.
+fn end_words_size(said: [Text], start: Int) -> Int {
+  before = word_at(said, start - 1)
+  if follows_end_word(said, start) {
+    return if before != "including" { 1 } else if word_at(said, start - 4) == "up" { 4 } else { 3 }
+  }
+
+  is_to = said[start] == "to" or is_until(said[start])
+  if is_to and before is "up" | "through" | "thru" { 1 } else { 0 }
 }
 
 // Whether the words just before a date make it an end, as "through" and "to finish" do.

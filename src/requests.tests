@@ -511,6 +511,13 @@ test "an end date by itself is ignored" {
   expect date_asked("Please add AB12 CDE to MOT-1001 {end}.") == ""
 }
 
+test "the words that lead to an end date are no part of the change" {
+  end = "{one_of(end_words + " | up until | through to | to cease on")} 24 January"
+  expect found("Please add Jo to MOT-1001 {end}.") == ["MOT-1001 add: jo"]
+  expect found("Please add Jo from 10 January {end}.") == ["MOT-1001 add: jo on 2027-01-10"]
+  expect found("Change the address to 1 Mile End {end}.") == ["MOT-1001 change address: 1 mile end"]
+}
+
 test "a day that only looks like the end of a period is still the date" {
   body = one_of("""
     Add Jo today, 7 January | Add Jo today - 7 January | Add Jo today, Thursday 7 January
