@@ -97,7 +97,8 @@
   remark it's a remark's date. It's unclear if either end names no day ("between 1 March and
   Easter").
 - A period or a list of days whose first has no month is unclear: "10th to 24th January". So is a
-  day that may be a period's last: "Monday - 24 January", "until Lee leaves on 24 January".
+  day that may be a period's last: "Monday - 24 January", "until Lee leaves on 24 January". So is a
+  period with a hyphen and no spaces: "10 January-24 January".
 - Backdating is a starting word in any spelling, unless it's turned down ("no need to backdate it").
   It's unclear if it gives no day, or one that would be after the message ("backdate it to Friday").
 - An end date is one after "until", "to", "through", "ends", "expires" or the like, even if it names

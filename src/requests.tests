@@ -501,6 +501,16 @@ test "a dash between two days doesn't make one day of them" {
   expect date_asked("Add AB12 CDE from {first} - Sunday 24 January") == date
 }
 
+test "a period with a hyphen and no spaces is unclear, and isn't taken for no date" {
+  period = one_of("""
+    10 January-24 January | 10th Jan–24th Jan | Monday-24 January | tomorrow-24 January
+    10/01/2027-24/01/2027 | 10 January-24/01/2027
+    """)
+  lead = each("", "from ")
+  expect_period(lead + period, "?")
+  expect found("Add Jo to MOT-1001 {lead}{period}") == ["MOT-1001 add: jo on ?"]
+}
+
 const end_words = """
   until | till | til | to | up to | through | thru | up to and including | to end on | expiring on
   ending | with an end date of | finishing

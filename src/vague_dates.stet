@@ -258,6 +258,18 @@ fn names_time(text: [Text], at: Int, role: Role, has_lead_in: Bool) -> Bool {
     or is_occasion(text, at, role)
     or is_partial_date(text, at, role, has_lead_in)
     or is_mistyped_date(text, at, role)
+    or joins_two_days(word_at(text, at))
+    or (day_number(word_at(text, at)) is not none and joins_two_days(word_at(text, at + 1)))
+}
+
+// The middle word of "10 January-24 January", or all of "10/01/2027-24/01/2027".
+fn joins_two_days(word: Str) -> Bool {
+  (first, some(last)) = word.cut('-') else return false
+  is_day_of_month(last.cut('/').0)
+    and (month_named(first) is not none
+      or weekday(first) is not none
+      or first is "today" | "tomorrow"
+      or first.count("/") == 2)
 }
 
 // "next week", "month end", "the first Monday", "from then"
