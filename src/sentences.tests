@@ -32,6 +32,12 @@ test "a mail program's own lines are kept out of the sentences" {
     == "From: Ann || Subject: Van || we need it added"
 }
 
+test "the name above a quote is no part of the paragraph before it" {
+  line = each("Ann Lee wrote:", "ann@x wrote:", "Ann J. Lee <ann@x> wrote:")
+  expect outline("Add the van\n{line}") == "Add the van || {line}"
+  expect outline("Add it from\nMonday, as Al wrote:") == "Add it from Monday, as Al wrote:"
+}
+
 test "a heading ends the list above it" {
   expect outline("On A-1:\n- add Jo\nOn B-2:\n- add Al") == "On A-1: | add Jo || On B-2: | add Al"
 }
