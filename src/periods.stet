@@ -26,6 +26,13 @@ pub fn has_end(sentence: [Term], source: Source, is_request: Bool) -> Bool {
       )
       or (said[start] == "to" and not vocabulary.makes_idiom_of_to(word_at(said, start - 1)))
     if phrase.is_between or (is_end and phrase.role != :start) { return true }
+
+    // "From 10 to 24 January" is read as one phrase.
+    for link in start + 1..(source.starts.get(at + 1) else said.size) {
+      if said[link] is "to" | "through" | "thru" and dates.is_day_of_month(said[link - 1]) {
+        return true
+      }
+    }
   }
 
   false

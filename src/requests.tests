@@ -640,6 +640,12 @@ test "an end date in a removal's sentence or the next makes it unclear, unless i
   expect dates_asked("{other}. We need it {end}.") == [:not_given]
 }
 
+test "a period in the next sentence has an end date, even if its first day has no month" {
+  period = one_of("from 10 to 24 January | 10th through 24 January | between 10 and 24 January")
+  expect found("Remove AB12 CDE. Add XY34 ZZZ {period}.")
+    == ["MOT-1001 remove vehicle: AB12CDE on ?", "MOT-1001 add vehicle: XY34ZZZ on ?"]
+}
+
 test "an end date only unsettles the removals near it" {
   expect dates_asked("Remove AB12 CDE and add XY34 ZZZ until 31 January") == [:unclear, :not_given]
   expect dates_asked("AB12 CDE is needed until 31 January. Please remove it.") == [:unclear]
