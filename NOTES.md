@@ -64,6 +64,8 @@
 - "Change the start date to 1 March", with nothing else named, makes no endorsement, and is shown.
 - A vague reminder above a quote of the full request, such as "could you add the van?", is a repeat.
   One that has the quote's words the other way round ("from Roe to Lee") is a new request.
+- Endorsements are listed by policy, and then by their earliest message. Those of one message are
+  in the order that the file first asks for them.
 - Two requests are the same if they name the same change to the same policy. In doubt they're listed
   apart, since a handler can see a double in the list, but can't see a change that was merged away.
 - A request that's only ever seen in a quote or a forward makes no endorsement, and is reported.

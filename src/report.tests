@@ -25,102 +25,257 @@ table Policy | number: Str {
   lapsed     | "MOT-1003"
 }
 
-table Wish | sentence: Str                            | reworded: Str                                 | label: Str {
-  van      | "Please add the Ford AB12 CDE"           | "We need ab12cde added"                       | "add vehicle: AB12CDE"
-  address  | "Please change our address to 1 High St" | "Can you update the address to 1 High Street" | "change address: 1 high street"
-  limit    | "Please raise the limit to £2m"          | "Increase our limit to 2,000,000"             | "raise limit: 2000000"
+// Those that are side by side differ only in their value.
+table Wish  | sentence: Str                                    | reworded: Str                                         | label: Str {
+  van       | "Please add the Ford AB12 CDE"                   | "We need ab12cde added"                               | "add vehicle: AB12CDE"
+  other_van | "Please add the Ford XY34 ZZZ"                   | "Add xy34zzz"                                         | "add vehicle: XY34ZZZ"
+  reminder  | "Please add the van"                             | "Could you add our van"                               | "add vehicle"
+  removal   | "Please remove AB12 CDE"                         | "We need ab12cde removed"                             | "remove vehicle: AB12CDE"
+  address   | "Please change our address to 1 High St"         | "Can you update the address to 1 High Street"         | "change address: 1 high street"
+  next_door | "Please change our address to 3 High St"         | "Amend the address to 3 High Street"                  | "change address: 3 high street"
+  limit     | "Please raise the limit to £2m"                  | "Increase our limit to 2,000,000"                     | "raise limit: 2000000"
+  more      | "Please raise the limit to £3m"                  | "Increase our limit to 3 million"                     | "raise limit: 3000000"
+  dollars   | "Please raise the limit to $2m"                  | "Increase our limit to $2,000,000"                    | "raise limit: 2000000"
+  short     | "Please raise the indemnity period to 24 months" | "We need the indemnity period increased to 24 months" | "raise: indemnity period 24 months"
+  long      | "Please raise the indemnity period to 36 months" | "We need the indemnity period increased to 36 months" | "raise: indemnity period 36 months"
+  april     | "Please change the renewal date to 1 April"      | "Amend our renewal date to 01/04/2027"                | "change: renewal 2027-04-01"
+  may       | "Please change the renewal date to 1 May"        | "Amend our renewal date to the 1st of May"            | "change: renewal 2027-05-01"
+  to_roe    | "Please change the name from Lee to Roe"         | "Update our name from Lee to Roe"                     | "change: name lee roe"
+  to_lee    | "Please change the name from Roe to Lee"         | "Update our name from Roe to Lee"                     | "change: name roe lee"
 }
 
-table Style  | is_own: Bool {
-  plain      | true
-  wrapped    | true
-  encoded    | true
-  html       | true
-  reply      | false
-  html_reply | false
-  forward    | false
-  outlook    | false
-  attached   | false
+// `_` stands for the first day. The last is always the 24th, which no report should have.
+type Start = named | unclear | not_given
+
+table Timing       | words: Str                      | start: Start | has_end: Bool {
+  untimed          | ""                              | :not_given   | false
+  from             | " from _ March"                 | :named       | false
+  from_to          | " from _ March to 24 March"     | :named       | true
+  between          | " between _ March and 24 March" | :named       | true
+  no_month         | " from _ to 24 March"           | :unclear     | true
+  between_no_month | " between _ and 24 March"       | :unclear     | true
+  until            | " until 24 March"               | :not_given   | true
+  through          | " through 24 March"             | :not_given   | true
+  vague            | " at month end"                 | :unclear     | false
 }
+
+type Body = plain | wrapped | encoded | html
+type Quoting = reply | bare_reply | forward | outlook | run_on | unmarked | attached
 
 // There are few days, so that ties are common.
 type Day = Int where 1 <= it <= 4
 
+data Ask {
+  wish: Wish,
+  policy: Policy = :first,
+  timing: Timing = :untimed,
+  first_day: Day = 1,
+  is_reworded: Bool = false,
+  is_policy_first: Bool = false,
+}
+
+type Asks = List<Ask> where it.size <= 3
+
 data Letter {
   day: Day,
-  policy: Policy,
-  wish: Wish,
-  is_reworded: Bool,
-  asked_day: Day?,
-  style: Style,
+  own: Asks = [],
+  quoted: Asks = [],
+  body: Body = :plain,
+  quoting: Quoting = :reply,
+}
+
+fn Ask.sentence(self) -> Text {
+  asking = if @is_reworded { @wish.reworded } else { @wish.sentence }
+  timing = @timing.words.replace("_", "{@first_day}")
+  if @is_policy_first {
+    "On policy {@policy.number} {asking[..1].lower_ascii()}{asking[1..]}{timing}."
+  } else {
+    "{asking} on policy {@policy.number}{timing}."
+  }
 }
 
 fn Letter.source(self) -> List<u8> {
-  asking = if @is_reworded { @wish.reworded } else { @wish.sentence }
-  date = if @asked_day is some(day) { " from {day} March" } else { "" }
-  request = "{asking} on policy {@policy.number}{date}."
-  page = "Content-Type: text/html; charset=utf-8\n\n"
-  rest = match @style {
-    :plain => "\nHi Sam,\n\n{request}\n\nThanks,\nAnn"
-    :wrapped => "\n" + request.replace(" ", "\n")
-    :encoded => "Content-Transfer-Encoding: base64\n\n{codec.base64(request)}"
-    :html => "{page}<p>Hi Sam,</p><p><b>{request}</b></p>"
-    :reply => "\nAny news?\n\nOn 1 Jan 2027, Ann wrote:\n> > " + request.replace(" ", "\n> > ")
-    :html_reply => "{page}Any news?<blockquote><div>{request}</div></blockquote>"
-    :forward => "\nFYI\n\n----- Forwarded message -----\nFrom: Ann\nDate: 1 Jan 2027\n\n{request}"
-    :outlook => "\nFYI\n\nFrom: Ann\nSent: 1 January 2027\nTo: Sam\nSubject: Cover\n\n{request}"
-    :attached => "Content-Type: message/rfc822\n\nSubject: Cover\n\n{request}"
+  own = @own.map(ask => ask.sentence()).join(if @body == :wrapped { "\n" } else { " " })
+  quoted = @quoted.map(ask => ask.sentence()).join(" ")
+  text = "Hi Sam,\n\n" + if @body == :wrapped { own.replace(" ", "\n") } else { own }
+  below = match @quoting {
+    _ if @quoted.is_empty() => "\n\nThanks,\nAnn"
+    :reply if @body == :html => "\n\n<blockquote><div>{quoted}</div></blockquote>"
+    :reply => "\n\nOn 1 Jan 2027, Ann wrote:\n> > " + quoted.replace(" ", "\n> > ")
+    :bare_reply => "\nAnn Lee wrote:\n> {quoted}"
+    :forward => "\n\n----- Forwarded message -----\nFrom: Ann\nDate: 1 Jan 2027\n\n{quoted}"
+    :outlook => "\n\nFrom: Ann\nSent: 1 January 2027\nTo: Sam\nSubject: Cover\n\n{quoted}"
+    :run_on => "On 1 Jan 2027 09:00, ann@x wrote:{quoted}"
+    :unmarked => "\nOn 1 Jan 2027, Ann\nwrote:\n{quoted}"
+    :attached => ""
+  }
+
+  var rest = match @body {
+    :plain | :wrapped => "\n{text}{below}"
+    :encoded => "Content-Transfer-Encoding: base64\n\n{codec.base64(text + below)}"
+    :html => "Content-Type: text/html; charset=utf-8\n\n"
+      + "<div><b>{text}</b>{below}</div>".replace("\n", "<br>")
+  }
+
+  if @quoting == :attached and not @quoted.is_empty() {
+    attachment = "Content-Type: message/rfc822\n\nSubject: Cover\n\n{quoted}"
+    rest = "Content-Type: multipart/mixed; boundary=b\n\n--b\n{rest}\n--b\n{attachment}\n--b--\n"
   }
 
   concat(["From: ann@x\nDate: {@day} Jan 2027 09:00 +0000\nSubject: Cover\n{rest}"])
 }
 
-// Works out the report from the spec's rules, but for the lines that quote or explain.
+fn Ask.is_same(self, other: Ask) -> Bool { @policy == other.policy and @wish == other.wish }
+
+fn Letter.quotes(self, ask: Ask) -> Bool { @quoted.any(each => each.is_same(ask)) }
+
+// "Please add the van" above a quote that says which van is no request of its own.
+fn Letter.is_reminder(self, ask: Ask) -> Bool {
+  ask.wish == :reminder
+    and not @quotes(ask)
+    and @quoted.any(each => each.policy == ask.policy and each.wish is :van | :other_van)
+}
+
+// Where the letter first makes this request in its own words.
+fn Letter.find_own(self, ask: Ask) -> Int? {
+  if @is_reminder(ask) { none } else { @own.find_where(each => each.is_same(ask)) }
+}
+
+fn Letter.effective(self, at: Int) -> Text {
+  ask = @own[at]
+  is_near_end = @own[at..].first_items(2).any(each => each.timing.has_end)
+  match ask.timing.start {
+    :named => "2027-03-0{ask.first_day}, as asked"
+    :not_given if not (ask.wish == :removal and is_near_end) =>
+      "2027-01-0{@day}, the date of the first message"
+    :not_given | :unclear => "unclear: read the date in the message"
+  }
+}
+
+fn Letter.heading(self, number: Int) -> Text { "#{number}  2027-01-0{@day}  ann@x  Cover" }
+
+// Works out the report from the rules in SPEC.md and NOTES.md, but for its Check lines.
 fn expected_lines(letters: [Letter]) -> List<Text> {
   in_order =
     List.filled_by(letters.size, at => (at + 1, letters[at])).sorted_by(((_, letter)) => letter.day)
-  var lines = List<Text>(), listed = Set<Int>()
-  for policy in [Policy.first, Policy.second] {
-    for at, (number, letter) in in_order {
-      if letter.policy != policy or not letter.style.is_own or listed.has(number) { continue }
-      lines.push("{policy.number}  {letter.wish.label}")
-      lines.push(match letter.asked_day {
-        some(day) => "  Effective  2027-03-0{day}, as asked"
-        none => "  Effective  2027-01-0{letter.day}, the date of the first message"
-      })
+  var asked_in_file = List<Ask>()
+  for letter in letters {
+    for ask in letter.own.filter(each => not letter.is_reminder(each)) {
+      asked_in_file.push_unique(Ask { wish: ask.wish, policy: ask.policy })
+    }
+  }
 
-      for (later_number, later) in in_order[at..] {
-        if later.policy != policy or later.wish != letter.wish { continue }
-        label = if later_number == number {
-          "First "
-        } else if later.style.is_own {
-          "Resent"
-        } else {
-          "Quoted"
+  var listed = List<Text>(), count = 0
+  for policy in [Policy.first, Policy.second] {
+    for position, (number, letter) in in_order {
+      for ask in asked_in_file {
+        if ask.policy != policy { continue }
+        at = letter.find_own(ask) else continue
+        if in_order[..position].any(((_, earlier)) => earlier.find_own(ask) is not none) {
+          continue
         }
 
-        lines.push("  {label}     #{later_number}  2027-01-0{later.day}  ann@x  Cover")
-        listed.add(later_number)
+        count += 1
+        listed.push("{policy.number}  {ask.wish.label}")
+        listed.push("  Effective  {letter.effective(at)}")
+        listed.push("  Request    \"{letter.own[at].sentence()}\"")
+        listed.push("  First      {letter.heading(number)}")
+        for (later_number, later) in in_order[position + 1..] {
+          if later.find_own(ask) is not none {
+            listed.push("  Resent     {later.heading(later_number)}")
+          } else if later.quotes(ask) {
+            listed.push("  Quoted     {later.heading(later_number)}")
+          }
+        }
       }
     }
   }
 
+  var flagged = List<Text>(), flagged_count = 0
   for at, letter in letters {
-    if listed.has(at + 1) { continue }
-    lines.push("#{at + 1}  2027-01-0{letter.day}  ann@x  Cover")
-    if letter.policy == :lapsed { lines.push("  Names no policy on the book.") }
+    position = in_order.find_where(((number, _)) => number == at + 1) else panic("it was sorted")
+    concerns = expected_concerns(letter, in_order[..position].map(((_, earlier)) => earlier))
+    if concerns.is_empty() { continue }
+    flagged_count += 1
+    flagged += [letter.heading(at + 1)] + concerns
+  }
+
+  var lines: List<Text> = [
+    "Read {letters.size.with_noun("message", "messages")}: "
+      + "{count.with_noun("endorsement", "endorsements")}, {flagged_count} to look at.",
+  ]
+  if count > 0 { lines += ["ENDORSEMENTS"] + listed }
+  if flagged_count > 0 { lines += ["TO LOOK AT"] + flagged }
+  lines
+}
+
+fn expected_concerns(letter: Letter, earlier: [Letter]) -> List<Text> {
+  var lines = List<Text>()
+  if (letter.own + letter.quoted).all(ask => ask.policy == :lapsed) {
+    lines.push("  Names no policy on the book.")
+  }
+
+  for at, ask in letter.quoted {
+    if ask.policy == :lapsed or letter.quoted[..at].any(each => each.is_same(ask)) { continue }
+    if letter.find_own(ask) is none and earlier.all(each => each.find_own(ask) is none) {
+      lines.push(
+        "  Quotes a request on {ask.policy.number} that no earlier message makes: \"{ask.sentence()}\""
+      )
+    }
+  }
+
+  unclear_policy = "  Asks for a change, but its policy is unclear:"
+  for ask in letter.own.filter(each => each.policy == :lapsed) {
+    lines.push_unique("{unclear_policy} \"{ask.sentence()}\"")
+  }
+
+  // A reminder is shown, and so is a second date for one request.
+  for at, ask in letter.own {
+    is_listed =
+      letter.find_own(ask) is some(first) and letter.effective(first) == letter.effective(at)
+    if ask.policy != :lapsed and not is_listed {
+      lines.push_unique("  May ask for something that isn't listed: \"{ask.sentence()}\"")
+    }
+  }
+
+  for ask in letter.quoted.filter(each => each.policy == :lapsed) {
+    lines.push_unique("{unclear_policy} \"{ask.sentence()}\"")
   }
 
   lines
 }
 
+fn expect_model(letters: [Letter]) {
+  report = report_on(letters.map(letter => letter.source()))
+  lines = report.lines().filter(line => line != "" and not line.starts_with("  Check"))
+  expect lines.map(line => "{line}") == expected_lines(letters)
+  expect not report.contains("2027-03-24")
+}
+
 test "the report matches a plain model, however requests are sent and repeated" (
   letters: List<Letter>,
 ) {
-  compared = ["MOT-", "#", "  Effective", "  First", "  Resent", "  Quoted", "  Names no"]
-  lines = report_on(letters.map(letter => letter.source())).lines().map(line => "{line}")
-  expect lines.filter(line => compared.any(start => line.starts_with(start)))
-    == expected_lines(letters)
+  expect_model(letters)
+}
+
+test "each request above a quote of each other is a repeat only if it's for the same value" {
+  (quoted, quoting) = (Ask { wish: each(Wish.all) }, each(Quoting.all))
+  for wish in Wish.all {
+    own = Ask { wish, is_reworded: true, is_policy_first: true }
+    expect_model([
+      Letter { day: 1, own: [quoted] },
+      Letter { day: 2, own: [own], quoted: [quoted], quoting },
+      Letter { day: 3, own: [quoted, own] },
+    ])
+  }
+}
+
+test "each request with each timing keeps its value, and never starts on a last day" {
+  (wish, is_reworded, is_policy_first) = (each(Wish.all), each(false, true), each(false, true))
+  for timing in Timing.all {
+    ask = Ask { wish, timing, is_reworded, is_policy_first }
+    expect_model([Letter { day: 1, own: [ask] }, Letter { day: 2, own: [Ask { wish }] }])
+  }
 }
 
 test "a damaged message is still in the report" (letter: Letter, position: u16, new_byte: u8?) {
