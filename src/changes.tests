@@ -49,6 +49,26 @@ test "small differences of wording make the same change" {
   expect labels(each("Add driver Jo Roe", "Add Jo Roe as a named driver")) == ["add driver: jo roe"]
 }
 
+test "each synonym and short form makes the same change" {
+  (first, repeat) = each(
+    (
+      "Lower the excess to £250",
+      "We need the excess {each("lowered", "reduced", "decreased")} to 250",
+    ),
+    (
+      "Replace AB12 CDE with XY34 ZZZ",
+      "We need AB12 CDE {each("replaced", "swapped")} for XY34 ZZZ",
+    ),
+    ("Change the address to 2 Elm Avenue", "Amend the address to 2 Elm Ave"),
+    ("Change the name to Acme Limited", "Amend the name to Acme Ltd"),
+  )
+  expect changes_in(first).size == 1 and changes_in(repeat) == changes_in(first)
+}
+
+test "an everyday verb that names nothing insured makes no change" {
+  expect labels(each("Please include the photos", "Please delete the old spreadsheet")) == []
+}
+
 test "different changes are kept apart" {
   sentences = [
     "Change the limit from 1m to 2m",
