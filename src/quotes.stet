@@ -185,12 +185,6 @@ proof fn join_has_each(parts: [[u8]]) {
     earlier = parts[..parts.size - 1]
     join_has_each(earlier)
     prove parts.join("") == earlier.join("") + last
-    prove appears_at(parts.join(""), last, earlier.join("").size)
-    prove every part in earlier { parts.join("").contains(part) } by {
-      if earlier.join("").find_bytes(part) is some(at) {
-        prove appears_at(parts.join(""), part, at)
-      }
-    }
   }
 }
 

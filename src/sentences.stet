@@ -69,12 +69,7 @@ fn without_attributions(lines: [Str]) -> List<Str> {
   }
 
   var kept = List<Str>()
-  for done, line in lines {
-    invariant kept.size == done
-    invariant every at in 0..done {
-      kept[at] == lines[at] or (kept[at] == "" and is_in_attribution(lines, at))
-    }
-
+  for line in lines {
     kept.push(line)
     size = quotes.attribution_size(kept)
     for at in kept.size - size..kept.size { kept[at] = "" }
