@@ -64,8 +64,11 @@ pub fn split(lines: [Str]) -> Body {
     }
   }
 
-  // No line is lost.
-  claim every at, line in lines { result.own[at] == line or result.quoted[at] == line }
+  // No line is lost, and none is in both lists.
+  claim every at, line in lines {
+    (result.own[at], result.quoted[at]) == (line, "")
+      or (result.own[at], result.quoted[at]) == ("", line)
+  }
 
   claim if result.marker is some(at) { at < lines.size and is_forward_marker(lines, at) }
   claim every above in 0..(result.marker else lines.size) { not is_forward_marker(lines, above) }
