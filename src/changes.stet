@@ -35,7 +35,7 @@ pub fn read(clause: Clause) -> List<(Change, Asked)> {
   change = Change {
     action: clause.action,
     topics: topics.filter(topic => topic is not :vehicle or not all.any(is_registration)),
-    details: all.filter_map(detail),
+    details: details_in(all),
     units: if vocabulary.sets_value(clause.action) { units_in(all) } else { [] },
   }
 
@@ -64,6 +64,26 @@ pub fn detail(term: Term) -> Text? {
     :registration(text) | :postcode(text) | :number(text) | :new_date(text) => text
     :policy(_) | :unknown_policy | :date(_) => none
   }
+}
+
+fn details_in(text: [Term]) -> List<Text> {
+  var details = List<Text>()
+  for at, term in text {
+    if is_first_name(text, at) { details.push(word_in(text, at)) }
+    if detail(term) is some(found) { details.push(found) }
+  }
+
+  details
+}
+
+// These are filler words elsewhere, but Will Jones isn't Reg Jones.
+fn is_first_name(text: [Term], at: Int) -> Bool {
+  word_in(text, at) is "will" | "reg"
+    and (at == 0
+      or word_in(text, at - 1) is "please" | "kindly" | "you" | "need" | "to" | "with" | "driver")
+    and text.get(at + 1) is some(next)
+    and next is :word(_)
+    and detail(next) is not none
 }
 
 // "$500" isn't "£500", though "500" is, and "to a van" isn't "to a car".

@@ -69,6 +69,14 @@ test "an everyday verb that names nothing insured makes no change" {
   expect labels(each("Please include the photos", "Please delete the old spreadsheet")) == []
 }
 
+test "a first name that's also a filler word tells one person from another" {
+  request = each("Add _", "Could you add _ as a driver", "Please change the driver to _")
+  listed = ["Will Jones", "Reg Jones", "Jones"].flat_map(name => labels(request.replace("_", name)))
+  expect listed.map(label => "{label.cut(':').1 else ""}")
+    == [" will jones", " reg jones", " jones"]
+  expect labels("Will you add Jo, who will collect it") == ["add: jo who collect"]
+}
+
 test "different changes are kept apart" {
   sentences = [
     "Change the limit from 1m to 2m",
