@@ -391,3 +391,25 @@ test "an end date makes a removal's date unclear, and is ignored for an addition
     expect effective(body) == expected
   })
 }
+
+// The report's line for each endorsement, and then its line for each thing to look at.
+fn outcome(bodies: [Str], subject: Str = "Cover") -> List<Text> {
+  (listed, flagged) =
+    report_on(bodies.map(body => letter(4, subject, body)).join("")).cut_text("TO LOOK AT\n")
+  (
+    listed.lines()[1..].filter(line => line.contains("  ") and not line.starts_with(" "))
+      + (flagged else "").lines().filter(line => line.starts_with("  "))
+  ).map(line => line.words().list().join(" "))
+}
+
+test "a removal that's run on to an addition is still a removal" with scenarios {
+  with_tool(() => {
+    body = each(
+      "add AB12 CDE to MOT-1001\nremove XY34 ZZZ",
+      "Please add AB12 CDE to MOT-1001 - please remove XY34 ZZZ.",
+      "Please add AB12 CDE to MOT-1001.Please remove XY34 ZZZ.",
+      "Please add AB12 CDE to MOT-1001 plus remove XY34 ZZZ.",
+    )
+    expect outcome([body]) == ["MOT-1001 add vehicle: AB12CDE", "MOT-1001 remove vehicle: XY34ZZZ"]
+  })
+}
