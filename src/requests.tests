@@ -676,3 +676,19 @@ test "any run of such words is read, and different new days never make one chang
   may = findings_in("Change the renewal date to 1 May 2027 {rest}").requests.first()
   expect april is none or april?.change != may?.change
 }
+
+const lone_requests = """
+  add AB12 CDE | remove XY34 ZZZ | add Jo Roe | delete Al Bolt from MOT-1001 | raise the limit to £2m
+  change our address to 1 High St | reduce the excess to 250 | replace LM56 NOP with RS78 TUV
+  add AB12 CDE and LM56 NOP to MOT-1001 | change the address to 3 Elm Rd, Leeds
+  """
+
+test "two requests are read as each is alone, whatever comes between them" {
+  (first, second) = (one_of(lone_requests), one_of(lone_requests))
+  for gap in ["\n", " ", " - ", " / ", " plus ", " also ", ", ", " and "] {
+    for please in ["", "please ", "could you "] {
+      body = "Please {first}{gap}{please}{second}"
+      expect (body, found(body)) == (body, found(first) + found(second))
+    }
+  }
+}
