@@ -45,6 +45,7 @@
 **Requests**
 - A request asks to add, remove, change, raise, lower or replace something. A statement, a refusal,
   a question about cost or a cancellation makes no endorsement, and is shown to the handler.
+- Two requests in one sentence need no comma or "and" between them.
 - A request is paperwork if that's what it changes ("raise an invoice for the van") or adds to ("add
   the van to the invoice"). One that also names something insured to change is an endorsement.
 - Quoted or forwarded paperwork is shown too, unless some sender's own words already show it.

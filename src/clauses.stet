@@ -1,4 +1,5 @@
 // Finds the parts of a sentence that ask for a change, as "please add" does and "we added" doesn't.
+import ./changes
 import ./terms { Term, word_in }
 import ./vocabulary { Action }
 
@@ -26,9 +27,7 @@ pub fn split(sentence: [Term]) -> Clauses {
   var clauses = Clauses {}, start = 0, first = 0
   for index, verb in verbs {
     var end = sentence.size
-    if verbs.get(index + 1) is some(next) {
-      end = verb.at + (sentence[verb.at..next.at].find_last_where(is_boundary) else continue)
-    }
+    if verbs.get(index + 1) is some(next) { end = cut_between(sentence, verb, next) else continue }
 
     if verbs[first..index + 1].first_where(each => each.cue is not none)
         is some(Verb { at, action: some(action), cue: some(cue) }) {
@@ -47,14 +46,60 @@ pub fn split(sentence: [Term]) -> Clauses {
       clauses.has_others = true
     }
 
-    start = end
+    start = if word_in(sentence, end) == "plus" { end + 1 } else { end }
     first = index + 1
   }
 
   clauses
 }
 
+// Returns where one verb's part ends, or none if the next verb is in it, as in "add it to replace
+// the car". A line's end or a dash isn't among the terms, so a request may follow with no boundary.
+fn cut_between(sentence: [Term], verb: Verb, next: Verb) -> Int? {
+  boundary = sentence[verb.at..next.at].find_last_where(is_boundary).map(at => verb.at + at)
+  cue = next.cue else return boundary
+  lead = sentence[verb.at..cue].find_last_where(term => term is not :word("could" | "can" | "you"))
+  opening = if lead is some(at) and word_in(sentence, verb.at + at) == "plus" {
+    verb.at + at
+  } else {
+    cue
+  }
+
+  last = boundary else return opening
+
+  // In "add Jo and Al remove Di", the "and" is inside the first request.
+  is_in_list = last + 1 < cue
+    and changes.detail(sentence[last + 1]) is not none
+    and has_no_remark(sentence[last + 1..cue])
+    and has_object(sentence, next.at)
+    and vocabulary.action_done(word_in(sentence, next.at)) is none
+  if is_in_list { opening } else { last }
+}
+
 fn is_boundary(term: Term) -> Bool { term is :word("," | "and" | "but" | "then") }
+
+fn has_no_remark(text: [Term]) -> Bool {
+  for at in 0..text.size {
+    word = word_in(text, at)
+    is_remark = (vocabulary.opens_remark(word) and word is not ("," | "and"))
+      or word is "i" | "we" | "he" | "she" | "they" | "not" | "never" | "cannot" | "or" | "than"
+      or (word == "as" and word_in(text, at + 1) is not ("a" | "an"))
+    if is_remark { return false }
+  }
+
+  true
+}
+
+// Whether the words after a verb name what it changes, as they don't in "a rate increase to 5%".
+fn has_object(sentence: [Term], verb_at: Int) -> Bool {
+  sentence.get(verb_at + 1) is some(next)
+    and (names_a_thing(next) or next is :word("the" | "our" | "my" | "a" | "an"))
+}
+
+fn names_a_thing(term: Term) -> Bool {
+  changes.detail(term) is not none
+    or (term is :word(word) and vocabulary.topic_of(word) is not none)
+}
 
 fn find_verbs(sentence: [Term]) -> List<Verb> {
   var verbs = List<Verb>()
@@ -143,7 +188,7 @@ fn links_cue_to_verb(term: Term) -> Bool {
   }
 }
 
-// "Add the van", or the second verb of "please add the van and remove the car"
+// "Add the van", or the second verb of "please add the van and remove the car", even with no "and"
 fn bare_command(sentence: [Term], verb_at: Int, previous: Verb?) -> Int? {
   if word_in(sentence, verb_at + 1) is "of" | "in" { return none }
   was_asking = previous.map(verb => verb.cue is not none)
@@ -152,7 +197,11 @@ fn bare_command(sentence: [Term], verb_at: Int, previous: Verb?) -> Int? {
   ) {
     none | some(:policy(_) | :unknown_policy | :date(_) | :word(",")) => was_asking else true
     some(:word("and" | "but")) => was_asking else (verb_at == 1)
-    some(_) => false
+    some(term) => previous is some(verb)
+      and verb.cue is not none
+      and names_a_thing(term)
+      and has_no_remark(sentence[verb.at..verb_at])
+      and has_object(sentence, verb_at)
   }
 
   if is_command { verb_at } else { none }

@@ -72,3 +72,13 @@ test "a verb's spelling can be a noun's or a street's" {
   expect actions("Please lower our excess") == [:lower]
   expect clauses_of(each("Can I have an update?", "This change is urgent")) == Clauses {}
 }
+
+test "a verb that follows a request with no boundary may be no request" {
+  sentence = each(
+    "Please add a rate increase to MOT-1001",
+    "Please add Jo rather than remove Al",
+    "Please add Jo as insurers often raise the excess",
+    "Please add Jo so we can remove Al later",
+  )
+  expect actions(sentence) == [:add]
+}
