@@ -413,3 +413,21 @@ test "a removal that's run on to an addition is still a removal" with scenarios 
     expect outcome([body]) == ["MOT-1001 add vehicle: AB12CDE", "MOT-1001 remove vehicle: XY34ZZZ"]
   })
 }
+
+const may_ask = "May ask for something that isn't listed:"
+
+test "a vehicle that's only mentioned isn't removed, and one beside it isn't lost" with scenarios {
+  with_tool(() => {
+    body = each(
+      "Please remove AB12 CDE from MOT-1001, XY34 ZZZ stays on.",
+      "Please remove AB12 CDE from MOT-1001 and retain XY34 ZZZ.",
+      "Please remove AB12 CDE and JON 1 from MOT-1001.",
+      "Please remove Jo Roe and AB12 CDE from MOT-1001.",
+    )
+    expect outcome([body]) == ["MOT-1001 remove vehicle: AB12CDE", "{may_ask} \"{body}\""]
+    expect outcome(["Please remove all vehicles except AB12 CDE from MOT-1001."])
+      == ["MOT-1001 remove: all except AB12CDE"]
+    expect outcome(["Please remove AB12 CDE's tow bar from MOT-1001."])
+      == ["MOT-1001 remove: AB12CDE's tow bar"]
+  })
+}
