@@ -692,3 +692,59 @@ test "two requests are read as each is alone, whatever comes between them" {
     }
   }
 }
+
+test "a vehicle is listed only if it's what the request is for" {
+  verb = each("add", "remove")
+  mention = one_of("""
+    , _ stays on | , _ has been scrapped | and retain _ | ; _ is unchanged | - _ was stolen
+    after scrapping _ | (_ remains insured) | , we still run _ | , _ and LM56 NOP stay as they are
+    and retain _ and LM56 NOP | , unchanged: _ | unlike _
+    """)
+  body = "Please {verb} AB12 CDE {mention.replace("_", "XY34 ZZZ")}."
+  listed = found(body).map(line => "{line.trim_suffix(" on ?")}")
+  expect listed == ["MOT-1001 {verb} vehicle: AB12CDE", "unread: {body}"]
+}
+
+test "a vehicle that's left out, or only owns the thing, is never listed as that vehicle" {
+  body = one_of("""
+    Remove all vehicles except AB12 CDE | Remove everything but AB12 CDE
+    Remove every van bar AB12 CDE | Remove the vans other than AB12 CDE | Remove AB12 CDE's tow bar
+    Add the whole fleet excluding AB12 CDE and XY34 ZZZ | Add AB12CDE’s trailer
+    We've sold everything except AB12 CDE, so please remove them
+    """)
+  listed = found(body)
+  expect listed.size == 1 and not listed[0].contains("vehicle: AB12CDE")
+}
+
+test "whatever is asked for beside a vehicle is listed or shown" {
+  other = one_of("Jo Roe | jo roe | a trailer | JON 1 | ABC 1234 | the other van | our tools")
+  for layout in [
+    "AB12 CDE and _",
+    "_ and AB12 CDE",
+    "AB12 CDE plus _",
+    "the Ford AB12 CDE, and _",
+  ] {
+    body = "Please add {layout.replace("_", other)}{each("", " to MOT-1001")}"
+    expect found(body) == ["MOT-1001 add vehicle: AB12CDE", "unread: {body}"]
+  }
+
+  expect found("Add these:\n- AB12 CDE\n- JON 1").last() == "unread: Add these: AB12 CDE; JON 1"
+}
+
+test "a plain list of vehicles is listed whole, however they're described" {
+  vehicle = one_of("""
+    _ | the van _ | our new white Ford Transit, reg _ | _ (VW Golf) | _ Ford Transit, silver
+    a 2019 Fiat Ducato _ | Make: Ford Reg: _ Value: £9,000
+    """)
+  for layout in [
+    "Please add # and $ to MOT-1001",
+    "Please add:\n- #\n- $",
+    "Add # plus $ for now",
+  ] {
+    body = layout
+      .replace("#", vehicle.replace("_", "AB12 CDE"))
+      .replace("$", vehicle.replace("_", "XY34 ZZZ"))
+    expect (body, found(body))
+      == (body, ["MOT-1001 add vehicle: AB12CDE", "MOT-1001 add vehicle: XY34ZZZ"])
+  }
+}
