@@ -56,6 +56,9 @@
 - Vehicles that are added or removed are told apart by their British registrations, and each is an
   endorsement. Other changes are the same if their words are, apart from the date, politeness and
   common synonyms. Two drivers in one clause are one endorsement.
+- Several vehicles are listed only as far as there's nothing but description between them: words
+  with a capital, colours and the like. If the list has more, as in "AB12 CDE, XY34 ZZZ stays on" or
+  "AB12 CDE and Jo Roe", its sentence is shown.
 - What something is changed to is part of the change, and isn't its timing, even if it's a length of
   time or a date. A new date is known by its day, or by its words if it names none ("the end of
   March"). In "change the renewal date from 1 March to 1 April", neither is the effective date.

@@ -24,14 +24,10 @@ pub fn Change.label(self) -> Text {
 pub fn read(clause: Clause) -> List<(Change, Asked)> {
   if paperwork.is_all_of(clause) { return [] }
   all = without_greeting(clause.before) + clause.asked
-  topics = topics_in(all)
-  if clause.action is :add | :remove
-      and topics.all(topic => topic is :vehicle)
-      and is_of_vehicles(clause) {
-    return vehicle_changes(clause.action, all)
-  }
+  if is_of_vehicles(clause) { return vehicle_changes(clause.action, all) }
 
   // Beside a registration, "the van" says nothing more.
+  topics = topics_in(all)
   change = Change {
     action: clause.action,
     topics: topics.filter(topic => topic is not :vehicle or not all.any(is_registration)),
@@ -126,7 +122,13 @@ fn topics_in(text: [Term]) -> List<Topic> {
 
 // Whether the registrations are themselves what's added or removed, as they are in "add the Ford
 // AB12 CDE" and "we sold AB12 CDE, please remove it". In "add a tow bar to AB12 CDE" they aren't.
-fn is_of_vehicles(clause: Clause) -> Bool {
+pub fn is_of_vehicles(clause: Clause) -> Bool {
+  if clause.action is not (:add | :remove) { return false }
+  all = without_greeting(clause.before) + clause.asked
+  lead = all[..all.find_where(is_registration) else return false]
+  if lead.any(term => term is :word(word) and vocabulary.leaves_out(word)) { return false }
+  if topics_in(all).any(topic => topic is not :vehicle) { return false }
+
   asked = clause.asked
   (some(first), some(last)) = (
     asked.find_where(is_registration),
@@ -134,6 +136,7 @@ fn is_of_vehicles(clause: Clause) -> Bool {
   ) else return clause.before.count(is_registration) == 1 and not asked.any(names_something)
 
   if clause.before.any(is_registration) { return false }
+  if asked[..first].any(term => term is :word("but" | "bar" | "than")) { return false }
   if asked[first..last].any(term => term is :word(word) and vocabulary.sets_apart(word)) {
     return false
   }
@@ -150,6 +153,10 @@ fn is_of_vehicles(clause: Clause) -> Bool {
 
 pub fn names_something(term: Term) -> Bool {
   detail(term) is not none or term is :word("him" | "her")
+}
+
+pub fn names_a_thing(term: Term) -> Bool {
+  detail(term) is not none or (term is :word(word) and vocabulary.topic_of(word) is not none)
 }
 
 // A vehicle's make and color are left out, since a repeat seldom describes it in the same words.

@@ -93,12 +93,7 @@ fn has_no_remark(text: [Term]) -> Bool {
 // Whether the words after a verb name what it changes, as they don't in "a rate increase to 5%".
 fn has_object(sentence: [Term], verb_at: Int) -> Bool {
   sentence.get(verb_at + 1) is some(next)
-    and (names_a_thing(next) or next is :word("the" | "our" | "my" | "a" | "an"))
-}
-
-fn names_a_thing(term: Term) -> Bool {
-  changes.detail(term) is not none
-    or (term is :word(word) and vocabulary.topic_of(word) is not none)
+    and (changes.names_a_thing(next) or next is :word("the" | "our" | "my" | "a" | "an"))
 }
 
 fn find_verbs(sentence: [Term]) -> List<Verb> {
@@ -199,7 +194,7 @@ fn bare_command(sentence: [Term], verb_at: Int, previous: Verb?) -> Int? {
     some(:word("and" | "but")) => was_asking else (verb_at == 1)
     some(term) => previous is some(verb)
       and verb.cue is not none
-      and names_a_thing(term)
+      and changes.names_a_thing(term)
       and has_no_remark(sentence[verb.at..verb_at])
       and has_object(sentence, verb_at)
   }

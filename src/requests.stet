@@ -6,6 +6,7 @@ import ./changes { Change }
 import ./clauses { Clause, Clauses }
 import ./conditions
 import ./dates { Asked, Calendar }
+import ./lists
 import ./paperwork
 import ./periods
 import ./remarks { Anchors }
@@ -83,6 +84,7 @@ type Sentence {
   wording: Text,
   terms: List<Term>,
   clauses: Clauses,
+  names: Set<Text>,           // Only a sentence with several vehicles needs them.
   has_end: Bool,              // As "keep it until 1 March" has.
   is_shared_date: Bool,       // As "This should start on 1 March" is.
   is_borrowed: Bool = false,  // It has become part of the request beside it.
@@ -127,6 +129,10 @@ fn Sentence.read(text: Str, book: Book, calendar: Calendar) -> Sentence? {
   var parts = if sentences.is_subject(text) { Clauses {} } else { clauses.split(found) }
   source = periods.Source { text, said, starts: placed.starts }
   is_request = not parts.asking.is_empty()
+  if is_request and lists.mark_owners(edit found, placed.starts, text) {
+    parts = clauses.split(found)
+  }
+
   has_end = periods.has_end(found, source, is_request)
   if periods.drop_last_days(edit found, source, calendar, is_request) and is_request {
     parts = clauses.split(found)
@@ -156,6 +162,7 @@ fn Sentence.read(text: Str, book: Book, calendar: Calendar) -> Sentence? {
   is_about_change = said.any(word => vocabulary.ties_date_to_change(word)) or not has_details(found)
   Sentence {
     wording: unicode.truncate(text, max_wording_columns),
+    names: if found.count(changes.is_registration) > 1 { lists.names_in(text) } else { Set() },
     terms: found,
     clauses: parts,
     has_end,
@@ -227,6 +234,8 @@ fn with_details_gathered(take paragraph: List<Sentence>) -> List<Sentence> {
     if lender < at { borrower.before = lent + borrower.before } else { borrower.asked += lent }
     paragraph[at].wording =
       "{paragraph[min(at, lender)].wording} {paragraph[max(at, lender)].wording}"
+    names = paragraph[lender].names.keys()
+    paragraph[at].names.extend(names)
     paragraph[lender].is_borrowed = true
   }
 
@@ -304,7 +313,9 @@ fn policies_of(clause: Clause, context: Context) -> List<Policy?> {
 
 fn Findings.add_sentence(edit self, sentence: Sentence, context: Context, is_near_end: Bool) {
   has_aside = sentence.terms.any(is_aside)
-  for clause in sentence.clauses.asking {
+  listed = sentence.clauses.asking.map(clause => lists.split(clause, sentence.names))
+  if listed.any(each => each.has_others) { @doubt(:unread, sentence) }
+  for clause in listed.flat_map(each => each.asking) {
     // A clause may have borrowed another sentence's terms.
     var shared_date =
       context.date(has_aside or clause.before.any(is_aside) or clause.asked.any(is_aside))

@@ -398,12 +398,12 @@ fn is_unit(word: Str) -> Bool {
     | "year" | "years"
 }
 
-fn is_event(word: Str) -> Bool {
+pub fn is_event(word: Str) -> Bool {
   word is "renewal" | "inception" | "completion" | "delivery" | "collection" | "arrival" | "sale"
     | "purchase" | "handover" | "exchange" | "birthday"
 }
 
-fn is_season(word: Str) -> Bool {
+pub fn is_season(word: Str) -> Bool {
   word is "weekend" | "easter" | "christmas" | "xmas" | "boxing" | "holiday" | "holidays" | "spring"
     | "summer" | "autumn" | "winter" | "term"
 }

@@ -115,6 +115,15 @@ pub fn sets_apart(word: Str) -> Bool {
     | "because" | "old"
 }
 
+// What comes after one of these is what a request isn't for.
+pub fn leaves_out(word: Str) -> Bool { word is "except" | "excluding" | "apart" | "retain" }
+
+// A list of vehicles may have these, besides the makes and models.
+pub fn describes_vehicle(word: Str) -> Bool {
+  word is "white" | "black" | "grey" | "silver" | "red" | "blue" | "green" | "yellow" | "colour"
+    | "make" | "model" | "year" | "value" | "valued" | "worth" | "plate" | "plus"
+}
+
 pub table in_full(word: Str) -> Str {
   "st"  => "street"
   "rd"  => "road"

@@ -1,0 +1,121 @@
+// Checks a list of vehicles. A vehicle's other words are dropped as its description, so this is
+// where "AB12 CDE and XY34 ZZZ" is told from "AB12 CDE, XY34 ZZZ stays on".
+import unicode
+import ./changes { is_registration }
+import ./clauses { Clause, Clauses }
+import ./dates
+import ./terms { Term, word_in }
+import ./vocabulary
+import ./words
+
+// Returns the clause as far as it's surely a list. `names` comes from `names_in`.
+pub fn split(clause: Clause, names: Set<Text>) -> Clauses {
+  if not changes.is_of_vehicles(clause) { return Clauses { asking: [clause] } }
+  end = list_end(clause.asked, names)
+  Clauses {
+    asking: [Clause { ..clause, asked: copy clause.asked[..end] }],
+    has_others: end < clause.asked.size or has_other_item(clause.asked),
+  }
+}
+
+// The words with a capital, which may be a make or a model. A form's labels are left out.
+pub fn names_in(text: Str) -> Set<Text> {
+  if text == text.upper_ascii() { return Set() }
+  names = unicode.words(text).filter(
+    word => word.trim_start_chars("(").get(0) is some('A'..='Z') and not word.ends_with(":")
+  )
+  Set.of(names.flat_map(name => words.split(name)))
+}
+
+// Makes a plain word of the registration in "AB12 CDE's tow bar", and returns whether there was
+// one.
+pub fn mark_owners(edit sentence: List<Term>, starts: [Int], text: Str) -> Bool {
+  owned = words.positions_after(text, ["'s ", "’s "])
+  var has_owner = false
+  for at in 1..sentence.size {
+    :registration(plate) = sentence[at - 1] else continue
+    if owned.has(starts[at]) and changes.names_a_thing(sentence[at]) {
+      sentence[at - 1] = :word("{plate}'s")
+      has_owner = true
+    }
+  }
+
+  has_owner
+}
+
+// The list goes on while there's nothing but description between its registrations.
+fn list_end(asked: [Term], names: Set<Text>) -> Int {
+  plates = List.filled_by(asked.size, at => at).filter(at => is_registration(asked[at]))
+  if plates.size < 2 { return asked.size }
+  for index in 1..plates.size {
+    gap = asked[plates[index - 1] + 1..plates[index]]
+    if gap.all(term => describes(term, names)) { continue }
+
+    // Words straight after a registration may be about that vehicle.
+    return plates[if is_subject(gap, names) { 0 } else { index - 1 }] + 1
+  }
+
+  last = plates[plates.size - 1]
+  if is_subject(asked[last + 1..], names) { plates[0] + 1 } else { asked.size }
+}
+
+// Whether these words say something of the vehicles before them, as "stay on" does.
+fn is_subject(after: [Term], names: Set<Text>) -> Bool {
+  not head(after).all(term => describes(term, names))
+}
+
+fn describes(term: Term, names: Set<Text>) -> Bool {
+  :word(word) = term else return true
+  (names.has(word) and not vocabulary.sets_apart(word) and not vocabulary.leaves_out(word))
+    or words.has_digit(word)
+    or vocabulary.links_things(word)
+    or vocabulary.describes_vehicle(word)
+    or vocabulary.topic_of(word) is not none
+}
+
+// The words before any that say where, when or why.
+fn head(text: [Term]) -> [Term] { text[..text.find_where(ends_head) else text.size] }
+
+fn ends_head(term: Term) -> Bool {
+  :word(word) = term else return term is :policy(_) | :unknown_policy | :date(_)
+  vocabulary.is_preposition(word)
+    or word is "," | "and" | "plus" | "with" | "too" | "please" | "thanks" | "thank"
+}
+
+// "Jo Roe and AB12 CDE", "AB12 CDE and a trailer", "AB12 CDE, JON 1"
+fn has_other_item(asked: [Term]) -> Bool {
+  for at, item in asked.split_where(term => term is :word("and" | "plus")) {
+    if not item.any(is_registration) and is_thing(if at == 0 { item } else { head(item) }) {
+      return true
+    }
+  }
+
+  asked.split_where(term => term is :word(",")).any(part => may_be_plate(head(part)))
+}
+
+// "Confirm the premium", "it arrives" and the end of "between Monday and Easter" are no things.
+fn is_thing(text: [Term]) -> Bool {
+  for at in 0..text.size {
+    word = word_in(text, at)
+    is_other_matter = vocabulary.is_about_contact(word)
+      or vocabulary.is_paperwork(word, word_in(text, at + 1))
+      or vocabulary.opens_remark(word)
+      or dates.is_season(word)
+      or dates.is_event(word)
+      or word is "it" | "me" | "us" | "i" | "we"
+    if is_other_matter { return false }
+  }
+
+  text.any(
+    term => term is :word(word)
+      and not vocabulary.links_things(word)
+      and changes.names_a_thing(term)
+  )
+}
+
+// A private or an Irish registration, such as "JON 1".
+fn may_be_plate(text: [Term]) -> Bool {
+  text is [:word(letters), :number(_)] | [:number(_), :word(letters)]
+    and letters.size <= 3
+    and not vocabulary.is_filler(letters)
+}
