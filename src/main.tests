@@ -431,3 +431,13 @@ test "a vehicle that's only mentioned isn't removed, and one beside it isn't los
       == ["MOT-1001 remove: AB12CDE's tow bar"]
   })
 }
+
+test "each vehicle goes on its own policy, and not on every one in the sentence" with scenarios {
+  with_tool(() => {
+    expect outcome(["Please add these:\n- AB12 CDE to MOT-1001\n- XY34 ZZZ to LIA-3003"])
+      == ["LIA-3003 add vehicle: XY34ZZZ", "MOT-1001 add vehicle: AB12CDE"]
+
+    body = "LIA-3003 is fine as it is, but please add AB12 CDE to MOT-1001."
+    expect outcome([body]) == ["Asks for a change, but its policy is unclear: \"{body}\""]
+  })
+}
