@@ -748,3 +748,49 @@ test "a plain list of vehicles is listed whole, however they're described" {
       == (body, ["MOT-1001 add vehicle: AB12CDE", "MOT-1001 add vehicle: XY34ZZZ"])
   }
 }
+
+test "vehicles that each have a policy are listed as they would be one at a time" {
+  (verb, to) = each(("add", "to"), ("remove", "from"))
+  item = one_of("# ~ _ | the Ford # ~ policy _ | # ~ _ from 1 March | # (_) | _: #")
+  items = [
+    ("AB12 CDE and LM56 NOP", "MOT-1001"),
+    ("XY34 ZZZ", "HOM-2002"),
+    ("RS78 TUV", "MOT-1001"),
+  ].map(((vehicles, policy)) => item.replace("#", vehicles).replace("~", to).replace("_", policy))
+  body = "Please {verb} {items.join(each(" and ", ", ", "\n- ", "\n"))}"
+
+  // With the policy first, it takes a line's end to say which vehicles are its own.
+  expected = if item.starts_with("_") {
+    ["no_single_policy: {sentences.paragraphs(body.lines())[0][0]}"]
+  } else {
+    items.flat_map(one => found("Please {verb} {one}"))
+  }
+
+  expect (body, found(body)) == (body, expected)
+}
+
+test "a request is for several policies only if they're named together" {
+  together = one_of("""
+    MOT-1001 and HOM-2002 | both MOT-1001 & HOM-2002, thanks | policies MOT-1001, HOM-2002
+    policy MOT-1001 and also to policy no. HOM-2002 from 1 March
+    """)
+  expect findings_in("Add AB12 CDE to {together}").requests.map(request => request.policy)
+    == ["MOT-1001", "HOM-2002"]
+
+  body = one_of("""
+    Add Jo to MOT-1001 and Al to HOM-2002 | Raise the limit on MOT-1001 to £2m and on HOM-2002 to £5m
+    Add AB12 CDE to MOT-1001 rather than HOM-2002 | Add Jo to MOT-1001, same as HOM-2002
+    We sold the van on HOM-2002, please add AB12 CDE to MOT-1001
+    Add Jo to MOT-1001, HOM-2002 is fine | Add AB12 CDE to MOT-1001 and HOM-2002 can stay as it is
+    Add AB12 CDE and XY34 ZZZ to MOT-1001 and HOM-2002 respectively
+    Add AB12 CDE to MOT-1001 and Jo to HOM-2002 | Add Jo to MOT-1001 and Al to MOT-1010
+    """)
+  listed = found(body)
+  expect listed.has("no_single_policy: {body}") and findings_in(body).requests == []
+}
+
+test "dates that go to several things respectively are unclear" {
+  things = each("AB12 CDE and XY34 ZZZ", "Jo and Al")
+  asked = dates_asked("Add {things} {each("from", "on")} 1 February and 1 March respectively")
+  expect not asked.is_empty() and asked.all(date => date == :unclear)
+}
