@@ -80,6 +80,8 @@
 - A request is for each policy that its own clause names. Failing that, it's for the one in its
   sentence, its paragraph, the sender's text and the subject, or the quoted text, in that order. If
   the first of those to name any names several, or one that's not on the book, it's reported.
+- A clause's policies have to be named together ("to MOT-1001 and MOT-1002"), or each after its own
+  registrations. Otherwise it's reported, as "add Jo to MOT-1001 and Al to MOT-1002" is.
 
 **Dates**
 - A message's date is the day in its Date header, in the sender's zone, or else the mailbox's own
@@ -91,7 +93,8 @@
 - A date with no year is the next such day, unless there was one in the 90 days before the message.
   "Monday" and "next Monday" are both the first Monday after the message.
 - Timing that isn't read in full as one day is listed as unclear: "from renewal", "31 February",
-  "at month end", "a week on Monday", "after 1 March", "1 March or later", "from 1 Febuary".
+  "at month end", "a week on Monday", "after 1 March", "1 March or later", "from 1 Febuary",
+  "1 February and 1 March respectively".
 - So is a request that waits on something ("when it is sold"), unless it has a calendar date or a
   starting date too. "When you can" and "let me know when it's done" aren't timing.
 - A remark begins at punctuation or at a word such as "and", "as" or "which". Words that only name

@@ -43,7 +43,9 @@ pub fn read(clause: Clause) -> List<(Change, Asked)> {
 }
 
 pub fn date_in(text: [Term]) -> Asked {
-  dates.choose(text.filter_map(term => if term is :date(phrase) { phrase } else { none }))
+  phrases = text.filter_map(term => if term is :date(phrase) { phrase } else { none })
+  if phrases.size > 1 and text.any(term => term is :word("respectively")) { return :unclear }
+  dates.choose(phrases)
 }
 
 // The date that a starting word gives, such as "from" or "effective".

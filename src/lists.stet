@@ -1,5 +1,5 @@
-// Checks a list of vehicles. A vehicle's other words are dropped as its description, so this is
-// where "AB12 CDE and XY34 ZZZ" is told from "AB12 CDE, XY34 ZZZ stays on".
+// Tells a list of vehicles or policies from a sentence that only mentions several, as "remove
+// AB12 CDE, XY34 ZZZ stays on" does.
 import unicode
 import ./changes { is_registration }
 import ./clauses { Clause, Clauses }
@@ -8,14 +8,31 @@ import ./terms { Term, word_in }
 import ./vocabulary
 import ./words
 
-// Returns the clause as far as it's surely a list. `names` comes from `names_in`.
+// Returns the clause as far as it's surely a list of vehicles, and cut so that each part has its
+// own policy. `names` comes from `names_in`.
 pub fn split(clause: Clause, names: Set<Text>) -> Clauses {
   if not changes.is_of_vehicles(clause) { return Clauses { asking: [clause] } }
   end = list_end(clause.asked, names)
   Clauses {
-    asking: [Clause { ..clause, asked: copy clause.asked[..end] }],
+    asking: by_policy(clause.asked[..end]).map(part => Clause { ..clause, asked: copy part }),
     has_others: end < clause.asked.size or has_other_item(clause.asked),
   }
+}
+
+// Whether a clause's policies are one list, as they are in "to MOT-1001 and HOM-2002".
+pub fn names_policies_together(clause: Clause) -> Bool {
+  all = clause.before + clause.asked
+  places = positions(all, is_policy)
+  for index in 1..places.size {
+    gap = all[places[index - 1] + 1..places[index]]
+    is_link = gap.all(term => term is :word(word) and vocabulary.links_policies(word))
+      and (gap.is_empty() or gap.any(is_separator))
+    if not is_link or places[index - 1] < clause.before.size <= places[index] { return false }
+  }
+
+  // "... to MOT-1001, HOM-2002 is fine"
+  rest = clause.asked[(clause.asked.find_last_where(is_policy) else return true) + 1..]
+  head(rest).is_empty()
 }
 
 // The words with a capital, which may be a make or a model. A form's labels are left out.
@@ -43,9 +60,39 @@ pub fn mark_owners(edit sentence: List<Term>, starts: [Int], text: Str) -> Bool 
   has_owner
 }
 
+// Cuts "AB12 CDE to MOT-1001 and XY34 ZZZ to HOM-2002" in two.
+fn by_policy(asked: [Term]) -> List<[Term]> {
+  if asked.first_where(term => is_policy(term) or is_registration(term))
+        is not some(:registration(_))
+      or Set.of(asked.filter(is_policy)).size < 2 {
+    return [asked]
+  }
+
+  var parts = List<[Term]>(), start = 0, policy_at: Int? = none
+  for at, term in asked {
+    if is_policy(term) { policy_at = at }
+    if is_registration(term) and policy_at.take() is some(from) {
+      end = from + (asked[from..at].find_last_where(is_separator) else at - from)
+      parts.push(asked[start..end])
+      start = end
+    }
+  }
+
+  parts.push(asked[start..])
+  parts
+}
+
+fn is_policy(term: Term) -> Bool { term is :policy(_) | :unknown_policy }
+
+fn is_separator(term: Term) -> Bool { term is :word("," | "and") }
+
+fn positions(text: [Term], is_wanted: fn(Term) -> Bool) -> List<Int> {
+  List.filled_by(text.size, at => at).filter(at => is_wanted(text[at]))
+}
+
 // The list goes on while there's nothing but description between its registrations.
 fn list_end(asked: [Term], names: Set<Text>) -> Int {
-  plates = List.filled_by(asked.size, at => at).filter(at => is_registration(asked[at]))
+  plates = positions(asked, is_registration)
   if plates.size < 2 { return asked.size }
   for index in 1..plates.size {
     gap = asked[plates[index - 1] + 1..plates[index]]
@@ -77,7 +124,7 @@ fn describes(term: Term, names: Set<Text>) -> Bool {
 fn head(text: [Term]) -> [Term] { text[..text.find_where(ends_head) else text.size] }
 
 fn ends_head(term: Term) -> Bool {
-  :word(word) = term else return term is :policy(_) | :unknown_policy | :date(_)
+  :word(word) = term else return is_policy(term) or term is :date(_)
   vocabulary.is_preposition(word)
     or word is "," | "and" | "plus" | "with" | "too" | "please" | "thanks" | "thank"
 }

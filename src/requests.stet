@@ -296,7 +296,7 @@ fn policies_in(text: [Term]) -> List<Policy?> {
   named.keys()
 }
 
-// A clause is for every policy that it names itself. Otherwise there has to be just one near it.
+// A clause is for every policy that it lists itself. Otherwise there has to be just one near it.
 fn policies_of(clause: Clause, context: Context) -> List<Policy?> {
   all = clause.before + clause.asked
   named = policies_in(all)
@@ -304,11 +304,10 @@ fn policies_of(clause: Clause, context: Context) -> List<Policy?> {
     return if context.policies.size == 1 { context.policies } else { [none] }
   }
 
-  if named.size > 1 and all.any(term => term is :word("not" | "instead" | "or")) {
-    [none]
-  } else {
-    named
-  }
+  is_doubtful = named.size > 1
+    and (all.any(term => term is :word("not" | "instead" | "or" | "respectively"))
+      or not lists.names_policies_together(clause))
+  if is_doubtful { [none] } else { named }
 }
 
 fn Findings.add_sentence(edit self, sentence: Sentence, context: Context, is_near_end: Bool) {

@@ -99,6 +99,12 @@ const link_words = """
 
 const links: Set<Text> = Set.of(link_words.words().map(word => "{word}"))
 
+// These can stand between two policies that a request is for.
+pub fn links_policies(word: Str) -> Bool {
+  word is "," | "and" | "also" | "to" | "on" | "from" | "off" | "for" | "the" | "our" | "policy"
+    | "no" | "number"
+}
+
 pub fn is_greeting(word: Str) -> Bool { word is "hi" | "hello" | "dear" | "good" | "morning" }
 
 pub fn is_preposition(word: Str) -> Bool {
