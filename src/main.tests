@@ -441,3 +441,11 @@ test "each vehicle goes on its own policy, and not on every one in the sentence"
     expect outcome([body]) == ["Asks for a change, but its policy is unclear: \"{body}\""]
   })
 }
+
+test "a request for a policy that's not on the book doesn't go on one that is" with scenarios {
+  with_tool(() => {
+    request = "Please add AB12 CDE to {each("FLT-7788", "HOM-20022")}."
+    expect outcome(["{request}\n\nAlso, when is HOM-2002 due?"])
+      == ["Asks for a change, but its policy is unclear: \"{request}\""]
+  })
+}
