@@ -794,3 +794,23 @@ test "dates that go to several things respectively are unclear" {
   asked = dates_asked("Add {things} {each("from", "on")} 1 February and 1 March respectively")
   expect not asked.is_empty() and asked.all(date => date == :unclear)
 }
+
+test "a reference where the policy belongs is never passed over for a policy nearby" {
+  reference =
+    one_of("MOT-10011 | MOT-101 | MOT 10011 | FLT-77 | FLT/2027/88 | PL778899 | 12/AB/3456")
+  wording = one_of("""
+    Add AB12 CDE to _ | Remove Jo from _ on 1 March | Raise the limit on _ to £2m | _: add Jo
+    For _, please change the address to 1 High St | We need Jo added under our _
+    """)
+  body = wording.replace("_", reference)
+  expect found(body) == ["no_single_policy: {body}"]
+}
+
+test "a code that's part of a change isn't taken for its policy" {
+  body = one_of("""
+    Add the camera XR-500 | Change the serial number from SN-1234 to SN-5678 | Add Jo to Unit 12
+    Add a tow bar to AB12 CDE | Change the address to 12b High St | Add tools cover up to 15000
+    Add Jo to MOT-1001 for job J-4455 | Add Jo to the Ford 2019 | Add Jo on 1 March 2027
+    """)
+  expect findings_in(body).requests.map(request => request.policy) == ["MOT-1001"]
+}
