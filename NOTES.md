@@ -80,6 +80,8 @@
 - A request is for each policy that its own clause names. Failing that, it's for the one in its
   sentence, its paragraph, the sender's text and the subject, or the quoted text, in that order. If
   the first of those to name any names several, or one that's not on the book, it's reported.
+- Any code that stands where a policy would, as in "add the van to FLT-7788", is taken for one that's
+  not on the book, unless the clause names a policy too. Digits alone need the word "policy".
 - A clause's policies have to be named together ("to MOT-1001 and MOT-1002"), or each after its own
   registrations. Otherwise it's reported, as "add Jo to MOT-1001 and Al to MOT-1002" is.
 

@@ -13,7 +13,7 @@ import ./remarks { Anchors }
 import ./sentences
 import ./terms { Term }
 import ./values
-import ./vocabulary
+import ./vocabulary { Action }
 import ./words
 
 // `wording` is the sentence that asks.
@@ -301,13 +301,32 @@ fn policies_of(clause: Clause, context: Context) -> List<Policy?> {
   all = clause.before + clause.asked
   named = policies_in(all)
   if named.is_empty() {
-    return if context.policies.size == 1 { context.policies } else { [none] }
+    is_clear = context.policies.size == 1 and not points_at_reference(all, clause.action)
+    return if is_clear { context.policies } else { [none] }
   }
 
   is_doubtful = named.size > 1
     and (all.any(term => term is :word("not" | "instead" | "or" | "respectively"))
       or not lists.names_policies_together(clause))
   if is_doubtful { [none] } else { named }
+}
+
+// Whether a code stands where a policy's number would, as in "add the van to FLT-7788".
+fn points_at_reference(text: [Term], action: Action) -> Bool {
+  for at in 0..text.size {
+    lead = text[..at].last_items(2).last_where(term => term is not :word("the" | "our"))
+    is_placed = match lead {
+      none => text[at..].first_items(3).has(:word(","))
+      some(:word("on" | "under" | "for")) => true
+      some(:word("to" | "onto")) => action == :add
+      some(:word("from" | "off")) => action == :remove
+      some(_) => false
+    }
+
+    if is_placed and terms.is_reference(text[at..]) { return true }
+  }
+
+  false
 }
 
 fn Findings.add_sentence(edit self, sentence: Sentence, context: Context, is_near_end: Bool) {

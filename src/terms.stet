@@ -1,6 +1,7 @@
 // Picks out the policies, dates, registrations, postcodes and amounts among a sentence's words.
 import ./book { Book, Policy }
 import ./dates { Calendar }
+import ./vocabulary
 import ./words { word_at }
 
 // Each has one spelling, so "AB12 CDE" is equal to "ab12cde", and "£2m" to "2,000,000".
@@ -45,6 +46,23 @@ pub fn place(text: [Text], book: Book, calendar: Calendar, values: [Value] = [])
 // Returns the plain word at this position, or "" if there's another kind of term or none.
 pub fn word_in(terms: [Term], at: Int) -> Str {
   if terms.get(at) is some(:word(word)) { word } else { "" }
+}
+
+// Whether the terms begin with the likes of "FLT-77" or "MOT 10011", which could be any insurer's
+// number. A year, an ordinal and a house number such as "12b" aren't.
+pub fn is_reference(text: [Term]) -> Bool {
+  word = word_in(text, 0)
+  if words.has_digit(word) {
+    return word.size >= 5
+      and word.bytes.count(byte => byte.is_digit()) >= 2
+      and word.bytes.any(byte => byte.is_letter())
+      and (word[0].is_letter() or word[word.size - 1].is_digit())
+  }
+
+  2 <= word.size <= 4
+    and not vocabulary.links_things(word)
+    and text.get(1) is some(:number(digits))
+    and digits.size >= 5
 }
 
 fn Placed.add(edit self, take term: Term, start: Int) {

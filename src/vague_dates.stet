@@ -351,11 +351,18 @@ fn is_mistyped_date(text: [Text], at: Int, role: Role) -> Bool {
   if role != :start and word_at(text, at - 1) != "on" { return false }
   if not words.has_digit(word) { return false }
   after = word_at(text, at + 2)
-  (word.count("/") == 2 and ends_timing(next))
+  (is_slashed_date(word) and ends_timing(next))
     or month_named(word.trim_chars(day_chars)) is not none
     or (day_number(word) is not none
       and resembles_month(next)
       and (ends_timing(after) or full_year(after) is not none))
+}
+
+// "1/2/202" and "1/Fbe/27", but not a reference such as "FLT/2027/88" or "12/AB/3456".
+fn is_slashed_date(word: Str) -> Bool {
+  word.split('/').list() is [first, middle, _]
+    and words.has_digit(first)
+    and (words.has_digit(middle) or middle.size >= 3)
 }
 
 // Whether the word before this one stands by itself, as it doesn't in "Spring Cottage".
