@@ -449,3 +449,23 @@ test "a request for a policy that's not on the book doesn't go on one that is" w
       == ["Asks for a change, but its policy is unclear: \"{request}\""]
   })
 }
+
+test "requests that differ only in a small word are different endorsements" with scenarios {
+  with_tool(() => {
+    (wording, first, second) = each(
+      ("Please change the excess on MOT-1001 _.", "from £250 to £500", "to £250 from £500"),
+      ("Please add drivers _ 25 to MOT-1001.", "over", "under"),
+      ("Please change the address on HOM-2002 to 12 _ Road.", "Park", "New Park"),
+      ("Please add Mr _ Smith to MOT-1001.", "A", "I"),
+    )
+    expect outcome([wording.replace("_", first), wording.replace("_", second)]).size == 2
+  })
+}
+
+test "a request to change back isn't a reminder of the quote below it" with scenarios {
+  with_tool(() => {
+    first = "Please change the address on HOM-2002 from Elm House to Oak House."
+    expect outcome([first, "Please change the address to Elm House.\n> {first}"])
+      == ["HOM-2002 change address: elm house oak house", "HOM-2002 change address: elm house"]
+  })
+}
