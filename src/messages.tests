@@ -209,3 +209,12 @@ test "a sender's line that begins with \"On\" isn't taken for half of an attribu
   expect labels(message.own) == ["MOT-1001 add vehicle: XY34ZZZ"]
   expect labels(message.quoted) == [van]
 }
+
+test "a request for the value that a quote changes from isn't a reminder of it" {
+  (thing, former, new) = each(("name", "Lee", "Roe"), ("address", "Elm House", "Oak House"))
+  quote = each("from {former} to {new}", "to {new} from {former}")
+  for (value, is_reminder) in [(former, false), (new, true)] {
+    text = "Change the {thing} to {value}.\n> Change the {thing} {quote}."
+    expect (text, reading(letter("Re: MOT-1001", text)).own.is_empty()) == (text, is_reminder)
+  }
+}

@@ -814,3 +814,32 @@ test "a code that's part of a change isn't taken for its policy" {
     """)
   expect findings_in(body).requests.map(request => request.policy) == ["MOT-1001"]
 }
+
+test "a filler word that's part of a value tells it from another" {
+  (wording, values) = each(
+    ("Change the address to 12 _#", "Park Road | New Park Road | A Park Road | Park Drive | Park"),
+    ("Change the address to 1 High St, _#", "Malden | New Malden"),
+    ("Change the address to Flat _, 1 High St#", "A | B | I | "),
+    ("Change the trading name to _ Ltd#", "Horizons | New Horizons"),
+    ("Add Mrs _ Tran#", "A | I | An | My | Do | Van | "),
+    ("Add drivers _ 25#", "over | under | aged"),
+    ("Change the mileage to _ 5,000#", "over | under | above | below | "),
+    (
+      "Raise the excess _#",
+      "from £250 to £500 | to £250 from £500 | to £250 | from £250 | by £250",
+    ),
+    ("Change the name _#", "from Lee to Roe | to Lee from Roe"),
+  )
+  expect_values_apart(wording, all_of(values))
+}
+
+test "a filler word outside a value leaves the change as it is" {
+  (first, repeat) = each(
+    ("Change the address to 12 Park Drive", "Change over to our new address: 12 Park Drive"),
+    ("Add a new tow bar", "Add the tow bar"),
+    ("Raise the excess to £500", "Raise the excess under MOT-1001 to 500"),
+    ("Change the name from Lee to Roe", "Change our name over from Lee to Roe"),
+    ("Add Jo Roe as a driver", "Add Jo Roe to drive"),
+  )
+  expect findings_in(repeat).requests[0].change == findings_in(first).requests[0].change
+}
