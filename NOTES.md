@@ -64,10 +64,13 @@
   March"). In "change the renewal date from 1 March to 1 April", neither is the effective date.
 - A request that gives no new value takes one that the next sentence states ("It should be 1
   April"), or an amount of money or a postcode from the sentence on either side.
+- Small words count where they're plainly part of a value: "Flat A", "Mr A Smith", "12 New Road",
+  "Park Drive", "under 25" and "to £250 from £500".
 - An amount with no currency sign is in pounds, so "$500" and "€500" are other values.
 - "Change the start date to 1 March", with nothing else named, makes no endorsement, and is shown.
 - A vague reminder above a quote of the full request, such as "could you add the van?", is a repeat.
-  One that has the quote's words the other way round ("from Roe to Lee") is a new request.
+  One that has the quote's words the other way round ("from Roe to Lee"), or asks for the quote's
+  old value, is a new request.
 - Endorsements are listed by policy, and then by their earliest message. Those of one message are
   in the order that the file first asks for them.
 - Two requests are the same if they name the same change to the same policy. In doubt they're listed

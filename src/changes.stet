@@ -67,24 +67,39 @@ pub fn detail(term: Term) -> Text? {
 fn details_in(text: [Term]) -> List<Text> {
   var details = List<Text>()
   for at, term in text {
-    if is_first_name(text, at) { details.push(word_in(text, at)) }
-    if detail(term) is some(found) { details.push(found) }
+    if detail(term) is some(found) {
+      details.push(found)
+    } else if is_part_of_value(text, at) {
+      details.push(word_in(text, at))
+    }
   }
 
   details
 }
 
-// These are filler words elsewhere, but Will Jones isn't Reg Jones.
-fn is_first_name(text: [Term], at: Int) -> Bool {
-  word_in(text, at) is "will" | "reg"
-    and (at == 0
-      or word_in(text, at - 1) is "please" | "kindly" | "you" | "need" | "to" | "with" | "driver")
-    and text.get(at + 1) is some(next)
-    and next is :word(_)
-    and detail(next) is not none
+// Whether a word that's a filler or a topic elsewhere tells one value from another here, as it does
+// in "Will Jones", "Flat A", "12 New Road", "Park Drive" and "under 25".
+fn is_part_of_value(text: [Term], at: Int) -> Bool {
+  :word(word) = text[at] else return false
+  (before, next) = (word_in(text, at - 1), text.get(at + 1))
+  leads_name = next is some(term) and term is :word(_) and detail(term) is not none
+  follows_number = text.get(at - 1) is some(:number(_))
+  if before is "mr" | "mrs" | "ms" | "miss" and leads_name { return true }
+  match word {
+    "will" | "reg" => leads_name
+      and (at == 0 or before is "please" | "kindly" | "you" | "need" | "to" | "with" | "driver")
+    "a" | "i" => vocabulary.takes_letter(before) or (word == "a" and follows_number and leads_name)
+    "new" => leads_name and (follows_number or before is "to" | "," | "at")
+    "over" | "under" | "above" | "below" => next is some(:number(_) | :word("£" | "$" | "€"))
+    "drive" => before != ""
+      and detail(text[at - 1]) is not none
+      and text[..at].last_items(4).any(term => term is :number(_) | :word("address" | ","))
+    else => false
+  }
 }
 
-// "$500" isn't "£500", though "500" is, and "to a van" isn't "to a car".
+// "$500" isn't "£500", though "500" is, and "to a van" isn't "to a car". Nor is "to 1 from 2" the
+// same as "from 1 to 2".
 fn units_in(text: [Term]) -> List<Text> {
   last_plate = text.find_last_where(is_registration) else -1
   var units = Set<Text>()
@@ -94,6 +109,12 @@ fn units_in(text: [Term]) -> List<Text> {
       and (word_in(text, at - 1) == "to" or word_in(text, at - 2) == "to")
       and vocabulary.topic_of(word) is some(:vehicle)
     if is_new_kind or word is "$" | "€" { units.add(word) }
+  }
+
+  if text.find_last_where(term => term is :word("from" | "to")) is some(last)
+      and word_in(text, last) == "from"
+      and text[last..].any(term => detail(term) is not none) {
+    units.add("from")
   }
 
   units.keys()
@@ -108,7 +129,9 @@ fn topics_in(text: [Term]) -> List<Topic> {
   var found = Set<Topic>()
   for at in 0..text.size {
     word = word_in(text, at)
-    if vocabulary.topic_of(word) is some(topic) { found.add(topic) }
+    if vocabulary.topic_of(word) is some(topic) and not is_part_of_value(text, at) {
+      found.add(topic)
+    }
 
     // "Breakdown cover" is a thing to add, but "our cover" is only the policy.
     if word == "cover"

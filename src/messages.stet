@@ -283,13 +283,26 @@ fn points_at_quote(request: Request, quoted: [Request], quoted_words: [List<Text
 
   change = request.change
   if change.details.any(detail => words.has_digit(detail)) { return false }
+  said = words.split(request.wording)
+  is_new_value = vocabulary.sets_value(change.action) and said.has("to") and not said.has("from")
   for at, full in quoted {
-    if full.policy == request.policy and is_outline(change, full.change, quoted_words[at]) {
-      return true
-    }
+    if full.policy != request.policy { continue }
+    asking = if is_new_value { without_old_value(quoted_words[at]) } else { quoted_words[at] }
+    if is_outline(change, full.change, asking) { return true }
   }
 
   false
+}
+
+// "To Elm House" is no reminder of "from Elm House to Oak House".
+fn without_old_value(said: [Text]) -> List<Text> {
+  var kept = List<Text>(), is_old = false
+  for word in said {
+    if word is "from" | "to" { is_old = word == "from" }
+    if not is_old { kept.push(word) }
+  }
+
+  kept
 }
 
 // Whether the change says nothing that the full one doesn't, in the words that ask for it.

@@ -130,6 +130,12 @@ pub fn describes_vehicle(word: Str) -> Bool {
     | "make" | "model" | "year" | "value" | "valued" | "worth" | "plate" | "plus"
 }
 
+// A lone letter after one of these is a name or an initial, as in "Flat A".
+pub fn takes_letter(word: Str) -> Bool {
+  word is "flat" | "apartment" | "unit" | "block" | "suite" | "plot" | "building" | "class"
+    | "category" | "group" | "plan" | "option" | "section" | "dr"
+}
+
 pub table in_full(word: Str) -> Str {
   "st"  => "street"
   "rd"  => "road"
