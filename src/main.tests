@@ -469,3 +469,19 @@ test "a request to change back isn't a reminder of the quote below it" with scen
       == ["HOM-2002 change address: elm house oak house", "HOM-2002 change address: elm house"]
   })
 }
+
+test "a number or a name near a date doesn't change which day it is" with scenarios {
+  with_tool(() => {
+    add = "Please add AB12 CDE to MOT-1001"
+    (body, expected) = each(
+      ("{add} from 1 February (2019 model).", unclear),
+      ("{add} from 1 February, 25 years old.", unclear),
+      ("{add} from 1 March close of business.", "2027-03-01, as asked"),
+      ("{add} (12/05/98).", day_sent),
+      ("{add}. 3 March is when the MOT runs out.", unclear),
+    )
+    expect effective(body) == expected
+    expect report_lines(["Please change the address on MOT-1001 to 3 Friday Street."])[..2]
+      == ["MOT-1001 change address: 3 friday street", "Effective {day_sent}"]
+  })
+}
