@@ -843,3 +843,51 @@ test "a filler word outside a value leaves the change as it is" {
   )
   expect findings_in(repeat).requests[0].change == findings_in(first).requests[0].change
 }
+
+test "a number after a date never moves it to another year" {
+  number = one_of("""
+    2019 model | 2025 Ford Transit | 2028 miles | 2000 miles a year | 25 years old | 26 ft long
+    28 seats | 1995 cc
+    """)
+  for gap in [" ", ", ", " (", ". ", "\n"] {
+    body = "Add AB12 CDE {each("from", "on")} 1 February{gap}{number}"
+    expect (body, dates_asked(body) is [:unclear] or dates_asked(body) == [day_in_2027(2, 1)])
+      == (body, true)
+  }
+
+  expect dates_asked("Add Jo from 1 February, 26, full licence") == [:unclear]
+}
+
+test "a year that's plainly one is read" {
+  year = each(" 2028", ", 2028", " 28")
+  rest = one_of(
+    " | , thanks | please | until 1 May 2028 | to MOT-1001 | at 9am | 9am | and Al | onwards"
+  )
+  expect dates_asked("Add Jo from 1 February{year} {rest}")
+    == [:on(Date { year: 2028, month: 2, day: 1 })]
+  expect dates_asked("Add Jo from 1 February 2027 subject to price") == [day_in_2027(2, 1)]
+}
+
+test "a birth date with a short year is never the date" {
+  year = each("45", "68", "90", "99", "04")
+  expect dates_asked("Add Jo Roe ({each("12/05/", "12.5.", "12-May-")}{year})") == [:not_given]
+  expect dates_asked("Add Jo Roe (12 May {year})") == [:unclear]
+}
+
+test "an address that looks like a day is part of the change, and isn't its timing" {
+  expect_values_apart(
+    "Change the address to _#",
+    all_of("3 Friday Street | 3 Monday St | 3 Saturday Road | 12 May Gardens | 12 March Terrace"),
+  )
+  expect found("Change the address from 1/2 High Street to 12 May Gardens")
+    == ["MOT-1001 change address: 1/2 high street 12 may gardens"]
+  expect dates_asked(
+    "Add Jo from {each("11 January", "Monday")} close of {each("business", "play")}"
+  ) == [day_in_2027(1, 11)]
+}
+
+test "a sentence that begins with a date doesn't lend it to the request before it" {
+  rest = one_of("is when the lease ends | suits us for a visit | was the date on your quote")
+  expect dates_asked("Add AB12 CDE. {each("3 March", "03/03/2027")} {rest}.") == [:unclear]
+  expect dates_asked("Add AB12 CDE. 3 March, please.") == [day_in_2027(3, 3)]
+}
