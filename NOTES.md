@@ -97,6 +97,8 @@
   one, is marked for the handler to check.
 - A date with no year is the next such day, unless there was one in the 90 days before the message.
   "Monday" and "next Monday" are both the first Monday after the message.
+- A number after a day that may or may not be its year makes the date unclear: "1 February, 2019
+  model". A two-digit year that would be over ten years ahead is in the 1900s.
 - Timing that isn't read in full as one day is listed as unclear: "from renewal", "31 February",
   "at month end", "a week on Monday", "after 1 March", "1 March or later", "from 1 Febuary",
   "1 February and 1 March respectively".

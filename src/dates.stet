@@ -203,22 +203,52 @@ fn calendar_date(text: [Text], at: Int, calendar: Calendar, role: Role) -> Phras
   }
 
   (month, day, after) = try day_and_month(text, at, calendar, role)
-  if is_street(word_at(text, after)) { return none }
 
-  year_at = if word_at(text, after) == "," { after + 1 } else { after }
+  // A Scottish flat is "1/2 High Street".
+  if is_street(text, after) or (word.has('/') and is_street(text, after + 1)) { return none }
+
+  nearest = next_near(calendar.today, month, day)
+  has_comma = word_at(text, after) == ","
+  year_at = if has_comma { after + 1 } else { after }
   year_word = word_at(text, year_at)
-  if (full_year(year_word) else near_short_year(year_word, calendar.today)) is some(year) {
-    return Phrase { role, date: Date.of(year, month, day), is_relative: false, end: year_at + 1 }
+  stands_alone = may_follow_year(word_at(text, year_at + 1))
+  year = full_year(year_word) else near_short_year(year_word, calendar.today) else {
+    // "12 May 90" may be a birth date, if the number is no hour.
+    is_no_hour = small(year_word) is some(number) and (number > 24 or year_word.starts_with("0"))
+    date = if is_no_hour and stands_alone and not has_comma and role == :plain {
+      none
+    } else {
+      nearest
+    }
+
+    return Phrase { role, date, is_relative: false, end: after }
   }
 
-  Phrase { role, date: next_near(calendar.today, month, day), is_relative: false, end: after }
+  // The number may count something else, as in "1 February, 2019 model" and "1 February, 26".
+  date = Date.of(year, month, day)
+  is_year = date == nearest
+    or role == :unrelated
+    or (stands_alone and (year_word.size == 4 or not has_comma))
+  if is_year {
+    Phrase { role, date, is_relative: false, end: year_at + 1 }
+  } else {
+    Phrase { role, date: none, is_relative: false, end: after }
+  }
+}
+
+fn may_follow_year(word: Str) -> Bool {
+  word is "" | "or" | "onwards" | "until" | "till" | "til" | "through" | "inclusive"
+    or says_start(word)
+    or is_time_of_day(word)
+    or vocabulary.opens_remark(word)
+    or vocabulary.action_of(word) is not none
+    or (vocabulary.is_filler(word) and word is not ("reg" | "registration" | "plate"))
 }
 
 // Reads the parts of 2027-03-01, 01/03/2027, 1.3.27 or 1-Mar-27 as a year, a month and a day.
 fn joined_date(first: Str, second: Str, third: Str, calendar: Calendar) -> (Int, Int, Int)? {
   if full_year(first) is some(year) { return (year, try small(second), try small(third)) }
-  year =
-    try (full_year(third) else if third.size == 2 { small(third).map(n => 2000 + n) } else { none })
+  year = try (full_year(third) else short_year(third, calendar.today))
   if month_named(second) is some(month) { return (year, month, try small(first)) }
   (month, day) = calendar.month_and_day(try small(first), try small(second))
   (year, month, day)
@@ -267,6 +297,7 @@ fn relative_date(text: [Text], at: Int, today: Date, role: Role) -> Phrase? {
     ("yesterday", _) => (-1, 1)
     ("last", name) => (-1 - (today.weekday() - 1 - try weekday(name)).floor_mod(7), 2)
     ("next" | "this", name) => (days_until(try weekday(name), today), 2)
+    (_, _) if is_street(text, at + 1) => return none
     (name, _) => (days_until(try weekday(name), today), 1)
   }
 
@@ -277,8 +308,11 @@ fn days_until(day_of_week: Int, today: Date) -> Int {
   1 + (day_of_week - today.weekday() - 1).floor_mod(7)
 }
 
-fn is_street(word: Str) -> Bool {
-  word is "street" | "st" | "road" | "rd" | "lane" | "avenue" | "close" | "way"
+// The "close" of "close of business" is no street.
+fn is_street(text: [Text], at: Int) -> Bool {
+  word_at(text, at) is "street" | "st" | "road" | "rd" | "lane" | "avenue" | "close" | "way"
+      | "gardens" | "terrace" | "crescent" | "grove"
+    and word_at(text, at + 1) != "of"
 }
 
 fn small(word: Str) -> Int? {
@@ -290,10 +324,17 @@ fn full_year(word: Str) -> Int? {
   word.parse_digits(10).map(n => Int(n))
 }
 
+// 12/05/90 is a birth date, and no one asks for cover ten years ahead.
+fn short_year(word: Str, today: Date) -> Int? {
+  if word.size != 2 { return none }
+  year = 2000 + try small(word)
+  if year > today.year + 10 { year - 100 } else { year }
+}
+
 // Two digits after "1 March" could be anything, unless they're close to this year's.
 fn near_short_year(word: Str, today: Date) -> Int? {
-  year = 2000 + try small(word)
-  if word.size == 2 and (year - today.year).abs() <= 2 { year } else { none }
+  year = try short_year(word, today)
+  if (year - today.year).abs() <= 2 { year } else { none }
 }
 
 pub fn is_day_of_month(word: Str) -> Bool { day_number(word) is some(1..=31) }

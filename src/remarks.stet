@@ -36,6 +36,7 @@ pub fn has_no_starting_word(term: Term) -> Bool {
 data Layout {
   after_lead: Set<Int>,     // After a dash, a colon or an opening bracket.
   after_bracket: Set<Int>,  // After a closing bracket.
+  after_stop: Set<Int>,     // A full stop before a number doesn't end a sentence.
   names: Set<Text>,         // The words with a capital, but for the first and a form's labels.
 }
 
@@ -44,6 +45,7 @@ fn Layout.of(text: Str, starts: [Int]) -> Layout {
   Layout {
     after_lead: terms_after(text, ["(", "—", " - ", " – ", " -- ", ": "], starts),
     after_bracket: terms_after(text, [")"], starts),
+    after_stop: terms_after(text, [". "], starts),
     names: Set.of(names.flat_map(name => words.split(name))),
   }
 }
@@ -66,6 +68,7 @@ fn find_remarks(sentence: [Term], anchors: Anchors, layout: Layout) -> Set<Int> 
     is_cut = end == sentence.size
       or layout.after_lead.has(end)
       or layout.after_bracket.has(end)
+      or (layout.after_stop.has(end) and sentence[end] is :date(_))
       or opens_part(sentence, end, is_anchored)
       or anchors.cues.has(end)
     if not is_cut { continue }

@@ -322,7 +322,7 @@ fn is_partial_date(text: [Text], at: Int, role: Role, has_lead_in: Bool) -> Bool
         | "at"
       or weekday(next) is not none)
   is_month_alone = month_named(word) is not none
-    and not is_street(next)
+    and not is_street(text, at + 1)
     and (role == :start or before is "in" | "of" | "early" | "mid" | "late" or is_range(before))
   is_day_alone or is_month_alone
 }
