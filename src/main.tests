@@ -485,3 +485,11 @@ test "a number or a name near a date doesn't change which day it is" with scenar
       == ["MOT-1001 change address: 3 friday street", "Effective {day_sent}"]
   })
 }
+
+test "a request isn't dropped for sounding like small print" with scenarios {
+  with_tool(() => {
+    request = "I received the schedule and there's an error, please change the excess to £500."
+    listed = outcome(["{add_van} {request}"])
+    expect listed.size == 2 and listed[1].starts_with("MOT-1001 change excess: ")
+  })
+}
