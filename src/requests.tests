@@ -891,3 +891,28 @@ test "a sentence that begins with a date doesn't lend it to the request before i
   expect dates_asked("Add AB12 CDE. {each("3 March", "03/03/2027")} {rest}.") == [:unclear]
   expect dates_asked("Add AB12 CDE. 3 March, please.") == [day_in_2027(3, 3)]
 }
+
+test "a request is listed, whatever words of small print come with it" {
+  request = one_of("""
+    add Jo Roe | remove Al Bolt | raise the limit to £2m | change our address to 1 High St
+    correct the excess to 250 | remove the trailer
+    """)
+  words = one_of("""
+    our post is being returned to sender | the quote we received has an error
+    I'm the wrong addressee | Jo is the recipient | we can't unsubscribe
+    """)
+  body = each("{words}, so please {request}.", "Please {request}, as {words}.")
+  expect findings_in(body).requests.size == 1
+}
+
+test "a footer is passed over, even if it asks for something" {
+  footer = one_of("""
+    If you are not the intended recipient, please remove it from your system and tell the sender
+    If you received this in error, please delete all copies and notify us at the address below
+    If received in error, please delete this email and call 0113 496 0000
+    If you're not the addressee, please remove any copies | To unsubscribe, please change your settings
+    Please add the sender to your safe list | Add us to your trusted senders
+    Please remove the message if you are not its recipient | Please add ann@x to your safe senders
+    """)
+  expect found("Add Jo.\n\n{footer}.") == ["MOT-1001 add: jo"]
+}
