@@ -50,7 +50,8 @@
   the van to the invoice"). One that also names something insured to change is an endorsement.
 - Quoted or forwarded paperwork is shown too, unless some sender's own words already show it.
 - Small print that names no policy or vehicle is passed over. That's a sentence about a "sender" or
-  "recipient", unsubscribing, or mail received in error.
+  "recipient", unsubscribing, or mail received in error, unless it asks to change something other
+  than the mail or the reader's own settings.
 - Any sender can make a request, so the broker's own "please add" to an insurer counts as one.
 - A subject counts as a request only if the body has none, and the message is no reply or forward.
 - Vehicles that are added or removed are told apart by their British registrations, and each is an

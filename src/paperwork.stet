@@ -30,6 +30,15 @@ pub fn is_all_of(clause: Clause) -> Bool {
     or is_paperwork_target(items[0][object.size..], clause.action)
 }
 
+// Whether a footer could ask this, as in "delete all copies" or "add us to your safe senders".
+pub fn is_about_the_mail(clause: Clause) -> Bool {
+  object = up_to(clause.after_verb(), word => word is "," | "and" | "as" | "because" | "if")
+  if object.any(is_insured) { return false }
+  (clause.action == :remove and word_in(object, 0) is "" | "it" | "this" | "them" | "all" | "any")
+    or names_paperwork(object)
+    or object.any(term => term is :word("your" | "message" | "copy" | "copies" | "immediately"))
+}
+
 // "add it to our direct debit", "remove the van from the invoice"
 fn is_paperwork_target(text: [Term], action: Action) -> Bool {
   [:word(preposition), determiner, ..] = text else return false

@@ -121,8 +121,7 @@ const max_wording_columns = 400
 fn Sentence.read(text: Str, book: Book, calendar: Calendar) -> Sentence? {
   said = words.split(text)
   placed = values.place(said, book, calendar)
-  is_specific = placed.terms.any(term => term is :policy(_) | :registration(_))
-  if vocabulary.is_small_print(said) and not is_specific { return none }
+  if vocabulary.is_small_print(said) and not is_about_a_policy(placed.terms) { return none }
 
   // The clauses show which timing is the request's, and are then cut again to take that in.
   var found = take placed.terms
@@ -169,6 +168,11 @@ fn Sentence.read(text: Str, book: Book, calendar: Calendar) -> Sentence? {
     is_shared_date: parts.asking.is_empty()
       and ((has_start and is_about_change) or said.any(word => speaks_of_all(word))),
   }
+}
+
+fn is_about_a_policy(sentence: [Term]) -> Bool {
+  sentence.any(term => term is :policy(_) | :registration(_))
+    or clauses.split(sentence).asking.any(clause => not paperwork.is_about_the_mail(clause))
 }
 
 fn speaks_of_all(word: Str) -> Bool { word is "changes" | "action" }

@@ -911,6 +911,7 @@ test "a footer is passed over, even if it asks for something" {
     If you received this in error, please delete all copies and notify us at the address below
     If received in error, please delete this email and call 0113 496 0000
     If you're not the addressee, please remove any copies | To unsubscribe, please change your settings
+    If received in error, please remove it from all systems | If received in error, please delete
     Please add the sender to your safe list | Add us to your trusted senders
     Please remove the message if you are not its recipient | Please add ann@x to your safe senders
     """)
