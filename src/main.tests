@@ -493,3 +493,11 @@ test "a request isn't dropped for sounding like small print" with scenarios {
     expect listed.size == 2 and listed[1].starts_with("MOT-1001 change excess: ")
   })
 }
+
+test "the subject of an automatic reply or a forward makes no endorsement" with scenarios {
+  with_tool(() => {
+    prefix = each("Automatic reply:", "Undeliverable:", "Recall:", "[Fwd:", "[EXT]RE:")
+    expect outcome(["I'm out of the office."], "{prefix} {add_van}")
+      == ["No request was found in it."]
+  })
+}
