@@ -77,3 +77,44 @@ test "HTML is read only where there's no plain version" {
   expect decoded(multipart("alternative", ["Content-Type: text/plain\n\nPlain", page])).text
     == "Plain\n"
 }
+
+test "a subject that's copied from another message is known by any prefix, wherever that is" {
+  prefix = each(
+    "Re",
+    "FW",
+    "Fwd",
+    "AW",
+    "Re[2]",
+    "Re(3)",
+    "RE ",
+    "Automatic reply",
+    "Auto-Reply",
+    "Autoreply",
+    "Out of Office",
+    "Undeliverable",
+    "Returned mail",
+    "Recall",
+  )
+  expect decoded(
+    "Subject: {each("", "[EXT] ", "[EXT]", "[", "*SPAM*", "MOT-1001: ")}{prefix}:Van"
+  ).is_reply
+}
+
+test "a receipt or an automatic reply is known without such a prefix" {
+  header = each(
+    "Subject: Read: Van",
+    "Subject: Not read: Van",
+    "Subject: Delivered: Van",
+    "References: <1@x>",
+    "Auto-Submitted: auto-replied",
+    "Content-Type: multipart/report; boundary=b",
+  )
+  expect decoded(header).is_reply
+}
+
+test "a sender's own subject is no reply's" {
+  subject =
+    each("Please read: add a van", "New office: add it", "Hire: van", "Pre: 2", "Re 1001: van")
+  expect not decoded("Subject: {subject}").is_reply
+  expect not decoded("Auto-Submitted: auto-generated").is_reply
+}
