@@ -13,7 +13,7 @@ pub data Heading { number: Int, sent: Sent?, sender: Text, subject: Text }
 
 pub data Mail {
   heading: Heading,
-  is_reply: Bool = false,  // A reply or a forward, so its subject was written by someone before.
+  is_reply: Bool = false,  // A reply, a receipt or a forward, so its subject is someone else's.
   text: Text = "",
   attached: Text = "",  // The subjects and text of messages that were forwarded as attachments.
   is_damaged: Bool = false,  // Some of its text may be missing.
@@ -32,7 +32,7 @@ pub fn decode(message: mbox.Message, number: Int) -> Mail {
   add_attached(root, max_forward_depth, edit attached, edit is_damaged)
   Mail {
     heading: Heading { number, sent: sent(root.headers, message.received_at), sender, subject },
-    is_reply: root.headers.get("in-reply-to") is not none or has_reply_prefix(subject),
+    is_reply: answers_another(root.headers) or has_reply_prefix(subject),
     text,
     attached,
     is_damaged,
@@ -51,9 +51,31 @@ fn sent(headers: mime.Headers, received_at: Moment?) -> Sent? {
   received_at.map(at => Sent { at, date: time.date(at) })
 }
 
+// A web form's mail is "auto-generated", and its subject is its own.
+fn answers_another(headers: mime.Headers) -> Bool {
+  headers.get("in-reply-to") is not none
+    or headers.get("references") is not none
+    or (headers.get_text("auto-submitted") else "").lower_ascii().starts_with("auto-replied")
+    or headers.content_type() == "multipart/report"
+}
+
+const word_breaks = ascii_set_where(c => not (c.is_letter() or c.is_digit()))
+
 fn has_reply_prefix(subject: Str) -> Bool {
-  words = subject.lower_ascii().replace(":", ": ")
-  words.words().any(word => word is "re:" | "fw:" | "fwd:" | "aw:" | "wg:" | "tr:" | "sv:")
+  lower = subject.lower_ascii()
+  (labels, some(_)) = lower.cut_last(':') else return false
+  labels.split(':').any(label => is_reply_label(label))
+}
+
+// Such as the "[EXT]Re[2]" of "[EXT]Re[2]: Van".
+fn is_reply_label(label: Str) -> Bool {
+  said = label.split_in(word_breaks).filter(word => word.size > 1)
+  said is [.., "re" | "fw" | "fwd" | "aw" | "wg" | "tr" | "sv"]
+    | [.., "reply" | "autoreply" | "undeliverable" | "recall"]
+    | [.., "of", "office"]
+    | [.., "returned", "mail"]
+    | ["read" | "delivered"]
+    | ["not", "read"]
 }
 
 // The parts are joined, so that a forward marker in one covers those after it.
