@@ -501,3 +501,11 @@ test "the subject of an automatic reply or a forward makes no endorsement" with 
       == ["No request was found in it."]
   })
 }
+
+test "a subject's request is shown if the body asks for something else" with scenarios {
+  with_tool(() => {
+    subject = "MOT-1001: please add AB12 CDE"
+    expect outcome(["Also, please add Jo Roe as a driver."], subject)
+      == ["MOT-1001 add driver: jo roe", "{may_ask} \"{subject}\""]
+  })
+}
