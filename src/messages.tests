@@ -218,3 +218,18 @@ test "a request for the value that a quote changes from isn't a reminder of it" 
     expect (text, reading(letter("Re: MOT-1001", text)).own.is_empty()) == (text, is_reminder)
   }
 }
+
+const subject_requests = ["Add AB12 CDE", "Remove AB12 CDE", "Add Jo Roe", "Raise the limit to £2m"]
+
+test "a subject's request is listed or shown, whatever the body has" {
+  (subject, other) = (each(subject_requests), each(subject_requests))
+  body = each("{other} on MOT-1001.", "{other} on MOT-1001.\n> Thanks", "MOT-1001\n> {other}")
+  message = reading(letter(subject, body))
+  is_shown = message.doubts.has(Doubt { reason: :unread, wording: subject })
+  expect is_shown == (subject != other or body.starts_with("MOT"))
+}
+
+test "a subject that's only the title of the body's request isn't shown" {
+  subject = each("Add van", "Add Transit - urgent", "Please add new vehicle", "Add AB12CDE", "Van")
+  expect reading(letter(subject, "Please add our Ford Transit AB12 CDE to MOT-1001")).doubts == []
+}
