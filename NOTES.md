@@ -54,7 +54,8 @@
   than the mail or the reader's own settings.
 - Any sender can make a request, so the broker's own "please add" to an insurer counts as one.
 - A subject counts as a request only if the body has none, and the message is no reply or forward.
-  An automatic reply, a bounce, a receipt and a recall count as replies.
+  An automatic reply, a bounce, a receipt and a recall count as replies. A sender's own subject
+  is shown if it asks for something that the body doesn't.
 - Vehicles that are added or removed are told apart by their British registrations, and each is an
   endorsement. Other changes are the same if their words are, apart from the date, politeness and
   common synonyms. Two drivers in one clause are one endorsement.

@@ -1,6 +1,7 @@
 // Reads what one message asks for in its sender's own words, and what it only quotes.
 import ./book { Book, Policy }
 import ./changes { Change }
+import ./clauses
 import ./dates { Asked, Calendar }
 import ./mail { Heading, Mail }
 import ./quotes
@@ -74,6 +75,10 @@ pub fn read(source: Mail, book: Book, is_month_first: Bool) -> Message {
     reader.own(body.above_marker(), is_subject_own(source, quoted_lines), named_in_quotes),
     reader.quoted(quoted_lines, named_outside),
   )
+  if not source.is_reply and asks_for_more(reader.subject_terms, message.own + message.quoted) {
+    message.doubts.push_unique(Doubt { reason: :unread, wording: source.heading.subject })
+  }
+
   message
 }
 
@@ -103,6 +108,15 @@ fn is_subject_own(source: Mail, quoted_lines: [Str]) -> Bool {
   claim if source.is_reply { not result }
 
   not source.is_reply and quoted_lines.all(line => line.is_blank())
+}
+
+// Whether the subject has a request that's no mere title for one of these.
+fn asks_for_more(subject: [Term], listed: [Request]) -> Bool {
+  clauses.split(subject).asking.flat_map(changes.read).any(((change, _)) => {
+    alike = listed.filter(request => request.change.action == change.action)
+    said = alike.flat_map(request => request.change.details + words.split(request.wording))
+    change.details.any(detail => detail != "urgent" and not said.has(detail))
+  })
 }
 
 // What both a message's own lines and its quoted ones are read by. It has none of either.

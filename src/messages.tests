@@ -226,7 +226,7 @@ test "a subject's request is listed or shown, whatever the body has" {
   body = each("{other} on MOT-1001.", "{other} on MOT-1001.\n> Thanks", "MOT-1001\n> {other}")
   message = reading(letter(subject, body))
   is_shown = message.doubts.has(Doubt { reason: :unread, wording: subject })
-  expect is_shown == (subject != other or body.starts_with("MOT"))
+  expect is_shown == (subject != other)
 }
 
 test "a subject that's only the title of the body's request isn't shown" {
