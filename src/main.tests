@@ -509,3 +509,16 @@ test "a subject's request is shown if the body asks for something else" with sce
       == ["MOT-1001 add driver: jo roe", "{may_ask} \"{subject}\""]
   })
 }
+
+test "a forward is only reported, even if its marker is wrapped, bare or long" with scenarios {
+  with_tool(() => {
+    marker = each(
+      ". From: Ann\nSent: 4 January 2027\nTo: Sam\nSubject: Van",
+      "\n\nAnn Lee <ann@acme.example> wrote:",
+      "\n\nFrom: Ann\nSent: Monday\nTo: {"Sam <sam@x>;\n".repeat(14)}Subject: Van",
+      "\n\nDate: 4 January 2027\nSubject: Van\nFrom: ann@x\nTo: sam@x",
+    )
+    expect report_lines(["FYI{marker}\n\n{add_van}"])
+      == ["Quotes a request on MOT-1001 that no earlier message makes: \"{add_van}\""]
+  })
+}
