@@ -233,3 +233,45 @@ test "a subject that's only the title of the body's request isn't shown" {
   subject = each("Add van", "Add Transit - urgent", "Please add new vehicle", "Add AB12CDE", "Van")
   expect reading(letter(subject, "Please add our Ford Transit AB12 CDE to MOT-1001")).doubts == []
 }
+
+test "a marker that's run on to the sender's last line can be wrapped at any space" {
+  marker = each(
+    "---------- Forwarded message ---------",
+    "----- Forwarded by Sam Roe on 04/01/2027 -----",
+    "---- Ann Lee wrote ----",
+    "On_Mon,_4_Jan_2027_at_09:00, Ann Lee <ann@x> wrote:",
+    "From:_Ann_Lee Sent:_4_January_2027 To:_Sam Subject:_Van_",
+  )
+  parts = marker.split(' ').list()
+  at = each(1..parts.size)
+  wrapped = "{parts[..at].join(" ")}\n{parts[at..].join(" ")}".replace("_", " ")
+  message =
+    reading(letter("MOT-1001", "Please add Jo.{each("", " ")}{wrapped}\nPlease add AB12 CDE."))
+  expect labels(message.own) == ["MOT-1001 add: jo"] and message.own[0].asked == :not_given
+  expect labels(message.quoted) == [van]
+}
+
+test "a header is a marker, whatever its order and however many it was sent to" {
+  to = "To: " + "Sam Roe <sam@x>;\n".repeat(each(0, 40)) + "Al Bolt"
+  fields: List<Text> = ["From: Ann", "Date: 4 January 2027", "Subject: Van"]
+  var order = List<Text>(), rest = copy fields
+  while not rest.is_empty() { order.push(rest.remove(each(0..rest.size))) }
+  order.insert(each(1..=3), to)
+  message = reading(letter("MOT-1001", "Please add Jo\n{order.join("\n")}\n\nPlease add AB12 CDE."))
+  expect labels(message.own) == ["MOT-1001 add: jo"] and message.own[0].asked == :not_given
+  expect labels(message.quoted) == [van]
+}
+
+test "a name and \"wrote:\" is a marker, unless a quote follows it" {
+  line = each("Ann wrote:", "Ann J. Lee <ann@x> wrote:", "ann@x wrote:")
+  forward = reading(letter("MOT-1001", "Please add Jo\n{line}\n\nPlease add AB12 CDE."))
+  expect labels(forward.own) == ["MOT-1001 add: jo"] and labels(forward.quoted) == [van]
+  reply = reading(letter("MOT-1001", "{line}\n> Please add AB12 CDE.\n\nPlease add Jo"))
+  expect labels(reply.own) == ["MOT-1001 add: jo"] and labels(reply.quoted) == [van]
+}
+
+test "a sender's own Date line isn't taken for part of the header below it" {
+  header = "From: Ann\nSent: 4 January 2027\nTo: Sam\nSubject: Van"
+  message = reading(letter("MOT-1001", "Please add Jo\nDate: 1 March\n{header}\n\nThanks"))
+  expect message.own.map(request => request.asked) == [:on(Date { year: 2027, month: 3, day: 1 })]
+}
