@@ -31,9 +31,9 @@
 - A line is quoted if it begins with `>`, after any spaces, tabs or non-breaking spaces, or is
   inside an HTML blockquote.
 - The forward markers are the "Forwarded message", "Forwarded by", "Original Message" and "Ann
-  wrote" banners with their dashes, "Begin forwarded message:", Outlook's From/Sent/Subject block,
-  and an "On …, Ann wrote:" that isn't followed by a quote. A marker that's itself quoted doesn't
-  count, and nor does a sentence that only mentions one.
+  wrote" banners with their dashes, "Begin forwarded message:", a From/Sent/Subject block in any
+  order, and an "On …, Ann wrote:" or a line of just "Ann wrote:" that isn't followed by a quote. A
+  marker that's itself quoted doesn't count, and nor does a sentence that only mentions one.
 - An "On …, Ann wrote:" is the mail program's, and isn't read. It's the sender's if it says "please"
   or asks for a change. If it's wrapped, its first line has to begin with a date and be no sentence.
 - Text after a marker on its line counts as below it, and text before it is the sender's own. A

@@ -32,11 +32,16 @@ pub fn lines_of(body: Str) -> List<Str> {
     if is_quoted(line) or not (line.has(':') or line.has('-')) { result.has(line) }
   }
 
+  source = body.lines()
   var lines = List<Str>()
-  for at, line in body.lines() {
+  for at, line in source {
     invariant lines.join("") == body.lines()[..at].join("")
 
-    lines += if is_quoted(line) { [line] } else { break_at_markers(line, lines.last() else "") }
+    lines += if is_quoted(line) {
+      [line]
+    } else {
+      break_at_markers(line, lines.last() else "", next: source.get(at + 1) else "")
+    }
   }
 
   lines
@@ -158,7 +163,7 @@ fn is_quoted(line: Str) -> Bool {
 fn is_indent(byte: u8) -> Bool { byte is ' ' | '\t' | 0xc2 | 0xa0 }
 
 // Mail programs run a marker together with the text on either side of it.
-fn break_at_markers(line: Str, previous: Str) -> List<Str> {
+fn break_at_markers(line: Str, previous: Str, next: Str = "") -> List<Str> {
   claim result.join("") == line
   claim every part in result { line.contains(part) } by { join_has_each(result) }
   claim if not (line.has(':') or line.has('-')) { result == [line] }
@@ -177,8 +182,20 @@ fn break_at_markers(line: Str, previous: Str) -> List<Str> {
     found = if is_quoted(rest) { none } else { marker_in(rest) }
   }
 
+  if wrapped_marker_start(rest, next) is some(start) {
+    parts.push(rest[..start])
+    rest = rest[start..]
+  }
+
   if rest != "" { parts.push(rest) }
   parts
+}
+
+// Returns where a marker begins that follows the sender's text, and ends on the next line.
+fn wrapped_marker_start(line: Str, next: Str) -> Int? {
+  if is_quoted(line) or is_quoted(next) or line.bytes.find_in(first_letters) is none { return none }
+  start = (try marker_in("{line} {next}")).start
+  if start < line.size and not is_blank(line[..start].trim_suffix("*")) { start } else { none }
 }
 
 proof fn join_has_each(parts: [[u8]]) {
@@ -317,10 +334,9 @@ fn is_forward_marker(lines: [Str], at: Int) -> Bool {
 // A long banner is wrapped.
 fn starts_banner(lines: [Str]) -> Bool {
   first = trimmed(lines.first() else "")
-  is_banner(first)
-    or (first.starts_with("--")
-      and first.trim_chars(rule_chars) != ""
-      and is_banner(lines.first_items(2).join(" ")))
+  is_wrapped = first.starts_with("--")
+    and (first.trim_chars(rule_chars) != "" or not is_banner(lines.get(1) else ""))
+  is_banner(first) or (is_wrapped and is_banner(lines.first_items(2).join(" ")))
 }
 
 fn is_banner(line: Str) -> Bool { banner_size(line) is not none }
@@ -352,12 +368,45 @@ fn plain_title(text: Str) -> Text { unicode.words(trimmed(text)).join(" ").lower
 // Outlook has no banner, and begins the old message with a copy of its header. It takes three
 // fields to tell that from a client's own "From: 1 March" and "To: 5 March".
 fn starts_header(lines: [Str]) -> Bool {
-  if not (lines.first() is some(first) and field_name(first) == "from") { return false }
-  below = lines[1..].first_items(12)
-  size = 1 + (below.find_where(line => field_name(line) == "from") else below.size)
-  names = lines[..size].flat_map(line => header_fields(line))
-  names.has("subject") and (names.has("sent") or names.has("date"))
+  first = field_name(lines.first() else "")
+  if first == "from" { return is_whole_header(fields_from(lines)) }
+  if first is not ("sent" | "date" | "subject") { return false }
+
+  // In another order, only fields and recipients come above the From.
+  var above = header_fields(lines[0])
+  for at in 1..lines.size {
+    fields = header_fields(lines[at])
+    if fields.has(first) or (fields.is_empty() and not lists_recipients(lines[at - 1])) { break }
+    if fields.has("from") {
+      // If the rest is a header by itself, this line is the sender's own.
+      rest = fields_from(lines[at..])
+      return not is_whole_header(rest) and is_whole_header(above + rest)
+    }
+
+    above += fields
+  }
+
+  false
 }
+
+fn is_whole_header(fields: [Text]) -> Bool {
+  fields.has("subject") and (fields.has("sent") or fields.has("date"))
+}
+
+// Returns the fields on the From line that these begin with, and on the twelve below it. A long
+// list of recipients doesn't count towards those.
+fn fields_from(lines: [Str]) -> List<Text> {
+  var fields = List<Text>(), lines_left = 13
+  for at, line in lines {
+    if lines_left == 0 or (at > 0 and field_name(line) == "from") { break }
+    if not lists_recipients(line) { lines_left -= 1 }
+    fields += header_fields(line)
+  }
+
+  fields
+}
+
+fn lists_recipients(line: Str) -> Bool { line.has('@') or line.has(';') }
 
 // A header's fields may be run together on one line.
 fn header_fields(line: Str) -> List<Text> {
@@ -374,13 +423,19 @@ pub fn field_name(line: Str) -> Text {
   trimmed(name).trim_prefix("*").lower_ascii()
 }
 
-// Some phones follow "On 4 Jan 2027, Ann wrote:" with the old message, and don't mark its lines.
+// Some phones follow "Ann wrote:" with the old message, and don't mark its lines.
 fn starts_unmarked_quote(lines: [Str], at: Int) -> Bool {
   require 0 <= at < lines.size
 
-  attribution_size(lines[..at + 1]) > 0
+  (attribution_size(lines[..at + 1]) > 0 or (names_writer(lines[at]) and not asks(lines[at])))
     and lines[at + 1..].first_where(line => trimmed(line) != "") is some(next)
     and not is_quoted(next)
+}
+
+// Some mail programs put just "Ann Lee wrote:" above the old message.
+pub fn names_writer(line: Str) -> Bool {
+  trimmed(line).strip_suffix(" wrote:") is some(name)
+    and name.words().all(word => word.get(0) is some('A'..='Z') or word.has('@'))
 }
 
 // If the lines end with the likes of "On 4 Jan 2027, Ann wrote:", returns how many of them that

@@ -24,7 +24,7 @@ pub fn paragraphs(lines: [Str]) -> List<Paragraph> {
         or is_heading(text, previous)
         or is_subject(text)
         or is_subject(previous)
-        or names_writer(text) {
+        or quotes.names_writer(text) {
       finish(edit done, edit current)
     } else if (item is not none or is_detail(text))
         and current.is_empty()
@@ -117,12 +117,6 @@ fn is_heading(text: Str, previous: Str) -> Bool {
   text.ends_with(":")
     and strip_bullet(text) is none
     and (text.starts_with("Policy ") or strip_bullet(previous) is not none)
-}
-
-// Some mail programs put just "Ann Lee wrote:" above a quote, and her name is no request's detail.
-fn names_writer(text: Str) -> Bool {
-  text.strip_suffix(" wrote:") is some(name)
-    and name.words().all(word => is_capitalized(word) or word.has('@'))
 }
 
 fn is_detail(text: Str) -> Bool {
