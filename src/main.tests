@@ -522,3 +522,10 @@ test "a forward is only reported, even if its marker is wrapped, bare or long" w
       == ["Quotes a request on MOT-1001 that no earlier message makes: \"{add_van}\""]
   })
 }
+
+test "a refusal makes no endorsement, however far its \"not\" is from the verb" with scenarios {
+  with_tool(() => {
+    body = "We do not at this stage wish to remove AB12 CDE from MOT-1001."
+    expect outcome([body]) == ["{may_ask} \"{body}\""]
+  })
+}
