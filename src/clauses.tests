@@ -82,3 +82,32 @@ test "a verb that follows a request with no boundary may be no request" {
   )
   expect actions(sentence) == [:add]
 }
+
+test "a request that's turned down doesn't ask, whatever comes after the word that does it" {
+  refusal = each("We do not", "We don't", "We would never", "We no longer")
+  padding =
+    each("", " now", " at this stage", ", at this stage,", " think that we", " for the moment")
+  for asking in [
+    "wish to add Jo",
+    "need Jo added",
+    "want you to add Jo",
+    "find it possible to add Jo",
+  ] {
+    sentence = "{refusal}{padding} {asking}"
+    expect (sentence, clauses_of(sentence)) == (sentence, Clauses { has_others: true })
+  }
+
+  expect actions(each("It is no longer possible to add Jo", "Do not, I repeat, add Jo")) == []
+}
+
+test "a \"not\" in another part of the sentence doesn't turn a request down" {
+  sentence = each(
+    "I have not heard back, so we need to add Jo",
+    "Al does not drive and we would like to add Jo",
+    "Al is not here, but I want Jo added",
+    "I have not heard back please add Jo",
+    "On policy no. MOT-1001 we need to add Jo",
+    "Al is not here, Di is away, we need to add Jo",
+  )
+  expect actions(sentence) == [:add]
+}
