@@ -147,17 +147,43 @@ fn is_noun_or_adjective(sentence: [Term], at: Int) -> Bool {
 fn is_cue(sentence: [Term], at: Int) -> Bool {
   before = word_in(sentence, at - 1)
   match word_in(sentence, at) {
-    "please" | "kindly" | "possible" | "writing" => before != "not"
+    "please" | "kindly" => before != "not"
+    "possible" | "writing" => not is_turned_down(sentence, at)
     "can" | "will" => at == 0 or word_in(sentence, at + 1) is "you" | "we" | "i"
     "could" | "would" =>
       at == 0 or before == "you" or word_in(sentence, at + 1) is "you" | "we" | "i"
     "should" | "must" => word_in(sentence, at + 1) == "be"
     "like" | "need" | "needs" | "want" | "wants" | "wish" | "request" | "ask" => {
       is_hedged = sentence[..at].last_items(2).any(term => term is :word(word) and hedges(word))
-      not is_hedged and before is not ("my" | "our" | "your" | "the" | "earlier" | "previous")
+      not is_hedged
+        and not is_turned_down(sentence, at)
+        and before is not ("my" | "our" | "your" | "the" | "earlier" | "previous")
     }
     else => false
   }
+}
+
+// Whether a "not" comes before this word in its own part of the sentence. An aside may come
+// between, as in "we do not, at this stage, wish to".
+fn is_turned_down(sentence: [Term], at: Int) -> Bool {
+  var is_in_aside = false
+  for before in reverse max(at - max_refusal_words, 0)..at {
+    match word_in(sentence, before) {
+      "and" | "but" | "so" | "because" | "then" => return false
+      "," if is_in_aside => return negates(sentence, before - 1)
+      "," => is_in_aside = true
+      else => if not is_in_aside and negates(sentence, before) { return true }
+    }
+  }
+
+  false
+}
+
+const max_refusal_words = 12
+
+fn negates(sentence: [Term], at: Int) -> Bool {
+  word_in(sentence, at) is "not" | "never" | "cannot"
+    or (word_in(sentence, at - 1), word_in(sentence, at)) is ("no", "longer")
 }
 
 fn hedges(word: Str) -> Bool {
@@ -199,7 +225,8 @@ fn bare_command(sentence: [Term], verb_at: Int, previous: Verb?) -> Int? {
       and has_object(sentence, verb_at)
   }
 
-  if is_command { verb_at } else { none }
+  is_refused = word_in(sentence, verb_at - 1) == "," and is_turned_down(sentence, verb_at)
+  if is_command and not is_refused { verb_at } else { none }
 }
 
 // "we need the van added", or the second verb of "we need the van added and the car removed"
