@@ -205,7 +205,9 @@ fn calendar_date(text: [Text], at: Int, calendar: Calendar, role: Role) -> Phras
   (month, day, after) = try day_and_month(text, at, calendar, role)
 
   // A Scottish flat is "1/2 High Street".
-  if is_street(text, after) or (word.has('/') and is_street(text, after + 1)) { return none }
+  is_flat =
+    word.has('/') and not vocabulary.is_filler(word_at(text, after)) and is_street(text, after + 1)
+  if is_flat or is_street(text, after) { return none }
 
   nearest = next_near(calendar.today, month, day)
   has_comma = word_at(text, after) == ","
@@ -297,7 +299,8 @@ fn relative_date(text: [Text], at: Int, today: Date, role: Role) -> Phrase? {
     ("yesterday", _) => (-1, 1)
     ("last", name) => (-1 - (today.weekday() - 1 - try weekday(name)).floor_mod(7), 2)
     ("next" | "this", name) => (days_until(try weekday(name), today), 2)
-    (_, _) if is_street(text, at + 1) => return none
+    (_, "street") => return none
+    (_, _) if is_street(text, at + 1) and small(word_at(text, at - 1)) is not none => return none
     (name, _) => (days_until(try weekday(name), today), 1)
   }
 
@@ -308,11 +311,11 @@ fn days_until(day_of_week: Int, today: Date) -> Int {
   1 + (day_of_week - today.weekday() - 1).floor_mod(7)
 }
 
-// The "close" of "close of business" is no street.
+// "Close of business" and "road risks" are no streets.
 fn is_street(text: [Text], at: Int) -> Bool {
   word_at(text, at) is "street" | "st" | "road" | "rd" | "lane" | "avenue" | "close" | "way"
       | "gardens" | "terrace" | "crescent" | "grove"
-    and word_at(text, at + 1) != "of"
+    and word_at(text, at + 1) is not ("of" | "risk" | "risks" | "use" | "rescue")
 }
 
 fn small(word: Str) -> Int? {

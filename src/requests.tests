@@ -917,3 +917,10 @@ test "a footer is passed over, even if it asks for something" {
     """)
   expect found("Add Jo.\n\n{footer}.") == ["MOT-1001 add: jo"]
 }
+
+test "a word for a street doesn't hide the day before it" {
+  day = each("Monday", "11/1", "11 January")
+  rest = one_of("(road risks only) | for road use | with road rescue")
+  expect dates_asked("Add AB12 CDE from {day} {rest}") == [day_in_2027(1, 11)]
+  expect dates_asked("Add AB12 CDE from Monday - St Albans depot") == [day_in_2027(1, 11)]
+}
