@@ -58,22 +58,27 @@ pub fn split(sentence: [Term]) -> Clauses {
 fn cut_between(sentence: [Term], verb: Verb, next: Verb) -> Int? {
   boundary = sentence[verb.at..next.at].find_last_where(is_boundary).map(at => verb.at + at)
   cue = next.cue else return boundary
-  lead = sentence[verb.at..cue].find_last_where(term => term is not :word("could" | "can" | "you"))
-  opening = if lead is some(at) and word_in(sentence, verb.at + at) == "plus" {
-    verb.at + at
+
+  // The next verb has to ask for a thing of its own, as it doesn't in "add the van we want added".
+  is_participle = vocabulary.action_done(word_in(sentence, next.at)) is not none
+  stands_alone = if is_participle {
+    is_cue(sentence, cue) and sentence[cue..next.at].any(changes.names_a_thing)
   } else {
-    cue
+    has_object(sentence, next.at)
   }
 
-  last = boundary else return opening
+  if not stands_alone { return boundary }
 
   // In "add Jo and Al remove Di", the "and" is inside the first request.
-  is_in_list = last + 1 < cue
-    and changes.detail(sentence[last + 1]) is not none
-    and has_no_remark(sentence[last + 1..cue])
-    and has_object(sentence, next.at)
-    and vocabulary.action_done(word_in(sentence, next.at)) is none
-  if is_in_list { opening } else { last }
+  if boundary is some(last) {
+    is_in_list = last + 1 < cue
+      and changes.detail(sentence[last + 1]) is not none
+      and has_no_remark(sentence[last + 1..cue])
+    if is_participle or not is_in_list { return last }
+  }
+
+  lead = sentence[..cue].find_last_where(term => term is not :word("could" | "can" | "you"))
+  if lead is some(at) and word_in(sentence, at) == "plus" { at } else { cue }
 }
 
 fn is_boundary(term: Term) -> Bool { term is :word("," | "and" | "but" | "then") }

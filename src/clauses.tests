@@ -54,6 +54,7 @@ test "speaking of a change isn't asking for it" {
 test "a sentence can ask for several things" {
   expect actions("Please add Jo, remove Al and raise the limit") == [:add, :remove, :raise]
   expect actions("We need Jo added and Al removed") == [:add, :remove]
+  expect actions("Please add Jo we also need Al removed") == [:add, :remove]
   expect actions("Please add the van to replace the car") == [:add]
 }
 
@@ -79,6 +80,10 @@ test "a verb that follows a request with no boundary may be no request" {
     "Please add Jo rather than remove Al",
     "Please add Jo as insurers often raise the excess",
     "Please add Jo so we can remove Al later",
+    "Please add our new van which we need to insure: AB12 CDE",
+    "Please add a van we want added to the policy",
+    "We need AB12 CDE added with increased excess",
+    "We need AB12 CDE added to MOT-1001 updated schedule to follow",
   )
   expect actions(sentence) == [:add]
 }
