@@ -161,7 +161,8 @@ pub fn is_of_vehicles(clause: Clause) -> Bool {
   ) else return clause.before.count(is_registration) == 1 and not asked.any(names_something)
 
   if clause.before.any(is_registration) { return false }
-  if asked[..first].any(term => term is :word("but" | "bar" | "than")) { return false }
+  if asked[..first].any(term => term is :word("but" | "than")) { return false }
+  if word_in(asked, first - 1) == "bar" { return false }
   if asked[first..last].any(term => term is :word(word) and vocabulary.sets_apart(word)) {
     return false
   }

@@ -32,7 +32,7 @@ pub fn names_policies_together(clause: Clause) -> Bool {
 
   // "... to MOT-1001, HOM-2002 is fine"
   rest = clause.asked[(clause.asked.find_last_where(is_policy) else return true) + 1..]
-  head(rest).is_empty()
+  head(rest).all(term => term is :word(word) and vocabulary.links_policies(word))
 }
 
 // The words with a capital, which may be a make or a model. A form's labels are left out.
@@ -126,7 +126,8 @@ fn head(text: [Term]) -> [Term] { text[..text.find_where(ends_head) else text.si
 fn ends_head(term: Term) -> Bool {
   :word(word) = term else return is_policy(term) or term is :date(_)
   vocabulary.is_preposition(word)
-    or word is "," | "and" | "plus" | "with" | "too" | "please" | "thanks" | "thank"
+    or word is "," | "and" | "plus" | "with" | "too" | "please" | "thanks" | "thank" | "under"
+      | "when" | "once" | "if" | "because" | "so"
 }
 
 // "Jo Roe and AB12 CDE", "AB12 CDE and a trailer", "AB12 CDE, JON 1"
@@ -156,6 +157,7 @@ fn is_thing(text: [Term]) -> Bool {
   text.any(
     term => term is :word(word)
       and not vocabulary.links_things(word)
+      and not vocabulary.describes_vehicle(word)
       and changes.names_a_thing(term)
   )
 }

@@ -773,6 +773,7 @@ test "a request is for several policies only if they're named together" {
   together = one_of("""
     MOT-1001 and HOM-2002 | both MOT-1001 & HOM-2002, thanks | policies MOT-1001, HOM-2002
     policy MOT-1001 and also to policy no. HOM-2002 from 1 March
+    MOT-1001 (motor) and HOM-2002 (home) | MOT-1001 and our home policy HOM-2002 if possible
     """)
   expect findings_in("Add AB12 CDE to {together}").requests.map(request => request.policy)
     == ["MOT-1001", "HOM-2002"]
@@ -923,4 +924,16 @@ test "a word for a street doesn't hide the day before it" {
   rest = one_of("(road risks only) | for road use | with road rescue")
   expect dates_asked("Add AB12 CDE from {day} {rest}") == [day_in_2027(1, 11)]
   expect dates_asked("Add AB12 CDE from Monday - St Albans depot") == [day_in_2027(1, 11)]
+}
+
+test "ordinary words around a list leave it whole, with nothing to show" {
+  body = one_of("""
+    Add AB12 CDE and XY34 ZZZ under policy MOT-1001 | Add AB12 CDE and XY34 ZZZ when you can
+    Add AB12 CDE and XY34 ZZZ now | Add AB12 CDE together with XY34 ZZZ
+    Can AB12 CDE and XY34 ZZZ be added? | Add AB12 CDE and XY34 ZZZ because we're busy
+    Add AB12 CDE and XY34 ZZZ for social, domestic and pleasure use
+    Add AB12 CDE and XY34 ZZZ, third party fire and theft
+    Add our tow bar equipped van AB12 CDE and XY34 ZZZ
+    """)
+  expect found(body) == ["MOT-1001 add vehicle: AB12CDE", "MOT-1001 add vehicle: XY34ZZZ"]
 }

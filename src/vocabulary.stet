@@ -102,7 +102,7 @@ const links: Set<Text> = Set.of(link_words.words().map(word => "{word}"))
 // These can stand between two policies that a request is for.
 pub fn links_policies(word: Str) -> Bool {
   word is "," | "and" | "also" | "to" | "on" | "from" | "off" | "for" | "the" | "our" | "policy"
-    | "no" | "number"
+    | "no" | "number" | "motor" | "fleet" | "home" | "household" | "liability" | "business"
 }
 
 pub fn is_greeting(word: Str) -> Bool { word is "hi" | "hello" | "dear" | "good" | "morning" }
@@ -127,7 +127,9 @@ pub fn leaves_out(word: Str) -> Bool { word is "except" | "excluding" | "apart" 
 // A list of vehicles may have these, besides the makes and models.
 pub fn describes_vehicle(word: Str) -> Bool {
   word is "white" | "black" | "grey" | "silver" | "red" | "blue" | "green" | "yellow" | "colour"
-    | "make" | "model" | "year" | "value" | "valued" | "worth" | "plate" | "plus"
+    | "make" | "model" | "year" | "value" | "valued" | "worth" | "plate" | "social" | "domestic"
+    | "pleasure" | "commuting" | "business" | "use" | "third" | "party" | "fire" | "theft"
+    | "comprehensive" | "plus" | "well" | "along" | "together" | "now" | "again" | "be"
 }
 
 // A lone letter after one of these is a name or an initial, as in "Flat A".
