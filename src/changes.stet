@@ -93,7 +93,8 @@ fn is_part_of_value(text: [Term], at: Int) -> Bool {
     "over" | "under" | "above" | "below" => next is some(:number(_) | :word("£" | "$" | "€"))
     "drive" => before != ""
       and detail(text[at - 1]) is not none
-      and text[..at].last_items(4).any(term => term is :number(_) | :word("address" | ","))
+      and (text[..at].last_items(3).any(term => term is :number(_))
+        or text[..at].last_items(12).has(:word("address")))
     else => false
   }
 }

@@ -71,7 +71,8 @@ fn has_reply_prefix(subject: Str) -> Bool {
 fn is_reply_label(label: Str) -> Bool {
   said = label.split_in(word_breaks).filter(word => word.size > 1)
   said is [.., "re" | "fw" | "fwd" | "aw" | "wg" | "tr" | "sv"]
-    | [.., "reply" | "autoreply" | "undeliverable" | "recall"]
+    | [.., "automatic" | "auto", "reply"]
+    | [.., "autoreply" | "undeliverable" | "recall"]
     | [.., "of", "office"]
     | [.., "returned", "mail"]
     | ["read" | "delivered"]

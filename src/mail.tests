@@ -113,8 +113,14 @@ test "a receipt or an automatic reply is known without such a prefix" {
 }
 
 test "a sender's own subject is no reply's" {
-  subject =
-    each("Please read: add a van", "New office: add it", "Hire: van", "Pre: 2", "Re 1001: van")
+  subject = each(
+    "Please read: add a van",
+    "Please reply: add a van",
+    "New office: add it",
+    "Hire: van",
+    "Pre: 2",
+    "Re 1001: van",
+  )
   expect not decoded("Subject: {subject}").is_reply
   expect not decoded("Auto-Submitted: auto-generated").is_reply
 }

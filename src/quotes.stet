@@ -334,8 +334,9 @@ fn is_forward_marker(lines: [Str], at: Int) -> Bool {
 // A long banner is wrapped.
 fn starts_banner(lines: [Str]) -> Bool {
   first = trimmed(lines.first() else "")
+  second = lines.get(1) else ""
   is_wrapped = first.starts_with("--")
-    and (first.trim_chars(rule_chars) != "" or not is_banner(lines.get(1) else ""))
+    and (first.trim_chars(rule_chars) != "" or (second.contains("--") and not is_banner(second)))
   is_banner(first) or (is_wrapped and is_banner(lines.first_items(2).join(" ")))
 }
 

@@ -38,6 +38,7 @@ test "lines that only look like markers remove nothing" {
     "The limit should be > 2m",
     "On Monday our landlord wrote:",
     "--",
+    "--\nForwarded by our mail gateway",
     "__________",
   )
   expect own_lines("{line}\nAdd a van").join("\n") == "{line}\nAdd a van"

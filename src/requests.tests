@@ -812,6 +812,7 @@ test "a code that's part of a change isn't taken for its policy" {
     Add the camera XR-500 | Change the serial number from SN-1234 to SN-5678 | Add Jo to Unit 12
     Add a tow bar to AB12 CDE | Change the address to 12b High St | Add tools cover up to 15000
     Add Jo to MOT-1001 for job J-4455 | Add Jo to the Ford 2019 | Add Jo on 1 March 2027
+    Add Jo to the BMW320 | Add cover for GBP 50000 | Raise the limit on cash 10000
     """)
   expect findings_in(body).requests.map(request => request.policy) == ["MOT-1001"]
 }
@@ -841,6 +842,7 @@ test "a filler word outside a value leaves the change as it is" {
     ("Raise the excess to £500", "Raise the excess under MOT-1001 to 500"),
     ("Change the name from Lee to Roe", "Change our name over from Lee to Roe"),
     ("Add Jo Roe as a driver", "Add Jo Roe to drive"),
+    ("Add Jo, she is a driver", "Add Jo, she'll drive it"),
   )
   expect findings_in(repeat).requests[0].change == findings_in(first).requests[0].change
 }

@@ -53,13 +53,14 @@ pub fn word_in(terms: [Term], at: Int) -> Str {
 pub fn is_reference(text: [Term]) -> Bool {
   word = word_in(text, 0)
   if words.has_digit(word) {
-    return word.size >= 5
-      and word.bytes.count(byte => byte.is_digit()) >= 2
+    fewest_digits = if word.has('-') or word.has('/') { 2 } else { 4 }  // Not "Covid19"
+    return word.bytes.count(byte => byte.is_digit()) >= fewest_digits
       and word.bytes.any(byte => byte.is_letter())
       and (word[0].is_letter() or word[word.size - 1].is_digit())
   }
 
-  2 <= word.size <= 4
+  2 <= word.size <= 3
+    and word is not ("gbp" | "eur" | "usd")
     and not vocabulary.links_things(word)
     and text.get(1) is some(:number(digits))
     and digits.size >= 5
