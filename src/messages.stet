@@ -112,11 +112,24 @@ fn is_subject_own(source: Mail, quoted_lines: [Str]) -> Bool {
 
 // Whether the subject has a request that's no mere title for one of these.
 fn asks_for_more(subject: [Term], listed: [Request]) -> Bool {
-  clauses.split(subject).asking.flat_map(changes.read).any(((change, _)) => {
-    alike = listed.filter(request => request.change.action == change.action)
-    said = alike.flat_map(request => request.change.details + words.split(request.wording))
-    change.details.any(detail => detail != "urgent" and not said.has(detail))
+  clauses.split(subject).asking
+    .flat_map(changes.read)
+    .any(((change, _)) => not is_title(change, listed))
+}
+
+// A title often has the client's name too, as "Amend policy - Acme" and "Add van for Acme" do.
+fn is_title(change: Change, listed: [Request]) -> Bool {
+  alike = listed.filter(request => {
+    action = request.change.action
+    action == change.action
+      or (vocabulary.sets_value(action) and vocabulary.sets_value(change.action))
   })
+
+  said = alike.flat_map(request => request.change.details + words.split(request.wording))
+  unsaid = change.details.filter(detail => detail != "urgent" and not said.has(detail))
+  is_general = (change.action == :change and change.topics.is_empty())
+    or (change.topics == [:vehicle] and alike.any(request => request.change.topics == [:vehicle]))
+  unsaid.is_empty() or (is_general and not unsaid.any(detail => words.has_digit(detail)))
 }
 
 // What both a message's own lines and its quoted ones are read by. It has none of either.

@@ -230,7 +230,15 @@ test "a subject's request is listed or shown, whatever the body has" {
 }
 
 test "a subject that's only the title of the body's request isn't shown" {
-  subject = each("Add van", "Add Transit - urgent", "Please add new vehicle", "Add AB12CDE", "Van")
+  subject = each(
+    "Add van",
+    "Add Transit - urgent",
+    "Please add new vehicle",
+    "Add AB12CDE",
+    "Van",
+    "Add van to fleet",
+    "Amend policy MOT-1001 - Acme Deliveries",
+  )
   expect reading(letter(subject, "Please add our Ford Transit AB12 CDE to MOT-1001")).doubts == []
 }
 
