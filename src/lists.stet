@@ -106,9 +106,14 @@ fn list_end(asked: [Term], names: Set<Text>) -> Int {
   if is_subject(asked[last + 1..], names) { plates[0] + 1 } else { asked.size }
 }
 
-// Whether these words say something of the vehicles before them, as "stay on" does.
+// Whether these words say something of the vehicles before them, as "stay on" and "to stay" do.
 fn is_subject(after: [Term], names: Set<Text>) -> Bool {
-  not head(after).all(term => describes(term, names))
+  var size = head(after).size
+  if word_in(after, size) == "to" {
+    size += if word_in(after, size + 1) == "be" { 3 } else { 2 }
+  }
+
+  after.first_items(size).any(term => not describes(term, names) and not ends_head(term))
 }
 
 fn describes(term: Term, names: Set<Text>) -> Bool {

@@ -698,7 +698,7 @@ test "a vehicle is listed only if it's what the request is for" {
   mention = one_of("""
     , _ stays on | , _ has been scrapped | and retain _ | ; _ is unchanged | - _ was stolen
     after scrapping _ | (_ remains insured) | , we still run _ | , _ and LM56 NOP stay as they are
-    and retain _ and LM56 NOP | , unchanged: _ | unlike _
+    and retain _ and LM56 NOP | , unchanged: _ | unlike _ | , _ to remain | , _ to be kept
     """)
   body = "Please {verb} AB12 CDE {mention.replace("_", "XY34 ZZZ")}."
   listed = found(body).map(line => "{line.trim_suffix(" on ?")}")
