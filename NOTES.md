@@ -5,6 +5,18 @@
   to 36 months from 1 March" came between? The ticket's case has no Check line, so it isn't.
 - Has a removal "on 10 January" or "today" got a starting date, for the rule on end dates? It's
   taken to have one, so "remove it today but keep it covered until 31 January" is listed for today.
+- Should a "Fwd:" message in which no forward is found be shown under TO LOOK AT? That would warn of
+  every marker that isn't known. Today its requests are listed as the sender's own.
+- Should a starting date that's about something else be unclear? "Please add the van. I'm away from
+  5 March, so Jo will cover" is listed for 5 March, as asked, since a starting word wins.
+- Is a request that depends on the price a request? "If it's under £50, please add the van" and "Can
+  I add the van and what would it cost?" are both listed, with no warning.
+- Should a weekday that doesn't fit its date be unclear? "Monday 2 February" is listed for the 2nd,
+  which in 2027 is a Tuesday. And "add Sunday Okafor" is listed as "okafor", from next Sunday.
+- Should a mailbox that stops in the middle of a line be reported as damaged? Its last message is
+  read as far as it goes, so a date that's cut off gives the message's date.
+- May a book's cell run over several lines? Each line is taken for a policy's, so an address's
+  "12 High St" becomes one.
 
 ## Rules that must always hold
 1. Text in a quoted reply or a forwarded block never creates an endorsement, wherever its marker's
@@ -54,8 +66,8 @@
   than the mail or the reader's own settings.
 - Any sender can make a request, so the broker's own "please add" to an insurer counts as one.
 - A subject counts as a request only if the body has none, and the message is no reply or forward.
-  An automatic reply, a bounce, a receipt and a recall count as replies. A sender's own subject
-  is shown if it asks for something that the body doesn't.
+  An automatic reply, a bounce, a receipt and a recall count as replies. A sender's own subject is
+  shown if it asks for something that the body doesn't.
 - Vehicles that are added or removed are told apart by their British registrations, and each is an
   endorsement. Other changes are the same if their words are, apart from the date, politeness and
   common synonyms. Two drivers in one clause are one endorsement.
@@ -86,8 +98,8 @@
 - A request is for each policy that its own clause names. Failing that, it's for the one in its
   sentence, its paragraph, the sender's text and the subject, or the quoted text, in that order. If
   the first of those to name any names several, or one that's not on the book, it's reported.
-- Any code that stands where a policy would, as in "add the van to FLT-7788", is taken for one that's
-  not on the book, unless the clause names a policy too. Digits alone need the word "policy".
+- Any code that stands where a policy would, as in "add the van to FLT-7788", is taken for one
+  that's not on the book, unless the clause names a policy too. Digits alone need the word "policy".
 - A clause's policies have to be named together ("to MOT-1001 and MOT-1002"), or each after its own
   registrations. Otherwise it's reported, as "add Jo to MOT-1001 and Al to MOT-1002" is.
 
