@@ -529,3 +529,23 @@ test "a refusal makes no endorsement, however far its \"not\" is from the verb" 
     expect outcome([body]) == ["{may_ask} \"{body}\""]
   })
 }
+
+test "a holiday isn't the date that's asked for" with scenarios {
+  with_tool(() => {
+    add = "Please add AB12 CDE to MOT-1001"
+    expect effective("{add} today, I'm away from 5 March.") == unclear
+    expect effective("{add} from 1 February, I'm away from 5 March.") == "2027-02-01, as asked"
+    expect report_lines(["{add_van} Cover should start from 5 March."])[1]
+      == "Effective 2027-03-05, as asked"
+
+    remark = each("I'm away from 5 March, so Jo will cover.", "I am on holiday from 5 March.")
+    expect report_lines(["{add_van} {remark}"]) == [
+      "MOT-1001 add vehicle: AB12CDE",
+      "Effective {day_sent}",
+      "Request \"{add_van}\"",
+      "First #1 2027-01-04 ann@x Van",
+      "Check #1 is listed under TO LOOK AT.",
+      "{may_ask} \"{remark}\"",
+    ]
+  })
+}
