@@ -283,3 +283,9 @@ test "a sender's own Date line isn't taken for part of the header below it" {
   message = reading(letter("MOT-1001", "Please add Jo\nDate: 1 March\n{header}\n\nThanks"))
   expect message.own.map(request => request.asked) == [:on(Date { year: 2027, month: 3, day: 1 })]
 }
+
+test "an absence in the subject gives no request its date" {
+  subject = each("Away", "On holiday", "Add van - office closed")
+  message = reading(letter("{subject} from 5 March", "Please add AB12 CDE to MOT-1001"))
+  expect message.own.map(request => request.asked) == [:not_given]
+}
