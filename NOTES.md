@@ -7,8 +7,6 @@
   taken to have one, so "remove it today but keep it covered until 31 January" is listed for today.
 - Should a "Fwd:" message in which no forward is found be shown under TO LOOK AT? That would warn of
   every marker that isn't known. Today its requests are listed as the sender's own.
-- Should a starting date that's about something else be unclear? "Please add the van. I'm away from
-  5 March, so Jo will cover" is listed for 5 March, as asked, since a starting word wins.
 - Is a request that depends on the price a request? "If it's under £50, please add the van" and "Can
   I add the van and what would it cost?" are both listed, with no warning.
 - Should a weekday that doesn't fit its date be unclear? "Monday 2 February" is listed for the 2nd,
@@ -124,6 +122,9 @@
 - A remark's date makes even "on 3 March" unclear, in every request of its sentence. For a request
   with no date of its own, so does a remark in the sentence that gives its details, and a starting
   date in a nearby sentence or the subject wins over either.
+- In a remark, another sentence or the subject, "from" is no starting word after "away", "holiday",
+  "on leave", "closed" or "out of the office", so its date is read as "I'm away on 5 March" is. That
+  covers "holidays", "on annual leave", "out of office" and "away on business from 5 March" too.
 - "Between 10 January and 24 January" starts on its first day, as "from … to …" does, but in a
   remark it's a remark's date. It's unclear if either end names no day ("between 1 March and
   Easter").

@@ -7,7 +7,6 @@ import ./mail { Heading, Mail }
 import ./quotes
 import ./requests { Doubt, Findings, Request, Surroundings }
 import ./terms { Term }
-import ./values
 import ./vocabulary
 import ./words
 
@@ -137,7 +136,7 @@ data Reader { book: read Book, calendar: Calendar, subject: Str, subject_terms: 
 
 fn Reader.new(source: Mail, book: Book, calendar: Calendar) -> Reader {
   subject = source.heading.subject[..]
-  subject_terms = values.place(words.split(subject), book, calendar).terms
+  subject_terms = requests.subject_terms(subject, book, calendar)
   Reader { book, calendar, subject, subject_terms }
 }
 

@@ -1,6 +1,8 @@
 // Tells a request's own dates from those in a passing remark, such as "call me tomorrow".
 import unicode
+import ./absences
 import ./dates
+import ./periods { Source }
 import ./terms { Term, word_in }
 import ./vocabulary
 import ./words
@@ -11,11 +13,29 @@ pub data Anchors {
   others: Set<Int>,
 }
 
+// Makes a plain date of each that begins an absence, unless it's in the request itself, and returns
+// whether there was one. With no anchors, the sentence has no request.
+pub fn unstart_absences(edit sentence: List<Term>, source: Source, anchors: Anchors) -> Bool {
+  var found = absences.dates_in(sentence, source)
+  if not anchors.others.is_empty() {
+    in_remark = find_remarks(sentence, anchors, Layout.of(sentence, source))
+    found.retain(at => in_remark.has(at))
+  }
+
+  for at in found {
+    if sentence[at] is :date(phrase) and phrase.role == :start {
+      sentence[at] = :date(dates.Phrase { ..phrase, role: :plain })
+    }
+  }
+
+  not found.is_empty()
+}
+
 // Sets each remark's date aside, and returns whether there was one. There's then no telling which
 // date is meant, so the request's own are made unclear too, unless they have a starting word.
-pub fn set_aside(edit sentence: List<Term>, starts: [Int], text: Str, anchors: Anchors) -> Bool {
+pub fn set_aside(edit sentence: List<Term>, source: Source, anchors: Anchors) -> Bool {
   if anchors.others.is_empty() { return false }
-  in_remark = find_remarks(sentence, anchors, Layout.of(text, starts))
+  in_remark = find_remarks(sentence, anchors, Layout.of(sentence, source))
   if not in_remark.any(at => has_no_starting_word(sentence[at])) { return false }
 
   for at in 0..sentence.size {
@@ -38,15 +58,21 @@ data Layout {
   after_bracket: Set<Int>,  // After a closing bracket.
   after_stop: Set<Int>,     // A full stop before a number doesn't end a sentence.
   names: Set<Text>,         // The words with a capital, but for the first and a form's labels.
+  absences: Set<Int>,       // "I'm on holiday from 5 March" is a remark, though it's all timing.
 }
 
-fn Layout.of(text: Str, starts: [Int]) -> Layout {
+fn Layout.of(sentence: [Term], source: Source) -> Layout {
+  (text, starts) = (source.text, source.starts)
   names = unicode.words(text)[1..].filter(word => is_capitalized(word) and not word.ends_with(":"))
+
+  // As in "add Al and Jo Holiday from 5 March".
+  has_surname = names.has("Holiday") and not text.lower_ascii().contains("on holiday")
   Layout {
     after_lead: terms_after(text, ["(", "—", " - ", " – ", " -- ", ": "], starts),
     after_bracket: terms_after(text, [")"], starts),
     after_stop: terms_after(text, [". "], starts),
     names: Set.of(names.flat_map(name => words.split(name))),
+    absences: if has_surname { Set() } else { Set.of(absences.dates_in(sentence, source)) },
   }
 }
 
@@ -77,11 +103,12 @@ fn find_remarks(sentence: [Term], anchors: Anchors, layout: Layout) -> Set<Int> 
     part = sentence[start..end]
     is_tail = was_remark
       and (part == [:word(",")] or (layout.after_lead.has(start) and part[0] is :date(_)))
+    positions = List.filled_by(part.size, offset => start + offset)
     was_remark = not is_anchored
-      and (is_tail or not (only_names_things(part, layout.names) or ends_list(part)))
-    if was_remark {
-      in_remark.extend(List.filled_by(part.size, offset => start + offset))
-    }
+      and (is_tail
+        or positions.any(each => layout.absences.has(each))
+        or not (only_names_things(part, layout.names) or ends_list(part)))
+    if was_remark { in_remark.extend(positions) }
 
     start = end
     is_anchored = false

@@ -1,6 +1,7 @@
 // Reads a text's requests. A sentence that leaves out its policy, its date or its details gets them
 // from the sentences around it.
 import unicode
+import ./absences
 import ./book { Book, Policy }
 import ./changes { Change }
 import ./clauses { Clause, Clauses }
@@ -132,6 +133,10 @@ fn Sentence.read(text: Str, book: Book, calendar: Calendar) -> Sentence? {
     parts = clauses.split(found)
   }
 
+  if unstart_absences(edit found, source, parts.asking) and is_request {
+    parts = clauses.split(found)
+  }
+
   has_end = periods.has_end(found, source, is_request)
   if periods.drop_last_days(edit found, source, calendar, is_request) and is_request {
     parts = clauses.split(found)
@@ -139,7 +144,7 @@ fn Sentence.read(text: Str, book: Book, calendar: Calendar) -> Sentence? {
 
   if found.any(remarks.has_no_starting_word) {
     anchors = anchors_of(found, parts.asking)
-    if remarks.set_aside(edit found, placed.starts, text, anchors) and is_request {
+    if remarks.set_aside(edit found, source, anchors) and is_request {
       parts = clauses.split(found)
     }
   }
@@ -168,6 +173,23 @@ fn Sentence.read(text: Str, book: Book, calendar: Calendar) -> Sentence? {
     is_shared_date: parts.asking.is_empty()
       and ((has_start and is_about_change) or said.any(word => speaks_of_all(word))),
   }
+}
+
+// Reads a subject's terms, for what they say of the requests below it.
+pub fn subject_terms(text: Str, book: Book, calendar: Calendar) -> List<Term> {
+  said = words.split(text)
+  placed = values.place(said, book, calendar)
+  var found = take placed.terms
+  source = periods.Source { text, said, starts: placed.starts }
+  asking = clauses.split(found).asking
+  _ = unstart_absences(edit found, source, asking)
+  found
+}
+
+fn unstart_absences(edit sentence: List<Term>, source: periods.Source, asking: [Clause]) -> Bool {
+  if absences.dates_in(sentence, source).is_empty() { return false }
+  anchors = if asking.is_empty() { Anchors { others: Set() } } else { anchors_of(sentence, asking) }
+  remarks.unstart_absences(edit sentence, source, anchors)
 }
 
 fn is_about_a_policy(sentence: [Term]) -> Bool {

@@ -940,14 +940,14 @@ test "ordinary words around a list leave it whole, with nothing to show" {
   expect found(body) == ["MOT-1001 add vehicle: AB12CDE", "MOT-1001 add vehicle: XY34ZZZ"]
 }
 
-const absences = """
+const ways_to_be_away = """
   I'm away | I am on holiday | I'm on holiday | we're on our holidays | Jo is on leave | we're closed
   Office Closed | I'll be out of the office | I'm out of office | I'm on annual leave
   I'm away on business | I'm away from my desk | we're closed for two weeks | I'M ON HOLIDAY
   """
 
 test "the start of an absence is read as the day of one is, wherever it's mentioned" {
-  absence = one_of(absences)
+  absence = one_of(ways_to_be_away)
   for layout in all_of("""
     Add AB12 CDE_, #. | Add AB12 CDE_ as #. | Add AB12 CDE_ (#). | Add AB12 CDE_ - #.
     #, so please add AB12 CDE_. | Add AB12 CDE_. #. | Add AB12 CDE_. #, so Jo will cover this.
@@ -958,7 +958,9 @@ test "the start of an absence is read as the day of one is, wherever it's mentio
         body = layout.replace("_", own).replace("#", "{absence} from {day}")
         model = layout.replace("_", own).replace("#", "I'm away on {day}")
         expect (body, dates_asked(body)) == (body, dates_asked(model))
-        expect (body, findings_in(body).doubts.size) == (body, findings_in(model).doubts.size)
+        on_day = layout.replace("_", own).replace("#", "{absence} on {day}")
+        expect (on_day, dates_asked(on_day)) == (on_day, dates_asked(model))
+        expect (body, findings_in(body).doubts.size) == (body, findings_in(on_day).doubts.size)
       }
     }
   }
