@@ -549,3 +549,18 @@ test "a holiday isn't the date that's asked for" with scenarios {
     ]
   })
 }
+
+const unmarked_forward =
+  "Is a forward, but no forwarded text was found, so its requests may be someone else's."
+
+test "a forward whose marker isn't known is listed with a warning" with scenarios {
+  with_tool(() => {
+    van = "MOT-1001 add vehicle: AB12CDE"
+    german = "Zur Info\n\nAnfang der weitergeleiteten Nachricht:\n\n{add_van}"
+    marked = "{add_van}\n\nBegin forwarded message:\n\nThank you for choosing us."
+    expect outcome([german], "Fwd: Van") == [van, unmarked_forward]
+    expect outcome([add_van], "fw: Van") == [van, unmarked_forward]
+    expect outcome([marked], "FW: Van") == [van]
+    expect outcome([add_van], "Re: Van") == [van]
+  })
+}
