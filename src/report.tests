@@ -303,3 +303,29 @@ test "whatever a message says, it's in the report, and quoting it makes no endor
   quote = each("> x " + body.replace("\n", "\n> "), "Begin forwarded message:\nx {body}")
   expect report_on([concat([header, quote])]).starts_with("Read 1 message: 0 endorsements")
 }
+
+test "a forward is flagged just when it has a request, and nothing was found to be forwarded" {
+  (subject, is_forward) = each(
+    ("{each("Fw", "FW", "fwd", "FWD", "WG", "wg", "TR", "Tr")}:{each("", " Van")}", true),
+    (each("Van", "Re: Van", "Re: Fwd: Van", "Trailer: van", "Fwd van", "AW: Van"), false),
+  )
+  warning = "  Is a forward, but no forwarded text was found"
+  for own in [List<Ask>(), [Ask { wish: :van }]] {
+    for quoted in [List<Ask>(), [Ask { wish: :limit }]] {
+      for quoting in Quoting.all {
+        for body in Body.all {
+          source = Letter { day: 1, own, quoted, quoting, body }.source()
+          report = report_on([source.replace("Subject: Cover", "Subject: {subject}")])
+          expect report.contains(warning)
+            == (is_forward and not own.is_empty() and quoted.is_empty())
+        }
+      }
+    }
+  }
+}
+
+test "a forward isn't flagged if its marker or quote was found, even with nothing in it" {
+  below = each(">", "Begin forwarded message:", "-----Original Message-----\n\n")
+  source = "Date: 4 Jan 2027 09:00 +0000\nSubject: Fwd: Van\n\nAdd Jo to MOT-1001\n{below}"
+  expect report_on([concat([source])]).starts_with("Read 1 message: 1 endorsement, 0 to look at.")
+}
