@@ -5,8 +5,6 @@
   to 36 months from 1 March" came between? The ticket's case has no Check line, so it isn't.
 - Has a removal "on 10 January" or "today" got a starting date, for the rule on end dates? It's
   taken to have one, so "remove it today but keep it covered until 31 January" is listed for today.
-- Should a "Fwd:" message in which no forward is found be shown under TO LOOK AT? That would warn of
-  every marker that isn't known. Today its requests are listed as the sender's own.
 - Is a request that depends on the price a request? "If it's under £50, please add the van" and "Can
   I add the van and what would it cost?" are both listed, with no warning.
 - Should a weekday that doesn't fit its date be unclear? "Monday 2 February" is listed for the 2nd,
@@ -51,6 +49,8 @@
 - After the sender's text on a line, "On …, Ann wrote:" is a marker only if it has an address, or
   follows a full stop and has a time or a year.
 - An attached message is forwarded text. Past 20 levels of those, the message is marked as damaged.
+- A message is flagged if it has a request of its own on a known policy, its subject begins with Fw:,
+  Fwd:, WG: or TR: in any case, and it has no quoted line, marker or attached message.
 
 **Requests**
 - A request asks to add, remove, change, raise, lower or replace something. A statement, a refusal,

@@ -59,6 +59,10 @@ fn answers_another(headers: mime.Headers) -> Bool {
     or headers.content_type() == "multipart/report"
 }
 
+pub fn is_forward_subject(subject: Str) -> Bool {
+  subject.trim_start().lower_ascii().cut(':') is ("fw" | "fwd" | "wg" | "tr", some(_))
+}
+
 const word_breaks = ascii_set_where(c => not (c.is_letter() or c.is_digit()))
 
 fn has_reply_prefix(subject: Str) -> Bool {

@@ -15,6 +15,7 @@ pub data Message {
   heading: Heading,
   names_policy: Bool,  // Anywhere in its subject or text, even in a quote.
   is_damaged: Bool,
+  is_unmarked_forward: Bool = false,  // So its own requests may be someone else's.
   own: List<Request> = [],
   quoted: List<Request> = [],
   doubts: List<Doubt> = [],
@@ -74,6 +75,10 @@ pub fn read(source: Mail, book: Book, is_month_first: Bool) -> Message {
     reader.own(body.above_marker(), is_subject_own(source, quoted_lines), named_in_quotes),
     reader.quoted(quoted_lines, named_outside),
   )
+  message.is_unmarked_forward = mail.is_forward_subject(source.heading.subject)
+    and not message.own.is_empty()
+    and not body.has_quote_or_marker()
+    and source.attached.is_empty()
   if not source.is_reply and asks_for_more(reader.subject_terms, message.own + message.quoted) {
     message.doubts.push_unique(Doubt { reason: :unread, wording: source.heading.subject })
   }

@@ -104,6 +104,10 @@ pub fn Body.above_marker(self) -> [Str] {
   @own[..marker + 1 - max(attribution_size(@own[..marker + 1]), 1)]
 }
 
+pub fn Body.has_quote_or_marker(self) -> Bool {
+  @marker is not none or @quoted.any(line => line != "")
+}
+
 // The lines that are read for the sender's requests are the sender's, and are all of them.
 pub proof fn reads_just_the_senders_lines(lines: [Str]) {
   spec read = split(lines).above_marker()

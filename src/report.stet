@@ -82,6 +82,8 @@ fn explain(concern: Concern) -> Text {
     :no_policy => "Names no policy on the book."
     :no_date => "Has no date, so its requests weren't read."
     :damaged => "Is damaged, so some of its text may be missing."
+    :unmarked_forward =>
+      "Is a forward, but no forwarded text was found, so its requests may be someone else's."
     :no_request => "No request was found in it."
     :only_quoted(request) =>
       "Quotes a request on {request.policy} that no earlier message makes: \"{request.wording}\""

@@ -4,7 +4,14 @@ import ./mail { Heading }
 import ./messages { Message }
 import ./requests { Doubt, Request }
 
-pub type Concern = no_policy | no_date | damaged | no_request | only_quoted(Request) | doubt(Doubt)
+pub type Concern =
+  | no_policy
+  | no_date
+  | damaged
+  | unmarked_forward
+  | no_request
+  | only_quoted(Request)
+  | doubt(Doubt)
 
 pub data Flagged { heading: Heading, concerns: List<Concern> }
 
@@ -60,13 +67,17 @@ pub fn of(mailbox: [Message]) -> Review {
     }
   }
 
-  // Each sentence that a person has to read is shown, and so is damage.
+  // Each sentence that a person has to read is shown, and so are damage and an unmarked forward.
   claim every message in mailbox {
     every doubt in message.doubts { is_shown(:doubt(doubt), message, result.flagged) }
   }
 
   claim every message in mailbox {
     if message.is_damaged { is_shown(:damaged, message, result.flagged) }
+  }
+
+  claim every message in mailbox {
+    if message.is_unmarked_forward { is_shown(:unmarked_forward, message, result.flagged) }
   }
 
   // No message is dropped.
@@ -94,6 +105,7 @@ fn flag(mailbox: [Message], strays: [Mention]) -> List<Flagged> {
   claim every message in mailbox {
     (message.names_policy or is_shown(:no_policy, message, result))
       and (not message.is_damaged or is_shown(:damaged, message, result))
+      and (not message.is_unmarked_forward or is_shown(:unmarked_forward, message, result))
       and (has_dated_request(message) or any entry in result { entry.heading == message.heading })
   }
 
@@ -186,6 +198,7 @@ fn concerns_of(message: Message, strays: [Mention], shown: Set<Doubt>) -> List<C
   claim message.names_policy or result.has(:no_policy)
   claim has_dated_request(message) or result.size > 0
   claim if message.is_damaged { result.has(:damaged) }
+  claim if message.is_unmarked_forward { result.has(:unmarked_forward) }
   claim every stray in strays { result.has(:only_quoted(stray.request)) }
   claim every doubt in message.doubts { result.has(:doubt(doubt)) }
 
@@ -193,6 +206,7 @@ fn concerns_of(message: Message, strays: [Mention], shown: Set<Doubt>) -> List<C
   if not message.names_policy { concerns.push(:no_policy) }
   if message.heading.sent is none { concerns.push(:no_date) }
   if message.is_damaged { concerns.push(:damaged) }
+  if message.is_unmarked_forward { concerns.push(:unmarked_forward) }
   concerns += strays.map(stray => Concern.only_quoted(stray.request))
   concerns += message.doubts.map(doubt => Concern.doubt(doubt))
   concerns += message.quoted_paperwork
