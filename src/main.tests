@@ -564,3 +564,16 @@ test "a forward whose marker isn't known is listed with a warning" with scenario
     expect outcome([add_van], "Re: Van") == [van]
   })
 }
+
+test "a second request with no known verb is shown" with scenarios {
+  with_tool(() => {
+    van = "MOT-1001 add vehicle: AB12CDE"
+    second = each(
+      "Jo Roe needs to go on as a driver.",
+      "We also need the trailer covered.",
+      "Jo will be driving it too.",
+    )
+    expect outcome(["{add_van} {second}"]) == [van, "{may_ask} \"{second}\""]
+    expect outcome(["{add_van}\n\nKind regards\nAnn Lee\nAcme Deliveries Limited"]) == [van]
+  })
+}
