@@ -289,3 +289,49 @@ test "an absence in the subject gives no request its date" {
   message = reading(letter("{subject} from 5 March", "Please add AB12 CDE to MOT-1001"))
   expect message.own.map(request => request.asked) == [:not_given]
 }
+
+const cover_words = ["driver", "Drivers", "driving", "covered", "INSURED", "limit", "excess"]
+
+fn shown(subject: Str, text: Str) -> List<Text> {
+  reading(letter(subject, text)).doubts.map(doubt => doubt.wording)
+}
+
+test "a sender's sentence with a word of cover is shown, wherever it is" {
+  sentence = each(
+    "Jo is _.",
+    "What about the _?",
+    "No changes to the _.",
+    "Jo is _ from today.",
+    "Jo is _ on MOT-1001.",
+  ).replace("_", each(cover_words))
+  for layout in ["# _", "_ #", "#\n\n_", "_\n\n#", "#\n> Which van?\n_", "_"] {
+    text = layout.replace("#", "Please add AB12 CDE.").replace("_", sentence)
+    expect (text, shown("MOT-1001", text)) == (text, [sentence])
+  }
+}
+
+test "it's shown if it only has the same date that a request gives itself" {
+  sentence = "This is {each(cover_words)} from 1 March."
+  expect shown("MOT-1001", "Please add AB12 CDE from 1 March. {sentence}") == [sentence]
+}
+
+test "it isn't shown if it's a request, part of one, small print or someone else's" {
+  text = each(
+    "Please add Jo Roe as a _.",
+    "Please add the van. It's AB12 CDE, and has to be _.",
+    "Please add AB12 CDE. This is _ from 1 March.",
+    "Please add AB12 CDE.\n\nThis is _ from 1 March.",
+    "Please raise the indemnity period. It should be 24 months _.",
+    "Please add AB12 CDE.\n\nThe sender is not _.",
+    "Please add AB12 CDE.\n> Jo is _.",
+    "Please add AB12 CDE.\nBegin forwarded message:\nJo is _.",
+  )
+  expect shown("MOT-1001", text.replace("_", each(cover_words))) == []
+}
+
+test "showing it leaves a subject's request listed, and a title unread" {
+  sentence = "It's not {each(cover_words)} yet."
+  expect labels(reading(letter("MOT-1001: add AB12 CDE", sentence)).own) == [van]
+  expect shown("MOT-1001: add AB12 CDE", sentence) == [sentence]
+  expect shown("MOT-1001 {each(cover_words)}", each("Thanks", "Please add AB12 CDE.")) == []
+}
