@@ -55,6 +55,9 @@
 **Requests**
 - A request asks to add, remove, change, raise, lower or replace something. A statement, a refusal,
   a question about cost or a cancellation makes no endorsement, and is shown to the handler.
+- A sentence of the sender's with "driver", "drivers", "driving", "covered", "insured", "limit" or
+  "excess" is shown, unless it's a request, gives one its details or its date, or is small print.
+  Naming a request's policy, or its end date, isn't giving those. A subject that's a title isn't one.
 - Two requests in one sentence need no comma or "and" between them.
 - A request is paperwork if that's what it changes ("raise an invoice for the van") or adds to ("add
   the van to the invoice"). One that also names something insured to change is an endorsement.

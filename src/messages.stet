@@ -176,7 +176,8 @@ fn Reader.quoted(self, lines: [Str], named_outside: [Policy]) -> Findings {
 
 // A subject is often just a title, so it only counts as a request if it leaves nothing open.
 fn is_complete(findings: Findings) -> Bool {
-  findings.doubts.is_empty()
+  not findings.requests.is_empty()
+    and findings.doubts.all(doubt => doubt.reason == :speaks_of_cover)
     and findings.requests.all(request => not request.change.details.is_empty())
 }
 

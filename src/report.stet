@@ -88,7 +88,7 @@ fn explain(concern: Concern) -> Text {
     :only_quoted(request) =>
       "Quotes a request on {request.policy} that no earlier message makes: \"{request.wording}\""
     :doubt(doubt) => match doubt.reason {
-      :unread => "May ask for something that isn't listed: \"{doubt.wording}\""
+      :unread | :speaks_of_cover => "May ask for something that isn't listed: \"{doubt.wording}\""
       :no_single_policy => "Asks for a change, but its policy is unclear: \"{doubt.wording}\""
     }
   }

@@ -22,7 +22,11 @@ pub data Request { policy: Policy, change: Change, asked: Asked, wording: Text }
 
 // A sentence that a person has to read.
 pub data Doubt { reason: Reason, wording: Text }
-pub type Reason = unread | no_single_policy
+
+pub type Reason =
+  | unread
+  | speaks_of_cover  // It has nothing but a word such as "driving" to show that it may ask.
+  | no_single_policy
 
 pub data Findings {
   requests: List<Request> = [],
@@ -55,18 +59,22 @@ pub fn read(lines: [Str], book: Book, calendar: Calendar, around: Surroundings) 
 
   whole = outside.within(around.subject + all_terms, loose_dates)
 
-  var findings = Findings {}, position = 0
+  var findings = Findings {}, position = 0, dates_lent = Set<Asked>()
   near_end = near_ends(paragraphs)
   for paragraph in paragraphs {
     context = whole.within(paragraph.flat_map(sentence => sentence.terms), shared_dates(paragraph))
     for at, sentence in paragraph {
       following = shared_dates(paragraph[at + 1..].first_items(1))
+      listed = findings.requests.size
       findings.add_sentence(
         sentence,
         context.within([], following).within(sentence.terms, sentence.terms),
         is_near_end: near_end[position],
       )
       position += 1
+      if changes.date_in(sentence.terms) == :not_given {
+        dates_lent.extend(findings.requests[listed..].map(request => request.asked))
+      }
     }
   }
 
@@ -74,7 +82,11 @@ pub fn read(lines: [Str], book: Book, calendar: Calendar, around: Surroundings) 
   dates_taken = Set.of(findings.requests.map(request => request.asked))
   for paragraph in paragraphs {
     for sentence in paragraph {
-      if is_unread(sentence, dates_taken, calendar) { findings.doubt(:unread, sentence) }
+      if is_unread(sentence, dates_taken, calendar) {
+        findings.doubt(:unread, sentence)
+      } else if speaks_of_cover(sentence) and not is_in_request(sentence, dates_lent) {
+        findings.doubt(:speaks_of_cover, sentence)
+      }
     }
   }
 
@@ -409,4 +421,16 @@ fn is_unread(sentence: Sentence, dates_taken: Set<Asked>, calendar: Calendar) ->
       :word(word) => vocabulary.hints_at_change(word)
       else => is_aside(term)
     })
+}
+
+fn speaks_of_cover(sentence: Sentence) -> Bool {
+  sentence.terms.any(term => term is :word(word) and vocabulary.speaks_of_cover(word))
+}
+
+// Whether the sentence is a request, or gives one its details or its date.
+fn is_in_request(sentence: Sentence, dates_lent: Set<Asked>) -> Bool {
+  asked = changes.date_in(sentence.terms)
+  asks(sentence)
+    or sentence.is_borrowed
+    or (sentence.is_shared_date and asked != :not_given and dates_lent.has(asked))
 }

@@ -39,6 +39,11 @@ pub fn hints_at_change(word: Str) -> Bool {
     | "instead" | "sold" | "bought" | "moved" | "moving"
 }
 
+// A sentence with one of these may ask for something, though it has no verb that's known.
+pub fn speaks_of_cover(word: Str) -> Bool {
+  word is "driver" | "drivers" | "driving" | "covered" | "insured" | "limit" | "excess"
+}
+
 // What a change is to.
 pub type Topic = vehicle | driver | address | limit | excess | cover
 
