@@ -577,3 +577,24 @@ test "a second request with no known verb is shown" with scenarios {
     expect outcome(["{add_van}\n\nKind regards\nAnn Lee\nAcme Deliveries Limited"]) == [van]
   })
 }
+
+test "a driver's first name may be a small word or a weekday" with scenarios {
+  with_tool(() => {
+    lines = report_lines([
+      "Please add An Nguyen as a driver on MOT-1001.",
+      "Please add My Nguyen as a driver on MOT-1001.",
+      "Please add Sunday Okafor as a driver on MOT-1001.",
+    ])
+    expect lines.filter(line => not line.starts_with("Request")) == [
+      "MOT-1001 add driver: an nguyen",
+      "Effective {day_sent}",
+      "First #1 2027-01-04 ann@x Van",
+      "MOT-1001 add driver: my nguyen",
+      "Effective {day_sent}",
+      "First #2 2027-01-04 ann@x Van",
+      "MOT-1001 add driver: sunday okafor",
+      "Effective {day_sent}",
+      "First #3 2027-01-04 ann@x Van",
+    ]
+  })
+}
