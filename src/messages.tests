@@ -335,3 +335,8 @@ test "showing it leaves a subject's request listed, and a title unread" {
   expect shown("MOT-1001: add AB12 CDE", sentence) == [sentence]
   expect shown("MOT-1001 {each(cover_words)}", each("Thanks", "Please add AB12 CDE.")) == []
 }
+
+test "a request for another driver isn't a reminder, though the quote has that first name's word" {
+  text = "Please add An Tran as a driver.\n> Please add My Tran as an additional driver."
+  expect labels(reading(letter("Re: MOT-1001", text)).own) == ["MOT-1001 add driver: an tran"]
+}

@@ -977,3 +977,58 @@ test "a request's own \"from\" still starts it, whatever is said of an absence" 
     """)
   expect dates_asked(body) == [day_in_2027(3, 5)]
 }
+
+const driver_requests = """
+  Please add _ as a driver#. | Add driver _ to MOT-1001# | Could you remove _ as a named driver#?
+  We need _ added as a driver# | _ needs to be added as a driver# | Change the driver to _#
+  Please add Al Bolt and _ as drivers# | Replace the driver Al Bolt with _#
+  Please add a driver#. Her name is _. | Please add a driver#: _ | Add our son (_) as a driver#
+  Change the driver from _ to Al Bolt# | Please add _ as a driver on AB12 CDE#
+  _ has joined us. Please add her as a driver#. | Please add _ to MOT-1001# | Add _#
+  """
+
+// Whatever its timing, the request has to be read just as it is for an ordinary name.
+fn expect_like_ordinary(wording: Str, name: Str, ordinary: Str) {
+  for timing in ["", " from 1 February", " on Monday"] {
+    body = wording.replace("#", timing).replace("_", name)
+    expected = found(wording.replace("#", timing).replace("_", ordinary))
+      .map(line => line.replace(ordinary.lower_ascii(), name.lower_ascii()))
+    expect (body, found(body)) == (body, expected)
+  }
+}
+
+test "a first name that's a small word or a weekday is read as any other is" {
+  wording = one_of(driver_requests)
+  for first in all_of("An | My | Do | Chase | Soon | Sunday | Monday | Friday") {
+    expect_like_ordinary(wording, "{first} Tran", "Jo Tran")
+  }
+}
+
+test "so is any other small word in a driver's name, once it's past the sentence's start" {
+  wording = each(
+    all_of(driver_requests).filter(each => each.contains("driver") and not each.starts_with("_"))
+  )
+  for first in all_of("To | So | Can | Will | Van | Per | In | On | The | Reg | A | Me | April") {
+    expect_like_ordinary(wording, "{first} Tran", "Jo Tran")
+  }
+
+  for name in all_of("Thi My Tran | My An Tran | Minh Do | An Do | My To | An") {
+    expect_like_ordinary(wording, name, "Jo Tran")
+  }
+}
+
+test "a capital that's no name's leaves the change and its date as they are" {
+  body = one_of("""
+    Please add Jo Roe as a driver Monday | On Monday Jo Roe needs to be added as a driver
+    Please add from Monday Jo Roe as a driver | Please add Jo Roe as a Named Driver On Monday
+    Please Add Jo Roe As A Driver On Policy MOT-1001 From Monday | Can Jo Roe be added to drive Monday?
+    PLEASE ADD JO ROE AS A DRIVER ON MONDAY | Please add New Driver Jo Roe on Monday Please
+    Monday Jo Roe needs to be added as a driver | Please add driver Jo Roe From: Monday To: 1 May
+    """)
+  expect found(body) == ["MOT-1001 add driver: jo roe on 2027-01-11"]
+  expect dates_asked("Please add Jo Roe as a driver Monday\nAnn") == [day_in_2027(1, 11)]
+  expect found("Add Jo as a driver and change the address to The Old Mill")[1]
+    == "MOT-1001 change address: old mill"
+  expect found(each("Please add the Ford Van", "Please add the Van Ford"))
+    == ["MOT-1001 add vehicle: ford"]
+}
