@@ -82,6 +82,10 @@
   April"), or an amount of money or a postcode from the sentence on either side.
 - Small words count where they're plainly part of a value: "Flat A", "Mr A Smith", "12 New Road",
   "Park Drive", "under 25" and "to £250 from £500".
+- In a mixed-case sentence, a small word, a weekday or a month with a capital is part of a driver's
+  name where it stands as one: "An Nguyen", "Sunday Okafor", "Minh Do as a driver". A weekday after
+  "on", or after the name ("add Jo Friday"), is still timing. With no "driver" in the request, or as
+  its sentence's first word, a small word counts only if it's a common name too.
 - An amount with no currency sign is in pounds, so "$500" and "€500" are other values.
 - "Change the start date to 1 March", with nothing else named, makes no endorsement, and is shown.
 - A vague reminder above a quote of the full request, such as "could you add the van?", is a repeat.

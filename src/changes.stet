@@ -35,8 +35,8 @@ pub fn read(clause: Clause) -> List<(Change, Asked)> {
     units: if vocabulary.sets_value(clause.action) { units_in(all) } else { [] },
   }
 
-  is_about_policy =
-    not topics.is_empty() or all.any(term => term is not (:word(_) | :date(_) | :new_date(_)))
+  is_about_policy = not topics.is_empty()
+    or all.any(term => term is not (:word(_) | :name(_) | :date(_) | :new_date(_)))
   if change.topics.is_empty() and change.details.is_empty() { return [] }
   if vocabulary.is_everyday_verb(clause.verb) and not is_about_policy { return [] }
   [(change, date_in(all))]
@@ -59,7 +59,7 @@ pub fn detail(term: Term) -> Text? {
   match term {
     :word(word) if vocabulary.is_filler(word) or vocabulary.topic_of(word) is not none => none
     :word(word) => "{vocabulary.in_full(word)}"
-    :registration(text) | :postcode(text) | :number(text) | :new_date(text) => text
+    :name(text) | :registration(text) | :postcode(text) | :number(text) | :new_date(text) => text
     :policy(_) | :unknown_policy | :date(_) => none
   }
 }
@@ -126,7 +126,12 @@ fn without_greeting(text: [Term]) -> List<Term> {
   copy text[text.first_items(4).find(:word(",")) else 0..]
 }
 
-fn topics_in(text: [Term]) -> List<Topic> {
+// "Add Jo Roe" needs no "driver".
+pub fn may_be_of_driver(action: Action, topics: [Topic]) -> Bool {
+  topics.has(:driver) or (action is :add | :remove | :replace and topics is [] | [:vehicle])
+}
+
+pub fn topics_in(text: [Term]) -> List<Topic> {
   var found = Set<Topic>()
   for at in 0..text.size {
     word = word_in(text, at)

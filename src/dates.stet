@@ -351,6 +351,10 @@ fn day_number(word: Str) -> Int? {
   )
 }
 
+pub fn names_day_or_month(word: Str) -> Bool {
+  weekday(word) is not none or month_named(word) is not none or is_season(word)
+}
+
 table month_named(word: Str) -> Int? {
   "january" or "jan"             => 1
   "february" or "feb"            => 2

@@ -345,6 +345,12 @@ fn is_outline(change: Change, full: Change, said: [Text]) -> Bool {
     return false
   }
 
+  // The quote's "an additional driver" doesn't name An.
+  if change.details.any(detail => vocabulary.is_filler(detail) and not full.details.has(detail))
+      and change.topics.has(:driver) {
+    return false
+  }
+
   if not vocabulary.sets_value(change.action) {
     return change.details.all(detail => said.has(detail))
   }

@@ -8,6 +8,7 @@ import ./clauses { Clause, Clauses }
 import ./conditions
 import ./dates { Asked, Calendar }
 import ./lists
+import ./names
 import ./paperwork
 import ./periods
 import ./remarks { Anchors }
@@ -106,8 +107,9 @@ type Sentence {
 // Reads "Please change the renewal date. It should be 1 April." as one sentence.
 fn read_sentences(paragraph: [Text], book: Book, calendar: Calendar) -> List<Sentence> {
   var done = List<Sentence>(), previous: Str? = none
+  has_driver = paragraph.any(text => text.lower_ascii().contains("driver"))
   for text in paragraph {
-    sentence = Sentence.read(text, book, calendar) else continue
+    sentence = Sentence.read(text, book, calendar, has_driver) else continue
     if previous is some(asking)
         and edit done.last() is some(last)
         and last.clauses.asking.last() is some(clause)
@@ -115,7 +117,7 @@ fn read_sentences(paragraph: [Text], book: Book, calendar: Calendar) -> List<Sen
         and has_details(clause.before + clause.asked)
         and sentence.clauses == Clauses {}
         and values.is_stated(words.split(text))
-        and Sentence.read("{asking} {text}", book, calendar) is some(joined)
+        and Sentence.read("{asking} {text}", book, calendar, has_driver) is some(joined)
         and joined.terms.count(is_detail) > last.terms.count(is_detail) {
       last = joined
       previous = none
@@ -131,8 +133,8 @@ fn read_sentences(paragraph: [Text], book: Book, calendar: Calendar) -> List<Sen
 const max_wording_columns = 400
 
 // Returns none for a disclaimer.
-fn Sentence.read(text: Str, book: Book, calendar: Calendar) -> Sentence? {
-  said = words.split(text)
+fn Sentence.read(text: Str, book: Book, calendar: Calendar, is_near_driver: Bool) -> Sentence? {
+  said = names.split(text, book, calendar, is_near_driver)
   placed = values.place(said, book, calendar)
   if vocabulary.is_small_print(said) and not is_about_a_policy(placed.terms) { return none }
 
@@ -189,7 +191,7 @@ fn Sentence.read(text: Str, book: Book, calendar: Calendar) -> Sentence? {
 
 // Reads a subject's terms, for what they say of the requests below it.
 pub fn subject_terms(text: Str, book: Book, calendar: Calendar) -> List<Term> {
-  said = words.split(text)
+  said = names.split(text, book, calendar, is_near_driver: false)
   placed = values.place(said, book, calendar)
   var found = take placed.terms
   source = periods.Source { text, said, starts: placed.starts }
@@ -272,8 +274,8 @@ fn with_details_gathered(take paragraph: List<Sentence>) -> List<Sentence> {
     if lender < at { borrower.before = lent + borrower.before } else { borrower.asked += lent }
     paragraph[at].wording =
       "{paragraph[min(at, lender)].wording} {paragraph[max(at, lender)].wording}"
-    names = paragraph[lender].names.keys()
-    paragraph[at].names.extend(names)
+    lent_names = paragraph[lender].names.keys()
+    paragraph[at].names.extend(lent_names)
     paragraph[lender].is_borrowed = true
   }
 

@@ -985,6 +985,8 @@ const driver_requests = """
   Please add a driver#. Her name is _. | Please add a driver#: _ | Add our son (_) as a driver#
   Change the driver from _ to Al Bolt# | Please add _ as a driver on AB12 CDE#
   _ has joined us. Please add her as a driver#. | Please add _ to MOT-1001# | Add _#
+  Hi Sam, please add driver _# | Hi Sam, _ needs to be added as a driver# | Add driver Mr _#
+  Please add these drivers#: Al Bolt, _ | Please add a driver#. She is _.
   """
 
 // Whatever its timing, the request has to be read just as it is for an ordinary name.
@@ -1001,6 +1003,7 @@ test "a first name that's a small word or a weekday is read as any other is" {
   wording = one_of(driver_requests)
   for first in all_of("An | My | Do | Chase | Soon | Sunday | Monday | Friday") {
     expect_like_ordinary(wording, "{first} Tran", "Jo Tran")
+    expect_like_ordinary(wording, "{first} de Vries", "Jo de Vries")
   }
 }
 
@@ -1026,7 +1029,9 @@ test "a capital that's no name's leaves the change and its date as they are" {
     Monday Jo Roe needs to be added as a driver | Please add driver Jo Roe From: Monday To: 1 May
     """)
   expect found(body) == ["MOT-1001 add driver: jo roe on 2027-01-11"]
-  expect dates_asked("Please add Jo Roe as a driver Monday\nAnn") == [day_in_2027(1, 11)]
+  request = each("Add Jo Roe as a driver", "Add AB12 CDE", "Add AB12 CDE,", "Jo needs to be added")
+  signature = each("Ann", "Ann Lee\n0113 496 0000", "Ann Lee, fleet manager")
+  expect dates_asked("{request} Monday\n{signature}") == [day_in_2027(1, 11)]
   expect found("Add Jo as a driver and change the address to The Old Mill")[1]
     == "MOT-1001 change address: old mill"
   expect found(each("Please add the Ford Van", "Please add the Van Ford"))

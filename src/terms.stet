@@ -7,6 +7,7 @@ import ./words { word_at }
 // Each has one spelling, so "AB12 CDE" is equal to "ab12cde", and "£2m" to "2,000,000".
 pub type Term =
   | word(Text)
+  | name(Text)  // Part of a driver's name, though it's spelled as a small word or a weekday is.
   | policy(Policy)
   | unknown_policy  // It looks like a policy's number, but isn't on the book.
   | date(dates.Phrase)
@@ -25,7 +26,8 @@ pub fn read(sentence: Str, book: Book, calendar: Calendar) -> List<Term> {
   place(words.split(sentence), book, calendar).terms
 }
 
-// The words come from `words.split`. No timing is read in the values, which have to be in order.
+// The words come from `words.split` or `names.split`. No timing is read in the values, which have
+// to be in order.
 pub fn place(text: [Text], book: Book, calendar: Calendar, values: [Value] = []) -> Placed {
   var placed = Placed {}, start = 0
   for value in values {
@@ -99,6 +101,7 @@ fn term_at(text: [Text], at: Int, book: Book, calendar: Calendar?) -> (Term, Int
   }
 
   (word, next) = (word_at(text, at), word_at(text, at + 1))
+  if word[0] is 'A'..='Z' { return (:name(word.lower_ascii()), 1) }
   if book.resembles(word) { return (:unknown_policy, 1) }
   if words.has_digit(next) and book.resembles("{word} {next}") { return (:unknown_policy, 2) }
   if not words.has_digit(word) { return (:word(word), 1) }

@@ -143,6 +143,23 @@ pub fn takes_letter(word: Str) -> Bool {
     | "category" | "group" | "plan" | "option" | "section" | "dr"
 }
 
+// These small words are also people's names.
+pub fn is_also_a_name(word: Str) -> Bool {
+  word is "an" | "my" | "do" | "to" | "so" | "on" | "in" | "go" | "me" | "can" | "will" | "per"
+    | "soon" | "chase"
+}
+
+// At the start of a sentence about a driver, these are likelier to be a first name than not.
+pub fn opens_as_a_name(word: Str) -> Bool { word is "an" | "my" | "do" | "van" | "soon" | "chase" }
+
+// These small words keep their meaning with a capital, as in "Named Driver Jo" and "For Acme Ltd".
+pub fn is_never_a_name(word: Str) -> Bool {
+  word is "policy" | "number" | "ref" | "insurance" | "cover" | "change" | "new" | "named"
+    | "additional" | "date" | "effective" | "backdated" | "please" | "kindly" | "thanks" | "hi"
+    | "hello" | "dear" | "from" | "for" | "with" | "of" | "as" | "and" | "our" | "your" | "this"
+    | "if" | "when" | "once"
+}
+
 pub table in_full(word: Str) -> Str {
   "st"  => "street"
   "rd"  => "road"

@@ -42,6 +42,37 @@ pub fn positions_after(text: Str, marks: [Str]) -> Set<Int> {
   positions
 }
 
+// Returns the position of each word that's written as a name is, with a capital and then small
+// letters, or as an initial. A form's labels are left out.
+pub fn capitals(text: Str) -> Set<Int> {
+  var positions = Set<Int>(), count = 0
+  for piece in cut_before_capitals(text) {
+    (letters, rest) = unicode.split_prefix_where(piece, unicode.is_letter)
+    is_name = letters.char_list() is [first, ..]
+      and unicode.is_upper(first)
+      and (letters.char_count() == 1 or letters != unicode.upper(letters))
+    if is_name and not rest.starts_with(":") { positions.add(count) }
+    count += split(piece).size
+  }
+
+  positions
+}
+
+// "Back Dated" stays whole, since it's one word.
+fn cut_before_capitals(text: Str) -> List<Str> {
+  var pieces = List<Str>(), start = 0, is_after_gap = false
+  for (at, char) in unicode.char_indices(text) {
+    if is_after_gap and unicode.is_upper(char) and not text[at..].starts_with("Dat") {
+      pieces.push(text[start..at])
+      start = at
+    }
+
+    is_after_gap = char.is_space() or char is '(' | ',' | ':' | '"' | '“'
+  }
+
+  pieces + [text[start..]]
+}
+
 // Mail programs swap hyphens and apostrophes for finer ones, and slip in characters of no width.
 fn plain_chars(text: Str) -> List<Char> {
   unicode.name_key(text)

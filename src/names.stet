@@ -1,0 +1,161 @@
+// Finds the words of a driver's name that would otherwise be read as small words or as timing, as
+// in "An Nguyen" and "Sunday Okafor".
+import unicode
+import ./book { Book }
+import ./changes
+import ./clauses
+import ./dates { Calendar }
+import ./terms { Placed }
+import ./vocabulary
+import ./words { word_at }
+
+// Returns the sentence's words as `words.split` does, except that each such word keeps its capital,
+// so no word list has it. A sentence that asks for nothing is only searched if it's near a driver.
+pub fn split(text: Str, book: Book, calendar: Calendar, is_near_driver: Bool) -> List<Text> {
+  var said = words.split(text)
+  if not may_have_one(text) or is_title(text, said) { return said }
+  placed = terms.place(said, book, calendar)
+  sentence = Sentence { said, placed, capitals: words.capitals(text) }
+  found = parts_of(sentence, is_near_driver).flat_map(part => sentence.names_in(part))
+  for at in found { said[at] = said[at][..1].upper_ascii() + said[at][1..] }
+  said
+}
+
+const non_letters = ascii_set_where(c => not c.is_letter())
+
+// Most sentences have no such word with a capital, and needn't be read twice.
+fn may_have_one(text: Str) -> Bool {
+  text.split_in(non_letters).any(
+    word => word.get(0) is some('A'..='Z')
+      and (is_small(word.lower_ascii()) or dates.names_day_or_month(word.lower_ascii()))
+  )
+}
+
+fn is_small(word: Str) -> Bool {
+  (vocabulary.is_filler(word) or word == "van") and not vocabulary.is_never_a_name(word)
+}
+
+// The capitals say nothing in "Please Add Jo As A Driver".
+fn is_title(text: Str, said: [Text]) -> Bool {
+  not unicode.words(text).any(word => word.get(0) is some('a'..='z'))
+    and said.last_items(max(said.size - 1, 0))
+      .any(word => word is "as" | "driver" or vocabulary.action_of(word) is not none)
+}
+
+data Sentence { said: [Text], placed: read Placed, capitals: Set<Int> }
+
+// Words that may name a driver.
+data Part {
+  start: Int,
+  end: Int,
+  cue: Int? = none,    // The word that asks, as "Need" does in "Need Jo added".
+  object_at: Int = 0,  // What's asked for is named here or later.
+  has_driver: Bool = true,
+  is_list: Bool = false,
+  sets_value: Bool = false,
+}
+
+fn parts_of(sentence: Sentence, is_near_driver: Bool) -> List<Part> {
+  (starts, size) = (sentence.placed.starts[..], sentence.said.size)
+  asking = clauses.split(sentence.placed.terms).asking
+  if asking.is_empty() and is_near_driver { return [Part { start: 0, end: size }] }
+
+  var parts = List<Part>()
+  for clause in asking {
+    topics = changes.topics_in(clause.before + clause.asked)
+    if not changes.may_be_of_driver(clause.action, topics) { continue }
+    start = starts[clause.cue_at - clause.before.size]
+    is_participle = vocabulary.action_done(clause.verb) is not none
+    parts.push(Part {
+      start,
+      end: starts.get(clause.cue_at + clause.asked.size + 1) else size,
+      cue: starts[clause.cue_at],
+      object_at: if is_participle { start } else { starts[clause.verb_at] },
+      has_driver: topics.has(:driver),
+      is_list: clause.asked.has(:word("drivers")),
+      sets_value: vocabulary.sets_value(clause.action),
+    })
+  }
+
+  parts
+}
+
+// This goes backward, since a first name is known by the name that follows it.
+fn Sentence.names_in(self, part: Part) -> List<Int> {
+  positions = List.filled_by(part.end - part.start, offset => part.start + offset)
+  first_named_at = positions.first_where(
+    at => at >= part.object_at
+      and (@is_plain_name(at) or changes.is_registration(@placed.terms[@term_at(at)]))
+  ) else part.end
+
+  var found = List<Int>(), following = 0
+  for at in reverse positions {
+    is_found = @capitals.has(at)
+      and at != part.cue
+      and (@is_small_name(at, part, following) or @is_day_name(at, part, following, first_named_at))
+    if is_found { found.push(at) }
+    is_particle = following > 0 and @said[at] is "de" | "da" | "di" | "van" | "von" | "bin"
+    following = if is_found or is_particle or @is_plain_name(at) { following + 1 } else { 0 }
+  }
+
+  found
+}
+
+// The position among the terms of the one that has this word.
+fn Sentence.term_at(self, at: Int) -> Int { @placed.starts.partition_point(each => each <= at) - 1 }
+
+fn Sentence.is_plain_name(self, at: Int) -> Bool {
+  term = @placed.terms[@term_at(at)]
+  @capitals.has(at)
+    and term is :word(word)
+    and changes.detail(term) is not none
+    and not vocabulary.links_things(word)
+    and vocabulary.action_of(word) is none
+}
+
+// `following` counts the words of a name that come straight after this one.
+fn Sentence.is_small_name(self, at: Int, part: Part, following: Int) -> Bool {
+  (word, next) = (@said[at][..], word_at(@said, at + 1))
+  if not is_small(word) { return false }
+
+  // Any word has a capital here, and "Can Jo be added" is a question.
+  if at == 0 {
+    return following > 0 and part.has_driver and vocabulary.opens_as_a_name(word)
+  }
+
+  if following > 0 { return part.has_driver or vocabulary.is_also_a_name(word) }
+
+  // "Minh Do as a driver", but not "Jo Roe On MOT-1001".
+  vocabulary.is_also_a_name(word)
+    and (next is "" | "," | "and" | "with" | "needs" | "should" | "is" | "has"
+      or vocabulary.is_preposition(next)
+      or vocabulary.action_done(next) is not none)
+}
+
+fn Sentence.is_day_name(self, at: Int, part: Part, following: Int, first_named_at: Int) -> Bool {
+  index = @term_at(at)
+  is_last_of_date =
+    @placed.terms[index] is :date(_) and (@placed.starts.get(index + 1) else @said.size) == at + 1
+  if not (dates.names_day_or_month(@said[at]) and is_last_of_date) { return false }
+
+  lead_in = @said[@placed.starts[index]..at]
+  if lead_in is ["to"] { return part.sets_value and following > 0 }
+  if lead_in is ["from"] {
+    return part.sets_value and following > 0 and word_at(@said, at + following + 1) == "to"
+  }
+
+  if not lead_in.all(word => word is "with" | "for" | "is" | "be" | ",") { return false }
+  (before, end) = (word_at(@said, at - 1), at + following + 1)
+  next = word_at(@said, end)
+  is_first =
+    at < first_named_at or before is "and" | "with" | "is" | "mr" | "mrs" | "ms" | "miss" | "dr"
+  if following == 0 { return is_first and part.has_driver and next == "as" }
+
+  // It's timing in "Monday Jo Roe starts", and in "add Jo Roe Monday" above a signature.
+  if at == 0 { return following == 1 or not @capitals.has(1) }
+  is_first
+    or (part.is_list and (before == "," or @is_plain_name(at - 1)))
+    or next == "as"
+    or end == part.cue
+    or vocabulary.action_done(next) is not none
+}
