@@ -598,3 +598,30 @@ test "a driver's first name may be a small word or a weekday" with scenarios {
     ]
   })
 }
+
+test "a resend with another birth date or kind of vehicle is pointed out" with scenarios {
+  with_tool(() => {
+    younger = "Please add John Smith, born 4 June 1995, as a driver on MOT-1001."
+    car = "Please add the Ford car to MOT-1001."
+    lines = report_lines([
+      "Please add John Smith, born 12 March 1960, as a driver on MOT-1001.",
+      younger,
+      "Please add John Smith as a driver on MOT-1001.",
+      "Please add the Ford van to MOT-1001.",
+      car,
+    ])
+    expect lines.filter(line => not line.starts_with("Request")) == [
+      "MOT-1001 add driver: john smith",
+      "Effective {day_sent}",
+      "First #1 2027-01-04 ann@x Van",
+      "Resent #2 2027-01-04 ann@x Van",
+      "Resent #3 2027-01-04 ann@x Van",
+      "Check #2 may be a different change: \"{younger}\"",
+      "MOT-1001 add vehicle: ford",
+      "Effective {day_sent}",
+      "First #4 2027-01-04 ann@x Van",
+      "Resent #5 2027-01-04 ann@x Van",
+      "Check #5 may be a different change: \"{car}\"",
+    ]
+  })
+}
