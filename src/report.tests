@@ -329,3 +329,131 @@ test "a forward isn't flagged if its marker or quote was found, even with nothin
   source = "Date: 4 Jan 2027 09:00 +0000\nSubject: Fwd: Van\n\nAdd Jo to MOT-1001\n{below}"
   expect report_on([concat([source])]).starts_with("Read 1 message: 1 endorsement, 0 to look at.")
 }
+
+// The report on messages that were sent on these days.
+fn report_of(bodies: [(Int, Text)]) -> Text {
+  report_on(bodies.map(((day, body)) => concat([
+    "Date: {day} Jan 2027 09:00 +0000\nSubject: MOT-1001\n\n{body}",
+  ])))
+}
+
+fn is_one_with_no_check(report: Str) -> Bool {
+  report.contains(": 1 endorsement, 0 to look at.") and not report.contains("  Check ")
+}
+
+// However two requests reach the mailbox, the handler has to see that they differ. A request that
+// only comes again mustn't trouble them.
+fn expect_told_apart(first: Text, second: Text) {
+  for (other, is_same) in [(second, false), (first, true)] {
+    (quoted, both) = ("> " + other.replace("\n", "\n> "), "{first}\n\n{other}")
+    mailboxes: List<List<(Int, Text)>> = [
+      [(4, first), (5, other)],
+      [(5, first), (4, other)],
+      [(4, both)],
+      [(4, first), (5, quoted)],
+      [(4, first), (5, "{first}\n\n{quoted}")],
+      [(4, first), (5, "> " + both.replace("\n", "\n> "))],
+    ]
+    for mailbox in mailboxes {
+      expect (mailbox, is_one_with_no_check(report_of(mailbox))) == (mailbox, is_same)
+    }
+  }
+}
+
+test "drivers with different birth dates are never one entry with no Check line" {
+  layout = each(
+    "Please add John Smith, born _, as a driver.",
+    "Please add John Smith (_) as a driver.",
+    "Please add John Smith, born in Leeds on _.",
+    "Please add driver John Smith\nDate of birth: _",
+    "John Smith was born on _, so please add him as a driver.",
+    "Please add John Smith as a driver. He was born _.",
+    "Please add John Smith as a driver.\n\nD.O.B. _",
+    "Our new man was born on _. Please add John Smith as a driver.",
+    "Please add AB12 CDE for John Smith, DOB _.",
+  )
+  (first, second) = each(
+    ("12 March 1960", "4 June 1995"),
+    ("12/03/1960", "13/03/1960"),
+    ("12.3.60", "12.3.95"),
+    ("March 12th, 1960", "1995-03-12"),
+  )
+  expect_told_apart(layout.replace("_", first), layout.replace("_", second))
+}
+
+test "nor are those whose birth dates name no whole day" {
+  layout = each("Add John Smith, born _.", "Add John Smith as a driver. He was born _.")
+  (first, second) = each(
+    ("in 1960", "in 1995"),
+    ("in March 1960", "in June 1960"),
+    ("12 March 60", "12 March 95"),
+    ("30 February 1960", "31 February 1960"),
+  )
+  expect_told_apart(layout.replace("_", first), layout.replace("_", second))
+}
+
+test "drivers with different names are never one entry with no Check line, in any case" {
+  (first, second) = each(
+    ("An Nguyen", "My Nguyen"),
+    ("To Nguyen", "Do Nguyen"),
+    ("An NGUYEN", "My NGUYEN"),
+    ("Thi An Tran", "Thi My Tran"),
+    ("Minh Do", "Minh To"),
+    ("A Smith", "I Smith"),
+    ("Sunday Okafor", "Monday Okafor"),
+    ("Jo Friday", "Jo Monday"),
+  )
+  layout =
+    each("Please add _ as a driver from 1 March.", "Add _ from 1 March.", "Remove _ on 1 May.")
+  (a, b) = (layout.replace("_", first), layout.replace("_", second))
+  expect_told_apart(a, b)
+  expect_told_apart(a.lower_ascii(), b.lower_ascii())
+  expect_told_apart(a.upper_ascii(), b.upper_ascii())
+}
+
+const kinds = [
+  ("van", 1),
+  ("car", 2),
+  ("lorry", 3),
+  ("truck", 3),
+  ("motorbike", 4),
+  ("motorcycle", 4),
+]
+
+test "kinds of vehicle are told apart, unless there's a registration" {
+  ((first, first_kind), (second, second_kind)) = (each(kinds), each(kinds))
+  for plate in ["", " AB12 CDE"] {
+    report = report_of([(4, "Add the Ford {first}{plate}"), (5, "Add our Ford {second}{plate}")])
+    expect is_one_with_no_check(report) == (first_kind == second_kind or plate != "")
+  }
+}
+
+test "a resend is checked against every earlier request, and a quote only if it's new" {
+  (none_given, older, younger) = ("Add Jo.", "Add Jo, born 1/2/1960.", "Add Jo, born 1/2/1995.")
+  report = report_of([
+    (9, "{older}"),
+    (4, "{none_given}"),
+    (5, "Add Jo (1 February 1960)."),
+    (6, "{younger}\n> {older}"),
+    (7, "> {younger}"),
+    (8, "{none_given}"),
+  ])
+  expect report.starts_with("Read 6 messages: 1 endorsement, 0 to look at.")
+  expect report.lines().filter(line => line.starts_with("  Check")) == [
+    "  Check      #1 may be a different change: \"{older}\"",
+    "  Check      #4 may be a different change: \"{younger}\"",
+  ]
+}
+
+test "a resend in other words, or with other dates than a birth's, isn't a different change" {
+  (first, second) = each(
+    ("Add my son Jo as a driver", "Can our son Jo be added as a driver"),
+    ("Add Jo as a driver on Acme's policy", "Add Jo as a driver to Acme's policy"),
+    ("Add Jo as a main driver", "Can Jo be added as the main driver"),
+    ("Add Jo until 1 May", "Add Jo until 1 June"),
+    ("Add Jo, passed 1 May 1990", "Add Jo, born 1 May 1970"),
+    ("Add Jo today, to start on 1 May", "Add Jo today, to start on 1 May"),
+    ("Add the Ford van", "Add the Ford vehicle"),
+  )
+  expect is_one_with_no_check(report_of([(4, "{first}"), (5, "{second}")]))
+}
