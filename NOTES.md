@@ -27,6 +27,8 @@
 5. Stripping quotes only removes a line that's marked as quoted or sits below a forward marker.
 6. Two requests that change something to different values are never listed as one.
 7. The last day of a period of cover is never listed as the day that it starts.
+8. Two requests with different drivers' names or birth dates are never listed as one with no Check
+   line.
 
 ## Other rules
 **The book**
@@ -95,6 +97,15 @@
   in the order that the file first asks for them.
 - Two requests are the same if they name the same change to the same policy. In doubt they're listed
   apart, since a handler can see a double in the list, but can't see a change that was merged away.
+- A resend is marked as "may be a different change" if it and an earlier request of its entry give
+  different birth dates or, with no registration, different kinds of vehicle (van, car, lorry or
+  truck, motorbike or motorcycle). So is one with another small word where a name would be, as in
+  "add an nguyen" and "add my nguyen". A quote is marked only if it's the first to give that.
+- If one message has two such requests, the second is shown, unless it's only quoted and some
+  message makes it.
+- A birth date is one that's called so, or a date 15 or more years back that stands by itself ("Jo
+  Roe (12/05/1990)"). A driver's request with none takes those in the sentences around it, as far as
+  the next request on either side.
 - A request that's only ever seen in a quote or a forward makes no endorsement, and is reported.
 - A request that's made again after it was undone is still a repeat, and is marked for checking.
   A second raise, or any change with the same verb, doesn't undo one that asks for an earlier day.

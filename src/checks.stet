@@ -3,13 +3,15 @@ import time { Date }
 import ./book { Policy }
 import ./endorsements { Endorsement, Mention }
 import ./requests { Request }
+import ./traits { Traits }
 import ./vocabulary { Topic }
 
 // Each `number` is a message's.
 pub type Check =
-  | no_details                            // So different requests may have been grouped.
-  | other_date(number: Int, date: Date?)  // A repeat asks for it, and it's none if it's unclear.
-  | asked_again(number: Int, after: Int)  // A repeat follows a change that may have undone it.
+  | no_details                              // So different requests may have been grouped.
+  | other_date(number: Int, date: Date?)    // A repeat asks for it, and it's none if it's unclear.
+  | asked_again(number: Int, after: Int)    // A repeat follows a change that may have undone it.
+  | may_differ(number: Int, wording: Text)  // A repeat has another birth date, name or kind.
   | flagged(number: Int)
 
 // Returns the checks for each endorsement. They have to be in the order that they were first asked
@@ -50,8 +52,13 @@ fn checks_for(endorsement: Endorsement, next: read Mention?, flagged: Set<Int>) 
   if first.request.change.details.is_empty() { checks.push(:no_details) }
   if flagged.has(first.number) { checks.push(:flagged(first.number)) }
 
+  earliest = earliest_by_traits([first] + endorsement.repeats)
   for repeat in endorsement.repeats {
     if flagged.has(repeat.number) { checks.push(:flagged(repeat.number)) }
+    if may_differ(repeat, earliest) {
+      checks.push(:may_differ(repeat.number, repeat.request.wording))
+    }
+
     if repeat.is_quoted { continue }
 
     match repeat.request.asked {
@@ -71,4 +78,24 @@ fn checks_for(endorsement: Endorsement, next: read Mention?, flagged: Set<Int>) 
   }
 
   checks
+}
+
+// Few mentions have traits of their own, so each needn't be compared with all before it.
+fn earliest_by_traits(mentions: [Mention]) -> Map<Traits, Mention> {
+  var earliest = Map<Traits, Mention>()
+  for mention in mentions {
+    given = mention.request.traits
+    if earliest.get(given) is some(first) and not mention.is_before(first) { continue }
+    earliest[given] = mention
+  }
+
+  earliest
+}
+
+// A quote is only pointed out if it's the first with its traits.
+fn may_differ(repeat: Mention, earliest: Map<Traits, Mention>) -> Bool {
+  given = repeat.request.traits
+  is_old_quote = repeat.is_quoted and earliest.get(given) is some(first) and first.is_before(repeat)
+  not is_old_quote
+    and earliest.any((other, first) => first.is_before(repeat) and given.differs(other))
 }

@@ -20,6 +20,7 @@ pub data Phrase {
   date: Date?,               // None for "31 February" or "from renewal", which name no day.
   is_relative: Bool,         // As "today" is.
   is_between: Bool = false,  // "between 1 March and 5 March" starts on its first day.
+  birth: Text? = none,       // Its one spelling, if it's a birth date.
   end: Int,                  // The position of the first word after it.
 }
 
@@ -55,12 +56,26 @@ pub fn read_at(text: [Text], at: Int, calendar: Calendar) -> Phrase? {
 
   // As in "add Jo Roe (12/05/1990)".
   is_long_past = phrase.date is some(date) and time.days_between(date, calendar.today) > 366
-  if phrase.role == :plain and is_long_past {
-    Phrase { ..phrase, role: :unrelated }
-  } else {
-    phrase
-  }
+  role = if phrase.role == :plain and is_long_past { Role.unrelated } else { phrase.role }
+  Phrase { ..phrase, role, birth: birth_at(text, at, phrase, calendar.today) }
 }
+
+// No one younger is a driver.
+const min_driver_age = 15
+
+// A birth date is called one, or else stands by itself and is long ago.
+fn birth_at(text: [Text], at: Int, phrase: Phrase, today: Date) -> Text? {
+  if phrase.role == :start { return none }
+  from = min(past_lead_in(text, at), phrase.end)
+  is_long_ago = phrase.date is some(date) and today.year - date.year >= min_driver_age
+  is_birth = text[at..from].any(word => says_birth(word))
+    or (word_at(text, at - 1) == "in" and says_birth(word_at(text, at - 2)))
+    or (is_long_ago and (from == at or text[..at].last_items(6).any(word => says_birth(word))))
+  if not is_birth { return none }
+  if phrase.date is some(date) { "{date}" } else { text[from..phrase.end].join(" ") }
+}
+
+pub fn says_birth(word: Str) -> Bool { word is "born" | "dob" | "birth" | "birthday" }
 
 fn read_as_written(text: [Text], at: Int, calendar: Calendar) -> Phrase? {
   (role, from) = lead_in(text, at)
@@ -351,8 +366,10 @@ fn day_number(word: Str) -> Int? {
   )
 }
 
+pub fn is_weekday(word: Str) -> Bool { weekday(word) is not none }
+
 pub fn names_day_or_month(word: Str) -> Bool {
-  weekday(word) is not none or month_named(word) is not none or is_season(word)
+  is_weekday(word) or month_named(word) is not none or is_season(word)
 }
 
 table month_named(word: Str) -> Int? {

@@ -7,6 +7,7 @@ import ./mail { Heading, Mail }
 import ./quotes
 import ./requests { Doubt, Findings, Request, Surroundings }
 import ./terms { Term }
+import ./traits { Traits }
 import ./vocabulary
 import ./words
 
@@ -20,6 +21,7 @@ pub data Message {
   quoted: List<Request> = [],
   doubts: List<Doubt> = [],
   quoted_paperwork: List<Doubt> = [],
+  quoted_lookalikes: List<Request> = [],  // Each has another's change, and traits of its own.
 }
 
 // Each message's number is its place in the mailbox, from 1, so no two can be mixed up.
@@ -255,10 +257,28 @@ fn Message.add(edit self, own: Findings, quoted: Findings) {
     @quoted.push(request)
   }
 
+  for request in lookalikes(own.requests, @own) {
+    doubts.add(Doubt { reason: :unread, wording: request.wording })
+  }
+
+  @quoted_lookalikes = lookalikes(quoted.requests, @own + @quoted)
+
   // The rest of a quote's doubts belong to the message that it came from.
   doubts.extend(quoted.doubts.filter(doubt => doubt.reason == :no_single_policy))
   @doubts = doubts.keys()
   @quoted_paperwork = Set.of(quoted.paperwork).keys()
+}
+
+// Returns those that were taken for a request that's kept, and have a birth date or another trait
+// that it hasn't.
+fn lookalikes(found: [Request], kept: [Request]) -> List<Request> {
+  marked = found.filter(request => request.traits != Traits {})
+  if marked.is_empty() { return [] }
+  traits_of = Map.of(kept, request => ((request.policy, request.change), request.traits))
+  marked.filter(
+    request => traits_of.get((request.policy, request.change)) is some(other)
+      and other != request.traits
+  )
 }
 
 // The message has these findings as its sender's own, and no other requests. Each request is there

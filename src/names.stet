@@ -115,7 +115,7 @@ fn Sentence.is_plain_name(self, at: Int) -> Bool {
 
 // `following` counts the words of a name that come straight after this one.
 fn Sentence.is_small_name(self, at: Int, part: Part, following: Int) -> Bool {
-  (word, next) = (@said[at][..], word_at(@said, at + 1))
+  word = @said[at]
   if not is_small(word) { return false }
 
   // Any word has a capital here, and "Can Jo be added" is a question.
@@ -126,10 +126,13 @@ fn Sentence.is_small_name(self, at: Int, part: Part, following: Int) -> Bool {
   if following > 0 { return part.has_driver or vocabulary.is_also_a_name(word) }
 
   // "Minh Do as a driver", but not "Jo Roe On MOT-1001".
-  vocabulary.is_also_a_name(word)
-    and (next is "" | "," | "and" | "with" | "needs" | "should" | "is" | "has"
-      or vocabulary.is_preposition(next)
-      or vocabulary.action_done(next) is not none)
+  vocabulary.is_also_a_name(word) and may_follow_name(word_at(@said, at + 1))
+}
+
+fn may_follow_name(word: Str) -> Bool {
+  word is "" | "," | "and" | "with" | "needs" | "should" | "is" | "has"
+    or vocabulary.is_preposition(word)
+    or vocabulary.action_done(word) is not none
 }
 
 fn Sentence.is_day_name(self, at: Int, part: Part, following: Int, first_named_at: Int) -> Bool {
@@ -158,4 +161,47 @@ fn Sentence.is_day_name(self, at: Int, part: Part, following: Int, first_named_a
     or next == "as"
     or end == part.cue
     or vocabulary.action_done(next) is not none
+}
+
+// Returns the small words and weekdays that stand where a name's would, and weren't taken for one,
+// as in "add an nguyen" and "ADD MINH DO AS A DRIVER". The words come from `split`.
+pub fn doubtful_words(said: [Text], placed: Placed) -> List<Text> {
+  sentence = Sentence { said, placed, capitals: Set() }
+
+  // With no other date, another weekday is pointed out as another date.
+  has_other_date = placed.terms.count(term => term is :date(_)) > 1
+  var found = List<Text>()
+  for at, word in said {
+    is_doubtful = if vocabulary.is_also_a_name(word) or word is "a" | "i" {
+      sentence.may_be_small_name(at)
+    } else {
+      has_other_date and dates.is_weekday(word) and sentence.may_be_day_name(at)
+    }
+
+    if is_doubtful { found.push_unique(word) }
+  }
+
+  found
+}
+
+fn Sentence.is_detail(self, at: Int) -> Bool {
+  0 <= at < @said.size
+    and @placed.terms[@term_at(at)] is :word(_) | :name(_)
+    and changes.detail(@placed.terms[@term_at(at)]) is not none
+}
+
+fn Sentence.may_be_small_name(self, at: Int) -> Bool {
+  word = @said[at]
+  if @is_detail(at - 1) and may_follow_name(word_at(@said, at + 1)) { return true }
+  if not @is_detail(at + 1) or (at == 0 and word is "can" | "will") { return false }
+
+  // These have a job of their own in "as a main driver" and "add Jo to Acme's policy".
+  not (vocabulary.is_preposition(word) or word is "a" | "i")
+    or vocabulary.action_of(word_at(@said, at - 1)) is not none
+    or (@is_detail(at - 1) and word_at(@said, at + 2) == "as")
+}
+
+fn Sentence.may_be_day_name(self, at: Int) -> Bool {
+  @is_detail(at - 1)
+    or (@is_detail(at + 1) and word_at(@said, at - 1) is not ("on" | "from" | "next" | "this"))
 }

@@ -52,8 +52,9 @@ pub fn drop_last_days(
   dashes = words.positions_after(source.text, [" - ", " – ", "—", " -- "])
   var has_last_day = false
   for at in 0..sentence.size {
-    :date(phrase) = sentence[at] else continue
-    if phrase.date is none { continue }
+    :date(found) = sentence[at] else continue
+    if found.date is none { continue }
+    phrase = copy found
     (said, start) = (source.said, source.starts[at])
     end = source.starts.get(at + 1) else said.size
     is_end = phrase.role == :plain and follows_end_word(said, start)

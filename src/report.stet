@@ -73,6 +73,7 @@ fn advise(check: Check) -> Text {
     :other_date(number, none) => "#{number} asks for a date that's unclear."
     :asked_again(number, after) =>
       "#{number} may be a new request, as it follows the change in #{after}."
+    :may_differ(number, wording) => "#{number} may be a different change: \"{wording}\""
     :flagged(number) => "#{number} is listed under TO LOOK AT."
   }
 }

@@ -385,11 +385,21 @@ test "nor are those whose birth dates name no whole day" {
   layout = each("Add John Smith, born _.", "Add John Smith as a driver. He was born _.")
   (first, second) = each(
     ("in 1960", "in 1995"),
-    ("in March 1960", "in June 1960"),
     ("12 March 60", "12 March 95"),
     ("30 February 1960", "31 February 1960"),
   )
   expect_told_apart(layout.replace("_", first), layout.replace("_", second))
+}
+
+// "In March" is also read as timing, so even a plain repeat has a Check line of another kind.
+test "a month of birth tells drivers apart" {
+  layout = each("Add John Smith, born _.", "Add John Smith as a driver. He was born _.")
+  (month, mark) = (each("March", "June"), each("", "> "))
+  report = report_of([
+    (4, layout.replace("_", "in March 1960")),
+    (5, mark + layout.replace("_", "in {month} 1960")),
+  ])
+  expect report.contains("#2 may be a different change") == (month == "June")
 }
 
 test "drivers with different names are never one entry with no Check line, in any case" {

@@ -14,12 +14,19 @@ import ./periods
 import ./remarks { Anchors }
 import ./sentences
 import ./terms { Term }
+import ./traits { Traits }
 import ./values
 import ./vocabulary { Action }
 import ./words
 
 // `wording` is the sentence that asks.
-pub data Request { policy: Policy, change: Change, asked: Asked, wording: Text }
+pub data Request {
+  policy: Policy,
+  change: Change,
+  asked: Asked,
+  wording: Text,
+  traits: Traits = Traits {},
+}
 
 // A sentence that a person has to read.
 pub data Doubt { reason: Reason, wording: Text }
@@ -60,16 +67,24 @@ pub fn read(lines: [Str], book: Book, calendar: Calendar, around: Surroundings) 
 
   whole = outside.within(around.subject + all_terms, loose_dates)
 
-  var findings = Findings {}, position = 0, dates_lent = Set<Asked>()
+  var findings = Findings {}, position = 0, gap = 0, dates_lent = Set<Asked>()
   near_end = near_ends(paragraphs)
+  births = births_between(paragraphs)
   for paragraph in paragraphs {
     context = whole.within(paragraph.flat_map(sentence => sentence.terms), shared_dates(paragraph))
     for at, sentence in paragraph {
       following = shared_dates(paragraph[at + 1..].first_items(1))
       listed = findings.requests.size
+      var nearby = Traits { names: sentence.doubtful_names }
+      if asks(sentence) {
+        nearby.births = births[gap].union(births[gap + 1]).keys()
+        gap += 1
+      }
+
       findings.add_sentence(
         sentence,
         context.within([], following).within(sentence.terms, sentence.terms),
+        nearby,
         is_near_end: near_end[position],
       )
       position += 1
@@ -98,7 +113,8 @@ type Sentence {
   wording: Text,
   terms: List<Term>,
   clauses: Clauses,
-  names: Set<Text>,           // Only a sentence with several vehicles needs them.
+  names: Set<Text>,  // Only a sentence with several vehicles needs them.
+  doubtful_names: List<Text>,
   has_end: Bool,              // As "keep it until 1 March" has.
   is_shared_date: Bool,       // As "This should start on 1 March" is.
   is_borrowed: Bool = false,  // It has become part of the request beside it.
@@ -137,6 +153,8 @@ fn Sentence.read(text: Str, book: Book, calendar: Calendar, is_near_driver: Bool
   said = names.split(text, book, calendar, is_near_driver)
   placed = values.place(said, book, calendar)
   if vocabulary.is_small_print(said) and not is_about_a_policy(placed.terms) { return none }
+
+  doubtful_names = names.doubtful_words(said, placed)
 
   // The clauses show which timing is the request's, and are then cut again to take that in.
   var found = take placed.terms
@@ -183,6 +201,7 @@ fn Sentence.read(text: Str, book: Book, calendar: Calendar, is_near_driver: Bool
     names: if found.count(changes.is_registration) > 1 { lists.names_in(text) } else { Set() },
     terms: found,
     clauses: parts,
+    doubtful_names,
     has_end,
     is_shared_date: parts.asking.is_empty()
       and ((has_start and is_about_change) or said.any(word => speaks_of_all(word))),
@@ -259,6 +278,23 @@ fn near_ends(paragraphs: [List<Sentence>]) -> List<Bool> {
   })
 }
 
+// The birth dates in other sentences before the first request, between each two, and after the
+// last.
+fn births_between(paragraphs: [List<Sentence>]) -> List<Set<Text>> {
+  var gaps = List<Set<Text>>(), births = Set<Text>()
+  for paragraph in paragraphs {
+    for sentence in paragraph {
+      if asks(sentence) {
+        gaps.push(replace(edit births, Set()))
+      } else if not sentence.is_borrowed {
+        births.extend(traits.births_in(sentence.terms))
+      }
+    }
+  }
+
+  gaps + [births]
+}
+
 // Makes one request of "We've bought a van, AB12 CDE. Please add it."
 fn with_details_gathered(take paragraph: List<Sentence>) -> List<Sentence> {
   for at in 0..paragraph.size {
@@ -276,6 +312,8 @@ fn with_details_gathered(take paragraph: List<Sentence>) -> List<Sentence> {
       "{paragraph[min(at, lender)].wording} {paragraph[max(at, lender)].wording}"
     lent_names = paragraph[lender].names.keys()
     paragraph[at].names.extend(lent_names)
+    lent_words = copy paragraph[lender].doubtful_names
+    paragraph[at].doubtful_names += lent_words
     paragraph[lender].is_borrowed = true
   }
 
@@ -369,7 +407,13 @@ fn points_at_reference(text: [Term], action: Action) -> Bool {
   false
 }
 
-fn Findings.add_sentence(edit self, sentence: Sentence, context: Context, is_near_end: Bool) {
+fn Findings.add_sentence(
+  edit self,
+  sentence: Sentence,
+  context: Context,
+  nearby: Traits,
+  is_near_end: Bool,
+) {
   has_aside = sentence.terms.any(is_aside)
   listed = sentence.clauses.asking.map(clause => lists.split(clause, sentence.names))
   if listed.any(each => each.has_others) { @doubt(:unread, sentence) }
@@ -393,6 +437,7 @@ fn Findings.add_sentence(edit self, sentence: Sentence, context: Context, is_nea
       continue
     }
 
+    given = traits.of(clause, nearby)
     for named in policies_of(clause, context) {
       policy = named else {
         @doubt(:no_single_policy, sentence)
@@ -401,7 +446,7 @@ fn Findings.add_sentence(edit self, sentence: Sentence, context: Context, is_nea
 
       for (change, own_date) in wanted {
         asked = if own_date == :not_given { shared_date } else { own_date }
-        @requests.push(Request { policy, change, asked, wording: sentence.wording })
+        @requests.push(Request { policy, change, asked, wording: sentence.wording, traits: given })
       }
     }
   }

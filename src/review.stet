@@ -1,8 +1,11 @@
 // Accounts for every message: it's behind an endorsement, or it's flagged for the handler, or both.
+import ./book { Policy }
+import ./changes { Change }
 import ./endorsements { Endorsement, Key, Mention }
 import ./mail { Heading }
 import ./messages { Message }
 import ./requests { Doubt, Request }
+import ./traits { Traits }
 
 pub type Concern =
   | no_policy
@@ -122,9 +125,13 @@ fn flag(mailbox: [Message], strays: [Mention]) -> List<Flagged> {
 
   strays_in = strays.group_by(stray => stray.number)
   shown = Set.of(mailbox.flat_map(message => message.doubts))
+  made = Set.of(
+    mailbox.flat_map(message => message.own.filter(each => each.traits != Traits {}).map(identity))
+  )
+
   var flagged = List<Flagged>()
   for message in mailbox {
-    concerns = concerns_of(message, strays_in.get(message.heading.number) else [], shown)
+    concerns = concerns_of(message, strays_in.get(message.heading.number) else [], shown, made)
     if not concerns.is_empty() { flagged.push(Flagged { heading: message.heading, concerns }) }
   }
 
@@ -193,8 +200,18 @@ fn mentions_of(message: Message) -> List<Mention> {
     + message.quoted.map(request => Mention { number, sent, request, is_quoted: true })
 }
 
+type Identity = (Policy, Change, Traits)
+
+fn identity(request: Request) -> Identity { (request.policy, request.change, request.traits) }
+
 // `shown` has the doubts of every message, so paperwork isn't shown again each time it's quoted.
-fn concerns_of(message: Message, strays: [Mention], shown: Set<Doubt>) -> List<Concern> {
+// `made` does the same for lookalikes.
+fn concerns_of(
+  message: Message,
+  strays: [Mention],
+  shown: Set<Doubt>,
+  made: Set<Identity>,
+) -> List<Concern> {
   claim message.names_policy or result.has(:no_policy)
   claim has_dated_request(message) or result.size > 0
   claim if message.is_damaged { result.has(:damaged) }
@@ -208,6 +225,9 @@ fn concerns_of(message: Message, strays: [Mention], shown: Set<Doubt>) -> List<C
   if message.is_damaged { concerns.push(:damaged) }
   if message.is_unmarked_forward { concerns.push(:unmarked_forward) }
   concerns += strays.map(stray => Concern.only_quoted(stray.request))
+  concerns += message.quoted_lookalikes
+    .filter(request => not made.has(identity(request)))
+    .map(request => Concern.only_quoted(request))
   concerns += message.doubts.map(doubt => Concern.doubt(doubt))
   concerns += message.quoted_paperwork
     .filter(doubt => not shown.has(doubt))

@@ -57,6 +57,14 @@ pub table topic_of(word: Str) -> Topic? {
   else                                         => none
 }
 
+pub table kind_of_vehicle(word: Str) -> Str? {
+  "van" or "vans"             => "van"
+  "car" or "cars"             => "car"
+  "lorry" or "truck"          => "lorry"
+  "motorbike" or "motorcycle" => "motorbike"
+  else                        => none
+}
+
 // These are also used of documents and diaries, as in "please include the invoice".
 pub fn is_everyday_verb(word: Str) -> Bool {
   word is "include" | "included" | "update" | "updated" | "delete" | "deleted" | "correct" | "take"
