@@ -625,3 +625,15 @@ test "a resend with another birth date or kind of vehicle is pointed out" with s
     ]
   })
 }
+
+test "a date whose weekday doesn't fit is unclear" with scenarios {
+  with_tool(() => {
+    (day, expected) = each(
+      ("Monday 2 February", unclear),
+      ("Tuesday 2 February", "2027-02-02, as asked"),
+      ("Fri 16th Jan", unclear),
+      ("Monday 1 February 2027", "2027-02-01, as asked"),
+    )
+    expect effective("Please add AB12 CDE to MOT-1001 from {day}.") == expected
+  })
+}
