@@ -1037,3 +1037,42 @@ test "a capital that's no name's leaves the change and its date as they are" {
   expect found(each("Please add the Ford Van", "Please add the Van Ford"))
     == ["MOT-1001 add vehicle: ford"]
 }
+
+const weekdays = """
+  Monday Mon | Tuesday Tue Tues | Wednesday Wed Weds | Thursday Thu Thur Thurs | Friday Fri
+  Saturday Sat | Sunday Sun
+  """
+
+test "a weekday beside a date leaves it as it is if it fits, and else makes it unclear" {
+  // In February 2027, the first seven days are Monday to Sunday.
+  (day, named) = (each(1..=7), each(1..=7))
+  for name in all_of(weekdays)[named - 1].words() {
+    for layout in all_of("""
+      _ # February | _, the #th of Feb 2027 | _ Feb # | _ 0#/02/2027 | # February (_) | # February, _
+      _ morning, # February
+      """) {
+      for lead in ["from", "on"] {
+        body = "Please add AB12 CDE {lead} {layout.replace("_", name).replace("#", "{day}")}."
+
+        // "From Sat" is unclear whatever follows it.
+        is_vague = name is "Sat" | "Sun" and lead == "from" and layout.starts_with("_")
+        expected = if day == named and not is_vague { day_in_2027(2, day) } else { :unclear }
+        expect (body, dates_asked(body)) == (body, [expected])
+      }
+    }
+  }
+}
+
+test "today and tomorrow have to fit their weekday too" {
+  expect date_asked("Add AB12 CDE from {each("tomorrow (Monday)", "today, Friday")}") == "?"
+  expect date_asked("Add AB12 CDE from tomorrow (Friday)") == "2027-01-08"
+}
+
+test "a weekday that's about something else leaves the date alone" {
+  rest = one_of("""
+    , Tuesday to Friday only | , Saturday and Sunday | to Friday 5 February | - Friday 5 February
+    and confirm by Friday | , Friday is my day off
+    """)
+  expect date_asked("Add AB12 CDE from 1 February {rest}") == "2027-02-01"
+  expect date_asked("Add AB12 CDE, bought on Friday, on 1 February") == "2027-02-01"
+}
