@@ -7,8 +7,6 @@
   taken to have one, so "remove it today but keep it covered until 31 January" is listed for today.
 - Is a request that depends on the price a request? "If it's under £50, please add the van" and "Can
   I add the van and what would it cost?" are both listed, with no warning.
-- Should a weekday that doesn't fit its date be unclear? "Monday 2 February" is listed for the 2nd,
-  which in 2027 is a Tuesday. And "add Sunday Okafor" is listed as "okafor", from next Sunday.
 - Should a mailbox that stops in the middle of a line be reported as damaged? Its last message is
   read as far as it goes, so a date that's cut off gives the message's date.
 - May a book's cell run over several lines? Each line is taken for a policy's, so an address's
@@ -128,6 +126,8 @@
   one, is marked for the handler to check.
 - A date with no year is the next such day, unless there was one in the 90 days before the message.
   "Monday" and "next Monday" are both the first Monday after the message.
+- A date is unclear if the weekday just before or after it doesn't fit: "Monday 2 February" in 2027,
+  "2 February (Monday)", "tomorrow (Monday)".
 - A number after a day that may or may not be its year makes the date unclear: "1 February, 2019
   model". A two-digit year that would be over ten years ahead is in the 1900s.
 - Timing that isn't read in full as one day is listed as unclear: "from renewal", "31 February",

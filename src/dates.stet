@@ -120,15 +120,55 @@ fn period_between(text: [Text], at: Int, calendar: Calendar) -> Phrase? {
 }
 
 fn one_day(text: [Text], from: Int, calendar: Calendar, role: Role) -> Phrase? {
-  // In "Monday the 1st of March", the weekday adds nothing.
-  if weekday(word_at(text, from)) is not none or word_at(text, from) is "today" | "tomorrow" {
-    for skipped in 1..=3 {
-      if calendar_date(text, from + skipped, calendar, role) is some(phrase) { return phrase }
-      if word_at(text, from + skipped) is not ("," | "the") { break }
+  // In "Monday the 1st of March", the weekday only has to fit.
+  first = word_at(text, from)
+  if is_weekday(first) or first is "today" | "tomorrow" {
+    for at in from + 1..=from + 3 {
+      if calendar_date(text, at, calendar, role) is some(phrase) {
+        return checked(phrase, text, at)
+      }
+
+      if not follows_weekday(word_at(text, at)) { break }
     }
   }
 
-  calendar_date(text, from, calendar, role) else relative_date(text, from, calendar.today, role)
+  phrase = try (calendar_date(text, from, calendar, role)
+    else relative_date(text, from, calendar.today, role))
+  if phrase.is_relative and first is not ("today" | "tomorrow") { return phrase }
+  checked(phrase, text, from)
+}
+
+fn follows_weekday(word: Str) -> Bool {
+  word is "," | "the" | "morning" | "afternoon" | "evening" | "night"
+}
+
+// The phrase's day begins at this word. It names none if the weekday on either side doesn't fit.
+fn checked(phrase: Phrase, text: [Text], at: Int) -> Phrase {
+  date = phrase.date else return phrase
+  before = text[..at].last_items(3).last_where(word => not follows_weekday(word)) else ""
+  named = [
+    if phrase.is_relative { none } else { any_weekday(before) },
+    weekday_after(text, phrase.end),
+  ]
+  fits = named.all(day => day is none or day == date.weekday())
+  if fits { phrase } else { Phrase { ..phrase, date: none } }
+}
+
+// The weekday of "2 February (Monday)", but not of "1 February, Tuesday to Friday only".
+fn weekday_after(text: [Text], end: Int) -> Int? {
+  at = if word_at(text, end) == "," { end + 1 } else { end }
+  stands_alone = word_at(text, at + 1) is "" | "," | "and" | "to" | "until" | "please" | "thanks"
+    and any_weekday(word_at(text, at + 2)) is none
+  if stands_alone { any_weekday(word_at(text, at)) } else { none }
+}
+
+// These short forms are only known beside a date, since they may be other words or names.
+table any_weekday(word: Str) -> Int? {
+  "weds" => 3
+  "thur" => 4
+  "sat"  => 6
+  "sun"  => 7
+  else   => weekday(word)
 }
 
 // Returns where the date itself begins, in a phrase that begins at this word.
