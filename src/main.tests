@@ -637,3 +637,22 @@ test "a date whose weekday doesn't fit is unclear" with scenarios {
     expect effective("Please add AB12 CDE to MOT-1001 from {day}.") == expected
   })
 }
+
+// The endorsements of an HTML message, each with its date and its sentence.
+fn html_report(body: Str) -> List<Text> {
+  report_on(letter(4, "Van\nContent-Type: text/html", body))
+    .lines()
+    .filter(line => line != "" and line != "ENDORSEMENTS" and not line.starts_with("  First"))
+    .map(line => line.words().list().join(" "))
+}
+
+test "text that's struck out isn't read" with scenarios {
+  with_tool(() => {
+    (read, van) = ("Read 1 message: 1 endorsement, 0 to look at.", "MOT-1001 add vehicle: AB12CDE")
+    add = "Please add AB12 CDE to MOT-1001 from"
+    expect html_report("<p>{add} <del>1 February</del> 8 February.</p>")
+      == [read, van, "Effective 2027-02-08, as asked", "Request \"{add} 8 February.\""]
+    expect html_report("<p>Please add <s>XY34 ZZZ</s> AB12 CDE to MOT-1001.</p>")
+      == [read, van, "Effective {day_sent}", "Request \"{add_van}\""]
+  })
+}
