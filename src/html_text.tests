@@ -15,3 +15,31 @@ test "every line of a blockquote is marked as quoted" {
     == "Yes\n> A\n> B\n>> C\n> D\nNo\n"
   expect convert("</blockquote>Yes<blockquote>A") == "Yes\n> A\n"
 }
+
+const page_pieces: List<Text> = [
+  "Add", " a van ", ".", "<b>it</b>", "<br>", "<p>Ann</p>", "<div>Lee</div>",
+  "<ul><li>Jo</li></ul>", "<blockquote>Al</blockquote>",
+  "<table><tr><td>Reg</td><td>X</td></tr></table>",
+]
+
+fn page_of(picks: [u8]) -> Text {
+  picks.map(pick => page_pieces[Int(pick) % page_pieces.size]).join("")
+}
+
+test "nothing in a struck element is read, and all that's around it is" (
+  before: List<u8>,
+  struck: List<u8>,
+  after: List<u8>,
+) {
+  (outer, inner) = (each("s", "strike", "DEL"), each("s", "del"))
+  gone = "<{outer} class=x><{inner}>old</{inner}>{page_of(struck)} old</{outer}>"
+  expect convert("{page_of(before)} {gone} {page_of(after)}").words().list()
+    == convert("{page_of(before)} {page_of(after)}").words().list()
+}
+
+test "a line or an item that's all struck out leaves no gap and no dash" {
+  expect convert("A<br><s>B</s><br>C<br><br>D") == "A\nC\n\nD\n"
+  expect convert("<ul><li>A<li><s>B</s></ul>Thanks") == "- A\nThanks\n"
+  expect convert("<div>A</div><div><s>B</s></div><div><br></div>C") == "A\n\nC\n"
+  expect convert("</s>A<s/> <span>B</span> <strong>C</strong><s>D") == "A B C\n"
+}
