@@ -35,6 +35,9 @@
 - Numbers match in any case, and with spaces, hyphens, slashes or nothing between their parts, but
   never inside a longer number.
 
+**HTML**
+- Text in an s, strike or del element isn't read, and a line that has no other leaves no gap.
+
 **Quotes and forwards**
 - A line is quoted if it begins with `>`, after any spaces, tabs or non-breaking spaces, or is
   inside an HTML blockquote.
