@@ -656,3 +656,21 @@ test "text that's struck out isn't read" with scenarios {
       == [read, van, "Effective {day_sent}", "Request \"{add_van}\""]
   })
 }
+
+test "a table with a paragraph in each cell lists its vehicles" with scenarios {
+  with_tool(() => {
+    add = "Please add these vans to MOT-1001 from 1 February:"
+    rows = "<tr><td><p>Ford Transit</p></td><td><p>AB13 CDE</p></td></tr>"
+      + "<tr><td><p>Ford Ranger</p></td><td><p>AB14 CDE</p></td></tr>"
+    request = "Request \"{add} Ford Transit AB13 CDE Ford Ranger AB14 CDE\""
+    expect html_report("<p>{add}</p><table>{rows}</table>") == [
+      "Read 1 message: 2 endorsements, 0 to look at.",
+      "MOT-1001 add vehicle: AB13CDE",
+      "Effective 2027-02-01, as asked",
+      request,
+      "MOT-1001 add vehicle: AB14CDE",
+      "Effective 2027-02-01, as asked",
+      request,
+    ]
+  })
+}
