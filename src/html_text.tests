@@ -43,3 +43,32 @@ test "a line or an item that's all struck out leaves no gap and no dash" {
   expect convert("<div>A</div><div><s>B</s></div><div><br></div>C") == "A\n\nC\n"
   expect convert("</s>A<s/> <span>B</span> <strong>C</strong><s>D") == "A B C\n"
 }
+
+const cell_texts = ["Ford", "", "&nbsp;", "<b>AB12</b> CDE", "A<br>B", "<s>old</s>", "<div>C</div>"]
+
+data Cell { pick: u8, has_paragraph: Bool }
+
+test "a table is read the same with a paragraph in any of its cells" (rows: List<List<Cell>>) {
+  (open, close) = each(("<td>", "</td>"), ("<TH class=a>\n ", "\n</TH>"), ("<td>", ""))
+  paragraph_end = each("</p>", "<o:p></o:p></p> ", "")
+  var with_paragraphs = "", without = ""
+  for row in rows {
+    with_paragraphs.add("<tr>")
+    without.add("<tr>")
+    for cell in row {
+      text = cell_texts[Int(cell.pick) % cell_texts.size]
+      content = if cell.has_paragraph { "<p class=b>{text}{paragraph_end}" } else { "{text}" }
+      with_paragraphs.add(open + content + close)
+      without.add(open + text + close)
+    }
+  }
+
+  page = each("<p>Add:</p><table>_</table><p>Ann</p>", "<table><tr><td>Hi<table>_</table></table>")
+  expect convert(page.replace("_", with_paragraphs)) == convert(page.replace("_", without))
+}
+
+test "a whole letter in one cell keeps its paragraphs" {
+  letter = each("<p>Hi</p><p>Add Jo</p>", "Hi<p>Add Jo</p>", "<p>Hi</p>Add Jo", "<p>Hi<p>Add Jo")
+  expect convert("<table><tr><td>{letter}</td></tr></table>").trim_end()
+    == convert(letter).trim_end()
+}
