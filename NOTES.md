@@ -37,6 +37,8 @@
 
 **HTML**
 - Text in an s, strike or del element isn't read, and a line that has no other leaves no gap.
+- A paragraph that's all of a table's cell is read as just its text. A cell with more keeps its
+  paragraphs.
 
 **Quotes and forwards**
 - A line is quoted if it begins with `>`, after any spaces, tabs or non-breaking spaces, or is

@@ -4,8 +4,11 @@ import html
 // What's inside a blockquote gets a quote mark, a list's items get a dash, and what's struck out
 // is left out.
 pub fn convert(source: Str) -> Text {
-  var page = Page {}
+  var page = Page {}, position = 0
+  ignored = lone_paragraph_tags(source)
   for token in html.tokenizer(source) {
+    position += 1
+    if ignored.has(position) { continue }
     match token {
       :start(tag) => if not (tag.is_self_closing and role(tag.name) == :struck) {
         page.open(tag.name)
@@ -19,6 +22,43 @@ pub fn convert(source: Str) -> Text {
   page.end_line()
   page.done
 }
+
+// What a table's cell has had so far. `start` and `end` are the positions of its paragraph's tags.
+type CellContent = nothing | open_paragraph(start: Int) | paragraph(start: Int, end: Int) | other
+
+// Returns the positions, from 1, of the tags of each paragraph that's all of a cell. A cell with
+// more may be a whole letter, whose paragraphs matter.
+fn lone_paragraph_tags(source: Str) -> Set<Int> {
+  var tags = Set<Int>(), cell = CellContent.other, position = 0
+  for token in html.tokenizer(source) {
+    position += 1
+    (name, is_start) = match token {
+      :start(tag) => (tag.name[..], true)
+      :end(name) => (name[..], false)
+      :text(text) if cell is not :open_paragraph(_) and not text.chars.all(is_space) => {
+        cell = :other
+        continue
+      }
+      :text(_) | :comment(_) => continue
+    }
+
+    match (name, is_start, cell) {
+      ("p", true, :nothing) => cell = :open_paragraph(position)
+      ("p", false, :open_paragraph(start)) => cell = :paragraph(start, position)
+      ("p", _, _) | ("table", true, _) => cell = :other
+      ("td" | "th" | "tr" | "table", _, _) => {
+        if cell is :open_paragraph(start) { tags.add(start) }
+        if cell is :paragraph(start, end) { tags.extend([start, end]) }
+        cell = if is_start and name != "tr" { :nothing } else { :other }
+      }
+      else => {}
+    }
+  }
+
+  tags
+}
+
+fn is_space(char: Char) -> Bool { char.is_space() or char == '\u{a0}' }
 
 type Role =
   | hidden
@@ -109,7 +149,7 @@ fn Page.add_text(edit self, text: Str) {
   for char in text.chars {
     if char == '\n' and @is_preformatted {
       @break_line()
-    } else if char.is_space() or char == '\u{a0}' {
+    } else if is_space(char) {
       @add_space()
     } else {
       @line.push_char(char)
