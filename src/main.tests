@@ -674,3 +674,26 @@ test "a table with a paragraph in each cell lists its vehicles" with scenarios {
     ]
   })
 }
+
+test "a book may have addresses of several lines" with scenarios {
+  with_tool(() => {
+    write_file(
+      "book",
+      """
+        Policy,Client,Address
+        MOT-1001,Acme Deliveries,"Unit 4, ""The Yard""
+        12 High St
+        Leeds"
+        HOM-2002,Priya Shah,"3 Elm Road
+        LS1 4AB"
+
+        """,
+    )
+    expect outcome([add_van, "Please change the address on HOM-2002 to 12 High St."])
+      == ["HOM-2002 change address: 12 high street", "MOT-1001 add vehicle: AB12CDE"]
+
+    write_file("book", "MOT-1001,Acme\nHOM-2002,\"3 Elm Road\nLS1 4AB\n")
+    message = "endorsements: line 2 of the book has a quote that's never closed\n"
+    expect run_command("book mbox") == CommandResult { exit_code: 2, stderr: message }
+  })
+}
