@@ -39,3 +39,41 @@ test "a mistyped number resembles the book's" {
   expect book.resembles("mot-9999") and book.resembles("mot1010")
   expect not book.resembles("ab12") and not book.resembles("250000")
 }
+
+// Any of these would pass for a policy, or be refused, if it began a row.
+const cell_pieces = [
+  "12 High St", "Leeds", "B-7", "\n", "\r\n", "\n\n", "\"", ",", ";", "\t", "#", " ",
+]
+
+data Entry { is_number_quoted: Bool, is_commented_out: Bool, cells: List<List<u8>> }
+
+fn written(picks: [u8]) -> Text {
+  cell = picks.map(pick => cell_pieces[Int(pick) % cell_pieces.size]).join("")
+  needs_quotes = cell.trim_start().starts_with("\"") or cell.bytes.any(byte => ",;\t\n".has(byte))
+  if needs_quotes { "\"{cell.replace("\"", "\"\"")}\"" } else { cell }
+}
+
+test "the policies are just the first cells of the rows, whatever the other cells hold" (
+  entries: List<Entry>,
+) {
+  (separator, line_end) = (each(",", ", ", ";", "\t"), each("\n", "\r\n"))
+  var text = "\u{feff}\"Policy\nnumber\"{line_end}A-0", expected: List<Policy> = ["A-0"]
+  for at, entry in entries {
+    number = "A-{at + 1}"
+    first = if entry.is_number_quoted { "\"{number}\"" } else { number }
+    text.add(line_end + (if entry.is_commented_out { "#{number}" } else { first }))
+    for picks in entry.cells { text.add(separator + written(picks)) }
+    if not entry.is_commented_out { expected.push(number) }
+  }
+
+  expect Set.of(Book.parse(text).policies).keys() == expected
+}
+
+test "a quote that doesn't begin a cell, or is left open in a comment, takes in no more lines" {
+  line = each("C-3,5\" pipes", "C-3,\"Al\" and \"Di", "# from \"Acme", "# see,\"Ann")
+  expect named("{line}\nA-1,{each("Acme", "\"Acme\"")}\nB-2", "a-1 b-2") == ["A-1", "B-2"]
+}
+
+test "a line is named by its place in the file, however many lines the rows above it have" {
+  expect Book.parse("A-1,\"1\n2\"\n\nAcme,B-2") fails :not_a_policy(4)
+}
