@@ -9,8 +9,6 @@
   I add the van and what would it cost?" are both listed, with no warning.
 - Should a mailbox that stops in the middle of a line be reported as damaged? Its last message is
   read as far as it goes, so a date that's cut off gives the message's date.
-- May a book's cell run over several lines? Each line is taken for a policy's, so an address's
-  "12 High St" becomes one.
 
 ## Rules that must always hold
 1. Text in a quoted reply or a forwarded block never creates an endorsement, wherever its marker's
@@ -27,11 +25,15 @@
 7. The last day of a period of cover is never listed as the day that it starts.
 8. Two requests with different drivers' names or birth dates are never listed as one with no Check
    line.
+9. Only the first cell of a row of the book is ever a policy.
 
 ## Other rules
 **The book**
-- A line's number ends at its first comma, semicolon or tab. Blank lines and `#` lines are skipped.
-- A number has to have a digit. A first line without one is a heading, and any other is an error.
+- A cell ends at a comma, a semicolon, a tab or a line end. Blank rows and `#` rows are skipped.
+- A cell that begins with a double quote, after any spaces, runs to its closing one, over any line
+  ends. A doubled quote doesn't close it. If nothing does, the book is refused, with the line where
+  the cell began. In a `#` row, a quote that doesn't close at a cell's end is just text.
+- A number has to have a digit. A first row without one is a heading, and any other is an error.
 - Numbers match in any case, and with spaces, hyphens, slashes or nothing between their parts, but
   never inside a longer number.
 

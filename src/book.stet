@@ -1,5 +1,6 @@
 // The policies on the broker's book, and the search for their numbers.
 import extra/multi_search
+import ./rows { Row }
 import ./words
 
 // A policy's number, as the book spells it.
@@ -57,47 +58,43 @@ Problem is Shown {
   }
 }
 
-const column_separators = ascii_set(",;\t")
-const padding = ascii_set(" \t\"")
 const joiners = ascii_set(" -/")
 
-// Reads a policy number from the start of each line, so a spreadsheet's export will do.
-pub fn Book.parse(text: Str) -> Book {
+// Reads a policy number from the start of each row, so a spreadsheet's export will do.
+pub fn Book.parse(text: Str) -> Book { Book.of(rows.split(text)) }
+
+fn Book.of(entries: [Row]) -> Book {
+  // Only the first cell of a row is ever a policy.
   claim if succeeds {
     every policy in result.policies {
-      any line in text.lines() { is_entry(line) and policy == first_column(line) }
+      any row in entries { has_number(row) and policy == row.first_cell }
     }
   }
 
   // Each number on the book is searched for.
   claim if succeeds {
-    every line in text.lines() {
-      if is_entry(line) { result.needles.has(" " + in_words(first_column(line)) + " ") }
+    every row in entries {
+      if has_number(row) { result.needles.has(" " + in_words(row.first_cell) + " ") }
     }
   }
 
-  var listed = List<Policy>(), may_be_heading = true
-  for index, line in text.lines() {
+  var listed = List<Policy>()
+  for index, row in entries {
     invariant every policy in listed {
-      any each in text.lines() { is_entry(each) and policy == first_column(each) }
+      any each in entries { has_number(each) and policy == each.first_cell }
     }
 
-    invariant every each in text.lines()[..index] {
-      if is_entry(each) { listed.has(first_column(each)) }
+    invariant every each in entries[..index] {
+      if has_number(each) { listed.has(each.first_cell) }
     }
 
-    if line.bytes.all(byte => padding.has(byte) or column_separators.has(byte)) { continue }
-    if line.starts_with("#") { continue }
-    number = first_column(line)
-
-    // A number without a digit would match ordinary words in every message.
-    if words.has_digit(number) {
-      listed.push(number)
-    } else if not may_be_heading {
-      fail Problem.not_a_policy(index + 1)
+    // A number without a digit would match ordinary words in every message. The first row may be a
+    // heading.
+    if words.has_digit(row.first_cell) {
+      listed.push(row.first_cell)
+    } else if index > 0 {
+      fail Problem.not_a_policy(row.line_number)
     }
-
-    may_be_heading = false
   }
 
   if listed.is_empty() { fail Problem.empty }
@@ -110,11 +107,9 @@ pub fn Book.parse(text: Str) -> Book {
   Book { searcher, policies: by_spelling.values(), shapes, needles: proof_only(needles) }
 }
 
-spec fn is_entry(line: Str) -> Bool {
-  not line.starts_with("#") and any byte in first_column(line).bytes { byte is '0'..='9' }
+spec fn has_number(row: Row) -> Bool {
+  any byte in row.first_cell.bytes { byte is '0'..='9' }
 }
-
-fn first_column(line: Str) -> Str { line.cut_in(column_separators).0.trim_chars(padding) }
 
 // Returns the policies that these words name, in order. The words come from `words.split`.
 pub fn Book.find(self, text: [Text]) -> List<Found> {

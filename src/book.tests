@@ -77,3 +77,13 @@ test "a quote that doesn't begin a cell, or is left open in a comment, takes in 
 test "a line is named by its place in the file, however many lines the rows above it have" {
   expect Book.parse("A-1,\"1\n2\"\n\nAcme,B-2") fails :not_a_policy(4)
 }
+
+test "a quote that's never closed is refused, by the line where its cell began" {
+  open = each("\"", "\"3 Elm Road\nLeeds", "\"The \"\"Yard\"\"\n", " \"x")
+  expect Book.parse("A-1\n{open}") fails rows.UnclosedQuote { line_number: 2 }
+  expect Book.parse("A-1\nB-2,\"1\n2\",{open}") fails rows.UnclosedQuote { line_number: 3 }
+}
+
+test "any text is split into rows or refused" (text: Text) {
+  _ = rows.split(text) catch _ { [] }
+}
