@@ -697,3 +697,16 @@ test "a book may have addresses of several lines" with scenarios {
     expect run_command("book mbox") == CommandResult { exit_code: 2, stderr: message }
   })
 }
+
+const damaged = "Is damaged, so some of its text may be missing."
+
+test "a mailbox that's cut off has its last message marked" with scenarios {
+  with_tool(() => {
+    last = letter(5, "Van", "Please add AB12 CDE to MOT-1001 f").trim_end()
+    report = report_on(letter(4, "Van", "Please add AB11 CDE to MOT-1001.") + last)
+    expect report.starts_with("Read 2 messages: 2 endorsements, 1 to look at.")
+    expect report.ends_with(
+      "  Check      #2 is listed under TO LOOK AT.\n\nTO LOOK AT\n\n#2  2027-01-05  ann@x  Van\n  {damaged}\n"
+    )
+  })
+}
