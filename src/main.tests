@@ -710,3 +710,18 @@ test "a mailbox that's cut off has its last message marked" with scenarios {
     )
   })
 }
+
+test "wherever a mailbox is cut within a line, just its last message is marked" with scenarios {
+  with_tool(() => {
+    line_end = each("\n", "\r\n")
+    whole = letter(4, "Van", add_van).replace("\n", line_end)
+    for size in 0..=whole.size {
+      mailbox = whole + whole[..size]
+      report = report_on(mailbox)
+      last = if report.starts_with("Read 1 ") { "#1" } else { "#2" }
+      marked = report.split_text("\n\n").filter(entry => entry.contains(damaged))
+      expect (mailbox, marked.map(entry => entry.starts_with(last)))
+        == (mailbox, List.filled(if mailbox.ends_with("\n") { 0 } else { 1 }, true))
+    }
+  })
+}
