@@ -7,8 +7,6 @@
   taken to have one, so "remove it today but keep it covered until 31 January" is listed for today.
 - Is a request that depends on the price a request? "If it's under £50, please add the van" and "Can
   I add the van and what would it cost?" are both listed, with no warning.
-- Should a mailbox that stops in the middle of a line be reported as damaged? Its last message is
-  read as far as it goes, so a date that's cut off gives the message's date.
 
 ## Rules that must always hold
 1. Text in a quoted reply or a forwarded block never creates an endorsement, wherever its marker's
@@ -36,6 +34,10 @@
 - A number has to have a digit. A first row without one is a heading, and any other is an error.
 - Numbers match in any case, and with spaces, hyphens, slashes or nothing between their parts, but
   never inside a longer number.
+
+**The mailbox**
+- If the file doesn't end with a line end, its last message is marked as damaged, and is read as far
+  as it goes.
 
 **HTML**
 - Text in an s, strike or del element isn't read, and a line that has no other leaves no gap.

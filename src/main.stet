@@ -25,10 +25,19 @@ fn read_mailbox(path: Path, policies: Book, is_month_first: Bool) -> List<Messag
 
   var file = io.reader(path), reader = mbox.Reader.new(), mailbox = List<Message>()
   reader.max_message_bytes = system.no_limit
-  while reader.next(() => file.next()) is some(raw) {
+  var is_mid_line = false
+  loop {
+    raw = reader.next(() => {
+      chunk = try file.next()
+      if chunk.last() is some(byte) { is_mid_line = byte != '\n' }
+      chunk
+    }) else break
+
     mailbox.push(messages.read(mail.decode(raw, mailbox.size + 1), policies, is_month_first))
   }
 
+  // The file was cut off.
+  if is_mid_line and edit mailbox.last() is some(last) { last.is_damaged = true }
   mailbox
 }
 
