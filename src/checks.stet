@@ -18,15 +18,34 @@ pub type Check =
 // for.
 pub fn of(listed: [Endorsement], flagged: Set<Int>) -> List<List<Check>> {
   claim result.size == listed.size
+  claim every at, endorsement in listed { shows_differences(result[at], endorsement) }
 
   var checks = List<List<Check>>(), next_for = Map<Target, Mention>()
-  for endorsement in reverse listed {
+  for at, endorsement in reverse listed {
+    invariant checks.size == listed.size - at
+    invariant every done, each in checks { shows_differences(each, listed[listed.size - 1 - done]) }
+
     target = target_of(endorsement.first)
     checks.push(checks_for(endorsement, next_for.get(target), flagged))
     next_for[target] = endorsement.first
   }
 
   checks.reversed()
+}
+
+// A resend that differs from any earlier mention is pointed out, with its sentence.
+spec fn shows_differences(checks: [Check], endorsement: Endorsement) -> Bool {
+  every repeat in endorsement.repeats { shows_difference(checks, repeat, endorsement) }
+}
+
+spec fn shows_difference(checks: [Check], repeat: Mention, endorsement: Endorsement) -> Bool {
+  every other in [endorsement.first] + endorsement.repeats {
+    if not repeat.is_quoted
+        and other.is_before(repeat)
+        and repeat.request.traits.differs(other.request.traits) {
+      checks.has(:may_differ(repeat.number, repeat.request.wording))
+    }
+  }
 }
 
 // One change can undo another with the same target: removing a van undoes adding that van, and any
@@ -47,13 +66,19 @@ fn is_later_step(other: Request, request: Request) -> Bool {
 }
 
 fn checks_for(endorsement: Endorsement, next: read Mention?, flagged: Set<Int>) -> List<Check> {
+  claim shows_differences(result, endorsement)
+
   first = endorsement.first
   var checks = List<Check>()
   if first.request.change.details.is_empty() { checks.push(:no_details) }
   if flagged.has(first.number) { checks.push(:flagged(first.number)) }
 
   earliest = earliest_by_traits([first] + endorsement.repeats)
-  for repeat in endorsement.repeats {
+  for at, repeat in endorsement.repeats {
+    invariant every done in endorsement.repeats[..at] {
+      shows_difference(checks, done, endorsement)
+    }
+
     if flagged.has(repeat.number) { checks.push(:flagged(repeat.number)) }
     if may_differ(repeat, earliest) {
       checks.push(:may_differ(repeat.number, repeat.request.wording))
@@ -82,6 +107,10 @@ fn checks_for(endorsement: Endorsement, next: read Mention?, flagged: Set<Int>) 
 
 // Few mentions have traits of their own, so each needn't be compared with all before it.
 fn earliest_by_traits(mentions: [Mention]) -> Map<Traits, Mention> {
+  claim every mention in mentions {
+    result.get(mention.request.traits) is some(first) and not mention.is_before(first)
+  }
+
   var earliest = Map<Traits, Mention>()
   for mention in mentions {
     given = mention.request.traits

@@ -47,9 +47,14 @@ pub fn read(source: Mail, book: Book, is_month_first: Bool) -> Message {
   // A bare reply or forward asks for nothing, whatever it quotes or has attached.
   claim if source.is_reply and quotes.is_all_quoted(quotes.lines_of(source.text)) {
     result.own.is_empty()
-  } by {
-    quotes.reads_just_the_senders_lines(quotes.lines_of(source.text))
   }
+
+  // A forward in which nothing was found to be forwarded is marked, if it asks for something.
+  claim result.is_unmarked_forward
+    == (mail.is_forward_subject(source.heading.subject)
+      and not result.own.is_empty()
+      and not sorted.has_quote_or_marker()
+      and source.attached == "")
 
   claim has_each_once(result)
   claim result.names_policy
@@ -73,10 +78,20 @@ pub fn read(source: Mail, book: Book, is_month_first: Bool) -> Message {
   // With no date, there's no telling which message is the earliest, or what "tomorrow" means.
   sent = source.heading.sent else return message
   reader = Reader.new(source, book, Calendar { today: sent.date, is_month_first })
-  message.add(
-    reader.own(body.above_marker(), is_subject_own(source, quoted_lines), named_in_quotes),
-    reader.quoted(quoted_lines, named_outside),
-  )
+  own_found = reader.own(body.above_marker(), is_subject_own(source, quoted_lines), named_in_quotes)
+  prove if source.is_reply and quotes.is_all_quoted(quotes.lines_of(source.text)) {
+    own_found.requests.is_empty()
+  } by {
+    quotes.reads_nothing_of_a_bare_quote(quotes.lines_of(source.text))
+  }
+
+  quoted_found = reader.quoted(quoted_lines, named_outside)
+  message.add(own_found, quoted_found)
+  prove if own_found.requests.is_empty() { message.own.is_empty() } by {
+    if message.own.first() is some(request) { prove own_found.requests.has(request) }
+  }
+
+  message.add_lookalikes(own_found, quoted_found)
   message.is_unmarked_forward = mail.is_forward_subject(source.heading.subject)
     and not message.own.is_empty()
     and not body.has_quote_or_marker()
@@ -257,16 +272,25 @@ fn Message.add(edit self, own: Findings, quoted: Findings) {
     @quoted.push(request)
   }
 
-  for request in lookalikes(own.requests, @own) {
-    doubts.add(Doubt { reason: :unread, wording: request.wording })
-  }
-
-  @quoted_lookalikes = lookalikes(quoted.requests, @own + @quoted)
-
   // The rest of a quote's doubts belong to the message that it came from.
   doubts.extend(quoted.doubts.filter(doubt => doubt.reason == :no_single_policy))
   @doubts = doubts.keys()
   @quoted_paperwork = Set.of(quoted.paperwork).keys()
+}
+
+fn Message.add_lookalikes(edit self, own: Findings, quoted: Findings) {
+  claim identical(self, Message {
+    ..old self,
+    doubts: @doubts,
+    quoted_lookalikes: @quoted_lookalikes,
+  })
+
+  claim every doubt in old @doubts { @doubts.has(doubt) }
+
+  shown =
+    lookalikes(own.requests, @own).map(each => Doubt { reason: :unread, wording: each.wording })
+  @doubts = Set.of(@doubts + shown).keys()
+  @quoted_lookalikes = lookalikes(quoted.requests, @own + @quoted)
 }
 
 // Returns those that were taken for a request that's kept, and have a birth date or another trait

@@ -123,6 +123,13 @@ pub proof fn reads_just_the_senders_lines(lines: [Str]) {
   }
 }
 
+pub proof fn reads_nothing_of_a_bare_quote(lines: [Str]) {
+  require is_all_quoted(lines)
+  claim split(lines).above_marker().all(line => line == "")
+
+  reads_just_the_senders_lines(lines)
+}
+
 pub spec fn is_all_quoted(lines: [Str]) -> Bool {
   every at, line in lines { is_quoted(line) or is_forwarded(lines, at) }
 }
