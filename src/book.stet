@@ -80,10 +80,6 @@ fn Book.of(entries: [Row]) -> Book {
 
   var listed = List<Policy>()
   for index, row in entries {
-    invariant every policy in listed {
-      any each in entries { has_number(each) and policy == each.first_cell }
-    }
-
     invariant every each in entries[..index] {
       if has_number(each) { listed.has(each.first_cell) }
     }

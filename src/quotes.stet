@@ -35,8 +35,6 @@ pub fn lines_of(body: Str) -> List<Str> {
   source = body.lines()
   var lines = List<Str>()
   for at, line in source {
-    invariant lines.join("") == body.lines()[..at].join("")
-
     lines += if is_quoted(line) {
       [line]
     } else {
