@@ -21,14 +21,25 @@ pub fn split(text: Str, book: Book, calendar: Calendar, is_near_driver: Bool) ->
   said
 }
 
-const non_letters = ascii_set_where(c => not c.is_letter())
+const word_breaks = ascii_set_where(c => not (c.is_letter() or c.is_digit()))
 
 // Most sentences have no such word with a capital, and needn't be read twice.
 fn may_have_one(text: Str) -> Bool {
-  text.split_in(non_letters).any(
-    word => word.get(0) is some('A'..='Z')
-      and (is_small(word.lower_ascii()) or dates.names_day_or_month(word.lower_ascii()))
-  )
+  pieces = text.split_in(word_breaks)
+  for at, piece in pieces {
+    if piece.get(0) is not some('A'..='Z') { continue }
+    word = piece.lower_ascii()
+    if at == 0 and is_small(word) {
+      if vocabulary.opens_as_a_name(word) and pieces.size > 1 { return true }
+    } else if is_small(word) or dates.is_weekday(word) {
+      return true
+    } else if dates.names_day_or_month(word) {
+      // Not the "March" of "1 March".
+      if at == 0 or not words.has_digit(pieces[at - 1]) { return true }
+    }
+  }
+
+  false
 }
 
 fn is_small(word: Str) -> Bool {
