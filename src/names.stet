@@ -161,17 +161,27 @@ fn Sentence.is_day_name(self, at: Int, part: Part, following: Int, first_named_a
   if not lead_in.all(word => word is "with" | "for" | "is" | "be" | ",") { return false }
   (before, end) = (word_at(@said, at - 1), at + following + 1)
   next = word_at(@said, end)
-  is_first =
-    at < first_named_at or before is "and" | "with" | "is" | "mr" | "mrs" | "ms" | "miss" | "dr"
+  is_first = (at < first_named_at and not ends_request(@said[..at]))
+    or before is "and" | "with" | "is" | "mr" | "mrs" | "ms" | "miss" | "dr"
   if following == 0 { return is_first and part.has_driver and next == "as" }
 
   // It's timing in "Monday Jo Roe starts", and in "add Jo Roe Monday" above a signature.
-  if at == 0 { return following == 1 or not @capitals.has(1) }
+  if at == 0 { return following == 1 or not @capitals.has(1) }  // "Sunday de Vries"
   is_first
     or (part.is_list and (before == "," or @is_plain_name(at - 1)))
     or next == "as"
     or end == part.cue
     or vocabulary.action_done(next) is not none
+}
+
+// Whether these words have already said what's asked for: "add the van", "add my son as a driver".
+fn ends_request(said: [Text]) -> Bool {
+  match said {
+    [.., verb, "as", _, "driver"] | [.., verb, "as", _, _, "driver"] =>
+      vocabulary.action_of(verb) is none
+    [.., last] => vocabulary.topic_of(last) is some(:vehicle)
+    [] => false
+  }
 }
 
 // Returns the small words and weekdays that stand where a name's would, and weren't taken for one,
@@ -185,6 +195,8 @@ pub fn doubtful_words(said: [Text], placed: Placed) -> List<Text> {
   for at, word in said {
     is_doubtful = if vocabulary.is_also_a_name(word) or word is "a" | "i" {
       sentence.may_be_small_name(at)
+    } else if word_at(said, at + 1) == "as" and word != "," and vocabulary.is_filler(word) {
+      sentence.is_detail(at - 1)  // "add Jo New as a driver"
     } else {
       has_other_date and dates.is_weekday(word) and sentence.may_be_day_name(at)
     }

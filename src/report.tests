@@ -467,3 +467,8 @@ test "a resend in other words, or with other dates than a birth's, isn't a diffe
   )
   expect is_one_with_no_check(report_of([(4, "{first}"), (5, "{second}")]))
 }
+
+test "any small word before \"as a driver\" may be a surname" {
+  surname = each("Done", "Call", "Able", "Her")
+  expect_told_apart("Add Jo New as a driver.", "Add Jo {surname} as a driver.")
+}

@@ -466,6 +466,7 @@ fn is_unread(sentence: Sentence, dates_taken: Set<Asked>, calendar: Calendar) ->
     or sentence.terms.any(term => match term {
       :registration(_) | :word("£" | "$" | "€") => true
       :word(word) => vocabulary.hints_at_change(word)
+      :name(name) => dates.is_weekday(name)  // It may be timing after all: "Monday Jo starts".
       else => is_aside(term)
     })
 }

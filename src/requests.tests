@@ -1029,7 +1029,14 @@ test "a capital that's no name's leaves the change and its date as they are" {
     Monday Jo Roe needs to be added as a driver | Please add driver Jo Roe From: Monday To: 1 May
     """)
   expect found(body) == ["MOT-1001 add driver: jo roe on 2027-01-11"]
-  request = each("Add Jo Roe as a driver", "Add AB12 CDE", "Add AB12 CDE,", "Jo needs to be added")
+  request = each(
+    "Add the van",
+    "Add my son as a driver",
+    "Add Jo Roe as a driver",
+    "Add AB12 CDE",
+    "Add AB12 CDE,",
+    "Jo needs to be added",
+  )
   signature = each("Ann", "Ann Lee\n0113 496 0000", "Ann Lee, fleet manager")
   expect dates_asked("{request} Monday\n{signature}") == [day_in_2027(1, 11)]
   expect found("Add Jo as a driver and change the address to The Old Mill")[1]
@@ -1075,4 +1082,9 @@ test "a weekday that's about something else leaves the date alone" {
     """)
   expect date_asked("Add AB12 CDE from 1 February {rest}") == "2027-02-01"
   expect date_asked("Add AB12 CDE, bought on Friday, on 1 February") == "2027-02-01"
+}
+
+test "a weekday that may be a name is still shown, if its sentence is part of no request" {
+  expect found("Add Jo as a driver. Monday Jo starts.")
+    == ["MOT-1001 add driver: jo", "unread: Monday Jo starts."]
 }
