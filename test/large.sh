@@ -45,3 +45,22 @@ for words in '--- ' '--- a ' 'From: a ' 'On 4 Jan ' 'Begin ' '--- Original Messa
   timeout 60 "$PROGRAM" book mailbox > out
   head -n 1 out | grep -q "^Read 1 message: 1 endorsement"
 done
+
+# One entry has 30,000 resends, each with another birth date.
+awk 'BEGIN {
+  for (i = 0; i < 30000; i++) {
+    print "From ann@x Mon Jan  4 09:00:00 2027\n"
+    printf "Please add Sunday Okafor, born %d/%d/%d, to MOT-000001.\n\n", \
+      i % 28 + 1, int(i / 28) % 12 + 1, 1900 + int(i / 336)
+  }
+}' > mailbox
+
+timeout 60 "$PROGRAM" book mailbox > out
+test "$(head -n 1 out)" = "Read 30,000 messages: 1 endorsement, 0 to look at."
+test "$(grep -c 'may be a different change' out)" = 29999
+
+# Each of the book's rows has an address of three lines.
+awk 'BEGIN { for (i = 0; i < 100000; i++) printf "MOT-%06d,\"Acme\n%d High St\nLeeds\"\n", i, i }' > book
+printf 'From ann@x Mon Jan  4 09:00:00 2027\n\nChange the address on MOT-099999 to 12 High St\n' > mailbox
+timeout 60 "$PROGRAM" book mailbox > out
+grep -q '^MOT-099999  change address: 12 high street$' out
