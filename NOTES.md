@@ -1,12 +1,10 @@
 # Notes
 
 ## Open questions
-- Should a resend of "raise it to 24 months from 1 February" be marked for checking when "raise it
-  to 36 months from 1 March" came between? The ticket's case has no Check line, so it isn't.
-- Has a removal "on 10 January" or "today" got a starting date, for the rule on end dates? It's
-  taken to have one, so "remove it today but keep it covered until 31 January" is listed for today.
-- Is a request that depends on the price a request? "If it's under £50, please add the van" and "Can
-  I add the van and what would it cost?" are both listed, with no warning.
+- Are "add an nguyen" and "add nguyen" different drivers, for rule 8? With no capitals to go by,
+  they are one entry with no Check line, since "add my son" and "add our son" would get one too.
+- Should "[EXT] Fwd:" and the French "TR :" count as a forward's subject? The ticket says that it
+  begins with "Fwd:" or "TR:", so they get no warning.
 
 ## Rules that must always hold
 1. Text in a quoted reply or a forwarded block never creates an endorsement, wherever its marker's
@@ -58,15 +56,18 @@
 - After the sender's text on a line, "On …, Ann wrote:" is a marker only if it has an address, or
   follows a full stop and has a time or a year.
 - An attached message is forwarded text. Past 20 levels of those, the message is marked as damaged.
-- A message is flagged if it has a request of its own on a known policy, its subject begins with Fw:,
-  Fwd:, WG: or TR: in any case, and it has no quoted line, marker or attached message.
+- A message is flagged if it has a request of its own on a known policy, its subject begins with
+  Fw:, Fwd:, WG: or TR: in any case, and it has no quoted line, marker or attached message.
 
 **Requests**
 - A request asks to add, remove, change, raise, lower or replace something. A statement, a refusal,
   a question about cost or a cancellation makes no endorsement, and is shown to the handler.
 - A sentence of the sender's with "driver", "drivers", "driving", "covered", "insured", "limit" or
   "excess" is shown, unless it's a request, gives one its details or its date, or is small print.
-  Naming a request's policy, or its end date, isn't giving those. A subject that's a title isn't one.
+  Naming a request's policy, or its end date, isn't giving those. A subject that's a title isn't
+  one.
+- A request that depends on the price is listed, with no warning: "If it's under £50, please add
+  it".
 - Two requests in one sentence need no comma or "and" between them.
 - A request is paperwork if that's what it changes ("raise an invoice for the van") or adds to ("add
   the van to the invoice"). One that also names something insured to change is an endorsement.
@@ -163,4 +164,5 @@
 - An end date is one after "until", "to", "through", "ends", "expires" or the like, even if it names
   no day ("until renewal"). "Until it's sold" counts only in the request's own sentence, and "until
   further notice" never does. A sentence that gives a removal its details counts as its own.
+- A removal "today" or "on 10 January" has a starting date, so an end date doesn't make it unclear.
 - A time of day, or how long cover lasts ("for two weeks from Monday"), leaves the date as it is.
