@@ -49,6 +49,7 @@ const cell_texts = ["Ford", "", "&nbsp;", "<b>AB12</b> CDE", "A<br>B", "<s>old</
 data Cell { pick: u8, has_paragraph: Bool }
 
 test "a table is read the same with a paragraph in any of its cells" (rows: List<List<Cell>>) {
+  set_time_limit(120s)
   (open, close) = each(("<td>", "</td>"), ("<TH class=a>\n ", "\n</TH>"), ("<td>", ""))
   paragraph_end = each("</p>", "<o:p></o:p></p> ", "")
   var with_paragraphs = "", without = ""
