@@ -1,10 +1,10 @@
 # Notes
 
 ## Open questions
-- Are "add an nguyen" and "add nguyen" different drivers, for rule 8? With no capitals to go by,
-  they are one entry with no Check line, since "add my son" and "add our son" would get one too.
-- Should "[EXT] Fwd:" and the French "TR :" count as a forward's subject? The ticket says that it
-  begins with "Fwd:" or "TR:", so they get no warning.
+- Should a register that isn't UTF-8, or has a year of two digits (01/02/27), be read? Either takes
+  a guess, and a wrong one could settle the wrong request, so both are refused with their line.
+- Should a request dated before a row's First be settled with it? No cell but Last may change, so
+  it comes back each month until the handler corrects First.
 
 ## Rules that must always hold
 1. Text in a quoted reply or a forwarded block never creates an endorsement, wherever its marker's
@@ -13,7 +13,7 @@
    that repeated it.
 3. An endorsement takes effect on the date the client asked for, or on the date of its earliest
    message if none was given. A later repeat never moves it, and it's never taken from part of a
-   longer timing phrase.
+   longer timing phrase. Only a row of the register can give it another date.
 4. No message is dropped. One that names no policy on the book is reported, and a request that makes
    no endorsement is still shown.
 5. Stripping quotes only removes a line that's marked as quoted or sits below a forward marker.
@@ -22,6 +22,10 @@
 8. Two requests with different drivers' names or birth dates are never listed as one with no Check
    line.
 9. Only the first cell of a row of the book is ever a policy.
+10. No row of the register is ever lost, and no cell changes but an undecided row's Last, even if a
+    run is cut short.
+11. A decision never settles a request dated outside its First and Last.
+12. Running again on the same mail gives the same report and register.
 
 ## Other rules
 **The book**
@@ -57,7 +61,8 @@
   follows a full stop and has a time or a year.
 - An attached message is forwarded text. Past 20 levels of those, the message is marked as damaged.
 - A message is flagged if it has a request of its own on a known policy, its subject begins with
-  Fw:, Fwd:, WG: or TR: in any case, and it has no quoted line, marker or attached message.
+  Fw:, Fwd:, WG: or TR: in any case, and it has no quoted line, marker or attached message. A
+  subject such as "[EXT] Fwd:" or "TR :" doesn't count.
 
 **Requests**
 - A request asks to add, remove, change, raise, lower or replace something. A statement, a refusal,
@@ -97,6 +102,9 @@
   "on", or after the name ("add Jo Friday"), is still timing. With no "driver" in the request, or as
   its sentence's first word, a small word counts only if it's a common name too.
 - An amount with no currency sign is in pounds, so "$500" and "€500" are other values.
+- Changes with the same details are told apart by a note before the colon, which doesn't depend on
+  the rest of the mail: "(in $)", "(to van)", "(old value last)", or "(as a date)" for a new date
+  such as "2 weeks time".
 - "Change the start date to 1 March", with nothing else named, makes no endorsement, and is shown.
 - A vague reminder above a quote of the full request, such as "could you add the van?", is a repeat.
   One that has the quote's words the other way round ("from Roe to Lee"), or asks for the quote's
@@ -109,6 +117,7 @@
   different birth dates or, with no registration, different kinds of vehicle (van, car, lorry or
   truck, motorbike or motorcycle). So is one with another small word where a name would be, as in
   "add an nguyen" and "add my nguyen". A quote is marked only if it's the first to give that.
+- With no capitals to go by, "add an nguyen" and "add nguyen" are one driver, with no Check line.
 - If one message has two such requests, the second is shown, unless it's only quoted and some
   message makes it.
 - A birth date is one that's called so, or a date 15 or more years back that stands by itself ("Jo
@@ -166,3 +175,23 @@
   further notice" never does. A sentence that gives a removal its details counts as its own.
 - A removal "today" or "on 10 January" has a starting date, so an end date doesn't make it unclear.
 - A time of day, or how long cover lasts ("for two weeks from Monday"), leaves the date as it is.
+
+**The register**
+- A row is for the entry with its Policy and Change, as printed, apart from spaces around them.
+- A request's day is its message's date, so First needn't be the day of the first message if senders
+  are in different zones. Quotes never count.
+- The heading has to be exact, and may have more columns on the right. A file that has only blank
+  rows is a new register. A row is blank if its first eight cells are, and may leave off Decision.
+- A date is 2027-02-01, 01/02/2027 or 1/2/2027, and is always written the first way. Only Effective
+  may be `unclear`, in any case. A row whose Last is before its First covers nothing.
+- A new file has a byte order mark and CRLF. An old one keeps its bytes, but for each Last that moves.
+- A cell that a spreadsheet would run, or a policy that it would change (007123), is written after a
+  `'`, which is left out when it's read.
+- The register is saved before the report is printed. If it can't be opened or saved, the exit code
+  is 3, and there's no report. Runs on one register take turns.
+- When the first message is checked as a resend, its line comes just before those of the resends.
+  Then come "The register has" or "First asked on", "isn't covered" and "May be the same as".
+
+**Doubles**
+- An entry is earlier than another if it would be listed above it, with nothing settled.
+- The verb is a change's first word, and its words are those between spaces after its first colon.
