@@ -14,9 +14,29 @@ pub data Change {
   units: List<Text> = [],  // Words that are no details, but tell one new value from another.
 }
 
+// The register knows a change by its label, so different changes need different ones, and rewording
+// a label would part it from its row.
 pub fn Change.label(self) -> Text {
-  kind = (["{@action.name}"] + @topics.map(topic => "{topic.name}")).join(" ")
+  var kind = (["{@action.name}"] + @topics.map(topic => "{topic.name}")).join(" ")
+  var notes = @units.map(unit => note_on(unit))
+  if @details.any(each => reads_as_length(each)) { notes.push("as a date") }
+  if not notes.is_empty() { kind.add(" ({notes.join(", ")})") }
   if @details.is_empty() { kind } else { "{kind}: {@details.join(" ")}" }
+}
+
+fn note_on(unit: Str) -> Text {
+  match unit {
+    "$" | "€" => "in {unit}"
+    "from" => "old value last"
+    else => "to {unit}"
+  }
+}
+
+// Whether it's a new date whose words could be separate details too, as "2 weeks time" could.
+fn reads_as_length(detail: Str) -> Bool {
+  if not detail.has(' ') { return false }
+  said = detail.words().map(word => "{word}")
+  dates.length_end(said, 0) is not none and not said.any(word => vocabulary.is_filler(word))
 }
 
 // Returns each change with the date that the clause asks for, or nothing if it doesn't say what

@@ -35,7 +35,7 @@ table Wish  | sentence: Str                                    | reworded: Str  
   next_door | "Please change our address to 3 High St"         | "Amend the address to 3 High Street"                  | "change address: 3 high street"
   limit     | "Please raise the limit to £2m"                  | "Increase our limit to 2,000,000"                     | "raise limit: 2000000"
   more      | "Please raise the limit to £3m"                  | "Increase our limit to 3 million"                     | "raise limit: 3000000"
-  dollars   | "Please raise the limit to $2m"                  | "Increase our limit to $2,000,000"                    | "raise limit: 2000000"
+  dollars   | "Please raise the limit to $2m"                  | "Increase our limit to $2,000,000"                    | "raise limit (in $): 2000000"
   short     | "Please raise the indemnity period to 24 months" | "We need the indemnity period increased to 24 months" | "raise: indemnity period 24 months"
   long      | "Please raise the indemnity period to 36 months" | "We need the indemnity period increased to 36 months" | "raise: indemnity period 36 months"
   april     | "Please change the renewal date to 1 April"      | "Amend our renewal date to 01/04/2027"                | "change: renewal 2027-04-01"
@@ -471,4 +471,43 @@ test "a resend in other words, or with other dates than a birth's, isn't a diffe
 test "any small word before \"as a driver\" may be a surname" {
   surname = each("Done", "Call", "Able", "Her")
   expect_told_apart("Add Jo New as a driver.", "Add Jo {surname} as a driver.")
+}
+
+// The report's line for each endorsement.
+fn titles(report: Str) -> List<Text> {
+  report.lines().filter_map(line => line.strip_prefix("MOT-1001  ").map(rest => "{rest}"))
+}
+
+test "changes with the same details are printed with what tells them apart" {
+  (body, title) = each(
+    ("Change the excess to £500.", "change excess: 500"),
+    ("Change the excess to $500.", "change excess (in $): 500"),
+    ("Change the excess to €500.", "change excess (in €): 500"),
+    ("Change the excess from £250 to £500.", "change excess: 250 500"),
+    ("Change the excess to £250 from £500.", "change excess (old value last): 250 500"),
+    ("Change the excess to $250 from $500.", "change excess (in $, old value last): 250 500"),
+    ("Change the Ford to a van.", "change vehicle (to van): ford"),
+    ("Change the Ford to a car.", "change vehicle (to car): ford"),
+    ("Change the end to 2 weeks time.", "change: end 2 weeks time"),
+    ("Change the end date to 2 weeks time.", "change (as a date): end 2 weeks time"),
+  )
+  expect titles(report_of([(4, "{body}")])) == [title]
+}
+
+test "no two entries are printed alike, whatever is changed to whatever" {
+  var bodies = List<(Int, Text)>()
+  verb = each("Change", "Raise", "Replace")
+  for thing in ["the end", "the end date", "the renewal", "the van", "the Ford", "the excess"] {
+    for lead in ["to", "with", "by", "from", "from 5 to", "to 5 from"] {
+      for value in [
+        "£6", "$6", "€6", "$6 or €7", "€6 or $7", "a van", "a car", "vans", "6 months", "a year",
+        "2 weeks time", "two weeks time", "next month", "spring 2028", "Easter Monday",
+      ] {
+        bodies.push((4, "{verb} {thing} {lead} {value}."))
+      }
+    }
+  }
+
+  printed = titles(report_of(bodies))
+  expect printed.size > 100 and Set.of(printed).size == printed.size
 }
