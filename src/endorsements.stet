@@ -31,6 +31,13 @@ pub spec fn Endorsement.lists(self, number: Int) -> Bool {
   @first.number == number or any repeat in @repeats { repeat.number == number }
 }
 
+// An entry's policy and change, as they're printed.
+pub data Title { policy: Policy, change: Text }
+
+pub fn Endorsement.title(self) -> Title {
+  Title { policy: @first.request.policy, change: @first.request.change.label() }
+}
+
 // Returns none if the client asked for a date that couldn't be read.
 pub fn Endorsement.effective_date(self) -> Date? {
   claim if @first.request.asked is :on(date) { result == date }

@@ -309,6 +309,7 @@ test "a new length of time is part of the change, and leaves the date as it's as
       "MOT-1001 raise: indemnity period two years",
       "Effective 2027-01-05, as asked",
       "First #5 2027-01-04 ann@x Van",
+      "Check May be the same as \"raise: indemnity period 24 months\".",
     ]
   })
 }
@@ -723,5 +724,39 @@ test "wherever a mailbox is cut within a line, just its last message is marked" 
       expect (mailbox, marked.map(entry => entry.starts_with(last)))
         == (mailbox, List.filled(if mailbox.ends_with("\n") { 0 } else { 1 }, true))
     }
+  })
+}
+
+test "an entry that's like an earlier one is pointed out, and both stay" with scenarios {
+  with_tool(() => {
+    write_file("book", "MOT-1001\nMOT-1002\nLIA-3003\n")
+    bodies = [
+      "Please add John Smith as a driver on MOT-1001.",
+      "Can you add John Smith to MOT-1001 please?",
+      "Please add Jane Smith as a driver on MOT-1001.",
+      "Please add John Smith as a driver on MOT-1002.",
+      "Please increase the limit on LIA-3003 from £2m to £5m.",
+      "Please change the limit on LIA-3003 to £5m.",
+      "Please increase the limit on LIA-3003 from £5m to £10m.",
+    ]
+    mailbox = List.filled_by(bodies.size, at => letter(at + 4, "Change", bodies[at])).join("")
+    expect report_on(mailbox)
+        .lines()
+        .filter(line => not line.starts_with("  ") or line.contains("Check"))
+        .filter(line => line != "")
+      == [
+        "Read 7 messages: 7 endorsements, 0 to look at.",
+        "ENDORSEMENTS",
+        "LIA-3003  raise limit: 2000000 5000000",
+        "LIA-3003  change limit: 5000000",
+        "  Check      May be the same as \"raise limit: 2000000 5000000\".",
+        "LIA-3003  raise limit: 5000000 10000000",
+        "  Check      May be the same as \"change limit: 5000000\".",
+        "MOT-1001  add driver: john smith",
+        "MOT-1001  add: john smith",
+        "  Check      May be the same as \"add driver: john smith\".",
+        "MOT-1001  add driver: jane smith",
+        "MOT-1002  add driver: john smith",
+      ]
   })
 }

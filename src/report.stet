@@ -1,6 +1,7 @@
 // Writes the review out for the account handler.
 import printf
 import ./checks { Check }
+import ./doubles
 import ./endorsements { Endorsement, Mention }
 import ./mail { Heading }
 import ./messages { Message }
@@ -16,9 +17,13 @@ pub fn text(result: Review, mailbox: [Message]) -> Text {
 
   if not listed.is_empty() { out.add("\nENDORSEMENTS\n") }
   flagged = Set.of(result.flagged.map(entry => entry.heading.number))
+  alike = doubles.find(listed.map(each => each.title()), [])
   for at, to_check in checks.of(listed, flagged) {
     add_endorsement(edit out, listed[at], mailbox)
     for check in to_check { add_field(edit out, "Check", advise(check)) }
+    if alike[at] is some(other) {
+      add_field(edit out, "Check", "May be the same as \"{other}\".")
+    }
   }
 
   if not result.flagged.is_empty() { out.add("\nTO LOOK AT\n") }
