@@ -1,0 +1,134 @@
+// Reads the register, a CSV file that the handler also edits in a spreadsheet.
+import csv
+import time { Date }
+import ./endorsements { Title }
+
+const heading: List<Text> = [
+  "Policy", "Change", "Effective", "First", "Last", "Sender", "Request", "Decision",
+]
+
+pub type Decision = done | withdrawn | duplicate
+
+pub data Row {
+  effective: Date?,  // None if it's unclear.
+  first: Date,
+  last: Date,
+  sender: Text,
+  request: Text,
+  decision: Decision? = none,
+}
+
+// The rows are in the file's order.
+pub data Register { rows: Map<Title, Row> = Map() }
+
+pub data Problem { line_number: Int, fault: Fault }
+
+pub type Fault =
+  | not_utf8
+  | broken(csv.ErrorKind)
+  | wrong_heading
+  | too_few_cells
+  | bad_date(column: Text)
+  | unknown_decision
+  | second_row(first_line: Int)
+
+Problem is Shown {
+  fn text(self) -> LogLine {
+    line: LogLine = "line {@line_number} of the register"
+    match @fault {
+      :not_utf8 => "{line} isn't UTF-8, so save the file as CSV UTF-8"
+      :broken(kind) => "{line} is broken CSV: {kind.message()}"
+      :wrong_heading =>
+        "{line} isn't the heading Policy,Change,Effective,First,Last,Sender,Request,Decision"
+      :too_few_cells => "{line} has too few cells"
+      :bad_date(column) => "{line} has a bad date under {column}"
+      :unknown_decision => "{line} has a decision that isn't done, withdrawn or duplicate"
+      :second_row(first_line) => "{line} is for the same change as line {first_line}"
+    }
+  }
+}
+
+pub fn Register.parse(contents: [u8], is_month_first: Bool) -> Register {
+  var register = Register {}, line_of = Map<Title, Int>()
+  for at, record in records_in(as_text(contents)) {
+    if at == 0 {
+      if record.cells.first_items(heading.size) != heading { fail record.problem(:wrong_heading) }
+      continue
+    }
+
+    (title, row) = record.read(is_month_first)
+    if line_of.get(title) is some(line) { fail record.problem(:second_row(line)) }
+    line_of[title] = record.line_number
+    register.rows[title] = row
+  }
+
+  register
+}
+
+// A guess at another charset could change cells, or part a row from its entry.
+fn as_text(contents: [u8]) -> Str {
+  contents.utf8() else {
+    at = contents.split('\n').list().find_where(line => line.utf8() is none)
+      else panic("a line end is never inside a character")
+    fail Problem { line_number: at + 1, fault: :not_utf8 }
+  }
+}
+
+// A row as it's written. `line_number` is that of its first line.
+data Record { line_number: Int, cells: List<Text> }
+
+// Blank rows are left out, whatever is in the handler's own columns.
+fn records_in(text: Str) -> List<Record> {
+  var reader = csv.reader(text, ','), records = List<Record>()
+  while reader.next() catch e { fail Problem { line_number: e.line, fault: :broken(e.kind) } } {
+    if reader.row.first_items(heading.size).all(cell => cell.is_blank()) { continue }
+    records.push(Record { line_number: reader.line, cells: reader.row })
+  }
+
+  records
+}
+
+fn Record.problem(self, take fault: Fault) -> Problem {
+  Problem { line_number: @line_number, fault }
+}
+
+fn Record.read(self, is_month_first: Bool) -> (Title, Row) {
+  [policy, change, effective, first, last, sender, request, ..] =
+    @cells else fail @problem(:too_few_cells)
+  is_unclear = effective.trim().lower_ascii() == "unclear"
+  title = Title {
+    policy: csv.unescape_formula(policy.trim()),
+    change: csv.unescape_formula(change.trim()),
+  }
+
+  row = Row {
+    effective: if is_unclear { none } else { @date(effective, "Effective", is_month_first) },
+    first: @date(first, "First", is_month_first),
+    last: @date(last, "Last", is_month_first),
+    sender: csv.unescape_formula(sender),
+    request: csv.unescape_formula(request),
+    decision: @decision(),
+  }
+
+  (title, row)
+}
+
+fn Record.date(self, cell: Str, column: Str, is_month_first: Bool) -> Date {
+  Date.parse(cell.trim())
+    else slashed_date(cell.trim(), is_month_first)
+    else fail @problem(:bad_date(column))
+}
+
+fn slashed_date(text: Str, is_month_first: Bool) -> Date? {
+  [first, second, year] = text.split('/').list() else return none
+  (month, day) = if is_month_first { (first, second) } else { (second, first) }
+  Date.parse("{year}-{month.pad_start(2, '0')}-{day.pad_start(2, '0')}")
+}
+
+// A spreadsheet may leave off a row's last cell if it's empty.
+fn Record.decision(self) -> Decision? {
+  word = (@cells.get(heading.size - 1) else "").trim().lower_ascii()
+  if word == "" { return none }
+  decision = Decision.from_name(word) else fail @problem(:unknown_decision)
+  decision
+}
