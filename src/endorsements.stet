@@ -31,6 +31,11 @@ pub spec fn Endorsement.lists(self, number: Int) -> Bool {
   @first.number == number or any repeat in @repeats { repeat.number == number }
 }
 
+// The mentions in a sender's own words. In different zones, a later one may have an earlier date.
+pub fn Endorsement.requests(self) -> List<Mention> {
+  [@first] + @repeats.filter(repeat => not repeat.is_quoted)
+}
+
 // An entry's policy and change, as they're printed.
 pub data Title { policy: Policy, change: Text }
 

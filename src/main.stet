@@ -1,11 +1,13 @@
-// endorsements BOOK MAILBOX
+// endorsements BOOK MAILBOX [--register FILE]
 import cli
 import io
 import system
 import extra/mbox
 import ./book { Book }
+import ./endorsements { Title }
 import ./mail
 import ./messages { Message }
+import ./register
 import ./report
 import ./review
 
@@ -14,10 +16,13 @@ import ./review
 data Options {
   book: cli.File,
   mailbox: cli.File,
-  month_first: Bool,  // read 03/01/2027 as March 1, and not 3 January
+  month_first: Bool,    // read 03/01/2027 as March 1, and not 3 January
+  register: cli.File?,  // keep the endorsements and your decisions in this CSV file
 }
 
-Options is cli.Cli { book as "BOOK", mailbox as "MAILBOX" }
+Options is cli.Cli {
+  book as "BOOK", mailbox as "MAILBOX", register as "--register FILE"
+}
 
 // Only one message's bytes are held at a time, so attachments don't add up.
 fn read_mailbox(path: Path, policies: Book, is_month_first: Bool) -> List<Message> {
@@ -44,6 +49,13 @@ fn read_mailbox(path: Path, policies: Book, is_month_first: Bool) -> List<Messag
 // A spreadsheet may save the clients' names in another charset, and only the numbers matter here.
 fn read_book(path: Path) -> Book { Book.parse(io.read(path).utf8_lossy()) }
 
+fn keep_register(path: Path, entries: Map<Title, register.Entry>, is_month_first: Bool) {
+  io.update(
+    path,
+    contents => register.updated(contents else [], entries, is_month_first).into_bytes(),
+  )
+}
+
 fn stop(exit_code: u8, message: Str) -> u8 {
   io.report(exit_code, "endorsements: {system.unquoted_line(message)}")
 }
@@ -55,7 +67,18 @@ fn main() -> u8 {
     return stop(2, "{e}")
   }
 
-  io.write_stdout(report.text(review.of(mailbox), mailbox)) catch e {
+  result = review.of(mailbox)
+  if options.register is some(file) {
+    entries = register.entries_of(result.listed(), mailbox)
+    keep_register(file.path(), entries, options.month_first) catch e {
+      return match e {
+        register.Problem(problem) => stop(2, "{problem}")
+        io.Error(error) => stop(3, "the register can't be written: {error}")
+      }
+    }
+  }
+
+  io.write_stdout(report.text(result, mailbox)) catch e {
     return stop(3, "the report is incomplete: {e}")
   }
 

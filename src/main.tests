@@ -1,5 +1,6 @@
 // These tests run the real main on a simulated machine.
-import server/scenarios { CommandResult, run_command, write_file }
+import csv
+import server/scenarios { CommandResult, read_file, run_command, write_file }
 
 const example_book: [u8] = embed "../example/book.csv"
 const example_mailbox: [u8] = embed "../example/requests.mbox"
@@ -758,5 +759,87 @@ test "an entry that's like an earlier one is pointed out, and both stay" with sc
         "MOT-1001  add driver: jane smith",
         "MOT-1002  add driver: john smith",
       ]
+  })
+}
+
+const head = "Policy,Change,Effective,First,Last,Sender,Request,Decision"
+const with_register = "--register register.csv"
+
+// A message that was sent on this date, as in "4 Jan 2027".
+fn dated(date: Str, body: Str, time: Str = "09:00 +0000") -> Text {
+  "From ann@x Mon Jan  4 09:00:00 2027\nDate: {date} {time}\nSubject: Change\n\n{body}\n\n"
+}
+
+const van_in_february = "Please add AB12 CDE to MOT-1001 from 1 February."
+const add_lee = "Please add Lee Wu as a driver on MOT-1001."
+const remove_late = "Please remove XY70 ZZZ from MOT-1001 at the end of the month."
+
+const january = dated("4 Jan 2027", van_in_february)
+  + dated("5 Jan 2027", add_lee)
+  + dated("6 Jan 2027", remove_late)
+  + dated("8 Jan 2027", add_lee)
+
+fn saved_rows() -> List<Text> {
+  csv.rows(read_file("register.csv") else "", ',')[1..].map(cells => cells.join(","))
+}
+
+test "a register is made, with a row for each entry in the report's order" with scenarios {
+  with_tool(() => {
+    _ = report_on(january + dated("20 Jan 2027", "Any news?\n> {add_lee}"), with_register)
+    expect saved_rows() == [
+      "MOT-1001,add vehicle: AB12CDE,2027-02-01,2027-01-04,2027-01-04,ann@x,{van_in_february},",
+      "MOT-1001,add driver: lee wu,2027-01-05,2027-01-05,2027-01-08,ann@x,{add_lee},",
+      "MOT-1001,remove vehicle: XY70ZZZ,unclear,2027-01-06,2027-01-06,ann@x,{remove_late},",
+    ]
+  })
+}
+
+test "First and Last are the earliest and latest days, whichever message came first"
+    with scenarios {
+  with_tool(() => {
+    mailbox =
+      dated("5 Jan 2027", add_lee, "01:00 +1000") + dated("4 Jan 2027", add_lee, "20:00 +0000")
+    _ = report_on(mailbox, with_register)
+    expect saved_rows()
+      == ["MOT-1001,add driver: lee wu,2027-01-05,2027-01-04,2027-01-05,ann@x,{add_lee},"]
+  })
+}
+
+test "a faulty register gives no report and exit code 2, and is left alone" with scenarios {
+  with_tool(() => {
+    text = "{head}\n"
+      + "MOT-1001,add vehicle: AB12CDE,2027-02-01,2027-01-04,2027-01-04,ann@x,{van_in_february},done\n"
+      + "MOT-1001,add driver: lee wu,2027-01-05,2027-01-05,2027-01-05,ann@x,{add_lee},maybe\n"
+    write_file("register.csv", text)
+    message = "line 3 of the register has a decision that isn't done, withdrawn or duplicate"
+    expect run_command("book mbox {with_register}")
+      == CommandResult { exit_code: 2, stderr: "endorsements: {message}\n" }
+    expect read_file("register.csv") == text
+  })
+}
+
+test "a register that can't be written gives no report and exit code 3" with scenarios {
+  with_tool(() => {
+    message = "the register can't be written: \"nowhere/register.csv\": no such file or folder"
+    expect run_command("book mbox --register nowhere/register.csv")
+      == CommandResult { exit_code: 3, stderr: "endorsements: {message}\n" }
+  })
+}
+
+const lee_row = "MOT-1001,add driver: lee wu,2027-01-05,2027-01-05,2027-01-05,ann@x,{add_lee},"
+
+test "a run that's cut short leaves the old register or the new one" with scenarios {
+  with_tool(() => {
+    write_file("mbox", january)
+    if each(false, true) { write_file("register.csv", "{head}\n{lee_row}\n") }
+    scenarios.check_all_or_nothing("book mbox {with_register}")
+  })
+}
+
+test "two runs at once lose none of each other's rows" with scenarios {
+  with_tool(() => {
+    write_file("january", january)
+    if each(false, true) { write_file("register.csv", "{head}\n{lee_row}\n") }
+    scenarios.check_concurrent("book mbox {with_register}", "book january {with_register}")
   })
 }

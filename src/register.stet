@@ -1,25 +1,57 @@
-// Reads the register, a CSV file that the handler also edits in a spreadsheet.
+// Reads and updates the register, a CSV file that the handler also edits in a spreadsheet.
 import csv
+import printf
 import time { Date }
-import ./endorsements { Title }
+import ./endorsements { Endorsement, Title }
+import ./messages { Message }
 
 const heading: List<Text> = [
   "Policy", "Change", "Effective", "First", "Last", "Sender", "Request", "Decision",
 ]
 
+const last_column = 4
+
 pub type Decision = done | withdrawn | duplicate
 
 pub data Row {
+  number: Size,      // As a spreadsheet shows it.
   effective: Date?,  // None if it's unclear.
   first: Date,
   last: Date,
-  sender: Text,
   request: Text,
   decision: Decision? = none,
 }
 
-// The rows are in the file's order.
-pub data Register { rows: Map<Title, Row> = Map() }
+// The rows are in the file's order. `columns` counts the handler's own too, and is none if there's
+// no heading yet.
+pub data Register { rows: Map<Title, Row> = Map(), columns: Size? = none }
+
+// What the mail says of an entry.
+pub data Entry { effective: Date?, first: Date, last: Date, sender: Text, request: Text }
+
+// Returns the entries in the order that they're listed.
+pub fn entries_of(listed: [Endorsement], mailbox: [Message]) -> Map<Title, Entry> {
+  var entries = Map<Title, Entry>()
+  for endorsement in listed {
+    first = endorsement.first
+
+    // If two were ever printed alike they'd share a row, since a second would spoil the register.
+    edit entry = entries.get_or_insert(endorsement.title(), Entry {
+      effective: endorsement.effective_date(),
+      first: first.sent.date,
+      last: first.sent.date,
+      sender: mailbox[first.number - 1].heading.sender,
+      request: first.request.wording,
+    })
+
+    for request in endorsement.requests() {
+      entry.first = min(entry.first, request.sent.date)
+      entry.last = max(entry.last, request.sent.date)
+    }
+  }
+
+  entries
+}
 
 pub data Problem { line_number: Int, fault: Fault }
 
@@ -53,6 +85,7 @@ pub fn Register.parse(contents: [u8], is_month_first: Bool) -> Register {
   for at, record in records_in(as_text(contents)) {
     if at == 0 {
       if record.cells.first_items(heading.size) != heading { fail record.problem(:wrong_heading) }
+      register.columns = record.cells.size
       continue
     }
 
@@ -65,6 +98,53 @@ pub fn Register.parse(contents: [u8], is_month_first: Bool) -> Register {
   register
 }
 
+// Returns the file with a row for each entry. All that doesn't have to change keeps its bytes.
+pub fn updated(contents: [u8], entries: Map<Title, Entry>, is_month_first: Bool) -> Text {
+  register = Register.parse(contents, is_month_first)
+
+  // Excel only takes a file for UTF-8 if it has the mark.
+  text = if contents.is_empty() { "\u{feff}" } else { as_text(contents) }
+
+  // As a number, the policy 007123 would lose its zeros.
+  writer = csv.Writer.for_people(',', [:words])
+  csv.with_changes(text, writer, register.changes_for(entries)) catch _ {
+    panic("the text and its rows were just read")
+  }
+}
+
+fn Register.changes_for(self, entries: Map<Title, Entry>) -> List<csv.Change> {
+  var changes = List<csv.Change>()
+  if @columns is none { changes.push(:append(heading)) }
+  for title, entry in entries {
+    match @rows.get(title) {
+      none => changes.push(:append(cells_for(title, entry, @columns else heading.size)))
+      some(row) => if row.decision is none and row.last < entry.last {
+        changes.push(:set(row.number, last_column, "{entry.last}"))
+      }
+    }
+  }
+
+  changes
+}
+
+fn cells_for(title: Title, entry: Entry, columns: Size) -> List<Text> {
+  var cells: List<Text> = [
+    title.policy,
+    title.change,
+    date_text(entry.effective),
+    "{entry.first}",
+    "{entry.last}",
+    printf.replace_control_chars(entry.sender),
+    printf.replace_control_chars(entry.request),
+  ]
+  cells.grow_to(columns, "")
+  cells
+}
+
+pub fn date_text(effective: Date?) -> Text {
+  if effective is some(date) { "{date}" } else { "unclear" }
+}
+
 // A guess at another charset could change cells, or part a row from its entry.
 fn as_text(contents: [u8]) -> Str {
   contents.utf8() else {
@@ -75,14 +155,18 @@ fn as_text(contents: [u8]) -> Str {
 }
 
 // A row as it's written. `line_number` is that of its first line.
-data Record { line_number: Int, cells: List<Text> }
+data Record { line_number: Int, row_number: Size, cells: List<Text> }
 
 // Blank rows are left out, whatever is in the handler's own columns.
 fn records_in(text: Str) -> List<Record> {
   var reader = csv.reader(text, ','), records = List<Record>()
   while reader.next() catch e { fail Problem { line_number: e.line, fault: :broken(e.kind) } } {
     if reader.row.first_items(heading.size).all(cell => cell.is_blank()) { continue }
-    records.push(Record { line_number: reader.line, cells: reader.row })
+    records.push(Record {
+      line_number: reader.line,
+      row_number: reader.row_number,
+      cells: reader.row,
+    })
   }
 
   records
@@ -93,7 +177,7 @@ fn Record.problem(self, take fault: Fault) -> Problem {
 }
 
 fn Record.read(self, is_month_first: Bool) -> (Title, Row) {
-  [policy, change, effective, first, last, sender, request, ..] =
+  [policy, change, effective, first, last, _, request, ..] =
     @cells else fail @problem(:too_few_cells)
   is_unclear = effective.trim().lower_ascii() == "unclear"
   title = Title {
@@ -102,10 +186,10 @@ fn Record.read(self, is_month_first: Bool) -> (Title, Row) {
   }
 
   row = Row {
+    number: @row_number,
     effective: if is_unclear { none } else { @date(effective, "Effective", is_month_first) },
     first: @date(first, "First", is_month_first),
     last: @date(last, "Last", is_month_first),
-    sender: csv.unescape_formula(sender),
     request: csv.unescape_formula(request),
     decision: @decision(),
   }

@@ -6,10 +6,10 @@ fn day(month: Int, number: Int) -> Date { Date.of(2027, month, number) else pani
 const jo_title = Title { policy: "MOT-1001", change: "add: jo" }
 
 const jo_row = Row {
+  number: 2,
   effective: day(2, 1),
   first: day(1, 4),
   last: day(1, 8),
-  sender: "ann@x",
   request: "Add Jo",
 }
 
@@ -28,7 +28,7 @@ test "a row is read as a spreadsheet saves it" {
   (more_heading, more) =
     each(("", ","), ("", ""), (",Notes", ",,\"a,\nb\""), (",Notes", ","), ("", ",,x"))
   text = [blank, head + more_heading, blank, jo + more, blank].join(end)
-  expect rows_in(mark + text) == Map.of_pairs([(jo_title, jo_row)])
+  expect rows_in(mark + text) == Map.of_pairs([(jo_title, Row { ..jo_row, number: 4 })])
 }
 
 test "a file with no rows is an empty register" {
@@ -90,4 +90,73 @@ test "a damaged file is read or refused, with no panic" (position: u8, byte: u8)
   contents[Int(position) % contents.size] = byte
   message = message_for(contents)
   expect message == "accepted" or message.starts_with("line ")
+}
+
+const jo_entry = Entry {
+  effective: day(2, 1),
+  first: day(1, 4),
+  last: day(1, 8),
+  sender: "ann@x",
+  request: "Add Jo",
+}
+
+fn with_entry(text: Str, entry: Entry, title: Title = jo_title) -> Text {
+  updated(text, Map.of_pairs([(title, entry)]), is_month_first: false)
+}
+
+// The writer quotes each cell of a row that has an @.
+const jo_written = "\"" + "{jo},".replace(",", "\",\"") + "\""
+
+test "a new register has a heading, and a row for each entry" {
+  expect updated("", Map(), is_month_first: false) == "\u{feff}{head}\r\n"
+  expect with_entry("", jo_entry) == "\u{feff}{head}\r\n{jo_written}\r\n"
+  expect with_entry(each("\u{feff}", "\n", ",,"), jo_entry).contains("{head}")
+}
+
+test "a new row goes at the end, as wide as the heading and with its line ending" {
+  end = each("\n", "\r\n")
+  kept = "{head},Notes{end}{jo.replace("jo", "al")},done,\"a\nb\""
+  expect with_entry(kept + each("", end), jo_entry).trim_end() == "{kept}{end}{jo_written},\"\""
+}
+
+test "Last only moves forward, and only while there's no decision" {
+  (decision, last) = (each("", ",", ", ", ",done", ",Withdrawn,x"), each(7, 8, 9))
+  text = "\u{feff}\n{head}\n\n,,\n{jo.replace("2027-01-08", "8/1/2027")}{decision}\n"
+  entry = Entry { effective: none, first: day(1, 1), last: day(1, last), sender: "", request: "" }
+  does_move = last == 9 and decision.size <= 2
+  expect with_entry(text, entry)
+    == if does_move { text.replace("8/1/2027", "2027-01-09") } else { text }
+}
+
+test "a sender's text can't run as a formula, and is read back as it was" {
+  text = each("=1+1", "+cmd|x", "-2+3 add Jo", "@SUM(A1)", "=HYPERLINK(\"a\",\"b\")")
+  saved = with_entry("", Entry { ..jo_entry, sender: text, request: text })
+  expect csv.rows(saved, ',')[1][5..7].all(cell => cell.starts_with("'"))
+  expect rows_in(saved).get(jo_title)?.request == text
+}
+
+test "a policy of digits is kept from being read as a number" {
+  title = Title { ..jo_title, policy: "007123" }
+  saved = with_entry("", jo_entry, title)
+  expect saved.contains("'007123") and rows_in(saved).has(title)
+}
+
+const awkward: List<Text> = [
+  "'", "=", "-", "+", "@", ",", ";", "\"", " ", "\t", "\n", "\r", "0", "1", "é", "a",
+]
+
+test "whatever an entry has, its row is found again" (
+  picks: List<u8>,
+  effective: Date?,
+  first: Date,
+  last: Date,
+) {
+  text = picks.map(pick => awkward[Int(pick) % awkward.size]).join("")
+  title = Title { policy: text.trim(), change: "add: {text}".trim() }
+  entry = Entry { effective, first, last, sender: text, request: text }
+  saved = with_entry("", entry, title)
+  request = printf.replace_control_chars(text)
+  expect rows_in(saved)
+    == Map.of_pairs([(title, Row { number: 2, effective, first, last, request })])
+  expect with_entry(saved, entry, title) == saved
 }

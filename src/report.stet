@@ -10,8 +10,7 @@ import ./review { Concern, Review }
 pub fn text(result: Review, mailbox: [Message]) -> Text {
   proved require messages.are_numbered(mailbox)
 
-  listed = result.endorsements.values()
-    .sorted_by(each => (each.first.request.policy[..], each.first.sent.at, each.first.number))
+  listed = result.listed()
   var out = "Read {mailbox.size.with_noun("message", "messages")}: "
     + "{listed.size.with_noun("endorsement", "endorsements")}, {result.flagged.size.with_commas()} to look at.\n"
 

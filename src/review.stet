@@ -20,6 +20,12 @@ pub data Flagged { heading: Heading, concerns: List<Concern> }
 
 pub data Review { endorsements: Map<Key, Endorsement>, flagged: List<Flagged> }
 
+// The endorsements by policy, and then by their earliest message.
+pub fn Review.listed(self) -> List<Endorsement> {
+  @endorsements.values()
+    .sorted_by(each => (each.first.request.policy[..], each.first.sent.at, each.first.number))
+}
+
 pub fn of(mailbox: [Message]) -> Review {
   // A message that names no policy on the book is reported.
   claim every message in mailbox {
