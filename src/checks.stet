@@ -3,6 +3,7 @@ import time { Date }
 import ./book { Policy }
 import ./endorsements { Endorsement, Mention }
 import ./requests { Request }
+import ./standings { Standing }
 import ./traits { Traits }
 import ./vocabulary { Topic }
 
@@ -13,10 +14,13 @@ pub type Check =
   | asked_again(number: Int, after: Int)    // A repeat follows a change that may have undone it.
   | may_differ(number: Int, wording: Text)  // A repeat has another birth date, name or kind.
   | flagged(number: Int)
+  | register_has(date: Date?)  // The mail has an earlier request than the row, with another date.
+  | first_asked(date: Date, wording: Text)  // The row has an earlier request than the mail.
 
 // Returns the checks for each endorsement. They have to be in the order that they were first asked
-// for.
-pub fn of(listed: [Endorsement], flagged: Set<Int>) -> List<List<Check>> {
+// for, and each has its standing at the same position.
+pub fn of(listed: [Endorsement], standings: [Standing], flagged: Set<Int>) -> List<List<Check>> {
+  require standings.size == listed.size
   claim result.size == listed.size
   claim every at, endorsement in listed { shows_differences(result[at], endorsement) }
 
@@ -26,7 +30,7 @@ pub fn of(listed: [Endorsement], flagged: Set<Int>) -> List<List<Check>> {
     invariant every done, each in checks { shows_differences(each, listed[listed.size - 1 - done]) }
 
     target = target_of(endorsement.first)
-    checks.push(checks_for(endorsement, next_for.get(target), flagged))
+    checks.push(checks_for(endorsement, standings[at], next_for.get(target), flagged))
     next_for[target] = endorsement.first
   }
 
@@ -65,13 +69,21 @@ fn is_later_step(other: Request, request: Request) -> Bool {
     and date < later
 }
 
-fn checks_for(endorsement: Endorsement, next: read Mention?, flagged: Set<Int>) -> List<Check> {
+fn checks_for(
+  endorsement: Endorsement,
+  standing: Standing,
+  next: read Mention?,
+  flagged: Set<Int>,
+) -> List<Check> {
   claim shows_differences(result, endorsement)
 
   first = endorsement.first
   var checks = List<Check>()
   if first.request.change.details.is_empty() { checks.push(:no_details) }
   if flagged.has(first.number) { checks.push(:flagged(first.number)) }
+  if standing.is_chaser and other_date(first, standing.effective) is some(check) {
+    checks.push(check)
+  }
 
   earliest = earliest_by_traits([first] + endorsement.repeats)
   for at, repeat in endorsement.repeats {
@@ -86,14 +98,7 @@ fn checks_for(endorsement: Endorsement, next: read Mention?, flagged: Set<Int>) 
 
     if repeat.is_quoted { continue }
 
-    match repeat.request.asked {
-      :on(date) => if date != endorsement.effective_date() {
-        checks.push(:other_date(repeat.number, date))
-      }
-      :unclear => checks.push(:other_date(repeat.number, none))
-      :not_given => {}
-    }
-
+    if other_date(repeat, standing.effective) is some(check) { checks.push(check) }
     if next is some(other)
         and first.is_before(other)
         and other.is_before(repeat)
@@ -102,7 +107,15 @@ fn checks_for(endorsement: Endorsement, next: read Mention?, flagged: Set<Int>) 
     }
   }
 
-  checks
+  checks + standing.checks
+}
+
+fn other_date(resend: Mention, effective: Date?) -> Check? {
+  match resend.request.asked {
+    :on(date) if date != effective => :other_date(resend.number, date)
+    :unclear => :other_date(resend.number, none)
+    :on(_) | :not_given => none
+  }
 }
 
 // Few mentions have traits of their own, so each needn't be compared with all before it.

@@ -7,7 +7,7 @@ import ./book { Book }
 import ./endorsements { Title }
 import ./mail
 import ./messages { Message }
-import ./register
+import ./register { Entry, Register }
 import ./report
 import ./review
 
@@ -49,11 +49,16 @@ fn read_mailbox(path: Path, policies: Book, is_month_first: Bool) -> List<Messag
 // A spreadsheet may save the clients' names in another charset, and only the numbers matter here.
 fn read_book(path: Path) -> Book { Book.parse(io.read(path).utf8_lossy()) }
 
-fn keep_register(path: Path, entries: Map<Title, register.Entry>, is_month_first: Bool) {
-  io.update(
-    path,
-    contents => register.updated(contents else [], entries, is_month_first).into_bytes(),
-  )
+// Returns the register as it was saved. That's what the next run will read, so it reports the same.
+fn keep_register(path: Path, entries: Map<Title, Entry>, is_month_first: Bool) -> Register {
+  var saved = Register {}
+  io.update(path, contents => {
+    text = register.updated(contents else [], entries, is_month_first)
+    saved = Register.parse(text, is_month_first)
+    text.into_bytes()
+  })
+
+  saved
 }
 
 fn stop(exit_code: u8, message: Str) -> u8 {
@@ -68,9 +73,10 @@ fn main() -> u8 {
   }
 
   result = review.of(mailbox)
+  var kept: Register? = none
   if options.register is some(file) {
     entries = register.entries_of(result.listed(), mailbox)
-    keep_register(file.path(), entries, options.month_first) catch e {
+    kept = keep_register(file.path(), entries, options.month_first) catch e {
       return match e {
         register.Problem(problem) => stop(2, "{problem}")
         io.Error(error) => stop(3, "the register can't be written: {error}")
@@ -78,7 +84,7 @@ fn main() -> u8 {
     }
   }
 
-  io.write_stdout(report.text(result, mailbox)) catch e {
+  io.write_stdout(report.text(result, mailbox, kept)) catch e {
     return stop(3, "the report is incomplete: {e}")
   }
 

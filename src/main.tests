@@ -843,3 +843,82 @@ test "two runs at once lose none of each other's rows" with scenarios {
     scenarios.check_concurrent("book mbox {with_register}", "book january {with_register}")
   })
 }
+
+test "next month's chasers keep the dates that were first asked for" with scenarios {
+  with_tool(() => {
+    expect report_on(january, with_register).lines()[1..] == report_on(january).lines()[1..]
+
+    (van, removal) =
+      ("Please add AB12 CDE to MOT-1001 from 8 February.", "Please remove XY70 ZZZ from MOT-1001.")
+    february =
+      dated("2 Feb 2027", add_lee) + dated("3 Feb 2027", van) + dated("4 Feb 2027", removal)
+    expect report_on(february, with_register) == """
+      Read 3 messages: 3 endorsements, 0 to look at.
+
+      ENDORSEMENTS
+
+      MOT-1001  add driver: lee wu
+        Effective  2027-01-05, from the register
+        Request    "{add_lee}"
+        First      #1  2027-02-02  ann@x  Change
+        Check      First asked on 2027-01-05: "{add_lee}"
+
+      MOT-1001  add vehicle: AB12CDE
+        Effective  2027-02-01, from the register
+        Request    "{van}"
+        First      #2  2027-02-03  ann@x  Change
+        Check      #2 asks for 2027-02-08 instead.
+        Check      First asked on 2027-01-04: "{van_in_february}"
+
+      MOT-1001  remove vehicle: XY70ZZZ
+        Effective  unclear, from the register
+        Request    "{removal}"
+        First      #3  2027-02-04  ann@x  Change
+        Check      First asked on 2027-01-06: "{remove_late}"
+
+      """
+    expect saved_rows().map(row => "{row.split(',').list()[4]}")
+      == ["2027-02-03", "2027-02-02", "2027-02-04"]
+  })
+}
+
+// What's said of the van's date, if its row has these Effective, First and Last cells.
+fn date_lines(cells: Str, mailbox: Str, options: Str = "") -> List<Text> {
+  write_file("register.csv", "{head}\nMOT-1001,add vehicle: AB12CDE,{cells},ann@x,Add it,\n")
+  report_on(mailbox, "{with_register} {options}")
+    .lines()
+    .filter(line => line.starts_with("  Effective") or line.starts_with("  Check"))
+    .map(line => "{line[13..]}")
+}
+
+const van_twice = dated("4 Jan 2027", van_in_february)
+  + dated("6 Jan 2027", van_in_february.replace("1 Feb", "8 Feb"))
+
+test "a corrected date is the one that resends are checked against" with scenarios {
+  with_tool(() => {
+    expected: List<Text> = ["2027-02-08, from the register"]
+    expect date_lines("08/02/2027,04/01/2027,04/01/2027", van_twice) == expected
+    expect date_lines("02/08/2027,01/04/2027,01/04/2027", van_twice, "--month-first") == expected
+  })
+}
+
+test "a request from before the row's First decides the date" with scenarios {
+  with_tool(() => {
+    as_today: List<Text> = ["2027-02-01, as asked", "#2 asks for 2027-02-08 instead."]
+    date = each("2027-02-08", "unclear")
+    expect date_lines("{date},2027-01-06,2027-01-06", van_twice)
+      == as_today + ["The register has {date}."]
+    expect date_lines("2027-02-01,2027-01-05,2027-01-06", van_twice) == as_today
+  })
+}
+
+test "a chaser's first message is checked ahead of its resends" with scenarios {
+  with_tool(() => {
+    expect date_lines("2027-01-03,2027-01-03,2027-01-03", van_twice) == [
+      "2027-01-03, from the register",
+      "#1 asks for 2027-02-01 instead.",
+      "#2 asks for 2027-02-08 instead.",
+      "First asked on 2027-01-03: \"Add it\"",
+    ]
+  })
+}

@@ -5,20 +5,27 @@ import ./doubles
 import ./endorsements { Endorsement, Mention }
 import ./mail { Heading }
 import ./messages { Message }
+import ./register { Register }
 import ./review { Concern, Review }
+import ./standings { Standing }
 
-pub fn text(result: Review, mailbox: [Message]) -> Text {
+pub fn text(result: Review, mailbox: [Message], kept: Register? = none) -> Text {
   proved require messages.are_numbered(mailbox)
 
   listed = result.listed()
+  titles = listed.map(each => each.title())
+  standing_of = List.filled_by(listed.size, at => {
+    standings.of(listed[at], if kept is some(known) { known.rows.get(titles[at]) } else { none })
+  })
+
   var out = "Read {mailbox.size.with_noun("message", "messages")}: "
     + "{listed.size.with_noun("endorsement", "endorsements")}, {result.flagged.size.with_commas()} to look at.\n"
 
   if not listed.is_empty() { out.add("\nENDORSEMENTS\n") }
   flagged = Set.of(result.flagged.map(entry => entry.heading.number))
-  alike = doubles.find(listed.map(each => each.title()), [])
-  for at, to_check in checks.of(listed, flagged) {
-    add_endorsement(edit out, listed[at], mailbox)
+  alike = doubles.find(titles, [])
+  for at, to_check in checks.of(listed, standing_of, flagged) {
+    add_endorsement(edit out, listed[at], standing_of[at], mailbox)
     for check in to_check { add_field(edit out, "Check", advise(check)) }
     if alike[at] is some(other) {
       add_field(edit out, "Check", "May be the same as \"{other}\".")
@@ -35,11 +42,16 @@ pub fn text(result: Review, mailbox: [Message]) -> Text {
   out
 }
 
-fn add_endorsement(edit out: Text, endorsement: Endorsement, mailbox: [Message]) {
+fn add_endorsement(
+  edit out: Text,
+  endorsement: Endorsement,
+  standing: Standing,
+  mailbox: [Message],
+) {
   request = endorsement.first.request
   out.add("\n")
   add_line(edit out, "{request.policy}  {request.change.label()}")
-  add_field(edit out, "Effective", effective(endorsement))
+  add_field(edit out, "Effective", effective(endorsement, standing))
   add_field(edit out, "Request", "\"{request.wording}\"")
   add_field(edit out, "First", describe(message_of(endorsement.first, mailbox).heading))
   for repeat in endorsement.repeats.sorted_by(each => (each.sent.at, each.number)) {
@@ -50,7 +62,11 @@ fn add_endorsement(edit out: Text, endorsement: Endorsement, mailbox: [Message])
 
 fn message_of(mention: Mention, mailbox: [Message]) -> read Message { mailbox[mention.number - 1] }
 
-fn effective(endorsement: Endorsement) -> Text {
+fn effective(endorsement: Endorsement, standing: Standing) -> Text {
+  if standing.effective != endorsement.effective_date() {
+    return "{register.date_text(standing.effective)}, from the register"
+  }
+
   date = endorsement.effective_date() else return "unclear: read the date in the message"
   if endorsement.first.request.asked is :not_given {
     "{date}, the date of the first message"
@@ -79,6 +95,8 @@ fn advise(check: Check) -> Text {
       "#{number} may be a new request, as it follows the change in #{after}."
     :may_differ(number, wording) => "#{number} may be a different change: \"{wording}\""
     :flagged(number) => "#{number} is listed under TO LOOK AT."
+    :register_has(date) => "The register has {register.date_text(date)}."
+    :first_asked(date, wording) => "First asked on {date}: \"{wording}\""
   }
 }
 
