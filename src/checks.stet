@@ -2,6 +2,7 @@
 import time { Date }
 import ./book { Policy }
 import ./endorsements { Endorsement, Mention }
+import ./register { Decision }
 import ./requests { Request }
 import ./standings { Standing }
 import ./traits { Traits }
@@ -16,6 +17,7 @@ pub type Check =
   | flagged(number: Int)
   | register_has(date: Date?)  // The mail has an earlier request than the row, with another date.
   | first_asked(date: Date, wording: Text)  // The row has an earlier request than the mail.
+  | not_covered(number: Int, decision: Decision)
 
 // Returns the checks for each endorsement. They have to be in the order that they were first asked
 // for, and each has its standing at the same position.

@@ -853,7 +853,7 @@ test "next month's chasers keep the dates that were first asked for" with scenar
     february =
       dated("2 Feb 2027", add_lee) + dated("3 Feb 2027", van) + dated("4 Feb 2027", removal)
     expect report_on(february, with_register) == """
-      Read 3 messages: 3 endorsements, 0 to look at.
+      Read 3 messages: 3 endorsements, 0 settled, 0 to look at.
 
       ENDORSEMENTS
 
@@ -919,6 +919,145 @@ test "a chaser's first message is checked ahead of its resends" with scenarios {
       "#1 asks for 2027-02-01 instead.",
       "#2 asks for 2027-02-08 instead.",
       "First asked on 2027-01-03: \"Add it\"",
+    ]
+  })
+}
+
+test "an entry that a decision covers is settled, whatever quotes it later" with scenarios {
+  with_tool(() => {
+    write_file(
+      "register.csv",
+      "\u{feff}{head},Notes\r\n"
+        + "MOT-1001,add driver: lee wu,05/01/2027,05/01/2027,08/01/2027,ann@x,{add_lee},Withdrawn,\"Rang on the 9th,\nnot needed\"\r\n"
+        + "MOT-1001,add vehicle: AB12CDE,01/02/2027,04/01/2027,04/01/2027,ann@x,{van_in_february},DONE,£120\r\n"
+        + ",,,,,,,,\r\n"
+        + "MOT-1001,remove vehicle: XY70ZZZ,31/01/2027,06/01/2027,06/01/2027,ann@x,{remove_late},,\r\n"
+        + "MOT-1002,add vehicle: LM21NOP,10/12/2026,10/12/2026,10/12/2026,ann@x,Please add LM21 NOP to MOT-1002.,,\r\n",
+    )
+    before = read_file("register.csv")
+    mailbox = january
+      + dated("20 Jan 2027", "Any news?\n\n> {van_in_february}")
+      + dated("21 Jan 2027", "Happy new year to you all.")
+    expect report_on(mailbox, with_register) == """
+      Read 6 messages: 1 endorsement, 2 settled, 1 to look at.
+
+      ENDORSEMENTS
+
+      MOT-1001  remove vehicle: XY70ZZZ
+        Effective  2027-01-31, from the register
+        Request    "{remove_late}"
+        First      #3  2027-01-06  ann@x  Change
+
+      TO LOOK AT
+
+      #6  2027-01-21  ann@x  Change
+        Names no policy on the book.
+
+      SETTLED
+
+      MOT-1001  add vehicle: AB12CDE
+        Effective  2027-02-01, as asked
+        Decision   done
+        Request    "{van_in_february}"
+        First      #1  2027-01-04  ann@x  Change
+        Quoted     #5  2027-01-20  ann@x  Change
+
+      MOT-1001  add driver: lee wu
+        Effective  2027-01-05, the date of the first message
+        Decision   withdrawn
+        Request    "{add_lee}"
+        First      #2  2027-01-05  ann@x  Change
+        Resent     #4  2027-01-08  ann@x  Change
+
+      """
+    expect read_file("register.csv") == before
+  })
+}
+
+// The report with a register of these rows, less its blank lines and those for messages.
+fn outline(rows: [Text], mailbox: Str) -> List<Text> {
+  write_file("register.csv", "{head}\n{rows.join("\n")}\n")
+  report_on(mailbox, with_register)
+    .lines()
+    .filter(line => line.words().first() is not (none | some("Request" | "First" | "Resent")))
+    .map(line => line.words().list().join(" "))
+}
+
+test "a request on either side of a decision's days keeps its entry open" with scenarios {
+  with_tool(() => {
+    rows: List<Text> = [
+      "MOT-1001,add vehicle: AB12CDE,2027-01-08,2027-01-08,2027-01-08,ann@x,{add_van},done",
+      "MOT-1001,add driver: lee wu,2027-01-05,2027-01-05,2027-01-08,ann@x,{add_lee},withdrawn",
+    ]
+    mailbox = dated("4 Jan 2027", add_van)
+      + dated("5 Jan 2027", add_lee)
+      + dated("8 Jan 2027", add_van)
+      + dated("8 Jan 2027", add_lee)
+      + dated("9 Jan 2027", add_lee)
+    expect outline(rows, mailbox) == [
+      "Read 5 messages: 2 endorsements, 0 settled, 0 to look at.",
+      "ENDORSEMENTS",
+      "MOT-1001 add vehicle: AB12CDE",
+      "Effective 2027-01-04, the date of the first message",
+      "Check The register has 2027-01-08.",
+      "Check #1 isn't covered by the decision \"done\".",
+      "MOT-1001 add driver: lee wu",
+      "Effective 2027-01-05, the date of the first message",
+      "Check #5 isn't covered by the decision \"withdrawn\".",
+    ]
+  })
+}
+
+test "a settled entry keeps its Check lines" with scenarios {
+  with_tool(() => {
+    row =
+      "MOT-1001,add vehicle: AB12CDE,2027-02-08,2027-01-04,2027-01-07,ann@x,{van_in_february},done"
+    expect outline([row], van_twice + dated("7 Jan 2027", van_in_february)) == [
+      "Read 3 messages: 0 endorsements, 1 settled, 0 to look at.",
+      "SETTLED",
+      "MOT-1001 add vehicle: AB12CDE",
+      "Effective 2027-02-08, from the register",
+      "Decision done",
+      "Check #3 asks for 2027-02-01 instead.",
+    ]
+  })
+}
+
+test "an entry may be the same as an unmatched row, or an earlier entry" with scenarios {
+  with_tool(() => {
+    rows: List<Text> = [
+      "HOM-2002,change address: 12 high street leeds LS14AB,2026-12-10,2026-12-10,2026-12-10,ann@x,Moved,done",
+      "MOT-1001,add: john smith,2027-01-06,2027-01-06,2027-01-06,ann@x,Add John Smith,duplicate",
+    ]
+    mailbox = dated("4 Jan 2027", "Please change the address on HOM-2002 to 12 High St, LS1 4AB.")
+      + dated("5 Jan 2027", "Please add John Smith as a driver on MOT-1001.")
+      + dated("6 Jan 2027", "Can you add John Smith to MOT-1001 please?")
+    expect outline(rows, mailbox) == [
+      "Read 3 messages: 2 endorsements, 1 settled, 0 to look at.",
+      "ENDORSEMENTS",
+      "HOM-2002 change address: 12 high street LS14AB",
+      "Effective 2027-01-04, the date of the first message",
+      "Check May be the same as \"change address: 12 high street leeds LS14AB\".",
+      "MOT-1001 add driver: john smith",
+      "Effective 2027-01-05, the date of the first message",
+      "SETTLED",
+      "MOT-1001 add: john smith",
+      "Effective 2027-01-06, the date of the first message",
+      "Decision duplicate",
+      "Check May be the same as \"add driver: john smith\".",
+    ]
+  })
+}
+
+test "a decision on pounds doesn't settle dollars" with scenarios {
+  with_tool(() => {
+    row = "MOT-1001,change excess: 500,2027-01-04,2027-01-04,2027-01-04,ann@x,Change it,done"
+    mailbox = dated("4 Jan 2027", "Change the excess on MOT-1001 to $500.")
+      + dated("4 Jan 2027", "Change the excess on MOT-1001 to £500.")
+    expect outline([row], mailbox)[..3] == [
+      "Read 2 messages: 1 endorsement, 1 settled, 0 to look at.",
+      "ENDORSEMENTS",
+      "MOT-1001 change excess (in $): 500",
     ]
   })
 }

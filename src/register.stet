@@ -26,6 +26,12 @@ pub data Row {
 // no heading yet.
 pub data Register { rows: Map<Title, Row> = Map(), columns: Size? = none }
 
+// Returns the rows that are for none of these entries.
+pub fn Register.unmatched(self, entries: [Title]) -> List<Title> {
+  matched = Set.of(entries)
+  @rows.keys().filter(title => not matched.has(title))
+}
+
 // What the mail says of an entry.
 pub data Entry { effective: Date?, first: Date, last: Date, sender: Text, request: Text }
 

@@ -18,20 +18,25 @@ pub fn text(result: Review, mailbox: [Message], kept: Register? = none) -> Text 
     standings.of(listed[at], if kept is some(known) { known.rows.get(titles[at]) } else { none })
   })
 
-  var out = "Read {mailbox.size.with_noun("message", "messages")}: "
-    + "{listed.size.with_noun("endorsement", "endorsements")}, {result.flagged.size.with_commas()} to look at.\n"
-
-  if not listed.is_empty() { out.add("\nENDORSEMENTS\n") }
   flagged = Set.of(result.flagged.map(entry => entry.heading.number))
-  alike = doubles.find(titles, [])
+  alike = doubles.find(titles, if kept is some(known) { known.unmatched(titles) } else { [] })
+  var open = "", settled = ""
   for at, to_check in checks.of(listed, standing_of, flagged) {
-    add_endorsement(edit out, listed[at], standing_of[at], mailbox)
-    for check in to_check { add_field(edit out, "Check", advise(check)) }
+    edit section = if standing_of[at].settled_by is none { open } else { settled }
+    add_endorsement(edit section, listed[at], standing_of[at], mailbox)
+    for check in to_check { add_field(edit section, "Check", advise(check)) }
     if alike[at] is some(other) {
-      add_field(edit out, "Check", "May be the same as \"{other}\".")
+      add_field(edit section, "Check", "May be the same as \"{other}\".")
     }
   }
 
+  settled_count = standing_of.count(standing => standing.settled_by is not none)
+  var out = "Read {mailbox.size.with_noun("message", "messages")}: "
+    + "{(listed.size - settled_count).with_noun("endorsement", "endorsements")}, "
+  if kept is not none { out.add("{settled_count.with_commas()} settled, ") }
+  out.add("{result.flagged.size.with_commas()} to look at.\n")
+
+  if not open.is_empty() { out.add("\nENDORSEMENTS\n{open}") }
   if not result.flagged.is_empty() { out.add("\nTO LOOK AT\n") }
   for entry in result.flagged {
     out.add("\n")
@@ -39,6 +44,7 @@ pub fn text(result: Review, mailbox: [Message], kept: Register? = none) -> Text 
     for concern in entry.concerns { add_line(edit out, "  {explain(concern)}") }
   }
 
+  if not settled.is_empty() { out.add("\nSETTLED\n{settled}") }
   out
 }
 
@@ -52,6 +58,7 @@ fn add_endorsement(
   out.add("\n")
   add_line(edit out, "{request.policy}  {request.change.label()}")
   add_field(edit out, "Effective", effective(endorsement, standing))
+  if standing.settled_by is some(decision) { add_field(edit out, "Decision", "{decision.name}") }
   add_field(edit out, "Request", "\"{request.wording}\"")
   add_field(edit out, "First", describe(message_of(endorsement.first, mailbox).heading))
   for repeat in endorsement.repeats.sorted_by(each => (each.sent.at, each.number)) {
@@ -97,6 +104,7 @@ fn advise(check: Check) -> Text {
     :flagged(number) => "#{number} is listed under TO LOOK AT."
     :register_has(date) => "The register has {register.date_text(date)}."
     :first_asked(date, wording) => "First asked on {date}: \"{wording}\""
+    :not_covered(number, decision) => "#{number} isn't covered by the decision \"{decision.name}\"."
   }
 }
 

@@ -2,11 +2,12 @@
 import time { Date }
 import ./checks { Check }
 import ./endorsements { Endorsement }
-import ./register { Row }
+import ./register { Decision, Row }
 
 pub data Standing {
-  effective: Date?,          // None if it's unclear.
-  is_chaser: Bool = false,   // Even its first message is a resend, of one that's not in this mail.
+  effective: Date?,         // None if it's unclear.
+  is_chaser: Bool = false,  // Even its first message is a resend, of one that's not in this mail.
+  settled_by: Decision? = none,
   checks: List<Check> = [],  // Those that only the row can give.
 }
 
@@ -24,5 +25,9 @@ pub fn of(endorsement: Endorsement, found: read Row?) -> Standing {
     standing.checks.push(:first_asked(row.first, row.request))
   }
 
+  decision = row.decision else return standing
+  uncovered = requests.filter(request => not (row.first <= request.sent.date <= row.last))
+  if uncovered.is_empty() { standing.settled_by = decision }
+  standing.checks += uncovered.map(request => Check.not_covered(request.number, decision))
   standing
 }
