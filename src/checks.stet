@@ -25,11 +25,13 @@ pub fn of(listed: [Endorsement], standings: [Standing], flagged: Set<Int>) -> Li
   require standings.size == listed.size
   claim result.size == listed.size
   claim every at, endorsement in listed { shows_differences(result[at], endorsement) }
+  claim every at, standing in standings { shows_all(result[at], standing) }
 
   var checks = List<List<Check>>(), next_for = Map<Target, Mention>()
   for at, endorsement in reverse listed {
     invariant checks.size == listed.size - at
     invariant every done, each in checks { shows_differences(each, listed[listed.size - 1 - done]) }
+    invariant every done, each in checks { shows_all(each, standings[listed.size - 1 - done]) }
 
     target = target_of(endorsement.first)
     checks.push(checks_for(endorsement, standings[at], next_for.get(target), flagged))
@@ -37,6 +39,10 @@ pub fn of(listed: [Endorsement], standings: [Standing], flagged: Set<Int>) -> Li
   }
 
   checks.reversed()
+}
+
+spec fn shows_all(checks: [Check], standing: Standing) -> Bool {
+  every check in standing.checks { checks.has(check) }
 }
 
 // A resend that differs from any earlier mention is pointed out, with its sentence.
@@ -78,6 +84,7 @@ fn checks_for(
   flagged: Set<Int>,
 ) -> List<Check> {
   claim shows_differences(result, endorsement)
+  claim shows_all(result, standing)
 
   first = endorsement.first
   var checks = List<Check>()

@@ -66,6 +66,9 @@ fn stop(exit_code: u8, message: Str) -> u8 {
 }
 
 fn main() -> u8 {
+  // A file is only ever replaced whole, so a run that's cut short can't leave part of a register.
+  claim never uses files except [files.read, io.update]
+
   options = cli.read<Options>("endorsements") catch e { return cli.report(e) }
   policies = read_book(options.book.path()) catch e { return stop(2, "{e}") }
   mailbox = read_mailbox(options.mailbox.path(), policies, options.month_first) catch e {

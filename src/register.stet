@@ -119,6 +119,21 @@ pub fn updated(contents: [u8], entries: Map<Title, Entry>, is_month_first: Bool)
 }
 
 fn Register.changes_for(self, entries: Map<Title, Entry>) -> List<csv.Change> {
+  // No row is removed or moved, and no cell changes but an undecided row's Last, to a later day.
+  claim every change in result { change is :append(_) or @moves_last_forward(change, entries) }
+
+  // Each entry with no row gets one.
+  claim every title, _ in entries {
+    @rows.has(title) or any change in result { adds_row(change, title) }
+  }
+
+  // If the register already has all that the mail says, nothing changes.
+  claim if @columns is not none and every title, entry in entries {
+    @rows.get(title) is some(row) and (row.decision is not none or entry.last <= row.last)
+  } {
+    result.is_empty()
+  }
+
   var changes = List<csv.Change>()
   if @columns is none { changes.push(:append(heading)) }
   for title, entry in entries {
@@ -131,6 +146,25 @@ fn Register.changes_for(self, entries: Map<Title, Entry>) -> List<csv.Change> {
   }
 
   changes
+}
+
+spec fn Register.moves_last_forward(self, change: csv.Change, entries: Map<Title, Entry>) -> Bool {
+  change is :set(number, column, value)
+    and heading.get(column) is some("Last")
+    and any title, entry in entries {
+      @rows.get(title) is some(row)
+        and row.number == number
+        and row.decision is none
+        and row.last < entry.last
+        and value == "{entry.last}"
+    }
+}
+
+spec fn adds_row(change: csv.Change, title: Title) -> Bool {
+  change is :append(cells)
+    and cells is [policy, label, ..]
+    and policy == title.policy
+    and label == title.change
 }
 
 fn cells_for(title: Title, entry: Entry, columns: Size) -> List<Text> {
