@@ -160,3 +160,9 @@ test "whatever an entry has, its row is found again" (
     == Map.of_pairs([(title, Row { number: 2, effective, first, last, request })])
   expect with_entry(saved, entry, title) == saved
 }
+
+test "the right Last moves, below a quoted heading and a note of several lines" {
+  above = "\u{feff}\"{head.replace(",", "\",\"")}\"\r\n{jo.replace("jo", "al")},,\"a\r\n\r\nb\"\r\n"
+  later = Entry { ..jo_entry, last: day(1, 9) }
+  expect with_entry(above + jo, later) == above + jo.replace("2027-01-08", "2027-01-09")
+}
