@@ -184,7 +184,8 @@
   rows is a new register. A row is blank if its first eight cells are, and may leave off Decision.
 - A date is 2027-02-01, 01/02/2027 or 1/2/2027, and is always written the first way. Only Effective
   may be `unclear`, in any case. A row whose Last is before its First covers nothing.
-- A new file has a byte order mark and CRLF. An old one keeps its bytes, but for each Last that moves.
+- A new file has a byte order mark and CRLF. An old one keeps its bytes, but for each Last that
+  moves.
 - A cell that a spreadsheet would run, or a policy that it would change (007123), is written after a
   `'`, which is left out when it's read.
 - The register is saved before the report is printed. If it can't be opened or saved, the exit code
