@@ -1061,3 +1061,56 @@ test "a decision on pounds doesn't settle dollars" with scenarios {
     ]
   })
 }
+
+// The report on messages that were sent on each day from 4 January, less its blank lines and those
+// for messages.
+fn daily(bodies: [Str]) -> List<Text> {
+  mailbox = List.filled_by(bodies.size, at => dated("{at + 4} Jan 2027", bodies[at])).join("")
+  report_on(mailbox)
+    .lines()
+    .filter(line => line.words().first() is not (none | some("ENDORSEMENTS" | "First" | "Resent")))
+    .map(line => line.words().list().join(" "))
+}
+
+const thanks_sam = "Thanks Sam, please add Lee Wu as a driver on MOT-1001."
+
+test "a chaser that begins with a courtesy is a resend" with scenarios {
+  with_tool(() => {
+    expect daily([
+      thanks_sam,
+      "Sorry to chase, but please add Lee Wu as a driver on MOT-1001.",
+      "Further to my earlier email, could you add Lee Wu as a driver on MOT-1001?",
+    ])
+      == [
+        "Read 3 messages: 1 endorsement, 0 to look at.",
+        "MOT-1001 add driver: lee wu",
+        "Effective {day_sent}",
+        "Request \"{thanks_sam}\"",
+      ]
+  })
+}
+
+test "the words after a courtesy stay in the change" with scenarios {
+  with_tool(() => {
+    expect outcome([
+      "Further to my email about Lee Wu, please add him as a driver on MOT-1001.",
+      "Further to my email about Jo Roe, please add her as a driver on MOT-1001.",
+    ]) == ["MOT-1001 add driver: lee wu", "MOT-1001 add driver: jo roe"]
+  })
+}
+
+test "a row with a courtesy in its change stays as it is, and is unmatched" with scenarios {
+  with_tool(() => {
+    days = "2027-01-04,2027-01-04,2027-01-04"
+    row = "MOT-1001,add driver: sam lee wu,{days},ann@x,\"{thanks_sam}\",done"
+    expect outline([row], dated("4 Jan 2027", thanks_sam)) == [
+      "Read 1 message: 1 endorsement, 0 settled, 0 to look at.",
+      "ENDORSEMENTS",
+      "MOT-1001 add driver: lee wu",
+      "Effective {day_sent}",
+      "Check May be the same as \"add driver: sam lee wu\".",
+    ]
+    expect saved_rows()
+      == [row.replace("\"", ""), "MOT-1001,add driver: lee wu,{days},ann@x,{thanks_sam},"]
+  })
+}
