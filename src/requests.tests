@@ -1088,3 +1088,95 @@ test "a weekday that may be a name is still shown, if its sentence is part of no
   expect found("Add Jo as a driver. Monday Jo starts.")
     == ["MOT-1001 add driver: jo", "unread: Monday Jo starts."]
 }
+
+const greetings = """
+  hi | hello | hey | hiya | dear | morning | good morning | afternoon | good afternoon | thanks
+  many thanks | thank you | thank you very much | cheers | kind regards
+  """
+
+const pleasantries = """
+  sorry to chase | sorry for the short notice | apologies for the short notice | hope you are well
+  hope you're well | Happy New Year | just a quick one | I was wondering if | much appreciated
+  if that's ok | when you get a chance | when you have a moment | further to my email
+  further to our earlier call | following our conversation | following your previous email
+  as per my call | as per your earlier conversation | as discussed | as mentioned
+  as discussed with Pat | as mentioned with Pat Jones | send the certificate
+  send me the certificate | send us the certificate | let me know the cost | let us know the cost
+  """
+
+// Each of the ticket's courtesies, and each greeting with a name.
+fn courtesies() -> List<Text> {
+  all_of(greetings).flat_map(
+    greeting => all_of("_ | _ Sam | _ Mr. J Smith").map(form => form.replace("_", greeting))
+  ) + all_of(pleasantries)
+}
+
+const plain_requests = """
+  please add Lee Wu as a driver on MOT-1001 | could you add Lee Wu from 1 February
+  can Lee Wu be added as a driver | add An Nguyen | Sunday Okafor needs to be added as a driver
+  Will Jones needs to be added as a driver | we need Minh Do removed | please add the Ford AB12 CDE
+  we sold AB12 CDE, please remove it | please add AB12 CDE and XY34 ZZZ on 3 March
+  can you raise the limit on MOT-1001 to 5m | Stock, please raise the sum insured to 50,000
+  please change the address to 12 High Street, Leeds | please change the trading name to Acme Ltd
+  please change the renewal date to 1 April | please raise the indemnity period to 24 months
+  please change the excess to £250 from £500 | please add Lee Wu and remove Jo Roe
+  Lee, please add him as a driver | re Lee Wu, please add him as a driver
+  please add lee wu as a driver | please add a driver | please replace AB12 CDE with XY34 ZZZ
+  """
+
+fn capitalized(text: Str) -> Text { text[..1].upper_ascii() + text[1..] }
+
+// The polite body has to ask for just what the plain one does, and have as much to show.
+fn expect_same(polite: Str, plain: Str) {
+  (read, expected) = (findings_in(polite), findings_in(plain))
+  expect not expected.requests.is_empty()
+  expect (polite, read.requests.map(request => Request { ..request, wording: "" }))
+    == (polite, expected.requests.map(request => Request { ..request, wording: "" }))
+  expect (polite, read.doubts.size) == (polite, expected.doubts.size)
+}
+
+test "a courtesy before a request leaves it as it is" {
+  request = one_of(plain_requests)
+  for courtesy in courtesies() {
+    for joint in [", ", " - ", ", but ", "—"] {
+      expect_same("{capitalized(courtesy)}{joint}{request}.", "{capitalized(request)}.")
+    }
+
+    if request.starts_with("please") or request.contains(" you ") {
+      expect_same("{capitalized(courtesy)} {request}.", "{capitalized(request)}.")
+    }
+  }
+}
+
+// A few of the courtesies, with what's between them.
+fn run_of(picks: [u8]) -> Text {
+  (choices, joints) = (courtesies(), [", ", " - ", ", and ", "; "])
+  picks.first_items(4).map(pick => choices[Int(pick) % choices.size]).join(joints[picks.size % 4])
+}
+
+test "so do several, in any case" (first: u8, others: List<u8>, pick: u8) {
+  choices = all_of(plain_requests)
+  request = choices[Int(pick) % choices.size]
+  body = "{capitalized(run_of([first] + others))}, {request}."
+  expect_same(body, "{capitalized(request)}.")
+  if request.starts_with("please") and not body.contains(" with ") {
+    expect_same(body.lower_ascii().replace("mr. j", "mr"), "{request.lower_ascii()}.")
+    expect_same(body.upper_ascii(), "{request.upper_ascii()}.")
+  }
+}
+
+test "a date after a courtesy is read in the whole sentence" {
+  (lead, date) = each(
+    ("Further to my email of 4 January", ""),
+    ("As per your email from 22 December", ""),
+    ("As discussed yesterday", ""),
+    ("Following our call on Monday", ""),
+    ("Following our conversation on Monday", " on ?"),
+    ("As discussed with Pat on Monday", " on ?"),
+    ("Thanks for yesterday", " on ?"),
+    ("Hi next week", " on ?"),
+    ("Thanks Sam, from 1 March", " on 2027-03-01"),
+    ("Morning Sam, on Monday", " on 2027-01-11"),
+  )
+  expect found("{lead}, please add Lee Wu.") == ["MOT-1001 add: lee wu{date}"]
+}
