@@ -43,7 +43,7 @@ fn reads_as_length(detail: Str) -> Bool {
 // to change or is only about paperwork. Adding or removing several vehicles is a change for each.
 pub fn read(clause: Clause) -> List<(Change, Asked)> {
   if paperwork.is_all_of(clause) { return [] }
-  all = without_greeting(clause.before) + clause.asked
+  all = clause.before + clause.asked
   if is_of_vehicles(clause) { return vehicle_changes(clause.action, all) }
 
   // Beside a registration, "the van" says nothing more.
@@ -141,11 +141,6 @@ fn units_in(text: [Term]) -> List<Text> {
   units.keys()
 }
 
-fn without_greeting(text: [Term]) -> List<Term> {
-  if not vocabulary.is_greeting(word_in(text, 0)) { return copy text }
-  copy text[text.first_items(4).find(:word(",")) else 0..]
-}
-
 // "Add Jo Roe" needs no "driver".
 pub fn may_be_of_driver(action: Action, topics: [Topic]) -> Bool {
   topics.has(:driver) or (action is :add | :remove | :replace and topics is [] | [:vehicle])
@@ -175,7 +170,7 @@ pub fn topics_in(text: [Term]) -> List<Topic> {
 // AB12 CDE" and "we sold AB12 CDE, please remove it". In "add a tow bar to AB12 CDE" they aren't.
 pub fn is_of_vehicles(clause: Clause) -> Bool {
   if clause.action is not (:add | :remove) { return false }
-  all = without_greeting(clause.before) + clause.asked
+  all = clause.before + clause.asked
   lead = all[..all.find_where(is_registration) else return false]
   if lead.any(term => term is :word(word) and vocabulary.leaves_out(word)) { return false }
   if topics_in(all).any(topic => topic is not :vehicle) { return false }

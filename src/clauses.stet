@@ -1,6 +1,6 @@
 // Finds the parts of a sentence that ask for a change, as "please add" does and "we added" doesn't.
 import ./changes
-import ./terms { Term, word_in }
+import ./terms { Margins, Term, word_in }
 import ./vocabulary { Action }
 
 pub data Clause {
@@ -22,7 +22,9 @@ pub data Clauses {
 // `cue` is where the asking begins, if the verb is asked.
 type Verb { at: Int, action: Action?, cue: Int? }
 
-pub fn split(sentence: [Term]) -> Clauses {
+// The courtesies are in no clause, but they count in `cue_at` and `verb_at`.
+pub fn split(whole: [Term], margins: Margins = Margins {}) -> Clauses {
+  sentence = margins.inside(whole)
   verbs = find_verbs(sentence)
   var clauses = Clauses {}, start = 0, first = 0
   for index, verb in verbs {
@@ -39,8 +41,8 @@ pub fn split(sentence: [Term]) -> Clauses {
         action,
         before,
         asked,
-        cue_at: opening,
-        verb_at: at,
+        cue_at: margins.opening + opening,
+        verb_at: margins.opening + at,
       })
     } else {
       clauses.has_others = true

@@ -4,20 +4,30 @@ import unicode
 import ./book { Book }
 import ./changes
 import ./clauses
+import ./courtesies { Said }
 import ./dates { Calendar }
 import ./terms { Placed }
 import ./vocabulary
 import ./words { word_at }
 
-// Returns the sentence's words as `words.split` does, except that each such word keeps its capital,
-// so no word list has it. A sentence that asks for nothing is only searched if it's near a driver.
-pub fn split(text: Str, book: Book, calendar: Calendar, is_near_driver: Bool) -> List<Text> {
-  var said = words.split(text)
-  if not may_have_one(text) or is_title(text, said) { return said }
+// Returns what `courtesies.split` does, except that each such word keeps its capital, so no word
+// list has it. A sentence that asks for nothing is only searched if it's near a driver.
+pub fn split(text: Str, book: Book, calendar: Calendar, is_near_driver: Bool) -> Said {
+  var said = courtesies.split(text)
+  if not may_have_one(text) or is_title(said.trim(text), said.words[said.start..]) { return said }
   placed = terms.place(said, book, calendar)
-  sentence = Sentence { said, placed, capitals: words.capitals(text) }
+  sentence = Sentence {
+    said: said.words,
+    start: said.start,
+    placed,
+    capitals: words.capitals(text),
+  }
+
   found = parts_of(sentence, is_near_driver).flat_map(part => sentence.names_in(part))
-  for at in found { said[at] = said[at][..1].upper_ascii() + said[at][1..] }
+  for at in found {
+    said.words[at] = said.words[at][..1].upper_ascii() + said.words[at][1..]
+  }
+
   said
 }
 
@@ -25,7 +35,8 @@ const word_breaks = ascii_set_where(c => not (c.is_letter() or c.is_digit()))
 
 // Most sentences have no such word with a capital, and needn't be read twice.
 fn may_have_one(text: Str) -> Bool {
-  pieces = text.split_in(word_breaks)
+  spaced = text.replace("—", " ")
+  pieces = spaced.split_in(word_breaks)
   for at, piece in pieces {
     if piece.get(0) is not some('A'..='Z') { continue }
     word = piece.lower_ascii()
@@ -53,7 +64,8 @@ fn is_title(text: Str, said: [Text]) -> Bool {
       .any(word => word is "as" | "driver" or vocabulary.action_of(word) is not none)
 }
 
-data Sentence { said: [Text], placed: read Placed, capitals: Set<Int> }
+// The words before `start` are courtesies.
+data Sentence { said: [Text], start: Int, placed: read Placed, capitals: Set<Int> }
 
 // Words that may name a driver.
 data Part {
@@ -68,8 +80,8 @@ data Part {
 
 fn parts_of(sentence: Sentence, is_near_driver: Bool) -> List<Part> {
   (starts, size) = (sentence.placed.starts[..], sentence.said.size)
-  asking = clauses.split(sentence.placed.terms).asking
-  if asking.is_empty() and is_near_driver { return [Part { start: 0, end: size }] }
+  asking = clauses.split(sentence.placed.terms, sentence.placed.margins).asking
+  if asking.is_empty() and is_near_driver { return [Part { start: sentence.start, end: size }] }
 
   var parts = List<Part>()
   for clause in asking {
@@ -134,6 +146,11 @@ fn Sentence.is_small_name(self, at: Int, part: Part, following: Int) -> Bool {
     return following > 0 and part.has_driver and vocabulary.opens_as_a_name(word)
   }
 
+  // After a courtesy, "Per Olsen" needs its capital, but "Also Jo" may have one by habit.
+  if at == @start and not (vocabulary.is_also_a_name(word) or word is "a" | "the" | "reg" | "van") {
+    return false
+  }
+
   if following > 0 { return part.has_driver or vocabulary.is_also_a_name(word) }
 
   // "Minh Do as a driver", but not "Jo Roe On MOT-1001".
@@ -152,7 +169,7 @@ fn Sentence.is_day_name(self, at: Int, part: Part, following: Int, first_named_a
     @placed.terms[index] is :date(_) and (@placed.starts.get(index + 1) else @said.size) == at + 1
   if not (dates.names_day_or_month(@said[at]) and is_last_of_date) { return false }
 
-  lead_in = @said[@placed.starts[index]..at]
+  lead_in = @said[max(@placed.starts[index], min(@start, at))..at]
   if lead_in is ["to"] { return part.sets_value and following > 0 }
   if lead_in is ["from"] {
     return part.sets_value and following > 0 and word_at(@said, at + following + 1) == "to"
@@ -166,7 +183,7 @@ fn Sentence.is_day_name(self, at: Int, part: Part, following: Int, first_named_a
   if following == 0 { return is_first and part.has_driver and next == "as" }
 
   // It's timing in "Monday Jo Roe starts", and in "add Jo Roe Monday" above a signature.
-  if at == 0 { return following == 1 or not @capitals.has(1) }  // "Sunday de Vries"
+  if at == @start { return following == 1 or not @capitals.has(at + 1) }  // "Sunday de Vries"
   is_first
     or (part.is_list and (before == "," or @is_plain_name(at - 1)))
     or next == "as"
@@ -186,13 +203,15 @@ fn ends_request(said: [Text]) -> Bool {
 
 // Returns the small words and weekdays that stand where a name's would, and weren't taken for one,
 // as in "add an nguyen" and "ADD MINH DO AS A DRIVER". The words come from `split`.
-pub fn doubtful_words(said: [Text], placed: Placed) -> List<Text> {
-  sentence = Sentence { said, placed, capitals: Set() }
+pub fn doubtful_words(whole: Said, placed: Placed) -> List<Text> {
+  said = whole.words[..]
+  sentence = Sentence { said, start: whole.start, placed, capitals: Set() }
 
   // With no other date, another weekday is pointed out as another date.
   has_other_date = placed.terms.count(term => term is :date(_)) > 1
   var found = List<Text>()
-  for at, word in said {
+  for at in whole.start..said.size {
+    word = said[at]
     is_doubtful = if vocabulary.is_also_a_name(word) or word is "a" | "i" {
       sentence.may_be_small_name(at)
     } else if word_at(said, at + 1) == "as" and word != "," and vocabulary.is_filler(word) {
@@ -208,7 +227,7 @@ pub fn doubtful_words(said: [Text], placed: Placed) -> List<Text> {
 }
 
 fn Sentence.is_detail(self, at: Int) -> Bool {
-  0 <= at < @said.size
+  @start <= at < @said.size
     and @placed.terms[@term_at(at)] is :word(_) | :name(_)
     and changes.detail(@placed.terms[@term_at(at)]) is not none
 }
@@ -216,7 +235,7 @@ fn Sentence.is_detail(self, at: Int) -> Bool {
 fn Sentence.may_be_small_name(self, at: Int) -> Bool {
   word = @said[at]
   if @is_detail(at - 1) and may_follow_name(word_at(@said, at + 1)) { return true }
-  if not @is_detail(at + 1) or (at == 0 and word is "can" | "will") { return false }
+  if not @is_detail(at + 1) or (at == @start and word is "can" | "will") { return false }
 
   // These have a job of their own in "as a main driver" and "add Jo to Acme's policy".
   not (vocabulary.is_preposition(word) or word is "a" | "i")

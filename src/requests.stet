@@ -150,41 +150,47 @@ const max_wording_columns = 400
 
 // Returns none for a disclaimer.
 fn Sentence.read(text: Str, book: Book, calendar: Calendar, is_near_driver: Bool) -> Sentence? {
-  said = names.split(text, book, calendar, is_near_driver)
-  placed = values.place(said, book, calendar)
-  if vocabulary.is_small_print(said) and not is_about_a_policy(placed.terms) { return none }
+  whole = names.split(text, book, calendar, is_near_driver)
+  placed = values.place(whole, book, calendar)
+  (said, margins) = (whole.words[..], placed.margins)
+  if vocabulary.is_small_print(said) and not is_about_a_policy(margins.inside(placed.terms)) {
+    return none
+  }
 
-  doubtful_names = names.doubtful_words(said, placed)
+  doubtful_names = names.doubtful_words(whole, placed)
 
   // The clauses show which timing is the request's, and are then cut again to take that in.
   var found = take placed.terms
-  var parts = if sentences.is_subject(text) { Clauses {} } else { clauses.split(found) }
+  var parts = if sentences.is_subject(text) { Clauses {} } else { clauses.split(found, margins) }
   source = periods.Source { text, said, starts: placed.starts }
   is_request = not parts.asking.is_empty()
   if is_request and lists.mark_owners(edit found, placed.starts, text) {
-    parts = clauses.split(found)
+    parts = clauses.split(found, margins)
   }
 
   if unstart_absences(edit found, source, parts.asking) and is_request {
-    parts = clauses.split(found)
+    parts = clauses.split(found, margins)
   }
 
   has_end = periods.has_end(found, source, is_request)
   if periods.drop_last_days(edit found, source, calendar, is_request) and is_request {
-    parts = clauses.split(found)
+    parts = clauses.split(found, margins)
   }
 
   if found.any(remarks.has_no_starting_word) {
     anchors = anchors_of(found, parts.asking)
     if remarks.set_aside(edit found, source, anchors) and is_request {
-      parts = clauses.split(found)
+      parts = clauses.split(found, margins)
     }
   }
 
   if is_request and conditions.dated(found) is some(timed) {
-    parts = clauses.split(timed)
+    parts = clauses.split(timed, margins)
     found = timed
   }
+
+  is_about_change = said.any(word => vocabulary.ties_date_to_change(word)) or not has_details(found)
+  found = copy margins.inside(found)
 
   // "Please backdate this" asks for a start, even if it names none.
   if not is_request
@@ -195,7 +201,6 @@ fn Sentence.read(text: Str, book: Book, calendar: Calendar, is_near_driver: Bool
   }
 
   has_start = found.any(is_start)
-  is_about_change = said.any(word => vocabulary.ties_date_to_change(word)) or not has_details(found)
   Sentence {
     wording: unicode.truncate(text, max_wording_columns),
     names: if found.count(changes.is_registration) > 1 { lists.names_in(text) } else { Set() },
@@ -213,10 +218,10 @@ pub fn subject_terms(text: Str, book: Book, calendar: Calendar) -> List<Term> {
   said = names.split(text, book, calendar, is_near_driver: false)
   placed = values.place(said, book, calendar)
   var found = take placed.terms
-  source = periods.Source { text, said, starts: placed.starts }
-  asking = clauses.split(found).asking
+  source = periods.Source { text, said: said.words, starts: placed.starts }
+  asking = clauses.split(found, placed.margins).asking
   _ = unstart_absences(edit found, source, asking)
-  found
+  copy placed.margins.inside(found)
 }
 
 fn unstart_absences(edit sentence: List<Term>, source: periods.Source, asking: [Clause]) -> Bool {
@@ -322,9 +327,9 @@ fn with_details_gathered(take paragraph: List<Sentence>) -> List<Sentence> {
 
 fn completes(neighbor: Sentence, clause: Clause) -> Bool {
   if neighbor.clauses != Clauses {} or neighbor.is_borrowed { return false }
-  if vocabulary.is_greeting(terms.word_in(neighbor.terms, 0)) and neighbor.terms.size <= 4 {
-    return false
-  }
+
+  // "Good to talk."
+  if terms.word_in(neighbor.terms, 0) == "good" and neighbor.terms.size <= 4 { return false }
 
   own = clause.before + clause.asked
   topics =

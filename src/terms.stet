@@ -1,5 +1,6 @@
 // Picks out the policies, dates, registrations, postcodes and amounts among a sentence's words.
 import ./book { Book, Policy }
+import ./courtesies { Said }
 import ./dates { Calendar }
 import ./vocabulary
 import ./words { word_at }
@@ -17,18 +18,26 @@ pub type Term =
   | number(Text)
 
 // `starts` has the position of each term's first word.
-pub data Placed { terms: List<Term> = [], starts: List<Int> = [] }
+pub data Placed { terms: List<Term> = [], starts: List<Int> = [], margins: Margins = Margins {} }
+
+// How many of a sentence's terms are courtesies. They're only kept for reading its timing, since
+// "following our conversation on Monday" doesn't ask for Monday.
+pub data Margins { opening: Int = 0 }
+
+pub fn Margins.inside(self, sentence: [Term]) -> [Term] { sentence[@opening..] }
 
 // Words that say what something is changed to. `date` is their one spelling, if they're a date.
 pub data Value { start: Int, end: Int, date: Text? = none }
 
 pub fn read(sentence: Str, book: Book, calendar: Calendar) -> List<Term> {
-  place(words.split(sentence), book, calendar).terms
+  placed = place(courtesies.split(sentence), book, calendar)
+  copy placed.margins.inside(placed.terms)
 }
 
-// The words come from `words.split` or `names.split`. No timing is read in the values, which have
-// to be in order.
-pub fn place(text: [Text], book: Book, calendar: Calendar, values: [Value] = []) -> Placed {
+// The words come from `courtesies.split` or `names.split`. No timing is read in the values, which
+// have to be in order.
+pub fn place(said: Said, book: Book, calendar: Calendar, values: [Value] = []) -> Placed {
+  text = said.words[..]
   var placed = Placed {}, start = 0
   for value in values {
     placed.add_text(text[start..value.start], start, book, calendar)
@@ -42,6 +51,13 @@ pub fn place(text: [Text], book: Book, calendar: Calendar, values: [Value] = [])
   }
 
   placed.add_text(text[start..], start, book, calendar)
+
+  // A date may begin inside a courtesy, as in "further to my email of 4 January".
+  opening = placed.terms[..placed.starts.partition_point(each => each < said.start)]
+  placed.margins = Margins {
+    opening: opening.find_where(term => term is :date(_)) else opening.size,
+  }
+
   placed
 }
 

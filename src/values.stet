@@ -3,21 +3,23 @@
 import ./book { Book }
 import ./changes
 import ./clauses { Clause }
+import ./courtesies { Said }
 import ./dates { Calendar }
 import ./terms { Placed, Term, Value }
 import ./vocabulary { Action }
 import ./words { word_at }
 
 // Reads a sentence's terms, with none of its new values among the dates.
-pub fn place(said: [Text], book: Book, calendar: Calendar) -> Placed {
+pub fn place(said: Said, book: Book, calendar: Calendar) -> Placed {
   placed = terms.place(said, book, calendar)
 
   // Most requests have no date but a starting day, which is only a value in "start date to 1 May".
   may_have_value = placed.terms.any(
     term => term is :date(phrase) and (phrase.role != :start or phrase.date is none)
-  ) or said.has("date")
-  if not (may_have_value and said.any(word => is_changing_verb(word))) { return placed }
-  found = clauses.split(placed.terms).asking.flat_map(clause => find(said, placed, clause))
+  ) or said.words.has("date")
+  if not (may_have_value and said.words.any(word => is_changing_verb(word))) { return placed }
+  found = clauses.split(placed.terms, placed.margins).asking
+    .flat_map(clause => find(said.words, placed, clause))
   if found.is_empty() { placed } else { terms.place(said, book, calendar, found) }
 }
 

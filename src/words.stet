@@ -67,7 +67,7 @@ fn cut_before_capitals(text: Str) -> List<Str> {
       start = at
     }
 
-    is_after_gap = char.is_space() or char is '(' | ',' | ':' | '"' | '“'
+    is_after_gap = char.is_space() or char is '(' | ',' | ':' | '"' | '“' | '—'
   }
 
   pieces + [text[start..]]

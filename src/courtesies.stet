@@ -1,0 +1,183 @@
+// Finds the courtesies that begin a sentence, which are no part of what it asks for.
+import ./dates
+import ./vocabulary
+import ./words { word_at }
+
+// A sentence's words. Without its courtesies, it begins at `start`.
+pub data Said { words: List<Text>, start: Int = 0 }
+
+pub fn split(text: Str) -> Said {
+  said = words.split(text)
+  if phrase_at(said, 0) is none { return Said { words: said } }
+  start = Sentence.of(text, said).opening_end()
+  Said { words: said, start }
+}
+
+// Returns the text without its courtesies, apart from one that runs on with no space.
+pub fn Said.trim(self, text: Str) -> Text {
+  var kept = List<Str>(), count = 0
+  for piece in text.words() {
+    count += words.split(piece).size
+    if count > @start { kept.push(piece) }
+  }
+
+  kept.join(" ")
+}
+
+// A name may follow a greeting or thanks.
+type Kind = greeting | thanks | mention | other
+
+data Phrase { kind: Kind, start: Int, end: Int }
+
+// README.md lists these. In `words.split`, "you're" is "you" and "that's" is "that".
+fn phrase_at(said: [Text], at: Int) -> Phrase? {
+  (kind, size) = match said[at..] {
+    ["hi" | "hello" | "hey" | "hiya" | "dear" | "morning" | "afternoon", ..] => (Kind.greeting, 1)
+    ["good", "morning" | "afternoon" | "evening" | "day" | "news", ..] => (Kind.greeting, 2)
+    ["thank", "you", "very", "much", ..] => (Kind.thanks, 4)
+    ["thank", "you", ..] | ["many", "thanks", ..] | ["kind", "regards", ..] => (Kind.thanks, 2)
+    ["thanks" | "cheers", ..] => (Kind.thanks, 1)
+    ["as", "discussed" | "mentioned", ..] => (Kind.mention, 2)
+    rest => (Kind.other, try (pleasantry_size(rest) else reference_size(rest)))
+  }
+
+  Phrase { kind, start: at, end: at + size }
+}
+
+fn pleasantry_size(said: [Text]) -> Int? {
+  match said {
+    ["much", "appreciated", ..] => 2
+    ["sorry", "to", "chase", ..] | ["happy", "new", "year", ..] => 3
+    ["hope", "you", "well", ..] | ["if", "that", "ok" | "okay", ..] => 3
+    ["send", "the", "certificate", ..] => 3
+    ["hope", "you", "are", "well", ..] | ["i", "hope", "you", "well", ..] => 4
+    ["just", "a", "quick", "one", ..] | ["i", "was", "wondering", "if", ..] => 4
+    ["send", "me" | "us", "the", "certificate", ..] => 4
+    ["i", "hope", "you", "are", "well", ..] => 5
+    ["sorry" | "apologies", "for", "the", "short", "notice", ..] => 5
+    ["when", "you", "get", "a", "chance", ..] | ["when", "you", "have", "a", "moment", ..] => 5
+    ["let", "me" | "us", "know", "the", "cost", ..] => 5
+    else => none
+  }
+}
+
+// "further to my earlier email"
+fn reference_size(said: [Text]) -> Int? {
+  owner = match said {
+    ["following", ..] => 1
+    ["further", "to", ..] | ["as", "per", ..] => 2
+    else => return none
+  }
+
+  noun = if word_at(said, owner + 1) is "earlier" | "previous" { owner + 2 } else { owner + 1 }
+  is_reference = word_at(said, owner) is "my" | "our" | "your"
+    and word_at(said, noun) is "email" | "e-mail" | "call" | "conversation"
+  if is_reference { noun + 1 } else { none }
+}
+
+data Sentence {
+  said: [Text],
+  capitals: Set<Int>,
+  after_mark: Set<Int>,  // The words after punctuation that `words.split` drops.
+}
+
+fn Sentence.of(text: Str, said: [Text]) -> Sentence {
+  marks = ["- ", " -", "– ", " –", "—", "(", ")", "!", "?", ". ", "..", "…", "\" ", "” "]
+  Sentence { said, capitals: words.capitals(text), after_mark: words.positions_after(text, marks) }
+}
+
+fn Sentence.word(self, at: Int) -> Str { word_at(@said, at) }
+
+// Whether there's punctuation or an end of the sentence between this word and the one before it.
+fn Sentence.is_break(self, at: Int) -> Bool {
+  before = @word(at - 1)
+  is_shortened = is_title(before) or (before.size == 1 and @word(at) != "please")  // "Mr. J. Roe"
+  before is "" | "," or @word(at) is "" | "," or (@after_mark.has(at) and not is_shortened)
+}
+
+fn is_title(word: Str) -> Bool { word is "mr" | "mrs" | "ms" | "miss" | "dr" }
+
+fn is_joint(word: Str) -> Bool { word is "," | "and" | "but" }
+
+// Whether the word could only be a name or a value.
+fn Sentence.is_plain(self, at: Int) -> Bool {
+  word = @word(at)
+  not (word is "" | "but"
+    or words.has_digit(word)
+    or vocabulary.is_filler(word)
+    or vocabulary.topic_of(word) is not none
+    or is_verb(word)
+    or dates.is_weekday(word))
+}
+
+fn is_verb(word: Str) -> Bool {
+  (vocabulary.action_of(word) else vocabulary.action_done(word)) is not none
+}
+
+fn Sentence.may_be_name(self, at: Int) -> Bool {
+  word = @word(at)
+  is_small_name = vocabulary.is_also_a_name(word) or word is "a" | "reg" | "van"
+  (@is_plain(at) or (is_small_name and @capitals.has(at))) and phrase_at(@said, at) is none
+}
+
+// This is room for "Mr John A Smith".
+const max_name_words = 4
+
+// Returns where the words that may be a name end, which is `from` if there are none. It may be two
+// names, as "Sam and Pat" and "Sir or Madam" are.
+fn Sentence.name_end(self, from: Int) -> Int {
+  var end = from
+  while end < from + max_name_words and (end == from or not @is_break(end)) {
+    is_link =
+      end > from and @word(end) == "and" and @capitals.has(end + 1) and @may_be_name(end + 1)
+    if @asks_at(end) or not (is_link or @may_be_name(end)) { break }
+    end += if is_link { 2 } else { 1 }
+  }
+
+  end
+}
+
+fn Sentence.asks_at(self, at: Int) -> Bool {
+  @word(at) == "please" or (@word(at) is "can" | "could" and @word(at + 1) == "you")
+}
+
+// Returns where the sentence begins, after its courtesies and the words that join them on.
+fn Sentence.opening_end(self) -> Int {
+  var at = 0
+  while phrase_at(@said, at) is some(phrase) {
+    at = @addressee_end(phrase) else phrase.end
+    while is_joint(@word(at)) { at += 1 }
+  }
+
+  at
+}
+
+// Returns where the name that goes with a courtesy ends, if there is one.
+fn Sentence.addressee_end(self, phrase: Phrase) -> Int? {
+  if phrase.kind == :other or @is_break(phrase.end) { return none }
+  if phrase.kind == :mention { return @mentioned_end(phrase) }
+
+  // "Hi there Sam", "Hello it's Ann"
+  from = if @word(phrase.end) is "there" | "again" | "it" | "from" {
+    phrase.end + 1
+  } else {
+    phrase.end
+  }
+
+  end = if @is_break(from) { from } else { @name_end(from) }
+  next = if is_joint(@word(end)) { end + 1 } else { end }
+  if @is_break(end) or @asks_at(next) or phrase_at(@said, next) is not none { end } else { none }
+}
+
+// With nothing to show where it ends, as in "with Pat Lee Wu needs adding", the name is one word.
+fn Sentence.mentioned_end(self, phrase: Phrase) -> Int? {
+  if @word(phrase.end) != "with" { return none }
+  from = phrase.end + 1
+  end = @name_end(from)
+  if end == from { return none }
+  is_whole = @is_break(end) or (vocabulary.is_filler(@word(end)) and not is_said_of(@word(end)))
+  if is_whole or @word(end) == "but" { end } else { from + 1 }
+}
+
+// Whether the word says something of the name before it.
+fn is_said_of(word: Str) -> Bool { word is "needs" | "should" | "must" | "is" | "has" | "wants" }
