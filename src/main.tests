@@ -1114,3 +1114,20 @@ test "a row with a courtesy in its change stays as it is, and is unmatched" with
       == [row.replace("\"", ""), "MOT-1001,add driver: lee wu,{days},ann@x,{thanks_sam},"]
   })
 }
+
+test "a name or an address keeps a word that looks like a courtesy" with scenarios {
+  with_tool(() => {
+    expect outcome([
+      "Please change the trading name on LIA-3003 to Hello Bar.",
+      "Hiya Sam, please change the trading name on MOT-1001 to Cheers Bar.",
+      "Please add Jo Dear as a driver on MOT-1001.",
+      "Please change the address on HOM-2002 to 4 Dear Street.",
+    ])
+      == [
+        "HOM-2002 change address: 4 dear street",
+        "LIA-3003 change: trading name hello bar",
+        "MOT-1001 change: trading name cheers bar",
+        "MOT-1001 add driver: jo dear",
+      ]
+  })
+}
