@@ -1180,3 +1180,64 @@ test "a date after a courtesy is read in the whole sentence" {
   )
   expect found("{lead}, please add Lee Wu.") == ["MOT-1001 add: lee wu{date}"]
 }
+
+fn title_case(text: Str) -> Text { text.words().map(word => capitalized(word)).join(" ") }
+
+// The request has to be read as it is with an ordinary word in the courtesy's place.
+fn expect_kept(wording: Str, courtesy: Str) {
+  body = wording.replace("_", courtesy)
+  ordinary = if courtesy == courtesy.lower_ascii() { "zed" } else { "Zed" }
+  expected = found(wording.replace("_", ordinary))
+  expect expected.any(line => line.contains("zed"))
+  expect (body, found(body))
+    == (body, expected.map(line => line.replace("zed", words.split(courtesy).join(" "))))
+}
+
+// The courtesies that have no name of their own in them.
+fn lookalikes() -> List<Text> {
+  all_of(greetings) + all_of(pleasantries).filter(each => not each.contains("Pat"))
+}
+
+test "a value keeps every word of a courtesy that's in it" {
+  wording = one_of("""
+    Please change the trading name to _ | Please change the trading name to _ Bar
+    Please change the trading name from _ to Acme | Please change the trading name to "_ Cards".
+    Please change the trading name to Acme _ Cards from 1 March | Please change the name: _
+    Please change the address to 4 _ Lane, York | Please change the address to Rose Cottage, _ Lane
+    Please add _ Ltd as an interested party | _ Ltd needs to be added as an interested party
+    Please change the trading name. It should be _ Cards. | Please add _ Gifts to MOT-1001
+    """)
+  for courtesy in lookalikes() { expect_kept(wording, title_case(courtesy)) }
+}
+
+test "so does one with no capitals, where only a value could stand" {
+  wording = one_of("""
+    please change the trading name to _ | please change the trading name to _ cards
+    please change the address to 4 _ lane, york | please change the address to rose cottage, _ lane
+    """)
+  for courtesy in lookalikes() { expect_kept(wording, courtesy.lower_ascii()) }
+}
+
+test "a driver's name keeps a greeting that's in it" {
+  wording = one_of(driver_requests).replace("#", each("", " from 1 February"))
+  for greeting in all_of("Hi | Hello | Hey | Hiya | Dear | Morning | Cheers") {
+    expect_kept(wording.replace("_", "Jo _"), greeting)
+
+    // "Hi Jo needs adding" and "Hi Jo has joined us" begin with a greeting.
+    if greeting != "Hi" or not (wording.starts_with("_") or wording.contains(", _ needs")) {
+      expect_kept(wording.replace("_", "_ Tran"), greeting)
+    }
+  }
+
+  expect_kept(each("please add jo _ as a driver", "please add _ tran as a driver"), "dear")
+}
+
+test "a filler that's a courtesy in the middle of a sentence is still a filler" {
+  body = one_of("""
+    MOT-1001: Hi, please add Lee Wu | Please add Lee Wu, thanks, to MOT-1001
+    Please add Lee Wu Thanks Again | Please add Lee Wu as discussed to MOT-1001
+    Please Add Lee Wu As Discussed On MOT-1001 | please add lee wu thanks again
+    Please, further to my message, add Lee Wu | Please add Lee Wu (sorry to chase) to MOT-1001
+    """)
+  expect found(body) == ["MOT-1001 add: lee wu"]
+}
