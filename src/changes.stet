@@ -102,7 +102,7 @@ fn details_in(text: [Term]) -> List<Text> {
 fn is_part_of_value(text: [Term], at: Int) -> Bool {
   :word(word) = text[at] else return false
   (before, next) = (word_in(text, at - 1), text.get(at + 1))
-  leads_name = next is some(term) and term is :word(_) and detail(term) is not none
+  leads_name = next is some(term) and term is :word(_) | :name(_) and detail(term) is not none
   follows_number = text.get(at - 1) is some(:number(_))
   if before is "mr" | "mrs" | "ms" | "miss" and leads_name { return true }
   match word {
@@ -111,7 +111,7 @@ fn is_part_of_value(text: [Term], at: Int) -> Bool {
     "a" | "i" => vocabulary.takes_letter(before) or (word == "a" and follows_number and leads_name)
     "new" => leads_name and (follows_number or before is "to" | "," | "at")
     "over" | "under" | "above" | "below" => next is some(:number(_) | :word("£" | "$" | "€"))
-    "drive" => before != ""
+    "drive" => text.get(at - 1) is some(:word(_) | :name(_))
       and detail(text[at - 1]) is not none
       and (text[..at].last_items(3).any(term => term is :number(_))
         or text[..at].last_items(12).has(:word("address")))

@@ -1,4 +1,5 @@
-// Finds the courtesies that begin a sentence, which are no part of what it asks for.
+// Finds the courtesies that begin a sentence, which are no part of what it asks for, and tells them
+// from the names that look like them, as "Hello Bar" does.
 import ./dates
 import ./vocabulary
 import ./words { word_at }
@@ -6,10 +7,27 @@ import ./words { word_at }
 // A sentence's words. Without its courtesies, it begins at `start`.
 pub data Said { words: List<Text>, start: Int = 0 }
 
+// The words are those of `words.split`, except that a filler in such a name keeps its capital, so
+// no word list has it.
 pub fn split(text: Str) -> Said {
-  said = words.split(text)
-  if phrase_at(said, 0) is none { return Said { words: said } }
-  start = Sentence.of(text, said).opening_end()
+  var said = words.split(text)
+  var phrases = List<Phrase>()
+  for at in 0..said.size {
+    if phrase_at(said, at) is some(phrase) { phrases.push(phrase) }
+  }
+
+  if phrases.is_empty() { return Said { words: said } }
+  sentence = Sentence.of(text, said)
+  start = sentence.opening_end()
+  names = phrases.filter(phrase => phrase.start >= start and sentence.is_in_name(phrase))
+  for name in names {
+    for edit word in said[name.start..name.end] {
+      if vocabulary.is_filler(word) or vocabulary.is_paperwork(word, "") {
+        word = words.with_capital(word)
+      }
+    }
+  }
+
   Said { words: said, start }
 }
 
@@ -78,12 +96,26 @@ fn reference_size(said: [Text]) -> Int? {
 data Sentence {
   said: [Text],
   capitals: Set<Int>,
-  after_mark: Set<Int>,  // The words after punctuation that `words.split` drops.
+  after_mark: Set<Int>,   // The words after punctuation that `words.split` drops.
+  after_colon: Set<Int>,  // It returns a colon as a comma.
+
+  // Where each of these first comes, or the sentence's size if it doesn't.
+  verb_at: Int,
+  name_at: Int,     // The word "name".
+  address_at: Int,  // The word "address".
 }
 
 fn Sentence.of(text: Str, said: [Text]) -> Sentence {
   marks = ["- ", " -", "– ", " –", "—", "(", ")", "!", "?", ". ", "..", "…", "\" ", "” "]
-  Sentence { said, capitals: words.capitals(text), after_mark: words.positions_after(text, marks) }
+  Sentence {
+    said,
+    capitals: words.capitals(text),
+    after_mark: words.positions_after(text, marks),
+    after_colon: words.positions_after(text, [": "]),
+    verb_at: said.find_where(word => is_verb(word)) else said.size,
+    name_at: said.find("name") else said.size,
+    address_at: said.find("address") else said.size,
+  }
 }
 
 fn Sentence.word(self, at: Int) -> Str { word_at(@said, at) }
@@ -100,8 +132,7 @@ fn is_title(word: Str) -> Bool { word is "mr" | "mrs" | "ms" | "miss" | "dr" }
 fn is_joint(word: Str) -> Bool { word is "," | "and" | "but" }
 
 // Whether the word could only be a name or a value.
-fn Sentence.is_plain(self, at: Int) -> Bool {
-  word = @word(at)
+fn is_plain(word: Str) -> Bool {
   not (word is "" | "but"
     or words.has_digit(word)
     or vocabulary.is_filler(word)
@@ -117,7 +148,7 @@ fn is_verb(word: Str) -> Bool {
 fn Sentence.may_be_name(self, at: Int) -> Bool {
   word = @word(at)
   is_small_name = vocabulary.is_also_a_name(word) or word is "a" | "reg" | "van"
-  (@is_plain(at) or (is_small_name and @capitals.has(at))) and phrase_at(@said, at) is none
+  (is_plain(word) or (is_small_name and @capitals.has(at))) and phrase_at(@said, at) is none
 }
 
 // This is room for "Mr John A Smith".
@@ -145,7 +176,9 @@ fn Sentence.asks_at(self, at: Int) -> Bool {
 fn Sentence.opening_end(self) -> Int {
   var at = 0
   while phrase_at(@said, at) is some(phrase) {
-    at = @addressee_end(phrase) else phrase.end
+    addressee = @addressee_end(phrase)
+    if @is_before_place(phrase) or (addressee is none and @opens_name(phrase)) { break }
+    at = addressee else phrase.end
     while is_joint(@word(at)) { at += 1 }
   }
 
@@ -181,3 +214,94 @@ fn Sentence.mentioned_end(self, phrase: Phrase) -> Int? {
 
 // Whether the word says something of the name before it.
 fn is_said_of(word: Str) -> Bool { word is "needs" | "should" | "must" | "is" | "has" | "wants" }
+
+// Whether these words are part of a name, an address or a value. In doubt they are, since a handler
+// can see a word too many, but not one that's missing.
+fn Sentence.is_in_name(self, phrase: Phrase) -> Bool {
+  @is_before_place(phrase)
+    or @opens_name(phrase)
+    or @follows_lead(phrase)
+    or @follows_name(phrase)
+    or @leads_name(phrase)
+}
+
+// "Many Thanks" and "Just a Quick One" are, and "Many thanks" isn't.
+fn Sentence.is_titled(self, phrase: Phrase) -> Bool {
+  @capitals.has(phrase.start) and @capitals.has(phrase.end - 1)
+}
+
+// Whether the next word follows with no punctuation, and has a capital just if the phrase has.
+fn Sentence.runs_on(self, phrase: Phrase) -> Bool {
+  not @is_break(phrase.end) and @capitals.has(phrase.end) == @is_titled(phrase)
+}
+
+// "Morning Lane", "hello bar"
+fn Sentence.is_before_place(self, phrase: Phrase) -> Bool {
+  @runs_on(phrase) and vocabulary.ends_place_name(@word(phrase.end))
+}
+
+// These need nothing before them: "Hi Tech Ltd", "Hiya Patel needs adding". But "Hi Jo needs
+// adding" is likelier to be about Jo.
+fn Sentence.opens_name(self, phrase: Phrase) -> Bool {
+  if not (@runs_on(phrase) and @is_titled(phrase)) { return false }
+  end = @name_end(phrase.end)
+  is_first_name = phrase.end == phrase.start + 1 and @word(phrase.start) is not ("hi" | "thanks")
+  end > phrase.end
+    and (vocabulary.ends_place_name(@word(end - 1))
+      or (is_first_name and end == phrase.end + 1 and is_said_of(@word(end))))
+}
+
+// Whether the words before the phrase call for a value, as "change the name to" and "add" do.
+fn Sentence.follows_lead(self, phrase: Phrase) -> Bool {
+  at = phrase.start
+  lead_at = if @word(at - 1) == "," { at - 2 } else { at - 1 }
+  lead = @word(lead_at)
+  is_label = lead is "name" | "address" | "driver" | "drivers"
+    and not @said[..at].last_items(5).has("as")  // "add Jo as a driver"
+  (is_titled, is_of_name) = (@is_titled(phrase), @name_at < at)
+  if lead == "to" { return is_titled or is_of_name }
+  if @after_colon.has(at) {
+    return if is_titled { is_label or is_of_name } else { lead == "name" }
+  }
+
+  if @is_break(at) { return false }
+  if lead is "from" | "is" | "be" | "called" | "named" { return is_titled or is_of_name }
+
+  // "Please add Thanks" has no name in it.
+  is_weak_lead = is_title(lead)
+    or vocabulary.action_of(lead) is not none
+    or (is_titled and (is_label or lead is "as" | "with" | "for" | "at" | "of" | "the" | "about"))
+  is_weak_lead and (phrase.kind == :greeting or (is_titled and not @is_break(phrase.end)))
+}
+
+// Whether the phrase goes on with the name before it: "Jo Dear", "Three Cheers", "Smith and Dear".
+fn Sentence.follows_name(self, phrase: Phrase) -> Bool {
+  at = if @word(phrase.start - 1) == "and" { phrase.start - 1 } else { phrase.start }
+  before = @word(at - 1)
+  is_open = not @is_break(at)
+    and @may_be_name(at - 1)
+    and not vocabulary.ends_place_name(before)
+    and not dates.names_day_or_month(before)
+  is_titled = @is_titled(phrase)
+  if not is_open or @capitals.has(at - 1) != is_titled { return false }
+  (is_of_name, is_cheers) = (@name_at < at, @word(phrase.start) == "cheers")
+  match phrase.kind {
+    :greeting => is_titled or at == phrase.start
+    :thanks => if is_cheers { is_titled or is_of_name } else { is_titled and is_of_name }
+    :mention | :other => false
+  }
+}
+
+// Whether a name goes on after the phrase: "Al and Hi Tran", "to Acme Thank You Cards".
+fn Sentence.leads_name(self, phrase: Phrase) -> Bool {
+  (at, end) = (phrase.start, @name_end(phrase.end))
+  if not @runs_on(phrase) or end == phrase.end { return false }
+  is_address = @address_at < at and words.has_digit(@word(at - 1)) and not @is_break(at)
+  if phrase.kind != :greeting {
+    is_inside = is_address or (@name_at < at and not @is_break(at) and is_plain(@word(at - 1)))
+    return is_inside and @is_titled(phrase)
+  }
+
+  // "MOT-1001: Hi Sam, please add it"
+  @verb_at < at or not @asks_at(if @word(end) == "," { end + 1 } else { end })
+}

@@ -24,10 +24,7 @@ pub fn split(text: Str, book: Book, calendar: Calendar, is_near_driver: Bool) ->
   }
 
   found = parts_of(sentence, is_near_driver).flat_map(part => sentence.names_in(part))
-  for at in found {
-    said.words[at] = said.words[at][..1].upper_ascii() + said.words[at][1..]
-  }
-
+  for at in found { said.words[at] = words.with_capital(said.words[at]) }
   said
 }
 
@@ -129,6 +126,7 @@ fn Sentence.term_at(self, at: Int) -> Int { @placed.starts.partition_point(each 
 
 fn Sentence.is_plain_name(self, at: Int) -> Bool {
   term = @placed.terms[@term_at(at)]
+  if term is :name(_) { return true }
   @capitals.has(at)
     and term is :word(word)
     and changes.detail(term) is not none

@@ -8,7 +8,7 @@ import ./words { word_at }
 // Each has one spelling, so "AB12 CDE" is equal to "ab12cde", and "£2m" to "2,000,000".
 pub type Term =
   | word(Text)
-  | name(Text)  // Part of a driver's name, though it's spelled as a small word or a weekday is.
+  | name(Text)  // Part of a name, though it's spelled as a small word or a weekday is.
   | policy(Policy)
   | unknown_policy  // It looks like a policy's number, but isn't on the book.
   | date(dates.Phrase)

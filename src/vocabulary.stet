@@ -120,6 +120,13 @@ pub fn links_policies(word: Str) -> Bool {
 
 pub fn is_greeting(word: Str) -> Bool { word is "hi" | "hello" | "dear" | "good" | "morning" }
 
+// The name of a street, a building or a firm may end with one of these.
+pub fn ends_place_name(word: Str) -> Bool {
+  word is "street" | "st" | "road" | "rd" | "lane" | "avenue" | "ave" | "drive" | "close" | "way"
+    | "court" | "crescent" | "terrace" | "gardens" | "grove" | "place" | "row" | "house" | "cottage"
+    | "farm" | "bar" | "cafe" | "café" | "inn" | "hotel" | "ltd" | "limited" | "plc" | "llp"
+}
+
 pub fn is_preposition(word: Str) -> Bool {
   word is "to" | "on" | "onto" | "for" | "from" | "off" | "in" | "as" | "who"
 }

@@ -26,6 +26,9 @@ pub fn split(text: Str) -> List<Text> {
 
 pub fn has_digit(word: Str) -> Bool { word.bytes.any(byte => byte.is_digit()) }
 
+// A word that's marked like this is part of a name. It has to begin with an ASCII letter.
+pub fn with_capital(word: Str) -> Text { word[..1].upper_ascii() + word[1..] }
+
 // Returns the word at this position, or "" if that's before the first or after the last.
 pub fn word_at(words: [Text], at: Int) -> Str { words.get(at) else "" }
 
