@@ -1131,3 +1131,49 @@ test "a name or an address keeps a word that looks like a courtesy" with scenari
       ]
   })
 }
+
+test "a chaser that ends with a courtesy is a resend" with scenarios {
+  with_tool(() => {
+    first = "Please add Lee Wu as a driver on MOT-1001 from 1 February, many thanks."
+    expect daily([
+      first,
+      "Please add Lee Wu as a driver on MOT-1001 from 1 February and send me the certificate.",
+      "Please add Lee Wu as a driver on MOT-1001 when you get a chance, cheers Ann.",
+    ])
+      == [
+        "Read 3 messages: 1 endorsement, 0 to look at.",
+        "MOT-1001 add driver: lee wu",
+        "Effective 2027-02-01, as asked",
+        "Request \"{first}\"",
+      ]
+  })
+}
+
+test "courtesies at both ends are no part of a limit or an address" with scenarios {
+  with_tool(() => {
+    limit = "Hi Sam - hope you are well, could you raise the limit on LIA-3003 to 5m from 1 March, thanks."
+    chaser =
+      "Hey Sam can you raise the limit on LIA-3003 to 5m from 8 March and let me know the cost?"
+    address = "Afternoon Sam, please change the address on HOM-2002 to 12 High Street, Leeds, "
+      + "as discussed with Pat."
+    expect daily([limit, chaser, address]) == [
+      "Read 3 messages: 2 endorsements, 0 to look at.",
+      "HOM-2002 change address: 12 high street leeds",
+      "Effective 2027-01-06, the date of the first message",
+      "Request \"{address}\"",
+      "LIA-3003 raise limit: 5000000",
+      "Effective 2027-03-01, as asked",
+      "Request \"{limit}\"",
+      "Check #2 asks for 2027-03-08 instead.",
+    ]
+  })
+}
+
+test "a name that looks like a courtesy stays when a real one follows it" with scenarios {
+  with_tool(() => {
+    expect outcome([
+      "Please change the address on HOM-2002 to 4 Morning Lane, York, thank you very much.",
+      "Please add Hope Wells as a driver on MOT-1001, much appreciated.",
+    ]) == ["HOM-2002 change address: 4 morning lane york", "MOT-1001 add driver: hope wells"]
+  })
+}
