@@ -1181,6 +1181,72 @@ test "a date after a courtesy is read in the whole sentence" {
   expect found("{lead}, please add Lee Wu.") == ["MOT-1001 add: lee wu{date}"]
 }
 
+test "a courtesy after a request leaves it as it is" {
+  request = capitalized(one_of(plain_requests))
+  for courtesy in courtesies() {
+    for joint in [", ", " - ", " and ", ", but ", " "] {
+      // "1 February morning" is a time of day.
+      is_time = joint == " "
+        and courtesy.cut(' ').0 is "morning" | "afternoon"
+        and dates.names_day_or_month(request.lower_ascii().cut_last(' ').1 else "")
+      if not is_time { expect_same("{request}{joint}{courtesy}.", "{request}.") }
+    }
+  }
+
+  for ending in all_of("""
+    , Many thanks | , Thanks Ann | , Kind Regards, Ann Lee | ; Cheers | (thanks Sam) | thanks, Ann
+    , cheers mate | and please send me the certificate | but could you let me know the cost, please
+    """) {
+    expect_same("{request} {ending}".replace(" ,", ","), "{request}.")
+  }
+}
+
+test "so do several at each end" (before: List<u8>, last: u8, others: List<u8>, pick: u8) {
+  choices = all_of(plain_requests) + all_of("""
+    please change the trading name to Three Cheers | please change the trading name to Hello Bar
+    please add driver Jo Dear | please change the address to Rose Cottage, Morning Lane
+    """)
+  request = choices[Int(pick) % choices.size]
+  opening = if before.is_empty() { "" } else { "{run_of(before)}, " }
+  body = capitalized("{opening}{request}, {run_of(others.first_items(3) + [last])}.")
+  expect_same(body, "{capitalized(request)}.")
+}
+
+test "a courtesy with no punctuation before it doesn't hide the end of a request's timing" {
+  timing = one_of("on the 15th | on delivery | on Monday morning | this afternoon | on 3 March")
+  expect_same(
+    "Please add Lee Wu {timing} {each("cheers", "many thanks")}",
+    "Please add Lee Wu {timing}",
+  )
+}
+
+test "timing that goes on into a courtesy is still unclear" {
+  timing = each("on Monday", "on Monday,", "two weeks")
+  listed = findings_in("Please add Lee Wu {timing} following our call").requests
+  expect listed.map(request => request.asked) == [:unclear]
+  expect listed[0].change == findings_in("Please add Lee Wu {timing}").requests[0].change
+  expect_values_apart("Change the renewal date to _#, following our call", all_of("Monday | 1 May"))
+  expect found("Raise the indemnity period to 24 months following our conversation")
+    == ["MOT-1001 raise: indemnity period 24 months"]
+}
+
+test "a value that ends a sentence keeps a word that looks like a courtesy" {
+  (body, label) = each(
+    ("Change the trading name to Three Cheers", "change: trading name three cheers"),
+    ("change the trading name to three cheers", "change: trading name three cheers"),
+    ("Change the trading name to Big Thanks", "change: trading name big thanks"),
+    ("Change the trading name to Smith & Dear", "change: trading name smith dear"),
+    ("Change the address to 4 Morning Side", "change address: 4 morning side"),
+    ("Change the address to Flat 2, Morning Side", "change address: flat 2 morning side"),
+    ("Change the address to 4 Cheers Walk", "change address: 4 cheers walk"),
+    ("Add a driver to MOT-1001, Hiya Patel", "add driver: hiya patel"),
+    ("Add Jo as a driver, morning only", "add driver: jo morning only"),
+    ("Change the delivery slot to the morning", "change: delivery slot morning"),
+    ("Replace Jo Roe as discussed with Lee Wu", "replace: jo roe lee wu"),
+  )
+  expect found(body + each("", ", many thanks", " thanks")) == ["MOT-1001 {label}"]
+}
+
 fn title_case(text: Str) -> Text { text.words().map(word => capitalized(word)).join(" ") }
 
 // The request has to be read as it is with an ordinary word in the courtesy's place.
