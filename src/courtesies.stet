@@ -1,11 +1,13 @@
-// Finds the courtesies that begin a sentence, which are no part of what it asks for, and tells them
-// from the names that look like them, as "Hello Bar" does.
+// Finds the courtesies that begin or end a sentence, which are no part of what it asks for, and
+// tells them from the names that look like them, as "Hello Bar" does.
 import ./dates
 import ./vocabulary
 import ./words { word_at }
 
-// A sentence's words. Without its courtesies, it begins at `start`.
-pub data Said { words: List<Text>, start: Int = 0 }
+// A sentence's words. Without its courtesies, it runs from `start` to `end`.
+pub data Said { words: List<Text>, start: Int = 0, end: Int }
+
+pub fn Said.inside(self) -> [Text] { @words[@start..@end] }
 
 // The words are those of `words.split`, except that a filler in such a name keeps its capital, so
 // no word list has it.
@@ -16,10 +18,11 @@ pub fn split(text: Str) -> Said {
     if phrase_at(said, at) is some(phrase) { phrases.push(phrase) }
   }
 
-  if phrases.is_empty() { return Said { words: said } }
+  if phrases.is_empty() { return Said { end: said.size, words: said } }
   sentence = Sentence.of(text, said)
-  start = sentence.opening_end()
-  names = phrases.filter(phrase => phrase.start >= start and sentence.is_in_name(phrase))
+  end = sentence.closing_start(phrases)
+  start = min(sentence.opening_end(), end)
+  names = phrases.filter(phrase => start <= phrase.start < end and sentence.is_in_name(phrase))
   for name in names {
     for edit word in said[name.start..name.end] {
       if vocabulary.is_filler(word) or vocabulary.is_paperwork(word, "") {
@@ -28,15 +31,16 @@ pub fn split(text: Str) -> Said {
     }
   }
 
-  Said { words: said, start }
+  Said { words: said, start, end }
 }
 
 // Returns the text without its courtesies, apart from one that runs on with no space.
 pub fn Said.trim(self, text: Str) -> Text {
   var kept = List<Str>(), count = 0
   for piece in text.words() {
+    first = count
     count += words.split(piece).size
-    if count > @start { kept.push(piece) }
+    if count > @start and first < @end { kept.push(piece) }
   }
 
   kept.join(" ")
@@ -96,23 +100,31 @@ fn reference_size(said: [Text]) -> Int? {
 data Sentence {
   said: [Text],
   capitals: Set<Int>,
-  after_mark: Set<Int>,   // The words after punctuation that `words.split` drops.
+  after_mark: Set<Int>,  // The words after punctuation that `words.split` drops.
+  after_quote: Set<Int>,
   after_colon: Set<Int>,  // It returns a colon as a comma.
 
   // Where each of these first comes, or the sentence's size if it doesn't.
   verb_at: Int,
+  detail_at: Int,   // A name or a number after the verb.
+  several_at: Int,  // The word "drivers".
   name_at: Int,     // The word "name".
   address_at: Int,  // The word "address".
 }
 
 fn Sentence.of(text: Str, said: [Text]) -> Sentence {
   marks = ["- ", " -", "– ", " –", "—", "(", ")", "!", "?", ". ", "..", "…", "\" ", "” "]
+  verb_at = said.find_where(word => is_verb(word)) else said.size
+  detail = said[verb_at..].find_where(word => is_plain(word) or word[0].is_digit())
   Sentence {
     said,
     capitals: words.capitals(text),
     after_mark: words.positions_after(text, marks),
+    after_quote: words.positions_after(text, ["\"", "”"]),
     after_colon: words.positions_after(text, [": "]),
-    verb_at: said.find_where(word => is_verb(word)) else said.size,
+    verb_at,
+    detail_at: detail.map(offset => verb_at + offset) else said.size,
+    several_at: said.find("drivers") else said.size,
     name_at: said.find("name") else said.size,
     address_at: said.find("address") else said.size,
   }
@@ -177,7 +189,9 @@ fn Sentence.opening_end(self) -> Int {
   var at = 0
   while phrase_at(@said, at) is some(phrase) {
     addressee = @addressee_end(phrase)
-    if @is_before_place(phrase) or (addressee is none and @opens_name(phrase)) { break }
+    is_name = @is_before_place(phrase)
+      or (addressee is none and (@opens_name(phrase) or @is_time_of_day(phrase)))
+    if is_name { break }
     at = addressee else phrase.end
     while is_joint(@word(at)) { at += 1 }
   }
@@ -215,6 +229,73 @@ fn Sentence.mentioned_end(self, phrase: Phrase) -> Int? {
 // Whether the word says something of the name before it.
 fn is_said_of(word: Str) -> Bool { word is "needs" | "should" | "must" | "is" | "has" | "wants" }
 
+// Returns where the courtesies at the end begin, with the words that join them on.
+fn Sentence.closing_start(self, phrases: [Phrase]) -> Int {
+  var start = @said.size, end = @before_joints(@said.size), rest = phrases
+  loop {
+    // One phrase may end with another, as "many thanks" does.
+    found = rest.last_items(2).find_where(phrase => @reaches(phrase, end)) else return start
+    index = max(rest.size - 2, 0) + found
+    phrase = rest[index]
+    if @is_in_name(phrase) or @is_time_of_day(phrase) or @gives_replacement(phrase) { return start }
+    start = @before_joints(phrase.start)
+    end = start
+    rest = rest[..index]
+  }
+}
+
+// Goes back over such words as those in "and could you please".
+fn Sentence.before_joints(self, from: Int) -> Int {
+  var at = from
+  loop {
+    if is_joint(@word(at - 1)) or @word(at - 1) == "please" {
+      at -= 1
+    } else if @asks_at(at - 2) and @word(at - 1) == "you" {
+      at -= 2
+    } else {
+      return at
+    }
+  }
+}
+
+// Whether the phrase and any name that goes with it end here. A comma may come between, as in "Kind
+// regards, Ann".
+fn Sentence.reaches(self, phrase: Phrase, end: Int) -> Bool {
+  if phrase.end >= end { return phrase.end == end }
+  from = match phrase.kind {
+    :thanks if @is_break(phrase.end) => {
+      name_at = if @word(phrase.end) == "," { phrase.end + 1 } else { phrase.end }
+      if @capitals.has(name_at) or not @capitals.has(0) { name_at } else { return false }
+    }
+    :greeting | :thanks if not @is_break(phrase.end) => phrase.end
+    :mention if @word(phrase.end) == "with" and not @is_break(phrase.end) => phrase.end + 1
+    else => return false
+  }
+
+  from < end and @name_end(from) == end
+}
+
+// "Monday morning", "in the afternoon", "morning deliveries"
+fn Sentence.is_time_of_day(self, phrase: Phrase) -> Bool {
+  (before, next) = (@word(phrase.start - 1), @word(phrase.end))
+  is_led = dates.names_day_or_month(before)
+    or before is "today" | "tomorrow" | "yesterday" | "this" | "that" | "the" | "every" | "each"
+      | "early" | "late" | "weekday"
+  is_adjective = (is_plain(next) or next == "cover") and not @capitals.has(phrase.end)
+  @word(phrase.start) is "morning" | "afternoon"
+    and ((is_led and not @is_break(phrase.start)) or (is_adjective and not @is_break(phrase.end)))
+}
+
+// "replace Jo Roe as discussed with Lee Wu"
+fn Sentence.gives_replacement(self, phrase: Phrase) -> Bool {
+  phrase.kind == :mention
+    and @word(phrase.end) == "with"
+    and not @is_break(phrase.start)
+    and @verb_at < phrase.start
+    and vocabulary.action_of(@word(@verb_at)) == :replace
+    and not @said[@verb_at..phrase.start].any(word => word is "with" | "for" | "by")
+}
+
 // Whether these words are part of a name, an address or a value. In doubt they are, since a handler
 // can see a word too many, but not one that's missing.
 fn Sentence.is_in_name(self, phrase: Phrase) -> Bool {
@@ -223,6 +304,7 @@ fn Sentence.is_in_name(self, phrase: Phrase) -> Bool {
     or @follows_lead(phrase)
     or @follows_name(phrase)
     or @leads_name(phrase)
+    or (@name_at < phrase.start and @after_quote.has(phrase.end) and @is_titled(phrase))
 }
 
 // "Many Thanks" and "Just a Quick One" are, and "Many thanks" isn't.
@@ -261,7 +343,7 @@ fn Sentence.follows_lead(self, phrase: Phrase) -> Bool {
   (is_titled, is_of_name) = (@is_titled(phrase), @name_at < at)
   if lead == "to" { return is_titled or is_of_name }
   if @after_colon.has(at) {
-    return if is_titled { is_label or is_of_name } else { lead == "name" }
+    return if is_titled { is_label or is_of_name or @verb_at < at } else { lead == "name" }
   }
 
   if @is_break(at) { return false }
@@ -276,32 +358,57 @@ fn Sentence.follows_lead(self, phrase: Phrase) -> Bool {
 
 // Whether the phrase goes on with the name before it: "Jo Dear", "Three Cheers", "Smith and Dear".
 fn Sentence.follows_name(self, phrase: Phrase) -> Bool {
-  at = if @word(phrase.start - 1) == "and" { phrase.start - 1 } else { phrase.start }
-  before = @word(at - 1)
-  is_open = not @is_break(at)
-    and @may_be_name(at - 1)
-    and not vocabulary.ends_place_name(before)
-    and not dates.names_day_or_month(before)
-  is_titled = @is_titled(phrase)
-  if not is_open or @capitals.has(at - 1) != is_titled { return false }
-  (is_of_name, is_cheers) = (@name_at < at, @word(phrase.start) == "cheers")
-  match phrase.kind {
-    :greeting => is_titled or at == phrase.start
-    :thanks => if is_cheers { is_titled or is_of_name } else { is_titled and is_of_name }
-    :mention | :other => false
+  has_and = @word(phrase.start - 1) == "and"
+  at = if has_and { phrase.start - 1 } else { phrase.start }
+  (before, is_of_name, is_cheers) = (@word(at - 1), @name_at < at, @word(phrase.start) == "cheers")
+  is_timing = dates.is_weekday(before)
+    or (dates.names_day_or_month(before) and words.has_digit(@word(at - 2)))
+  if @is_break(at) or is_timing or before is "ltd" | "limited" { return false }
+  if not @is_titled(phrase) {
+    // "add jo dear", "mary ann dear as a driver"
+    (lead, next) = (@word(at - 2), @word(phrase.end))
+    is_surname = @word(phrase.start) is "dear" | "hey"
+      and (is_verb(lead) or lead is "driver" | "to" | "and" | "is" or next is "as" | "to" | "needs")
+    return (is_surname or (is_of_name and (phrase.kind == :greeting or is_cheers)))
+      and is_plain(before)
+      and not (has_and or @capitals.has(at - 1) or @capitals.has(phrase.end))
   }
+
+  // A firm may be called anything, but "add Lee Wu Thanks" is about Lee Wu.
+  if is_of_name and not (has_and and phrase.kind == :other) {
+    return @capitals.has(at - 1) or is_house_number(before)
+  }
+
+  @capitals.has(at - 1)
+    and @may_be_name(at - 1)
+    and (phrase.kind == :greeting or (is_cheers and not vocabulary.ends_place_name(before)))
+}
+
+// "4" and "12b", but not the end of a postcode.
+fn is_house_number(word: Str) -> Bool {
+  word.get(0) is some('0'..='9') and word.bytes.count(byte => not byte.is_digit()) <= 1
 }
 
 // Whether a name goes on after the phrase: "Al and Hi Tran", "to Acme Thank You Cards".
 fn Sentence.leads_name(self, phrase: Phrase) -> Bool {
   (at, end) = (phrase.start, @name_end(phrase.end))
   if not @runs_on(phrase) or end == phrase.end { return false }
-  is_address = @address_at < at and words.has_digit(@word(at - 1)) and not @is_break(at)
+  is_address = @address_at < at and is_house_number(@word(at - 1)) and not @is_break(at)
   if phrase.kind != :greeting {
     is_inside = is_address or (@name_at < at and not @is_break(at) and is_plain(@word(at - 1)))
     return is_inside and @is_titled(phrase)
   }
 
   // "MOT-1001: Hi Sam, please add it"
-  @verb_at < at or not @asks_at(if @word(end) == "," { end + 1 } else { end })
+  is_addressed = at < @verb_at and @asks_at(if @word(end) == "," { end + 1 } else { end })
+  not is_addressed and not (@is_break(end) and @is_complete_before(at))
+}
+
+// Whether no name can follow what's been said, as none can "add Jo as a driver" or "Re MOT-1001".
+fn Sentence.is_complete_before(self, at: Int) -> Bool {
+  last = @word(if @word(at - 1) == "," { at - 2 } else { at - 1 })
+  (last == "driver" or (words.has_digit(last) and not last.has('/')))
+    and (@detail_at < at or (at < @verb_at and last != "driver"))
+    and not @after_colon.has(at)
+    and at < min(@several_at, min(@name_at, @address_at))
 }

@@ -14,10 +14,10 @@ import ./words { word_at }
 // list has it. A sentence that asks for nothing is only searched if it's near a driver.
 pub fn split(text: Str, book: Book, calendar: Calendar, is_near_driver: Bool) -> Said {
   var said = courtesies.split(text)
-  if not may_have_one(text) or is_title(said.trim(text), said.words[said.start..]) { return said }
+  if not may_have_one(text) or is_title(said.trim(text), said.inside()) { return said }
   placed = terms.place(said, book, calendar)
   sentence = Sentence {
-    said: said.words,
+    said: said.words[..said.end],
     start: said.start,
     placed,
     capitals: words.capitals(text),
@@ -61,7 +61,7 @@ fn is_title(text: Str, said: [Text]) -> Bool {
       .any(word => word is "as" | "driver" or vocabulary.action_of(word) is not none)
 }
 
-// The words before `start` are courtesies.
+// The words before `start` are courtesies. Those that end the sentence aren't in `said`.
 data Sentence { said: [Text], start: Int, placed: read Placed, capitals: Set<Int> }
 
 // Words that may name a driver.
@@ -202,7 +202,7 @@ fn ends_request(said: [Text]) -> Bool {
 // Returns the small words and weekdays that stand where a name's would, and weren't taken for one,
 // as in "add an nguyen" and "ADD MINH DO AS A DRIVER". The words come from `split`.
 pub fn doubtful_words(whole: Said, placed: Placed) -> List<Text> {
-  said = whole.words[..]
+  said = whole.words[..whole.end]
   sentence = Sentence { said, start: whole.start, placed, capitals: Set() }
 
   // With no other date, another weekday is pointed out as another date.

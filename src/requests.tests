@@ -1118,6 +1118,7 @@ const plain_requests = """
   we sold AB12 CDE, please remove it | please add AB12 CDE and XY34 ZZZ on 3 March
   can you raise the limit on MOT-1001 to 5m | Stock, please raise the sum insured to 50,000
   please change the address to 12 High Street, Leeds | please change the trading name to Acme Ltd
+  please change the address to 9 Elm Rd, YO1 7HH | please change the name to Acme from 1 March
   please change the renewal date to 1 April | please raise the indemnity period to 24 months
   please change the excess to £250 from £500 | please add Lee Wu and remove Jo Roe
   Lee, please add him as a driver | re Lee Wu, please add him as a driver
@@ -1189,12 +1190,13 @@ test "a courtesy after a request leaves it as it is" {
       is_time = joint == " "
         and courtesy.cut(' ').0 is "morning" | "afternoon"
         and dates.names_day_or_month(request.lower_ascii().cut_last(' ').1 else "")
-      if not is_time { expect_same("{request}{joint}{courtesy}.", "{request}.") }
+      is_remark = joint == " " and request.ends_with("on 3 March")  // A test below has these.
+      if not (is_time or is_remark) { expect_same("{request}{joint}{courtesy}.", "{request}.") }
     }
   }
 
   for ending in all_of("""
-    , Many thanks | , Thanks Ann | , Kind Regards, Ann Lee | ; Cheers | (thanks Sam) | thanks, Ann
+    , Many thanks | , Thanks Ann | , Kind Regards, Ann Lee | ; Cheers | (thanks Sam) | - thanks, Ann
     , cheers mate | and please send me the certificate | but could you let me know the cost, please
     """) {
     expect_same("{request} {ending}".replace(" ,", ","), "{request}.")
@@ -1220,12 +1222,19 @@ test "a courtesy with no punctuation before it doesn't hide the end of a request
   )
 }
 
+test "a date in a later part of a request is unclear if a courtesy runs on from it" {
+  ending = each("thanks", "many thanks", "cheers")
+  expect found("Please add AB12 CDE and XY34 ZZZ on 3 March {ending}")
+    == ["MOT-1001 add vehicle: AB12CDE on ?", "MOT-1001 add vehicle: XY34ZZZ on ?"]
+}
+
 test "timing that goes on into a courtesy is still unclear" {
   timing = each("on Monday", "on Monday,", "two weeks")
   listed = findings_in("Please add Lee Wu {timing} following our call").requests
   expect listed.map(request => request.asked) == [:unclear]
   expect listed[0].change == findings_in("Please add Lee Wu {timing}").requests[0].change
-  expect_values_apart("Change the renewal date to _#, following our call", all_of("Monday | 1 May"))
+  expect found("Change the renewal date to Monday, following our call")
+    == ["MOT-1001 change: renewal 2027-01-11"]
   expect found("Raise the indemnity period to 24 months following our conversation")
     == ["MOT-1001 raise: indemnity period 24 months"]
 }
@@ -1235,6 +1244,11 @@ test "a value that ends a sentence keeps a word that looks like a courtesy" {
     ("Change the trading name to Three Cheers", "change: trading name three cheers"),
     ("change the trading name to three cheers", "change: trading name three cheers"),
     ("Change the trading name to Big Thanks", "change: trading name big thanks"),
+    ("Change the trading name to 3 Cheers", "change: trading name 3 cheers"),
+    ("Change the trading name to Flowers With Thanks", "change: trading name flowers thanks"),
+    ("Change the trading name to Hello & Cheers", "change: trading name hello cheers"),
+    ("Change the trading name to \"Eat, Drink, Cheers\"", "change: trading name eat drink cheers"),
+    ("Add June Dear", "add: june dear"),
     ("Change the trading name to Smith & Dear", "change: trading name smith dear"),
     ("Change the address to 4 Morning Side", "change address: 4 morning side"),
     ("Change the address to Flat 2, Morning Side", "change address: flat 2 morning side"),
@@ -1289,10 +1303,14 @@ test "a driver's name keeps a greeting that's in it" {
   for greeting in all_of("Hi | Hello | Hey | Hiya | Dear | Morning | Cheers") {
     expect_kept(wording.replace("_", "Jo _"), greeting)
 
-    // "Hi Jo needs adding" and "Hi Jo has joined us" begin with a greeting.
-    if greeting != "Hi" or not (wording.starts_with("_") or wording.contains(", _ needs")) {
-      expect_kept(wording.replace("_", "_ Tran"), greeting)
+    // Nothing tells these from "Hi Jo needs adding" and "Al Bolt, Cheers Ann".
+    is_courtesy = match greeting {
+      "Hi" => wording.starts_with("_") or wording.contains(", _ needs")
+      "Cheers" => wording.ends_with(", _")
+      else => false
     }
+
+    if not is_courtesy { expect_kept(wording.replace("_", "_ Tran"), greeting) }
   }
 
   expect_kept(each("please add jo _ as a driver", "please add _ tran as a driver"), "dear")

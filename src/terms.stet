@@ -20,11 +20,13 @@ pub type Term =
 // `starts` has the position of each term's first word.
 pub data Placed { terms: List<Term> = [], starts: List<Int> = [], margins: Margins = Margins {} }
 
-// How many of a sentence's terms are courtesies. They're only kept for reading its timing, since
-// "following our conversation on Monday" doesn't ask for Monday.
-pub data Margins { opening: Int = 0 }
+// How many terms at each end of a sentence are courtesies. They're only kept for reading its
+// timing, since "following our conversation on Monday" doesn't ask for Monday.
+pub data Margins { opening: Int = 0, closing: Int = 0 }
 
-pub fn Margins.inside(self, sentence: [Term]) -> [Term] { sentence[@opening..] }
+pub fn Margins.inside(self, sentence: [Term]) -> [Term] {
+  sentence[@opening..sentence.size - @closing]
+}
 
 // Words that say what something is changed to. `date` is their one spelling, if they're a date.
 pub data Value { start: Int, end: Int, date: Text? = none }
@@ -50,14 +52,14 @@ pub fn place(said: Said, book: Book, calendar: Calendar, values: [Value] = []) -
     start = value.end
   }
 
-  placed.add_text(text[start..], start, book, calendar)
+  placed.add_text(text[start..said.end], start, book, calendar)
+  if said.end < text.size {
+    placed.add_closing(text[start..], start, said.end, book, calendar)
+  }
 
   // A date may begin inside a courtesy, as in "further to my email of 4 January".
   opening = placed.terms[..placed.starts.partition_point(each => each < said.start)]
-  placed.margins = Margins {
-    opening: opening.find_where(term => term is :date(_)) else opening.size,
-  }
-
+  placed.margins.opening = opening.find_where(term => term is :date(_)) else opening.size
   placed
 }
 
@@ -87,6 +89,28 @@ pub fn is_reference(text: [Term]) -> Bool {
 fn Placed.add(edit self, take term: Term, start: Int) {
   @terms.push(term)
   @starts.push(start)
+}
+
+// The text's last words, from `closing_at` on, are courtesies. They can't alter the terms before
+// them, but they may add timing, as in "the Monday following our call".
+fn Placed.add_closing(
+  edit self,
+  text: [Text],
+  offset: Int,
+  closing_at: Int,
+  book: Book,
+  calendar: Calendar,
+) {
+  var whole = Placed {}
+  whole.add_text(text, offset, book, calendar)
+  known = Set.of(@terms.filter(term => term is :date(_)))
+  for term in whole.terms {
+    if term is :date(_) and not known.has(term) { @add(term, closing_at) }
+  }
+
+  closing = text[closing_at - offset..]
+  for at, word in closing { @add(:word(word), closing_at + at) }
+  @margins.closing = closing.size
 }
 
 // With no calendar, no dates are read.
