@@ -1177,3 +1177,18 @@ test "a name that looks like a courtesy stays when a real one follows it" with s
     ]) == ["HOM-2002 change address: 4 morning lane york", "MOT-1001 add driver: hope wells"]
   })
 }
+
+test "a lone word before \"please\" goes only if a driver is named after it" with scenarios {
+  with_tool(() => {
+    expect outcome([
+      "Sam, please remove Jo Roe as a driver from MOT-1001.",
+      "Stock, please raise the sum insured on LIA-3003 to 50,000.",
+      "Lee, please add him as a driver on MOT-1001.",
+    ])
+      == [
+        "LIA-3003 raise: stock sum insured 50000",
+        "MOT-1001 remove driver: jo roe",
+        "MOT-1001 add driver: lee",
+      ]
+  })
+}

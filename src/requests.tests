@@ -1325,3 +1325,48 @@ test "a filler that's a courtesy in the middle of a sentence is still a filler" 
     """)
   expect found(body) == ["MOT-1001 add: lee wu"]
 }
+
+test "a lone word before \"please\" is left out of a request that names a driver" {
+  request = one_of("""
+    add _ as a driver | add _ to MOT-1001 as a named driver from 1 March | add driver _
+    change the driver on MOT-1001 to _ | replace driver Al Bolt with _ | add _ and Al Bolt as drivers
+    can _ be added as a driver | remove _ as a driver on her van | arrange to add _ as a driver
+    """)
+  for name in all_of("Lee Wu | Lee | An Nguyen | Sunday Okafor | Jo Dear | Mr Wu") {
+    plain = "lease {request.replace("_", name)}."
+    for lead in ["Sam", "Will", "Hi, Sam", "Sorry to chase Sam"] {
+      expect_same("{lead}, p{plain}", "P{plain}")
+    }
+  }
+
+  for plain in all_of("""
+    add lee wu as a driver | add driver lee wu | add a driver: Lee Wu | add our son Lee as a driver
+    """) {
+    expect_same("{each("Sam", "sam")}, please {plain}", "Please {plain}")
+  }
+
+  expect_same("sam, please add lee as a driver", "please add lee as a driver")
+}
+
+test "it stays in any other request" {
+  request = one_of("""
+    add him as a driver | add him as a main driver on the Ford Transit | add as a driver from Monday
+    add him and Jo Roe as drivers | add Jo Roe and him as drivers | replace driver Jo Roe with him
+    add my son as a driver | add as a driver on AB12 CDE | add as a driver, full licence
+    add to Acme's policy as a driver | add the Ford driver | add Jo Roe | raise the driver age to 25
+    raise the limit to 5m and add Jo Roe as a driver | add as a driver, thanks Ann
+    add as a Named Driver | add back as a driver | add as a driver with Jo Roe
+    add as a driver from March | add as a driver Tomorrow
+    """)
+  expect findings_in("Lee, please {request}.").requests[0].change.details[0] == "lee"
+}
+
+test "two words, a heading with a colon and a date aren't a lone word" {
+  (lead, label) = each(
+    ("Sam Cole,", "sam cole lee wu"),
+    ("Temporary:", "temporary lee wu"),
+    ("Tomorrow,", "lee wu on 2027-01-08"),
+    ("AB12CDE,", "AB12CDE lee wu"),
+  )
+  expect found("{lead} please add Lee Wu as a driver.") == ["MOT-1001 add driver: {label}"]
+}
