@@ -511,3 +511,26 @@ test "no two entries are printed alike, whatever is changed to whatever" {
   printed = titles(report_of(bodies))
   expect printed.size > 100 and Set.of(printed).size == printed.size
 }
+
+test "a courtesy's words don't decide whether a request is a reminder of a quote" {
+  (own, quoted) = each(
+    (
+      "please change the Elm House address",
+      "please change the address from Elm House to Oak House",
+    ),
+    ("please add Sam", "please add Lee Wu"),
+  )
+  polite = each("Sorry to chase, _", "Thanks Sam, _", "_, cheers Sam")
+  plain = titles(report_of([(4, "{own}.\n\n> {quoted}.")]))
+  for body in [
+    "{polite.replace("_", own)}.\n\n> {quoted}.",
+    "{own}.\n\n> {polite.replace("_", quoted)}.",
+  ] {
+    expect (body, titles(report_of([(4, body)]))) == (body, plain)
+  }
+}
+
+test "nor whether a subject asks for more than the body" {
+  source = "Date: 4 Jan 2027 09:00 +0000\nSubject: Add Sam\n\nThanks Sam, please add Jo to MOT-1001"
+  expect report_on([concat([source])]).contains("isn't listed: \"Add Sam\"")
+}

@@ -1370,3 +1370,45 @@ test "two words, a heading with a colon and a date aren't a lone word" {
   )
   expect found("{lead} please add Lee Wu as a driver.") == ["MOT-1001 add driver: {label}"]
 }
+
+test "a courtesy leaves a request as it is, if that takes two sentences or lines" {
+  layout = one_of("""
+    <please change the trading name>. <it should be Acme>.
+    <please raise the indemnity period>. <it should be 24 months>.
+    <please change the renewal date>. <the new one is 1 April>.
+    <please add a driver>. <she is Jo Roe>. | <we've bought a van, AB12 CDE>.~<please add it>.
+    <please add Lee Wu>~<please remove Jo Roe>
+    """)
+    .replace("~", "\n")
+  plain = with_sentences(layout, sentence => capitalized(sentence))
+  for courtesy in courtesies() {
+    expect_same(with_sentences(layout, sentence => capitalized("{courtesy}, {sentence}")), plain)
+    expect_same(with_sentences(layout, sentence => capitalized("{sentence}, {courtesy}")), plain)
+  }
+}
+
+// Rewrites each part of the layout that's in angle brackets.
+fn with_sentences(layout: Str, rewrite: fn(Str) -> Text) -> Text {
+  layout.split('<')
+    .map(part => match part.cut('>') {
+      (sentence, some(rest)) => rewrite(sentence) + rest
+      (rest, none) => "{rest}"
+    })
+    .join("")
+}
+
+test "a greeting on a line of its own needs no comma" {
+  greeting = one_of("Hi | Hello | Hey | Hiya | Dear | Morning | Afternoon | Good afternoon")
+  expect_same("{greeting} Sam\nwe need Lee Wu added", "We need Lee Wu added")
+}
+
+test "a line of a value isn't taken for a greeting or a sign-off" {
+  wording = one_of("""
+    Please change the address to:~Rose Cottage~_ Lane~York | Please change the trading name to~_ Cards
+    Please change the address to:~_ House~4 High Street | Please change the trading name:~_ Cards
+    We've moved to~_ Lane~York, YO1 7HH. Please change the address.
+    """)
+    .replace("~", "\n")
+  for greeting in all_of(greetings) { expect_kept(wording, title_case(greeting)) }
+  expect_kept("Please add these drivers:\nAl Bolt\n_ Tran\nJo Roe", each("Hi", "Hiya", "Dear"))
+}
