@@ -47,6 +47,12 @@ pub fn Said.trim(self, text: Str) -> Text {
   kept.join(" ")
 }
 
+// Whether the text begins as "Morning Lane" and "Cheers Bar" do.
+pub fn opens_place_name(text: Str) -> Bool {
+  said = words.split(text)
+  phrase_at(said, 0) is some(phrase) and vocabulary.ends_place_name(word_at(said, phrase.end))
+}
+
 // A name may follow a greeting or thanks.
 type Kind = greeting | thanks | mention | other
 

@@ -6,6 +6,7 @@ import ./dates { Asked, Calendar }
 import ./mail { Heading, Mail }
 import ./quotes
 import ./requests { Doubt, Findings, Request, Surroundings }
+import ./sentences
 import ./terms { Term }
 import ./traits { Traits }
 import ./vocabulary
@@ -146,7 +147,7 @@ fn is_title(change: Change, listed: [Request]) -> Bool {
       or (vocabulary.sets_value(action) and vocabulary.sets_value(change.action))
   })
 
-  said = alike.flat_map(request => request.change.details + words.split(request.wording))
+  said = alike.flat_map(request => request.change.details + sentences.words_of(request.wording))
   unsaid = change.details.filter(detail => detail != "urgent" and not said.has(detail))
   is_general = (change.action == :change and change.topics.is_empty())
     or (change.topics == [:vehicle] and alike.any(request => request.change.topics == [:vehicle]))
@@ -217,7 +218,7 @@ fn Message.add(edit self, own: Findings, quoted: Findings) {
 
   var doubts = Set.of(own.doubts), taken = Map<(Policy, Change), Asked>()
   quoted_changes = Set.of(quoted.requests.map(request => (request.policy, request.change)))
-  quoted_words = quoted.requests.map(request => words.split(request.wording))
+  quoted_words = quoted.requests.map(request => sentences.words_of(request.wording))
   for at, request in own.requests {
     invariant every kept in @own { own.requests.has(kept) }
     invariant every kept in @own { taken.get((kept.policy, kept.change)) == kept.asked }
@@ -359,7 +360,7 @@ fn points_at_quote(request: Request, quoted: [Request], quoted_words: [List<Text
 
   change = request.change
   if change.details.any(detail => words.has_digit(detail)) { return false }
-  said = words.split(request.wording)
+  said = sentences.words_of(request.wording)
   is_new_value = vocabulary.sets_value(change.action) and said.has("to") and not said.has("from")
   for at, full in quoted {
     if full.policy != request.policy { continue }

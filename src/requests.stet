@@ -6,6 +6,7 @@ import ./book { Book, Policy }
 import ./changes { Change }
 import ./clauses { Clause, Clauses }
 import ./conditions
+import ./courtesies { Said }
 import ./dates { Asked, Calendar }
 import ./lists
 import ./names
@@ -133,7 +134,7 @@ fn read_sentences(paragraph: [Text], book: Book, calendar: Calendar) -> List<Sen
         and has_details(clause.before + clause.asked)
         and sentence.clauses == Clauses {}
         and values.is_stated(words.split(text))
-        and Sentence.read("{asking} {text}", book, calendar, has_driver) is some(joined)
+        and Sentence.join(asking, text, book, calendar, has_driver) is some(joined)
         and joined.terms.count(is_detail) > last.terms.count(is_detail) {
       last = joined
       previous = none
@@ -144,6 +145,25 @@ fn read_sentences(paragraph: [Text], book: Book, calendar: Calendar) -> List<Sen
   }
 
   done
+}
+
+// The courtesies between the two are left out, unless they bear on the timing, as they do in "As
+// discussed yesterday, it should be Acme".
+fn Sentence.join(
+  first: Str,
+  second: Str,
+  book: Book,
+  calendar: Calendar,
+  is_near_driver: Bool,
+) -> Sentence? {
+  whole = try Sentence.read("{first} {second}", book, calendar, is_near_driver)
+  (asking, value) = (courtesies.split(first), courtesies.split(second))
+  if asking.end == asking.words.size and value.start == 0 { return whole }
+  head = Said { ..asking, start: 0 }.trim(first)
+  tail = Said { ..value, end: value.words.size }.trim(second)
+  plain = try Sentence.read("{head.trim_end_chars(",")} {tail}", book, calendar, is_near_driver)
+  is_same_date = changes.date_in(plain.terms) == changes.date_in(whole.terms)
+  if is_same_date { Sentence { ..plain, wording: whole.wording } } else { whole }
 }
 
 const max_wording_columns = 400

@@ -1250,9 +1250,9 @@ test "a value that ends a sentence keeps a word that looks like a courtesy" {
     ("Change the trading name to \"Eat, Drink, Cheers\"", "change: trading name eat drink cheers"),
     ("Add June Dear", "add: june dear"),
     ("Change the trading name to Smith & Dear", "change: trading name smith dear"),
-    ("Change the address to 4 Morning Side", "change address: 4 morning side"),
-    ("Change the address to Flat 2, Morning Side", "change address: flat 2 morning side"),
-    ("Change the address to 4 Cheers Walk", "change address: 4 cheers walk"),
+    ("Change the address to 4 Morning Glen", "change address: 4 morning glen"),
+    ("Change the address to Flat 2, Morning Glen", "change address: flat 2 morning glen"),
+    ("Change the address to 4 Cheers Glen", "change address: 4 cheers glen"),
     ("Add a driver to MOT-1001, Hiya Patel", "add driver: hiya patel"),
     ("Add Jo as a driver, morning only", "add driver: jo morning only"),
     ("Change the delivery slot to the morning", "change: delivery slot morning"),
@@ -1400,6 +1400,11 @@ fn with_sentences(layout: Str, rewrite: fn(Str) -> Text) -> Text {
 test "a greeting on a line of its own needs no comma" {
   greeting = one_of("Hi | Hello | Hey | Hiya | Dear | Morning | Afternoon | Good afternoon")
   expect_same("{greeting} Sam\nwe need Lee Wu added", "We need Lee Wu added")
+}
+
+test "a sign-off is still one below a line that promises more" {
+  above = each("Please change the address:\n", "Please add Lee Wu, who you spoke to")
+  expect_same("{above}\n{each("Thanks", "Cheers", "Kind Regards")},\nAnn", above)
 }
 
 test "a line of a value isn't taken for a greeting or a sign-off" {

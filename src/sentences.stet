@@ -1,14 +1,16 @@
 // Splits lines into paragraphs of sentences, so that it doesn't matter where the lines were
 // wrapped.
+import ./courtesies
 import ./quotes
 import ./vocabulary
+import ./words
 
 pub type Paragraph = List<Text>
 
 pub fn paragraphs(lines: [Str]) -> List<Paragraph> {
   claim if lines.all(line => line == "") { result.is_empty() }
 
-  var done = List<Paragraph>(), current = Paragraph(), previous = ""
+  var done = List<Paragraph>(), current = Paragraph(), previous = "", was_greeting = false
   for line in without_attributions(lines) {
     invariant if lines.all(each => each == "") { done.is_empty() and current.is_empty() }
 
@@ -20,7 +22,14 @@ pub fn paragraphs(lines: [Str]) -> List<Paragraph> {
     }
 
     item = strip_bullet(text)
-    if is_sign_off(text)
+    content = item else text[..]
+    is_in_value = (is_sign_off(text) or is_greeting(text))
+      and current.last() is some(above)
+      and goes_on_with_value(text, above)
+    is_new_request = opens_request(content, is_item: item is not none)
+      or (not (current.is_empty() or is_in_value)
+        and opens_politely(content, is_item: item is not none))
+    if (is_sign_off(text) and not (is_in_value or is_new_request))
         or is_heading(text, previous)
         or is_subject(text)
         or is_subject(previous)
@@ -32,9 +41,10 @@ pub fn paragraphs(lines: [Str]) -> List<Paragraph> {
       current = above  // A list, or a request's details, may come after a gap.
     }
 
-    content = item else text[..]
-    starts_sentence = opens_request(content, is_item: item is not none) or is_greeting(previous)
+    starts_sentence = is_new_request or was_greeting
+    was_greeting = is_greeting(text) and not is_in_value
     if not starts_sentence and edit current.last() is some(run) {
+      was_greeting = was_greeting and not ends_in_request(run)
       if item is not none and run.ends_with(".") { _ = run.pop() }
       run.add(if item is not none and not run.ends_with(":") { "; " } else { " " })
       run.add(content)
@@ -51,6 +61,12 @@ pub fn paragraphs(lines: [Str]) -> List<Paragraph> {
 
 // Whether this is the Subject line of a quoted header, which is always a paragraph by itself.
 pub fn is_subject(text: Str) -> Bool { quotes.field_name(text) == "subject" }
+
+// Returns the words of one or more sentences, without their courtesies.
+pub fn words_of(text: Str) -> List<Text> {
+  split_at_stops(text)
+    .flat_map(sentence => courtesies.split(sentence).inside().map(word => word.lower_ascii()))
+}
 
 fn finish(edit done: List<Paragraph>, edit current: Paragraph) {
   if not current.is_empty() { done.push(replace(edit current, [])) }
@@ -102,14 +118,46 @@ fn is_capitalized(text: Str) -> Bool { text.get(0) is some('A'..='Z') }
 
 // People often leave out the full stop at the end of a line.
 fn opens_request(text: Str, is_item: Bool = false) -> Bool {
-  word = first_word(text)
-  (is_item or is_capitalized(text))
-    and (vocabulary.action_of(word) is not none
-      or word is "please" | "kindly" | "can" | "could" | "also")
+  (is_item or is_capitalized(text)) and is_asking_word(first_word(text))
 }
 
+// "Sorry to chase, please add Jo"
+fn opens_politely(text: Str, is_item: Bool) -> Bool {
+  if not (is_item or is_capitalized(text)) { return false }
+  said = courtesies.split(text)
+  said.start > 0 and said.inside().first() is some(word) and is_asking_word(word)
+}
+
+fn is_asking_word(word: Str) -> Bool {
+  vocabulary.action_of(word) is not none or word is "please" | "kindly" | "can" | "could" | "also"
+}
+
+// With punctuation to end it, "Hey Sam," can stay in the sentence that follows it.
 fn is_greeting(text: Str) -> Bool {
-  vocabulary.is_greeting(first_word(text)) and text.words().count() <= 3
+  word = first_word(text)
+  (vocabulary.is_greeting(word)
+      or (word is "hey" | "hiya" | "afternoon" and text[text.size - 1].is_letter()))
+    and text.words().count() <= 3
+}
+
+// Whether a line that begins like a courtesy is part of a name or an address that's begun above it.
+fn goes_on_with_value(text: Str, run: Str) -> Bool {
+  said = unfinished_words(run)
+  is_name_wanted = said.has("name") and said is [.., "to"] | [.., "to" | "name", ","]
+  is_name_wanted or (not said.is_empty() and courtesies.opens_place_name(text))
+}
+
+fn ends_in_request(run: Str) -> Bool {
+  unfinished_words(run).any(word => vocabulary.action_of(word) is not none)
+}
+
+// This is room for a request and a few lines of names or of an address.
+const max_request_bytes = 400
+
+// Returns the last words of the run's last sentence, unless a full stop has ended that.
+fn unfinished_words(run: Str) -> List<Text> {
+  if run.ends_with(".") or run.ends_with("?") or run.ends_with("!") { return [] }
+  words.split(split_at_stops(run.last_bytes(max_request_bytes)).last() else "")
 }
 
 // Such as the "Policy MOT-1001:" between two lists.

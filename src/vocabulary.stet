@@ -124,7 +124,8 @@ pub fn is_greeting(word: Str) -> Bool { word is "hi" | "hello" | "dear" | "good"
 pub fn ends_place_name(word: Str) -> Bool {
   word is "street" | "st" | "road" | "rd" | "lane" | "avenue" | "ave" | "drive" | "close" | "way"
     | "court" | "crescent" | "terrace" | "gardens" | "grove" | "place" | "row" | "house" | "cottage"
-    | "farm" | "bar" | "cafe" | "café" | "inn" | "hotel" | "ltd" | "limited" | "plc" | "llp"
+    | "side" | "walk" | "farm" | "bar" | "cafe" | "café" | "inn" | "hotel" | "ltd" | "limited"
+    | "plc" | "llp"
 }
 
 pub fn is_preposition(word: Str) -> Bool {
