@@ -59,6 +59,14 @@ table Timing       | words: Str                      | start: Start | has_end: B
   vague            | " at month end"                 | :unclear     | false
 }
 
+// `_` stands for the request. No courtesy has any effect on what's listed.
+table Manners | layout: Str {
+  curt        | "_"
+  chasing     | "Sorry to chase, but _"
+  grateful    | "_, many thanks Sam"
+  both        | "As discussed with Pat, _ and let me know the cost"
+}
+
 type Body = plain | wrapped | encoded | html
 type Quoting = reply | bare_reply | forward | outlook | run_on | unmarked | attached
 
@@ -72,6 +80,7 @@ data Ask {
   first_day: Day = 1,
   is_reworded: Bool = false,
   is_policy_first: Bool = false,
+  manners: Manners = :curt,
 }
 
 type Asks = List<Ask> where it.size <= 3
@@ -87,11 +96,15 @@ data Letter {
 fn Ask.sentence(self) -> Text {
   asking = if @is_reworded { @wish.reworded } else { @wish.sentence }
   timing = @timing.words.replace("_", "{@first_day}")
-  if @is_policy_first {
-    "On policy {@policy.number} {asking[..1].lower_ascii()}{asking[1..]}{timing}."
+  request = if @is_policy_first {
+    "On policy {@policy.number} {asking[..1].lower_ascii()}{asking[1..]}{timing}"
   } else {
-    "{asking} on policy {@policy.number}{timing}."
+    "{asking} on policy {@policy.number}{timing}"
   }
+
+  // A capital at the start of a wrapped line would begin a sentence.
+  sentence = @manners.layout.replace("_", request[..1].lower_ascii() + request[1..])
+  "{sentence[..1].upper_ascii()}{sentence[1..]}."
 }
 
 fn Letter.source(self) -> List<u8> {

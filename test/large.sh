@@ -46,6 +46,20 @@ for words in '--- ' '--- a ' 'From: a ' 'On 4 Jan ' 'Begin ' '--- Original Messa
   head -n 1 out | grep -q "^Read 1 message: 1 endorsement"
 done
 
+# One sentence, or one paragraph, is full of courtesies on both sides of its request.
+for words in 'thanks Sam, ' 'as discussed with Pat and ' 'hope you are well ' 'cheers Sam,\n'; do
+  awk -v words="$words" 'BEGIN {
+    print "From ann@x Mon Jan  4 09:00:00 2027\n"
+    for (i = 0; i < 50000; i++) printf "%s", words
+    printf "please add Lee Wu as a driver on MOT-000001, "
+    for (i = 0; i < 50000; i++) printf "%s", words
+    print "cheers"
+  }' > mailbox
+
+  timeout 60 "$PROGRAM" book mailbox > out
+  grep -q '^MOT-000001  add driver: lee wu$' out
+done
+
 # One entry has 30,000 resends, each with another birth date.
 awk 'BEGIN {
   for (i = 0; i < 30000; i++) {
