@@ -107,9 +107,12 @@ fn reference_size(said: [Text]) -> Int? {
 data Sentence {
   said: [Text],
   capitals: Set<Int>,
-  after_mark: Set<Int>,  // The words after punctuation that `words.split` drops.
+
+  // The words after punctuation that `words.split` drops, or returns as a comma.
+  after_mark: Set<Int>,
+  after_stop: Set<Int>,
   after_quote: Set<Int>,
-  after_colon: Set<Int>,  // It returns a colon as a comma.
+  after_colon: Set<Int>,
 
   // Where each of these first comes, or the sentence's size if it doesn't.
   verb_at: Int,
@@ -120,13 +123,14 @@ data Sentence {
 }
 
 fn Sentence.of(text: Str, said: [Text]) -> Sentence {
-  marks = ["- ", " -", "– ", " –", "—", "(", ")", "!", "?", ". ", "..", "…", "\" ", "” "]
+  marks = ["- ", " -", "– ", " –", "—", "(", ")", "!", "?", "..", "…", "\" ", "” "]
   verb_at = said.find_where(word => is_verb(word)) else said.size
   detail = said[verb_at..].find_where(word => is_plain(word) or word[0].is_digit())
   Sentence {
     said,
     capitals: words.capitals(text),
     after_mark: words.positions_after(text, marks),
+    after_stop: words.positions_after(text, [". "]),
     after_quote: words.positions_after(text, ["\"", "”"]),
     after_colon: words.positions_after(text, [": "]),
     verb_at,
@@ -142,8 +146,12 @@ fn Sentence.word(self, at: Int) -> Str { word_at(@said, at) }
 // Whether there's punctuation or an end of the sentence between this word and the one before it.
 fn Sentence.is_break(self, at: Int) -> Bool {
   before = @word(at - 1)
-  is_shortened = is_title(before) or (before.size == 1 and @word(at) != "please")  // "Mr. J. Roe"
-  before is "" | "," or @word(at) is "" | "," or (@after_mark.has(at) and not is_shortened)
+  is_initial =
+    before.size == 1 and before[0].is_letter() and not vocabulary.takes_letter(@word(at - 2))
+  before is "" | ","
+    or @word(at) is "" | ","
+    or @after_mark.has(at)
+    or (@after_stop.has(at) and not (is_title(before) or is_initial))  // "Mr. J. Roe"
 }
 
 fn is_title(word: Str) -> Bool { word is "mr" | "mrs" | "ms" | "miss" | "dr" }
@@ -157,6 +165,8 @@ fn is_plain(word: Str) -> Bool {
     or vocabulary.is_filler(word)
     or vocabulary.topic_of(word) is not none
     or is_verb(word)
+    or vocabulary.is_other_change(word)
+    or vocabulary.hints_at_change(word)
     or dates.is_weekday(word))
 }
 
@@ -211,13 +221,8 @@ fn Sentence.addressee_end(self, phrase: Phrase) -> Int? {
   if phrase.kind == :other or @is_break(phrase.end) { return none }
   if phrase.kind == :mention { return @mentioned_end(phrase) }
 
-  // "Hi there Sam", "Hello it's Ann"
-  from = if @word(phrase.end) is "there" | "again" | "it" | "from" {
-    phrase.end + 1
-  } else {
-    phrase.end
-  }
-
+  // "Hi there Sam"
+  from = if @word(phrase.end) is "there" | "again" { phrase.end + 1 } else { phrase.end }
   end = if @is_break(from) { from } else { @name_end(from) }
   next = if is_joint(@word(end)) { end + 1 } else { end }
   if @is_break(end) or @asks_at(next) or phrase_at(@said, next) is not none { end } else { none }
@@ -408,7 +413,7 @@ fn Sentence.follows_lead(self, phrase: Phrase) -> Bool {
   is_label = lead is "name" | "address" | "driver" | "drivers"
     and not @said[..at].last_items(5).has("as")  // "add Jo as a driver"
   (is_titled, is_of_name) = (@is_titled(phrase), @name_at < at)
-  if lead == "to" { return is_titled or is_of_name }
+  if lead == "to" and (lead_at == at - 1 or @after_colon.has(at)) { return is_titled or is_of_name }
   if @after_colon.has(at) {
     return if is_titled { is_label or is_of_name or @verb_at < at } else { lead == "name" }
   }

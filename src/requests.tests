@@ -1417,3 +1417,38 @@ test "a line of a value isn't taken for a greeting or a sign-off" {
   for greeting in all_of(greetings) { expect_kept(wording, title_case(greeting)) }
   expect_kept("Please add these drivers:\nAl Bolt\n_ Tran\nJo Roe", each("Hi", "Hiya", "Dear"))
 }
+
+test "a courtesy is told from the short words beside it" {
+  (polite, plain) = each(
+    ("Change the address to Flat A - Cheers Ann", "Change the address to Flat A"),
+    ("Change the address to Flat A. Cheers Ann.", "Change the address to Flat A."),
+    ("Change the address to Unit 4 - Thanks Ann", "Change the address to Unit 4"),
+    (
+      "Correct the name it relates to, thanks: MOT-1001",
+      "Correct the name it relates to: MOT-1001",
+    ),
+    ("Hi it's Lee Wu, please add me as a driver", "It's Lee Wu, please add me as a driver"),
+    ("Add Jo. Thanks cancel.", "Add Jo. Cancel."),
+  )
+  expect_same(polite, plain)
+}
+
+const polite_words = """
+  Hi hello Dear thanks Thanks many Cheers morning Sam Lee An Sunday please add change name address
+  driver as a to to with and but , , - . : " Lane 4 following our call discussed Monday 1 March date
+  weeks MOT-1001 AB12 CDE it should be when
+  """
+
+test "any run of such words is read, and a courtesy at each end doesn't change a name in it" (
+  picks: List<u8>,
+) {
+  choices = polite_words.words().list()
+  run = picks.map(pick => choices[Int(pick) % choices.size]).join(" ")
+  _ = found(each("", "Please change the ", "Sam, please add ") + run)
+
+  // With no full stop, the words that are drawn stay in the request's sentence.
+  request = "please change the name to {run.replace(".", ",")} Zed"
+  changes_in = findings_in("Sorry to chase, but {request}, many thanks").requests
+  expect changes_in.map(each => each.change)
+    == findings_in(capitalized(request)).requests.map(each => each.change)
+}
