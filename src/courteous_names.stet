@@ -67,7 +67,11 @@ fn Sentence.follows_lead(self, phrase: Phrase) -> Bool {
   is_label = lead is "name" | "address" | "driver" | "drivers"
     and not @said[..at].last_items(5).has("as")  // "add Jo as a driver"
   (is_titled, is_of_name) = (@is_titled(phrase), @name_at < at)
-  if lead == "to" and (lead_at == at - 1 or @after_colon.has(at)) { return is_titled or is_of_name }
+  if lead is "to" | "the" and (lead_at == at - 1 or @after_colon.has(at)) {
+    is_common_word = phrase.kind == :greeting or @word(at) == "cheers"
+    return is_titled or is_of_name or (is_common_word and @sets_value())
+  }
+
   if @after_colon.has(at) {
     return if is_titled { is_label or is_of_name or @verb_at < at } else { lead == "name" }
   }
@@ -78,7 +82,7 @@ fn Sentence.follows_lead(self, phrase: Phrase) -> Bool {
   // "Please add Thanks" has no name in it.
   is_weak_lead = is_title(lead)
     or vocabulary.action_of(lead) is not none
-    or (is_titled and (is_label or lead is "as" | "with" | "for" | "at" | "of" | "the" | "about"))
+    or (is_titled and (is_label or lead is "as" | "with" | "for" | "at" | "of" | "about"))
   is_weak_lead and (phrase.kind == :greeting or (is_titled and not @is_break(phrase.end)))
 }
 

@@ -199,6 +199,13 @@ fn Sentence.name_end(self, from: Int) -> Int {
   end
 }
 
+// Whether the first verb is one such as "change", whose value follows a "to".
+fn Sentence.sets_value(self) -> Bool {
+  verb = @word(@verb_at)
+  (vocabulary.action_of(verb) else vocabulary.action_done(verb)) is some(action)
+    and vocabulary.sets_value(action)
+}
+
 fn Sentence.asks_at(self, at: Int) -> Bool {
   @word(at) == "please" or (@word(at) is "can" | "could" and @word(at + 1) == "you")
 }
@@ -277,11 +284,13 @@ fn Sentence.before_joints(self, from: Int) -> Int {
 fn Sentence.reaches(self, phrase: Phrase, end: Int) -> Bool {
   if phrase.end >= end { return phrase.end == end }
   from = match phrase.kind {
-    :thanks if @is_break(phrase.end) => {
+    :greeting | :thanks if @is_break(phrase.end) => {
+      // "Rose Cottage, Morning, York"
+      if phrase.kind == :greeting and phrase.start > 0 and @is_titled(phrase) { return false }
       name_at = if @word(phrase.end) == "," { phrase.end + 1 } else { phrase.end }
       if @capitals.has(name_at) or not @capitals.has(0) { name_at } else { return false }
     }
-    :greeting | :thanks if not @is_break(phrase.end) => phrase.end
+    :greeting | :thanks => phrase.end
     :mention if @word(phrase.end) == "with" and not @is_break(phrase.end) => phrase.end + 1
     else => return false
   }

@@ -9,8 +9,6 @@ fn has_lone_word(said: [Text]) -> Bool {
 // Whether the lone word is surely no part of the request, since that names a driver of its own.
 fn Sentence.is_addressee(self, lone_at: Int, end: Int) -> Bool {
   if not @may_be_name(lone_at) or @after_colon.has(lone_at + 2) { return false }
-  sets_value =
-    vocabulary.action_of(@word(@verb_at)) is some(action) and vocabulary.sets_value(action)
   var has_driver = false, has_name = false, is_elsewhere = false
   for at in lone_at + 3..end {
     (before, word) = (@word(at - 1), @word(at))
@@ -31,7 +29,7 @@ fn Sentence.is_addressee(self, lone_at: Int, end: Int) -> Bool {
       has_name = true
     } else if vocabulary.is_preposition(word) or word is "with" | "at" | "of" | "under" {
       // A name in "on Acme's policy" isn't the driver's, but one in "change the driver to Jo" is.
-      is_elsewhere = not (sets_value and has_driver and word is "to" | "from" | "with")
+      is_elsewhere = not (@sets_value() and has_driver and word is "to" | "from" | "with")
     }
   }
 

@@ -1248,6 +1248,12 @@ test "a value that ends a sentence keeps a word that looks like a courtesy" {
     ("Change the trading name to Flowers With Thanks", "change: trading name flowers thanks"),
     ("Change the trading name to Hello & Cheers", "change: trading name hello cheers"),
     ("Change the trading name to \"Eat, Drink, Cheers\"", "change: trading name eat drink cheers"),
+    ("Change the address to The Cheers", "change address: cheers"),
+    ("Change the trade to cheers leading", "change: trade cheers leading"),
+    (
+      "Change the address to Rose Cottage, Morning, York",
+      "change address: rose cottage morning york",
+    ),
     ("Add June Dear", "add: june dear"),
     ("Change the trading name to Smith & Dear", "change: trading name smith dear"),
     ("Change the address to 4 Morning Glen", "change address: 4 morning glen"),
@@ -1428,6 +1434,7 @@ test "a courtesy is told from the short words beside it" {
       "Correct the name it relates to: MOT-1001",
     ),
     ("Hi it's Lee Wu, please add me as a driver", "It's Lee Wu, please add me as a driver"),
+    ("Hi, Sam. Please add a driver.", "Please add a driver."),
     ("Add Jo. Thanks cancel.", "Add Jo. Cancel."),
   )
   expect_same(polite, plain)
