@@ -1,10 +1,12 @@
 # Notes
 
 ## Open questions
-- Should a register that isn't UTF-8, or has a year of two digits (01/02/27), be read? Either takes
-  a guess, and a wrong one could settle the wrong request, so both are refused with their line.
-- Should a request dated before a row's First be settled with it? No cell but Last may change, so
-  it comes back each month until the handler corrects First.
+- Rules 13 and 14 can't both hold where the same words may be a courtesy or a name, as in "add Lee
+  Wu Cheers". The words stay, since a handler can see a word too many. Is that right? README.md has
+  the cases.
+- "Per Olsen should be added" is listed as "olsen", and as "per olsen" after "Hi Sam,".
+  That breaks rule 13, but the capital is all that tells two such drivers apart (rule 8). Should a
+  sentence's first word count as a name more often?
 
 ## Rules that must always hold
 1. Text in a quoted reply or a forwarded block never creates an endorsement, wherever its marker's
@@ -26,6 +28,8 @@
     run is cut short.
 11. A decision never settles a request dated outside its First and Last.
 12. Running again on the same mail gives the same report and register.
+13. Adding one of README.md's courtesies to a request never changes what's listed as its change.
+14. A name, an address or a value never loses a word for looking like a courtesy.
 
 ## Other rules
 **The book**
@@ -127,6 +131,20 @@
 - A request that's made again after it was undone is still a repeat, and is marked for checking.
   A second raise, or any change with the same verb, doesn't undo one that asks for an earlier day.
 
+**Courtesies**
+- They're also left out of a sentence that gives a request its details, of a subject and of a quote.
+  A sentence of nothing but courtesies gives no details.
+- What follows them is read as if it began the sentence, so "Hi Sam - add Jo" is a request. A line
+  that has a request after its courtesies begins a sentence, and is no sign-off.
+- Timing is read in the whole sentence, so "as discussed yesterday" asks for no date. But a courtesy
+  doesn't hide the timing before it: "on the 15th thanks" is unclear, as "on the 15th" is.
+- A name that goes with one has up to about four words, and no digit. Before a request it has to
+  follow with no punctuation, so "Hi, Stock, please" keeps its heading. At a sentence's end a comma
+  may come between: "Kind regards, Ann".
+- A "please", "can you" or "could you" goes with a closing one: "and please send the certificate".
+- A lone word stays if "him", "her" or the like may stand for it, or if the driver is only named in
+  another sentence. One before a colon or a dash always stays.
+
 **Policies**
 - A request is for each policy that its own clause names. Failing that, it's for the one in its
   sentence, its paragraph, the sender's text and the subject, or the quoted text, in that order. If
@@ -184,6 +202,8 @@
   rows is a new register. A row is blank if its first eight cells are, and may leave off Decision.
 - A date is 2027-02-01, 01/02/2027 or 1/2/2027, and is always written the first way. Only Effective
   may be `unclear`, in any case. A row whose Last is before its First covers nothing.
+- A file that isn't UTF-8, or has a year of two digits (01/02/27), is refused with its line.
+- A request from before a row's First stays unsettled until the handler corrects First.
 - A new file has a byte order mark and CRLF. An old one keeps its bytes, but for each Last that
   moves.
 - A cell that a spreadsheet would run, or a policy that it would change (007123), is written after a
