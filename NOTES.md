@@ -1,23 +1,21 @@
 # Notes
 
 ## Open questions
-- Rules 13 and 14 can't both hold where the same words may be a courtesy or a name, as in "add Lee
-  Wu Cheers". The words stay, since a handler can see a word too many. Is that right? README.md has
-  the cases.
-- "Per Olsen should be added" is listed as "olsen", and as "per olsen" after "Hi Sam,".
-  That breaks rule 13, but the capital is all that tells two such drivers apart (rule 8). Should a
-  sentence's first word count as a name more often?
+- With `--since`, a new message may resend or quote an old request. The count is to be all that's
+  heard of an old message, but leaving that entry out would drop the new one (rule 4), and leaving
+  out its old lines would break rule 2. So it's printed whole, even for a quote, and even if it's
+  settled. Is that right?
 
 ## Rules that must always hold
 1. Text in a quoted reply or a forwarded block never creates an endorsement, wherever its marker's
    line ends.
 2. A request is listed once, with the earliest message that asked for it and every later message
-   that repeated it.
+   that repeated it. `--since` leaves it out only if all of those are old.
 3. An endorsement takes effect on the date the client asked for, or on the date of its earliest
    message if none was given. A later repeat never moves it, and it's never taken from part of a
    longer timing phrase. Only a row of the register can give it another date.
 4. No message is dropped. One that names no policy on the book is reported, and a request that makes
-   no endorsement is still shown.
+   no endorsement is still shown. With `--since`, an old message may only be counted.
 5. Stripping quotes only removes a line that's marked as quoted or sits below a forward marker.
 6. Two requests that change something to different values are never listed as one.
 7. The last day of a period of cover is never listed as the day that it starts.
@@ -29,7 +27,9 @@
 11. A decision never settles a request dated outside its First and Last.
 12. Running again on the same mail gives the same report and register.
 13. Adding one of README.md's courtesies to a request never changes what's listed as its change.
-14. A name, an address or a value never loses a word for looking like a courtesy.
+14. A name, an address or a value never loses a word for looking like a courtesy. Where the same
+    words may be either, they stay, in spite of rule 13.
+15. `--since` never changes what's written to the register.
 
 ## Other rules
 **The book**
@@ -138,6 +138,8 @@
   that has a request after its courtesies begins a sentence, and is no sign-off.
 - Timing is read in the whole sentence, so "as discussed yesterday" asks for no date. But a courtesy
   doesn't hide the timing before it: "on the 15th thanks" is unclear, as "on the 15th" is.
+- A day after a courtesy's name is read where it stands, so "as discussed with Sam yesterday" and
+  ", thanks Sam speak tomorrow" are remarks, and make the date unclear. So is ", thanks tomorrow".
 - A name that goes with one has up to about four words, and no digit. Before a request it has to
   follow with no punctuation, so "Hi, Stock, please" keeps its heading. At a sentence's end a comma
   may come between: "Kind regards, Ann".
@@ -213,6 +215,13 @@
 - When the first message is checked as a resend, its line comes just before those of the resends.
   Then come "The register has" or "First asked on", "isn't covered" and "May be the same as".
 
+**Old mail**
+- A message is old if its date, as the report prints it, is before the `--since` date. One with no
+  date never is.
+- An entry that's printed has the date, the messages and the Check lines that it has without
+  `--since`, except that no Check line says that an old message is under TO LOOK AT.
+- A new quote of an old request is a repeat, and not one that "no earlier message makes".
+
 **Doubles**
-- An entry is earlier than another if it would be listed above it, with nothing settled.
+- An entry is earlier than another if it would be listed above it, with nothing settled or old.
 - The verb is a change's first word, and its words are those between spaces after its first colon.
