@@ -1192,3 +1192,14 @@ test "a lone word before \"please\" goes only if a driver is named after it" wit
       ]
   })
 }
+
+test "a day after a courtesy's name isn't the date that's asked for" with scenarios {
+  with_tool(() => {
+    ending = each(
+      " as discussed with Sam yesterday",
+      " as mentioned with Sam yesterday",
+      ", thanks Sam speak tomorrow",
+    )
+    expect effective("Please add AB12 CDE to MOT-1001{ending}.") == unclear
+  })
+}

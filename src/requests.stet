@@ -162,8 +162,15 @@ fn Sentence.join(
   head = Said { ..asking, start: 0 }.trim(first)
   tail = Said { ..value, end: value.words.size }.trim(second)
   plain = try Sentence.read("{head.trim_end_chars(",")} {tail}", book, calendar, is_near_driver)
-  is_same_date = changes.date_in(plain.terms) == changes.date_in(whole.terms)
-  if is_same_date { Sentence { ..plain, wording: whole.wording } } else { whole }
+  if changes.date_in(plain.terms) != changes.date_in(whole.terms) { return whole }
+
+  // The day in "thanks Sam speak tomorrow" went with the courtesy, but it's still a remark's.
+  between = asking.words[asking.end..] + value.words[..value.start]
+  has_day = List
+    .filled_by(between.size, at => at)
+    .any(at => dates.read_at(between, at, calendar) is not none)
+  asides = if has_day { whole.terms.filter(is_aside) } else { [] }
+  Sentence { ..plain, wording: whole.wording, terms: plain.terms + asides }
 }
 
 const max_wording_columns = 400
@@ -172,7 +179,8 @@ const max_wording_columns = 400
 fn Sentence.read(text: Str, book: Book, calendar: Calendar, is_near_driver: Bool) -> Sentence? {
   whole = names.split(text, book, calendar, is_near_driver)
   placed = values.place(whole, book, calendar)
-  (said, margins) = (whole.words[..], placed.margins)
+  said = whole.words[..]
+  var margins = copy placed.margins
   if vocabulary.is_small_print(said) and not is_about_a_policy(margins.inside(placed.terms)) {
     return none
   }
@@ -204,6 +212,7 @@ fn Sentence.read(text: Str, book: Book, calendar: Calendar, is_near_driver: Bool
     }
   }
 
+  if margins.take_in_dates(edit found) and is_request { parts = clauses.split(found, margins) }
   if is_request and conditions.dated(found) is some(timed) {
     parts = clauses.split(timed, margins)
     found = timed
@@ -237,11 +246,12 @@ fn Sentence.read(text: Str, book: Book, calendar: Calendar, is_near_driver: Bool
 pub fn subject_terms(text: Str, book: Book, calendar: Calendar) -> List<Term> {
   said = names.split(text, book, calendar, is_near_driver: false)
   placed = values.place(said, book, calendar)
-  var found = take placed.terms
+  var found = take placed.terms, margins = copy placed.margins
   source = periods.Source { text, said: said.words, starts: placed.starts }
-  asking = clauses.split(found, placed.margins).asking
+  asking = clauses.split(found, margins).asking
   _ = unstart_absences(edit found, source, asking)
-  copy placed.margins.inside(found)
+  _ = margins.take_in_dates(edit found)
+  copy margins.inside(found)
 }
 
 fn unstart_absences(edit sentence: List<Term>, source: periods.Source, asking: [Clause]) -> Bool {

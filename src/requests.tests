@@ -1228,6 +1228,54 @@ test "a date in a later part of a request is unclear if a courtesy runs on from 
     == ["MOT-1001 add vehicle: AB12CDE on ?", "MOT-1001 add vehicle: XY34ZZZ on ?"]
 }
 
+const named_courtesies = """
+  as discussed with Sam | as mentioned with Pat Jones | thanks Sam | thanks Sam speak | cheers sam
+  """
+
+test "a day after a courtesy's name is a remark's, and the change is as it is without them" {
+  (layout, label) = each(
+    ("Please add AB12 CDE to MOT-1001_.", "add vehicle: AB12CDE"),
+    ("Please add Lee Wu as a driver_.", "add driver: lee wu"),
+    ("Please add Lee Wu on 3 March_.", "add: lee wu"),
+    ("Please add Lee Wu tomorrow_, cheers.", "add: lee wu"),
+    ("Please change the renewal date to 1 April_.", "change: renewal 2027-04-01"),
+    ("We've bought a van, AB12 CDE_. Please add it.", "add vehicle: AB12CDE"),
+    ("Please change the trading name_. It should be Acme.", "change: trading name acme"),
+    ("Please change the trading name. It should be Acme_.", "change: trading name acme"),
+  )
+  for courtesy in all_of(named_courtesies) {
+    for day in ["yesterday", "today", "tomorrow", "next week"] {
+      for joint in if courtesy.starts_with("as ") { [", ", " "] } else { [", ", " - "] } {
+        body = layout.replace("_", "{joint}{courtesy} {day}")
+        expect (body, found(body)) == (body, ["MOT-1001 {label} on ?"])
+      }
+    }
+  }
+}
+
+test "it's one before a request too, and in each request of its sentence" {
+  remark = "{one_of(named_courtesies)} {each("yesterday", "tomorrow")}"
+  expect found("{capitalized(remark)}, please add Lee Wu.") == ["MOT-1001 add: lee wu on ?"]
+  expect found("Please change the name. As discussed with Sam yesterday, it should be Acme.")
+    == ["MOT-1001 change: name acme on ?"]
+  expect found("Please add Lee Wu and remove Jo Roe, {remark}.")
+    == ["MOT-1001 add: lee wu on ?", "MOT-1001 remove: jo roe on ?"]
+  expect found("Please add Lee Wu, thanks tomorrow.") == ["MOT-1001 add: lee wu on ?"]
+}
+
+test "a starting word wins over it, and an end date is no start" {
+  courtesy = one_of(named_courtesies)
+  expect found("Add Jo from 1 March, {courtesy} yesterday") == ["MOT-1001 add: jo on 2027-03-01"]
+  expect found("Add Jo - {courtesy} until tomorrow") == ["MOT-1001 add: jo"]
+  expect found("Remove Jo - {courtesy} until tomorrow") == ["MOT-1001 remove: jo on ?"]
+  expect found("Add Jo - cheers Sam starting tomorrow") == ["MOT-1001 add: jo on 2027-01-08"]
+}
+
+test "a name that only looks like timing is no day" {
+  name = each("April", "June Day", "Dawn Winter", "Sun Li")
+  expect found("Add Jo {each("as discussed with", "- thanks")} {name}") == ["MOT-1001 add: jo"]
+}
+
 test "timing that goes on into a courtesy is still unclear" {
   timing = each("on Monday", "on Monday,", "two weeks")
   listed = findings_in("Please add Lee Wu {timing} following our call").requests

@@ -28,11 +28,23 @@ pub fn Margins.inside(self, sentence: [Term]) -> [Term] {
   sentence[@opening..sentence.size - @closing]
 }
 
+// Moves the dates among the closing courtesies to just inside them, and returns whether there was
+// one. They're the sentence's timing, though only the words before them show what they mean.
+pub fn Margins.take_in_dates(edit self, edit sentence: List<Term>) -> Bool {
+  if not sentence.last_items(@closing).any(term => term is :date(_)) { return false }
+  closing = sentence.split_off(sentence.size - @closing)
+  others = closing.filter(term => term is not :date(_))
+  sentence += closing.filter(term => term is :date(_)) + others
+  @closing = others.size
+  true
+}
+
 // Words that say what something is changed to. `date` is their one spelling, if they're a date.
 pub data Value { start: Int, end: Int, date: Text? = none }
 
 pub fn read(sentence: Str, book: Book, calendar: Calendar) -> List<Term> {
-  placed = place(courtesies.split(sentence), book, calendar)
+  var placed = place(courtesies.split(sentence), book, calendar)
+  _ = placed.margins.take_in_dates(edit placed.terms)
   copy placed.margins.inside(placed.terms)
 }
 
@@ -104,13 +116,15 @@ fn Placed.add_closing(
   var whole = Placed {}
   whole.add_text(text, offset, book, calendar)
   known = Set.of(@terms.filter(term => term is :date(_)))
-  for term in whole.terms {
-    if term is :date(_) and not known.has(term) { @add(term, closing_at) }
+  for at, term in whole.terms {
+    is_added = term is :date(_) and whole.starts[at] < closing_at and not known.has(term)
+    if is_added { @add(term, closing_at) }
   }
 
-  closing = text[closing_at - offset..]
-  for at, word in closing { @add(:word(word), closing_at + at) }
-  @margins.closing = closing.size
+  // The day in "as discussed with Sam yesterday" keeps its place, which shows that it's a remark's.
+  inside_end = @terms.size
+  @add_words(text[closing_at - offset..], closing_at, book, calendar)
+  @margins.closing = @terms.size - inside_end
 }
 
 // With no calendar, no dates are read.
