@@ -1,7 +1,8 @@
-// endorsements BOOK MAILBOX [--register FILE]
+// endorsements BOOK MAILBOX [--register FILE] [--since DATE]
 import cli
 import io
 import system
+import time { Date }
 import extra/mbox
 import ./book { Book }
 import ./endorsements { Title }
@@ -18,10 +19,11 @@ data Options {
   mailbox: cli.File,
   month_first: Bool,    // read 03/01/2027 as March 1, and not 3 January
   register: cli.File?,  // keep the endorsements and your decisions in this CSV file
+  since: Date?,         // leave mail from before this day, such as 2027-02-01, out of the report
 }
 
 Options is cli.Cli {
-  book as "BOOK", mailbox as "MAILBOX", register as "--register FILE"
+  book as "BOOK", mailbox as "MAILBOX", register as "--register FILE", since as "--since DATE"
 }
 
 // Only one message's bytes are held at a time, so attachments don't add up.
@@ -87,7 +89,7 @@ fn main() -> u8 {
     }
   }
 
-  io.write_stdout(report.text(result, mailbox, kept)) catch e {
+  io.write_stdout(report.text(result, mailbox, kept, options.since)) catch e {
     return stop(3, "the report is incomplete: {e}")
   }
 

@@ -1,15 +1,22 @@
 // Writes the review out for the account handler.
 import printf
+import time { Date }
 import ./checks { Check }
 import ./doubles
 import ./endorsements { Endorsement, Mention }
 import ./mail { Heading }
 import ./messages { Message }
+import ./old_mail
 import ./register { Register }
 import ./review { Concern, Review }
 import ./standings { Standing }
 
-pub fn text(result: Review, mailbox: [Message], kept: Register? = none) -> Text {
+pub fn text(
+  result: Review,
+  mailbox: [Message],
+  kept: Register? = none,
+  since: Date? = none,
+) -> Text {
   proved require messages.are_numbered(mailbox)
 
   listed = result.listed()
@@ -18,11 +25,17 @@ pub fn text(result: Review, mailbox: [Message], kept: Register? = none) -> Text 
     standings.of(listed[at], if kept is some(known) { known.rows.get(titles[at]) } else { none })
   })
 
-  flagged = Set.of(result.flagged.map(entry => entry.heading.number))
+  to_look_at = old_mail.still_flagged(result, since)
+  flagged = Set.of(to_look_at.map(entry => entry.heading.number))
+
+  // Old entries are only left out once the others have been checked against them.
   alike = doubles.find(titles, if kept is some(known) { known.unmatched(titles) } else { [] })
-  var open = "", settled = ""
+  var open = "", settled = "", open_count = 0, settled_count = 0
   for at, to_check in checks.of(listed, standing_of, flagged) {
-    edit section = if standing_of[at].settled_by is none { open } else { settled }
+    if old_mail.is_old_entry(listed[at], since) { continue }
+    is_open = standing_of[at].settled_by is none
+    if is_open { open_count += 1 } else { settled_count += 1 }
+    edit section = if is_open { open } else { settled }
     add_endorsement(edit section, listed[at], standing_of[at], mailbox)
     for check in to_check { add_field(edit section, "Check", advise(check)) }
     if alike[at] is some(other) {
@@ -30,15 +43,20 @@ pub fn text(result: Review, mailbox: [Message], kept: Register? = none) -> Text 
     }
   }
 
-  settled_count = standing_of.count(standing => standing.settled_by is not none)
   var out = "Read {mailbox.size.with_noun("message", "messages")}: "
-    + "{(listed.size - settled_count).with_noun("endorsement", "endorsements")}, "
+    + "{open_count.with_noun("endorsement", "endorsements")}, "
   if kept is not none { out.add("{settled_count.with_commas()} settled, ") }
-  out.add("{result.flagged.size.with_commas()} to look at.\n")
+  out.add("{to_look_at.size.with_commas()} to look at")
+  if since is not none {
+    old_count = mailbox.count(message => old_mail.is_old(message.heading.sent, since))
+    out.add(", {old_count.with_commas()} old")
+  }
+
+  out.add(".\n")
 
   if not open.is_empty() { out.add("\nENDORSEMENTS\n{open}") }
-  if not result.flagged.is_empty() { out.add("\nTO LOOK AT\n") }
-  for entry in result.flagged {
+  if not to_look_at.is_empty() { out.add("\nTO LOOK AT\n") }
+  for entry in to_look_at {
     out.add("\n")
     add_line(edit out, describe(entry.heading))
     for concern in entry.concerns { add_line(edit out, "  {explain(concern)}") }
