@@ -7,7 +7,7 @@ import ./mail
 
 const numbers = "MOT-1001\nMOT-1002"
 
-fn report_on(sources: [List<u8>]) -> Text {
+fn report_on(sources: [List<u8>], since: Date? = none) -> Text {
   policies = Book.parse(numbers)
   var mailbox = List<Message>()
   for at, bytes in sources {
@@ -16,7 +16,7 @@ fn report_on(sources: [List<u8>]) -> Text {
     )
   }
 
-  text(review.of(mailbox), mailbox)
+  text(review.of(mailbox), mailbox, since: since)
 }
 
 table Policy | number: Str {
@@ -167,8 +167,10 @@ fn Letter.effective(self, at: Int) -> Text {
 
 fn Letter.heading(self, number: Int) -> Text { "#{number}  2027-01-0{@day}  ann@x  Cover" }
 
+fn Letter.is_old(self, since: Day?) -> Bool { since is some(first_day) and @day < first_day }
+
 // Works out the report from the rules in SPEC.md and NOTES.md, but for its Check lines.
-fn expected_lines(letters: [Letter]) -> List<Text> {
+fn expected_lines(letters: [Letter], since: Day?) -> List<Text> {
   in_order =
     List.filled_by(letters.size, at => (at + 1, letters[at])).sorted_by(((_, letter)) => letter.day)
   var asked_in_file = List<Ask>()
@@ -187,6 +189,12 @@ fn expected_lines(letters: [Letter]) -> List<Text> {
         if in_order[..position].any(((_, earlier)) => earlier.find_own(ask) is not none) {
           continue
         }
+
+        is_in_new_mail = in_order[position..].any(((_, each)) => {
+          not each.is_old(since) and (each.find_own(ask) is not none or each.quotes(ask))
+        })
+
+        if not is_in_new_mail { continue }
 
         count += 1
         listed.push("{policy.number}  {ask.wish.label}")
@@ -208,14 +216,15 @@ fn expected_lines(letters: [Letter]) -> List<Text> {
   for at, letter in letters {
     position = in_order.find_where(((number, _)) => number == at + 1) else panic("it was sorted")
     concerns = expected_concerns(letter, in_order[..position].map(((_, earlier)) => earlier))
-    if concerns.is_empty() { continue }
+    if concerns.is_empty() or letter.is_old(since) { continue }
     flagged_count += 1
     flagged += [letter.heading(at + 1)] + concerns
   }
 
+  ending = if since is none { "" } else { ", {letters.count(each => each.is_old(since))} old" }
   var lines: List<Text> = [
     "Read {letters.size.with_noun("message", "messages")}: "
-      + "{count.with_noun("endorsement", "endorsements")}, {flagged_count} to look at.",
+      + "{count.with_noun("endorsement", "endorsements")}, {flagged_count} to look at{ending}.",
   ]
   if count > 0 { lines += ["ENDORSEMENTS"] + listed }
   if flagged_count > 0 { lines += ["TO LOOK AT"] + flagged }
@@ -258,10 +267,11 @@ fn expected_concerns(letter: Letter, earlier: [Letter]) -> List<Text> {
   lines
 }
 
-fn expect_model(letters: [Letter]) {
-  report = report_on(letters.map(letter => letter.source()))
+fn expect_model(letters: [Letter], since: Day? = none) {
+  first_day = since.map(day => Date { year: 2027, month: 1, day })
+  report = report_on(letters.map(letter => letter.source()), first_day)
   lines = report.lines().filter(line => line != "" and not line.starts_with("  Check"))
-  expect lines.map(line => "{line}") == expected_lines(letters)
+  expect lines.map(line => "{line}") == expected_lines(letters, since)
   expect not report.contains("2027-03-24")
 }
 
@@ -269,6 +279,22 @@ test "the report matches a plain model, however requests are sent and repeated" 
   letters: List<Letter>,
 ) {
   expect_model(letters)
+}
+
+test "and does when old mail is left out" (letters: List<Letter>, since: Day) {
+  expect_model(letters, since)
+}
+
+const days: List<Day> = [1, 2, 3, 4]
+
+test "and does for a request and its repeat on any days around the first that's new" {
+  ask = Ask { wish: :van }
+  (day, since) = (each(days), each(days))
+  for other in days {
+    for repeat in [Letter { day: other, own: [ask] }, Letter { day: other, quoted: [ask] }] {
+      expect_model([Letter { day, own: [ask] }, repeat], since)
+    }
+  }
 }
 
 test "each request above a quote of each other is a repeat only if it's for the same value" {

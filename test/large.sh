@@ -24,6 +24,13 @@ for line in 'Effective  2027-03-01' 'First .* 2027-01-04' 'Quoted .* 2027-01-06'
   test "$(grep -c "^  $line" out)" = 20000
 done
 
+# Each entry's resend is new, and then it's old too.
+timeout 60 "$PROGRAM" --since 2027-01-08 book mailbox > recent
+test "$(head -n 1 recent)" = "Read 60,000 messages: 20,000 endorsements, 0 to look at, 40,000 old."
+test "$(sed 1d recent | cksum)" = "$(sed 1d out | cksum)"
+timeout 60 "$PROGRAM" book mailbox --since 2027-01-09 > recent
+test "$(cat recent)" = "Read 60,000 messages: 0 endorsements, 0 to look at, 60,000 old."
+
 awk 'BEGIN {
   print "From ann@x Mon Jan  4 09:00:00 2027\nContent-Type: text/html\n"
   for (i = 0; i < 500000; i++) print "<div> </div>"

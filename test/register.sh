@@ -41,3 +41,9 @@ sed '/change address/s/""/done/' register.csv > decided.csv
 cp decided.csv register.csv
 run "60,000 endorsements, 20,000 settled"
 cmp decided.csv register.csv
+
+# Old mail still gets all of its rows.
+timeout 60 "$PROGRAM" book mailbox --register plain.csv > out
+timeout 60 "$PROGRAM" --since 2027-02-01 book mailbox --register recent.csv > out
+test "$(cat out)" = "Read 80,000 messages: 0 endorsements, 0 settled, 0 to look at, 80,000 old."
+cmp plain.csv recent.csv
