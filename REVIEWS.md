@@ -112,3 +112,121 @@ README.md or NOTES.md names each of these. I tried them, and none gives a warnin
   added" is `add: tran`.
 - **A mailbox that's cut at a line's end** loses a "from 1 March" on the next line, and the request
   gets the message's date.
+
+## 2027-01-07, a second look
+
+The code is as it was for the review above, and I've left out what that found. I ran the built
+program on about 300 more small mailboxes: messages with several requests or dates, headings and
+lists, makes and models, amounts, MIME parts, mbox separators, and a mailbox that's piped or joined
+to itself. On a register of 24,000 rows, eight runs at once (ten times) lost no row, and 200 kills
+each left the old file or the new one. Thirteen shapes of huge message or mailbox, such as tables of
+8,000 rows and 6 MB of pasted base64, each took under a second. Nothing panicked.
+
+The book, the messages, ⏎ and "no warning" are as above.
+
+### Bugs, worst first
+
+**1. A vehicle is taken off cover when the client asked to remove something else.**
+- Input: "Please remove Jo Roe from MOT-1001 (AB12 CDE)."
+- Right: Jo Roe is removed, as she is with "from the policy for AB12 CDE, MOT-1001", or the sentence
+  is shown. The registration only says which car she drives.
+- Got: `remove vehicle: AB12CDE`, with no warning, and no entry for Jo.
+- Likewise with "Please take my son off policy MOT-1001, registration AB12 CDE.", "Please remove
+  business use from MOT-1001 (AB12 CDE)." and "Please remove Jo Roe from MOT-1001. The registration
+  is AB12 CDE." With "Please add my wife to MOT-1001 (AB12 CDE).", the car is added and she isn't.
+- Input: "Please remove the van from MOT-1001, not AB12 CDE.", "Please remove all vehicles from
+  MOT-1001, leaving AB12 CDE." or "Please remove the old van from MOT-1001. The new one is AB12 CDE."
+- Right: AB12 CDE stays on cover, and the sentence is shown.
+- Got: `remove vehicle: AB12CDE`, with no warning.
+
+**2. One request is given another's date, "as asked".**
+- Input: "Please add AB12 CDE and LM56 NOP to MOT-1001 today, and XY34 ZZZ from 1 March."
+- Right: 2027-01-04 for the first two, or else unclear (SPEC.md, rule 3).
+- Got: `2027-03-01, as asked` for all three, with no warning, so two vans have no cover for eight
+  weeks. It's the same with "on 1 February" for "today".
+- Likewise, each of these lists its first request from 1 March:
+  - "Please add these drivers to MOT-1001:⏎- Jo Roe today⏎- Al Bolt from 1 March"
+  - "Please add AB12 CDE to MOT-1001 today and from 1 March, remove XY34 ZZZ."
+  - "Please add AB12 CDE to MOT-1001 now, and remove XY34 ZZZ from 1 March."
+  - "Please add AB12 CDE to MOT-1001 today⏎From 1 March please remove XY34 ZZZ"
+
+**3. A heading is applied to the request above it.**
+- Input: "From 1 February:⏎Please add AB12 CDE to MOT-1001⏎From 1 March:⏎Please remove XY34 ZZZ from
+  MOT-1001"
+- Right: added on 1 February and removed on 1 March (rule 3), as they are if the requests have
+  bullets.
+- Got: the dates are swapped, and both are "as asked", with no warning.
+- Likewise, "MOT-1001:⏎Please add AB12 CDE⏎MOT-1002:⏎Please remove XY34 ZZZ" gives `MOT-1002  add
+  vehicle: AB12CDE`. That message is under TO LOOK AT, but only for the removal.
+
+**4. A list under a refusal or a question about cost makes endorsements.**
+- Input: "Please do not:⏎- remove XY34 ZZZ from MOT-1001", or "How much would it cost to:⏎- remove
+  XY34 ZZZ from MOT-1001"
+- Right: no endorsement, and the sentence is shown (NOTES.md, Requests), as it is on one line.
+- Got: `remove vehicle: XY34ZZZ`, with no warning.
+- Likewise with "Can you give me a quote for the following?" above a numbered list, and with the
+  subject "Add AB12 CDE to MOT-1001" above "How much would this cost?"
+
+**5. The date that the client ruled out, or didn't ask for, is "as asked".**
+- Input: "Please add AB12 CDE to MOT-1001 today instead of 1 March.", or "… today rather than from
+  1 March."
+- Right: 2027-01-04, or else unclear (rule 3).
+- Got: `2027-03-01, as asked`, with no warning.
+- Likewise, "… immediately, as our new contract starts on 1 March." gives 1 March, "… on 1 March,
+  not from 1 February." gives 1 February, and "… from 1 December this year." gives 2026-12-01.
+
+**6. An amount is misread, and different amounts are listed as one.**
+- Input: #1 "Please raise the limit on LIA-3001 to £1½m." and #2 the same with "£1m".
+- Right: two entries (rule 6), and the first isn't for 1000000.
+- Got: one entry, `raise limit: 1000000`, with #2 as Resent and no warning.
+- Likewise, "£.5m" is one entry with "£5m", "€1,5m" with "€15m", "by -10%" with "by +10%", and an
+  excess "for drivers <25" with one "for drivers >25". "€500.000" is listed as 500.
+
+**7. A vehicle's model is taken for a registration.**
+- Input: "Please add our Mercedes C220 CDI, reg AB12 CDE, to MOT-1001."
+- Right: one endorsement, since there's one car.
+- Got: `add vehicle: C220CDI` as well as `add vehicle: AB12CDE`, with no warning. Likewise with
+  "Audi A180 AMG", "Volvo XC60 AWD" and "DAF LF45 van".
+- Any word of three letters will do, so "a Mercedes E350 for the director" and "a second Mercedes
+  E350 for Jo Roe" are one entry, `add vehicle: E350FOR`, with no warning. The second car is lost.
+
+**8. A second removal isn't marked, though the vehicle was added again before it.**
+- Input: #1 "Please add AB12 CDE to MOT-1001.", #2 "Please remove AB12 CDE from MOT-1001.", #3 the
+  same as #1, and #4 the same as #2.
+- Right: "#4 may be a new request, as it follows the change in #3" (NOTES.md, Requests).
+- Got: #3 is marked, but #4 is a plain Resent. A handler who follows the Check lines leaves the van
+  on cover.
+
+**9. A date that's asked for is dropped, and the message's is used.**
+- Input: "Please add AB12 CDE to MOT-1001. Please note it should start on 1 March (the quote we
+  received had an error)."
+- Right: 2027-03-01 (rule 3), or else the sentence is shown. It's no small print.
+- Got: `2027-01-04, the date of the first message`, with no warning.
+- Likewise with "Please remove AB12 CDE from MOT-1001 on 1 December 2025.", and with last year typed
+  by mistake: "Please add AB12 CDE to MOT-1001 on 2 January 2026."
+
+**10. A book whose lines end with a bare CR is misread.**
+- Input: the book `MOT-1001␍MOT-1002␍`, as a spreadsheet's "CSV (Macintosh)" is saved, and "Please
+  add AB12 CDE to MOT-1001."
+- Right: the endorsement, or a refusal of the book, as there is of such a register.
+- Got: "Names no policy on the book", and exit code 0.
+
+### Known gaps that could hurt, for the owner to decide
+
+These follow from rules in README.md or NOTES.md, and aren't in the list above. I tried them, and
+none gives a warning, unless I say so.
+- **A change goes on the wrong policy.** "Please change the address on HOM-2001 to 4 High Street and
+  add AB12 CDE to our motor policy." adds the van to HOM-2001. "From our other policy" is taken for
+  the one that's named, too.
+- **Different cover for one vehicle is a plain Resent.** That's "until 12 January" and then "until
+  30 January", "for one day" and then "permanently", "third party only" and then "fully
+  comprehensive", and two values. "Remove AB12 CDE from the breakdown section" removes the vehicle.
+- **A date that isn't known gives the message's.** That's "from 01 / 03 / 2027", "from 01.03",
+  "w/e/f 1/3", "at the same time" after a dated request, and "It isn't needed until 1 March."
+- **A reply's unmarked quote makes an endorsement** below "At 10:00 04/01/2027, you wrote:", or a
+  German header with the subject "AW: Van".
+- **Struck-out text is read** if the message has a plain version too, so a van that the client
+  crossed out is removed.
+- **A father and son may be one driver.** "John Roe" and "John Roe, born 12/05/2005" are one entry.
+- **A correction on the day of a `done` is settled unseen.** A resend later on Last's own day that
+  asks for another date gets its Check line, but under SETTLED.
