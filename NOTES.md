@@ -1,10 +1,7 @@
 # Notes
 
 ## Open questions
-- With `--since`, a new message may resend or quote an old request. The count is to be all that's
-  heard of an old message, but leaving that entry out would drop the new one (rule 4), and leaving
-  out its old lines would break rule 2. So it's printed whole, even for a quote, and even if it's
-  settled. Is that right?
+None.
 
 ## Rules that must always hold
 1. Text in a quoted reply or a forwarded block never creates an endorsement, wherever its marker's
@@ -30,6 +27,11 @@
 14. A name, an address or a value never loses a word for looking like a courtesy. Where the same
     words may be either, they stay, in spite of rule 13.
 15. `--since` never changes what's written to the register.
+16. A vehicle isn't listed as added or removed when its registration only says which car a driver
+    uses.
+17. Two drivers named in the sentence after their requests are never one entry without a Check line.
+18. A request that's kept off the list, for its registration, its heading or its wording, is always
+    shown.
 
 ## Other rules
 **The book**
@@ -216,6 +218,7 @@
   Then come "The register has" or "First asked on", "isn't covered" and "May be the same as".
 
 **Old mail**
+- An entry with any new mail is printed whole, even if that's a quote, and even if it's settled.
 - A message is old if its date, as the report prints it, is before the `--since` date. One with no
   date never is.
 - An entry that's printed has the date, the messages and the Check lines that it has without
