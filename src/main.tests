@@ -1407,3 +1407,42 @@ test "--since never changes what's written to the register" (picks: List<(u8, u8
     expect saved[0] == saved[1]
   })
 }
+
+// The report on messages that were sent a day apart, without the lines that name a message.
+fn entries(bodies: [Str]) -> List<Text> {
+  write_file("book", "MOT-1001\nMOT-1002\nHOM-2002")
+  daily(bodies)[1..].filter(line => not line.starts_with("#") and not line.starts_with("Request "))
+}
+
+fn sent_on(day: Int) -> Text { "Effective 2027-01-0{day}, the date of the first message" }
+
+fn shown(sentence: Str) -> Text { "May ask for something that isn't listed: \"{sentence}\"" }
+
+test "a registration after the policy is only a vehicle's if one is asked for" with scenarios {
+  with_tool(() => {
+    expect entries([
+      "Please remove Jo Roe from MOT-1001 (AB12 CDE).",
+      "Please remove the van from MOT-1001 (XY34 ZZZ).",
+      "Please add my wife to MOT-1002 (LM56 NOP).",
+      "Please add our Ford Transit to MOT-1002, registration AB13 CDE.",
+    ])
+      == [
+        "MOT-1001 remove: jo roe AB12CDE",
+        sent_on(4),
+        "MOT-1001 remove vehicle: XY34ZZZ",
+        sent_on(5),
+        "MOT-1002 add: wife LM56NOP",
+        sent_on(6),
+        "MOT-1002 add vehicle: AB13CDE",
+        sent_on(7),
+      ]
+  })
+}
+
+test "a removal whose only registration is to stay is shown" with scenarios {
+  with_tool(() => {
+    van = "Please remove the van from MOT-1001, not AB12 CDE."
+    all = "Please remove all vehicles from MOT-1002, leaving LM56 NOP."
+    expect entries([van, all]) == ["TO LOOK AT", shown(van), shown(all)]
+  })
+}
