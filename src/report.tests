@@ -573,3 +573,20 @@ test "nor whether a subject asks for more than the body" {
   source = "Date: 4 Jan 2027 09:00 +0000\nSubject: Add Sam\n\nThanks Sam, please add Jo to MOT-1001"
   expect report_on([concat([source])]).contains("isn't listed: \"Add Sam\"")
 }
+
+// Whoever wrote it, the handler has to see it once.
+fn expect_shown_once(body: Str, wording: Str) {
+  quoted = "Please add Lee Wu.\n> " + body.replace("\n", "\n> ")
+  mailboxes: List<List<(Int, Text)>> = [
+    [(4, "{body}")],
+    [(4, quoted)],
+    [(4, "{body}"), (5, quoted)],
+  ]
+  for mailbox in mailboxes {
+    expect (mailbox, report_of(mailbox).count("isn't listed: \"{wording}\"")) == (mailbox, 1)
+  }
+}
+
+test "a removal that's kept off the list is shown, even if it's only quoted" {
+  expect_shown_once("Remove the van, not AB12 CDE.", "Remove the van, not AB12 CDE.")
+}
