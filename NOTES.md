@@ -82,7 +82,8 @@ None.
 - Two requests in one sentence need no comma or "and" between them.
 - A request is paperwork if that's what it changes ("raise an invoice for the van") or adds to ("add
   the van to the invoice"). One that also names something insured to change is an endorsement.
-- Quoted or forwarded paperwork is shown too, unless some sender's own words already show it.
+- Paperwork, and any other request that's kept off the list, is shown even if it's quoted or
+  forwarded, unless some sender's own words already show it.
 - Small print that names no policy or vehicle is passed over. That's a sentence about a "sender" or
   "recipient", unsubscribing, or mail received in error, unless it asks to change something other
   than the mail or the reader's own settings.
@@ -93,6 +94,11 @@ None.
 - Vehicles that are added or removed are told apart by their British registrations, and each is an
   endorsement. Other changes are the same if their words are, apart from the date, politeness and
   common synonyms. Two drivers in one clause are one endorsement.
+- A registration in brackets, after the policy or in the next sentence is the vehicle that's added or
+  removed only if what's asked for is unnamed, a kind of vehicle, or a common make or model.
+  Otherwise it's a detail: `remove: jo roe AB12CDE`. So is one beside a person ("Jo Roe, AB12 CDE").
+- A removal is shown, and not listed, if its only registration, or its list of them, follows "not",
+  "leaving" or "the new one is".
 - Several vehicles are listed only as far as there's nothing but description between them: words
   with a capital, colours and the like. If the list has more, as in "AB12 CDE, XY34 ZZZ stays on" or
   "AB12 CDE and Jo Roe", its sentence is shown.

@@ -73,13 +73,18 @@ pub fn starting_date(text: [Term]) -> Asked {
   date_in(text.filter(term => term is :date(phrase) and phrase.role == :start))
 }
 
-pub fn is_registration(term: Term) -> Bool { term is :registration(_) }
+pub fn is_registration(term: Term) -> Bool { term is :registration(_) | :mention(_) }
 
 pub fn detail(term: Term) -> Text? {
   match term {
     :word(word) if vocabulary.is_filler(word) or vocabulary.topic_of(word) is not none => none
     :word(word) => "{vocabulary.in_full(word)}"
-    :name(text) | :registration(text) | :postcode(text) | :number(text) | :new_date(text) => text
+    :name(text)
+      | :registration(text)
+      | :mention(text)
+      | :postcode(text)
+      | :number(text)
+      | :new_date(text) => text
     :policy(_) | :unknown_policy | :date(_) => none
   }
 }
@@ -172,6 +177,7 @@ pub fn is_of_vehicles(clause: Clause) -> Bool {
   if clause.action is not (:add | :remove) { return false }
   all = clause.before + clause.asked
   lead = all[..all.find_where(is_registration) else return false]
+  if all[lead.size] is :mention(_) { return false }
   if lead.any(term => term is :word(word) and vocabulary.leaves_out(word)) { return false }
   if topics_in(all).any(topic => topic is not :vehicle) { return false }
 

@@ -95,6 +95,7 @@ fn list_end(asked: [Term], names: Set<Text>) -> Int {
   plates = positions(asked, is_registration)
   if plates.size < 2 { return asked.size }
   for index in 1..plates.size {
+    if asked[plates[index]] is :mention(_) { return plates[index - 1] + 1 }
     gap = asked[plates[index - 1] + 1..plates[index]]
     if gap.all(term => describes(term, names)) { continue }
 

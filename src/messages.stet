@@ -21,7 +21,7 @@ pub data Message {
   own: List<Request> = [],
   quoted: List<Request> = [],
   doubts: List<Doubt> = [],
-  quoted_paperwork: List<Doubt> = [],
+  quoted_kept_off: List<Doubt> = [],
   quoted_lookalikes: List<Request> = [],  // Each has another's change, and traits of its own.
 }
 
@@ -276,7 +276,7 @@ fn Message.add(edit self, own: Findings, quoted: Findings) {
   // The rest of a quote's doubts belong to the message that it came from.
   doubts.extend(quoted.doubts.filter(doubt => doubt.reason == :no_single_policy))
   @doubts = doubts.keys()
-  @quoted_paperwork = Set.of(quoted.paperwork).keys()
+  @quoted_kept_off = Set.of(quoted.kept_off).keys()
 }
 
 fn Message.add_lookalikes(edit self, own: Findings, quoted: Findings) {

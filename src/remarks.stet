@@ -124,7 +124,8 @@ fn opens_part(sentence: [Term], at: Int, is_anchored: Bool) -> Bool {
     "for" | "until" | "till" => sentence[at - 1] is :date(_)
     "the" | "its" | "it" | "our" | "my" => sentence[at - 1] is :policy(_)
     word => vocabulary.opens_remark(word)
-      or (vocabulary.is_about_contact(word) and sentence[at - 1] is :policy(_) | :registration(_))
+      or (vocabulary.is_about_contact(word)
+        and sentence[at - 1] is :policy(_) | :registration(_) | :mention(_))
   }
 }
 
@@ -152,7 +153,7 @@ fn is_thing(term: Term, names: Set<Text>) -> Bool {
 fn ends_list(part: [Term]) -> Bool {
   to = part.find_where(term => term is :word("to" | "from" | "off")) else return false
   is_item = word_in(part, 0) == "and"
-    or (word_in(part, 0) == "," and part.any(term => term is :registration(_)))
+    or (word_in(part, 0) == "," and part.any(term => term is :registration(_) | :mention(_)))
   has_verb = part.any(
     term => term is :word(word)
       and (vocabulary.is_about_contact(word)

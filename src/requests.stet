@@ -17,6 +17,7 @@ import ./sentences
 import ./terms { Term }
 import ./traits { Traits }
 import ./values
+import ./vehicles
 import ./vocabulary { Action }
 import ./words
 
@@ -40,7 +41,7 @@ pub type Reason =
 pub data Findings {
   requests: List<Request> = [],
   doubts: List<Doubt> = [],
-  paperwork: List<Doubt> = [],  // Those of the doubts that are requests about paperwork.
+  kept_off: List<Doubt> = [],  // Those of the doubts that are requests that a rule keeps unlisted.
 }
 
 // What the rest of a message says, for a text that doesn't.
@@ -116,6 +117,7 @@ type Sentence {
   clauses: Clauses,
   names: Set<Text>,  // Only a sentence with several vehicles needs them.
   doubtful_names: List<Text>,
+  object: vehicles.Object,
   has_end: Bool,              // As "keep it until 1 March" has.
   is_shared_date: Bool,       // As "This should start on 1 March" is.
   is_borrowed: Bool = false,  // It has become part of the request beside it.
@@ -196,6 +198,11 @@ fn Sentence.read(text: Str, book: Book, calendar: Calendar, is_near_driver: Bool
     parts = clauses.split(found, margins)
   }
 
+  object = vehicles.object_of(found, parts.asking, source)
+  if vehicles.mark_mentions(edit found, parts.asking, source) {
+    parts = clauses.split(found, margins)
+  }
+
   if unstart_absences(edit found, source, parts.asking) and is_request {
     parts = clauses.split(found, margins)
   }
@@ -236,6 +243,7 @@ fn Sentence.read(text: Str, book: Book, calendar: Calendar, is_near_driver: Bool
     terms: found,
     clauses: parts,
     doubtful_names,
+    object,
     has_end,
     is_shared_date: parts.asking.is_empty()
       and ((has_start and is_about_change) or said.any(word => speaks_of_all(word))),
@@ -340,7 +348,14 @@ fn with_details_gathered(take paragraph: List<Sentence>) -> List<Sentence> {
     lender = neighbors.first_where(other => paragraph[other].terms.any(is_identifier))
       else neighbors.first()
       else continue
-    lent = paragraph[lender].terms
+    is_of_other =
+      (paragraph[at].object, paragraph[lender].object) is (:other, _) | (:unnamed, :other)
+    lent = paragraph[lender].terms.map(term => if is_of_other {
+      vehicles.as_mention(term)
+    } else {
+      term
+    })
+
     edit borrower = paragraph[at].clauses.asking[0]
     if lender < at { borrower.before = lent + borrower.before } else { borrower.asked += lent }
     paragraph[at].wording =
@@ -450,7 +465,10 @@ fn Findings.add_sentence(
   is_near_end: Bool,
 ) {
   has_aside = sentence.terms.any(is_aside)
-  listed = sentence.clauses.asking.map(clause => lists.split(clause, sentence.names))
+  if sentence.clauses.asking.any(vehicles.only_names_kept) { @keep_off(sentence) }
+  listed = sentence.clauses.asking
+    .filter(clause => not vehicles.only_names_kept(clause))
+    .map(clause => lists.split(clause, sentence.names))
   if listed.any(each => each.has_others) { @doubt(:unread, sentence) }
   for clause in listed.flat_map(each => each.asking) {
     // A clause may have borrowed another sentence's terms.
@@ -464,11 +482,7 @@ fn Findings.add_sentence(
 
     wanted = changes.read(clause)
     if wanted.is_empty() {
-      @doubt(:unread, sentence)
-      if paperwork.is_all_of(clause) {
-        @paperwork.push(Doubt { reason: :unread, wording: sentence.wording })
-      }
-
+      if paperwork.is_all_of(clause) { @keep_off(sentence) } else { @doubt(:unread, sentence) }
       continue
     }
 
@@ -489,6 +503,11 @@ fn Findings.add_sentence(
 
 fn Findings.doubt(edit self, reason: Reason, sentence: Sentence) {
   @doubts.push(Doubt { reason, wording: sentence.wording })
+}
+
+fn Findings.keep_off(edit self, sentence: Sentence) {
+  @doubt(:unread, sentence)
+  @kept_off.push(Doubt { reason: :unread, wording: sentence.wording })
 }
 
 // Whether some of the sentence may matter to a policy, and is part of no request.

@@ -1549,6 +1549,7 @@ test "nor does one after a pronoun, beside a person or in a list of vehicles" {
     one_of("""
       Please # him ~ MOT-1001 (AB12 CDE) | Please # me (AB12 CDE) | Please # Jo Roe, AB12 CDE
       Please # our son, reg AB12 CDE | Please # Jo Roe using AB12 CDE
+      Please # Jo Roe - AB12 CDE | Please # Jo Roe [AB12 CDE] | Please # the following. Jo Roe (AB12 CDE).
       Please # Jo Roe, she uses the van AB12 CDE | Please # the van (XY34 ZZZ) and Jo Roe (AB12 CDE)
       Please # Jo Roe (AB12 CDE) and Al Bolt (LM56 NOP)
       Please # XY34 ZZZ ~ MOT-1001 and Jo Roe ~ HOM-2002 (AB12 CDE)
@@ -1567,6 +1568,7 @@ test "a vehicle is still listed, wherever its registration is" {
     it | this one | the following | the van | our old white delivery van | Jo's car | her car
     my wife's Golf | the pickup | our minibus | the Transit | Ford Kuga | the Mercedes | a Kia
     Mercedes Sprinter | the 2019 Vauxhall Zorblax | our other VW | the Land Rover | the van we sold
+    it back | the stolen Transit | the van permanently
     the ford transit custom | the Volvo V70 | the red one
     """) {
     body = layout.replace("_", thing)

@@ -210,8 +210,8 @@ type Identity = (Policy, Change, Traits)
 
 fn identity(request: Request) -> Identity { (request.policy, request.change, request.traits) }
 
-// `shown` has the doubts of every message, so paperwork isn't shown again each time it's quoted.
-// `made` does the same for lookalikes.
+// `shown` has the doubts of every message, so what's kept off the list isn't shown again each time
+// it's quoted. `made` does the same for lookalikes.
 fn concerns_of(
   message: Message,
   strays: [Mention],
@@ -235,7 +235,7 @@ fn concerns_of(
     .filter(request => not made.has(identity(request)))
     .map(request => Concern.only_quoted(request))
   concerns += message.doubts.map(doubt => Concern.doubt(doubt))
-  concerns += message.quoted_paperwork
+  concerns += message.quoted_kept_off
     .filter(doubt => not shown.has(doubt))
     .map(doubt => Concern.doubt(doubt))
   if concerns.is_empty() and message.own.is_empty() and message.quoted.is_empty() {

@@ -153,6 +153,13 @@ pub fn describes_vehicle(word: Str) -> Bool {
     | "comprehensive" | "plus" | "well" | "along" | "together" | "now" | "again" | "be"
 }
 
+// These stand for a person, and don't say who.
+pub fn is_person(word: Str) -> Bool {
+  word is "him" | "her" | "me" | "he" | "she" | "son" | "daughter" | "wife" | "husband" | "partner"
+    | "mother" | "father" | "brother" | "sister" | "friend" | "employee" | "colleague"
+    | "apprentice" | "person" | "people" | "someone" | "somebody"
+}
+
 // A lone letter after one of these is a name or an initial, as in "Flat A".
 pub fn takes_letter(word: Str) -> Bool {
   word is "flat" | "apartment" | "unit" | "block" | "suite" | "plot" | "building" | "class"
