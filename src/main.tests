@@ -1446,3 +1446,23 @@ test "a removal whose only registration is to stay is shown" with scenarios {
     expect entries([van, all]) == ["TO LOOK AT", shown(van), shown(all)]
   })
 }
+
+test "a reply that withdraws or postpones what it quotes is shown" with scenarios {
+  with_tool(() => {
+    (postponed, withdrawn) =
+      ("Please postpone this to 1 March.", "Please don't go ahead with this.")
+    replies = ["Any news?", postponed, withdrawn].map(own => "{own}\n\n> {van_in_february}")
+    expect entries([van_in_february, replies[0], replies[1], replies[2]]) == [
+      "MOT-1001 add vehicle: AB12CDE",
+      "Effective 2027-02-01, as asked",
+      "Quoted #2 2027-01-05 ann@x Change",
+      "Quoted #3 2027-01-06 ann@x Change",
+      "Quoted #4 2027-01-07 ann@x Change",
+      "Check #3 is listed under TO LOOK AT.",
+      "Check #4 is listed under TO LOOK AT.",
+      "TO LOOK AT",
+      shown(postponed),
+      shown(withdrawn),
+    ]
+  })
+}
