@@ -340,3 +340,53 @@ test "a request for another driver isn't a reminder, though the quote has that f
   text = "Please add An Tran as a driver.\n> Please add My Tran as an additional driver."
   expect labels(reading(letter("Re: MOT-1001", text)).own) == ["MOT-1001 add driver: an tran"]
 }
+
+const objections = [
+  "Please do not go ahead.",
+  "Don't do this.",
+  "We won’t need it.",
+  "Please don´t.",
+  "dont bother",
+  "We cannot go ahead.",
+  "It's no longer needed.",
+  "Please HOLD off.",
+  "Scrap that.",
+  "Can we postpone?",
+  "Sorry, wrong one!",
+  "Thanks Sam hold it",
+]
+
+const ways_to_quote = [
+  "_\n\n> #",
+  "> #\n\n_",
+  "Hi Sam,\n_\n\nThanks\n\nOn 4 Jan 2027, Ann wrote:\n> #",
+  "_\n-----Original Message-----\n#",
+  "Please add Jo.\n\n_\n> #",
+  "#\n\n_\n> #",
+]
+
+test "a sentence that may withdraw a quoted request is shown, however that's quoted" {
+  (sentence, request) = (each(objections), "Please add AB12 CDE.")
+  for layout in ways_to_quote {
+    text = layout.replace("_", sentence).replace("#", request)
+    expect (text, shown("Re: MOT-1001", text)) == (text, [sentence])
+  }
+
+  forward = reading(Mail { ..letter("Fwd: MOT-1001", sentence), attached: request })
+  expect forward.doubts.map(doubt => doubt.wording) == [sentence]
+}
+
+test "it isn't shown if no request is quoted, or if it's in the quote" {
+  layout = each("Please add Jo.\n\n_", "Please add Jo.\n\n_\n> Which one?", "> Add Jo.\n>\n> _")
+  expect shown("Re: MOT-1001", layout.replace("_", each(objections))) == []
+}
+
+test "nor is a request, small print, or a word that only has such a word in it" {
+  sentence = each(
+    "Please add Jo, as she is not on yet.",
+    "If you are not the intended recipient, please tell us.",
+    "Noted, nothing else from the policyholder.",
+    "It's taking longer, no?",
+  )
+  expect shown("Re: MOT-1001", "{sentence}\n> Please add AB12 CDE.") == []
+}
