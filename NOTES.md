@@ -77,6 +77,9 @@ None.
   "excess" is shown, unless it's a request, gives one its details or its date, or is small print.
   Naming a request's policy, or its end date, isn't giving those. A subject that's a title isn't
   one.
+- In a message that quotes or forwards a request, a sentence of the sender's with "not", "n't",
+  "cannot", "dont", "no longer", "hold", "scrap", "postpone" or "wrong" is shown, unless it's a
+  request or small print. The entry stays.
 - A request that depends on the price is listed, with no warning: "If it's under £50, please add
   it".
 - Two requests in one sentence need no comma or "and" between them.

@@ -38,9 +38,14 @@ pub fn read(source: Mail, book: Book, is_month_first: Bool) -> Message {
   // The sender's own requests are those that are read from their own lines and subject.
   claim if source.heading.sent is some(sent) {
     reader = Reader.new(source, book, Calendar { today: sent.date, is_month_first })
-    own = reader.own(sorted.above_marker(), is_subject_own(source, quote), named_in(quote, book))
-    has_own(result, own)
-      and has_quoted(result, reader.quoted(quote, named_by_sender(sorted, source, book)))
+    quoted = reader.quoted(quote, named_by_sender(sorted, source, book))
+    own = reader.own(
+      sorted.above_marker(),
+      is_subject_own(source, quote),
+      named_in(quote, book),
+      quotes_request: not quoted.requests.is_empty(),
+    )
+    has_own(result, own) and has_quoted(result, quoted)
   } else {
     result.own.is_empty() and result.quoted.is_empty()
   }
@@ -79,14 +84,19 @@ pub fn read(source: Mail, book: Book, is_month_first: Bool) -> Message {
   // With no date, there's no telling which message is the earliest, or what "tomorrow" means.
   sent = source.heading.sent else return message
   reader = Reader.new(source, book, Calendar { today: sent.date, is_month_first })
-  own_found = reader.own(body.above_marker(), is_subject_own(source, quoted_lines), named_in_quotes)
+  quoted_found = reader.quoted(quoted_lines, named_outside)
+  own_found = reader.own(
+    body.above_marker(),
+    is_subject_own(source, quoted_lines),
+    named_in_quotes,
+    quotes_request: not quoted_found.requests.is_empty(),
+  )
   prove if source.is_reply and quotes.is_all_quoted(quotes.lines_of(source.text)) {
     own_found.requests.is_empty()
   } by {
     quotes.reads_nothing_of_a_bare_quote(quotes.lines_of(source.text))
   }
 
-  quoted_found = reader.quoted(quoted_lines, named_outside)
   message.add(own_found, quoted_found)
   prove if own_found.requests.is_empty() { message.own.is_empty() } by {
     if message.own.first() is some(request) { prove own_found.requests.has(request) }
@@ -163,8 +173,15 @@ fn Reader.new(source: Mail, book: Book, calendar: Calendar) -> Reader {
   Reader { book, calendar, subject, subject_terms }
 }
 
-// A quote may say which policy the sender means, and that's all that it's allowed to say.
-fn Reader.own(self, lines: [Str], is_subject_own: Bool, named_in_quotes: [Policy]) -> Findings {
+// A quote may say which policy the sender means, and that there's a request to withdraw. That's all
+// that it's allowed to say.
+fn Reader.own(
+  self,
+  lines: [Str],
+  is_subject_own: Bool,
+  named_in_quotes: [Policy],
+  quotes_request: Bool,
+) -> Findings {
   claim if not is_subject_own and lines.all(line => line == "") { result.requests.is_empty() }
 
   around = Surroundings {
@@ -172,6 +189,7 @@ fn Reader.own(self, lines: [Str], is_subject_own: Bool, named_in_quotes: [Policy
     last_resort: named_in_quotes.map(policy => :policy(policy)),
     // A subject's other dates are as likely to be when it was written.
     asked: if is_subject_own { changes.starting_date(@subject_terms) } else { :not_given },
+    quotes_request,
   }
 
   own = requests.read(lines, @book, @calendar, around)

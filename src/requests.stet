@@ -49,6 +49,7 @@ pub data Surroundings {
   subject: List<Term> = [],      // The subject's policies count as if the text named them.
   last_resort: List<Term> = [],  // These policies count if neither names any.
   asked: Asked = :not_given,
+  quotes_request: Bool = false,  // The text may withdraw it.
 }
 
 pub fn read(lines: [Str], book: Book, calendar: Calendar, around: Surroundings) -> Findings {
@@ -100,7 +101,8 @@ pub fn read(lines: [Str], book: Book, calendar: Calendar, around: Surroundings) 
   dates_taken = Set.of(findings.requests.map(request => request.asked))
   for paragraph in paragraphs {
     for sentence in paragraph {
-      if is_unread(sentence, dates_taken, calendar) {
+      is_withdrawal = around.quotes_request and sentence.may_withdraw and not asks(sentence)
+      if is_withdrawal or is_unread(sentence, dates_taken, calendar) {
         findings.doubt(:unread, sentence)
       } else if speaks_of_cover(sentence) and not is_in_request(sentence, dates_lent) {
         findings.doubt(:speaks_of_cover, sentence)
@@ -118,6 +120,7 @@ type Sentence {
   names: Set<Text>,  // Only a sentence with several vehicles needs them.
   doubtful_names: List<Text>,
   object: vehicles.Object,
+  may_withdraw: Bool,
   has_end: Bool,              // As "keep it until 1 March" has.
   is_shared_date: Bool,       // As "This should start on 1 March" is.
   is_borrowed: Bool = false,  // It has become part of the request beside it.
@@ -244,6 +247,7 @@ fn Sentence.read(text: Str, book: Book, calendar: Calendar, is_near_driver: Bool
     clauses: parts,
     doubtful_names,
     object,
+    may_withdraw: vocabulary.may_withdraw(said),
     has_end,
     is_shared_date: parts.asking.is_empty()
       and ((has_start and is_about_change) or said.any(word => speaks_of_all(word))),

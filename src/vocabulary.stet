@@ -1,4 +1,5 @@
 // The English words that requests are read by. All are in lower case.
+import ./words { word_at }
 
 pub type Action = add | remove | change | raise | lower | replace
 
@@ -42,6 +43,20 @@ pub fn hints_at_change(word: Str) -> Bool {
 // A sentence with one of these may ask for something, though it has no verb that's known.
 pub fn speaks_of_cover(word: Str) -> Bool {
   word is "driver" | "drivers" | "driving" | "covered" | "insured" | "limit" | "excess"
+}
+
+// Whether the sentence may take back a request. A "don´t" with the wrong mark is two words.
+pub fn may_withdraw(text: [Text]) -> Bool {
+  for at, word in text {
+    next = word_at(text, at + 1)
+    if word is "not" | "cannot" | "dont" | "hold" | "scrap" | "postpone" | "wrong"
+        or (word == "no" and next == "longer")
+        or (word.ends_with("n") and next == "t") {
+      return true
+    }
+  }
+
+  false
 }
 
 // What a change is to.
