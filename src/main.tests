@@ -1466,3 +1466,46 @@ test "a reply that withdraws or postpones what it quotes is shown" with scenario
     ]
   })
 }
+
+test "a name or a value in the next sentence is part of the change" with scenarios {
+  with_tool(() => {
+    tom = "Please add another driver to MOT-1001. His name is Tom Roe."
+    expect entries([
+      tom,
+      "Please add another driver to MOT-1001. Her name is Jo Bolt.",
+      tom,
+      "Please change our postal address on HOM-2002. It is now 4 High Street, Leeds.",
+      "Please change our postal address on HOM-2002. It is now 9 Mill Lane, York.",
+    ])
+      == [
+        "HOM-2002 change address: postal 4 high street leeds",
+        sent_on(7),
+        "HOM-2002 change address: postal 9 mill lane york",
+        sent_on(8),
+        "MOT-1001 add driver: another name tom roe",
+        sent_on(4),
+        "MOT-1001 add driver: another name jo bolt",
+        sent_on(5),
+        "Check May be the same as \"add driver: another name tom roe\".",
+      ]
+    expect daily([tom]).has("Request \"{tom}\"")
+  })
+}
+
+test "a resend with no name or value is pointed out if the next sentence differs" with scenarios {
+  with_tool(() => {
+    expect entries([
+      "Please change the annual mileage on MOT-1001. We now do 12,000 miles.",
+      "Please change the annual mileage on MOT-1001. We now do 20,000 miles.",
+      "Please add Lee Wu as a driver on MOT-1002. He starts with us soon.",
+      "Please add Lee Wu as a driver on MOT-1002. I have heard nothing.",
+    ])
+      == [
+        "MOT-1001 change: annual mileage",
+        sent_on(4),
+        "Check #2 may be a different change: \"We now do 20,000 miles.\"",
+        "MOT-1002 add driver: lee wu",
+        sent_on(6),
+      ]
+  })
+}
