@@ -590,3 +590,138 @@ fn expect_shown_once(body: Str, wording: Str) {
 test "a removal that's kept off the list is shown, even if it's only quoted" {
   expect_shown_once("Remove the van, not AB12 CDE.", "Remove the van, not AB12 CDE.")
 }
+
+const nameless_requests = [
+  "Please add another driver.",
+  "Please add a temporary driver from 1 March.",
+  "Please add my son as a driver.",
+  "Please remove our new employee.",
+  "Add a Second Driver.",
+  "PLEASE ADD ANOTHER DRIVER.",
+  "please add someone else as a driver.",
+  "Another driver needs to be added.",
+  "Please add another driver to Acme's policy.",
+  "Please add another driver on AB12 CDE.",
+  "Please change the main driver.",
+  "Please remove AB12 CDE and add another driver.",
+  "We have a new starter. Please add a driver.",
+]
+
+const ways_to_name = [
+  " His name is _.",
+  "\nName: _",
+  " Thanks. Her name is _, cheers.",
+  "\n\nHis name is _.",
+  " He's called _.",
+  " _ is the one.",
+  "\n\n_\n\nThanks\nAnn",
+  "\nThanks, she is _.",
+]
+
+fn has_no_warning(report: Str) -> Bool {
+  report.contains(" 0 to look at.") and not report.contains("may be a different change")
+}
+
+// The second has to have an entry of its own, or a warning. A mere repeat mustn't have either.
+fn expect_second_seen(first: Text, second: Text) {
+  alone = titles(report_of([(4, first)]))
+  for (other, is_same) in [(second, false), (first, true)] {
+    quoted = "> " + other.replace("\n", "\n> ")
+    mailboxes: List<List<(Int, Text)>> = [
+      [(4, first), (5, other)],
+      [(4, "{first}\n\n{other}")],
+      [(4, first), (5, quoted)],
+      [(4, first), (5, "{first}\n\n{quoted}")],
+    ]
+    for mailbox in mailboxes {
+      report = report_of(mailbox)
+      expect (mailbox, titles(report) == alone and has_no_warning(report)) == (mailbox, is_same)
+    }
+  }
+}
+
+test "two drivers who are named after their requests are never one entry with no warning" {
+  layout = "{each(nameless_requests)}{each(ways_to_name)}"
+  expect_second_seen(layout.replace("_", "Tom Roe"), layout.replace("_", "Jo Bolt"))
+}
+
+test "nor are they if the request has part of a name" {
+  expect_second_seen("Add Mr Roe. His name is Tom Roe.", "Add Mr Roe. His name is Al Roe.")
+}
+
+test "nor are two new values" {
+  (request, first, second) = each(
+    ("Please change our postal address.", "4 High Street, Leeds", "9 Mill Lane, York"),
+    ("Please change Jo's address for MOT-1001.", "Rose Cottage", "Ivy Cottage"),
+    ("Please change our postal address to the following.", "4 High Street", "9 Mill Lane"),
+    ("Please amend the mileage on AB12 CDE.", "12,000", "20,000"),
+    ("Please change the renewal date.", "1 April", "1 May"),
+    ("Please raise the indemnity period.", "24 months", "36 months"),
+  )
+  for lead in [" It is now", "\n\nIt is now", " Make it"] {
+    (a, b) = ("{request}{lead} {first}.", "{request}{lead} {second}.")
+    report = report_of([(4, a), (5, b)])
+    expect (
+      a,
+      titles(report).size == 2 or report.contains("different change: \"{lead.trim()} {second}.\""),
+    ) == (a, true)
+    if lead == " It is now" {
+      expect (a, titles(report).size, report.contains("as asked")) == (a, 2, false)
+    }
+  }
+}
+
+test "courtesies, sign-offs and other requests after a resend don't make it a different change" {
+  endings = [
+    "",
+    " Many thanks.",
+    "\n\nThanks,\nAnn",
+    "\nKind regards\n\nBob Lee\nAcme Ltd",
+    " Sorry to chase.",
+    "\n\nBest wishes, Al",
+    "\n\nWarm regards\nAl",
+    "\n\nSent from my iPhone",
+    " Thanks.\nAnn Lee",
+    "\n\nIf you received this in error, tell us.",
+    " Please add AB12 CDE.",
+  ]
+  request = "Please change the annual mileage.{each("", " We now do 12,000 miles.")}"
+  first = request + each(endings)
+  for ending in endings {
+    expect (first, ending, has_no_warning(report_of([(4, first), (5, request + ending)])))
+      == (first, ending, true)
+  }
+}
+
+test "nor does any sentence after a request that has its name, registration or value" {
+  request = each(
+    "Please add Lee Wu.",
+    "please add lee wu as a driver.",
+    "Lee Wu needs to be added as a driver.",
+    "Lee Wu has joined, so please add him as a driver.",
+    "Please add a driver to MOT-1001: Lee Wu.",
+    "Please add another driver. His name is Lee Wu.",
+    "Please add a tow bar to AB12 CDE.",
+    "We sold AB12 CDE. Please remove it.",
+    "Please raise the limit to £2m.",
+    "Please change the trading name: Acme.",
+    "Please change the trading name. It should be Acme.",
+  )
+  report = report_of([(4, "{request} It is now urgent."), (5, "{request} I have heard nothing.")])
+  expect is_one_with_no_check(report)
+}
+
+test "a resend is pointed out if any earlier one has another next sentence, or the first has none" {
+  (request, tom, jo) = ("Add another driver.", "He is Tom Roe.", "She is Jo Bolt.")
+  bodies: List<(Int, Text)> = [
+    (4, request),
+    (5, "{request} {tom}"),
+    (6, request),
+    (7, "{request} {jo}"),
+    (8, "> {request} {jo}"),
+  ]
+  expect report_of(bodies).lines().filter(line => line.starts_with("  Check")) == [
+    "  Check      #2 may be a different change: \"{tom}\"",
+    "  Check      #4 may be a different change: \"{jo}\"",
+  ]
+}
