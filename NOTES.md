@@ -110,6 +110,13 @@ None.
   March"). In "change the renewal date from 1 March to 1 April", neither is the effective date.
 - A request that gives no new value takes one that the next sentence states ("It should be 1
   April"), or an amount of money or a postcode from the sentence on either side.
+- A request with no name, registration or new value takes a next sentence in its paragraph that
+  begins "His name is", "Her name is", "Name:" or "It is now". A change with no new value does so
+  even if it says whose or which vehicle's it is.
+- Failing that, its resend "may be a different change" if the next sentence, even in the next
+  paragraph, isn't the first request's or another earlier one's. The line quotes that sentence. A
+  courtesy, a sign-off, a signature, small print and another request don't count. A quote is marked
+  only if it's the first with its sentence, and an earlier request had one.
 - Small words count where they're plainly part of a value: "Flat A", "Mr A Smith", "12 New Road",
   "Park Drive", "under 25" and "to £250 from £500".
 - In a mixed-case sentence, a small word, a weekday or a month with a capital is part of a driver's

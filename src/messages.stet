@@ -7,6 +7,7 @@ import ./mail { Heading, Mail }
 import ./quotes
 import ./requests { Doubt, Findings, Request, Surroundings }
 import ./sentences
+import ./sequels
 import ./terms { Term }
 import ./traits { Traits }
 import ./vocabulary
@@ -22,7 +23,8 @@ pub data Message {
   quoted: List<Request> = [],
   doubts: List<Doubt> = [],
   quoted_kept_off: List<Doubt> = [],
-  quoted_lookalikes: List<Request> = [],  // Each has another's change, and traits of its own.
+  // Each has another's change, and its own traits or sequel.
+  quoted_lookalikes: List<Request> = [],
 }
 
 // Each message's number is its place in the mailbox, from 1, so no two can be mixed up.
@@ -308,8 +310,31 @@ fn Message.add_lookalikes(edit self, own: Findings, quoted: Findings) {
 
   shown =
     lookalikes(own.requests, @own).map(each => Doubt { reason: :unread, wording: each.wording })
-  @doubts = Set.of(@doubts + shown).keys()
-  @quoted_lookalikes = lookalikes(quoted.requests, @own + @quoted)
+  followed = with_other_sequels(own.requests, @own).map(each => Doubt {
+    reason: :unread,
+    wording: "{each.wording} {each.sequel?.wording else ""}",
+  })
+
+  @doubts = Set.of(@doubts + shown + followed).keys()
+
+  // A quote may run on into an older message, so its sequel only counts against another.
+  kept = @own + @quoted
+  @quoted_lookalikes = Set.of(
+    lookalikes(quoted.requests, kept)
+      + with_other_sequels(quoted.requests, kept.filter(each => each.sequel is not none))
+  ).keys()
+}
+
+// Returns those that were taken for a request that's kept, and have a sequel that it hasn't.
+fn with_other_sequels(found: [Request], kept: [Request]) -> List<Request> {
+  followed = found.filter(request => request.sequel is not none)
+  if followed.is_empty() { return [] }
+  words_of =
+    Map.of(kept, request => ((request.policy, request.change), sequels.words_in(request.sequel)))
+  followed.filter(
+    request => words_of.get((request.policy, request.change)) is some(other)
+      and other != sequels.words_in(request.sequel)
+  )
 }
 
 // Returns those that were taken for a request that's kept, and have a birth date or another trait

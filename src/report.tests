@@ -725,3 +725,15 @@ test "a resend is pointed out if any earlier one has another next sentence, or t
     "  Check      #4 may be a different change: \"{jo}\"",
   ]
 }
+
+test "a name gets one Check line from the next paragraph, and none for another way to give it" {
+  request = "Please add another driver."
+  apart = report_of([(4, "{request}\n\nName: Tom Roe"), (5, "{request}\n\nName: Jo Bolt")])
+  expect apart.lines().filter(line => line.starts_with("  Check"))
+    == ["  Check      #2 may be a different change: \"Name: Jo Bolt\""]
+  lead = each(request, "Please add Mr Roe.")
+  expect is_one_with_no_check(report_of([
+    (4, "{lead} His name is Tom Roe."),
+    (5, "{lead}\nName: Tom Roe"),
+  ]))
+}

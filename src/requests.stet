@@ -14,6 +14,7 @@ import ./paperwork
 import ./periods
 import ./remarks { Anchors }
 import ./sentences
+import ./sequels { Sequel }
 import ./terms { Term }
 import ./traits { Traits }
 import ./values
@@ -28,6 +29,7 @@ pub data Request {
   asked: Asked,
   wording: Text,
   traits: Traits = Traits {},
+  sequel: Sequel? = none,  // The next sentence, if the request leaves open who or what it's for.
 }
 
 // A sentence that a person has to read.
@@ -73,6 +75,7 @@ pub fn read(lines: [Str], book: Book, calendar: Calendar, around: Surroundings) 
   var findings = Findings {}, position = 0, gap = 0, dates_lent = Set<Asked>()
   near_end = near_ends(paragraphs)
   births = births_between(paragraphs)
+  next_sentences = next_of_each(paragraphs)
   for paragraph in paragraphs {
     context = whole.within(paragraph.flat_map(sentence => sentence.terms), shared_dates(paragraph))
     for at, sentence in paragraph {
@@ -88,6 +91,7 @@ pub fn read(lines: [Str], book: Book, calendar: Calendar, around: Surroundings) 
         sentence,
         context.within([], following).within(sentence.terms, sentence.terms),
         nearby,
+        next: if sentence.is_completed { none } else { next_sentences[position] },
         is_near_end: near_end[position],
       )
       position += 1
@@ -120,28 +124,34 @@ type Sentence {
   names: Set<Text>,  // Only a sentence with several vehicles needs them.
   doubtful_names: List<Text>,
   object: vehicles.Object,
+  role: sequels.Role,
   may_withdraw: Bool,
-  has_end: Bool,              // As "keep it until 1 March" has.
-  is_shared_date: Bool,       // As "This should start on 1 March" is.
-  is_borrowed: Bool = false,  // It has become part of the request beside it.
+  has_end: Bool,               // As "keep it until 1 March" has.
+  is_shared_date: Bool,        // As "This should start on 1 March" is.
+  is_borrowed: Bool = false,   // It has become part of the request beside it.
+  is_completed: Bool = false,  // The sentence after it has become part of it.
 }
 
 // Reads "Please change the renewal date. It should be 1 April." as one sentence.
 fn read_sentences(paragraph: [Text], book: Book, calendar: Calendar) -> List<Sentence> {
   var done = List<Sentence>(), previous: Str? = none
-  has_driver = paragraph.any(text => text.lower_ascii().contains("driver"))
+  has_driver = paragraph.any(text => {
+    lower = text.lower_ascii()
+    ["driver", "his name is", "her name is"].any(sign => lower.contains(sign))
+      or lower.starts_with("name:")
+  })
+
   for text in paragraph {
     sentence = Sentence.read(text, book, calendar, has_driver) else continue
     if previous is some(asking)
         and edit done.last() is some(last)
         and last.clauses.asking.last() is some(clause)
-        and values.is_missing(clause)
         and has_details(clause.before + clause.asked)
         and sentence.clauses == Clauses {}
-        and values.is_stated(words.split(text))
+        and gives_value(sentence.role, text, clause, last.wording)
         and Sentence.join(asking, text, book, calendar, has_driver) is some(joined)
         and joined.terms.count(is_detail) > last.terms.count(is_detail) {
-      last = joined
+      last = Sentence { ..joined, is_completed: true }
       previous = none
     } else {
       done.push(sentence)
@@ -150,6 +160,13 @@ fn read_sentences(paragraph: [Text], book: Book, calendar: Calendar) -> List<Sen
   }
 
   done
+}
+
+fn gives_value(role: sequels.Role, text: Str, clause: Clause, asking: Str) -> Bool {
+  (values.is_missing(clause) and values.is_stated(words.split(text)))
+    or (role is :name | :value
+      and vocabulary.sets_value(clause.action)
+      and sequels.is_open(clause, asking))
 }
 
 // The courtesies between the two are left out, unless they bear on the timing, as they do in "As
@@ -247,6 +264,7 @@ fn Sentence.read(text: Str, book: Book, calendar: Calendar, is_near_driver: Bool
     clauses: parts,
     doubtful_names,
     object,
+    role: sequels.role_of(text, whole.inside()),
     may_withdraw: vocabulary.may_withdraw(said),
     has_end,
     is_shared_date: parts.asking.is_empty()
@@ -342,36 +360,89 @@ fn births_between(paragraphs: [List<Sentence>]) -> List<Set<Text>> {
   gaps + [births]
 }
 
+// A sentence that follows another, past any courtesies.
+data Next { wording: Str, role: sequels.Role, paragraph: Int }
+
+// For each sentence, the next one that's no request, courtesy, sign-off or signature.
+fn next_of_each(paragraphs: [List<Sentence>]) -> List<Next?> {
+  var found = List<Next?>(), next: Next? = none
+  for index, paragraph in reverse paragraphs {
+    for sentence in reverse paragraph {
+      found.push(next)
+      if asks(sentence) or sentence.role == :header {
+        next = none
+      } else if sentence.role == :sign_off {
+        if next is some(below) and is_signature(below, index) { next = none }
+      } else if sentence.role != :courtesy {
+        next = Next { wording: sentence.wording, role: sentence.role, paragraph: index }
+      }
+    }
+  }
+
+  found.reversed()
+}
+
+// Whether what follows a sign-off goes with it, as it doesn't in "Thanks. He is Tom Roe."
+fn is_signature(next: Next, paragraph: Int) -> Bool {
+  next.role == :other and not (next.paragraph == paragraph and next.wording.ends_with("."))
+}
+
 // Makes one request of "We've bought a van, AB12 CDE. Please add it."
 fn with_details_gathered(take paragraph: List<Sentence>) -> List<Sentence> {
   for at in 0..paragraph.size {
-    [clause] = paragraph[at].clauses.asking else continue
-    neighbors = [at + 1, at - 1].filter(
-      other => paragraph.get(other) is some(next) and completes(next, clause)
-    )
-    lender = neighbors.first_where(other => paragraph[other].terms.any(is_identifier))
-      else neighbors.first()
-      else continue
-    is_of_other =
-      (paragraph[at].object, paragraph[lender].object) is (:other, _) | (:unnamed, :other)
-    lent = paragraph[lender].terms.map(term => if is_of_other {
-      vehicles.as_mention(term)
-    } else {
-      term
-    })
-
-    edit borrower = paragraph[at].clauses.asking[0]
-    if lender < at { borrower.before = lent + borrower.before } else { borrower.asked += lent }
-    paragraph[at].wording =
-      "{paragraph[min(at, lender)].wording} {paragraph[max(at, lender)].wording}"
-    lent_names = paragraph[lender].names.keys()
-    paragraph[at].names.extend(lent_names)
-    lent_words = copy paragraph[lender].doubtful_names
-    paragraph[at].doubtful_names += lent_words
-    paragraph[lender].is_borrowed = true
+    if find_lender(paragraph, at) is some(lender) { lend(edit paragraph, lender, at, 0) }
+    if find_introduction(paragraph, at) is some((lender, clause)) {
+      lend(edit paragraph, lender, at, clause)
+    }
   }
 
   paragraph
+}
+
+fn find_lender(paragraph: [Sentence], at: Int) -> Int? {
+  [clause] = paragraph[at].clauses.asking else return none
+  neighbors =
+    [at + 1, at - 1].filter(other => paragraph.get(other) is some(next) and completes(next, clause))
+  neighbors.first_where(other => paragraph[other].terms.any(is_identifier)) else neighbors.first()
+}
+
+// Finds the likes of "His name is Tom Roe" after a request, and the one clause that it can be for.
+fn find_introduction(paragraph: [Sentence], at: Int) -> (Int, Int)? {
+  request = paragraph[at]
+  if not asks(request) or request.is_completed { return none }
+  lender = at + 1 + try paragraph[at + 1..].find_where(each => not each.terms.is_empty())
+  next = paragraph[lender]
+  if next.role is not (:name | :value)
+      or next.clauses != Clauses {}
+      or not has_details(next.terms) {
+    return none
+  }
+
+  asking = request.clauses.asking
+  [clause] = List.filled_by(asking.size, index => index).filter(index => {
+    sequels.is_open(asking[index], request.wording)
+      and (vocabulary.sets_value(asking[index].action)
+        or not asking[index].asked.any(changes.is_registration))
+  }) else return none
+
+  (lender, clause)
+}
+
+// Gives the lender's terms to this clause of the sentence at `at`.
+fn lend(edit paragraph: List<Sentence>, lender: Int, at: Int, clause: Int) {
+  is_of_other = (paragraph[at].object, paragraph[lender].object) is (:other, _) | (:unnamed, :other)
+  lent =
+    paragraph[lender].terms.map(term => if is_of_other { vehicles.as_mention(term) } else { term })
+  edit borrower = paragraph[at].clauses.asking[clause]
+  if lender < at { borrower.before = lent + borrower.before } else { borrower.asked += lent }
+  paragraph[at].wording =
+    "{paragraph[min(at, lender)].wording} {paragraph[max(at, lender)].wording}"
+  lent_names = paragraph[lender].names.keys()
+  paragraph[at].names.extend(lent_names)
+  lent_words = copy paragraph[lender].doubtful_names
+  paragraph[at].doubtful_names += lent_words
+  if lender > at { paragraph[at].is_completed = true }
+  paragraph[lender].is_borrowed = true
 }
 
 fn completes(neighbor: Sentence, clause: Clause) -> Bool {
@@ -466,6 +537,7 @@ fn Findings.add_sentence(
   sentence: Sentence,
   context: Context,
   nearby: Traits,
+  next: Next?,
   is_near_end: Bool,
 ) {
   has_aside = sentence.terms.any(is_aside)
@@ -490,7 +562,18 @@ fn Findings.add_sentence(
       continue
     }
 
-    given = traits.of(clause, nearby)
+    var around = copy nearby, sequel: Sequel? = none
+    if next is some(found) {
+      if sequels.is_open(clause, sentence.wording) {
+        sequel = Sequel.of(found.wording)
+      } else if found.role == :name {
+        // "Add Mr Roe" has a name, but may still be for another Roe.
+        around.names += Sequel.of(found.wording).words
+          .filter(word => not vocabulary.is_filler(word))
+      }
+    }
+
+    given = traits.of(clause, around)
     for named in policies_of(clause, context) {
       policy = named else {
         @doubt(:no_single_policy, sentence)
@@ -499,7 +582,14 @@ fn Findings.add_sentence(
 
       for (change, own_date) in wanted {
         asked = if own_date == :not_given { shared_date } else { own_date }
-        @requests.push(Request { policy, change, asked, wording: sentence.wording, traits: given })
+        @requests.push(Request {
+          policy,
+          change,
+          asked,
+          wording: sentence.wording,
+          traits: given,
+          sequel,
+        })
       }
     }
   }

@@ -1612,3 +1612,9 @@ test "those words leave a removal alone if they're about something else" {
   expect found(body) == ["MOT-1001 remove vehicle: AB12CDE"]
   expect labels_in("Please add a van. The new one is AB12 CDE.") == ["add vehicle: AB12CDE"]
 }
+
+test "a name in the next sentence keeps its first word, even with no \"driver\"" {
+  name = one_of("Will Jones | Reg Jones | An Nguyen | Sunday Okafor")
+  expect found("Add our new employee. {each("His name is", "Name:")} {name}.")
+    == ["MOT-1001 add: employee name {name.lower_ascii()}"]
+}

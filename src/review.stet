@@ -5,6 +5,7 @@ import ./endorsements { Endorsement, Key, Mention }
 import ./mail { Heading }
 import ./messages { Message }
 import ./requests { Doubt, Request }
+import ./sequels
 import ./traits { Traits }
 
 pub type Concern =
@@ -132,7 +133,11 @@ fn flag(mailbox: [Message], strays: [Mention]) -> List<Flagged> {
   strays_in = strays.group_by(stray => stray.number)
   shown = Set.of(mailbox.flat_map(message => message.doubts))
   made = Set.of(
-    mailbox.flat_map(message => message.own.filter(each => each.traits != Traits {}).map(identity))
+    mailbox.flat_map(
+      message => message.own
+        .filter(each => each.traits != Traits {} or each.sequel is not none)
+        .map(identity)
+    )
   )
 
   var flagged = List<Flagged>()
@@ -206,9 +211,11 @@ fn mentions_of(message: Message) -> List<Mention> {
     + message.quoted.map(request => Mention { number, sent, request, is_quoted: true })
 }
 
-type Identity = (Policy, Change, Traits)
+type Identity = (Policy, Change, Traits, List<Text>)
 
-fn identity(request: Request) -> Identity { (request.policy, request.change, request.traits) }
+fn identity(request: Request) -> Identity {
+  (request.policy, request.change, request.traits, sequels.words_in(request.sequel))
+}
 
 // `shown` has the doubts of every message, so what's kept off the list isn't shown again each time
 // it's quoted. `made` does the same for lookalikes.

@@ -171,7 +171,7 @@ fn is_detail(text: Str) -> Bool {
   quotes.field_name(text) is "new address" | "vehicle" | "make" | "reg" | "registration" | "driver"
 }
 
-fn is_sign_off(text: Str) -> Bool {
+pub fn is_sign_off(text: Str) -> Bool {
   first_word(text) is "thanks" | "thank" | "many" | "regards" | "kind" | "best" | "cheers" | "yours"
         | "--"
       and (is_capitalized(text) or text == "--")

@@ -10,7 +10,7 @@ import ./words
 pub data Traits {
   births: List<Text> = [],
   kinds: List<Text> = [],  // Of vehicle, if there's no registration.
-  names: List<Text> = [],  // Small words that may be part of a name, with no capital to show it.
+  names: List<Text> = [],  // Words that may be part of a name, and aren't among the details.
 }
 
 // Whether both give one of these, and don't agree on it.

@@ -95,7 +95,7 @@ fn is_plain_value(term: Term) -> Bool { term is :word("to" | "by") | :number(_) 
 // Takes in a word that leads to no length of time or date.
 fn Thing.pass(edit self, text: [Text], at: Int) {
   word = text[at]
-  if word is "," | "to" or states_value(text, at) { @is_named = true }
+  if word is "," | "to" or leads_to_value(text, at) { @is_named = true }
 
   // A date's value goes on in "to 1 to 5 May".
   if word == "to" {
@@ -112,7 +112,7 @@ fn Thing.pass(edit self, text: [Text], at: Int) {
 
 // "to 24 months", "by a year". But a date that's changed to "a week on Monday" needs all of that.
 fn length_after(text: [Text], at: Int, thing: Thing) -> Value? {
-  if text[at] is not ("to" | "by" | "with") and not states_value(text, at) { return none }
+  if text[at] is not ("to" | "by" | "with") and not leads_to_value(text, at) { return none }
   end = try dates.length_end(text, past_qualifiers(text, at + 1))
   is_only = not thing.has_value and (thing.plain_at.map(plain => at <= plain < end) else true)
   is_value = match text[at] {
@@ -127,7 +127,7 @@ fn length_after(text: [Text], at: Int, thing: Thing) -> Value? {
 
 fn date_after(text: [Text], at: Int, thing: Thing, placed: Placed) -> Value? {
   (before, word) = (text[at - 1], text[at])
-  is_lead = word is "to" | "from" | "," | "with" | "birth" | "dob" or states_value(text, at)
+  is_lead = word is "to" | "from" | "," | "with" | "birth" | "dob" or leads_to_value(text, at)
   if thing.has_value or not is_lead { return none }
   start = past_qualifiers(text, at + 1)
   index = placed.starts.partition_point(each => each <= start) - 1
@@ -167,6 +167,10 @@ fn date_after(text: [Text], at: Int, thing: Thing, placed: Placed) -> Value? {
   last = rest + (text[rest..end].find_where(each => opens_timing(each)) else end - rest)
   spelling = text[at + 1..last].filter(each => each is not ("the" | "be")).join(" ")
   Value { start: at + 1, end: last, date: spelling }
+}
+
+fn leads_to_value(text: [Text], at: Int) -> Bool {
+  states_value(text, at) or text[..at + 1] is [.., "it", "is", "now"]
 }
 
 // Whether this is the verb of "it should be 2 years", "the new one is 1 May" or "we need 90 days".
