@@ -1509,3 +1509,29 @@ test "a resend with no name or value is pointed out if the next sentence differs
       ]
   })
 }
+
+test "each change in a sentence or a list has its own day, if they're given several"
+    with scenarios {
+  with_tool(() => {
+    (today, march) = ("Effective 2027-01-04, as asked", "Effective 2027-03-01, as asked")
+    expect entries([
+      "Please add AB12 CDE and LM56 NOP to MOT-1001 today, and XY34 ZZZ from 1 March.",
+      "Please add these drivers to MOT-1002:\n- Jo Roe today\n- Al Bolt from 1 March",
+      "Please add AB13 CDE to MOT-1002 and remove AB14 CDE from 1 March.",
+    ])
+      == [
+        "MOT-1001 add vehicle: AB12CDE",
+        today,
+        "MOT-1001 add vehicle: LM56NOP",
+        today,
+        "MOT-1001 add vehicle: XY34ZZZ",
+        march,
+        "MOT-1002 add driver: jo roe al bolt",
+        "Effective unclear: read the date in the message",
+        "MOT-1002 add vehicle: AB13CDE",
+        march,
+        "MOT-1002 remove vehicle: AB14CDE",
+        march,
+      ]
+  })
+}
