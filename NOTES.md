@@ -181,6 +181,10 @@ None.
   that's older than the request it matches isn't a repeat, and is reported.
 - The earliest message decides the date. A repeat that asks for another, or is the first to give
   one, is marked for the handler to check.
+- Where a sentence or a list gives its changes different days, each takes its own. One with none
+  shares the next day if an "and" joins them ("A and B today"), and is otherwise unclear. So is one
+  entry whose drivers or values have different days. A single day covers all of a sentence's changes.
+- "Now" is the message's day, "as asked", only if its sentence or its list has another day.
 - A date with no year is the next such day, unless there was one in the 90 days before the message.
   "Monday" and "next Monday" are both the first Monday after the message.
 - A date is unclear if the weekday just before or after it doesn't fit: "Monday 2 February" in 2027,

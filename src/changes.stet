@@ -39,9 +39,9 @@ fn reads_as_length(detail: Str) -> Bool {
   dates.length_end(said, 0) is not none and not said.any(word => vocabulary.is_filler(word))
 }
 
-// Returns each change with the date that the clause asks for, or nothing if it doesn't say what
-// to change or is only about paperwork. Adding or removing several vehicles is a change for each.
-pub fn read(clause: Clause) -> List<(Change, Asked)> {
+// Returns nothing if the clause doesn't say what to change, or is only about paperwork. Adding or
+// removing several vehicles is a change for each.
+pub fn read(clause: Clause) -> List<Change> {
   if paperwork.is_all_of(clause) { return [] }
   all = clause.before + clause.asked
   if is_of_vehicles(clause) { return vehicle_changes(clause.action, all) }
@@ -59,7 +59,7 @@ pub fn read(clause: Clause) -> List<(Change, Asked)> {
     or all.any(term => term is not (:word(_) | :name(_) | :date(_) | :new_date(_)))
   if change.topics.is_empty() and change.details.is_empty() { return [] }
   if vocabulary.is_everyday_verb(clause.verb) and not is_about_policy { return [] }
-  [(change, date_in(all))]
+  [change]
 }
 
 pub fn date_in(text: [Term]) -> Asked {
@@ -213,22 +213,8 @@ pub fn names_a_thing(term: Term) -> Bool {
 }
 
 // A vehicle's make and color are left out, since a repeat seldom describes it in the same words.
-fn vehicle_changes(action: Action, text: [Term]) -> List<(Change, Asked)> {
-  var vehicles = List<(Text, List<Term>)>()
-  for term in text {
-    if term is :registration(plate) {
-      vehicles.push((plate, []))
-    } else if edit vehicles.last() is some(vehicle) {
-      vehicle.1.push(term)
-    }
-  }
-
-  shared_date = date_in(text)
-  has_own_dates = vehicles.size > 1 and vehicles.all(((_, after)) => date_in(after) != :not_given)
-  vehicles.map(
-    ((plate, after)) => (
-      Change { action, topics: [:vehicle], details: [plate] },
-      if has_own_dates { date_in(after) } else { shared_date },
-    )
-  )
+fn vehicle_changes(action: Action, text: [Term]) -> List<Change> {
+  text.filter(is_registration)
+    .filter_map(detail)
+    .map(plate => Change { action, topics: [:vehicle], details: [plate] })
 }

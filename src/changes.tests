@@ -1,10 +1,21 @@
 import time { Date }
 import ./book { Book }
 import ./dates { Calendar }
+import ./days
+
+fn clauses_in(sentence: Str) -> List<Clause> {
+  calendar = Calendar { today: Date { year: 2027, month: 1, day: 7 } }
+  clauses.split(terms.read(sentence, Book.parse("MOT-1001"), calendar)).asking
+}
 
 fn changes_in(sentence: Str) -> List<(Change, Asked)> {
-  calendar = Calendar { today: Date { year: 2027, month: 1, day: 7 } }
-  clauses.split(terms.read(sentence, Book.parse("MOT-1001"), calendar)).asking.flat_map(read)
+  asking = clauses_in(sentence)
+  var found = List<(Change, Asked)>()
+  for index, asked in days.of(asking) {
+    for at, change in read(asking[index]) { found.push((change, asked[at])) }
+  }
+
+  found
 }
 
 fn labels(sentence: Str) -> List<Text> { changes_in(sentence).map(((change, _)) => change.label()) }

@@ -14,6 +14,11 @@ pub data Clause {
 
 pub fn Clause.after_verb(self) -> [Term] { @asked[@verb_at - @cue_at..] }
 
+// What's asked for, without the "to" of "we'd like to have Jo added", which leads nowhere else.
+pub fn Clause.wanted(self) -> List<Term> {
+  @asked[..@verb_at - @cue_at].filter(term => term is not :word("to")) + @after_verb()
+}
+
 pub data Clauses {
   asking: List<Clause> = [],
   has_others: Bool = false,  // Another part speaks of a change, and wasn't read as asking for it.
@@ -58,7 +63,13 @@ pub fn split(whole: [Term], margins: Margins = Margins {}) -> Clauses {
 // Returns where one verb's part ends, or none if the next verb is in it, as in "add it to replace
 // the car". A line's end or a dash isn't among the terms, so a request may follow with no boundary.
 fn cut_between(sentence: [Term], verb: Verb, next: Verb) -> Int? {
-  boundary = sentence[verb.at..next.at].find_last_where(is_boundary).map(at => verb.at + at)
+  between = sentence[verb.at..next.at]
+  boundary = between.find_last_where(is_boundary).map(at => {
+    // The date in "add Jo today and from 1 March, remove Al" is the second request's.
+    leads_next = between[..at + 1] is [.., :word("and" | "but" | "then"), :date(_), :word(",")]
+    verb.at + if leads_next { at - 2 } else { at }
+  })
+
   cue = next.cue else return boundary
 
   // The next verb has to ask for a thing of its own, as it doesn't in "add the van we want added".

@@ -8,12 +8,13 @@ import ./clauses { Clause, Clauses }
 import ./conditions
 import ./courtesies { Said }
 import ./dates { Asked, Calendar }
+import ./days
 import ./lists
 import ./names
 import ./paperwork
 import ./periods
 import ./remarks { Anchors }
-import ./sentences
+import ./sentences { Piece }
 import ./sequels { Sequel }
 import ./terms { Term }
 import ./traits { Traits }
@@ -59,7 +60,7 @@ pub fn read(lines: [Str], book: Book, calendar: Calendar, around: Surroundings) 
   claim if lines.all(line => line == "") { result.requests.is_empty() }
 
   paragraphs = sentences.paragraphs(lines).map(paragraph => {
-    with_details_gathered(read_sentences(paragraph, book, calendar))
+    with_now_as_today(with_details_gathered(read_sentences(paragraph, book, calendar)), calendar)
   })
 
   all_terms = paragraphs.flat_map(paragraph => paragraph.flat_map(sentence => sentence.terms))
@@ -126,22 +127,24 @@ type Sentence {
   object: vehicles.Object,
   role: sequels.Role,
   may_withdraw: Bool,
-  has_end: Bool,               // As "keep it until 1 March" has.
-  is_shared_date: Bool,        // As "This should start on 1 March" is.
+  has_end: Bool,         // As "keep it until 1 March" has.
+  is_shared_date: Bool,  // As "This should start on 1 March" is.
+  is_item: Bool = false,
   is_borrowed: Bool = false,   // It has become part of the request beside it.
   is_completed: Bool = false,  // The sentence after it has become part of it.
 }
 
 // Reads "Please change the renewal date. It should be 1 April." as one sentence.
-fn read_sentences(paragraph: [Text], book: Book, calendar: Calendar) -> List<Sentence> {
+fn read_sentences(paragraph: [Piece], book: Book, calendar: Calendar) -> List<Sentence> {
   var done = List<Sentence>(), previous: Str? = none
-  has_driver = paragraph.any(text => {
-    lower = text.lower_ascii()
+  has_driver = paragraph.any(piece => {
+    lower = piece.text.lower_ascii()
     ["driver", "his name is", "her name is"].any(sign => lower.contains(sign))
       or lower.starts_with("name:")
   })
 
-  for text in paragraph {
+  for piece in paragraph {
+    text = piece.text[..]
     sentence = Sentence.read(text, book, calendar, has_driver) else continue
     if previous is some(asking)
         and edit done.last() is some(last)
@@ -151,10 +154,10 @@ fn read_sentences(paragraph: [Text], book: Book, calendar: Calendar) -> List<Sen
         and gives_value(sentence.role, text, clause, last.wording)
         and Sentence.join(asking, text, book, calendar, has_driver) is some(joined)
         and joined.terms.count(is_detail) > last.terms.count(is_detail) {
-      last = Sentence { ..joined, is_completed: true }
+      last = Sentence { ..joined, is_item: last.is_item, is_completed: true }
       previous = none
     } else {
-      done.push(sentence)
+      done.push(Sentence { ..sentence, is_item: piece.kind == :item })
       previous = text
     }
   }
@@ -469,6 +472,23 @@ fn completes(neighbor: Sentence, clause: Clause) -> Bool {
     and (topics == [:vehicle] or neighbor.terms.any(term => term is :word("reg" | "registration")))
 }
 
+// "Now" is only a day where its sentence or its list has another.
+fn with_now_as_today(take paragraph: List<Sentence>, calendar: Calendar) -> List<Sentence> {
+  if not paragraph.any(sentence => sentence.terms.has(:word("now"))) { return paragraph }
+  list_has_day =
+    paragraph.any(sentence => (sentence.is_item or sentence.is_shared_date) and has_day(sentence))
+  for edit sentence in paragraph {
+    if has_day(sentence) or (sentence.is_item and list_has_day) {
+      sentence.clauses.asking =
+        sentence.clauses.asking.map(clause => days.with_now(clause, calendar.today))
+    }
+  }
+
+  paragraph
+}
+
+fn has_day(sentence: Sentence) -> Bool { changes.date_in(sentence.terms) != :not_given }
+
 // What the nearest text that says anything says. A policy is none if it isn't on the book.
 type Context { policies: List<Policy?>, asked: Asked, starting: Asked }
 
@@ -546,7 +566,9 @@ fn Findings.add_sentence(
     .filter(clause => not vehicles.only_names_kept(clause))
     .map(clause => lists.split(clause, sentence.names))
   if listed.any(each => each.has_others) { @doubt(:unread, sentence) }
-  for clause in listed.flat_map(each => each.asking) {
+  asking = listed.flat_map(each => each.asking)
+  own_dates = days.of(asking)
+  for index, clause in asking {
     // A clause may have borrowed another sentence's terms.
     var shared_date =
       context.date(has_aside or clause.before.any(is_aside) or clause.asked.any(is_aside))
@@ -580,7 +602,8 @@ fn Findings.add_sentence(
         continue
       }
 
-      for (change, own_date) in wanted {
+      for at, change in wanted {
+        own_date = own_dates[index][at]
         asked = if own_date == :not_given { shared_date } else { own_date }
         @requests.push(Request {
           policy,

@@ -761,7 +761,7 @@ test "vehicles that each have a policy are listed as they would be one at a time
 
   // With the policy first, it takes a line's end to say which vehicles are its own.
   expected = if item.starts_with("_") {
-    ["no_single_policy: {sentences.paragraphs(body.lines())[0][0]}"]
+    ["no_single_policy: {sentences.paragraphs(body.lines())[0][0].text}"]
   } else {
     items.flat_map(one => found("Please {verb} {one}"))
   }
@@ -1636,7 +1636,7 @@ const layouts_of_days = """
   1122 Add AB12 CDE and LM56 NOP <1> and XY34 ZZZ and RS78 TUV <2>.
   1112 Add AB12 CDE, LM56 NOP and RS78 TUV <1>, and XY34 ZZZ <2>.
   112 Add AB12 CDE and LM56 NOP to MOT-1001 <1> and XY34 ZZZ to HOM-2002 <2>.
-  12 Add AB12 CDE <1> and XY34 ZZZ <2>. | 12 Add AB12 CDE <1> and, <2>, XY34 ZZZ.
+  12 Add AB12 CDE <1> and XY34 ZZZ <2>.
   12 Add AB12 CDE to MOT-1001 <1>, and remove XY34 ZZZ <2>. | 12 Add Jo <1> and remove Al <2>.
   112 Add Jo and remove Al <1>, and add Di <2>. | 112 Add Jo and remove AB12 CDE <1> and XY34 ZZZ <2>.
   12 We need AB12 CDE added <1> and XY34 ZZZ removed <2>.
@@ -1672,7 +1672,8 @@ test "so does one whose day comes before it" {
       12 Add AB12 CDE to MOT-1001 <1> and <2>, remove XY34 ZZZ.
       ?? Add AB12 CDE to MOT-1001 <1>~<2> please remove XY34 ZZZ
       ?1 <2>, please add AB12 CDE, and XY34 ZZZ <1>. | 21 <2>, add Jo, and remove Al <1>.
-      ? <2>, please add Jo, and Al <1>.
+      ? Add Jo Roe <2> but Al Bolt <1>. | ? add jo roe <2> and al bolt <1>.
+      ? <2>, please add Jo, and Al <1>. | 12 Add AB12 CDE <1> and, <2>, XY34 ZZZ.
       """,
     (each("today", "now"), 1, 7),
     ("From 1 March", 3, 1),
@@ -1680,11 +1681,17 @@ test "so does one whose day comes before it" {
   expect_days(
     """
       12 Add these:~- <1>: AB12 CDE~- <2>: XY34 ZZZ | ?? Add these:~<1>: AB12 CDE~<2>: XY34 ZZZ
-      12 <1>:~Please add AB12 CDE to MOT-1001~<2>:~Please remove XY34 ZZZ from MOT-1001
-      21 <2>:~Please add AB12 CDE~<1>:~Please remove XY34 ZZZ
       ?? Add AB12 CDE and XY34 ZZZ <1> and <2>
       """,
     each(("Today", 1, 7), ("From 1 February", 2, 1)),
+    ("From 1 March", 3, 1),
+  )
+  expect_days(
+    """
+      12 <1>:~Please add AB12 CDE to MOT-1001~<2>:~Please remove XY34 ZZZ from MOT-1001
+      21 <2>:~Please add AB12 CDE~<1>:~Please remove XY34 ZZZ
+      """,
+    each(("From today", 1, 7), ("From 1 February", 2, 1)),
     ("From 1 March", 3, 1),
   )
 }

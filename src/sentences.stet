@@ -5,13 +5,21 @@ import ./quotes
 import ./vocabulary
 import ./words
 
-pub type Paragraph = List<Text>
+pub type Paragraph = List<Piece>
+
+// A sentence, or a run of them that's still to be split.
+pub data Piece { text: Text, kind: Kind = :plain }
+
+pub type Kind =
+  | plain
+  | item  // It's in an item of a list that asks for something by itself.
 
 pub fn paragraphs(lines: [Str]) -> List<Paragraph> {
   claim if lines.all(line => line == "") { result.is_empty() }
 
   var done = List<Paragraph>(), current = Paragraph(), previous = "", was_greeting = false
-  for line in without_attributions(lines) {
+  kept = without_attributions(lines)
+  for at, line in kept {
     invariant if lines.all(each => each == "") { done.is_empty() and current.is_empty() }
 
     text = line.words().list().join(" ")
@@ -25,12 +33,13 @@ pub fn paragraphs(lines: [Str]) -> List<Paragraph> {
     content = item else text[..]
     is_in_value = (is_sign_off(text) or is_greeting(text))
       and current.last() is some(above)
-      and goes_on_with_value(text, above)
+      and goes_on_with_value(text, above.text)
     is_new_request = opens_request(content, is_item: item is not none)
       or (not (current.is_empty() or is_in_value)
         and opens_politely(content, is_item: item is not none))
     if (is_sign_off(text) and not (is_in_value or is_new_request))
         or is_heading(text, previous)
+        or is_next_day(text, current, below: kept.get(at + 1) else "")
         or is_subject(text)
         or is_subject(previous)
         or quotes.names_writer(text) {
@@ -43,20 +52,22 @@ pub fn paragraphs(lines: [Str]) -> List<Paragraph> {
 
     starts_sentence = is_new_request or was_greeting
     was_greeting = is_greeting(text) and not is_in_value
-    if not starts_sentence and edit current.last() is some(run) {
+    if not starts_sentence and edit current.last() is some(last) {
+      edit run = last.text
       was_greeting = was_greeting and not ends_in_request(run)
       if item is not none and run.ends_with(".") { _ = run.pop() }
       run.add(if item is not none and not run.ends_with(":") { "; " } else { " " })
       run.add(content)
     } else {
-      current.push(content)
+      current.push(Piece { text: content, kind: if item is none { :plain } else { :item } })
     }
 
     previous = text
   }
 
   finish(edit done, edit current)
-  done.map(runs => runs.flat_map(run => split_at_stops(run)))
+  done.map(runs => runs.flat_map(run => split_at_stops(run.text)
+    .map(text => Piece { text, kind: run.kind })))
 }
 
 // Whether this is the Subject line of a quoted header, which is always a paragraph by itself.
@@ -165,6 +176,16 @@ fn is_heading(text: Str, previous: Str) -> Bool {
   text.ends_with(":")
     and strip_bullet(text) is none
     and (text.starts_with("Policy ") or strip_bullet(previous) is not none)
+}
+
+// Such as the "From 1 March:" above a request, if another heading has the requests before it.
+fn is_next_day(text: Str, above: [Piece], below: Str) -> Bool {
+  text.ends_with(":")
+    and is_capitalized(text)
+    and first_word(text) is "from" | "on" | "effective" | "now" | "today" | "tomorrow"
+    and above.size > 1
+    and above.first_items(2).any(run => run.text.ends_with(":"))
+    and opens_request(below.trim())
 }
 
 fn is_detail(text: Str) -> Bool {

@@ -109,12 +109,10 @@ fn has_name(clause: Clause, capitals: Set<Text>) -> Bool {
     else => false
   }
 
-  // The "to" of "we'd like to have Jo added" leads nowhere else.
-  asking = clause.asked[..clause.verb_at - clause.cue_at].filter(term => term is not :word("to"))
   is_named_before = vocabulary.action_done(clause.verb) is not none
     or word_in(clause.after_verb(), 0) is "him" | "her" | "them"
   is_bare_name
-    or names_someone(asking + clause.after_verb(), capitals)
+    or names_someone(clause.wanted(), capitals)
     or (is_named_before and names_someone(clause.before, capitals))
 }
 
