@@ -1535,3 +1535,24 @@ test "each change in a sentence or a list has its own day, if they're given seve
       ]
   })
 }
+
+test "a list under a question about cost or a refusal is shown with its heading" with scenarios {
+  with_tool(() => {
+    expect entries([
+      "How much would it cost to:\n- add AB12 CDE to MOT-1001\n- remove XY34 ZZZ from MOT-1001\n\n"
+        + "Please add Lee Wu as a driver on MOT-1002.",
+      "Please do not:\n- remove LM56 NOP from MOT-1001",
+      "Please do the following:\n- add AB13 CDE to MOT-1002",
+    ])
+      == [
+        "MOT-1002 add driver: lee wu",
+        sent_on(4),
+        "Check #1 is listed under TO LOOK AT.",
+        "MOT-1002 add vehicle: AB13CDE",
+        sent_on(6),
+        "TO LOOK AT",
+        shown("How much would it cost to: add AB12 CDE to MOT-1001; remove XY34 ZZZ from MOT-1001"),
+        shown("Please do not: remove LM56 NOP from MOT-1001"),
+      ]
+  })
+}
