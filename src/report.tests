@@ -591,6 +591,10 @@ test "a removal that's kept off the list is shown, even if it's only quoted" {
   expect_shown_once("Remove the van, not AB12 CDE.", "Remove the van, not AB12 CDE.")
 }
 
+test "so is a list that's kept off it" {
+  expect_shown_once("How much would it cost to:\n- add Jo", "How much would it cost to: add Jo")
+}
+
 const nameless_requests = [
   "Please add another driver.",
   "Please add a temporary driver from 1 March.",
