@@ -82,6 +82,8 @@ None.
   request or small print. The entry stays.
 - A request that depends on the price is listed, with no warning: "If it's under £50, please add
   it".
+- A list under a heading that asks the price or says not to is shown whole, with that heading, and
+  makes no endorsement. It ends at the first line that's no item of the same kind, or part of one.
 - Two requests in one sentence need no comma or "and" between them.
 - A request is paperwork if that's what it changes ("raise an invoice for the van") or adds to ("add
   the van to the invoice"). One that also names something insured to change is an endorsement.

@@ -107,7 +107,9 @@ pub fn read(lines: [Str], book: Book, calendar: Calendar, around: Surroundings) 
   for paragraph in paragraphs {
     for sentence in paragraph {
       is_withdrawal = around.quotes_request and sentence.may_withdraw and not asks(sentence)
-      if is_withdrawal or is_unread(sentence, dates_taken, calendar) {
+      if sentence.is_enquiry {
+        findings.keep_off(sentence)
+      } else if is_withdrawal or is_unread(sentence, dates_taken, calendar) {
         findings.doubt(:unread, sentence)
       } else if speaks_of_cover(sentence) and not is_in_request(sentence, dates_lent) {
         findings.doubt(:speaks_of_cover, sentence)
@@ -130,6 +132,7 @@ type Sentence {
   has_end: Bool,         // As "keep it until 1 March" has.
   is_shared_date: Bool,  // As "This should start on 1 March" is.
   is_item: Bool = false,
+  is_enquiry: Bool = false,
   is_borrowed: Bool = false,   // It has become part of the request beside it.
   is_completed: Bool = false,  // The sentence after it has become part of it.
 }
@@ -145,6 +148,12 @@ fn read_sentences(paragraph: [Piece], book: Book, calendar: Calendar) -> List<Se
 
   for piece in paragraph {
     text = piece.text[..]
+    if piece.kind == :enquiry {
+      done.push(Sentence.enquiry(text, book, calendar))
+      previous = none
+      continue
+    }
+
     sentence = Sentence.read(text, book, calendar, has_driver) else continue
     if previous is some(asking)
         and edit done.last() is some(last)
@@ -272,6 +281,24 @@ fn Sentence.read(text: Str, book: Book, calendar: Calendar, is_near_driver: Bool
     has_end,
     is_shared_date: parts.asking.is_empty()
       and ((has_start and is_about_change) or said.any(word => speaks_of_all(word))),
+  }
+}
+
+// It names policies as any sentence does, but asks for nothing and lends nothing. It's never cut
+// short, since each of its items has to be shown.
+fn Sentence.enquiry(text: Str, book: Book, calendar: Calendar) -> Sentence {
+  Sentence {
+    wording: text,
+    terms: terms.read(text, book, calendar),
+    clauses: Clauses { has_others: true },
+    names: Set(),
+    doubtful_names: [],
+    object: :unnamed,
+    role: :other,
+    may_withdraw: false,
+    has_end: false,
+    is_shared_date: false,
+    is_enquiry: true,
   }
 }
 

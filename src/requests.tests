@@ -1715,7 +1715,8 @@ const enquiries = """
   How much would it cost to: | Can you give me a quote for the following? | Please do not:
   What would the premium be if we: | Please let me know the cost of these changes:
   Could you quote for these, please: | Please don't do any of the following.
-  We no longer need you to: | There's no need to: | How much would it cost to make these changes?
+  How much to change it as follows: | We no longer need you to:
+  There's no need to: | How much would it cost to make these changes?
   """
 
 // The _ is the heading, # and $ are the items.
@@ -1737,6 +1738,7 @@ test "a list under a question about cost or a refusal is shown whole, and a requ
       ("_", 0),
       ("_\n\nPlease add Lee Wu.", 1),
       ("_\nPlease add Lee Wu.", 1),
+      ("_\ncan you add Lee Wu?", 1),
       ("_\nWe also need Lee Wu added.", 1),
       ("_\nPlease do this:\n- add Lee Wu", 1),
       ("Please add Lee Wu.\n_", 1),
@@ -1757,6 +1759,8 @@ test "so is one that's wrapped, long, or on its heading's line" {
       "Can you give me a quote\nfor these?\n- add\nJo Roe\n- remove Al",
       "Can you give me a quote for these? add Jo Roe; remove Al",
     ),
+    ("Please do not\n- add Jo", "Please do not add Jo"),
+    ("How much to change these:\n- Please add Jo", "How much to change these: Please add Jo"),
     ("Please do not: add Jo, remove Al", "Please do not: add Jo, remove Al"),
     ("How much to:\n- add Jo. Please add Al too.", "How much to: add Jo. Please add Al too."),
     (
