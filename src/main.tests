@@ -1556,3 +1556,19 @@ test "a list under a question about cost or a refusal is shown with its heading"
       ]
   })
 }
+
+test "a request below a header with no Subject, or after a hidden quote mark, is quoted"
+    with scenarios {
+  with_tool(() => {
+    lead = "Quotes a request on MOT-1001 that no earlier message makes:"
+    expect entries([
+      "FYI\n\nFrom: Jo\nSent: 4 January 2027 08:00\nTo: Ann\n\nPlease add AB13 CDE to MOT-1001.",
+      "Noted\n\n\u{200b}> Please add AB14 CDE to MOT-1001.",
+    ])
+      == [
+        "TO LOOK AT",
+        "{lead} \"Please add AB13 CDE to MOT-1001.\"",
+        "{lead} \"Please add AB14 CDE to MOT-1001.\"",
+      ]
+  })
+}
