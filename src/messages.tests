@@ -390,3 +390,31 @@ test "nor is a request, small print, or a word that only has such a word in it" 
   )
   expect shown("Re: MOT-1001", "{sentence}\n> Please add AB12 CDE.") == []
 }
+
+test "From, Sent and To are a marker with no Subject, in any order and layout" {
+  fields: List<Text> = ["From: Ann <ann@x>", "Sent: 4 January 2027 08:00", "To: Sam"]
+  var order = List<Text>(), rest = copy fields
+  while not rest.is_empty() { order.push(rest.remove(each(0..rest.size))) }
+  if each(false, true) { order.insert(each(1..=3), "Cc: Al <al@x>;\nDi <di@x>") }
+  for header in [order.join("\n"), fields.join("\n\n"), fields.join(" ")] {
+    message = reading(letter("MOT-1001", "Please add Jo\n{header}\n\nPlease add AB12 CDE."))
+    expect (header, labels(message.own), labels(message.quoted))
+      == (header, ["MOT-1001 add: jo"], [van])
+    expect (header, message.own[0].asked) == (header, :not_given)
+  }
+}
+
+test "a client's own From and To lines are no such marker" {
+  form = each(
+    "From: 1 March\nTo: 5 March",
+    "From: 1 March\nTo: 5 March\nThe form is attached.\nSent: today",
+  )
+  expect labels(reading(letter("MOT-1001", "{form}\n\nPlease add AB12 CDE.")).own) == [van]
+}
+
+test "a line is quoted whatever blanks that can't be seen come before its mark" (picks: List<u8>) {
+  blanks = [" ", "\t", "\u{a0}", "\u{200b}", "\u{200c}", "\u{200d}", "\u{2060}", "\u{feff}"]
+  indent = picks.map(pick => blanks[Int(pick) % blanks.size]).join("")
+  message = reading(letter("MOT-1001", "Noted\n{indent}> Please add\n>{indent} AB12 CDE."))
+  expect message.own == [] and labels(message.quoted) == [van]
+}

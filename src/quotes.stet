@@ -161,8 +161,11 @@ pub fn unquote(lines: [Str]) -> List<Str> {
 
 fn is_quoted(line: Str) -> Bool {
   // Just the lines whose mark comes after nothing but blanks.
-  claim result == any at in 0..line.size {
-    line[at] == '>' and every before in 0..at { line[before] is ' ' | '\t' | 0xc2 | 0xa0 }
+  spec chars = line.char_list()
+  claim result == any at in 0..chars.size {
+    chars[at] == '>' and every before in 0..at {
+      chars[before] is ' ' | '\t' | '\u{a0}' | '\u{200b}'..='\u{200d}' | '\u{2060}' | '\u{feff}'
+    }
   }
 
   line.bytes.find_where(byte => not is_indent(byte)) is some(at) and line[at] == '>'
