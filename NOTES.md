@@ -53,11 +53,11 @@ None.
   paragraphs.
 
 **Quotes and forwards**
-- A line is quoted if it begins with `>`, after any spaces, tabs or non-breaking spaces, or is
-  inside an HTML blockquote.
+- A line is quoted if it begins with `>`, after any spaces, tabs, non-breaking spaces or spaces of
+  no width, or is inside an HTML blockquote.
 - The forward markers are the "Forwarded message", "Forwarded by", "Original Message" and "Ann
   wrote" banners with their dashes, "Begin forwarded message:", a From/Sent/Subject block in any
-  order, and an "On …, Ann wrote:" or a line of just "Ann wrote:" that isn't followed by a quote. A
+  order, a From/Sent/To block with no other text inside it, and an "On …, Ann wrote:" or a line of just "Ann wrote:" that isn't followed by a quote. A
   marker that's itself quoted doesn't count, and nor does a sentence that only mentions one.
 - An "On …, Ann wrote:" is the mail program's, and isn't read. It's the sender's if it says "please"
   or asks for a change. If it's wrapped, its first line has to begin with a date and be no sentence.

@@ -147,7 +147,7 @@ pub fn unquote(lines: [Str]) -> List<Str> {
 
   var plain = List<Str>(), depth = 0
   for line in lines {
-    text = unicode.split_prefix_where(line, char => char is '>' | ' ' | '\t' | '\u{a0}').1
+    text = unicode.split_prefix_where(line, char => char == '>' or is_indent(char)).1
     line_depth = line.count(">") - text.count(">")
     if line_depth != depth { plain.push("") }
     depth = line_depth
@@ -168,11 +168,13 @@ fn is_quoted(line: Str) -> Bool {
     }
   }
 
-  line.bytes.find_where(byte => not is_indent(byte)) is some(at) and line[at] == '>'
+  text = line.char_list()
+  text.find_where(char => not is_indent(char)) is some(at) and text[at] == '>'
 }
 
-// The last two bytes make a non-breaking space, and no other character.
-fn is_indent(byte: u8) -> Bool { byte is ' ' | '\t' | 0xc2 | 0xa0 }
+fn is_indent(char: Char) -> Bool {
+  char is ' ' | '\t' | '\u{a0}' | '\u{200b}'..='\u{200d}' | '\u{2060}' | '\u{feff}'
+}
 
 // Mail programs run a marker together with the text on either side of it.
 fn break_at_markers(line: Str, previous: Str, next: Str = "") -> List<Str> {
@@ -382,8 +384,8 @@ fn plain_title(text: Str) -> Text { unicode.words(trimmed(text)).join(" ").lower
 // fields to tell that from a client's own "From: 1 March" and "To: 5 March".
 fn starts_header(lines: [Str]) -> Bool {
   first = field_name(lines.first() else "")
-  if first == "from" { return is_whole_header(fields_from(lines)) }
-  if first is not ("sent" | "date" | "subject") { return false }
+  if first == "from" { return is_whole_header([], lines) }
+  if first is not ("sent" | "date" | "to" | "subject") { return false }
 
   // In another order, only fields and recipients come above the From.
   var above = header_fields(lines[0])
@@ -392,8 +394,9 @@ fn starts_header(lines: [Str]) -> Bool {
     if fields.has(first) or (fields.is_empty() and not lists_recipients(lines[at - 1])) { break }
     if fields.has("from") {
       // If the rest is a header by itself, this line is the sender's own.
-      rest = fields_from(lines[at..])
-      return not is_whole_header(rest) and is_whole_header(above + rest)
+      rest = lines[at..]
+      is_own = is_whole_header([], rest) and (first != "subject" or fields_from(rest).has(first))
+      return not is_own and is_whole_header(above, rest)
     }
 
     above += fields
@@ -402,18 +405,26 @@ fn starts_header(lines: [Str]) -> Bool {
   false
 }
 
-fn is_whole_header(fields: [Text]) -> Bool {
-  fields.has("subject") and (fields.has("sent") or fields.has("date"))
+// The lines begin with the From field. With no Subject, no other text may come between the fields.
+fn is_whole_header(above: [Text], lines: [Str]) -> Bool {
+  (fields, unbroken) = (above + fields_from(lines), above + fields_from(lines, is_unbroken: true))
+  (fields.has("subject") and (fields.has("sent") or fields.has("date")))
+    or (unbroken.has("sent") and unbroken.has("to"))
 }
 
 // Returns the fields on the From line that these begin with, and on the twelve below it. A long
 // list of recipients doesn't count towards those.
-fn fields_from(lines: [Str]) -> List<Text> {
+fn fields_from(lines: [Str], is_unbroken: Bool = false) -> List<Text> {
   var fields = List<Text>(), lines_left = 13
   for at, line in lines {
     if lines_left == 0 or (at > 0 and field_name(line) == "from") { break }
-    if not lists_recipients(line) { lines_left -= 1 }
-    fields += header_fields(line)
+    found = header_fields(line)
+    if not lists_recipients(line) {
+      if is_unbroken and found.is_empty() and not is_blank(line) { break }
+      lines_left -= 1
+    }
+
+    fields += found
   }
 
   fields
@@ -425,7 +436,7 @@ fn lists_recipients(line: Str) -> Bool { line.has('@') or line.has(';') }
 fn header_fields(line: Str) -> List<Text> {
   name = field_name(line)
   if name is not ("from" | "sent" | "date" | "to" | "cc" | "subject") { return [] }
-  [name] + ["Sent", "Date", "Subject"]
+  [name] + ["Sent", "Date", "To", "Subject"]
     .filter(other => line.contains("{other}:"))
     .map(other => other.lower_ascii())
 }
