@@ -1572,3 +1572,14 @@ test "a request below a header with no Subject, or after a hidden quote mark, is
       ]
   })
 }
+
+test "a time of day is no part of a name" with scenarios {
+  with_tool(() => {
+    (time, effective) = each(
+      ("tomorrow morning", "Effective 2027-01-05, as asked"),
+      ("this afternoon", "Effective {day_sent}"),
+    )
+    expect entries(["Please add Lee Wu as a driver on MOT-1001 {time}."])
+      == ["MOT-1001 add driver: lee wu", effective]
+  })
+}
