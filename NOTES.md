@@ -219,6 +219,9 @@ None.
   further notice" never does. A sentence that gives a removal its details counts as its own.
 - A removal "today" or "on 10 January" has a starting date, so an end date doesn't make it unclear.
 - A time of day, or how long cover lasts ("for two weeks from Monday"), leaves the date as it is.
+- "Morning", "afternoon", "evening" or "night" after a day is no part of the change, unless it's in a
+  new value or comes before "cover", "only" or a word such as "Lane". "This afternoon" and "tonight"
+  are read as "now" is.
 
 **The register**
 - A row is for the entry with its Policy and Change, as printed, apart from spaces around them.

@@ -17,6 +17,7 @@ import ./remarks { Anchors }
 import ./sentences { Piece }
 import ./sequels { Sequel }
 import ./terms { Term }
+import ./times_of_day
 import ./traits { Traits }
 import ./values
 import ./vehicles
@@ -212,7 +213,7 @@ const max_wording_columns = 400
 // Returns none for a disclaimer.
 fn Sentence.read(text: Str, book: Book, calendar: Calendar, is_near_driver: Bool) -> Sentence? {
   whole = names.split(text, book, calendar, is_near_driver)
-  placed = values.place(whole, book, calendar)
+  placed = times_of_day.fold(values.place(whole, book, calendar))
   said = whole.words[..]
   var margins = copy placed.margins
   if vocabulary.is_small_print(said) and not is_about_a_policy(margins.inside(placed.terms)) {
@@ -305,7 +306,7 @@ fn Sentence.enquiry(text: Str, book: Book, calendar: Calendar) -> Sentence {
 // Reads a subject's terms, for what they say of the requests below it.
 pub fn subject_terms(text: Str, book: Book, calendar: Calendar) -> List<Term> {
   said = names.split(text, book, calendar, is_near_driver: false)
-  placed = values.place(said, book, calendar)
+  placed = times_of_day.fold(values.place(said, book, calendar))
   var found = take placed.terms, margins = copy placed.margins
   source = periods.Source { text, said: said.words, starts: placed.starts }
   asking = clauses.split(found, margins).asking
