@@ -1583,3 +1583,10 @@ test "a time of day is no part of a name" with scenarios {
       == ["MOT-1001 add driver: lee wu", effective]
   })
 }
+
+test "\"back to\" a day is backdating" with scenarios {
+  with_tool(() => {
+    expect entries(["Please add AB12 CDE to MOT-1001 back to 1 January."])
+      == ["MOT-1001 add vehicle: AB12CDE", "Effective 2027-01-01, as asked"]
+  })
+}
