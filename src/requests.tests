@@ -1817,3 +1817,30 @@ test "it's today beside another day, and stays where it's a value or a name" {
   )
   expect labels_in(body) == [label]
 }
+
+test "\"back to\" a day is read just as \"backdated to\" it is" {
+  layout = one_of("""
+    Please add AB12 CDE to MOT-1001 _. | Please remove Jo Roe _, thanks. | We need Jo and Al added, _
+    Please raise the limit to £2m _ | Please change the address to 4 High St _
+    Add AB12 CDE _ and XY34 ZZZ from 1 March | Please add Jo. This should go _.
+    """)
+  for day in all_of(
+    "1 January | the 20th of December | 01/01/2027 | last Friday | 1 March | the 1st"
+  ) {
+    for back in ["back", "dating back"] {
+      body = layout.replace("_", "{back} to {day}")
+      expect_same(body, layout.replace("_", "backdated to {day}"))
+    }
+  }
+}
+
+test "it isn't where it leads to a value, a policy or a remark's day" {
+  (body, line) = each(
+    ("Change the renewal date back to 1 January", "change: renewal back 2027-01-01"),
+    ("Add AB12 CDE back to MOT-1001", "add vehicle: AB12CDE"),
+    ("Going back to Monday's call, please add AB12 CDE", "add vehicle: AB12CDE"),
+    ("Add AB12 CDE, the lease goes back to 1 January", "add vehicle: AB12CDE"),
+    ("Add AB12 CDE. We moved the party back to 1 March.", "add vehicle: AB12CDE"),
+  )
+  expect found(body) == ["MOT-1001 {line}"]
+}
