@@ -214,6 +214,7 @@ None.
   period with a hyphen and no spaces: "10 January-24 January".
 - Backdating is a starting word in any spelling, unless it's turned down ("no need to backdate it").
   It's unclear if it gives no day, or one that would be after the message ("backdate it to Friday").
+  "Back to" a day is backdating, unless it's a new value or something else "goes back to" it.
 - An end date is one after "until", "to", "through", "ends", "expires" or the like, even if it names
   no day ("until renewal"). "Until it's sold" counts only in the request's own sentence, and "until
   further notice" never does. A sentence that gives a removal its details counts as its own.

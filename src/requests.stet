@@ -2,6 +2,7 @@
 // from the sentences around it.
 import unicode
 import ./absences
+import ./backdating
 import ./book { Book, Policy }
 import ./changes { Change }
 import ./clauses { Clause, Clauses }
@@ -208,12 +209,21 @@ fn Sentence.join(
   Sentence { ..plain, wording: whole.wording, terms: plain.terms + asides }
 }
 
+// Returns a sentence's words and its terms.
+fn place(text: Str, book: Book, calendar: Calendar, is_near_driver: Bool) -> (Said, terms.Placed) {
+  var said = names.split(text, book, calendar, is_near_driver)
+  var placed = values.place(said, book, calendar)
+  backdated = backdating.find(said.words, placed)
+  for at in backdated { said.words[at] = "backdated" }
+  if not backdated.is_empty() { placed = values.place(said, book, calendar) }
+  (said, times_of_day.fold(placed))
+}
+
 const max_wording_columns = 400
 
 // Returns none for a disclaimer.
 fn Sentence.read(text: Str, book: Book, calendar: Calendar, is_near_driver: Bool) -> Sentence? {
-  whole = names.split(text, book, calendar, is_near_driver)
-  placed = times_of_day.fold(values.place(whole, book, calendar))
+  (whole, placed) = place(text, book, calendar, is_near_driver)
   said = whole.words[..]
   var margins = copy placed.margins
   if vocabulary.is_small_print(said) and not is_about_a_policy(margins.inside(placed.terms)) {
@@ -305,8 +315,7 @@ fn Sentence.enquiry(text: Str, book: Book, calendar: Calendar) -> Sentence {
 
 // Reads a subject's terms, for what they say of the requests below it.
 pub fn subject_terms(text: Str, book: Book, calendar: Calendar) -> List<Term> {
-  said = names.split(text, book, calendar, is_near_driver: false)
-  placed = times_of_day.fold(values.place(said, book, calendar))
+  (said, placed) = place(text, book, calendar, is_near_driver: false)
   var found = take placed.terms, margins = copy placed.margins
   source = periods.Source { text, said: said.words, starts: placed.starts }
   asking = clauses.split(found, margins).asking

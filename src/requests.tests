@@ -1840,7 +1840,7 @@ test "it isn't where it leads to a value, a policy or a remark's day" {
     ("Add AB12 CDE back to MOT-1001", "add vehicle: AB12CDE"),
     ("Going back to Monday's call, please add AB12 CDE", "add vehicle: AB12CDE"),
     ("Add AB12 CDE, the lease goes back to 1 January", "add vehicle: AB12CDE"),
-    ("Add AB12 CDE. We moved the party back to 1 March.", "add vehicle: AB12CDE"),
+    ("Add AB12 CDE. We pushed the party back to 1 March.", "add vehicle: AB12CDE"),
   )
   expect found(body) == ["MOT-1001 {line}"]
 }
