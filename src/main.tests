@@ -1590,3 +1590,11 @@ test "\"back to\" a day is backdating" with scenarios {
       == ["MOT-1001 add vehicle: AB12CDE", "Effective 2027-01-01, as asked"]
   })
 }
+
+test "copying someone in, or a remark on a change, is shown and isn't listed" with scenarios {
+  with_tool(() => {
+    sentence =
+      each("Please add Jo in cc on MOT-1001.", "Thanks Sam, change looks fine on MOT-1001.")
+    expect entries([sentence]) == ["TO LOOK AT", shown(sentence)]
+  })
+}
