@@ -1844,3 +1844,42 @@ test "it isn't where it leads to a value, a policy or a remark's day" {
   )
   expect found(body) == ["MOT-1001 {line}"]
 }
+
+test "a request to copy someone in is shown, and one that only mentions it is listed" {
+  copied = one_of("in cc | in CC | to cc | on cc | to the cc list | in bcc | in copy")
+  for layout in all_of("""
+    Please add Jo _. | Could you add Jo Roe and Al _ on MOT-1001? | We need my wife added _
+    Please add Jo _ about AB12 CDE | Please add Jo on MOT-1001 _
+    """) {
+    body = layout.replace("_", copied)
+    expect found(body) == ["unread: {body}"]
+  }
+
+  expect found("Please remove Jo from cc.") == ["unread: Please remove Jo from cc."]
+  for layout in all_of("""
+    Add Jo to MOT-1001 and keep Al _ | Add Jo (_) as a driver | Add AB12 CDE, with Jo _
+    Add our 125 cc bike
+    """) {
+    body = layout.replace("_", copied)
+    expect (body, labels_in(body).size) == (body, 1)
+  }
+}
+
+test "a remark on a change is shown, and leaves a request beside it as it is" {
+  noun = one_of("change | increase | swap | change to the address | change on MOT-1001")
+  remark = "{noun} {one_of("looks fine | seems right | is fine | was wrong | has gone through")}"
+  for lead in ["", "Thanks Sam, ", "Great, "] {
+    body = capitalized("{lead}{remark}.")
+    expect found(body) == ["unread: {body}"]
+  }
+
+  expect labels_in("Please add AB12 CDE, {remark}.") == ["add vehicle: AB12CDE"]
+}
+
+test "a command is still one, whatever follows its object" {
+  body = one_of("""
+    Change the name to Good Looks | Change to 4 High St | Change to the address that is on file
+    Please change to Good Looks Ltd | Increase to £2m if that is fine
+    """)
+  expect labels_in(body).size == 1
+}
