@@ -87,6 +87,8 @@ None.
 - Two requests in one sentence need no comma or "and" between them.
 - A request is paperwork if that's what it changes ("raise an invoice for the van") or adds to ("add
   the van to the invoice"). One that also names something insured to change is an endorsement.
+- Copying someone in ("add Jo in cc") is paperwork, unless the request says "driver".
+- "Change looks fine" and "increase to the limit is fine" are statements, and not commands.
 - Paperwork, and any other request that's kept off the list, is shown even if it's quoted or
   forwarded, unless some sender's own words already show it.
 - Small print that names no policy or vehicle is passed over. That's a sentence about a "sender" or

@@ -229,7 +229,7 @@ fn links_cue_to_verb(term: Term) -> Bool {
 
 // "Add the van", or the second verb of "please add the van and remove the car", even with no "and"
 fn bare_command(sentence: [Term], verb_at: Int, previous: Verb?) -> Int? {
-  if word_in(sentence, verb_at + 1) is "of" | "in" { return none }
+  if word_in(sentence, verb_at + 1) is "of" | "in" or is_subject(sentence, verb_at) { return none }
   was_asking = previous.map(verb => verb.cue is not none)
   is_command = match sentence[..verb_at].last_where(
     term => term is not :word("also" | "then" | "just")
@@ -246,6 +246,21 @@ fn bare_command(sentence: [Term], verb_at: Int, previous: Verb?) -> Int? {
   is_refused = word_in(sentence, verb_at - 1) == "," and is_turned_down(sentence, verb_at)
   if is_command and not is_refused { verb_at } else { none }
 }
+
+// Whether the word is a noun that something is said of, as in "change to the address looks fine".
+fn is_subject(sentence: [Term], at: Int) -> Bool {
+  size = if word_in(sentence, at + 1) is "to" | "on" { max_subject_terms } else { 1 }
+  for term in sentence[at + 1..].first_items(size) {
+    :word(word) = term else continue
+    if word is "looks" | "seems" | "sounds" | "is" | "was" | "has" { return true }
+    if vocabulary.opens_remark(word) or word is "as" | "it" | "he" | "she" { break }
+  }
+
+  false
+}
+
+// This is room for "to the postal address looks".
+const max_subject_terms = 5
 
 // "we need the van added", or the second verb of "we need the van added and the car removed"
 fn cue_before_participle(sentence: [Term], verb_at: Int, previous: Verb?) -> Int? {

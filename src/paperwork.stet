@@ -5,6 +5,8 @@ import ./terms { Term, word_in }
 import ./vocabulary { Action }
 
 pub fn is_all_of(clause: Clause) -> Bool {
+  if copies_in(clause) { return true }
+
   // What follows "for" or "by" only says why or how, as in "raise an invoice for the van".
   asked =
     up_to(clause.asked, word => word is "for" | "at" | "by" | "with" | "so" | "because" | "which")
@@ -28,6 +30,24 @@ pub fn is_all_of(clause: Clause) -> Bool {
 
   (names_paperwork(named) and not object.any(is_insured))
     or is_paperwork_target(items[0][object.size..], clause.action)
+}
+
+// "Add Jo in cc", but not "add Jo to the policy and keep Al in cc".
+fn copies_in(clause: Clause) -> Bool {
+  if not clause.asked.any(term => term is :word("cc" | "bcc" | "copy")) { return false }
+  text = clause.wanted()
+  var is_placed = false
+  for at, term in text {
+    word = word_in(text, at)
+    if is_insured(term) or (is_placed and word is "," | "and") { break }
+    is_copy = text[at..] is [:word("in"), :word("copy"), ..]
+      or (vocabulary.is_preposition(word)
+        and text[at + 1..] is [:word("cc" | "bcc"), ..] | [:word("the"), :word("cc" | "bcc"), ..])
+    if is_copy { return not changes.topics_in(text).has(:driver) }
+    if vocabulary.is_preposition(word) { is_placed = true }
+  }
+
+  false
 }
 
 // Whether a footer could ask this, as in "delete all copies" or "add us to your safe senders".
