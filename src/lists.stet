@@ -13,10 +13,16 @@ import ./words
 pub fn split(clause: Clause, names: Set<Text>) -> Clauses {
   if not changes.is_of_vehicles(clause) { return Clauses { asking: [clause] } }
   end = list_end(clause.asked, names)
-  Clauses {
-    asking: by_policy(clause.asked[..end]).map(part => Clause { ..clause, asked: copy part }),
-    has_others: end < clause.asked.size or has_other_item(clause.asked),
+
+  // The verb of "we need A and B added" may come after a part, and is then at its end.
+  var asking = List<Clause>(), start = clause.cue_at
+  for part in by_policy(clause.asked[..end]) {
+    verb_at = clause.verb_at.clamp(start, start + part.size)
+    asking.push(Clause { ..clause, asked: copy part, cue_at: start, verb_at })
+    start += part.size
   }
+
+  Clauses { asking, has_others: end < clause.asked.size or has_other_item(clause.asked) }
 }
 
 // Whether a clause's policies are one list, as they are in "to MOT-1001 and HOM-2002".

@@ -1883,3 +1883,24 @@ test "a command is still one, whatever follows its object" {
     """)
   expect labels_in(body).size == 1
 }
+
+test "a list that's cut before its verb is still read" {
+  body = "We need in cc LM56 NOP to MOT-1001 and XY34 ZZZ stays in cc added"
+  expect found(body).has("unread: {body}")
+}
+
+const list_words = """
+  AB12 CDE | XY34 ZZZ | to MOT-1001 | to HOM-2002 | and | , | ( | ) | Jo Roe | today | from 1 March
+  now | in cc | stays | driver | the van | not | back to | morning | . His name is
+  """
+
+test "any run of vehicles, drivers and days is read, and gives no day that it doesn't name" (
+  picks: List<u8>,
+) {
+  choices = all_of(list_words)
+  run = picks.map(pick => choices[Int(pick) % choices.size]).join(" ")
+  named = [Asked.not_given, :unclear, day_in_2027(1, 7), day_in_2027(3, 1)]
+  for layout in ["Please remove _", "We need _ added. He is Tom."] {
+    expect dates_asked(layout.replace("_", run)).all(asked => named.has(asked))
+  }
+}
