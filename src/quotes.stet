@@ -168,8 +168,7 @@ fn is_quoted(line: Str) -> Bool {
     }
   }
 
-  text = line.char_list()
-  text.find_where(char => not is_indent(char)) is some(at) and text[at] == '>'
+  line.chars.first_where(char => not is_indent(char)) is some('>')
 }
 
 fn is_indent(char: Char) -> Bool {

@@ -67,6 +67,30 @@ for words in 'thanks Sam, ' 'as discussed with Pat and ' 'hope you are well ' 'c
   grep -q '^MOT-000001  add driver: lee wu$' out
 done
 
+# One message has a very long list, many headings or many days.
+for words in '- add Jo Roe\n' 'how much:\n- x\n' 'add Jo now and Al from 1 March, ' \
+  'back to 1 January x ' 'Ford (XY34 ZZZ) today and ' 'Add another driver. Thanks. ' 'To: a\n'; do
+  awk -v words="$words" 'BEGIN {
+    print "From ann@x Mon Jan  4 09:00:00 2027\n\nPlease add AB12 CDE to MOT-000001.\n\nHow much to:"
+    for (i = 0; i < 50000; i++) printf "%s", words
+    print ""
+  }' > mailbox
+
+  timeout 60 "$PROGRAM" book mailbox > out
+  grep -q '^MOT-000001  add vehicle: AB12CDE$' out
+done
+
+# One entry has 30,000 resends, each with another sentence after it.
+awk 'BEGIN {
+  for (i = 0; i < 30000; i++) {
+    print "From ann@x Mon Jan  4 09:00:00 2027\n"
+    printf "Please change the mileage on MOT-000001. We now do %d miles.\n\n", i
+  }
+}' > mailbox
+
+timeout 60 "$PROGRAM" book mailbox > out
+test "$(grep -c 'may be a different change: "We now do' out)" = 29999
+
 # One entry has 30,000 resends, each with another birth date.
 awk 'BEGIN {
   for (i = 0; i < 30000; i++) {
