@@ -31,6 +31,7 @@ table Wish  | sentence: Str                                    | reworded: Str  
   other_van | "Please add the Ford XY34 ZZZ"                   | "Add xy34zzz"                                         | "add vehicle: XY34ZZZ"
   reminder  | "Please add the van"                             | "Could you add our van"                               | "add vehicle"
   removal   | "Please remove AB12 CDE"                         | "We need ab12cde removed"                             | "remove vehicle: AB12CDE"
+  driver    | "Please add Jo Roe (AB12 CDE)"                   | "We need Jo Roe (ab12cde) added"                      | "add: jo roe AB12CDE"
   address   | "Please change our address to 1 High St"         | "Can you update the address to 1 High Street"         | "change address: 1 high street"
   next_door | "Please change our address to 3 High St"         | "Amend the address to 3 High Street"                  | "change address: 3 high street"
   limit     | "Please raise the limit to £2m"                  | "Increase our limit to 2,000,000"                     | "raise limit: 2000000"
@@ -50,6 +51,7 @@ type Start = named | unclear | not_given
 table Timing       | words: Str                      | start: Start | has_end: Bool {
   untimed          | ""                              | :not_given   | false
   from             | " from _ March"                 | :named       | false
+  morning          | " from _ March in the morning"  | :named       | false
   from_to          | " from _ March to 24 March"     | :named       | true
   between          | " between _ March and 24 March" | :named       | true
   no_month         | " from _ to 24 March"           | :unclear     | true

@@ -1549,6 +1549,7 @@ test "nor does one after a pronoun, beside a person or in a list of vehicles" {
     one_of("""
       Please # him ~ MOT-1001 (AB12 CDE) | Please # me (AB12 CDE) | Please # Jo Roe, AB12 CDE
       Please # our son, reg AB12 CDE | Please # Jo Roe using AB12 CDE
+      Please # Jo Roe reg AB12 CDE | Please # Jo Roe Vehicle: AB12 CDE
       Please # Jo Roe - AB12 CDE | Please # Jo Roe [AB12 CDE] | Please # the following. Jo Roe (AB12 CDE).
       Please # Jo Roe, she uses the van AB12 CDE | Please # the van (XY34 ZZZ) and Jo Roe (AB12 CDE)
       Please # Jo Roe (AB12 CDE) and Al Bolt (LM56 NOP)
@@ -1578,6 +1579,7 @@ test "a vehicle is still listed, wherever its registration is" {
 
 test "so is one of an unknown make, if the registration is beside it" {
   body = one_of("""
+    Add Zorblax 500, reg AB12 CDE | Add Ford Transit van, AB12 CDE
     Add Zorblax AB12 CDE | Add our Zorblax, reg AB12 CDE, to MOT-1001
     Add the following to MOT-1001: Zorblax AB12 CDE | Add this van: Zorblax (AB12 CDE)
     Add it to our motor policy MOT-1001 (AB12 CDE) | We bought a Zorblax (AB12 CDE), please add it

@@ -182,7 +182,9 @@ fn is_set_apart(between: [Term]) -> Bool {
 fn may_be_person(thing: [Term], between: [Term]) -> Bool {
   thing.any(term => term is :word(word) and vocabulary.is_person(word))
     or between.any(term => term is :word(word) and says_use(word))
-    or (word_in(between, 0) == "," and not is_determiner(word_in(thing, 0)))
+    or ((word_in(between, 0) == "," or thing.last() is some(:word("reg" | "registration")))
+      and not is_determiner(word_in(thing, 0))
+      and not thing.any(term => term is :number(_)))
 }
 
 fn says_use(word: Str) -> Bool { word is "uses" | "using" | "driving" }
@@ -236,7 +238,11 @@ fn is_one_vehicle(item: [Term]) -> Bool {
   owned = item[item.find_last_where(term => term is :word("'s")) else 0..]
   if owned.last() is some(:word("him" | "her" | "me" | "us")) { return false }
   named = owned.filter(term => changes.names_a_thing(term) and not is_description(term))
-  if named.is_empty() or makes.is_kind(word_in(named, named.size - 1)) { return true }
+  is_described = is_determiner(word_in(owned, 0)) or owned.any(is_description)
+
+  // A form's label may follow a name, as in "Jo Roe Vehicle: AB12 CDE".
+  is_kind = makes.is_kind(word_in(named, named.size - 1)) and (is_described or named.size < 3)
+  if named.is_empty() or is_kind { return true }
 
   // "the van used by Jo", "the van Ford Transit"
   (first, second) = (word_in(named, 0), word_in(named, 1))
@@ -244,7 +250,6 @@ fn is_one_vehicle(item: [Term]) -> Bool {
     return second.ends_with("ed") or second is "driven" | "belonging" or makes.is_make(second)
   }
 
-  is_described = is_determiner(word_in(owned, 0)) or owned.any(is_description)
   makes.is_make(first) and (is_described or makes.is_make(second) or not makes.is_first_name(first))
 }
 
