@@ -57,8 +57,9 @@ None.
   no width, or is inside an HTML blockquote.
 - The forward markers are the "Forwarded message", "Forwarded by", "Original Message" and "Ann
   wrote" banners with their dashes, "Begin forwarded message:", a From/Sent/Subject block in any
-  order, a From/Sent/To block with no other text inside it, and an "On …, Ann wrote:" or a line of just "Ann wrote:" that isn't followed by a quote. A
-  marker that's itself quoted doesn't count, and nor does a sentence that only mentions one.
+  order, a From/Sent/To block with no other text inside it, and an "On …, Ann wrote:" or a line of
+  just "Ann wrote:" that isn't followed by a quote. A marker that's itself quoted doesn't count, and
+  nor does a sentence that only mentions one.
 - An "On …, Ann wrote:" is the mail program's, and isn't read. It's the sender's if it says "please"
   or asks for a change. If it's wrapped, its first line has to begin with a date and be no sentence.
 - Text after a marker on its line counts as below it, and text before it is the sender's own. A
@@ -101,8 +102,8 @@ None.
 - Vehicles that are added or removed are told apart by their British registrations, and each is an
   endorsement. Other changes are the same if their words are, apart from the date, politeness and
   common synonyms. Two drivers in one clause are one endorsement.
-- A registration in brackets, after the policy or in the next sentence is the vehicle that's added or
-  removed only if what's asked for is unnamed, a kind of vehicle, or a common make or model.
+- A registration in brackets, after the policy or in the next sentence is the vehicle that's added
+  or removed only if what's asked for is unnamed, a kind of vehicle, or a common make or model.
   Otherwise it's a detail: `remove: jo roe AB12CDE`. So is one beside a person ("Jo Roe, AB12 CDE").
 - A removal is shown, and not listed, if its only registration, or its list of them, follows "not",
   "leaving" or "the new one is".
@@ -187,7 +188,8 @@ None.
   one, is marked for the handler to check.
 - Where a sentence or a list gives its changes different days, each takes its own. One with none
   shares the next day if an "and" joins them ("A and B today"), and is otherwise unclear. So is one
-  entry whose drivers or values have different days. A single day covers all of a sentence's changes.
+  entry whose drivers or values have different days. A single day covers all of a sentence's
+  changes.
 - "Now" is the message's day, "as asked", only if its sentence or its list has another day.
 - A date with no year is the next such day, unless there was one in the 90 days before the message.
   "Monday" and "next Monday" are both the first Monday after the message.
@@ -222,9 +224,9 @@ None.
   further notice" never does. A sentence that gives a removal its details counts as its own.
 - A removal "today" or "on 10 January" has a starting date, so an end date doesn't make it unclear.
 - A time of day, or how long cover lasts ("for two weeks from Monday"), leaves the date as it is.
-- "Morning", "afternoon", "evening" or "night" after a day is no part of the change, unless it's in a
-  new value or comes before "cover", "only" or a word such as "Lane". "This afternoon" and "tonight"
-  are read as "now" is.
+- "Morning", "afternoon", "evening" or "night" after a day is no part of the change, unless it's in
+  a new value or comes before "cover", "only" or a word such as "Lane". "This afternoon" and
+  "tonight" are read as "now" is.
 
 **The register**
 - A row is for the entry with its Policy and Change, as printed, apart from spaces around them.
