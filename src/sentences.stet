@@ -175,11 +175,13 @@ fn is_greeting(text: Str) -> Bool {
     and text.words().count() <= 3
 }
 
-// Whether a line that begins like a courtesy is part of a name or an address that's begun above it.
+// Whether a line that begins like a courtesy is part of a name, an address or a time begun above
+// it.
 fn goes_on_with_value(text: Str, run: Str) -> Bool {
   said = unfinished_words(run)
   is_name_wanted = said.has("name") and said is [.., "to"] | [.., "to" | "name", ","]
-  is_name_wanted or (not said.is_empty() and courtesies.opens_place_name(text))
+  is_time = not is_capitalized(text) and first_word(text) is "morning" | "afternoon"
+  is_name_wanted or (not said.is_empty() and (is_time or courtesies.opens_place_name(text)))
 }
 
 fn ends_in_request(run: Str) -> Bool {

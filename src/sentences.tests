@@ -41,3 +41,9 @@ test "the name above a quote is no part of the paragraph before it" {
 test "a heading ends the list above it" {
   expect outline("On A-1:\n- add Jo\nOn B-2:\n- add Al") == "On A-1: | add Jo || On B-2: | add Al"
 }
+
+test "a time of day that's wrapped onto a line of its own is no greeting" {
+  time = each("morning", "afternoon")
+  expect outline("We need Jo added tomorrow\n{time}\nand Al too")
+    == "We need Jo added tomorrow {time} and Al too"
+}
