@@ -1,30 +1,13 @@
 // These tests run the real main on a simulated machine.
 import csv
 import server/scenarios { CommandResult, read_file, run_command, write_file }
+import ./main_helpers {
+  add_lee, add_van, checks_on, daily, day_sent, effective, entries, example_mailbox, fields, letter,
+  lines_of, only, outcome, remove_late, report_lines, report_on, same_day, sent_on, shown, unclear,
+  van_in_february, with_tool, without,
+}
 
-const example_book: [u8] = embed "../example/book.csv"
-const example_mailbox: [u8] = embed "../example/requests.mbox"
 const example_report: [u8] = embed "../example/report.txt"
-
-fn with_tool(scene: fn()) {
-  scenarios.run(main, autostart: false, () => {
-    write_file("book", example_book)
-    write_file("mbox", example_mailbox)
-    scene()
-  })
-}
-
-// A message that was sent on this day of January.
-fn letter(day: Int, subject: Str, body: Str) -> Text {
-  "From ann@x Mon Jan  4 09:00:00 2027\nDate: {day} Jan 2027 09:00 +0000\nSubject: {subject}\n\n{body}\n\n"
-}
-
-fn report_on(mailbox: Str, options: Str = "") -> Text {
-  write_file("mbox", mailbox)
-  outcome = run_command("book mbox {options}")
-  expect outcome.exit_code == 0 and outcome.stderr == ""
-  outcome.stdout
-}
 
 test "the example, with either line ending" with scenarios {
   with_tool(() => {
@@ -41,7 +24,7 @@ test "an empty mailbox has an empty report" with scenarios {
 
 test "--month-first changes how a date is read" with scenarios {
   with_tool(() => {
-    mailbox = letter(4, "MOT-1001", "Add Jo from 03/02/2027")
+    mailbox = letter("4 Jan 2027", "Add Jo from 03/02/2027", "MOT-1001")
     expect report_on(mailbox).contains("Effective  2027-02-03, as asked")
     expect report_on(mailbox, "--month-first").contains("Effective  2027-03-02, as asked")
   })
@@ -49,7 +32,8 @@ test "--month-first changes how a date is read" with scenarios {
 
 test "a date that can't be read isn't replaced by the message's" with scenarios {
   with_tool(() => {
-    expect report_on(letter(4, "MOT-1001", "Add Jo from renewal")).contains("Effective  unclear")
+    expect report_on(letter("4 Jan 2027", "Add Jo from renewal", "MOT-1001"))
+      .contains("Effective  unclear")
   })
 }
 
@@ -63,7 +47,8 @@ test "a message with no date at all is reported" with scenarios {
 
 test "a sender can't forge a line or drive the terminal" with scenarios {
   with_tool(() => {
-    expect report_on(letter(4, "=?utf-8?Q?a=0Ab=1B[2J?=", "")).contains("ann@x  a b\u{fffd}[2J\n")
+    expect report_on(letter("4 Jan 2027", "", "=?utf-8?Q?a=0Ab=1B[2J?="))
+      .contains("ann@x  a b\u{fffd}[2J\n")
   })
 }
 
@@ -83,15 +68,6 @@ test "input that can't be read gives no report, and exit code 2" with scenarios 
     expect run_command(arguments)
       == CommandResult { exit_code: 2, stderr: "endorsements: {message}\n" }
   })
-}
-
-// The report's Check lines for messages that were sent a day apart.
-fn checks_on(bodies: [Str]) -> List<Text> {
-  var mailbox = ""
-  for at, body in bodies { mailbox.add(letter(at + 4, "MOT-1001", body)) }
-  report_on(mailbox)
-    .lines()
-    .filter_map(line => line.strip_prefix("  Check").map(rest => "{rest.trim()}"))
 }
 
 test "a repeat that asks for another date is pointed out" with scenarios {
@@ -138,16 +114,6 @@ test "a reply that withdraws a request, or a request with no details, is pointed
   })
 }
 
-// The report on messages that were all sent on Monday 4 January, without its headings.
-fn report_lines(bodies: [Str]) -> List<Text> {
-  report_on(bodies.map(body => letter(4, "Van", body)).join(""))
-    .lines()
-    .filter(line => line.starts_with("  ") or line.starts_with("MOT-"))
-    .map(line => line.words().list().join(" "))
-}
-
-const add_van = "Please add AB12 CDE to MOT-1001."
-
 test "a forward is only reported, wherever its marker's line ends" with scenarios {
   with_tool(() => {
     marker = each(
@@ -189,17 +155,6 @@ test "a sentence that mentions a forwarded message is no marker" with scenarios 
     ]
   })
 }
-
-// What the report says of the date of the one endorsement that this message asks for.
-fn effective(body: Str) -> Text {
-  lines = report_lines([body])
-  expect lines.size == 4 and lines[0].ends_with(" vehicle: AB12CDE")
-  expect lines[2] == "Request \"{body}\""
-  lines[1].trim_prefix("Effective ")
-}
-
-const unclear = "unclear: read the date in the message"
-const day_sent = "2027-01-04, the date of the first message"
 
 test "timing that names no day is unclear, and isn't taken for no date" with scenarios {
   with_tool(() => {
@@ -269,8 +224,8 @@ test "paperwork makes no endorsement, and is shown" with scenarios {
         "Effective {day_sent}",
         "Request \"Please add XY70 ZZZ to MOT-1001 and confirm the premium.\"",
         "First #2 2027-01-04 ann@x Van",
-        "May ask for something that isn't listed: \"{invoice}\"",
-        "May ask for something that isn't listed: \"{footer}\"",
+        shown(invoice),
+        shown(footer),
       ]
   })
 }
@@ -278,10 +233,9 @@ test "paperwork makes no endorsement, and is shown" with scenarios {
 test "quoted paperwork is shown, unless its own message shows it" with scenarios {
   with_tool(() => {
     invoice = "Please raise an invoice."
-    shown = "May ask for something that isn't listed: \"{invoice}\""
     reply = "{add_van}\n> {invoice}"
-    expect report_lines([reply]).last() == shown
-    expect report_lines([invoice, reply]).count(line => line == shown) == 1
+    expect report_lines([reply]).last() == shown(invoice)
+    expect report_lines([invoice, reply]).count(line => line == shown(invoice)) == 1
   })
 }
 
@@ -318,9 +272,9 @@ test "a new length of time is part of the change, and leaves the date as it's as
 test "a new date is part of the change, and isn't when it takes effect" with scenarios {
   with_tool(() => {
     change = "Please change the renewal date on MOT-1001 to"
-    mailbox = letter(4, "Change", "{change} 1 April.")
-      + letter(8, "Change", "{change} 1 May.")
-      + letter(11, "Change", "{change} 1 May.")
+    mailbox = letter("4 Jan 2027", "{change} 1 April.")
+      + letter("8 Jan 2027", "{change} 1 May.")
+      + letter("11 Jan 2027", "{change} 1 May.")
     expect report_on(mailbox) == """
       Read 3 messages: 2 endorsements, 0 to look at.
 
@@ -394,16 +348,6 @@ test "an end date makes a removal's date unclear, and is ignored for an addition
   })
 }
 
-// The report's line for each endorsement, and then its line for each thing to look at.
-fn outcome(bodies: [Str], subject: Str = "Cover") -> List<Text> {
-  (listed, flagged) =
-    report_on(bodies.map(body => letter(4, subject, body)).join("")).cut_text("TO LOOK AT\n")
-  (
-    listed.lines()[1..].filter(line => line.contains("  ") and not line.starts_with(" "))
-      + (flagged else "").lines().filter(line => line.starts_with("  "))
-  ).map(line => line.words().list().join(" "))
-}
-
 test "a removal that's run on to an addition is still a removal" with scenarios {
   with_tool(() => {
     body = each(
@@ -416,8 +360,6 @@ test "a removal that's run on to an addition is still a removal" with scenarios 
   })
 }
 
-const may_ask = "May ask for something that isn't listed:"
-
 test "a vehicle that's only mentioned isn't removed, and one beside it isn't lost" with scenarios {
   with_tool(() => {
     body = each(
@@ -426,7 +368,7 @@ test "a vehicle that's only mentioned isn't removed, and one beside it isn't los
       "Please remove AB12 CDE and JON 1 from MOT-1001.",
       "Please remove Jo Roe and AB12 CDE from MOT-1001.",
     )
-    expect outcome([body]) == ["MOT-1001 remove vehicle: AB12CDE", "{may_ask} \"{body}\""]
+    expect outcome([body]) == ["MOT-1001 remove vehicle: AB12CDE", shown(body)]
     expect outcome(["Please remove all vehicles except AB12 CDE from MOT-1001."])
       == ["MOT-1001 remove: all except AB12CDE"]
     expect outcome(["Please remove AB12 CDE's tow bar from MOT-1001."])
@@ -508,7 +450,7 @@ test "a subject's request is shown if the body asks for something else" with sce
   with_tool(() => {
     subject = "MOT-1001: please add AB12 CDE"
     expect outcome(["Also, please add Jo Roe as a driver."], subject)
-      == ["MOT-1001 add driver: jo roe", "{may_ask} \"{subject}\""]
+      == ["MOT-1001 add driver: jo roe", shown(subject)]
   })
 }
 
@@ -528,7 +470,7 @@ test "a forward is only reported, even if its marker is wrapped, bare or long" w
 test "a refusal makes no endorsement, however far its \"not\" is from the verb" with scenarios {
   with_tool(() => {
     body = "We do not at this stage wish to remove AB12 CDE from MOT-1001."
-    expect outcome([body]) == ["{may_ask} \"{body}\""]
+    expect outcome([body]) == [shown(body)]
   })
 }
 
@@ -547,7 +489,7 @@ test "a holiday isn't the date that's asked for" with scenarios {
       "Request \"{add_van}\"",
       "First #1 2027-01-04 ann@x Van",
       "Check #1 is listed under TO LOOK AT.",
-      "{may_ask} \"{remark}\"",
+      shown(remark),
     ]
   })
 }
@@ -575,7 +517,7 @@ test "a second request with no known verb is shown" with scenarios {
       "We also need the trailer covered.",
       "Jo will be driving it too.",
     )
-    expect outcome(["{add_van} {second}"]) == [van, "{may_ask} \"{second}\""]
+    expect outcome(["{add_van} {second}"]) == [van, shown(second)]
     expect outcome(["{add_van}\n\nKind regards\nAnn Lee\nAcme Deliveries Limited"]) == [van]
   })
 }
@@ -640,22 +582,22 @@ test "a date whose weekday doesn't fit is unclear" with scenarios {
   })
 }
 
-// The endorsements of an HTML message, each with its date and its sentence.
-fn html_report(body: Str) -> List<Text> {
-  report_on(letter(4, "Van\nContent-Type: text/html", body))
-    .lines()
-    .filter(line => line != "" and line != "ENDORSEMENTS" and not line.starts_with("  First"))
-    .map(line => line.words().list().join(" "))
+fn html_letter(body: Str) -> Text {
+  letter("4 Jan 2027", body, "Van", headers: "Content-Type: text/html\n")
 }
 
 test "text that's struck out isn't read" with scenarios {
   with_tool(() => {
     (read, van) = ("Read 1 message: 1 endorsement, 0 to look at.", "MOT-1001 add vehicle: AB12CDE")
     add = "Please add AB12 CDE to MOT-1001 from"
-    expect html_report("<p>{add} <del>1 February</del> 8 February.</p>")
-      == [read, van, "Effective 2027-02-08, as asked", "Request \"{add} 8 February.\""]
-    expect html_report("<p>Please add <s>XY34 ZZZ</s> AB12 CDE to MOT-1001.</p>")
-      == [read, van, "Effective {day_sent}", "Request \"{add_van}\""]
+    expect without(report_on(html_letter("<p>{add} <del>1 February</del> 8 February.</p>")), [
+      :section,
+      :first,
+    ]) == [read, van, "Effective 2027-02-08, as asked", "Request \"{add} 8 February.\""]
+    expect without(
+      report_on(html_letter("<p>Please add <s>XY34 ZZZ</s> AB12 CDE to MOT-1001.</p>")),
+      [:section, :first],
+    ) == [read, van, "Effective {day_sent}", "Request \"{add_van}\""]
   })
 }
 
@@ -665,15 +607,16 @@ test "a table with a paragraph in each cell lists its vehicles" with scenarios {
     rows = "<tr><td><p>Ford Transit</p></td><td><p>AB13 CDE</p></td></tr>"
       + "<tr><td><p>Ford Ranger</p></td><td><p>AB14 CDE</p></td></tr>"
     request = "Request \"{add} Ford Transit AB13 CDE Ford Ranger AB14 CDE\""
-    expect html_report("<p>{add}</p><table>{rows}</table>") == [
-      "Read 1 message: 2 endorsements, 0 to look at.",
-      "MOT-1001 add vehicle: AB13CDE",
-      "Effective 2027-02-01, as asked",
-      request,
-      "MOT-1001 add vehicle: AB14CDE",
-      "Effective 2027-02-01, as asked",
-      request,
-    ]
+    expect without(report_on(html_letter("<p>{add}</p><table>{rows}</table>")), [:section, :first])
+      == [
+        "Read 1 message: 2 endorsements, 0 to look at.",
+        "MOT-1001 add vehicle: AB13CDE",
+        "Effective 2027-02-01, as asked",
+        request,
+        "MOT-1001 add vehicle: AB14CDE",
+        "Effective 2027-02-01, as asked",
+        request,
+      ]
   })
 }
 
@@ -704,8 +647,8 @@ const damaged = "Is damaged, so some of its text may be missing."
 
 test "a mailbox that's cut off has its last message marked" with scenarios {
   with_tool(() => {
-    last = letter(5, "Van", "Please add AB12 CDE to MOT-1001 f").trim_end()
-    report = report_on(letter(4, "Van", "Please add AB11 CDE to MOT-1001.") + last)
+    last = letter("5 Jan 2027", "Please add AB12 CDE to MOT-1001 f", "Van").trim_end()
+    report = report_on(letter("4 Jan 2027", "Please add AB11 CDE to MOT-1001.", "Van") + last)
     expect report.starts_with("Read 2 messages: 2 endorsements, 1 to look at.")
     expect report.ends_with(
       "  Check      #2 is listed under TO LOOK AT.\n\nTO LOOK AT\n\n#2  2027-01-05  ann@x  Van\n  {damaged}\n"
@@ -716,7 +659,7 @@ test "a mailbox that's cut off has its last message marked" with scenarios {
 test "wherever a mailbox is cut within a line, just its last message is marked" with scenarios {
   with_tool(() => {
     line_end = each("\n", "\r\n")
-    whole = letter(4, "Van", add_van).replace("\n", line_end)
+    whole = letter("4 Jan 2027", add_van, "Van").replace("\n", line_end)
     for size in 0..=whole.size {
       mailbox = whole + whole[..size]
       report = report_on(mailbox)
@@ -740,44 +683,30 @@ test "an entry that's like an earlier one is pointed out, and both stay" with sc
       "Please change the limit on LIA-3003 to £5m.",
       "Please increase the limit on LIA-3003 from £5m to £10m.",
     ]
-    mailbox = List.filled_by(bodies.size, at => letter(at + 4, "Change", bodies[at])).join("")
-    expect report_on(mailbox)
-        .lines()
-        .filter(line => not line.starts_with("  ") or line.contains("Check"))
-        .filter(line => line != "")
-      == [
-        "Read 7 messages: 7 endorsements, 0 to look at.",
-        "ENDORSEMENTS",
-        "LIA-3003  raise limit: 2000000 5000000",
-        "LIA-3003  change limit: 5000000",
-        "  Check      May be the same as \"raise limit: 2000000 5000000\".",
-        "LIA-3003  raise limit: 5000000 10000000",
-        "  Check      May be the same as \"change limit: 5000000\".",
-        "MOT-1001  add driver: john smith",
-        "MOT-1001  add: john smith",
-        "  Check      May be the same as \"add driver: john smith\".",
-        "MOT-1001  add driver: jane smith",
-        "MOT-1002  add driver: john smith",
-      ]
+    expect lines_of(report_on(daily(bodies)), [:counts, :section, :title, :check, :message]) == [
+      "Read 7 messages: 7 endorsements, 0 to look at.",
+      "ENDORSEMENTS",
+      "LIA-3003  raise limit: 2000000 5000000",
+      "LIA-3003  change limit: 5000000",
+      "  Check      May be the same as \"raise limit: 2000000 5000000\".",
+      "LIA-3003  raise limit: 5000000 10000000",
+      "  Check      May be the same as \"change limit: 5000000\".",
+      "MOT-1001  add driver: john smith",
+      "MOT-1001  add: john smith",
+      "  Check      May be the same as \"add driver: john smith\".",
+      "MOT-1001  add driver: jane smith",
+      "MOT-1002  add driver: john smith",
+    ]
   })
 }
 
 const head = "Policy,Change,Effective,First,Last,Sender,Request,Decision"
 const with_register = "--register register.csv"
 
-// A message that was sent on this date, as in "4 Jan 2027".
-fn dated(date: Str, body: Str, time: Str = "09:00 +0000") -> Text {
-  "From ann@x Mon Jan  4 09:00:00 2027\nDate: {date} {time}\nSubject: Change\n\n{body}\n\n"
-}
-
-const van_in_february = "Please add AB12 CDE to MOT-1001 from 1 February."
-const add_lee = "Please add Lee Wu as a driver on MOT-1001."
-const remove_late = "Please remove XY70 ZZZ from MOT-1001 at the end of the month."
-
-const january = dated("4 Jan 2027", van_in_february)
-  + dated("5 Jan 2027", add_lee)
-  + dated("6 Jan 2027", remove_late)
-  + dated("8 Jan 2027", add_lee)
+const january = letter("4 Jan 2027", van_in_february)
+  + letter("5 Jan 2027", add_lee)
+  + letter("6 Jan 2027", remove_late)
+  + letter("8 Jan 2027", add_lee)
 
 fn saved_rows() -> List<Text> {
   csv.rows(read_file("register.csv") else "", ',')[1..].map(cells => cells.join(","))
@@ -785,7 +714,7 @@ fn saved_rows() -> List<Text> {
 
 test "a register is made, with a row for each entry in the report's order" with scenarios {
   with_tool(() => {
-    _ = report_on(january + dated("20 Jan 2027", "Any news?\n> {add_lee}"), with_register)
+    _ = report_on(january + letter("20 Jan 2027", "Any news?\n> {add_lee}"), with_register)
     expect saved_rows() == [
       "MOT-1001,add vehicle: AB12CDE,2027-02-01,2027-01-04,2027-01-04,ann@x,{van_in_february},",
       "MOT-1001,add driver: lee wu,2027-01-05,2027-01-05,2027-01-08,ann@x,{add_lee},",
@@ -797,8 +726,8 @@ test "a register is made, with a row for each entry in the report's order" with 
 test "First and Last are the earliest and latest days, whichever message came first"
     with scenarios {
   with_tool(() => {
-    mailbox =
-      dated("5 Jan 2027", add_lee, "01:00 +1000") + dated("4 Jan 2027", add_lee, "20:00 +0000")
+    mailbox = letter("5 Jan 2027", add_lee, time: "01:00 +1000")
+      + letter("4 Jan 2027", add_lee, time: "20:00 +0000")
     _ = report_on(mailbox, with_register)
     expect saved_rows()
       == ["MOT-1001,add driver: lee wu,2027-01-05,2027-01-04,2027-01-05,ann@x,{add_lee},"]
@@ -851,7 +780,7 @@ test "next month's chasers keep the dates that were first asked for" with scenar
     (van, removal) =
       ("Please add AB12 CDE to MOT-1001 from 8 February.", "Please remove XY70 ZZZ from MOT-1001.")
     february =
-      dated("2 Feb 2027", add_lee) + dated("3 Feb 2027", van) + dated("4 Feb 2027", removal)
+      letter("2 Feb 2027", add_lee) + letter("3 Feb 2027", van) + letter("4 Feb 2027", removal)
     expect report_on(february, with_register) == """
       Read 3 messages: 3 endorsements, 0 settled, 0 to look at.
 
@@ -885,14 +814,11 @@ test "next month's chasers keep the dates that were first asked for" with scenar
 // What's said of the van's date, if its row has these Effective, First and Last cells.
 fn date_lines(cells: Str, mailbox: Str, options: Str = "") -> List<Text> {
   write_file("register.csv", "{head}\nMOT-1001,add vehicle: AB12CDE,{cells},ann@x,Add it,\n")
-  report_on(mailbox, "{with_register} {options}")
-    .lines()
-    .filter(line => line.starts_with("  Effective") or line.starts_with("  Check"))
-    .map(line => "{line[13..]}")
+  fields(report_on(mailbox, "{with_register} {options}"), [:effective, :check])
 }
 
-const van_twice = dated("4 Jan 2027", van_in_february)
-  + dated("6 Jan 2027", van_in_february.replace("1 Feb", "8 Feb"))
+const van_twice = letter("4 Jan 2027", van_in_february)
+  + letter("6 Jan 2027", van_in_february.replace("1 Feb", "8 Feb"))
 
 test "a corrected date is the one that resends are checked against" with scenarios {
   with_tool(() => {
@@ -936,8 +862,8 @@ test "an entry that a decision covers is settled, whatever quotes it later" with
     )
     before = read_file("register.csv")
     mailbox = january
-      + dated("20 Jan 2027", "Any news?\n\n> {van_in_february}")
-      + dated("21 Jan 2027", "Happy new year to you all.")
+      + letter("20 Jan 2027", "Any news?\n\n> {van_in_february}")
+      + letter("21 Jan 2027", "Happy new year to you all.")
     expect report_on(mailbox, with_register) == """
       Read 6 messages: 1 endorsement, 2 settled, 1 to look at.
 
@@ -974,13 +900,10 @@ test "an entry that a decision covers is settled, whatever quotes it later" with
   })
 }
 
-// The report with a register of these rows, less its blank lines and those for messages.
-fn outline(rows: [Text], mailbox: Str) -> List<Text> {
+// The report with a register of these rows, less what it says of each entry's messages.
+fn with_rows(rows: [Text], mailbox: Str) -> List<Text> {
   write_file("register.csv", "{head}\n{rows.join("\n")}\n")
-  report_on(mailbox, with_register)
-    .lines()
-    .filter(line => line.words().first() is not (none | some("Request" | "First" | "Resent")))
-    .map(line => line.words().list().join(" "))
+  without(report_on(mailbox, with_register), [:request, :first, :resent])
 }
 
 test "a request on either side of a decision's days keeps its entry open" with scenarios {
@@ -989,12 +912,12 @@ test "a request on either side of a decision's days keeps its entry open" with s
       "MOT-1001,add vehicle: AB12CDE,2027-01-08,2027-01-08,2027-01-08,ann@x,{add_van},done",
       "MOT-1001,add driver: lee wu,2027-01-05,2027-01-05,2027-01-08,ann@x,{add_lee},withdrawn",
     ]
-    mailbox = dated("4 Jan 2027", add_van)
-      + dated("5 Jan 2027", add_lee)
-      + dated("8 Jan 2027", add_van)
-      + dated("8 Jan 2027", add_lee)
-      + dated("9 Jan 2027", add_lee)
-    expect outline(rows, mailbox) == [
+    mailbox = letter("4 Jan 2027", add_van)
+      + letter("5 Jan 2027", add_lee)
+      + letter("8 Jan 2027", add_van)
+      + letter("8 Jan 2027", add_lee)
+      + letter("9 Jan 2027", add_lee)
+    expect with_rows(rows, mailbox) == [
       "Read 5 messages: 2 endorsements, 0 settled, 0 to look at.",
       "ENDORSEMENTS",
       "MOT-1001 add vehicle: AB12CDE",
@@ -1012,7 +935,7 @@ test "a settled entry keeps its Check lines" with scenarios {
   with_tool(() => {
     row =
       "MOT-1001,add vehicle: AB12CDE,2027-02-08,2027-01-04,2027-01-07,ann@x,{van_in_february},done"
-    expect outline([row], van_twice + dated("7 Jan 2027", van_in_february)) == [
+    expect with_rows([row], van_twice + letter("7 Jan 2027", van_in_february)) == [
       "Read 3 messages: 0 endorsements, 1 settled, 0 to look at.",
       "SETTLED",
       "MOT-1001 add vehicle: AB12CDE",
@@ -1029,10 +952,10 @@ test "an entry may be the same as an unmatched row, or an earlier entry" with sc
       "HOM-2002,change address: 12 high street leeds LS14AB,2026-12-10,2026-12-10,2026-12-10,ann@x,Moved,done",
       "MOT-1001,add: john smith,2027-01-06,2027-01-06,2027-01-06,ann@x,Add John Smith,duplicate",
     ]
-    mailbox = dated("4 Jan 2027", "Please change the address on HOM-2002 to 12 High St, LS1 4AB.")
-      + dated("5 Jan 2027", "Please add John Smith as a driver on MOT-1001.")
-      + dated("6 Jan 2027", "Can you add John Smith to MOT-1001 please?")
-    expect outline(rows, mailbox) == [
+    mailbox = letter("4 Jan 2027", "Please change the address on HOM-2002 to 12 High St, LS1 4AB.")
+      + letter("5 Jan 2027", "Please add John Smith as a driver on MOT-1001.")
+      + letter("6 Jan 2027", "Can you add John Smith to MOT-1001 please?")
+    expect with_rows(rows, mailbox) == [
       "Read 3 messages: 2 endorsements, 1 settled, 0 to look at.",
       "ENDORSEMENTS",
       "HOM-2002 change address: 12 high street LS14AB",
@@ -1052,9 +975,9 @@ test "an entry may be the same as an unmatched row, or an earlier entry" with sc
 test "a decision on pounds doesn't settle dollars" with scenarios {
   with_tool(() => {
     row = "MOT-1001,change excess: 500,2027-01-04,2027-01-04,2027-01-04,ann@x,Change it,done"
-    mailbox = dated("4 Jan 2027", "Change the excess on MOT-1001 to $500.")
-      + dated("4 Jan 2027", "Change the excess on MOT-1001 to £500.")
-    expect outline([row], mailbox)[..3] == [
+    mailbox = letter("4 Jan 2027", "Change the excess on MOT-1001 to $500.")
+      + letter("4 Jan 2027", "Change the excess on MOT-1001 to £500.")
+    expect with_rows([row], mailbox)[..3] == [
       "Read 2 messages: 1 endorsement, 1 settled, 0 to look at.",
       "ENDORSEMENTS",
       "MOT-1001 change excess (in $): 500",
@@ -1062,31 +985,22 @@ test "a decision on pounds doesn't settle dollars" with scenarios {
   })
 }
 
-// The report on messages that were sent on each day from 4 January, less its blank lines and those
-// for messages.
-fn daily(bodies: [Str]) -> List<Text> {
-  mailbox = List.filled_by(bodies.size, at => dated("{at + 4} Jan 2027", bodies[at])).join("")
-  report_on(mailbox)
-    .lines()
-    .filter(line => line.words().first() is not (none | some("ENDORSEMENTS" | "First" | "Resent")))
-    .map(line => line.words().list().join(" "))
-}
-
 const thanks_sam = "Thanks Sam, please add Lee Wu as a driver on MOT-1001."
 
 test "a chaser that begins with a courtesy is a resend" with scenarios {
   with_tool(() => {
-    expect daily([
+    mailbox = daily([
       thanks_sam,
       "Sorry to chase, but please add Lee Wu as a driver on MOT-1001.",
       "Further to my earlier email, could you add Lee Wu as a driver on MOT-1001?",
     ])
-      == [
-        "Read 3 messages: 1 endorsement, 0 to look at.",
-        "MOT-1001 add driver: lee wu",
-        "Effective {day_sent}",
-        "Request \"{thanks_sam}\"",
-      ]
+    expect without(report_on(mailbox), [:first, :resent]) == [
+      "Read 3 messages: 1 endorsement, 0 to look at.",
+      "ENDORSEMENTS",
+      "MOT-1001 add driver: lee wu",
+      "Effective {day_sent}",
+      "Request \"{thanks_sam}\"",
+    ]
   })
 }
 
@@ -1103,7 +1017,7 @@ test "a row with a courtesy in its change stays as it is, and is unmatched" with
   with_tool(() => {
     days = "2027-01-04,2027-01-04,2027-01-04"
     row = "MOT-1001,add driver: sam lee wu,{days},ann@x,\"{thanks_sam}\",done"
-    expect outline([row], dated("4 Jan 2027", thanks_sam)) == [
+    expect with_rows([row], letter("4 Jan 2027", thanks_sam)) == [
       "Read 1 message: 1 endorsement, 0 settled, 0 to look at.",
       "ENDORSEMENTS",
       "MOT-1001 add driver: lee wu",
@@ -1135,17 +1049,18 @@ test "a name or an address keeps a word that looks like a courtesy" with scenari
 test "a chaser that ends with a courtesy is a resend" with scenarios {
   with_tool(() => {
     first = "Please add Lee Wu as a driver on MOT-1001 from 1 February, many thanks."
-    expect daily([
+    mailbox = daily([
       first,
       "Please add Lee Wu as a driver on MOT-1001 from 1 February and send me the certificate.",
       "Please add Lee Wu as a driver on MOT-1001 when you get a chance, cheers Ann.",
     ])
-      == [
-        "Read 3 messages: 1 endorsement, 0 to look at.",
-        "MOT-1001 add driver: lee wu",
-        "Effective 2027-02-01, as asked",
-        "Request \"{first}\"",
-      ]
+    expect without(report_on(mailbox), [:first, :resent]) == [
+      "Read 3 messages: 1 endorsement, 0 to look at.",
+      "ENDORSEMENTS",
+      "MOT-1001 add driver: lee wu",
+      "Effective 2027-02-01, as asked",
+      "Request \"{first}\"",
+    ]
   })
 }
 
@@ -1156,8 +1071,10 @@ test "courtesies at both ends are no part of a limit or an address" with scenari
       "Hey Sam can you raise the limit on LIA-3003 to 5m from 8 March and let me know the cost?"
     address = "Afternoon Sam, please change the address on HOM-2002 to 12 High Street, Leeds, "
       + "as discussed with Pat."
-    expect daily([limit, chaser, address]) == [
+    mailbox = daily([limit, chaser, address])
+    expect without(report_on(mailbox), [:first, :resent]) == [
       "Read 3 messages: 2 endorsements, 0 to look at.",
+      "ENDORSEMENTS",
       "HOM-2002 change address: 12 high street leeds",
       "Effective 2027-01-06, the date of the first message",
       "Request \"{address}\"",
@@ -1210,11 +1127,11 @@ const van_on_the_10th = "Please add AB12 CDE to MOT-1001 from 10 February."
 test "old entries are left out, and a new one may still be the same as one of them" with scenarios {
   with_tool(() => {
     moving = "Please change the address on HOM-2002 to 4 Elm Road, York"
-    mailbox = dated("4 Jan 2027", van_on_the_10th)
-      + dated("8 Jan 2027", van_on_the_10th)
-      + dated("12 Jan 2027", "{moving}.")
-      + dated("3 Feb 2027", add_lee)
-      + dated("5 Feb 2027", "{moving}, YO1 7HH.")
+    mailbox = letter("4 Jan 2027", van_on_the_10th)
+      + letter("8 Jan 2027", van_on_the_10th)
+      + letter("12 Jan 2027", "{moving}.")
+      + letter("3 Feb 2027", add_lee)
+      + letter("5 Feb 2027", "{moving}, YO1 7HH.")
     expect report_on(mailbox, since_february) == """
       Read 5 messages: 2 endorsements, 0 to look at, 3 old.
 
@@ -1237,8 +1154,8 @@ test "old entries are left out, and a new one may still be the same as one of th
 
 test "a message is old by its sender's own date, however other dates are read" with scenarios {
   with_tool(() => {
-    mailbox = dated("31 Jan 2027", van_on_the_10th, "23:00 -0800")
-      + dated("1 Feb 2027", add_lee, "00:00 +1000")
+    mailbox = letter("31 Jan 2027", van_on_the_10th, time: "23:00 -0800")
+      + letter("1 Feb 2027", add_lee, time: "00:00 +1000")
     expect report_on(mailbox, each("", "--month-first ") + since_february) == """
       Read 2 messages: 1 endorsement, 0 to look at, 1 old.
 
@@ -1255,8 +1172,8 @@ test "a message is old by its sender's own date, however other dates are read" w
 
 test "an old message is only counted, and one with no date is never old" with scenarios {
   with_tool(() => {
-    mailbox = dated("5 Jan 2027", "Are you free for lunch?")
-      + dated("2 Feb 2027", "Are you free for lunch?")
+    mailbox = letter("5 Jan 2027", "Are you free for lunch?")
+      + letter("2 Feb 2027", "Are you free for lunch?")
       + "From ann@x\nSubject: Van\n\n{van_on_the_10th}\n\n"
     expect report_on(mailbox, since_february) == """
       Read 3 messages: 0 endorsements, 2 to look at, 1 old.
@@ -1276,7 +1193,7 @@ test "an old message is only counted, and one with no date is never old" with sc
 test "the old messages are counted even if there are none" with scenarios {
   with_tool(() => {
     mailbox =
-      dated("6 Jan 2027", "Please add AB12 CDE to MOT-1001 as discussed with Sam yesterday.")
+      letter("6 Jan 2027", "Please add AB12 CDE to MOT-1001 as discussed with Sam yesterday.")
     report = report_on(mailbox, "--since 2027-01-01")
     expect report.lines()[0] == "Read 1 message: 1 endorsement, 0 to look at, 0 old."
     expect report.lines()[1..] == report_on(mailbox).lines()[1..]
@@ -1287,10 +1204,10 @@ test "an old entry isn't printed, settled or not, but has its row for a later ch
     with scenarios {
   with_tool(() => {
     write_file("register.csv", "{head}\n{lee_row}done\n")
-    mailbox = dated("4 Jan 2027", van_on_the_10th) + dated("5 Jan 2027", add_lee)
+    mailbox = letter("4 Jan 2027", van_on_the_10th) + letter("5 Jan 2027", add_lee)
     expect report_on(mailbox, "{with_register} {since_february}")
       == "Read 2 messages: 0 endorsements, 0 settled, 0 to look at, 2 old.\n"
-    expect report_on(dated("2 Mar 2027", add_van), with_register) == """
+    expect report_on(letter("2 Mar 2027", add_van), with_register) == """
       Read 1 message: 1 endorsement, 0 settled, 0 to look at.
 
       ENDORSEMENTS
@@ -1321,8 +1238,8 @@ test "--since takes only a real day, year first, or there's no report or registe
       "yesterday",
       "",
     )
-    outcome = run_command("book mbox {with_register} {each("", "--month-first ")}--since {date}")
-    expect outcome.exit_code == 2 and outcome.stdout == "" and outcome.stderr.contains("--since")
+    run = run_command("book mbox {with_register} {each("", "--month-first ")}--since {date}")
+    expect run.exit_code == 2 and run.stdout == "" and run.stderr.contains("--since")
     expect read_file("register.csv") is none
   })
 }
@@ -1330,9 +1247,9 @@ test "--since takes only a real day, year first, or there's no report or registe
 test "a new resend or quote keeps an old entry whole, with its date" with scenarios {
   with_tool(() => {
     (body, label) = each((add_lee, "Resent"), ("Any news?\n> {add_lee}", "Quoted"))
-    mailbox = dated("5 Jan 2027", add_lee)
-      + dated("6 Jan 2027", "Add Lee Wu as a driver on MOT-1001 from 1 March.")
-      + dated("3 Feb 2027", body)
+    mailbox = letter("5 Jan 2027", add_lee)
+      + letter("6 Jan 2027", "Add Lee Wu as a driver on MOT-1001 from 1 March.")
+      + letter("3 Feb 2027", body)
     expect report_on(mailbox, since_february) == """
       Read 3 messages: 1 endorsement, 0 to look at, 2 old.
 
@@ -1352,39 +1269,35 @@ test "a new resend or quote keeps an old entry whole, with its date" with scenar
 
 test "so does a first message that's only new in its own zone" with scenarios {
   with_tool(() => {
-    mailbox =
-      dated("1 Feb 2027", add_lee, "00:00 +1000") + dated("31 Jan 2027", add_lee, "23:00 -0800")
+    mailbox = letter("1 Feb 2027", add_lee, time: "00:00 +1000")
+      + letter("31 Jan 2027", add_lee, time: "23:00 -0800")
     expect report_on(mailbox, since_february).lines()[1..] == report_on(mailbox).lines()[1..]
   })
-}
-
-// The Check lines of the report since February.
-fn recent_checks(mailbox: Str) -> List<Text> {
-  report_on(mailbox, since_february)
-    .lines()
-    .filter_map(line => line.strip_prefix("  Check").map(rest => "{rest.trim()}"))
 }
 
 test "no Check line points to an old message under TO LOOK AT" with scenarios {
   with_tool(() => {
     withdrawal = "Please ignore this.\n> {add_lee}"
-    mailbox = dated("5 Jan 2027", add_lee)
-      + dated("6 Jan 2027", withdrawal)
-      + dated("3 Feb 2027", withdrawal)
-    expect recent_checks(mailbox) == ["#3 is listed under TO LOOK AT."]
+    mailbox = letter("5 Jan 2027", add_lee)
+      + letter("6 Jan 2027", withdrawal)
+      + letter("3 Feb 2027", withdrawal)
+    expect fields(report_on(mailbox, since_february), [:check])
+      == ["#3 is listed under TO LOOK AT."]
   })
 }
 
 test "a new resend is still checked against old mail" with scenarios {
   with_tool(() => {
-    undone = dated("4 Jan 2027", add_van)
-      + dated("5 Jan 2027", "Please remove AB12 CDE from MOT-1001.")
-      + dated("3 Feb 2027", add_van)
-    expect recent_checks(undone) == ["#3 may be a new request, as it follows the change in #2."]
+    undone = letter("4 Jan 2027", add_van)
+      + letter("5 Jan 2027", "Please remove AB12 CDE from MOT-1001.")
+      + letter("3 Feb 2027", add_van)
+    expect fields(report_on(undone, since_february), [:check])
+      == ["#3 may be a new request, as it follows the change in #2."]
 
     (older, younger) =
       ("Add Jo, born 1/2/1960, to MOT-1001.", "Add Jo, born 1/2/1995, to MOT-1001.")
-    expect recent_checks(dated("4 Jan 2027", older) + dated("3 Feb 2027", younger))
+    mailbox = letter("4 Jan 2027", older) + letter("3 Feb 2027", younger)
+    expect fields(report_on(mailbox, since_february), [:check])
       == ["#2 may be a different change: \"{younger}\""]
   })
 }
@@ -1394,7 +1307,7 @@ test "--since never changes what's written to the register" (picks: List<(u8, u8
   with_tool(() => {
     bodies: List<Text> = [add_lee, van_in_february, remove_late, "> {add_lee}", "Lunch?"]
     mailbox = picks.first_items(8)
-      .map(((sent, body)) => dated("{sent % 8 + 1} Jan 2027", bodies[Int(body) % bodies.size]))
+      .map(((sent, body)) => letter("{sent % 8 + 1} Jan 2027", bodies[Int(body) % bodies.size]))
       .join("")
     before = each("", "{head}\n{lee_row}\n", "{head}\n{lee_row}done\n")
     var saved = List<Text?>()
@@ -1407,16 +1320,6 @@ test "--since never changes what's written to the register" (picks: List<(u8, u8
     expect saved[0] == saved[1]
   })
 }
-
-// The report on messages that were sent a day apart, without the lines that name a message.
-fn entries(bodies: [Str]) -> List<Text> {
-  write_file("book", "MOT-1001\nMOT-1002\nHOM-2002")
-  daily(bodies)[1..].filter(line => not line.starts_with("#") and not line.starts_with("Request "))
-}
-
-fn sent_on(day: Int) -> Text { "Effective 2027-01-0{day}, the date of the first message" }
-
-fn shown(sentence: Str) -> Text { "May ask for something that isn't listed: \"{sentence}\"" }
 
 test "a registration after the policy is only a vehicle's if one is asked for" with scenarios {
   with_tool(() => {
@@ -1488,7 +1391,7 @@ test "a name or a value in the next sentence is part of the change" with scenari
         sent_on(5),
         "Check May be the same as \"add driver: another name tom roe\".",
       ]
-    expect daily([tom]).has("Request \"{tom}\"")
+    expect fields(report_on(daily([tom])), [:request]) == ["\"{tom}\""]
   })
 }
 
@@ -1575,12 +1478,12 @@ test "a request below a header with no Subject, or after a hidden quote mark, is
 
 test "a time of day is no part of a name" with scenarios {
   with_tool(() => {
-    (time, effective) = each(
+    (time, expected) = each(
       ("tomorrow morning", "Effective 2027-01-05, as asked"),
       ("this afternoon", "Effective {day_sent}"),
     )
     expect entries(["Please add Lee Wu as a driver on MOT-1001 {time}."])
-      == ["MOT-1001 add driver: lee wu", effective]
+      == ["MOT-1001 add driver: lee wu", expected]
   })
 }
 
