@@ -129,3 +129,8 @@ pub const add_van = "Please add AB12 CDE to MOT-1001."
 pub const van_in_february = "Please add AB12 CDE to MOT-1001 from 1 February."
 pub const add_lee = "Please add Lee Wu as a driver on MOT-1001."
 pub const remove_late = "Please remove XY70 ZZZ from MOT-1001 at the end of the month."
+
+pub const head = "Policy,Change,Effective,First,Last,Sender,Request,Decision"
+pub const with_register = "--register register.csv"
+pub const lee_row = "MOT-1001,add driver: lee wu,2027-01-05,2027-01-05,2027-01-05,ann@x,{add_lee},"
+pub const thanks_sam = "Thanks Sam, please add Lee Wu as a driver on MOT-1001."
