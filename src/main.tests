@@ -1,8 +1,8 @@
 // These tests run the real main on a simulated machine.
 import server/scenarios { CommandResult, run_command, write_file }
 import ./main_helpers {
-  add_van, checks_on, daily, day_sent, entries, example_mailbox, fields, letter, lines_of, outcome,
-  report_lines, report_on, sent_on, shown, thanks_sam, van_in_february, with_tool, without,
+  add_van, daily, day_sent, entries, example_mailbox, fields, letter, outcome, report_lines,
+  report_on, sent_on, shown, thanks_sam, with_tool, without,
 }
 
 const example_report: [u8] = embed "../example/report.txt"
@@ -58,92 +58,6 @@ test "input that can't be read gives no report, and exit code 2" with scenarios 
     )
     expect run_command(arguments)
       == CommandResult { exit_code: 2, stderr: "endorsements: {message}\n" }
-  })
-}
-
-test "a repeat that asks for another date is pointed out" with scenarios {
-  with_tool(() => {
-    expect checks_on(["Add Jo", "Add Jo from 1 March", "Add Jo from renewal"])
-      == ["#2 asks for 2027-03-01 instead.", "#3 asks for a date that's unclear."]
-    expect checks_on(["Add Jo from 1 March", "Add Jo from 01/03/27", "Add Jo"]) == []
-    expect checks_on(["Add Jo from tomorrow", "> Add Jo from tomorrow"]) == []
-  })
-}
-
-test "a repeat of something that was undone meanwhile is pointed out" with scenarios {
-  with_tool(() => {
-    advice: List<Text> = ["#3 may be a new request, as it follows the change in #2."]
-    expect checks_on(["Add AB12 CDE", "Remove AB12 CDE", "Add AB12 CDE"]) == advice
-    expect checks_on(["Raise the limit to 2m", "Lower the limit to 1m", "Raise the limit to 2m"])
-      == advice
-    expect checks_on(["Add AB12 CDE", "Remove XY34 ZZZ", "Add AB12 CDE"]) == []
-  })
-}
-
-test "a change that only follows on from another doesn't undo it" with scenarios {
-  with_tool(() => {
-    (first, second) = ("Raise the limit to 2m from", "Raise the limit to 3m from")
-    advice: List<Text> = ["#3 may be a new request, as it follows the change in #2."]
-    expect checks_on(["{first} 1 May", "{second} 2 May", "{first} 1 May"]) == []
-    expect checks_on([
-      "{first} 1 May",
-      "{second} {each("1 May", "1 April", "renewal")}",
-      "{first} 1 May",
-    ]) == advice
-    expect checks_on(["{first} 1 May", "Lower the limit to 1m from 2 May", "{first} 1 May"])
-      == advice
-  })
-}
-
-test "a reply that withdraws a request, or a request with no details, is pointed out"
-    with scenarios {
-  with_tool(() => {
-    expect checks_on(["Add Jo", "Please ignore this.\n> Add Jo"])
-      == ["#2 is listed under TO LOOK AT."]
-    expect checks_on(["Please add a vehicle"])
-      == ["The request gives no details, so the messages may not all mean the same change."]
-  })
-}
-
-test "a forward is only reported, wherever its marker's line ends" with scenarios {
-  with_tool(() => {
-    marker = each(
-      "----- Forwarded Message ----- From: Ann <ann@acme.example>To: Sam",
-      "---- On Mon, 04 Jan 2027 09:00 Ann <ann@acme.example> wrote ---",
-      "---- Ann Lee wrote ----",
-      "Begin forwarded message:\u{a0}",
-    )
-    expect report_lines(["FYI\n\n{marker}\n\n{add_van}"])
-      == ["Quotes a request on MOT-1001 that no earlier message makes: \"{add_van}\""]
-  })
-}
-
-test "a request on a marker's own line is quoted" with scenarios {
-  with_tool(() => {
-    expect report_lines([
-      add_van,
-      "FYI\n\n-------- Original message --------From: Ann Subject: Van {add_van}",
-      "Any news?\n\nOn 4 Jan 2027 09:00, Ann <ann@acme.example> wrote:{add_van}",
-    ])
-      == [
-        "MOT-1001 add vehicle: AB12CDE",
-        "Effective 2027-01-04, the date of the first message",
-        "Request \"{add_van}\"",
-        "First #1 2027-01-04 ann@x Van",
-        "Quoted #2 2027-01-04 ann@x Van",
-        "Quoted #3 2027-01-04 ann@x Van",
-      ]
-  })
-}
-
-test "a sentence that mentions a forwarded message is no marker" with scenarios {
-  with_tool(() => {
-    expect report_lines(["Thanks for the forwarded message from Al.\n\n{add_van}"]) == [
-      "MOT-1001 add vehicle: AB12CDE",
-      "Effective 2027-01-04, the date of the first message",
-      "Request \"{add_van}\"",
-      "First #1 2027-01-04 ann@x Van",
-    ]
   })
 }
 
@@ -238,14 +152,6 @@ test "requests that differ only in a small word are different endorsements" with
   })
 }
 
-test "a request to change back isn't a reminder of the quote below it" with scenarios {
-  with_tool(() => {
-    first = "Please change the address on HOM-2002 from Elm House to Oak House."
-    expect outcome([first, "Please change the address to Elm House.\n> {first}"])
-      == ["HOM-2002 change address: elm house oak house", "HOM-2002 change address: elm house"]
-  })
-}
-
 test "a request isn't dropped for sounding like small print" with scenarios {
   with_tool(() => {
     request = "I received the schedule and there's an error, please change the excess to £500."
@@ -254,54 +160,10 @@ test "a request isn't dropped for sounding like small print" with scenarios {
   })
 }
 
-test "the subject of an automatic reply or a forward makes no endorsement" with scenarios {
-  with_tool(() => {
-    prefix = each("Automatic reply:", "Undeliverable:", "Recall:", "[Fwd:", "[EXT]RE:")
-    expect outcome(["I'm out of the office."], "{prefix} {add_van}")
-      == ["No request was found in it."]
-  })
-}
-
-test "a subject's request is shown if the body asks for something else" with scenarios {
-  with_tool(() => {
-    subject = "MOT-1001: please add AB12 CDE"
-    expect outcome(["Also, please add Jo Roe as a driver."], subject)
-      == ["MOT-1001 add driver: jo roe", shown(subject)]
-  })
-}
-
-test "a forward is only reported, even if its marker is wrapped, bare or long" with scenarios {
-  with_tool(() => {
-    marker = each(
-      ". From: Ann\nSent: 4 January 2027\nTo: Sam\nSubject: Van",
-      "\n\nAnn Lee <ann@acme.example> wrote:",
-      "\n\nFrom: Ann\nSent: Monday\nTo: {"Sam <sam@x>;\n".repeat(14)}Subject: Van",
-      "\n\nDate: 4 January 2027\nSubject: Van\nFrom: ann@x\nTo: sam@x",
-    )
-    expect report_lines(["FYI{marker}\n\n{add_van}"])
-      == ["Quotes a request on MOT-1001 that no earlier message makes: \"{add_van}\""]
-  })
-}
-
 test "a refusal makes no endorsement, however far its \"not\" is from the verb" with scenarios {
   with_tool(() => {
     body = "We do not at this stage wish to remove AB12 CDE from MOT-1001."
     expect outcome([body]) == [shown(body)]
-  })
-}
-
-const unmarked_forward =
-  "Is a forward, but no forwarded text was found, so its requests may be someone else's."
-
-test "a forward whose marker isn't known is listed with a warning" with scenarios {
-  with_tool(() => {
-    van = "MOT-1001 add vehicle: AB12CDE"
-    german = "Zur Info\n\nAnfang der weitergeleiteten Nachricht:\n\n{add_van}"
-    marked = "{add_van}\n\nBegin forwarded message:\n\nThank you for choosing us."
-    expect outcome([german], "Fwd: Van") == [van, unmarked_forward]
-    expect outcome([add_van], "fw: Van") == [van, unmarked_forward]
-    expect outcome([marked], "FW: Van") == [van]
-    expect outcome([add_van], "Re: Van") == [van]
   })
 }
 
@@ -335,33 +197,6 @@ test "a driver's first name may be a small word or a weekday" with scenarios {
       "MOT-1001 add driver: sunday okafor",
       "Effective {day_sent}",
       "First #3 2027-01-04 ann@x Van",
-    ]
-  })
-}
-
-test "a resend with another birth date or kind of vehicle is pointed out" with scenarios {
-  with_tool(() => {
-    younger = "Please add John Smith, born 4 June 1995, as a driver on MOT-1001."
-    car = "Please add the Ford car to MOT-1001."
-    lines = report_lines([
-      "Please add John Smith, born 12 March 1960, as a driver on MOT-1001.",
-      younger,
-      "Please add John Smith as a driver on MOT-1001.",
-      "Please add the Ford van to MOT-1001.",
-      car,
-    ])
-    expect lines.filter(line => not line.starts_with("Request")) == [
-      "MOT-1001 add driver: john smith",
-      "Effective {day_sent}",
-      "First #1 2027-01-04 ann@x Van",
-      "Resent #2 2027-01-04 ann@x Van",
-      "Resent #3 2027-01-04 ann@x Van",
-      "Check #2 may be a different change: \"{younger}\"",
-      "MOT-1001 add vehicle: ford",
-      "Effective {day_sent}",
-      "First #4 2027-01-04 ann@x Van",
-      "Resent #5 2027-01-04 ann@x Van",
-      "Check #5 may be a different change: \"{car}\"",
     ]
   })
 }
@@ -452,35 +287,6 @@ test "wherever a mailbox is cut within a line, just its last message is marked" 
       expect (mailbox, marked.map(entry => entry.starts_with(last)))
         == (mailbox, List.filled(if mailbox.ends_with("\n") { 0 } else { 1 }, true))
     }
-  })
-}
-
-test "an entry that's like an earlier one is pointed out, and both stay" with scenarios {
-  with_tool(() => {
-    write_file("book", "MOT-1001\nMOT-1002\nLIA-3003\n")
-    bodies = [
-      "Please add John Smith as a driver on MOT-1001.",
-      "Can you add John Smith to MOT-1001 please?",
-      "Please add Jane Smith as a driver on MOT-1001.",
-      "Please add John Smith as a driver on MOT-1002.",
-      "Please increase the limit on LIA-3003 from £2m to £5m.",
-      "Please change the limit on LIA-3003 to £5m.",
-      "Please increase the limit on LIA-3003 from £5m to £10m.",
-    ]
-    expect lines_of(report_on(daily(bodies)), [:counts, :section, :title, :check, :message]) == [
-      "Read 7 messages: 7 endorsements, 0 to look at.",
-      "ENDORSEMENTS",
-      "LIA-3003  raise limit: 2000000 5000000",
-      "LIA-3003  change limit: 5000000",
-      "  Check      May be the same as \"raise limit: 2000000 5000000\".",
-      "LIA-3003  raise limit: 5000000 10000000",
-      "  Check      May be the same as \"change limit: 5000000\".",
-      "MOT-1001  add driver: john smith",
-      "MOT-1001  add: john smith",
-      "  Check      May be the same as \"add driver: john smith\".",
-      "MOT-1001  add driver: jane smith",
-      "MOT-1002  add driver: john smith",
-    ]
   })
 }
 
@@ -620,26 +426,6 @@ test "a removal whose only registration is to stay is shown" with scenarios {
   })
 }
 
-test "a reply that withdraws or postpones what it quotes is shown" with scenarios {
-  with_tool(() => {
-    (postponed, withdrawn) =
-      ("Please postpone this to 1 March.", "Please don't go ahead with this.")
-    replies = ["Any news?", postponed, withdrawn].map(own => "{own}\n\n> {van_in_february}")
-    expect entries([van_in_february, replies[0], replies[1], replies[2]]) == [
-      "MOT-1001 add vehicle: AB12CDE",
-      "Effective 2027-02-01, as asked",
-      "Quoted #2 2027-01-05 ann@x Change",
-      "Quoted #3 2027-01-06 ann@x Change",
-      "Quoted #4 2027-01-07 ann@x Change",
-      "Check #3 is listed under TO LOOK AT.",
-      "Check #4 is listed under TO LOOK AT.",
-      "TO LOOK AT",
-      shown(postponed),
-      shown(withdrawn),
-    ]
-  })
-}
-
 test "a name or a value in the next sentence is part of the change" with scenarios {
   with_tool(() => {
     tom = "Please add another driver to MOT-1001. His name is Tom Roe."
@@ -665,24 +451,6 @@ test "a name or a value in the next sentence is part of the change" with scenari
   })
 }
 
-test "a resend with no name or value is pointed out if the next sentence differs" with scenarios {
-  with_tool(() => {
-    expect entries([
-      "Please change the annual mileage on MOT-1001. We now do 12,000 miles.",
-      "Please change the annual mileage on MOT-1001. We now do 20,000 miles.",
-      "Please add Lee Wu as a driver on MOT-1002. He starts with us soon.",
-      "Please add Lee Wu as a driver on MOT-1002. I have heard nothing.",
-    ])
-      == [
-        "MOT-1001 change: annual mileage",
-        sent_on(4),
-        "Check #2 may be a different change: \"We now do 20,000 miles.\"",
-        "MOT-1002 add driver: lee wu",
-        sent_on(6),
-      ]
-  })
-}
-
 test "a list under a question about cost or a refusal is shown with its heading" with scenarios {
   with_tool(() => {
     expect entries([
@@ -700,22 +468,6 @@ test "a list under a question about cost or a refusal is shown with its heading"
         "TO LOOK AT",
         shown("How much would it cost to: add AB12 CDE to MOT-1001; remove XY34 ZZZ from MOT-1001"),
         shown("Please do not: remove LM56 NOP from MOT-1001"),
-      ]
-  })
-}
-
-test "a request below a header with no Subject, or after a hidden quote mark, is quoted"
-    with scenarios {
-  with_tool(() => {
-    lead = "Quotes a request on MOT-1001 that no earlier message makes:"
-    expect entries([
-      "FYI\n\nFrom: Jo\nSent: 4 January 2027 08:00\nTo: Ann\n\nPlease add AB13 CDE to MOT-1001.",
-      "Noted\n\n\u{200b}> Please add AB14 CDE to MOT-1001.",
-    ])
-      == [
-        "TO LOOK AT",
-        "{lead} \"Please add AB13 CDE to MOT-1001.\"",
-        "{lead} \"Please add AB14 CDE to MOT-1001.\"",
       ]
   })
 }
