@@ -18,7 +18,7 @@ test "changes are alike if they share a number, two words or all of one's words"
   expect are_alike(first, second) and are_alike(second, first)
 }
 
-test "but not with another verb, no words, or a number each that the other lacks" {
+test "changes aren't alike with another verb, no words, or a number each that the other lacks" {
   (first, second) = each(
     ("add vehicle: AB12CDE", "remove vehicle: AB12CDE"),
     ("replace: AB12CDE", "change: AB12CDE"),
@@ -57,7 +57,7 @@ fn Sample.title(self) -> Title {
 
 fn is_number(word: Word) -> Bool { word is :n1 | :n2 | :n3 }
 
-// The rule, in the ticket's words.
+// The rule, as README.md gives it under Doubles.
 fn Sample.is_like(self, other: Sample) -> Bool {
   shared = Word.all.filter(word => @said.has(word) and other.said.has(word))
   only_mine = @said.filter(word => not shared.has(word))
@@ -86,7 +86,7 @@ test "the search finds what comparing every pair does" (
   expect_model(entries, others)
 }
 
-test "and does for every two sets of up to four words, whichever words are common" {
+test "the search agrees with comparing pairs for every two sets of up to four words" {
   samples = List
     .filled_by(64, bits => Word.all.filter(word => ((bits >> Int(word)) & 1) == 1))
     .filter_map(said => Said.of(said).map(few => Sample { said: few }))

@@ -151,7 +151,7 @@ test "a new resend or quote keeps an old entry whole, with its date" with scenar
   })
 }
 
-test "so does a first message that's only new in its own zone" with scenarios {
+test "a first message that's only new in its own zone keeps its entry whole" with scenarios {
   with_tool(() => {
     mailbox = letter("1 Feb 2027", add_lee, time: "00:00 +1000")
       + letter("31 Jan 2027", add_lee, time: "23:00 -0800")

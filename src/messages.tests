@@ -310,12 +310,12 @@ test "a sender's sentence with a word of cover is shown, wherever it is" {
   }
 }
 
-test "it's shown if it only has the same date that a request gives itself" {
+test "a sentence with a word of cover is shown, even if it has the date that a request gives itself" {
   sentence = "This is {each(cover_words)} from 1 March."
   expect shown("MOT-1001", "Please add AB12 CDE from 1 March. {sentence}") == [sentence]
 }
 
-test "it isn't shown if it's a request, part of one, small print or someone else's" {
+test "a word of cover isn't shown in a request, part of one, small print or someone else's text" {
   text = each(
     "Please add Jo Roe as a _.",
     "Please add the van. It's AB12 CDE, and has to be _.",
@@ -329,7 +329,7 @@ test "it isn't shown if it's a request, part of one, small print or someone else
   expect shown("MOT-1001", text.replace("_", each(cover_words))) == []
 }
 
-test "showing it leaves a subject's request listed, and a title unread" {
+test "showing a sentence with a word of cover leaves a subject's request listed, and a title unread" {
   sentence = "It's not {each(cover_words)} yet."
   expect labels(reading(letter("MOT-1001: add AB12 CDE", sentence)).own) == [van]
   expect shown("MOT-1001: add AB12 CDE", sentence) == [sentence]
@@ -376,12 +376,12 @@ test "a sentence that may withdraw a quoted request is shown, however that's quo
   expect forward.doubts.map(doubt => doubt.wording) == [sentence]
 }
 
-test "it isn't shown if no request is quoted, or if it's in the quote" {
+test "a possible withdrawal isn't shown if no request is quoted, or if it's in the quote" {
   layout = each("Please add Jo.\n\n_", "Please add Jo.\n\n_\n> Which one?", "> Add Jo.\n>\n> _")
   expect shown("Re: MOT-1001", layout.replace("_", each(objections))) == []
 }
 
-test "nor is a request, small print, or a word that only has such a word in it" {
+test "a request, small print or a word such as \"nothing\" isn't taken for a withdrawal" {
   sentence = each(
     "Please add Jo, as she is not on yet.",
     "If you are not the intended recipient, please tell us.",
@@ -404,7 +404,7 @@ test "From, Sent and To are a marker with no Subject, in any order and layout" {
   }
 }
 
-test "a client's own From and To lines are no such marker" {
+test "a client's own From and To lines are no forward marker" {
   form = each(
     "From: 1 March\nTo: 5 March",
     "From: 1 March\nTo: 5 March\nThe form is attached.\nSent: today",

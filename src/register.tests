@@ -80,7 +80,7 @@ test "a wrong heading is refused" {
   expect message_for("\n{wrong}\n") == "line 2 of the register isn't the heading {head}"
 }
 
-test "so is another charset" {
+test "a register that isn't UTF-8 is refused" {
   expect message_for(concat(["{head}\n{jo},,", [0xa3], "120\n"]))
     == "line 2 of the register isn't UTF-8, so save the file as CSV UTF-8"
 }

@@ -283,13 +283,16 @@ test "the report matches a plain model, however requests are sent and repeated" 
   expect_model(letters)
 }
 
-test "and does when old mail is left out" (letters: List<Letter>, since: Day) {
+test "the report matches a plain model when old mail is left out" (
+  letters: List<Letter>,
+  since: Day,
+) {
   expect_model(letters, since)
 }
 
 const days: List<Day> = [1, 2, 3, 4]
 
-test "and does for a request and its repeat on any days around the first that's new" {
+test "the report matches a plain model for a request and its repeat on any days around --since" {
   ask = Ask { wish: :van }
   (day, since) = (each(days), each(days))
   for other in days {
@@ -422,7 +425,7 @@ test "drivers with different birth dates are never one entry with no Check line"
   expect_told_apart(layout.replace("_", first), layout.replace("_", second))
 }
 
-test "nor are those whose birth dates name no whole day" {
+test "drivers whose birth dates differ but name no whole day get a Check line" {
   layout = each("Add John Smith, born _.", "Add John Smith as a driver. He was born _.")
   (first, second) = each(
     ("in 1960", "in 1995"),
@@ -571,7 +574,7 @@ test "a courtesy's words don't decide whether a request is a reminder of a quote
   }
 }
 
-test "nor whether a subject asks for more than the body" {
+test "a courtesy's words don't decide whether a subject asks for more than the body" {
   source = "Date: 4 Jan 2027 09:00 +0000\nSubject: Add Sam\n\nThanks Sam, please add Jo to MOT-1001"
   expect report_on([concat([source])]).contains("isn't listed: \"Add Sam\"")
 }
@@ -593,7 +596,7 @@ test "a removal that's kept off the list is shown, even if it's only quoted" {
   expect_shown_once("Remove the van, not AB12 CDE.", "Remove the van, not AB12 CDE.")
 }
 
-test "so is a list that's kept off it" {
+test "a list under a question about cost is shown, even if it's only quoted" {
   expect_shown_once("How much would it cost to:\n- add Jo", "How much would it cost to: add Jo")
 }
 
@@ -651,11 +654,11 @@ test "two drivers who are named after their requests are never one entry with no
   expect_second_seen(layout.replace("_", "Tom Roe"), layout.replace("_", "Jo Bolt"))
 }
 
-test "nor are they if the request has part of a name" {
+test "two drivers are told apart by the next sentence, even if the request has their surname" {
   expect_second_seen("Add Mr Roe. His name is Tom Roe.", "Add Mr Roe. His name is Al Roe.")
 }
 
-test "nor are two new values" {
+test "two new values that are given after their requests are never one entry with no warning" {
   (request, first, second) = each(
     ("Please change our postal address.", "4 High Street, Leeds", "9 Mill Lane, York"),
     ("Please change Jo's address for MOT-1001.", "Rose Cottage", "Ivy Cottage"),
@@ -699,7 +702,7 @@ test "courtesies, sign-offs and other requests after a resend don't make it a di
   }
 }
 
-test "nor does any sentence after a request that has its name, registration or value" {
+test "no next sentence makes a different change of a request with a name, registration or value" {
   request = each(
     "Please add Lee Wu.",
     "please add lee wu as a driver.",

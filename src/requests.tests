@@ -541,7 +541,7 @@ test "a day that only looks like the end of a period is still the date" {
   expect listed.size == 1 and listed[0].ends_with(" on 2027-01-07")
 }
 
-test "a period elsewhere is treated as other timing is" {
+test "a period in a remark or another sentence is treated as other timing is" {
   expect date_asked("Add AB12 CDE, I'm away between 10 January and 24 January") == "?"
   expect date_asked("Add AB12 CDE. We need cover between 10 and 24 January.") == "?"
   expect found("Add Unit 4 until 24 January") == ["MOT-1001 add: unit 4"]
@@ -652,7 +652,7 @@ test "an end date only unsettles the removals near it" {
   expect dates_asked("Remove AB12 CDE but keep it covered until it's sold") == [:unclear]
 }
 
-test "other ignored dates, and a condition in its own sentence, leave a removal's date alone" {
+test "a birth date, a remark or a condition in its own sentence leaves a removal's date alone" {
   rest = one_of("""
     , born 1 May 1990 | and confirm by Friday | , further to Monday's call | until further notice
     . She passed her test on 1 May. | . Do nothing until she leaves. | . The lease is ending.
@@ -665,7 +665,7 @@ const value_words = """
   ( a end of 24 months 1 10th January Monday between through until back dated backdate MOT-1001 £
   """
 
-test "any run of such words is read, and different new days never make one change" (
+test "any run of words about values is read, and different new days never make one change" (
   picks: List<u8>,
 ) {
   choices = value_words.words().list()
@@ -1007,7 +1007,7 @@ test "a first name that's a small word or a weekday is read as any other is" {
   }
 }
 
-test "so is any other small word in a driver's name, once it's past the sentence's start" {
+test "any small word in a driver's name is read as a name, once it's past the sentence's start" {
   wording = each(
     all_of(driver_requests).filter(each => each.contains("driver") and not each.starts_with("_"))
   )
@@ -1104,7 +1104,7 @@ const pleasantries = """
   send me the certificate | send us the certificate | let me know the cost | let us know the cost
   """
 
-// Each of the ticket's courtesies, and each greeting with a name.
+// Each courtesy that's known, and each greeting with a name.
 fn courtesies() -> List<Text> {
   all_of(greetings).flat_map(
     greeting => all_of("_ | _ Sam | _ Mr. J Smith").map(form => form.replace("_", greeting))
@@ -1155,7 +1155,11 @@ fn run_of(picks: [u8]) -> Text {
   picks.first_items(4).map(pick => choices[Int(pick) % choices.size]).join(joints[picks.size % 4])
 }
 
-test "so do several, in any case" (first: u8, others: List<u8>, pick: u8) {
+test "several courtesies before a request leave it as it is, in any case" (
+  first: u8,
+  others: List<u8>,
+  pick: u8,
+) {
   choices = all_of(plain_requests)
   request = choices[Int(pick) % choices.size]
   body = "{capitalized(run_of([first] + others))}, {request}."
@@ -1190,7 +1194,7 @@ test "a courtesy after a request leaves it as it is" {
       is_time = joint == " "
         and courtesy.cut(' ').0 is "morning" | "afternoon"
         and dates.names_day_or_month(request.lower_ascii().cut_last(' ').1 else "")
-      is_remark = joint == " " and request.ends_with("on 3 March")  // A test below has these.
+      is_remark = joint == " " and request.ends_with("on 3 March")  // Its date is then unclear.
       if not (is_time or is_remark) { expect_same("{request}{joint}{courtesy}.", "{request}.") }
     }
   }
@@ -1203,7 +1207,12 @@ test "a courtesy after a request leaves it as it is" {
   }
 }
 
-test "so do several at each end" (before: List<u8>, last: u8, others: List<u8>, pick: u8) {
+test "several courtesies at each end of a request leave it as it is" (
+  before: List<u8>,
+  last: u8,
+  others: List<u8>,
+  pick: u8,
+) {
   choices = all_of(plain_requests) + all_of("""
     please change the trading name to Three Cheers | please change the trading name to Hello Bar
     please add driver Jo Dear | please change the address to Rose Cottage, Morning Lane
@@ -1253,7 +1262,7 @@ test "a day after a courtesy's name is a remark's, and the change is as it is wi
   }
 }
 
-test "it's one before a request too, and in each request of its sentence" {
+test "a day after a courtesy's name is a remark's before a request too, and for each in its sentence" {
   remark = "{one_of(named_courtesies)} {each("yesterday", "tomorrow")}"
   expect found("{capitalized(remark)}, please add Lee Wu.") == ["MOT-1001 add: lee wu on ?"]
   expect found("Please change the name. As discussed with Sam yesterday, it should be Acme.")
@@ -1263,7 +1272,7 @@ test "it's one before a request too, and in each request of its sentence" {
   expect found("Please add Lee Wu, thanks tomorrow.") == ["MOT-1001 add: lee wu on ?"]
 }
 
-test "a starting word wins over it, and an end date is no start" {
+test "a starting word wins over a day after a courtesy's name, and an end date there is no start" {
   courtesy = one_of(named_courtesies)
   expect found("Add Jo from 1 March, {courtesy} yesterday") == ["MOT-1001 add: jo on 2027-03-01"]
   expect found("Add Jo - {courtesy} until tomorrow") == ["MOT-1001 add: jo"]
@@ -1344,7 +1353,7 @@ test "a value keeps every word of a courtesy that's in it" {
   for courtesy in lookalikes() { expect_kept(wording, title_case(courtesy)) }
 }
 
-test "so does one with no capitals, where only a value could stand" {
+test "a value with no capitals keeps a courtesy's words, where only a value could stand" {
   wording = one_of("""
     please change the trading name to _ | please change the trading name to _ cards
     please change the address to 4 _ lane, york | please change the address to rose cottage, _ lane
@@ -1402,7 +1411,7 @@ test "a lone word before \"please\" is left out of a request that names a driver
   expect_same("sam, please add lee as a driver", "please add lee as a driver")
 }
 
-test "it stays in any other request" {
+test "a lone word before \"please\" stays in a request that names no driver of its own" {
   request = one_of("""
     add him as a driver | add him as a main driver on the Ford Transit | add as a driver from Monday
     add him and Jo Roe as drivers | add Jo Roe and him as drivers | replace driver Jo Roe with him
@@ -1494,7 +1503,7 @@ const polite_words = """
   weeks MOT-1001 AB12 CDE it should be when
   """
 
-test "any run of such words is read, and a courtesy at each end doesn't change a name in it" (
+test "any run of polite words is read, and a courtesy at each end doesn't change a name in it" (
   picks: List<u8>,
 ) {
   choices = polite_words.words().list()
@@ -1543,7 +1552,7 @@ test "a registration that only says whose car it is never adds or removes that c
   }
 }
 
-test "nor does one after a pronoun, beside a person or in a list of vehicles" {
+test "a driver's registration after a pronoun, beside a name or in a list adds or removes no car" {
   verb = each("add", "remove")
   body = with_verb(
     one_of("""
@@ -1577,7 +1586,7 @@ test "a vehicle is still listed, wherever its registration is" {
   }
 }
 
-test "so is one of an unknown make, if the registration is beside it" {
+test "a vehicle of an unknown make is listed, if its registration is beside it" {
   body = one_of("""
     Add Zorblax 500, reg AB12 CDE | Add Ford Transit van, AB12 CDE
     Add Zorblax AB12 CDE | Add our Zorblax, reg AB12 CDE, to MOT-1001
@@ -1605,7 +1614,7 @@ test "a vehicle that the client says is to stay is never removed, and the reques
   }
 }
 
-test "those words leave a removal alone if they're about something else" {
+test "\"not\", \"leaving\" and \"the new one\" leave a removal alone if they're about something else" {
   body = one_of("""
     Jo is leaving, so please remove AB12 CDE | If not, please remove AB12 CDE
     Please remove the van that we do not need, AB12 CDE | Please remove AB12 CDE, not the car
@@ -1668,7 +1677,7 @@ test "where changes are given different days, each takes its own or is unclear" 
   if (first.1, first.2) != (second.1, second.2) { expect_days(layouts_of_days, first, second) }
 }
 
-test "so does one whose day comes before it" {
+test "a change whose day comes before it takes that day, or is unclear" {
   expect_days(
     """
       12 Add AB12 CDE to MOT-1001 <1> and <2>, remove XY34 ZZZ.
@@ -1755,7 +1764,7 @@ test "a list under a question about cost or a refusal is shown whole, and a requ
   }
 }
 
-test "so is one that's wrapped, long, or on its heading's line" {
+test "an enquiry's list is shown whole if it's wrapped, long, or on its heading's line" {
   (body, wording) = each(
     (
       "Can you give me a quote\nfor these?\n- add\nJo Roe\n- remove Al",
@@ -1775,7 +1784,7 @@ test "so is one that's wrapped, long, or on its heading's line" {
     == ["MOT-1001 remove: al", "unread: How much to: add Jo"]
 }
 
-test "a list under any other heading is listed, even if that speaks of a quote or says \"not\"" {
+test "a list under an ordinary heading is listed, even if that speaks of a quote or says \"not\"" {
   heading = one_of("""
     Please do the following: | Can you make these changes? | Thanks for the quote, please:
     Please do the following and let me know the cost: | We accept your price for the following:
@@ -1808,7 +1817,7 @@ test "a time of day leaves any request as it is with just its day" {
   }
 }
 
-test "it's today beside another day, and stays where it's a value or a name" {
+test "\"this afternoon\" is today beside another day, and a time of day stays in a value or a name" {
   expect dates_asked("Add AB12 CDE this afternoon and XY34 ZZZ from 1 March")
     == [day_in_2027(1, 7), day_in_2027(3, 1)]
   (body, label) = each(
@@ -1836,7 +1845,7 @@ test "\"back to\" a day is read just as \"backdated to\" it is" {
   }
 }
 
-test "it isn't where it leads to a value, a policy or a remark's day" {
+test "\"back to\" isn't backdating where it leads to a value, a policy or a remark's day" {
   (body, line) = each(
     ("Change the renewal date back to 1 January", "change: renewal back 2027-01-01"),
     ("Add AB12 CDE back to MOT-1001", "add vehicle: AB12CDE"),

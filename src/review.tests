@@ -32,7 +32,7 @@ test "a request and its repeat need no look" {
   ]) == []
 }
 
-test "each other kind of message is flagged, with the reason" {
+test "a message that's no plain request or repeat is flagged, with the reason" {
   undated = Heading { ..message(2).heading, sent: none }
   doubt = Doubt { reason: :unread, wording: "Cancel that" }
   expect concerns([

@@ -96,7 +96,7 @@ fn run(file: Str, letters: [Letter]) -> (Text, List<Text>) {
   (saved, lines.map(line => line.words().list().join(" ")))
 }
 
-// Works out those lines from the ticket's words, by the register as it was before the run.
+// Works out those lines by README.md's rules, from the register as it was before the run.
 fn expected_run(edit lines: List<Line>, letters: [Letter]) -> List<Text> {
   numbered = List.filled_by(letters.size, at => (at + 1, letters[at]))
   in_order = numbered.sorted_by(((_, letter)) => letter.day)
@@ -215,7 +215,7 @@ test "the report and the register match a plain model, and a second run changes 
 
 const days: List<Day> = [1, 2, 3, 4, 5]
 
-test "and do for two requests on any days around a row's" {
+test "the report and the register match a plain model for two requests on any days around a row's" {
   decision: Decision? = each(none, :done)
   timing = each(Timing.not_given, :on(2), :on(5), :unclear)
   for first in days {
