@@ -1,23 +1,7 @@
 import time { Date }
-
-fn findings_in(body: Str, subject: Str = "MOT-1001") -> Findings {
-  book = Book.parse("MOT-1001\nHOM-2002")
-  calendar = Calendar { today: Date { year: 2027, month: 1, day: 7 } }
-  read(body.lines(), book, calendar, Surroundings { subject: terms.read(subject, book, calendar) })
-}
-
-// Returns a line for each request, and then one for each doubt.
-fn found(body: Str, subject: Str = "MOT-1001") -> List<Text> {
-  findings = findings_in(body, subject)
-  findings.requests.map(request => {
-    date = match request.asked {
-      :on(date) => " on {date}"
-      :unclear => " on ?"
-      :not_given => ""
-    }
-
-    "{request.policy} {request.change.label()}{date}"
-  }) + findings.doubts.map(doubt => "{doubt.reason.name}: {doubt.wording}")
+import ./requests_helpers {
+  all_of, capitalized, date_asked, dates_asked, day_in_2027, driver_requests, expect_same,
+  expect_values_apart, findings_in, found, labels_in, one_of, plain_requests,
 }
 
 test "a request is for the nearest policy" {
@@ -99,20 +83,6 @@ test "a request can be laid out as a form" {
     == ["HOM-2002 add driver: jo roe on 2027-03-01"]
   expect found("Please change the address.\n\nNew address: 9 Elm Rd, YO1 7HH\nFrom: 1 March")
     == ["MOT-1001 change address: 9 elm road YO17HH on 2027-03-01"]
-}
-
-// Returns the phrases between the bars and line ends.
-fn all_of(phrases: Str) -> List<Text> {
-  phrases.replace("\n", " | ").split_text(" | ").map(phrase => "{phrase}")
-}
-
-fn one_of(phrases: Str) -> Text { each(all_of(phrases)) }
-
-// The date of the one request in the body, which is "?" if it's unclear and "" if there's none.
-fn date_asked(body: Str) -> Text {
-  listed = found(body)
-  expect listed.size == 1 and listed[0].starts_with("MOT-1001 add vehicle: AB12CDE")
-  listed[0].cut_text(" on ").1 else ""
 }
 
 // Wherever a client may say when, the date has to be the one that's expected.
@@ -292,33 +262,6 @@ test "a change to the policy is listed, whatever paperwork it mentions" {
   before = each("", "The invoice is paid, so ")
   listed = found("{before}please {change} {mention}.")
   expect listed.size == 1 and listed[0].starts_with("MOT-1001 {change.cut(' ').0}")
-}
-
-fn day_in_2027(month: Int, day: Int) -> Asked { :on(Date { year: 2027, month, day }) }
-
-// The wording has _ for the value and # for the timing. Each value has to make a change of its own,
-// which is the same whatever its timing, and the date has to come from that timing alone.
-fn expect_values_apart(wording: Str, values: [Text]) {
-  var seen = Set<Change>()
-  for value in values {
-    for (timing, asked) in [
-      ("", Asked.not_given),
-      (" from 1 February", day_in_2027(2, 1)),
-      (" on 1 February", day_in_2027(2, 1)),
-      (" with effect from tomorrow", day_in_2027(1, 8)),
-      (" starting on Monday", day_in_2027(1, 11)),
-      (" from 10 January to 24 January", day_in_2027(1, 10)),
-      (" until 24 January", Asked.not_given),
-      (" at renewal", Asked.unclear),
-      (", effective two weeks from Monday", Asked.unclear),
-    ] {
-      body = wording.replace("_", value).replace("#", timing)
-      listed = findings_in(body).requests
-      expect (body, listed.map(request => request.asked)) == (body, [asked])
-      expect (body, seen.has(listed[0].change)) == (body, timing != "")
-      seen.add(listed[0].change)
-    }
-  }
 }
 
 const new_lengths = """
@@ -600,10 +543,6 @@ test "backdating that's turned down, or only looks like it, gives no date" {
     and send the letter back dated 1 January
     """)
   expect date_asked("Please add AB12 CDE to MOT-1001 {rest}") == ""
-}
-
-fn dates_asked(body: Str) -> List<Asked> {
-  findings_in(body).requests.map(request => request.asked)
 }
 
 const end_dates = """
@@ -978,17 +917,6 @@ test "a request's own \"from\" still starts it, whatever is said of an absence" 
   expect dates_asked(body) == [day_in_2027(3, 5)]
 }
 
-const driver_requests = """
-  Please add _ as a driver#. | Add driver _ to MOT-1001# | Could you remove _ as a named driver#?
-  We need _ added as a driver# | _ needs to be added as a driver# | Change the driver to _#
-  Please add Al Bolt and _ as drivers# | Replace the driver Al Bolt with _#
-  Please add a driver#. Her name is _. | Please add a driver#: _ | Add our son (_) as a driver#
-  Change the driver from _ to Al Bolt# | Please add _ as a driver on AB12 CDE#
-  _ has joined us. Please add her as a driver#. | Please add _ to MOT-1001# | Add _#
-  Hi Sam, please add driver _# | Hi Sam, _ needs to be added as a driver# | Add driver Mr _#
-  Please add these drivers#: Al Bolt, _ | Please add a driver#. She is _.
-  """
-
 // Whatever its timing, the request has to be read just as it is for an ordinary name.
 fn expect_like_ordinary(wording: Str, name: Str, ordinary: Str) {
   for timing in ["", " from 1 February", " on Monday"] {
@@ -1109,31 +1037,6 @@ fn courtesies() -> List<Text> {
   all_of(greetings).flat_map(
     greeting => all_of("_ | _ Sam | _ Mr. J Smith").map(form => form.replace("_", greeting))
   ) + all_of(pleasantries)
-}
-
-const plain_requests = """
-  please add Lee Wu as a driver on MOT-1001 | could you add Lee Wu from 1 February
-  can Lee Wu be added as a driver | add An Nguyen | Sunday Okafor needs to be added as a driver
-  Will Jones needs to be added as a driver | we need Minh Do removed | please add the Ford AB12 CDE
-  we sold AB12 CDE, please remove it | please add AB12 CDE and XY34 ZZZ on 3 March
-  can you raise the limit on MOT-1001 to 5m | Stock, please raise the sum insured to 50,000
-  please change the address to 12 High Street, Leeds | please change the trading name to Acme Ltd
-  please change the address to 9 Elm Rd, YO1 7HH | please change the name to Acme from 1 March
-  please change the renewal date to 1 April | please raise the indemnity period to 24 months
-  please change the excess to £250 from £500 | please add Lee Wu and remove Jo Roe
-  Lee, please add him as a driver | re Lee Wu, please add him as a driver
-  please add lee wu as a driver | please add a driver | please replace AB12 CDE with XY34 ZZZ
-  """
-
-fn capitalized(text: Str) -> Text { text[..1].upper_ascii() + text[1..] }
-
-// The polite body has to ask for just what the plain one does, and have as much to show.
-fn expect_same(polite: Str, plain: Str) {
-  (read, expected) = (findings_in(polite), findings_in(plain))
-  expect not expected.requests.is_empty()
-  expect (polite, read.requests.map(request => Request { ..request, wording: "" }))
-    == (polite, expected.requests.map(request => Request { ..request, wording: "" }))
-  expect (polite, read.doubts.size) == (polite, expected.doubts.size)
 }
 
 test "a courtesy before a request leaves it as it is" {
@@ -1530,10 +1433,6 @@ const plates_apart = """
 fn with_verb(layout: Str, verb: Str) -> Text {
   (to, done) = if verb == "add" { ("to", "added") } else { ("from", "removed") }
   layout.replace("#", verb).replace("~", to).replace("%", done)
-}
-
-fn labels_in(body: Str) -> List<Text> {
-  findings_in(body).requests.map(request => request.change.label())
 }
 
 test "a registration that only says whose car it is never adds or removes that car" {
