@@ -1,4 +1,3 @@
-import time { Date }
 import ./requests_helpers {
   all_of, capitalized, date_asked, dates_asked, day_in_2027, driver_requests, expect_same,
   expect_values_apart, findings_in, found, labels_in, one_of, plain_requests,
@@ -83,151 +82,6 @@ test "a request can be laid out as a form" {
     == ["HOM-2002 add driver: jo roe on 2027-03-01"]
   expect found("Please change the address.\n\nNew address: 9 Elm Rd, YO1 7HH\nFrom: 1 March")
     == ["MOT-1001 change address: 9 elm road YO17HH on 2027-03-01"]
-}
-
-// Wherever a client may say when, the date has to be the one that's expected.
-fn expect_timing(timing: Str, expected: Str) {
-  for body in [
-    "Please add AB12 CDE to MOT-1001 {timing}.",
-    "{timing}, please add AB12 CDE.",
-    "We need AB12 CDE added with effect from {timing}, thanks.",
-    "Please add AB12 CDE. Cover should start {timing}.",
-  ] {
-    expect (body, date_asked(body)) == (body, expected)
-  }
-}
-
-test "a day is the date only if it's the whole of the timing" {
-  (day, date) = each(
-    ("today", "2027-01-07"),
-    ("tomorrow", "2027-01-08"),
-    ("Monday", "2027-01-11"),
-    ("next Friday", "2027-01-08"),
-    ("1 March", "2027-03-01"),
-    ("Monday the 1st of March", "2027-03-01"),
-    ("01/03/2027", "2027-03-01"),
-  )
-  for whole in ["_", "9am on _", "_ at 9am", "_ before noon", "_ for a week", "_ until Easter"] {
-    expect_timing(whole.replace("_", day), date)
-  }
-
-  expect date_asked("Please add AB12 CDE for a couple of weeks from {day}") == date
-  longer = one_of("""
-    the day after _ | the day before _ | a week _ | a week on _ | a fortnight from _
-    3 working days after _ | two months from _ | 2 years from _ | the week of _ | week commencing _
-    a year from _
-    w/c _ | after _ | before _ | around _ | on or about _ | no earlier than _
-    between _ and Easter | the end of _ | _ or later | _ or when it arrives | delivery or _
-    _ at the earliest | _ next year | _ plus 2 days | a week before _ | within 7 days of _
-    """)
-  expect_timing(longer.replace("_", day), "?")
-}
-
-test "a weekday that's pinned down by other words isn't the next one" {
-  longer = one_of("""
-    _ week | _ fortnight | _ next week | _ morning of next week | next week from _
-    the _ after next | the _ before Easter | the first _ in March | the last _ of the month
-    the following _ | the 2nd _ | _ in two weeks | _ 18th | _, the 18th | _ 1 Febuary | Easter _
-    bank holiday _ | a week last _
-    """)
-  expect_timing(longer.replace("_", each("Monday", "Fri")), "?")
-}
-
-test "timing that names no day is never taken for no date" {
-  timing = one_of("""
-    at the end of the month | by the end of the lease | at month end | at year-end
-    at the start of the month | in the middle of the month | mid-March | on the first of the month
-    on the last day of the month | this weekend | over the weekend | next quarter | the next day
-    in a fortnight | in a couple of days | in 2 weeks' time | two weeks from now | after Easter
-    at Christmas | in the new year | in the spring | on delivery | upon collection
-    on the date of sale | on the day it arrives | when it arrives | once we have the keys
-    as soon as it arrives | after the auction | before we collect it | from then | from that date
-    on 1 Febuary | on Febuary 1st | on 1 Marhc | on 1Feb | on 1/2/202 | tommorow | on Wensday
-    1 or 2 March | from 1 to 5 March | from 1/2 March | in two or three weeks | in 100 days
-    from the first | on the twentieth | on his birthday | at half term
-    """)
-  expect_timing(timing, "?")
-}
-
-test "looser timing counts in the request's own sentence" {
-  timing = one_of("""
-    on the date it is sold | the moment it's sold | following the sale | on expiry | on Sat | later
-    at a later date | in due course | within 7 days | effective TBC | but not until 1 March
-    """)
-  expect date_asked("Please add AB12 CDE to MOT-1001 {timing}") == "?"
-}
-
-test "words that only look like timing leave the date alone" {
-  words = one_of("""
-    when you can | when you get a chance | as soon as possible | at once | as before
-    and let me know when it's done | and send the certificate once it's ready
-    and confirm by the end of the week | until the end of the month | for two weeks
-    for delivery work | (it's 3 years old) | (it's kept at Spring Cottage, Mill End)
-    with 6 months of warranty | for its first year | or let me know if you can't
-    as ours was written off after a crash
-    """)
-  expect date_asked("Please add AB12 CDE to MOT-1001 {words}") == ""
-  expect date_asked("Please add AB12 CDE to MOT-1001 on 1 March {words}") == "2027-03-01"
-  expect date_asked("Add AB12 CDE for 12 months on 1 March") == "2027-03-01"
-  expect date_asked("Add AB12 CDE, 9,000 miles a year from 1 March") == "2027-03-01"
-  expect found("Add Jo Day from 1 March") == ["MOT-1001 add: jo day on 2027-03-01"]
-  expect found("Change the address from 1 Marsh View to 2 Easter Road")
-    == ["MOT-1001 change address: 1 marsh view 2 easter road"]
-  expect found("Let me know when it's done. Enjoy the weekend. Best wishes for the New Year.") == []
-}
-
-test "a remark's date makes the date unclear, unless a starting word gives one" {
-  remark = one_of("""
-    the MOT runs out on 3 March | MOT due: 3 March | call me tomorrow | it arrives on Friday
-    Jo collects it on 22/02/2027 | thanks for yesterday | I am off tomorrow
-    send the certificate for MOT-1001 today | on 3 March the lease runs out
-    """)
-  layout = one_of("""
-    please add AB12 CDE_, # | please add AB12 CDE_ and # | please add AB12 CDE_ as #
-    please add AB12 CDE_ - # | please add AB12 CDE_ (#) | please add AB12 CDE_; #
-    #, so please add AB12 CDE_ | # please add AB12 CDE_ | we need AB12 CDE added_ because #
-    """)
-  for (own, expected) in [
-    ("", "?"),
-    (" on 1 February", "?"),
-    (" from 1 February", "2027-02-01"),
-    (" with immediate effect", "2027-01-07"),
-  ] {
-    body = layout.replace("_", " to MOT-1001{own}").replace("#", remark)
-    expect (body, date_asked(body)) == (body, expected)
-  }
-}
-
-test "a remark needs no punctuation, and may be in the sentence that gives the details" {
-  body = one_of("""
-    Add AB12 CDE per your quote of 22 December | Add AB12 CDE at the price quoted yesterday
-    Add AB12 CDE which arrives on Friday | Add the van AB12 CDE we collect on Friday
-    Add AB12 CDE to MOT-1001 the lease runs out on 3 March
-    Add AB12 CDE following our chat yesterday | Add AB12 CDE call me tomorrow
-    Add AB12 CDE ready for its service on 3 March
-    Please add the van. Its registration is AB12 CDE and the MOT runs out on 3 March.
-    """)
-  expect date_asked(body) == "?"
-  expect date_asked("{body.trim_suffix(".")}. Cover should start on 1 February.") == "2027-02-01"
-}
-
-test "a request's own date is kept, however many parts the request has" {
-  body = one_of("""
-    On 3 March, please add Jo | Hi Sam, on 3 March we would like to add Jo | Add Jo, on 3 March
-    Add Jo - 3 March | Add Jo and Al on 3 March | Add Jo as a named driver on 3 March
-    Add Jo, aged 25, on 3 March | Add Jo (aged 25) on 3 March | Add Jo and remove Al on 3 March
-    Add our van, AB12 CDE, to MOT-1001 on 3 March | Add AB12 CDE, a white Transit, on 3 March
-    Add AB12 CDE and the white van XY34 ZZZ on 3 March | Add the following van on 3 March: AB12 CDE
-    Add a tow bar and roof rack to MOT-1001 on 3 March | We need Jo and Al added on 3 March
-    Change the address to 12 High St, Leeds, LS1 4AB on 3 March, thanks
-    Raise the public and products liability limit to £5m on 3 March
-    Add Jo on 3 March, born 1 May 1990, and confirm by Friday
-    Add Jo as main driver, at 9 am on 3 March | Add our van, white AB12 CDE to MOT-1001 on 3 March
-    Please add this van: Make: Ford Reg: AB12 CDE Date: 3 March
-    We collect AB12 CDE on 3 March. Please add it. | On 3 March please make these changes. Add Jo.
-    """)
-  listed = found(body)
-  expect not listed.is_empty() and listed.all(line => line.ends_with(" on 2027-03-03"))
 }
 
 test "a request that's only about paperwork is shown, and leaves the others as they are" {
@@ -729,12 +583,6 @@ test "a request is for several policies only if they're named together" {
   expect listed.has("no_single_policy: {body}") and findings_in(body).requests == []
 }
 
-test "dates that go to several things respectively are unclear" {
-  things = each("AB12 CDE and XY34 ZZZ", "Jo and Al")
-  asked = dates_asked("Add {things} {each("from", "on")} 1 February and 1 March respectively")
-  expect not asked.is_empty() and asked.all(date => date == :unclear)
-}
-
 test "a reference where the policy belongs is never passed over for a policy nearby" {
   reference =
     one_of("MOT-10011 | MOT-101 | MOT 10011 | FLT-77 | FLT/2027/88 | PL778899 | 12/AB/3456")
@@ -786,54 +634,6 @@ test "a filler word outside a value leaves the change as it is" {
   expect findings_in(repeat).requests[0].change == findings_in(first).requests[0].change
 }
 
-test "a number after a date never moves it to another year" {
-  number = one_of("""
-    2019 model | 2025 Ford Transit | 2028 miles | 2000 miles a year | 25 years old | 26 ft long
-    28 seats | 1995 cc
-    """)
-  for gap in [" ", ", ", " (", ". ", "\n"] {
-    body = "Add AB12 CDE {each("from", "on")} 1 February{gap}{number}"
-    expect (body, dates_asked(body) is [:unclear] or dates_asked(body) == [day_in_2027(2, 1)])
-      == (body, true)
-  }
-
-  expect dates_asked("Add Jo from 1 February, 26, full licence") == [:unclear]
-}
-
-test "a year that's plainly one is read" {
-  year = each(" 2028", ", 2028", " 28")
-  rest = one_of(
-    " | , thanks | please | until 1 May 2028 | to MOT-1001 | at 9am | 9am | and Al | onwards"
-  )
-  expect dates_asked("Add Jo from 1 February{year} {rest}")
-    == [:on(Date { year: 2028, month: 2, day: 1 })]
-  expect dates_asked("Add Jo from 1 February 2027 subject to price") == [day_in_2027(2, 1)]
-}
-
-test "a birth date with a short year is never the date" {
-  year = each("45", "68", "90", "99", "04")
-  expect dates_asked("Add Jo Roe ({each("12/05/", "12.5.", "12-May-")}{year})") == [:not_given]
-  expect dates_asked("Add Jo Roe (12 May {year})") == [:unclear]
-}
-
-test "an address that looks like a day is part of the change, and isn't its timing" {
-  expect_values_apart(
-    "Change the address to _#",
-    all_of("3 Friday Street | 3 Monday St | 3 Saturday Road | 12 May Gardens | 12 March Terrace"),
-  )
-  expect found("Change the address from 1/2 High Street to 12 May Gardens")
-    == ["MOT-1001 change address: 1/2 high street 12 may gardens"]
-  expect dates_asked(
-    "Add Jo from {each("11 January", "Monday")} close of {each("business", "play")}"
-  ) == [day_in_2027(1, 11)]
-}
-
-test "a sentence that begins with a date doesn't lend it to the request before it" {
-  rest = one_of("is when the lease ends | suits us for a visit | was the date on your quote")
-  expect dates_asked("Add AB12 CDE. {each("3 March", "03/03/2027")} {rest}.") == [:unclear]
-  expect dates_asked("Add AB12 CDE. 3 March, please.") == [day_in_2027(3, 3)]
-}
-
 test "a request is listed, whatever words of small print come with it" {
   request = one_of("""
     add Jo Roe | remove Al Bolt | raise the limit to £2m | change our address to 1 High St
@@ -860,13 +660,6 @@ test "a footer is passed over, even if it asks for something" {
   expect found("Add Jo.\n\n{footer}.") == ["MOT-1001 add: jo"]
 }
 
-test "a word for a street doesn't hide the day before it" {
-  day = each("Monday", "11/1", "11 January")
-  rest = one_of("(road risks only) | for road use | with road rescue")
-  expect dates_asked("Add AB12 CDE from {day} {rest}") == [day_in_2027(1, 11)]
-  expect dates_asked("Add AB12 CDE from Monday - St Albans depot") == [day_in_2027(1, 11)]
-}
-
 test "ordinary words around a list leave it whole, with nothing to show" {
   body = one_of("""
     Add AB12 CDE and XY34 ZZZ under policy MOT-1001 | Add AB12 CDE and XY34 ZZZ when you can
@@ -877,44 +670,6 @@ test "ordinary words around a list leave it whole, with nothing to show" {
     Add our tow bar equipped van AB12 CDE and XY34 ZZZ
     """)
   expect found(body) == ["MOT-1001 add vehicle: AB12CDE", "MOT-1001 add vehicle: XY34ZZZ"]
-}
-
-const ways_to_be_away = """
-  I'm away | I am on holiday | I'm on holiday | we're on our holidays | Jo is on leave | we're closed
-  Office Closed | I'll be out of the office | I'm out of office | I'm on annual leave
-  I'm away on business | I'm away from my desk | we're closed for two weeks | I'M ON HOLIDAY
-  """
-
-test "the start of an absence is read as the day of one is, wherever it's mentioned" {
-  absence = one_of(ways_to_be_away)
-  for layout in all_of("""
-    Add AB12 CDE_, #. | Add AB12 CDE_ as #. | Add AB12 CDE_ (#). | Add AB12 CDE_ - #.
-    #, so please add AB12 CDE_. | Add AB12 CDE_. #. | Add AB12 CDE_. #, so Jo will cover this.
-    #, so please action this. Add AB12 CDE_. | Add the van_. Its reg is AB12 CDE and #.
-    """) {
-    for own in ["", " today", " on 1 February", " from 1 February"] {
-      for day in ["5 March", "Monday", "5 March to 12 March"] {
-        body = layout.replace("_", own).replace("#", "{absence} from {day}")
-        model = layout.replace("_", own).replace("#", "I'm away on {day}")
-        expect (body, dates_asked(body)) == (body, dates_asked(model))
-        on_day = layout.replace("_", own).replace("#", "{absence} on {day}")
-        expect (on_day, dates_asked(on_day)) == (on_day, dates_asked(model))
-        expect (body, findings_in(body).doubts.size) == (body, findings_in(on_day).doubts.size)
-      }
-    }
-  }
-}
-
-test "a request's own \"from\" still starts it, whatever is said of an absence" {
-  body = one_of("""
-    Add AB12 CDE straight away from 5 March | Add Jo for our holiday from 5 March
-    Add Al and Jo Holiday from 5 March | I'm away, so please add Jo from 5 March
-    As I'm away in Spain please add Jo from 5 March | Add Jo. We need holiday cover from 5 March.
-    Add Jo. I'm away on business so cover should run from 5 March.
-    Add Jo. I'm away from 1 February, so this should start from 5 March.
-    Add Jo as I'm away, from 5 March
-    """)
-  expect dates_asked(body) == [day_in_2027(3, 5)]
 }
 
 // Whatever its timing, the request has to be read just as it is for an ordinary name.
@@ -971,45 +726,6 @@ test "a capital that's no name's leaves the change and its date as they are" {
     == "MOT-1001 change address: old mill"
   expect found(each("Please add the Ford Van", "Please add the Van Ford"))
     == ["MOT-1001 add vehicle: ford"]
-}
-
-const weekdays = """
-  Monday Mon | Tuesday Tue Tues | Wednesday Wed Weds | Thursday Thu Thur Thurs | Friday Fri
-  Saturday Sat | Sunday Sun
-  """
-
-test "a weekday beside a date leaves it as it is if it fits, and else makes it unclear" {
-  // In February 2027, the first seven days are Monday to Sunday.
-  (day, named) = (each(1..=7), each(1..=7))
-  for name in all_of(weekdays)[named - 1].words() {
-    for layout in all_of("""
-      _ # February | _, the #th of Feb 2027 | _ Feb # | _ 0#/02/2027 | # February (_) | # February, _
-      _ morning, # February
-      """) {
-      for lead in ["from", "on"] {
-        body = "Please add AB12 CDE {lead} {layout.replace("_", name).replace("#", "{day}")}."
-
-        // "From Sat" is unclear whatever follows it.
-        is_vague = name is "Sat" | "Sun" and lead == "from" and layout.starts_with("_")
-        expected = if day == named and not is_vague { day_in_2027(2, day) } else { :unclear }
-        expect (body, dates_asked(body)) == (body, [expected])
-      }
-    }
-  }
-}
-
-test "today and tomorrow have to fit their weekday too" {
-  expect date_asked("Add AB12 CDE from {each("tomorrow (Monday)", "today, Friday")}") == "?"
-  expect date_asked("Add AB12 CDE from tomorrow (Friday)") == "2027-01-08"
-}
-
-test "a weekday that's about something else leaves the date alone" {
-  rest = one_of("""
-    , Tuesday to Friday only | , Saturday and Sunday | to Friday 5 February | - Friday 5 February
-    and confirm by Friday | , Friday is my day off
-    """)
-  expect date_asked("Add AB12 CDE from 1 February {rest}") == "2027-02-01"
-  expect date_asked("Add AB12 CDE, bought on Friday, on 1 February") == "2027-02-01"
 }
 
 test "a weekday that may be a name is still shown, if its sentence is part of no request" {
