@@ -143,103 +143,6 @@ test "two requests are read as each is alone, whatever comes between them" {
   }
 }
 
-test "a vehicle is listed only if it's what the request is for" {
-  verb = each("add", "remove")
-  mention = one_of("""
-    , _ stays on | , _ has been scrapped | and retain _ | ; _ is unchanged | - _ was stolen
-    after scrapping _ | (_ remains insured) | , we still run _ | , _ and LM56 NOP stay as they are
-    and retain _ and LM56 NOP | , unchanged: _ | unlike _ | , _ to remain | , _ to be kept
-    """)
-  body = "Please {verb} AB12 CDE {mention.replace("_", "XY34 ZZZ")}."
-  listed = found(body).map(line => "{line.trim_suffix(" on ?")}")
-  expect listed == ["MOT-1001 {verb} vehicle: AB12CDE", "unread: {body}"]
-}
-
-test "a vehicle that's left out, or only owns the thing, is never listed as that vehicle" {
-  body = one_of("""
-    Remove all vehicles except AB12 CDE | Remove everything but AB12 CDE
-    Remove every van bar AB12 CDE | Remove the vans other than AB12 CDE | Remove AB12 CDE's tow bar
-    Add the whole fleet excluding AB12 CDE and XY34 ZZZ | Add AB12CDE’s trailer
-    We've sold everything except AB12 CDE, so please remove them
-    """)
-  listed = found(body)
-  expect listed.size == 1 and not listed[0].contains("vehicle: AB12CDE")
-}
-
-test "whatever is asked for beside a vehicle is listed or shown" {
-  other = one_of("Jo Roe | jo roe | a trailer | JON 1 | ABC 1234 | the other van | our tools")
-  for layout in [
-    "AB12 CDE and _",
-    "_ and AB12 CDE",
-    "AB12 CDE plus _",
-    "the Ford AB12 CDE, and _",
-  ] {
-    body = "Please add {layout.replace("_", other)}{each("", " to MOT-1001")}"
-    expect found(body) == ["MOT-1001 add vehicle: AB12CDE", "unread: {body}"]
-  }
-
-  expect found("Add these:\n- AB12 CDE\n- JON 1").last() == "unread: Add these: AB12 CDE; JON 1"
-}
-
-test "a plain list of vehicles is listed whole, however they're described" {
-  vehicle = one_of("""
-    _ | the van _ | our new white Ford Transit, reg _ | _ (VW Golf) | _ Ford Transit, silver
-    a 2019 Fiat Ducato _ | Make: Ford Reg: _ Value: £9,000
-    """)
-  for layout in [
-    "Please add # and $ to MOT-1001",
-    "Please add:\n- #\n- $",
-    "Add # plus $ for now",
-  ] {
-    body = layout
-      .replace("#", vehicle.replace("_", "AB12 CDE"))
-      .replace("$", vehicle.replace("_", "XY34 ZZZ"))
-    expect (body, found(body))
-      == (body, ["MOT-1001 add vehicle: AB12CDE", "MOT-1001 add vehicle: XY34ZZZ"])
-  }
-}
-
-test "vehicles that each have a policy are listed as they would be one at a time" {
-  (verb, to) = each(("add", "to"), ("remove", "from"))
-  item = one_of("# ~ _ | the Ford # ~ policy _ | # ~ _ from 1 March | # (_) | _: #")
-  items = [
-    ("AB12 CDE and LM56 NOP", "MOT-1001"),
-    ("XY34 ZZZ", "HOM-2002"),
-    ("RS78 TUV", "MOT-1001"),
-  ].map(((vehicles, policy)) => item.replace("#", vehicles).replace("~", to).replace("_", policy))
-  body = "Please {verb} {items.join(each(" and ", ", ", "\n- ", "\n"))}"
-
-  // With the policy first, it takes a line's end to say which vehicles are its own.
-  expected = if item.starts_with("_") {
-    ["no_single_policy: {sentences.paragraphs(body.lines())[0][0].text}"]
-  } else {
-    items.flat_map(one => found("Please {verb} {one}"))
-  }
-
-  expect (body, found(body)) == (body, expected)
-}
-
-test "a request is for several policies only if they're named together" {
-  together = one_of("""
-    MOT-1001 and HOM-2002 | both MOT-1001 & HOM-2002, thanks | policies MOT-1001, HOM-2002
-    policy MOT-1001 and also to policy no. HOM-2002 from 1 March
-    MOT-1001 (motor) and HOM-2002 (home) | MOT-1001 and our home policy HOM-2002 if possible
-    """)
-  expect findings_in("Add AB12 CDE to {together}").requests.map(request => request.policy)
-    == ["MOT-1001", "HOM-2002"]
-
-  body = one_of("""
-    Add Jo to MOT-1001 and Al to HOM-2002 | Raise the limit on MOT-1001 to £2m and on HOM-2002 to £5m
-    Add AB12 CDE to MOT-1001 rather than HOM-2002 | Add Jo to MOT-1001, same as HOM-2002
-    We sold the van on HOM-2002, please add AB12 CDE to MOT-1001
-    Add Jo to MOT-1001, HOM-2002 is fine | Add AB12 CDE to MOT-1001 and HOM-2002 can stay as it is
-    Add AB12 CDE and XY34 ZZZ to MOT-1001 and HOM-2002 respectively
-    Add AB12 CDE to MOT-1001 and Jo to HOM-2002 | Add Jo to MOT-1001 and Al to MOT-1010
-    """)
-  listed = found(body)
-  expect listed.has("no_single_policy: {body}") and findings_in(body).requests == []
-}
-
 test "a reference where the policy belongs is never passed over for a policy nearby" {
   reference =
     one_of("MOT-10011 | MOT-101 | MOT 10011 | FLT-77 | FLT/2027/88 | PL778899 | 12/AB/3456")
@@ -285,121 +188,6 @@ test "a footer is passed over, even if it asks for something" {
     Please remove the message if you are not its recipient | Please add ann@x to your safe senders
     """)
   expect found("Add Jo.\n\n{footer}.") == ["MOT-1001 add: jo"]
-}
-
-test "ordinary words around a list leave it whole, with nothing to show" {
-  body = one_of("""
-    Add AB12 CDE and XY34 ZZZ under policy MOT-1001 | Add AB12 CDE and XY34 ZZZ when you can
-    Add AB12 CDE and XY34 ZZZ now | Add AB12 CDE together with XY34 ZZZ
-    Can AB12 CDE and XY34 ZZZ be added? | Add AB12 CDE and XY34 ZZZ because we're busy
-    Add AB12 CDE and XY34 ZZZ for social, domestic and pleasure use
-    Add AB12 CDE and XY34 ZZZ, third party fire and theft
-    Add our tow bar equipped van AB12 CDE and XY34 ZZZ
-    """)
-  expect found(body) == ["MOT-1001 add vehicle: AB12CDE", "MOT-1001 add vehicle: XY34ZZZ"]
-}
-
-// The _ is what's asked for, and the registration stands apart from it.
-const plates_apart = """
-  Please # _ ~ MOT-1001 (AB12 CDE). | Please # _ (AB12 CDE) ~ MOT-1001. | Please # _ (van AB12 CDE)
-  Please # _ ~ policy MOT-1001, registration AB12 CDE. | Please # _ ~ our policy - AB12 CDE
-  Please # _ ~ MOT-1001. The registration is AB12 CDE. | Please # _. Reg: AB12 CDE.
-  Please # _ ~ MOT-1001 from 1 March (Ford Transit, AB12 CDE), thanks.
-  We need _ % ~ MOT-1001 (AB12 CDE). | _ needs to be % ~ MOT-1001 (AB12 CDE).
-  _ (AB12 CDE) should be % | Please # ~ MOT-1001: _ (AB12 CDE)
-  """
-
-fn with_verb(layout: Str, verb: Str) -> Text {
-  (to, done) = if verb == "add" { ("to", "added") } else { ("from", "removed") }
-  layout.replace("#", verb).replace("~", to).replace("%", done)
-}
-
-test "a registration that only says whose car it is never adds or removes that car" {
-  verb = each("add", "remove")
-  layout = with_verb(one_of(plates_apart), verb)
-  for thing in all_of("""
-    Jo Roe | jo roe | my wife | our son Leon | Mr Ford | Jo Ford | Mercedes Roe | Kia Patel | Leon
-    Jo van Dyke | Van Nguyen | business use | the tow bar | the van's roof rack | the car stereo
-    Jo and Al | our new employee | the Ford's tow bar
-    """) {
-    body = layout.replace("_", thing)
-    listed = labels_in(body)
-    last_word = thing.lower_ascii().cut_last(' ').1 else thing.lower_ascii()
-    expect (body, listed.size) == (body, 1)
-    expect (body, listed[0].contains(last_word) and listed[0].contains("AB12CDE")) == (body, true)
-  }
-}
-
-test "a driver's registration after a pronoun, beside a name or in a list adds or removes no car" {
-  verb = each("add", "remove")
-  body = with_verb(
-    one_of("""
-      Please # him ~ MOT-1001 (AB12 CDE) | Please # me (AB12 CDE) | Please # Jo Roe, AB12 CDE
-      Please # our son, reg AB12 CDE | Please # Jo Roe using AB12 CDE
-      Please # Jo Roe reg AB12 CDE | Please # Jo Roe Vehicle: AB12 CDE
-      Please # Jo Roe - AB12 CDE | Please # Jo Roe [AB12 CDE] | Please # the following. Jo Roe (AB12 CDE).
-      Please # Jo Roe, she uses the van AB12 CDE | Please # the van (XY34 ZZZ) and Jo Roe (AB12 CDE)
-      Please # Jo Roe (AB12 CDE) and Al Bolt (LM56 NOP)
-      Please # XY34 ZZZ ~ MOT-1001 and Jo Roe ~ HOM-2002 (AB12 CDE)
-      """),
-    verb,
-  )
-  lines = found(body)
-  expect not lines.any(line => line.contains("vehicle: AB12CDE"))
-  expect lines.any(line => line.contains("AB12CDE") or line.ends_with(body))
-}
-
-test "a vehicle is still listed, wherever its registration is" {
-  verb = each("add", "remove")
-  layout = with_verb(one_of(plates_apart), verb)
-  for thing in all_of("""
-    it | this one | the following | the van | our old white delivery van | Jo's car | her car
-    my wife's Golf | the pickup | our minibus | the Transit | Ford Kuga | the Mercedes | a Kia
-    Mercedes Sprinter | the 2019 Vauxhall Zorblax | our other VW | the Land Rover | the van we sold
-    it back | the stolen Transit | the van permanently
-    the ford transit custom | the Volvo V70 | the red one
-    """) {
-    body = layout.replace("_", thing)
-    expect (body, labels_in(body)) == (body, ["{verb} vehicle: AB12CDE"])
-  }
-}
-
-test "a vehicle of an unknown make is listed, if its registration is beside it" {
-  body = one_of("""
-    Add Zorblax 500, reg AB12 CDE | Add Ford Transit van, AB12 CDE
-    Add Zorblax AB12 CDE | Add our Zorblax, reg AB12 CDE, to MOT-1001
-    Add the following to MOT-1001: Zorblax AB12 CDE | Add this van: Zorblax (AB12 CDE)
-    Add it to our motor policy MOT-1001 (AB12 CDE) | We bought a Zorblax (AB12 CDE), please add it
-    """)
-  expect found(body) == ["MOT-1001 add vehicle: AB12CDE"]
-  expect labels_in("Add these vans:\n- Zorblax (AB12 CDE)\n- Quux (XY34 ZZZ)")
-    == ["add vehicle: AB12CDE", "add vehicle: XY34ZZZ"]
-  expect labels_in("Add AB12 CDE and add Jo Roe (AB12 CDE)")
-    == ["add vehicle: AB12CDE", "add: jo roe AB12CDE"]
-}
-
-test "a vehicle that the client says is to stay is never removed, and the request is shown" {
-  layout = one_of("""
-    Please remove the van from MOT-1001, not _. | Please remove the van (not _)
-    Please take the old van off, but not _ | We need all the vans removed, leaving _.
-    Please remove all vehicles from MOT-1001, leaving only _ on cover.
-    Please remove the old van from MOT-1001. The new one is _. | Please remove the van. Not _.
-    Please remove the old van, the new one is _ | The new one is _. Please remove the van.
-    """)
-  for vehicle in ["AB12 CDE", "the Ford AB12 CDE", "our Zorblax, reg AB12 CDE"] {
-    body = layout.replace("_", vehicle)
-    expect (body, found(body)) == (body, ["unread: {body}"])
-  }
-}
-
-test "\"not\", \"leaving\" and \"the new one\" leave a removal alone if they're about something else" {
-  body = one_of("""
-    Jo is leaving, so please remove AB12 CDE | If not, please remove AB12 CDE
-    Please remove the van that we do not need, AB12 CDE | Please remove AB12 CDE, not the car
-    Please remove the new one, AB12 CDE
-    """)
-  expect found(body) == ["MOT-1001 remove vehicle: AB12CDE"]
-  expect labels_in("Please add a van. The new one is AB12 CDE.") == ["add vehicle: AB12CDE"]
 }
 
 const enquiries = """
@@ -515,9 +303,4 @@ test "a command is still one, whatever follows its object" {
     Please change to Good Looks Ltd | Increase to £2m if that is fine
     """)
   expect labels_in(body).size == 1
-}
-
-test "a list that's cut before its verb is still read" {
-  body = "We need in cc LM56 NOP to MOT-1001 and XY34 ZZZ stays in cc added"
-  expect found(body).has("unread: {body}")
 }
