@@ -7,7 +7,8 @@ import ./words { word_at }
 // renewal date back to 1 April", isn't among the dates.
 pub fn find(said: [Text], placed: Placed) -> List<Int> {
   if not said.has("back") { return [] }
-  verb_at = said.find_where(word => is_verb(word)) else said.size
+  verb_at = said.find_where(word => vocabulary.is_verb(word) or vocabulary.opens_phrasal_verb(word))
+    else said.size
   var found = List<Int>()
   for at, term in placed.terms {
     back = placed.starts[at] - 1
@@ -24,9 +25,4 @@ fn is_of_change(before: [Text], verb_at: Int) -> Bool {
   before.last_items(4).any(word => word is "this" | "cover" | "it")
     or (verb_at < before.size
       and before.last() is not some("go" | "goes" | "went" | "dates" | "get" | "come" | "refer"))
-}
-
-fn is_verb(word: Str) -> Bool {
-  (vocabulary.action_of(word) else vocabulary.action_done(word)) is not none
-    or word is "take" | "put"
 }

@@ -1,7 +1,7 @@
 // Finds the courtesies that begin or end a sentence, which are no part of what it asks for, and
 // tells them from the names that look like them, as "Hello Bar" does.
 import ./dates
-import ./vocabulary
+import ./vocabulary { is_verb }
 import ./words { word_at }
 
 part courteous_names, lone_words
@@ -172,10 +172,6 @@ fn is_plain(word: Str) -> Bool {
     or dates.is_weekday(word))
 }
 
-fn is_verb(word: Str) -> Bool {
-  (vocabulary.action_of(word) else vocabulary.action_done(word)) is not none
-}
-
 fn Sentence.may_be_name(self, at: Int) -> Bool {
   word = @word(at)
   is_small_name = vocabulary.is_also_a_name(word) or word is "a" | "reg" | "van"
@@ -200,11 +196,7 @@ fn Sentence.name_end(self, from: Int) -> Int {
 }
 
 // Whether the first verb is one such as "change", whose value follows a "to".
-fn Sentence.sets_value(self) -> Bool {
-  verb = @word(@verb_at)
-  (vocabulary.action_of(verb) else vocabulary.action_done(verb)) is some(action)
-    and vocabulary.sets_value(action)
-}
+fn Sentence.sets_value(self) -> Bool { vocabulary.is_changing_verb(@word(@verb_at)) }
 
 fn Sentence.asks_at(self, at: Int) -> Bool {
   @word(at) == "please" or (@word(at) is "can" | "could" and @word(at + 1) == "you")

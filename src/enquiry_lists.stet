@@ -11,7 +11,7 @@ fn bullet_of(line: Str) -> Bullet {
 
 fn opens_item(text: Str) -> Bool {
   word = first_word(text.trim())
-  vocabulary.action_of(word) is not none or word is "take" | "put"
+  vocabulary.action_of(word) is not none or vocabulary.opens_phrasal_verb(word)
 }
 
 // Whether the line may be the heading of a list below it. An item isn't the next one's heading.
@@ -78,5 +78,5 @@ fn goes_on_with_item(line: Str, next: Str) -> Bool {
   if bullet_of(line) != :unmarked { return line.starts_with(" ") }
   if bullet_of(next) != :unmarked { return not (opens_request(line) or line.ends_with(":")) }
   word is not ("please" | "kindly" | "can" | "could")
-    and (not is_capitalized(line) or words.has_digit(word))
+    and (not begins_with_capital(line) or words.has_digit(word))
 }

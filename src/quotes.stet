@@ -517,15 +517,13 @@ fn asks(line: Str) -> Bool {
   var follows_colon = false
   for each in line.words() {
     word = each.trim_end_chars(punctuation)
-    if word is "Please" | "Kindly" or is_asking_word(word) { return true }
-    if follows_colon and is_asking_word(word.lower_ascii()) { return true }
+    if word is "Please" | "Kindly" or is_sign_of_asking(word) { return true }
+    if follows_colon and is_sign_of_asking(word.lower_ascii()) { return true }
     follows_colon = each.ends_with(":")
   }
 
   false
 }
 
-fn is_asking_word(word: Str) -> Bool {
-  word is "please" | "kindly"
-    or (vocabulary.action_of(word) else vocabulary.action_done(word)) is not none
-}
+// Unlike a word that opens a request, this may be anywhere in one, as "added" is.
+fn is_sign_of_asking(word: Str) -> Bool { word is "please" | "kindly" or vocabulary.is_verb(word) }

@@ -63,7 +63,8 @@ data Layout {
 
 fn Layout.of(sentence: [Term], source: Source) -> Layout {
   (text, starts) = (source.text, source.starts)
-  names = unicode.words(text)[1..].filter(word => is_capitalized(word) and not word.ends_with(":"))
+  names =
+    unicode.words(text)[1..].filter(word => is_written_as_name(word) and not word.ends_with(":"))
 
   // As in "add Al and Jo Holiday from 5 March".
   has_surname = names.has("Holiday") and not text.lower_ascii().contains("on holiday")
@@ -76,7 +77,8 @@ fn Layout.of(sentence: [Term], source: Source) -> Layout {
   }
 }
 
-fn is_capitalized(word: Str) -> Bool {
+// It begins with a capital in any alphabet, and is neither an initial nor all in capitals.
+fn is_written_as_name(word: Str) -> Bool {
   word.char_list() is [first, _, ..] and unicode.is_upper(first) and word != word.upper_ascii()
 }
 
@@ -155,9 +157,7 @@ fn ends_list(part: [Term]) -> Bool {
   is_item = word_in(part, 0) == "and"
     or (word_in(part, 0) == "," and part.any(term => term is :registration(_) | :mention(_)))
   has_verb = part.any(
-    term => term is :word(word)
-      and (vocabulary.is_about_contact(word)
-        or (vocabulary.action_of(word) else vocabulary.action_done(word)) is not none)
+    term => term is :word(word) and (vocabulary.is_about_contact(word) or vocabulary.is_verb(word))
   )
   is_item
     and not has_verb

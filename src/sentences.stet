@@ -60,7 +60,7 @@ pub fn paragraphs(lines: [Str]) -> List<Paragraph> {
     has_list = leads_list(text, below)
     starts_sentence = is_new_request
       or was_greeting
-      or (has_list and is_capitalized(content) and enquiries.is_heading(content))
+      or (has_list and begins_with_capital(content) and enquiries.is_heading(content))
     was_greeting = is_greeting(text) and not is_in_value
     if not starts_sentence and edit current.last() is some(last) {
       edit run = last.text
@@ -149,21 +149,22 @@ const punctuation = ascii_set(" ,.!:")
 
 fn first_word(text: Str) -> Text { text.cut_in(punctuation).0.lower_ascii() }
 
-fn is_capitalized(text: Str) -> Bool { text.get(0) is some('A'..='Z') }
+fn begins_with_capital(text: Str) -> Bool { text.get(0) is some('A'..='Z') }
 
 // People often leave out the full stop at the end of a line.
 fn opens_request(text: Str, is_item: Bool = false) -> Bool {
-  (is_item or is_capitalized(text)) and is_asking_word(first_word(text))
+  (is_item or begins_with_capital(text)) and is_opening_word(first_word(text))
 }
 
 // "Sorry to chase, please add Jo"
 fn opens_politely(text: Str, is_item: Bool) -> Bool {
-  if not (is_item or is_capitalized(text)) { return false }
+  if not (is_item or begins_with_capital(text)) { return false }
   said = courtesies.split(text)
-  said.start > 0 and said.inside().first() is some(word) and is_asking_word(word)
+  said.start > 0 and said.inside().first() is some(word) and is_opening_word(word)
 }
 
-fn is_asking_word(word: Str) -> Bool {
+// Whether a request may begin with this word.
+fn is_opening_word(word: Str) -> Bool {
   vocabulary.action_of(word) is not none or word is "please" | "kindly" | "can" | "could" | "also"
 }
 
@@ -180,7 +181,7 @@ fn is_greeting(text: Str) -> Bool {
 fn goes_on_with_value(text: Str, run: Str) -> Bool {
   said = unfinished_words(run)
   is_name_wanted = said.has("name") and said is [.., "to"] | [.., "to" | "name", ","]
-  is_time = not is_capitalized(text) and first_word(text) is "morning" | "afternoon"
+  is_time = not begins_with_capital(text) and first_word(text) is "morning" | "afternoon"
   is_name_wanted or (not said.is_empty() and (is_time or courtesies.opens_place_name(text)))
 }
 
@@ -207,7 +208,7 @@ fn is_heading(text: Str, previous: Str) -> Bool {
 // Such as the "From 1 March:" above a request, if another heading has the requests before it.
 fn is_next_day(text: Str, above: [Piece], below: Str) -> Bool {
   text.ends_with(":")
-    and is_capitalized(text)
+    and begins_with_capital(text)
     and first_word(text) is "from" | "on" | "effective" | "now" | "today" | "tomorrow"
     and above.size > 1
     and above.first_items(2).any(run => run.text.ends_with(":"))
@@ -221,7 +222,7 @@ fn is_detail(text: Str) -> Bool {
 pub fn is_sign_off(text: Str) -> Bool {
   first_word(text) is "thanks" | "thank" | "many" | "regards" | "kind" | "best" | "cheers" | "yours"
         | "--"
-      and (is_capitalized(text) or text == "--")
+      and (begins_with_capital(text) or text == "--")
     or text.starts_with("Sent from my ")
 }
 
@@ -240,7 +241,7 @@ fn split_at_stops(run: Str) -> List<Text> {
 fn ends_sentence(word: Str, next: Str) -> Bool {
   stem = word.strip_suffix(".") else return word.ends_with("?") or word.ends_with("!")
   if opens_request(next) { return true }
-  is_initial = stem.size == 1 and is_capitalized(stem)
+  is_initial = stem.size == 1 and begins_with_capital(stem)
   is_before_number = next.get(0) is some('0'..='9')  // As in "Mar. 1" and "1 Mar. 2027".
   not (is_initial or is_before_number or is_abbreviation(stem.lower_ascii()))
 }

@@ -6,7 +6,7 @@ import ./clauses { Clause }
 import ./courtesies { Said }
 import ./dates { Calendar }
 import ./terms { Placed, Term, Value }
-import ./vocabulary { Action }
+import ./vocabulary { Action, is_changing_verb }
 import ./words { word_at }
 
 // Reads a sentence's terms, with none of its new values among the dates.
@@ -33,11 +33,6 @@ pub fn is_missing(clause: Clause) -> Bool {
 // Whether the sentence gives a value, as "It should be 24 months" does.
 pub fn is_stated(said: [Text]) -> Bool {
   List.filled_by(said.size, at => at).any(at => states_value(said, at))
-}
-
-fn is_changing_verb(word: Str) -> Bool {
-  (vocabulary.action_of(word) else vocabulary.action_done(word)) is some(action)
-    and vocabulary.sets_value(action)
 }
 
 // What a clause has said so far of the thing that it changes. An "and" may begin another thing.

@@ -25,6 +25,19 @@ pub table action_done(word: Str) -> Action? {
   else                                  => none
 }
 
+pub fn action_in_any_form(word: Str) -> Action? { action_of(word) else action_done(word) }
+
+// "add" or "added"
+pub fn is_verb(word: Str) -> Bool { action_in_any_form(word) is not none }
+
+// "change" or "changed"
+pub fn is_changing_verb(word: Str) -> Bool {
+  action_in_any_form(word) is some(action) and sets_value(action)
+}
+
+// These only have an action with a later word, as in "take Jo off" and "put it on cover".
+pub fn opens_phrasal_verb(word: Str) -> Bool { word is "take" | "put" }
+
 // Whether the action gives something a new value.
 pub fn sets_value(action: Action) -> Bool { action is not (:add | :remove) }
 
