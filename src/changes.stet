@@ -68,6 +68,8 @@ pub fn date_in(text: [Term]) -> Asked {
   dates.choose(phrases)
 }
 
+pub fn has_day(text: [Term]) -> Bool { date_in(text) != :not_given }
+
 // The date that a starting word gives, such as "from" or "effective".
 pub fn starting_date(text: [Term]) -> Asked {
   date_in(text.filter(term => term is :date(phrase) and phrase.role == :start))

@@ -138,9 +138,7 @@ fn one_day(text: [Text], from: Int, calendar: Calendar, role: Role) -> Phrase? {
   checked(phrase, text, from)
 }
 
-fn follows_weekday(word: Str) -> Bool {
-  word is "," | "the" | "morning" | "afternoon" | "evening" | "night"
-}
+fn follows_weekday(word: Str) -> Bool { word is "," | "the" or vocabulary.is_part_of_day(word) }
 
 // The phrase's day begins at this word. It names none if the weekday on either side doesn't fit.
 fn checked(phrase: Phrase, text: [Text], at: Int) -> Phrase {
@@ -240,10 +238,10 @@ fn says_unrelated(word: Str) -> Bool {
 // A time of day is passed over, as in "from 9am on 1 March".
 fn leads_in(word: Str) -> Bool {
   word is "on" | "of" | "at" | "the" | "to" | "by" | "for" | "with" | "date" | "is" | "be" | ","
-    or is_time_of_day(word)
+    or is_clock_time(word)
 }
 
-fn is_time_of_day(word: Str) -> Bool {
+fn is_clock_time(word: Str) -> Bool {
   word is "midnight" | "noon" | "midday"
     or (words.has_digit(word) and (word.has(':') or word.ends_with("am") or word.ends_with("pm")))
 }
@@ -296,7 +294,7 @@ fn calendar_date(text: [Text], at: Int, calendar: Calendar, role: Role) -> Phras
 fn may_follow_year(word: Str) -> Bool {
   word is "" | "or" | "onwards" | "until" | "till" | "til" | "through" | "inclusive"
     or says_start(word)
-    or is_time_of_day(word)
+    or is_clock_time(word)
     or vocabulary.opens_remark(word)
     or vocabulary.action_of(word) is not none
     or (vocabulary.is_filler(word) and word is not ("reg" | "registration" | "plate"))

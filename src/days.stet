@@ -1,7 +1,7 @@
 // Gives each change of a sentence its own day, as in "add AB12 CDE today, and XY34 ZZZ from
 // 1 March". A single day covers them all.
 import time { Date }
-import ./changes { date_in, is_registration }
+import ./changes { date_in, has_day, is_registration }
 import ./clauses { Clause }
 import ./dates { Asked, Phrase }
 import ./terms { Term, word_in }
@@ -63,8 +63,6 @@ fn items_in(clause: Clause) -> List<Item> {
 
   items
 }
-
-fn has_day(text: [Term]) -> Bool { date_in(text) != :not_given }
 
 fn is_and(term: Term) -> Bool { term is :word("and") }
 

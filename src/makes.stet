@@ -12,7 +12,9 @@ pub fn is_make(word: Str) -> Bool { makes.has(word) or is_first_name(word) }
 pub fn is_first_name(word: Str) -> Bool { first_names.has(word) }
 
 // These can stand beside a make or a kind, and name nothing by themselves.
-pub fn is_description(word: Str) -> Bool { descriptions.has(word) }
+pub fn is_description(word: Str) -> Bool {
+  descriptions.has(word) or vocabulary.is_common_colour(word)
+}
 
 fn set_of(text: Str) -> Set<Text> { Set.of(text.words().map(word => "{word}")) }
 
@@ -43,8 +45,7 @@ const first_names: Set<Text> = set_of("""
   """)
 
 const descriptions: Set<Text> = set_of("""
-  white black grey silver red blue green yellow orange brown old older newer other another second
-  third extra spare replacement temporary company work works hired leased electric diesel petrol
-  small big large same one ones two three all both stolen scrapped damaged back straight away
-  completely permanently temporarily
+  orange brown old older newer other another second third extra spare replacement temporary company
+  work works hired leased electric diesel petrol small big large same one ones two three all both
+  stolen scrapped damaged back straight away completely permanently temporarily
   """)

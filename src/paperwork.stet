@@ -22,7 +22,7 @@ pub fn is_all_of(clause: Clause) -> Bool {
 
   // With no "the" or "our", it may be a name and a remark, as in "add Jo Roe - invoice to follow".
   object = up_to(items[0], word => word is "to" | "onto" | "from" | "off" | "on")
-  named = if asked[..start].any(is_determiner) {
+  named = if asked[..start].any(is_determiner_or_your) {
     asked[..start + object.size]
   } else {
     object.first_items(2)
@@ -67,7 +67,7 @@ fn is_paperwork_target(text: [Term], action: Action) -> Bool {
     word => vocabulary.is_preposition(word) or word is "policy" | "cover" | "insurance" | "fleet",
   )
   (action, preposition) is (:add, "to" | "onto") | (:remove, "from" | "off")
-    and is_determiner(determiner)
+    and is_determiner_or_your(determiner)
     and names_paperwork(target)
 }
 
@@ -91,6 +91,7 @@ fn is_insured(term: Term) -> Bool {
     or (term is :word(word) and word != "address" and vocabulary.topic_of(word) is not none)
 }
 
-fn is_determiner(term: Term) -> Bool {
-  term is :word("a" | "an" | "the" | "this" | "our" | "my" | "your")
+// Paperwork may be the broker's own, as in "your mailing list".
+fn is_determiner_or_your(term: Term) -> Bool {
+  term is :word(word) and (vocabulary.is_determiner(word) or word == "your")
 }

@@ -512,10 +512,11 @@ fn completes(neighbor: Sentence, clause: Clause) -> Bool {
 // "Now" is only a day where its sentence or its list has another.
 fn with_now_as_today(take paragraph: List<Sentence>, calendar: Calendar) -> List<Sentence> {
   if not paragraph.any(sentence => sentence.terms.has(:word("now"))) { return paragraph }
-  list_has_day =
-    paragraph.any(sentence => (sentence.is_item or sentence.is_shared_date) and has_day(sentence))
+  list_has_day = paragraph.any(
+    sentence => (sentence.is_item or sentence.is_shared_date) and changes.has_day(sentence.terms)
+  )
   for edit sentence in paragraph {
-    if has_day(sentence) or (sentence.is_item and list_has_day) {
+    if changes.has_day(sentence.terms) or (sentence.is_item and list_has_day) {
       sentence.clauses.asking =
         sentence.clauses.asking.map(clause => days.with_now(clause, calendar.today))
     }
@@ -523,8 +524,6 @@ fn with_now_as_today(take paragraph: List<Sentence>, calendar: Calendar) -> List
 
   paragraph
 }
-
-fn has_day(sentence: Sentence) -> Bool { changes.date_in(sentence.terms) != :not_given }
 
 // What the nearest text that says anything says. A policy is none if it isn't on the book.
 type Context { policies: List<Policy?>, asked: Asked, starting: Asked }

@@ -1,10 +1,12 @@
 // Keeps the likes of "tomorrow morning" and "this afternoon" out of a change's details.
 import ./terms { Placed, Term, word_in }
-import ./vocabulary
+import ./vocabulary { is_part_of_day }
 
 // A time of day becomes part of the date before it, and "this afternoon" is read as "now" is.
 pub fn fold(take placed: Placed) -> Placed {
-  if not placed.terms.any(term => term is :word(word) and (is_time(word) or word == "tonight")) {
+  if not placed.terms.any(
+    term => term is :word(word) and (is_part_of_day(word) or word == "tonight")
+  ) {
     return placed
   }
 
@@ -26,10 +28,10 @@ pub fn fold(take placed: Placed) -> Placed {
 // in "Saturday night cover" and "1 March Morning Lane".
 fn size_at(text: [Term], at: Int) -> Int {
   size = match text[at..] {
-    [:date(_), :word("in"), :word("the"), :word(time), ..] if is_time(time) => 4
-    [:date(_), :word(time), ..] if is_time(time) => 2
+    [:date(_), :word("in"), :word("the"), :word(time), ..] if is_part_of_day(time) => 4
+    [:date(_), :word(time), ..] if is_part_of_day(time) => 2
     _ if word_in(text, at - 1) == "to" => return 0
-    [:word("this"), :word(time), ..] if is_time(time) => 2
+    [:word("this"), :word(time), ..] if is_part_of_day(time) => 2
     [:word("tonight"), ..] => 1
     else => return 0
   }
@@ -37,5 +39,3 @@ fn size_at(text: [Term], at: Int) -> Int {
   next = word_in(text, at + size)
   if next is "cover" | "only" or vocabulary.ends_place_name(next) { 0 } else { size }
 }
-
-fn is_time(word: Str) -> Bool { word is "morning" | "afternoon" | "evening" | "night" }

@@ -54,7 +54,8 @@ fn is_postponed(text: [Text], at: Int) -> Bool {
 
 // Whether the words after a day make it part of something longer, as in "tomorrow week".
 fn goes_on(text: [Text], day: Phrase) -> Bool {
-  is_set_off = word_at(text, day.end) is "," | "morning" | "afternoon" | "evening" | "night"
+  after = word_at(text, day.end)
+  is_set_off = after == "," or vocabulary.is_part_of_day(after)
   at = if is_set_off { day.end + 1 } else { day.end }
   (word, next) = (word_at(text, at), word_at(text, at + 1))
   is_alternative = word == "or" and next != "let" and not vocabulary.is_about_contact(next)
@@ -76,7 +77,7 @@ fn goes_on(text: [Text], day: Phrase) -> Bool {
 fn says_which(text: [Text], at: Int) -> Bool {
   (word, next) = (word_at(text, at), word_at(text, at + 1))
   match word {
-    "after" | "before" | "following" => not is_time_of_day(next)
+    "after" | "before" | "following" => not is_clock_time(next)
     "of" | "in" => is_timing_word(text, if next == "the" { at + 2 } else { at + 1 })
     "the" => day_number(next) is not none
     "last" => true
@@ -126,7 +127,7 @@ fn names_a_wait(text: [Text], at: Int) -> Bool {
       or word_at(text, at + 2) is "time"
       or word_at(text, at + 3) is "chance" | "moment" | "minute")
   not is_politeness
-    and not is_time_of_day(word)
+    and not is_clock_time(word)
     and word is not ("" | "," | "and" | "please" | "possible" | "convenient" | "done" | "again"
       | "more")
 }

@@ -56,7 +56,7 @@ pub fn only_names_kept(clause: Clause) -> Bool {
   for at in reverse 0..lead.size {
     if not says_kept(lead[..at + 1]) { continue }
     between = lead[at + 1..].filter(term => term is not :word("only" | "just"))
-    is_about_it = is_determiner(word_in(between, 0)) or between.all(only_describes)
+    is_about_it = is_determiner_or_owner(word_in(between, 0)) or between.all(only_describes)
     return is_about_it
       and ((clause.before + clause.asked).count(is_registration) == 1
         or changes.is_of_vehicles(clause))
@@ -183,14 +183,15 @@ fn may_be_person(thing: [Term], between: [Term]) -> Bool {
   thing.any(term => term is :word(word) and vocabulary.is_person(word))
     or between.any(term => term is :word(word) and says_use(word))
     or ((word_in(between, 0) == "," or thing.last() is some(:word("reg" | "registration")))
-      and not is_determiner(word_in(thing, 0))
+      and not is_determiner_or_owner(word_in(thing, 0))
       and not thing.any(term => term is :number(_)))
 }
 
 fn says_use(word: Str) -> Bool { word is "uses" | "using" | "driving" }
 
-fn is_determiner(word: Str) -> Bool {
-  word is "the" | "a" | "an" | "this" | "our" | "my" | "his" | "her" | "'s"
+// A vehicle may be anyone's, as in "her van" and "Jo's van".
+fn is_determiner_or_owner(word: Str) -> Bool {
+  vocabulary.is_determiner(word) or word is "his" | "her" | "'s"
 }
 
 // Returns where the words that name what's asked for begin and end. They're the first that name
@@ -230,7 +231,7 @@ fn is_named(term: Term) -> Bool {
 fn is_vehicle(thing: [Term]) -> Bool {
   items = thing.split_where(term => term is :word("and" | "plus"))
   is_one_vehicle(items[0])
-    or items[1..].any(item => is_determiner(word_in(item, 0)) and is_one_vehicle(item))
+    or items[1..].any(item => is_determiner_or_owner(word_in(item, 0)) and is_one_vehicle(item))
 }
 
 // A make has to come first, since Ford is a surname too.
@@ -238,7 +239,7 @@ fn is_one_vehicle(item: [Term]) -> Bool {
   owned = item[item.find_last_where(term => term is :word("'s")) else 0..]
   if owned.last() is some(:word("him" | "her" | "me" | "us")) { return false }
   named = owned.filter(term => changes.names_a_thing(term) and not is_description(term))
-  is_described = is_determiner(word_in(owned, 0)) or owned.any(is_description)
+  is_described = is_determiner_or_owner(word_in(owned, 0)) or owned.any(is_description)
 
   // A form's label may follow a name, as in "Jo Roe Vehicle: AB12 CDE".
   is_kind = makes.is_kind(word_in(named, named.size - 1)) and (is_described or named.size < 3)

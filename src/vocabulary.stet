@@ -129,13 +129,13 @@ pub fn opens_remark(word: Str) -> Bool {
 }
 
 // These can stand between the things that a request names, and say nothing of their own.
-pub fn links_things(word: Str) -> Bool { links.has(word) }
+pub fn links_things(word: Str) -> Bool { links.has(word) or is_part_of_day(word) }
 
 const link_words = """
   , a an the this that these both our my and also as to on onto off of for from in at with
   new named additional following reg registration number policy cover insurance £ $ €
   please kindly could can would i we you if possible ideally preferably urgent urgently hi hello dear
-  morning afternoon evening night onwards through thru til up including inclusive
+  onwards through thru til up including inclusive
   """
 
 const links: Set<Text> = Set.of(link_words.words().map(word => "{word}"))
@@ -156,6 +156,10 @@ pub fn ends_place_name(word: Str) -> Bool {
     | "plc" | "llp"
 }
 
+pub fn is_part_of_day(word: Str) -> Bool { word is "morning" | "afternoon" | "evening" | "night" }
+
+pub fn is_determiner(word: Str) -> Bool { word is "a" | "an" | "the" | "this" | "our" | "my" }
+
 pub fn is_preposition(word: Str) -> Bool {
   word is "to" | "on" | "onto" | "for" | "from" | "off" | "in" | "as" | "who"
 }
@@ -173,12 +177,18 @@ pub fn sets_apart(word: Str) -> Bool {
 // What comes after one of these is what a request isn't for.
 pub fn leaves_out(word: Str) -> Bool { word is "except" | "excluding" | "apart" | "retain" }
 
+// `makes.is_description` knows orange and brown too, but a list of vehicles doesn't.
+pub fn is_common_colour(word: Str) -> Bool {
+  word is "white" | "black" | "grey" | "silver" | "red" | "blue" | "green" | "yellow"
+}
+
 // A list of vehicles may have these, besides the makes and models.
 pub fn describes_vehicle(word: Str) -> Bool {
-  word is "white" | "black" | "grey" | "silver" | "red" | "blue" | "green" | "yellow" | "colour"
-    | "make" | "model" | "year" | "value" | "valued" | "worth" | "plate" | "social" | "domestic"
-    | "pleasure" | "commuting" | "business" | "use" | "third" | "party" | "fire" | "theft"
-    | "comprehensive" | "plus" | "well" | "along" | "together" | "now" | "again" | "be"
+  is_common_colour(word)
+    or word is "colour" | "make" | "model" | "year" | "value" | "valued" | "worth" | "plate"
+      | "social" | "domestic" | "pleasure" | "commuting" | "business" | "use" | "third" | "party"
+      | "fire" | "theft" | "comprehensive" | "plus" | "well" | "along" | "together" | "now"
+      | "again" | "be"
 }
 
 // These stand for a person, and don't say who.
