@@ -229,7 +229,10 @@ fn links_cue_to_verb(term: Term) -> Bool {
 
 // "Add the van", or the second verb of "please add the van and remove the car", even with no "and"
 fn bare_command(sentence: [Term], verb_at: Int, previous: Verb?) -> Int? {
-  if word_in(sentence, verb_at + 1) is "of" | "in" or is_subject(sentence, verb_at) { return none }
+  if word_in(sentence, verb_at + 1) is "of" | "in" or opens_statement(sentence, verb_at) {
+    return none
+  }
+
   was_asking = previous.map(verb => verb.cue is not none)
   is_command = match sentence[..verb_at].last_where(
     term => term is not :word("also" | "then" | "just")
@@ -248,7 +251,7 @@ fn bare_command(sentence: [Term], verb_at: Int, previous: Verb?) -> Int? {
 }
 
 // Whether the word is a noun that something is said of, as in "change to the address looks fine".
-fn is_subject(sentence: [Term], at: Int) -> Bool {
+fn opens_statement(sentence: [Term], at: Int) -> Bool {
   size = if word_in(sentence, at + 1) is "to" | "on" { max_subject_terms } else { 1 }
   for term in sentence[at + 1..].first_items(size) {
     :word(word) = term else continue

@@ -2,7 +2,7 @@
 part of courtesies
 
 // "Monday morning", "in the afternoon", "morning deliveries"
-fn Sentence.is_time_of_day(self, phrase: Phrase) -> Bool {
+fn Punctuated.is_time_of_day(self, phrase: Phrase) -> Bool {
   (before, next) = (@word(phrase.start - 1), @word(phrase.end))
   is_led = dates.names_day_or_month(before)
     or before is "today" | "tomorrow" | "yesterday" | "this" | "that" | "the" | "every" | "each"
@@ -13,7 +13,7 @@ fn Sentence.is_time_of_day(self, phrase: Phrase) -> Bool {
 }
 
 // "replace Jo Roe as discussed with Lee Wu"
-fn Sentence.gives_replacement(self, phrase: Phrase) -> Bool {
+fn Punctuated.gives_replacement(self, phrase: Phrase) -> Bool {
   phrase.kind == :mention
     and @word(phrase.end) == "with"
     and not @is_break(phrase.start)
@@ -24,7 +24,7 @@ fn Sentence.gives_replacement(self, phrase: Phrase) -> Bool {
 
 // Whether these words are part of a name, an address or a value. In doubt they are, since a handler
 // can see a word too many, but not one that's missing.
-fn Sentence.is_in_name(self, phrase: Phrase) -> Bool {
+fn Punctuated.is_in_name(self, phrase: Phrase) -> Bool {
   @is_before_place(phrase)
     or @opens_name(phrase)
     or @follows_lead(phrase)
@@ -34,23 +34,23 @@ fn Sentence.is_in_name(self, phrase: Phrase) -> Bool {
 }
 
 // "Many Thanks" and "Just a Quick One" are, and "Many thanks" isn't.
-fn Sentence.is_titled(self, phrase: Phrase) -> Bool {
+fn Punctuated.is_titled(self, phrase: Phrase) -> Bool {
   @capitals.has(phrase.start) and @capitals.has(phrase.end - 1)
 }
 
 // Whether the next word follows with no punctuation, and has a capital just if the phrase has.
-fn Sentence.runs_on(self, phrase: Phrase) -> Bool {
+fn Punctuated.runs_on(self, phrase: Phrase) -> Bool {
   not @is_break(phrase.end) and @capitals.has(phrase.end) == @is_titled(phrase)
 }
 
 // "Morning Lane", "hello bar"
-fn Sentence.is_before_place(self, phrase: Phrase) -> Bool {
+fn Punctuated.is_before_place(self, phrase: Phrase) -> Bool {
   @runs_on(phrase) and vocabulary.ends_place_name(@word(phrase.end))
 }
 
 // These need nothing before them: "Hi Tech Ltd", "Hiya Patel needs adding". But "Hi Jo needs
 // adding" is likelier to be about Jo.
-fn Sentence.opens_name(self, phrase: Phrase) -> Bool {
+fn Punctuated.opens_name(self, phrase: Phrase) -> Bool {
   if not (@runs_on(phrase) and @is_titled(phrase)) { return false }
   end = @name_end(phrase.end)
   is_first_name = phrase.end == phrase.start + 1 and @word(phrase.start) is not ("hi" | "thanks")
@@ -60,7 +60,7 @@ fn Sentence.opens_name(self, phrase: Phrase) -> Bool {
 }
 
 // Whether the words before the phrase call for a value, as "change the name to" and "add" do.
-fn Sentence.follows_lead(self, phrase: Phrase) -> Bool {
+fn Punctuated.follows_lead(self, phrase: Phrase) -> Bool {
   at = phrase.start
   lead_at = if @word(at - 1) == "," { at - 2 } else { at - 1 }
   lead = @word(lead_at)
@@ -80,14 +80,14 @@ fn Sentence.follows_lead(self, phrase: Phrase) -> Bool {
   if lead is "from" | "is" | "be" | "called" | "named" { return is_titled or is_of_name }
 
   // "Please add Thanks" has no name in it.
-  is_weak_lead = is_title(lead)
+  is_weak_lead = is_honorific(lead)
     or vocabulary.action_of(lead) is not none
     or (is_titled and (is_label or lead is "as" | "with" | "for" | "at" | "of" | "about"))
   is_weak_lead and (phrase.kind == :greeting or (is_titled and not @is_break(phrase.end)))
 }
 
 // Whether the phrase goes on with the name before it: "Jo Dear", "Three Cheers", "Smith and Dear".
-fn Sentence.follows_name(self, phrase: Phrase) -> Bool {
+fn Punctuated.follows_name(self, phrase: Phrase) -> Bool {
   has_and = @word(phrase.start - 1) == "and"
   at = if has_and { phrase.start - 1 } else { phrase.start }
   (before, is_of_name, is_cheers) = (@word(at - 1), @name_at < at, @word(phrase.start) == "cheers")
@@ -120,7 +120,7 @@ fn is_house_number(word: Str) -> Bool {
 }
 
 // Whether a name goes on after the phrase: "Al and Hi Tran", "to Acme Thank You Cards".
-fn Sentence.leads_name(self, phrase: Phrase) -> Bool {
+fn Punctuated.leads_name(self, phrase: Phrase) -> Bool {
   (at, end) = (phrase.start, @name_end(phrase.end))
   if not @runs_on(phrase) or end == phrase.end { return false }
   is_address = @address_at < at and is_house_number(@word(at - 1)) and not @is_break(at)
@@ -135,7 +135,7 @@ fn Sentence.leads_name(self, phrase: Phrase) -> Bool {
 }
 
 // Whether no name can follow what's been said, as none can "add Jo as a driver" or "Re MOT-1001".
-fn Sentence.is_complete_before(self, at: Int) -> Bool {
+fn Punctuated.is_complete_before(self, at: Int) -> Bool {
   last = @word(if @word(at - 1) == "," { at - 2 } else { at - 1 })
   (last == "driver" or (words.has_digit(last) and not last.has('/')))
     and (@detail_at < at or (at < @verb_at and last != "driver"))

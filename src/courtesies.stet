@@ -21,7 +21,7 @@ pub fn split(text: Str) -> Said {
   }
 
   if phrases.is_empty() and not has_lone_word(said) { return Said { end: said.size, words: said } }
-  sentence = Sentence.of(text, said)
+  sentence = Punctuated.of(text, said)
   end = sentence.closing_start(phrases)
   var start = min(sentence.opening_end(), end)
   if has_lone_word(said[start..end]) and sentence.is_addressee(start, end) { start += 2 }
@@ -106,7 +106,8 @@ fn reference_size(said: [Text]) -> Int? {
   if is_reference { noun + 1 } else { none }
 }
 
-data Sentence {
+// A sentence's words, with what its capitals and punctuation show of them.
+data Punctuated {
   said: [Text],
   capitals: Set<Int>,
 
@@ -124,11 +125,11 @@ data Sentence {
   address_at: Int,  // The word "address".
 }
 
-fn Sentence.of(text: Str, said: [Text]) -> Sentence {
+fn Punctuated.of(text: Str, said: [Text]) -> Punctuated {
   marks = ["- ", " -", "– ", " –", "—", "(", ")", "!", "?", "..", "…", "\" ", "” "]
   verb_at = said.find_where(word => is_verb(word)) else said.size
   detail = said[verb_at..].find_where(word => is_plain(word) or word[0].is_digit())
-  Sentence {
+  Punctuated {
     said,
     capitals: words.capitals(text),
     after_mark: words.positions_after(text, marks),
@@ -143,20 +144,20 @@ fn Sentence.of(text: Str, said: [Text]) -> Sentence {
   }
 }
 
-fn Sentence.word(self, at: Int) -> Str { word_at(@said, at) }
+fn Punctuated.word(self, at: Int) -> Str { word_at(@said, at) }
 
 // Whether there's punctuation or an end of the sentence between this word and the one before it.
-fn Sentence.is_break(self, at: Int) -> Bool {
+fn Punctuated.is_break(self, at: Int) -> Bool {
   before = @word(at - 1)
   is_initial =
     before.size == 1 and before[0].is_letter() and not vocabulary.takes_letter(@word(at - 2))
   before is "" | ","
     or @word(at) is "" | ","
     or @after_mark.has(at)
-    or (@after_stop.has(at) and not (is_title(before) or is_initial))  // "Mr. J. Roe"
+    or (@after_stop.has(at) and not (is_honorific(before) or is_initial))  // "Mr. J. Roe"
 }
 
-fn is_title(word: Str) -> Bool { word is "mr" | "mrs" | "ms" | "miss" | "dr" }
+fn is_honorific(word: Str) -> Bool { word is "mr" | "mrs" | "ms" | "miss" | "dr" }
 
 fn is_joint(word: Str) -> Bool { word is "," | "and" | "but" }
 
@@ -172,7 +173,7 @@ fn is_plain(word: Str) -> Bool {
     or dates.is_weekday(word))
 }
 
-fn Sentence.may_be_name(self, at: Int) -> Bool {
+fn Punctuated.may_be_name(self, at: Int) -> Bool {
   word = @word(at)
   is_small_name = vocabulary.is_also_a_name(word) or word is "a" | "reg" | "van"
   (is_plain(word) or (is_small_name and @capitals.has(at))) and phrase_at(@said, at) is none
@@ -183,7 +184,7 @@ const max_name_words = 4
 
 // Returns where the words that may be a name end, which is `from` if there are none. It may be two
 // names, as "Sam and Pat" and "Sir or Madam" are.
-fn Sentence.name_end(self, from: Int) -> Int {
+fn Punctuated.name_end(self, from: Int) -> Int {
   var end = from
   while end < from + max_name_words and (end == from or not @is_break(end)) {
     is_link =
@@ -196,14 +197,14 @@ fn Sentence.name_end(self, from: Int) -> Int {
 }
 
 // Whether the first verb is one such as "change", whose value follows a "to".
-fn Sentence.sets_value(self) -> Bool { vocabulary.is_changing_verb(@word(@verb_at)) }
+fn Punctuated.sets_value(self) -> Bool { vocabulary.is_changing_verb(@word(@verb_at)) }
 
-fn Sentence.asks_at(self, at: Int) -> Bool {
+fn Punctuated.asks_at(self, at: Int) -> Bool {
   @word(at) == "please" or (@word(at) is "can" | "could" and @word(at + 1) == "you")
 }
 
 // Returns where the sentence begins, after its courtesies and the words that join them on.
-fn Sentence.opening_end(self) -> Int {
+fn Punctuated.opening_end(self) -> Int {
   var at = 0
   while phrase_at(@said, at) is some(phrase) {
     addressee = @addressee_end(phrase)
@@ -218,7 +219,7 @@ fn Sentence.opening_end(self) -> Int {
 }
 
 // Returns where the name that goes with a courtesy ends, if there is one.
-fn Sentence.addressee_end(self, phrase: Phrase) -> Int? {
+fn Punctuated.addressee_end(self, phrase: Phrase) -> Int? {
   if phrase.kind == :other or @is_break(phrase.end) { return none }
   if phrase.kind == :mention { return @mentioned_end(phrase) }
 
@@ -230,7 +231,7 @@ fn Sentence.addressee_end(self, phrase: Phrase) -> Int? {
 }
 
 // With nothing to show where it ends, as in "with Pat Lee Wu needs adding", the name is one word.
-fn Sentence.mentioned_end(self, phrase: Phrase) -> Int? {
+fn Punctuated.mentioned_end(self, phrase: Phrase) -> Int? {
   if @word(phrase.end) != "with" { return none }
   from = phrase.end + 1
   end = @name_end(from)
@@ -243,7 +244,7 @@ fn Sentence.mentioned_end(self, phrase: Phrase) -> Int? {
 fn is_said_of(word: Str) -> Bool { word is "needs" | "should" | "must" | "is" | "has" | "wants" }
 
 // Returns where the courtesies at the end begin, with the words that join them on.
-fn Sentence.closing_start(self, phrases: [Phrase]) -> Int {
+fn Punctuated.closing_start(self, phrases: [Phrase]) -> Int {
   var start = @said.size, end = @before_joints(@said.size), rest = phrases
   loop {
     // One phrase may end with another, as "many thanks" does.
@@ -258,7 +259,7 @@ fn Sentence.closing_start(self, phrases: [Phrase]) -> Int {
 }
 
 // Goes back over such words as those in "and could you please".
-fn Sentence.before_joints(self, from: Int) -> Int {
+fn Punctuated.before_joints(self, from: Int) -> Int {
   var at = from
   loop {
     if is_joint(@word(at - 1)) or @word(at - 1) == "please" {
@@ -273,7 +274,7 @@ fn Sentence.before_joints(self, from: Int) -> Int {
 
 // Whether the phrase and any name that goes with it end here. A comma may come between, as in "Kind
 // regards, Ann".
-fn Sentence.reaches(self, phrase: Phrase, end: Int) -> Bool {
+fn Punctuated.reaches(self, phrase: Phrase, end: Int) -> Bool {
   if phrase.end >= end { return phrase.end == end }
   from = match phrase.kind {
     :greeting | :thanks if @is_break(phrase.end) => {

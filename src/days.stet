@@ -132,7 +132,7 @@ fn has_several_days(clause: Clause) -> Bool {
       continue
     }
 
-    if is_thing(text[start..end], clause) { things += 1 }
+    if names_what_changes(text[start..end], clause) { things += 1 }
     start = end + 1
     is_misread =
       text.get(end) is some(:date(phrase)) and phrase.role == :aside and ends_with_name(text[..end])
@@ -156,8 +156,8 @@ fn ends_with_name(text: [Term]) -> Bool {
     and not (vocabulary.is_about_contact(first) or last.ends_with("s"))
 }
 
-// "Al Bolt" is one, and "as a driver" and "who joins" aren't.
-fn is_thing(part: [Term], clause: Clause) -> Bool {
+// "Al Bolt" does, and "as a driver" and "who joins" don't.
+fn names_what_changes(part: [Term], clause: Clause) -> Bool {
   for at, term in part {
     word = word_in(part, at)
     if vocabulary.is_preposition(word)

@@ -20,7 +20,7 @@ fn leads_list(text: Str, below: [Str]) -> Bool {
   bullet = bullet_of(first)
   is_open = bullet != :unmarked and ["?", " to", " not", "n't"].any(end => text.ends_with(end))
   (if bullet == :unmarked { opens_item(first) } else { bullet != bullet_of(text) })
-    and not is_subject(text)
+    and not is_subject_line(text)
     and (text.ends_with(":") or is_open or enquiries.points_to_list(words.split(text)))
 }
 

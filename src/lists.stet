@@ -106,15 +106,15 @@ fn list_end(asked: [Term], names: Set<Text>) -> Int {
     if gap.all(term => describes(term, names)) { continue }
 
     // Words straight after a registration may be about that vehicle.
-    return plates[if is_subject(gap, names) { 0 } else { index - 1 }] + 1
+    return plates[if is_predicate(gap, names) { 0 } else { index - 1 }] + 1
   }
 
   last = plates[plates.size - 1]
-  if is_subject(asked[last + 1..], names) { plates[0] + 1 } else { asked.size }
+  if is_predicate(asked[last + 1..], names) { plates[0] + 1 } else { asked.size }
 }
 
 // Whether these words say something of the vehicles before them, as "stay on" and "to stay" do.
-fn is_subject(after: [Term], names: Set<Text>) -> Bool {
+fn is_predicate(after: [Term], names: Set<Text>) -> Bool {
   var size = head(after).size
   if word_in(after, size) == "to" {
     size += if word_in(after, size + 1) == "be" { 3 } else { 2 }
@@ -145,7 +145,7 @@ fn ends_head(term: Term) -> Bool {
 // "Jo Roe and AB12 CDE", "AB12 CDE and a trailer", "AB12 CDE, JON 1"
 fn has_other_item(asked: [Term]) -> Bool {
   for at, item in asked.split_where(term => term is :word("and" | "plus")) {
-    if not item.any(is_registration) and is_thing(if at == 0 { item } else { head(item) }) {
+    if not item.any(is_registration) and may_be_item(if at == 0 { item } else { head(item) }) {
       return true
     }
   }
@@ -153,8 +153,8 @@ fn has_other_item(asked: [Term]) -> Bool {
   asked.split_where(term => term is :word(",")).any(part => may_be_plate(head(part)))
 }
 
-// "Confirm the premium", "it arrives" and the end of "between Monday and Easter" are no things.
-fn is_thing(text: [Term]) -> Bool {
+// "Confirm the premium", "it arrives" and the end of "between Monday and Easter" are no items.
+fn may_be_item(text: [Term]) -> Bool {
   for at in 0..text.size {
     word = word_in(text, at)
     is_other_matter = vocabulary.is_about_contact(word)

@@ -7,7 +7,7 @@ fn has_lone_word(said: [Text]) -> Bool {
 }
 
 // Whether the lone word is surely no part of the request, since that names a driver of its own.
-fn Sentence.is_addressee(self, lone_at: Int, end: Int) -> Bool {
+fn Punctuated.is_addressee(self, lone_at: Int, end: Int) -> Bool {
   if not @may_be_name(lone_at) or @after_colon.has(lone_at + 2) { return false }
   var has_driver = false, has_name = false, is_elsewhere = false
   for at in lone_at + 3..end {
@@ -37,7 +37,7 @@ fn Sentence.is_addressee(self, lone_at: Int, end: Int) -> Bool {
 }
 
 // Whether a name with a capital begins here, as it doesn't in "the Ford Transit".
-fn Sentence.opens_person(self, at: Int) -> Bool {
+fn Punctuated.opens_person(self, at: Int) -> Bool {
   (before, word) = (@word(at - 1), @word(at))
   is_timing = word is "today" | "tomorrow" or dates.names_day_or_month(word)
   goes_on = @capitals.has(at - 1) and is_plain(before) and not dates.names_day_or_month(before)
@@ -49,7 +49,7 @@ fn Sentence.opens_person(self, at: Int) -> Bool {
 }
 
 // With no capital, a name has to stand just where one would: "add lee wu to", "add lee as".
-fn Sentence.is_bare_person(self, at: Int, lone_at: Int) -> Bool {
+fn Punctuated.is_bare_person(self, at: Int, lone_at: Int) -> Bool {
   (before, next, after) = (@word(at - 1), @word(at + 1), @word(at + 2))
   is_ended = after is "" | "," | "and"
     or vocabulary.is_preposition(after)

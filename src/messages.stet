@@ -146,11 +146,13 @@ fn is_subject_own(source: Mail, quoted_lines: [Str]) -> Bool {
 
 // Whether the subject has a request that's no mere title for one of these.
 fn asks_for_more(subject: [Term], listed: [Request]) -> Bool {
-  clauses.split(subject).asking.flat_map(changes.read).any(change => not is_title(change, listed))
+  clauses.split(subject).asking
+    .flat_map(changes.read)
+    .any(change => not is_only_a_summary(change, listed))
 }
 
 // A title often has the client's name too, as "Amend policy - Acme" and "Add van for Acme" do.
-fn is_title(change: Change, listed: [Request]) -> Bool {
+fn is_only_a_summary(change: Change, listed: [Request]) -> Bool {
   alike = listed.filter(request => {
     action = request.change.action
     action == change.action

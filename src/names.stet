@@ -14,16 +14,16 @@ import ./words { word_at }
 // list has it. A sentence that asks for nothing is only searched if it's near a driver.
 pub fn split(text: Str, book: Book, calendar: Calendar, is_near_driver: Bool) -> Said {
   var said = courtesies.split(text)
-  if not may_have_one(text) or is_title(said.trim(text), said.inside()) { return said }
+  if not may_have_one(text) or is_title_case(said.trim(text), said.inside()) { return said }
   placed = terms.place(said, book, calendar)
-  sentence = Sentence {
+  search = Search {
     said: said.words[..said.end],
     start: said.start,
     placed,
     capitals: words.capitals(text),
   }
 
-  found = parts_of(sentence, is_near_driver).flat_map(part => sentence.names_in(part))
+  found = parts_of(search, is_near_driver).flat_map(part => search.names_in(part))
   for at in found { said.words[at] = words.with_capital(said.words[at]) }
   said
 }
@@ -55,14 +55,15 @@ fn is_small(word: Str) -> Bool {
 }
 
 // The capitals say nothing in "Please Add Jo As A Driver".
-fn is_title(text: Str, said: [Text]) -> Bool {
+fn is_title_case(text: Str, said: [Text]) -> Bool {
   not unicode.words(text).any(word => word.get(0) is some('a'..='z'))
     and said.last_items(max(said.size - 1, 0))
       .any(word => word is "as" | "driver" or vocabulary.action_of(word) is not none)
 }
 
-// The words before `start` are courtesies. Those that end the sentence aren't in `said`.
-data Sentence { said: [Text], start: Int, placed: read Placed, capitals: Set<Int> }
+// A sentence that's searched for names. The words before `start` are courtesies, and those that end
+// it aren't in `said`.
+data Search { said: [Text], start: Int, placed: read Placed, capitals: Set<Int> }
 
 // Words that may name a driver.
 data Part {
@@ -75,10 +76,10 @@ data Part {
   sets_value: Bool = false,
 }
 
-fn parts_of(sentence: Sentence, is_near_driver: Bool) -> List<Part> {
-  (starts, size) = (sentence.placed.starts[..], sentence.said.size)
-  asking = clauses.split(sentence.placed.terms, sentence.placed.margins).asking
-  if asking.is_empty() and is_near_driver { return [Part { start: sentence.start, end: size }] }
+fn parts_of(search: Search, is_near_driver: Bool) -> List<Part> {
+  (starts, size) = (search.placed.starts[..], search.said.size)
+  asking = clauses.split(search.placed.terms, search.placed.margins).asking
+  if asking.is_empty() and is_near_driver { return [Part { start: search.start, end: size }] }
 
   var parts = List<Part>()
   for clause in asking {
@@ -101,7 +102,7 @@ fn parts_of(sentence: Sentence, is_near_driver: Bool) -> List<Part> {
 }
 
 // This goes backward, since a first name is known by the name that follows it.
-fn Sentence.names_in(self, part: Part) -> List<Int> {
+fn Search.names_in(self, part: Part) -> List<Int> {
   positions = List.filled_by(part.end - part.start, offset => part.start + offset)
   first_named_at = positions.first_where(
     at => at >= part.object_at
@@ -122,9 +123,9 @@ fn Sentence.names_in(self, part: Part) -> List<Int> {
 }
 
 // The position among the terms of the one that has this word.
-fn Sentence.term_at(self, at: Int) -> Int { @placed.starts.partition_point(each => each <= at) - 1 }
+fn Search.term_at(self, at: Int) -> Int { @placed.starts.partition_point(each => each <= at) - 1 }
 
-fn Sentence.is_plain_name(self, at: Int) -> Bool {
+fn Search.is_plain_name(self, at: Int) -> Bool {
   term = @placed.terms[@term_at(at)]
   if term is :name(_) { return true }
   @capitals.has(at)
@@ -135,7 +136,7 @@ fn Sentence.is_plain_name(self, at: Int) -> Bool {
 }
 
 // `following` counts the words of a name that come straight after this one.
-fn Sentence.is_small_name(self, at: Int, part: Part, following: Int) -> Bool {
+fn Search.is_small_name(self, at: Int, part: Part, following: Int) -> Bool {
   word = @said[at]
   if not is_small(word) { return false }
 
@@ -161,7 +162,7 @@ fn may_follow_name(word: Str) -> Bool {
     or vocabulary.action_done(word) is not none
 }
 
-fn Sentence.is_day_name(self, at: Int, part: Part, following: Int, first_named_at: Int) -> Bool {
+fn Search.is_day_name(self, at: Int, part: Part, following: Int, first_named_at: Int) -> Bool {
   index = @term_at(at)
   is_last_of_date =
     @placed.terms[index] is :date(_) and (@placed.starts.get(index + 1) else @said.size) == at + 1
@@ -203,7 +204,7 @@ fn ends_request(said: [Text]) -> Bool {
 // as in "add an nguyen" and "ADD MINH DO AS A DRIVER". The words come from `split`.
 pub fn doubtful_words(whole: Said, placed: Placed) -> List<Text> {
   said = whole.words[..whole.end]
-  sentence = Sentence { said, start: whole.start, placed, capitals: Set() }
+  search = Search { said, start: whole.start, placed, capitals: Set() }
 
   // With no other date, another weekday is pointed out as another date.
   has_other_date = placed.terms.count(term => term is :date(_)) > 1
@@ -211,11 +212,11 @@ pub fn doubtful_words(whole: Said, placed: Placed) -> List<Text> {
   for at in whole.start..said.size {
     word = said[at]
     is_doubtful = if vocabulary.is_also_a_name(word) or word is "a" | "i" {
-      sentence.may_be_small_name(at)
+      search.may_be_small_name(at)
     } else if word_at(said, at + 1) == "as" and word != "," and vocabulary.is_filler(word) {
-      sentence.is_detail(at - 1)  // "add Jo New as a driver"
+      search.is_detail(at - 1)  // "add Jo New as a driver"
     } else {
-      has_other_date and dates.is_weekday(word) and sentence.may_be_day_name(at)
+      has_other_date and dates.is_weekday(word) and search.may_be_day_name(at)
     }
 
     if is_doubtful { found.push_unique(word) }
@@ -224,13 +225,13 @@ pub fn doubtful_words(whole: Said, placed: Placed) -> List<Text> {
   found
 }
 
-fn Sentence.is_detail(self, at: Int) -> Bool {
+fn Search.is_detail(self, at: Int) -> Bool {
   @start <= at < @said.size
     and @placed.terms[@term_at(at)] is :word(_) | :name(_)
     and changes.detail(@placed.terms[@term_at(at)]) is not none
 }
 
-fn Sentence.may_be_small_name(self, at: Int) -> Bool {
+fn Search.may_be_small_name(self, at: Int) -> Bool {
   word = @said[at]
   if @is_detail(at - 1) and may_follow_name(word_at(@said, at + 1)) { return true }
   if not @is_detail(at + 1) or (at == @start and word is "can" | "will") { return false }
@@ -241,7 +242,7 @@ fn Sentence.may_be_small_name(self, at: Int) -> Bool {
     or (@is_detail(at - 1) and word_at(@said, at + 2) == "as")
 }
 
-fn Sentence.may_be_day_name(self, at: Int) -> Bool {
+fn Search.may_be_day_name(self, at: Int) -> Bool {
   @is_detail(at - 1)
     or (@is_detail(at + 1) and word_at(@said, at - 1) is not ("on" | "from" | "next" | "this"))
 }

@@ -134,19 +134,19 @@ fn opens_part(sentence: [Term], at: Int, is_anchored: Bool) -> Bool {
 // "Jo, Al and the white van" goes on with a request, as words that say something new don't.
 fn only_names_things(part: [Term], names: Set<Text>) -> Bool {
   for at, term in part {
-    if is_thing(term, names) or vocabulary.links_things(word_in(part, at)) { continue }
+    if is_name_like(term, names) or vocabulary.links_things(word_in(part, at)) { continue }
     if word_in(part, at) is "am" | "pm" and part.get(at - 1) is some(:number(_)) { continue }
     is_adjective = word_in(part, at - 1) is "a" | "an" | "the" | "our" | "my" | "as"
       and part.get(at + 1) is some(next)
       and next is not :date(_)
-      and is_thing(next, names)
+      and is_name_like(next, names)
     if not is_adjective { return false }
   }
 
   true
 }
 
-fn is_thing(term: Term, names: Set<Text>) -> Bool {
+fn is_name_like(term: Term, names: Set<Text>) -> Bool {
   :word(word) = term else return true
   names.has(word) or words.has_digit(word) or vocabulary.topic_of(word) is not none
 }

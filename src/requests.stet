@@ -234,7 +234,12 @@ fn Sentence.read(text: Str, book: Book, calendar: Calendar, is_near_driver: Bool
 
   // The clauses show which timing is the request's, and are then cut again to take that in.
   var found = take placed.terms
-  var parts = if sentences.is_subject(text) { Clauses {} } else { clauses.split(found, margins) }
+  var parts = if sentences.is_subject_line(text) {
+    Clauses {}
+  } else {
+    clauses.split(found, margins)
+  }
+
   source = periods.Source { text, said, starts: placed.starts }
   is_request = not parts.asking.is_empty()
   if is_request and lists.mark_owners(edit found, placed.starts, text) {

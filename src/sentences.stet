@@ -46,11 +46,11 @@ pub fn paragraphs(lines: [Str]) -> List<Paragraph> {
     if (is_sign_off(text) and not (is_in_value or is_new_request))
         or is_heading(text, previous)
         or is_next_day(text, current, below: kept.get(at + 1) else "")
-        or is_subject(text)
-        or is_subject(previous)
+        or is_subject_line(text)
+        or is_subject_line(previous)
         or quotes.names_writer(text) {
       finish(edit done, edit current)
-    } else if (item is not none or is_detail(text))
+    } else if (item is not none or is_form_line(text))
         and current.is_empty()
         and done.pop() is some(above) {
       current = above  // A list, or a request's details, may come after a gap.
@@ -95,7 +95,7 @@ fn sentences_in(run: Piece) -> List<Piece> {
 }
 
 // Whether this is the Subject line of a quoted header, which is always a paragraph by itself.
-pub fn is_subject(text: Str) -> Bool { quotes.field_name(text) == "subject" }
+pub fn is_subject_line(text: Str) -> Bool { quotes.field_name(text) == "subject" }
 
 // Returns the words of one or more sentences, without their courtesies.
 pub fn words_of(text: Str) -> List<Text> {
@@ -215,7 +215,7 @@ fn is_next_day(text: Str, above: [Piece], below: Str) -> Bool {
     and opens_request(below.trim())
 }
 
-fn is_detail(text: Str) -> Bool {
+fn is_form_line(text: Str) -> Bool {
   quotes.field_name(text) is "new address" | "vehicle" | "make" | "reg" | "registration" | "driver"
 }
 
