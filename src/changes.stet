@@ -50,7 +50,7 @@ pub fn read(clause: Clause) -> List<Change> {
   topics = topics_in(all)
   change = Change {
     action: clause.action,
-    topics: topics.filter(topic => topic is not :vehicle or not all.any(is_registration)),
+    topics: topics.filter(topic => topic is not :vehicle or not all.any(is_plate)),
     details: details_in(all),
     units: if vocabulary.sets_value(clause.action) { units_in(all) } else { [] },
   }
@@ -75,7 +75,8 @@ pub fn starting_date(text: [Term]) -> Asked {
   date_in(text.filter(term => term is :date(phrase) and phrase.role == :start))
 }
 
-pub fn is_registration(term: Term) -> Bool { term is :registration(_) | :mention(_) }
+// Any registration, whether it's the vehicle that's asked for or only a detail.
+pub fn is_plate(term: Term) -> Bool { term is :registration(_) | :detail_plate(_) }
 
 pub fn detail(term: Term) -> Text? {
   match term {
@@ -83,7 +84,7 @@ pub fn detail(term: Term) -> Text? {
     :word(word) => "{vocabulary.in_full(word)}"
     :name(text)
       | :registration(text)
-      | :mention(text)
+      | :detail_plate(text)
       | :postcode(text)
       | :number(text)
       | :new_date(text) => text
@@ -129,7 +130,7 @@ fn is_part_of_value(text: [Term], at: Int) -> Bool {
 // "$500" isn't "£500", though "500" is, and "to a van" isn't "to a car". Nor is "to 1 from 2" the
 // same as "from 1 to 2".
 fn units_in(text: [Term]) -> List<Text> {
-  last_plate = text.find_last_where(is_registration) else -1
+  last_plate = text.find_last_where(is_plate) else -1
   var units = Set<Text>()
   for at in 0..text.size {
     word = word_in(text, at)
@@ -178,18 +179,16 @@ pub fn topics_in(text: [Term]) -> List<Topic> {
 pub fn is_of_vehicles(clause: Clause) -> Bool {
   if clause.action is not (:add | :remove) { return false }
   all = clause.before + clause.asked
-  lead = all[..all.find_where(is_registration) else return false]
-  if all[lead.size] is :mention(_) { return false }
+  lead = all[..all.find_where(is_plate) else return false]
+  if all[lead.size] is :detail_plate(_) { return false }
   if lead.any(term => term is :word(word) and vocabulary.leaves_out(word)) { return false }
   if topics_in(all).any(topic => topic is not :vehicle) { return false }
 
   asked = clause.asked
-  (some(first), some(last)) = (
-    asked.find_where(is_registration),
-    asked.find_last_where(is_registration),
-  ) else return clause.before.count(is_registration) == 1 and not asked.any(names_something)
+  (some(first), some(last)) = (asked.find_where(is_plate), asked.find_last_where(is_plate))
+    else return clause.before.count(is_plate) == 1 and not asked.any(names_something)
 
-  if clause.before.any(is_registration) { return false }
+  if clause.before.any(is_plate) { return false }
   if asked[..first].any(term => term is :word("but" | "than")) { return false }
   if word_in(asked, first - 1) == "bar" { return false }
   if asked[first..last].any(term => term is :word(word) and vocabulary.sets_apart(word)) {
@@ -216,7 +215,7 @@ pub fn names_a_thing(term: Term) -> Bool {
 
 // A vehicle's make and color are left out, since a repeat seldom describes it in the same words.
 fn vehicle_changes(action: Action, text: [Term]) -> List<Change> {
-  text.filter(is_registration)
+  text.filter(is_plate)
     .filter_map(detail)
     .map(plate => Change { action, topics: [:vehicle], details: [plate] })
 }

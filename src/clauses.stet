@@ -223,7 +223,8 @@ fn links_cue_to_verb(term: Term) -> Bool {
     :word(word) => word is "you" | "we" | "i" | "to" | "also" | "just" | "now" | "arrange" | "go"
       | "ahead" | "and" | "be" | "able" | "that" | "a" | "an" | "on" | "policy" | "urgently" | ","
     :policy(_) | :unknown_policy | :date(_) => true
-    :name(_) | :registration(_) | :mention(_) | :postcode(_) | :number(_) | :new_date(_) => false
+    :name(_) | :registration(_) | :detail_plate(_) | :postcode(_) | :number(_) | :new_date(_) =>
+      false
   }
 }
 

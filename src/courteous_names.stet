@@ -14,7 +14,7 @@ fn Punctuated.is_time_of_day(self, phrase: Phrase) -> Bool {
 
 // "replace Jo Roe as discussed with Lee Wu"
 fn Punctuated.gives_replacement(self, phrase: Phrase) -> Bool {
-  phrase.kind == :mention
+  phrase.kind == :as_discussed
     and @word(phrase.end) == "with"
     and not @is_break(phrase.start)
     and @verb_at < phrase.start

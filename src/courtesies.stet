@@ -56,7 +56,7 @@ pub fn opens_place_name(text: Str) -> Bool {
 }
 
 // A name may follow a greeting or thanks.
-type Kind = greeting | thanks | mention | other
+type Kind = greeting | thanks | as_discussed | other
 
 data Phrase { kind: Kind, start: Int, end: Int }
 
@@ -68,7 +68,7 @@ fn phrase_at(said: [Text], at: Int) -> Phrase? {
     ["thank", "you", "very", "much", ..] => (Kind.thanks, 4)
     ["thank", "you", ..] | ["many", "thanks", ..] | ["kind", "regards", ..] => (Kind.thanks, 2)
     ["thanks" | "cheers", ..] => (Kind.thanks, 1)
-    ["as", "discussed" | "mentioned", ..] => (Kind.mention, 2)
+    ["as", "discussed" | "mentioned", ..] => (Kind.as_discussed, 2)
     rest => (Kind.other, try (pleasantry_size(rest) else reference_size(rest)))
   }
 
@@ -221,7 +221,7 @@ fn Punctuated.opening_end(self) -> Int {
 // Returns where the name that goes with a courtesy ends, if there is one.
 fn Punctuated.addressee_end(self, phrase: Phrase) -> Int? {
   if phrase.kind == :other or @is_break(phrase.end) { return none }
-  if phrase.kind == :mention { return @mentioned_end(phrase) }
+  if phrase.kind == :as_discussed { return @discussed_with_end(phrase) }
 
   // "Hi there Sam"
   from = if @word(phrase.end) is "there" | "again" { phrase.end + 1 } else { phrase.end }
@@ -231,7 +231,7 @@ fn Punctuated.addressee_end(self, phrase: Phrase) -> Int? {
 }
 
 // With nothing to show where it ends, as in "with Pat Lee Wu needs adding", the name is one word.
-fn Punctuated.mentioned_end(self, phrase: Phrase) -> Int? {
+fn Punctuated.discussed_with_end(self, phrase: Phrase) -> Int? {
   if @word(phrase.end) != "with" { return none }
   from = phrase.end + 1
   end = @name_end(from)
@@ -284,7 +284,7 @@ fn Punctuated.reaches(self, phrase: Phrase, end: Int) -> Bool {
       if @capitals.has(name_at) or not @capitals.has(0) { name_at } else { return false }
     }
     :greeting | :thanks => phrase.end
-    :mention if @word(phrase.end) == "with" and not @is_break(phrase.end) => phrase.end + 1
+    :as_discussed if @word(phrase.end) == "with" and not @is_break(phrase.end) => phrase.end + 1
     else => return false
   }
 

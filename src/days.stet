@@ -1,7 +1,7 @@
 // Gives each change of a sentence its own day, as in "add AB12 CDE today, and XY34 ZZZ from
 // 1 March". A single day covers them all.
 import time { Date }
-import ./changes { date_in, has_day, is_registration }
+import ./changes { date_in, has_day, is_plate }
 import ./clauses { Clause }
 import ./dates { Asked, Phrase }
 import ./terms { Term, word_in }
@@ -41,7 +41,7 @@ fn items_in(clause: Clause) -> List<Item> {
   }
 
   all = clause.before + clause.asked
-  gaps = all.split_where(is_registration)
+  gaps = all.split_where(is_plate)
   all_trail = gaps[1..].all(has_day)
   var items = List<Item>(), lead = gaps[0]
   for index in 1..gaps.size {

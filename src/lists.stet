@@ -1,7 +1,7 @@
 // Tells a list of vehicles or policies from a sentence that only mentions several, as "remove
 // AB12 CDE, XY34 ZZZ stays on" does.
 import unicode
-import ./changes { is_registration }
+import ./changes { is_plate }
 import ./clauses { Clause, Clauses }
 import ./dates
 import ./terms { Term, word_in }
@@ -68,8 +68,7 @@ pub fn mark_owners(edit sentence: List<Term>, starts: [Int], text: Str) -> Bool 
 
 // Cuts "AB12 CDE to MOT-1001 and XY34 ZZZ to HOM-2002" in two.
 fn by_policy(asked: [Term]) -> List<[Term]> {
-  if asked.first_where(term => is_policy(term) or is_registration(term))
-        is not some(:registration(_))
+  if asked.first_where(term => is_policy(term) or is_plate(term)) is not some(:registration(_))
       or Set.of(asked.filter(is_policy)).size < 2 {
     return [asked]
   }
@@ -77,7 +76,7 @@ fn by_policy(asked: [Term]) -> List<[Term]> {
   var parts = List<[Term]>(), start = 0, policy_at: Int? = none
   for at, term in asked {
     if is_policy(term) { policy_at = at }
-    if is_registration(term) and policy_at.take() is some(from) {
+    if is_plate(term) and policy_at.take() is some(from) {
       end = from + (asked[from..at].find_last_where(is_separator) else at - from)
       parts.push(asked[start..end])
       start = end
@@ -98,10 +97,10 @@ fn positions(text: [Term], is_wanted: fn(Term) -> Bool) -> List<Int> {
 
 // The list goes on while there's nothing but description between its registrations.
 fn list_end(asked: [Term], names: Set<Text>) -> Int {
-  plates = positions(asked, is_registration)
+  plates = positions(asked, is_plate)
   if plates.size < 2 { return asked.size }
   for index in 1..plates.size {
-    if asked[plates[index]] is :mention(_) { return plates[index - 1] + 1 }
+    if asked[plates[index]] is :detail_plate(_) { return plates[index - 1] + 1 }
     gap = asked[plates[index - 1] + 1..plates[index]]
     if gap.all(term => describes(term, names)) { continue }
 
@@ -145,7 +144,7 @@ fn ends_head(term: Term) -> Bool {
 // "Jo Roe and AB12 CDE", "AB12 CDE and a trailer", "AB12 CDE, JON 1"
 fn has_other_item(asked: [Term]) -> Bool {
   for at, item in asked.split_where(term => term is :word("and" | "plus")) {
-    if not item.any(is_registration) and may_be_item(if at == 0 { item } else { head(item) }) {
+    if not item.any(is_plate) and may_be_item(if at == 0 { item } else { head(item) }) {
       return true
     }
   }

@@ -106,7 +106,7 @@ fn Search.names_in(self, part: Part) -> List<Int> {
   positions = List.filled_by(part.end - part.start, offset => part.start + offset)
   first_named_at = positions.first_where(
     at => at >= part.object_at
-      and (@is_plain_name(at) or changes.is_registration(@placed.terms[@term_at(at)]))
+      and (@is_plain_name(at) or changes.is_plate(@placed.terms[@term_at(at)]))
   ) else part.end
 
   var found = List<Int>(), following = 0

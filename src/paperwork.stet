@@ -87,7 +87,7 @@ fn may_change_policy(term: Term) -> Bool { is_insured(term) or term is :word("ad
 
 // An address is left out, since it may be an email address.
 fn is_insured(term: Term) -> Bool {
-  term is :registration(_) | :mention(_) | :postcode(_) | :word("cover")
+  term is :registration(_) | :detail_plate(_) | :postcode(_) | :word("cover")
     or (term is :word(word) and word != "address" and vocabulary.topic_of(word) is not none)
 }
 

@@ -247,7 +247,7 @@ fn marker_in(line: Str) -> Span? {
       else => none
     }
 
-    if size is some(end) and not is_mention(line[..start], text[..end], text[end..]) {
+    if size is some(end) and not is_in_senders_sentence(line[..start], text[..end], text[end..]) {
       return Span { start, end: start + end }
     }
 
@@ -284,7 +284,7 @@ fn until_next_date(text: Str) -> Str {
 }
 
 // In the middle of a line, a marker's words may be the sender's, whose sentence then goes on.
-fn is_mention(before: Str, marker: Str, after: Str) -> Bool {
+fn is_in_senders_sentence(before: Str, marker: Str, after: Str) -> Bool {
   if unicode.split_suffix_where(before, is_blank_char).0 == "" { return false }
   if marker.starts_with("On") {
     return not (marker.has('@') or (ends_sentence(before) and has_stamp(marker)))

@@ -127,7 +127,7 @@ fn opens_part(sentence: [Term], at: Int, is_anchored: Bool) -> Bool {
     "the" | "its" | "it" | "our" | "my" => sentence[at - 1] is :policy(_)
     word => vocabulary.opens_remark(word)
       or (vocabulary.is_about_contact(word)
-        and sentence[at - 1] is :policy(_) | :registration(_) | :mention(_))
+        and sentence[at - 1] is :policy(_) | :registration(_) | :detail_plate(_))
   }
 }
 
@@ -155,7 +155,7 @@ fn is_name_like(term: Term, names: Set<Text>) -> Bool {
 fn ends_list(part: [Term]) -> Bool {
   to = part.find_where(term => term is :word("to" | "from" | "off")) else return false
   is_item = word_in(part, 0) == "and"
-    or (word_in(part, 0) == "," and part.any(term => term is :registration(_) | :mention(_)))
+    or (word_in(part, 0) == "," and part.any(term => term is :registration(_) | :detail_plate(_)))
   has_verb = part.any(
     term => term is :word(word) and (vocabulary.is_about_contact(word) or vocabulary.is_verb(word))
   )

@@ -247,7 +247,7 @@ fn Sentence.read(text: Str, book: Book, calendar: Calendar, is_near_driver: Bool
   }
 
   object = vehicles.object_of(found, parts.asking, source)
-  if vehicles.mark_mentions(edit found, parts.asking, source) {
+  if vehicles.mark_detail_plates(edit found, parts.asking, source) {
     parts = clauses.split(found, margins)
   }
 
@@ -287,7 +287,7 @@ fn Sentence.read(text: Str, book: Book, calendar: Calendar, is_near_driver: Bool
   has_start = found.any(is_start)
   Sentence {
     wording: unicode.truncate(text, max_wording_columns),
-    names: if found.count(changes.is_registration) > 1 { lists.names_in(text) } else { Set() },
+    names: if found.count(changes.is_plate) > 1 { lists.names_in(text) } else { Set() },
     terms: found,
     clauses: parts,
     doubtful_names,
@@ -467,7 +467,7 @@ fn find_introduction(paragraph: [Sentence], at: Int) -> (Int, Int)? {
   [clause] = List.filled_by(asking.size, index => index).filter(index => {
     sequels.is_open(asking[index], request.wording)
       and (vocabulary.sets_value(asking[index].action)
-        or not asking[index].asked.any(changes.is_registration))
+        or not asking[index].asked.any(changes.is_plate))
   }) else return none
 
   (lender, clause)
@@ -477,7 +477,7 @@ fn find_introduction(paragraph: [Sentence], at: Int) -> (Int, Int)? {
 fn lend(edit paragraph: List<Sentence>, lender: Int, at: Int, clause: Int) {
   is_of_other = (paragraph[at].object, paragraph[lender].object) is (:other, _) | (:unnamed, :other)
   lent =
-    paragraph[lender].terms.map(term => if is_of_other { vehicles.as_mention(term) } else { term })
+    paragraph[lender].terms.map(term => if is_of_other { vehicles.as_detail(term) } else { term })
   edit borrower = paragraph[at].clauses.asking[clause]
   if lender < at { borrower.before = lent + borrower.before } else { borrower.asked += lent }
   paragraph[at].wording =
@@ -505,12 +505,12 @@ fn completes(neighbor: Sentence, clause: Clause) -> Bool {
   }
 
   // "We've moved to 1 High St, LS1 4AB. Please change our postal address."
-  has_value = neighbor.terms.any(term => is_identifier(term) and not changes.is_registration(term))
+  has_value = neighbor.terms.any(term => is_identifier(term) and not changes.is_plate(term))
   if has_value and values.is_missing(clause) { return true }
 
   // "Please add the Transit. Its registration is AB12 CDE."
-  not own.any(changes.is_registration)
-    and neighbor.terms.any(changes.is_registration)
+  not own.any(changes.is_plate)
+    and neighbor.terms.any(changes.is_plate)
     and (topics == [:vehicle] or neighbor.terms.any(term => term is :word("reg" | "registration")))
 }
 

@@ -59,7 +59,7 @@ pub fn is_open(clause: Clause, wording: Str) -> Bool {
   // Neither "on AB12 CDE" nor "aged 25" says which driver.
   all = clause.before + clause.asked
   is_of_person = changes.topics_in(all).has(:driver) or all.any(is_person)
-  (is_of_person or not all.any(term => changes.is_registration(term) or is_figure(term)))
+  (is_of_person or not all.any(term => changes.is_plate(term) or is_figure(term)))
     and not has_name(clause, lists.names_in(wording))
 }
 
@@ -97,7 +97,7 @@ fn is_telling(term: Term) -> Bool {
 fn is_name(text: [Term], at: Int, capitals: Set<Text>) -> Bool {
   text.get(at) is some(term)
     and (term is :name(_) or (capitals.has(word_in(text, at)) and is_telling(term)))
-    and not changes.is_registration(term)
+    and not changes.is_plate(term)
     and word_in(text, at + 1) != "driver"  // "a Learner Driver"
 }
 

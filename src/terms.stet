@@ -14,7 +14,7 @@ pub type Term =
   | date(dates.Phrase)
   | new_date(Text)  // A date that something is changed to or from, which isn't timing.
   | registration(Text)
-  | mention(Text)  // A registration that only says which vehicle something else is for.
+  | detail_plate(Text)  // A registration that only says which vehicle something else is for.
   | postcode(Text)
   | number(Text)
 

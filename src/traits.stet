@@ -34,7 +34,7 @@ pub fn of(clause: Clause, nearby: Traits) -> Traits {
   births = births_in(all)
   Traits {
     births: if births.is_empty() and is_of_driver { nearby.births } else { births },
-    kinds: if all.any(changes.is_registration) { [] } else { kinds_in(all) },
+    kinds: if all.any(changes.is_plate) { [] } else { kinds_in(all) },
     names: if is_of_driver { nearby.names } else { [] },
   }
 }

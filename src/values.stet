@@ -47,7 +47,7 @@ data Thing {
 }
 
 fn find(said: [Text], placed: Placed, clause: Clause) -> List<Value> {
-  is_of_vehicle = clause.action == :replace and clause.asked.any(changes.is_registration)
+  is_of_vehicle = clause.action == :replace and clause.asked.any(changes.is_plate)
   if is_of_vehicle or not vocabulary.sets_value(clause.action) { return [] }
   text = said[..placed.starts.get(clause.cue_at + clause.asked.size + 1) else said.size]
   (cue, verb) = (placed.starts[clause.cue_at], placed.starts[clause.verb_at])

@@ -1,6 +1,6 @@
 // Tells the registration of a vehicle that's asked for from one that only says which car someone
 // uses, as in "remove Jo Roe (AB12 CDE)", or which is to stay, as in "the van, not AB12 CDE".
-import ./changes { is_registration }
+import ./changes { is_plate }
 import ./clauses { Clause }
 import ./makes
 import ./periods { Source }
@@ -8,36 +8,36 @@ import ./terms { Term, word_in }
 import ./vocabulary
 import ./words
 
-// Makes a mention of each such registration in the clauses, and returns whether there was one.
-pub fn mark_mentions(edit sentence: List<Term>, asking: [Clause], source: Source) -> Bool {
+// Makes a detail of each such registration in the clauses, and returns whether there was one.
+pub fn mark_detail_plates(edit sentence: List<Term>, asking: [Clause], source: Source) -> Bool {
   of_vehicles = asking.filter(changes.is_of_vehicles)
   if of_vehicles.is_empty() { return false }
   marks = Marks.of(source)
-  var has_mention = false
+  var has_detail = false
   for clause in of_vehicles {
     text = marks.written(sentence, clause)
-    for at in mentions_in(text) {
-      sentence[at] = as_mention(sentence[at])
-      has_mention = true
+    for at in detail_plates_in(text) {
+      sentence[at] = as_detail(sentence[at])
+      has_detail = true
     }
   }
 
-  has_mention
+  has_detail
 }
 
-pub fn as_mention(term: Term) -> Term {
-  if term is :registration(plate) { :mention(plate) } else { term }
+pub fn as_detail(term: Term) -> Term {
+  if term is :registration(plate) { :detail_plate(plate) } else { term }
 }
 
 // What a sentence is about, for a registration in the one beside it.
 pub type Object = unnamed | vehicle | other
 
 pub fn object_of(sentence: [Term], asking: [Clause], source: Source) -> Object {
-  has_plate = sentence.any(is_registration)
+  has_plate = sentence.any(is_plate)
   match asking {
     [] if has_plate => {
       text = Marks.of(source).added_to(sentence, 0, sentence.size)
-      if mentions_in(text).is_empty() { :unnamed } else { :other }
+      if detail_plates_in(text).is_empty() { :unnamed } else { :other }
     }
     [clause] if not has_plate and not vocabulary.sets_value(clause.action) => {
       text = Marks.of(source).written(sentence, clause).terms
@@ -51,15 +51,14 @@ pub fn object_of(sentence: [Term], asking: [Clause], source: Source) -> Object {
 // Whether a removal names no vehicle but those that are to stay.
 pub fn only_names_kept(clause: Clause) -> Bool {
   if clause.action != :remove { return false }
-  text = if clause.before.any(is_registration) { clause.before[..] } else { clause.asked[..] }
-  lead = text[..text.find_where(is_registration) else return false]
+  text = if clause.before.any(is_plate) { clause.before[..] } else { clause.asked[..] }
+  lead = text[..text.find_where(is_plate) else return false]
   for at in reverse 0..lead.size {
     if not says_kept(lead[..at + 1]) { continue }
     between = lead[at + 1..].filter(term => term is not :word("only" | "just"))
     is_about_it = is_determiner_or_owner(word_in(between, 0)) or between.all(only_describes)
     return is_about_it
-      and ((clause.before + clause.asked).count(is_registration) == 1
-        or changes.is_of_vehicles(clause))
+      and ((clause.before + clause.asked).count(is_plate) == 1 or changes.is_of_vehicles(clause))
   }
 
   false
@@ -137,7 +136,7 @@ fn Marks.written(self, sentence: [Term], clause: Clause) -> Written {
 
 fn subject_start(before: [Term]) -> Int {
   if word_in(before, before.size - 1) is "it" | "they" { return before.size }
-  lead = before[..before.find_where(is_registration) else before.size]
+  lead = before[..before.find_where(is_plate) else before.size]
   var start = 0, found = 0
   for part in lead.split_where(term => term is :word("," | "and" | "so" | "but")) {
     if find_thing(part) is not none { found = start }
@@ -148,10 +147,10 @@ fn subject_start(before: [Term]) -> Int {
 }
 
 // Returns the positions in the sentence. Only brackets or a policy set a list's later ones apart.
-fn mentions_in(text: Written) -> List<Int> {
+fn detail_plates_in(text: Written) -> List<Int> {
   var found = List<Int>(), start = 0
   for at, term in text.terms {
-    if not is_registration(term) { continue }
+    if not is_plate(term) { continue }
     is_first = start == 0
     lead = if is_first { text.terms[..at] } else { last_item(text.terms[start..at]) }
     start = at + 1
@@ -202,7 +201,7 @@ fn find_thing(text: [Term]) -> (Int, Int)? {
     word = word_in(text, end)
     opens_aside = begins_aside(word) and not (word == "that" and end == start)
     is_break = text.get(end) is none | some(:policy(_) | :unknown_policy | :date(_))
-      or is_registration(text[end])
+      or is_plate(text[end])
       or word is "," | "(" | ")"
     if not (opens_aside or is_break) { continue }
     if not is_aside and text[start..end].any(is_named) { return (start, end) }
