@@ -1,6 +1,5 @@
 // Finds the dates that say when someone is away, as in "I'm on holiday from 5 March".
-import ./periods { Source }
-import ./terms { Term }
+import ./terms { Source, Term }
 import ./vocabulary
 import ./words { word_at }
 

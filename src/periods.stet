@@ -1,11 +1,8 @@
 // Finds where a period of cover ends, and keeps its last day from being taken for its first.
 import ./dates { Calendar, Phrase }
-import ./terms { Term }
+import ./terms { Source, Term }
 import ./vocabulary
 import ./words { word_at }
-
-// A sentence as it was written and as words, with the position of each term's first word.
-pub data Source { text: Str, said: [Text], starts: [Int] }
 
 // Whether the sentence says when something ends. A condition, such as "until it's sold", only
 // counts in a request's own sentence.

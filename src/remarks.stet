@@ -2,8 +2,7 @@
 import unicode
 import ./absences
 import ./dates
-import ./periods { Source }
-import ./terms { Term, word_in }
+import ./terms { Source, Term, word_in }
 import ./vocabulary
 import ./words
 

@@ -240,7 +240,7 @@ fn Sentence.read(text: Str, book: Book, calendar: Calendar, is_near_driver: Bool
     clauses.split(found, margins)
   }
 
-  source = periods.Source { text, said, starts: placed.starts }
+  source = terms.Source { text, said, starts: placed.starts }
   is_request = not parts.asking.is_empty()
   if is_request and lists.mark_owners(edit found, placed.starts, text) {
     parts = clauses.split(found, margins)
@@ -322,14 +322,14 @@ fn Sentence.enquiry(text: Str, book: Book, calendar: Calendar) -> Sentence {
 pub fn subject_terms(text: Str, book: Book, calendar: Calendar) -> List<Term> {
   (said, placed) = place(text, book, calendar, is_near_driver: false)
   var found = take placed.terms, margins = copy placed.margins
-  source = periods.Source { text, said: said.words, starts: placed.starts }
+  source = terms.Source { text, said: said.words, starts: placed.starts }
   asking = clauses.split(found, margins).asking
   _ = unstart_absences(edit found, source, asking)
   _ = margins.take_in_dates(edit found)
   copy margins.inside(found)
 }
 
-fn unstart_absences(edit sentence: List<Term>, source: periods.Source, asking: [Clause]) -> Bool {
+fn unstart_absences(edit sentence: List<Term>, source: terms.Source, asking: [Clause]) -> Bool {
   if absences.dates_in(sentence, source).is_empty() { return false }
   anchors = if asking.is_empty() { Anchors { others: Set() } } else { anchors_of(sentence, asking) }
   remarks.unstart_absences(edit sentence, source, anchors)

@@ -21,6 +21,9 @@ pub type Term =
 // `starts` has the position of each term's first word.
 pub data Placed { terms: List<Term> = [], starts: List<Int> = [], margins: Margins = Margins {} }
 
+// A sentence as it was written and as words, with the position of each term's first word.
+pub data Source { text: Str, said: [Text], starts: [Int] }
+
 // How many terms at each end of a sentence are courtesies. They're only kept for reading its
 // timing, since "following our conversation on Monday" doesn't ask for Monday.
 pub data Margins { opening: Int = 0, closing: Int = 0 }

@@ -3,8 +3,7 @@
 import ./changes { is_plate }
 import ./clauses { Clause }
 import ./makes
-import ./periods { Source }
-import ./terms { Term, word_in }
+import ./terms { Source, Term, word_in }
 import ./vocabulary
 import ./words
 
