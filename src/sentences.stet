@@ -21,67 +21,141 @@ pub type Kind =
 pub fn paragraphs(lines: [Str]) -> List<Paragraph> {
   claim if lines.all(line => line == "") { result.is_empty() }
 
-  var done = List<Paragraph>(), current = Paragraph(), previous = "", was_greeting = false
   kept = without_attributions(lines)
-  var list_end = 0
-  for at, line in kept {
-    invariant if lines.all(each => each == "") { done.is_empty() and current.is_empty() }
+  var page = Page {}, at = 0
+  while at < kept.size {
+    invariant if lines.all(each => each == "") { page.done.is_empty() and page.last.is_empty() }
 
-    if at < list_end { continue }
-    text = line.words().list().join(" ")
+    text = kept[at].words().list().join(" ")
+    at += 1
     if text == "" {
-      // A colon promises more, so what follows the gap still belongs to it.
-      if not previous.ends_with(":") { finish(edit done, edit current) }
-      continue
-    }
-
-    item = strip_bullet(text)
-    content = item else text[..]
-    is_in_value = (is_sign_off(text) or is_greeting(text))
-      and current.last() is some(above)
-      and goes_on_with_value(text, above.text)
-    is_new_request = opens_request(content, is_item: item is not none)
-      or (not (current.is_empty() or is_in_value)
-        and opens_politely(content, is_item: item is not none))
-    if (is_sign_off(text) and not (is_in_value or is_new_request))
-        or is_heading(text, previous)
-        or is_next_day(text, current, below: kept.get(at + 1) else "")
-        or is_subject_line(text)
-        or is_subject_line(previous)
-        or quotes.names_writer(text) {
-      finish(edit done, edit current)
-    } else if (item is not none or is_form_line(text))
-        and current.is_empty()
-        and done.pop() is some(above) {
-      current = above  // A list, or a request's details, may come after a gap.
-    }
-
-    below = kept[at + 1..]
-    has_list = leads_list(text, below)
-    starts_sentence = is_new_request
-      or was_greeting
-      or (has_list and begins_with_capital(content) and enquiries.is_heading(content))
-    was_greeting = is_greeting(text) and not is_in_value
-    if not starts_sentence and edit current.last() is some(last) {
-      edit run = last.text
-      was_greeting = was_greeting and not ends_in_request(run)
-      if item is not none and run.ends_with(".") { _ = run.pop() }
-      run.add(if item is not none and not run.ends_with(":") { "; " } else { " " })
-      run.add(content)
+      page.add_gap()
     } else {
-      current.push(Piece { text: content, kind: if item is none { :plain } else { :item } })
-    }
-
-    previous = text
-    if has_list and take_enquiry(edit current, below) is some(size) {
-      list_end = at + 1 + size
-      previous = ""
-      finish(edit done, edit current)
+      below = kept[at..]
+      line = Line.of(text, page.open(), below)
+      page.add(line, below)
+      if line.leads_list { at += page.add_enquiry(below) }
     }
   }
 
-  finish(edit done, edit current)
-  done.map(runs => runs.flat_map(sentences_in))
+  page.end_paragraph()
+  page.done.map(runs => runs.flat_map(sentences_in))
+}
+
+// A line that isn't blank, with one space between its words.
+data Line {
+  text: Text,
+  content: Text,  // The text without its bullet.
+  is_item: Bool,
+  opens_request: Bool,
+  is_greeting: Bool,
+  is_sign_off: Bool,
+  leads_list: Bool,
+}
+
+// `above` is the line's paragraph so far. There "Morning Lane" may go on with an address, and is
+// then no courtesy.
+fn Line.of(text: Str, above: [Piece], below: [Str]) -> Line {
+  item = strip_bullet(text)
+  (content, is_item) = (item else text, item is not none)
+  (greets, signs_off) = (is_greeting(text), is_sign_off(text))
+  is_in_value =
+    (greets or signs_off) and above.last() is some(run) and goes_on_with_value(text, run.text)
+  Line {
+    text,
+    content,
+    is_item,
+    opens_request: opens_request(content, is_item)
+      or (not (above.is_empty() or is_in_value) and opens_politely(content, is_item)),
+    is_greeting: greets and not is_in_value,
+    is_sign_off: signs_off and not is_in_value,
+    leads_list: leads_list(text, below),
+  }
+}
+
+// The lines so far, as runs of sentences.
+type Page {
+  done: List<Paragraph> = [],
+  last: Paragraph = [],
+  has_gap: Bool = false,  // A blank line or an enquiry's list has come after `last`.
+  previous: Text = "",    // The last line that wasn't blank.
+  follows_greeting: Bool = false,
+}
+
+fn Page.open(self) -> [Piece] {
+  if @has_gap { @last[..0] } else { @last[..] }
+}
+
+// What a line begins.
+type Start = paragraph | sentence | nothing
+
+// Every rule of layout is here, and the first that fits wins.
+fn Page.start_of(self, line: Line, below: [Str]) -> Start {
+  text = line.text[..]
+  if @last.is_empty() { return :paragraph }
+
+  // The mail program's lines
+  if is_subject_line(text) or is_subject_line(@previous) { return :paragraph }
+  if quotes.names_writer(text) { return :paragraph }
+
+  // "Thanks", but not "Thanks, please add Jo"
+  if line.is_sign_off and not line.opens_request { return :paragraph }
+
+  // "Policy MOT-1001:", "From 1 March:"
+  if is_heading(text, @previous) { return :paragraph }
+  if is_next_day(text, @open(), below: below.first() else "") { return :paragraph }
+
+  // A list, or a request's details, may come after a gap.
+  if @has_gap and not (line.is_item or is_form_line(text)) { return :paragraph }
+
+  // These need no full stop before them.
+  if line.opens_request or @follows_greeting { return :sentence }
+  if line.leads_list and begins_with_capital(line.content) and enquiries.is_heading(line.content) {
+    return :sentence
+  }
+
+  :nothing
+}
+
+fn Page.add(edit self, line: Line, below: [Str]) {
+  start = @start_of(line, below)
+  if start == :paragraph { @end_paragraph() }
+  if start == :nothing and edit @last.last() is some(run) {
+    // A greeting in the middle of a request may be a name, as in a list of drivers.
+    @follows_greeting = line.is_greeting and not ends_in_request(run.text)
+    run.go_on_with(line)
+  } else {
+    @follows_greeting = line.is_greeting
+    @last.push(Piece { text: line.content, kind: if line.is_item { :item } else { :plain } })
+  }
+
+  @has_gap = false
+  @previous = line.text
+}
+
+// Items that ask for nothing by themselves make one sentence: "Add these: AB12 CDE; XY34 ZZZ".
+fn Piece.go_on_with(edit self, line: Line) {
+  if line.is_item and @text.ends_with(".") { _ = @text.pop() }
+  @text.add(if line.is_item and not @text.ends_with(":") { "; " } else { " " })
+  @text.add(line.content)
+}
+
+// A colon promises more, so what follows the gap still belongs to it.
+fn Page.add_gap(edit self) {
+  if not @previous.ends_with(":") { @has_gap = true }
+}
+
+// If the page ends with an enquiry's heading, takes in the list below it. Returns how many lines
+// that took.
+fn Page.add_enquiry(edit self, below: [Str]) -> Int {
+  size = take_enquiry(edit @last, below) else return 0
+  @has_gap = true
+  @previous = ""
+  size
+}
+
+fn Page.end_paragraph(edit self) {
+  if not @last.is_empty() { @done.push(replace(edit @last, [])) }
 }
 
 fn sentences_in(run: Piece) -> List<Piece> {
@@ -101,10 +175,6 @@ pub fn is_subject_line(text: Str) -> Bool { quotes.field_name(text) == "subject"
 pub fn words_of(text: Str) -> List<Text> {
   split_at_stops(text)
     .flat_map(sentence => courtesies.split(sentence).inside().map(word => word.lower_ascii()))
-}
-
-fn finish(edit done: List<Paragraph>, edit current: Paragraph) {
-  if not current.is_empty() { done.push(replace(edit current, [])) }
 }
 
 // "On 4 Jan 2027, Ann wrote:" is the mail program's, and its date mustn't be taken for a client's.
