@@ -92,6 +92,15 @@ pub fn detail(term: Term) -> Text? {
   }
 }
 
+pub fn is_detail(term: Term) -> Bool { detail(term) is not none }
+
+pub fn has_details(text: [Term]) -> Bool { text.any(is_detail) }
+
+// A registration, a postcode or the sign of an amount, any of which says just which thing is meant.
+pub fn is_identifier(term: Term) -> Bool {
+  term is :registration(_) | :postcode(_) | :word("£" | "$" | "€")
+}
+
 fn details_in(text: [Term]) -> List<Text> {
   var details = List<Text>()
   for at, term in text {

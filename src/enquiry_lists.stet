@@ -1,5 +1,5 @@
 // Finds the list below a heading that asks the price or says not to, and joins it to that heading.
-part of sentences
+part of paragraphs
 
 // How a line is marked as an item of a list.
 type Bullet = number | sign | unmarked

@@ -1,5 +1,5 @@
 import ./requests_helpers { findings_in, found, one_of }
-import ./sentences
+import ./paragraphs
 
 test "a vehicle is listed only if it's what the request is for" {
   verb = each("add", "remove")
@@ -81,7 +81,7 @@ test "vehicles that each have a policy are listed as they would be one at a time
 
   // With the policy first, it takes a line's end to say which vehicles are its own.
   expected = if item.starts_with("_") {
-    ["no_single_policy: {sentences.paragraphs(body.lines())[0][0].text}"]
+    ["no_single_policy: {paragraphs.split(body.lines())[0][0].text}"]
   } else {
     items.flat_map(one => found("Please {verb} {one}"))
   }

@@ -171,7 +171,7 @@ data Reader { book: read Book, calendar: Calendar, subject: Str, subject_terms: 
 
 fn Reader.new(source: Mail, book: Book, calendar: Calendar) -> Reader {
   subject = source.heading.subject[..]
-  subject_terms = requests.subject_terms(subject, book, calendar)
+  subject_terms = sentences.subject_terms(subject, book, calendar)
   Reader { book, calendar, subject, subject_terms }
 }
 

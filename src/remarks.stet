@@ -47,6 +47,8 @@ pub fn set_aside(edit sentence: List<Term>, source: Source, anchors: Anchors) ->
   true
 }
 
+pub fn is_aside(term: Term) -> Bool { term is :date(phrase) and phrase.role == :aside }
+
 pub fn has_no_starting_word(term: Term) -> Bool {
   term is :date(phrase) and (phrase.role == :plain or phrase.is_between)
 }

@@ -1,24 +1,18 @@
 // Reads a text's requests. A sentence that leaves out its policy, its date or its details gets them
 // from the sentences around it.
-import unicode
-import ./absences
-import ./backdating
 import ./book { Book, Policy }
-import ./changes { Change }
+import ./changes { Change, has_details, is_detail, is_identifier }
 import ./clauses { Clause, Clauses }
-import ./conditions
 import ./courtesies { Said }
 import ./dates { Asked, Calendar }
 import ./days
 import ./lists
-import ./names
 import ./paperwork
-import ./periods
-import ./remarks { Anchors }
-import ./sentences { Piece }
+import ./paragraphs { Piece }
+import ./remarks { is_aside }
+import ./sentences { Sentence }
 import ./sequels { Sequel }
 import ./terms { Term }
-import ./times_of_day
 import ./traits { Traits }
 import ./values
 import ./vehicles
@@ -61,12 +55,13 @@ pub fn read(lines: [Str], book: Book, calendar: Calendar, around: Surroundings) 
   // The surroundings ask for nothing by themselves.
   claim if lines.all(line => line == "") { result.requests.is_empty() }
 
-  paragraphs = sentences.paragraphs(lines).map(paragraph => {
+  text = paragraphs.split(lines).map(paragraph => {
     with_now_as_today(with_details_gathered(read_sentences(paragraph, book, calendar)), calendar)
   })
 
-  all_terms = paragraphs.flat_map(paragraph => paragraph.flat_map(sentence => sentence.terms))
-  loose_dates = paragraphs.filter(paragraph => not paragraph.any(asks)).flat_map(shared_dates)
+  all_terms = text.flat_map(paragraph => paragraph.flat_map(sentence => sentence.terms))
+  loose_dates =
+    text.filter(paragraph => not paragraph.any(each => each.asks())).flat_map(shared_dates)
   outside = Context {
     policies: policies_in(around.last_resort),
     asked: around.asked,
@@ -76,16 +71,16 @@ pub fn read(lines: [Str], book: Book, calendar: Calendar, around: Surroundings) 
   whole = outside.within(around.subject + all_terms, loose_dates)
 
   var findings = Findings {}, position = 0, gap = 0, dates_lent = Set<Asked>()
-  near_end = near_ends(paragraphs)
-  births = births_between(paragraphs)
-  next_sentences = next_of_each(paragraphs)
-  for paragraph in paragraphs {
+  near_end = near_ends(text)
+  births = births_between(text)
+  next_sentences = next_of_each(text)
+  for paragraph in text {
     context = whole.within(paragraph.flat_map(sentence => sentence.terms), shared_dates(paragraph))
     for at, sentence in paragraph {
       following = shared_dates(paragraph[at + 1..].first_items(1))
       listed = findings.requests.size
       var nearby = Traits { names: sentence.doubtful_names }
-      if asks(sentence) {
+      if sentence.asks() {
         nearby.births = births[gap].union(births[gap + 1]).keys()
         gap += 1
       }
@@ -106,9 +101,9 @@ pub fn read(lines: [Str], book: Book, calendar: Calendar, around: Surroundings) 
 
   // A date that no request ended up with may be a correction, or may have been misread.
   dates_taken = Set.of(findings.requests.map(request => request.asked))
-  for paragraph in paragraphs {
+  for paragraph in text {
     for sentence in paragraph {
-      is_withdrawal = around.quotes_request and sentence.may_withdraw and not asks(sentence)
+      is_withdrawal = around.quotes_request and sentence.may_withdraw and not sentence.asks()
       if sentence.is_enquiry {
         findings.keep_off(sentence)
       } else if is_withdrawal or is_unread(sentence, dates_taken, calendar) {
@@ -120,23 +115,6 @@ pub fn read(lines: [Str], book: Book, calendar: Calendar, around: Surroundings) 
   }
 
   findings
-}
-
-type Sentence {
-  wording: Text,
-  terms: List<Term>,
-  clauses: Clauses,
-  names: Set<Text>,  // Only a sentence with several vehicles needs them.
-  doubtful_names: List<Text>,
-  object: vehicles.Object,
-  role: sequels.Role,
-  may_withdraw: Bool,
-  has_end: Bool,         // As "keep it until 1 March" has.
-  is_shared_date: Bool,  // As "This should start on 1 March" is.
-  is_item: Bool = false,
-  is_enquiry: Bool = false,
-  is_borrowed: Bool = false,   // It has become part of the request beside it.
-  is_completed: Bool = false,  // The sentence after it has become part of it.
 }
 
 // Reads "Please change the renewal date. It should be 1 April." as one sentence.
@@ -163,7 +141,7 @@ fn read_sentences(paragraph: [Piece], book: Book, calendar: Calendar) -> List<Se
         and has_details(clause.before + clause.asked)
         and sentence.clauses == Clauses {}
         and gives_value(sentence.role, text, clause, last.wording)
-        and Sentence.join(asking, text, book, calendar, has_driver) is some(joined)
+        and join(asking, text, book, calendar, has_driver) is some(joined)
         and joined.terms.count(is_detail) > last.terms.count(is_detail) {
       last = Sentence { ..joined, is_item: last.is_item, is_completed: true }
       previous = none
@@ -185,7 +163,7 @@ fn gives_value(role: sequels.Role, text: Str, clause: Clause, asking: Str) -> Bo
 
 // The courtesies between the two are left out, unless they bear on the timing, as they do in "As
 // discussed yesterday, it should be Acme".
-fn Sentence.join(
+fn join(
   first: Str,
   second: Str,
   book: Book,
@@ -209,178 +187,14 @@ fn Sentence.join(
   Sentence { ..plain, wording: whole.wording, terms: plain.terms + asides }
 }
 
-// Returns a sentence's words and its terms.
-fn place(text: Str, book: Book, calendar: Calendar, is_near_driver: Bool) -> (Said, terms.Placed) {
-  var said = names.split(text, book, calendar, is_near_driver)
-  var placed = values.place(said, book, calendar)
-  backdated = backdating.find(said.words, placed)
-  for at in backdated { said.words[at] = "backdated" }
-  if not backdated.is_empty() { placed = values.place(said, book, calendar) }
-  (said, times_of_day.fold(placed))
-}
-
-const max_wording_columns = 400
-
-// Returns none for a disclaimer.
-fn Sentence.read(text: Str, book: Book, calendar: Calendar, is_near_driver: Bool) -> Sentence? {
-  (whole, placed) = place(text, book, calendar, is_near_driver)
-  said = whole.words[..]
-  var margins = copy placed.margins
-  if vocabulary.is_small_print(said) and not is_about_a_policy(margins.inside(placed.terms)) {
-    return none
-  }
-
-  doubtful_names = names.doubtful_words(whole, placed)
-
-  // The clauses show which timing is the request's, and are then cut again to take that in.
-  var found = take placed.terms
-  var parts = if sentences.is_subject_line(text) {
-    Clauses {}
-  } else {
-    clauses.split(found, margins)
-  }
-
-  source = terms.Source { text, said, starts: placed.starts }
-  is_request = not parts.asking.is_empty()
-  if is_request and lists.mark_owners(edit found, placed.starts, text) {
-    parts = clauses.split(found, margins)
-  }
-
-  object = vehicles.object_of(found, parts.asking, source)
-  if vehicles.mark_detail_plates(edit found, parts.asking, source) {
-    parts = clauses.split(found, margins)
-  }
-
-  if unstart_absences(edit found, source, parts.asking) and is_request {
-    parts = clauses.split(found, margins)
-  }
-
-  has_end = periods.has_end(found, source, is_request)
-  if periods.drop_last_days(edit found, source, calendar, is_request) and is_request {
-    parts = clauses.split(found, margins)
-  }
-
-  if found.any(remarks.has_no_starting_word) {
-    anchors = anchors_of(found, parts.asking)
-    if remarks.set_aside(edit found, source, anchors) and is_request {
-      parts = clauses.split(found, margins)
-    }
-  }
-
-  if margins.take_in_dates(edit found) and is_request { parts = clauses.split(found, margins) }
-  if is_request and conditions.dated(found) is some(timed) {
-    parts = clauses.split(timed, margins)
-    found = timed
-  }
-
-  is_about_change = said.any(word => vocabulary.ties_date_to_change(word)) or not has_details(found)
-  found = copy margins.inside(found)
-
-  // "Please backdate this" asks for a start, even if it names none.
-  if not is_request
-      and not found.any(is_start)
-      and said.find("backdated") is some(at)
-      and dates.asks_to_backdate(said, at) {
-    found.push(:date(dates.Phrase { role: :start, date: none, is_relative: true, end: at }))
-  }
-
-  has_start = found.any(is_start)
-  Sentence {
-    wording: unicode.truncate(text, max_wording_columns),
-    names: if found.count(changes.is_plate) > 1 { lists.names_in(text) } else { Set() },
-    terms: found,
-    clauses: parts,
-    doubtful_names,
-    object,
-    role: sequels.role_of(text, whole.inside()),
-    may_withdraw: vocabulary.may_withdraw(said),
-    has_end,
-    is_shared_date: parts.asking.is_empty()
-      and ((has_start and is_about_change) or said.any(word => speaks_of_all(word))),
-  }
-}
-
-// It names policies as any sentence does, but asks for nothing and lends nothing. It's never cut
-// short, since each of its items has to be shown.
-fn Sentence.enquiry(text: Str, book: Book, calendar: Calendar) -> Sentence {
-  Sentence {
-    wording: text,
-    terms: terms.read(text, book, calendar),
-    clauses: Clauses { has_others: true },
-    names: Set(),
-    doubtful_names: [],
-    object: :unnamed,
-    role: :other,
-    may_withdraw: false,
-    has_end: false,
-    is_shared_date: false,
-    is_enquiry: true,
-  }
-}
-
-// Reads a subject's terms, for what they say of the requests below it.
-pub fn subject_terms(text: Str, book: Book, calendar: Calendar) -> List<Term> {
-  (said, placed) = place(text, book, calendar, is_near_driver: false)
-  var found = take placed.terms, margins = copy placed.margins
-  source = terms.Source { text, said: said.words, starts: placed.starts }
-  asking = clauses.split(found, margins).asking
-  _ = unstart_absences(edit found, source, asking)
-  _ = margins.take_in_dates(edit found)
-  copy margins.inside(found)
-}
-
-fn unstart_absences(edit sentence: List<Term>, source: terms.Source, asking: [Clause]) -> Bool {
-  if absences.dates_in(sentence, source).is_empty() { return false }
-  anchors = if asking.is_empty() { Anchors { others: Set() } } else { anchors_of(sentence, asking) }
-  remarks.unstart_absences(edit sentence, source, anchors)
-}
-
-fn is_about_a_policy(sentence: [Term]) -> Bool {
-  sentence.any(term => term is :policy(_) | :registration(_))
-    or clauses.split(sentence).asking.any(clause => not paperwork.is_about_the_mail(clause))
-}
-
-fn speaks_of_all(word: Str) -> Bool { word is "changes" | "action" }
-
-// A sentence that doesn't ask may still give a request its details or its date.
-fn anchors_of(sentence: [Term], asking: [Clause]) -> Anchors {
-  if asking.is_empty() {
-    lent = List
-      .filled_by(sentence.size, at => at)
-      .filter(at => is_identifier(sentence[at]) or speaks_of_all(terms.word_in(sentence, at)))
-    return Anchors { others: Set.of(lent) }
-  }
-
-  // A lone clause may get its details from the next sentence.
-  wanted = asking.filter(clause => asking.size == 1 or not changes.read(clause).is_empty())
-  Anchors {
-    cues: Set.of(wanted.map(clause => clause.cue_at)),
-    others: Set.of(wanted.map(clause => clause.verb_at)),
-  }
-}
-
-fn is_start(term: Term) -> Bool { term is :date(phrase) and phrase.role == :start }
-
-fn is_aside(term: Term) -> Bool { term is :date(phrase) and phrase.role == :aside }
-
-fn asks(sentence: Sentence) -> Bool { not sentence.clauses.asking.is_empty() }
-
-fn is_detail(term: Term) -> Bool { changes.detail(term) is not none }
-
-fn has_details(text: [Term]) -> Bool { text.any(is_detail) }
-
-fn is_identifier(term: Term) -> Bool {
-  term is :registration(_) | :postcode(_) | :word("£" | "$" | "€")
-}
-
 fn shared_dates(paragraph: [Sentence]) -> List<Term> {
   paragraph.filter(sentence => sentence.is_shared_date).flat_map(sentence => sentence.terms)
 }
 
 // For each sentence, whether it or the next has an end date. One that lends details counts as part
 // of the request's own.
-fn near_ends(paragraphs: [List<Sentence>]) -> List<Bool> {
-  all = paragraphs.flat_map(paragraph => paragraph.map(each => (each.has_end, each.is_borrowed)))
+fn near_ends(text: [List<Sentence>]) -> List<Bool> {
+  all = text.flat_map(paragraph => paragraph.map(each => (each.has_end, each.is_borrowed)))
   List.filled_by(all.size, at => {
     from = if all.get(at - 1) is some((_, true)) { at - 1 } else { at }
     next = if all.get(at + 1) is some((_, true)) { at + 2 } else { at + 1 }
@@ -390,11 +204,11 @@ fn near_ends(paragraphs: [List<Sentence>]) -> List<Bool> {
 
 // The birth dates in other sentences before the first request, between each two, and after the
 // last.
-fn births_between(paragraphs: [List<Sentence>]) -> List<Set<Text>> {
+fn births_between(text: [List<Sentence>]) -> List<Set<Text>> {
   var gaps = List<Set<Text>>(), births = Set<Text>()
-  for paragraph in paragraphs {
+  for paragraph in text {
     for sentence in paragraph {
-      if asks(sentence) {
+      if sentence.asks() {
         gaps.push(replace(edit births, Set()))
       } else if not sentence.is_borrowed {
         births.extend(traits.births_in(sentence.terms))
@@ -409,12 +223,12 @@ fn births_between(paragraphs: [List<Sentence>]) -> List<Set<Text>> {
 data Next { wording: Str, role: sequels.Role, paragraph: Int }
 
 // For each sentence, the next one that's no request, courtesy, sign-off or signature.
-fn next_of_each(paragraphs: [List<Sentence>]) -> List<Next?> {
+fn next_of_each(text: [List<Sentence>]) -> List<Next?> {
   var found = List<Next?>(), next: Next? = none
-  for index, paragraph in reverse paragraphs {
+  for index, paragraph in reverse text {
     for sentence in reverse paragraph {
       found.push(next)
-      if asks(sentence) or sentence.role == :header {
+      if sentence.asks() or sentence.role == :header {
         next = none
       } else if sentence.role == :sign_off {
         if next is some(below) and is_signature(below, index) { next = none }
@@ -454,7 +268,7 @@ fn find_lender(paragraph: [Sentence], at: Int) -> Int? {
 // Finds the likes of "His name is Tom Roe" after a request, and the one clause that it can be for.
 fn find_introduction(paragraph: [Sentence], at: Int) -> (Int, Int)? {
   request = paragraph[at]
-  if not asks(request) or request.is_completed { return none }
+  if not request.asks() or request.is_completed { return none }
   lender = at + 1 + try paragraph[at + 1..].find_where(each => not each.terms.is_empty())
   next = paragraph[lender]
   if next.role is not (:name | :value)
@@ -671,7 +485,7 @@ fn Findings.keep_off(edit self, sentence: Sentence) {
 // Whether some of the sentence may matter to a policy, and is part of no request.
 fn is_unread(sentence: Sentence, dates_taken: Set<Asked>, calendar: Calendar) -> Bool {
   if sentence.clauses.has_others { return true }
-  if asks(sentence) or sentence.is_borrowed { return false }
+  if sentence.asks() or sentence.is_borrowed { return false }
   asked = changes.date_in(sentence.terms)
   is_taken = sentence.is_shared_date and dates_taken.has(asked)
   (asked != :not_given and asked != :on(calendar.today) and not is_taken)
@@ -690,7 +504,7 @@ fn speaks_of_cover(sentence: Sentence) -> Bool {
 // Whether the sentence is a request, or gives one its details or its date.
 fn is_in_request(sentence: Sentence, dates_lent: Set<Asked>) -> Bool {
   asked = changes.date_in(sentence.terms)
-  asks(sentence)
+  sentence.asks()
     or sentence.is_borrowed
     or (sentence.is_shared_date and asked != :not_given and dates_lent.has(asked))
 }

@@ -4,6 +4,7 @@ import ./changes
 import ./clauses { Clause }
 import ./lists
 import ./makes
+import ./paragraphs
 import ./quotes
 import ./sentences
 import ./terms { Term, word_in }
@@ -45,7 +46,7 @@ pub fn role_of(text: Str, said: [Text]) -> Role {
 // "Thanks, she is Jo Bolt" only begins like one.
 fn is_sign_off(text: Str, said: [Text]) -> Bool {
   opening = said.first_items(3)
-  (sentences.is_sign_off(text)
+  (paragraphs.is_sign_off(text)
       or opening.any(word => word is "regards" | "wishes" | "sincerely")
       or opening is ["all", "the", "best"])
     and not opening.any(word => word is "he" | "she" | "his" | "her" | "it" | "we" | "is")

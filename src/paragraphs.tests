@@ -1,6 +1,6 @@
 // Puts | between sentences and || between paragraphs.
 fn outline(body: Str) -> Text {
-  paragraphs(body.lines()).map(each => each.map(piece => piece.text).join(" | ")).join(" || ")
+  split(body.lines()).map(each => each.map(piece => piece.text).join(" | ")).join(" || ")
 }
 
 test "wrapped lines are joined, and split again at full stops" {
