@@ -2,10 +2,11 @@ import time { Date }
 import ./book { Book }
 import ./dates { Calendar }
 import ./days
+import ./drafts
 
 fn clauses_in(sentence: Str) -> List<Clause> {
   calendar = Calendar { today: Date { year: 2027, month: 1, day: 7 } }
-  clauses.split(terms.read(sentence, Book.parse("MOT-1001"), calendar)).asking
+  clauses.split(drafts.plain_terms(sentence, Book.parse("MOT-1001"), calendar)).asking
 }
 
 fn changes_in(sentence: Str) -> List<(Change, Asked)> {

@@ -1,10 +1,11 @@
 import time { Date }
 import ./book { Book }
 import ./dates { Calendar }
+import ./drafts
 
 fn clauses_of(sentence: Str) -> Clauses {
   calendar = Calendar { today: Date { year: 2027, month: 1, day: 7 } }
-  split(terms.read(sentence, Book.parse("MOT-1001"), calendar))
+  split(drafts.plain_terms(sentence, Book.parse("MOT-1001"), calendar))
 }
 
 fn actions(sentence: Str) -> List<Action> {

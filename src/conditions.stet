@@ -3,9 +3,9 @@ import ./dates { Phrase }
 import ./terms { Term }
 import ./vocabulary
 
-// Returns the sentence with an unclear date before each condition, or none if it has no condition.
-// The words stay, since they may ask for something.
-pub fn dated(sentence: [Term]) -> List<Term>? {
+// Puts an unclear date before each condition, and returns whether there was one. The words stay,
+// since they may ask for something.
+pub fn add_dates(edit sentence: List<Term>) -> Bool {
   text: List<Text> = sentence.map(term => if term is :word(word) { word } else { "*" })
   var found = Set<Int>(), is_other_matter = false
   for at, word in text {
@@ -18,7 +18,7 @@ pub fn dated(sentence: [Term]) -> List<Term>? {
     if not is_other_matter and dates.opens_condition(text, at) { found.add(at) }
   }
 
-  if found.is_empty() { return none }
+  if found.is_empty() { return false }
   var marked = List<Term>()
   for at, term in sentence {
     if found.has(at) {
@@ -28,5 +28,6 @@ pub fn dated(sentence: [Term]) -> List<Term>? {
     marked.push(term)
   }
 
-  marked
+  sentence = marked
+  true
 }

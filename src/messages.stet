@@ -3,6 +3,7 @@ import ./book { Book, Policy }
 import ./changes { Change }
 import ./clauses
 import ./dates { Asked, Calendar }
+import ./drafts
 import ./mail { Heading, Mail }
 import ./quotes
 import ./requests { Doubt, Findings, Request, Surroundings }
@@ -171,7 +172,7 @@ data Reader { book: read Book, calendar: Calendar, subject: Str, subject_terms: 
 
 fn Reader.new(source: Mail, book: Book, calendar: Calendar) -> Reader {
   subject = source.heading.subject[..]
-  subject_terms = sentences.subject_terms(subject, book, calendar)
+  subject_terms = drafts.subject_terms(subject, book, calendar)
   Reader { book, calendar, subject, subject_terms }
 }
 

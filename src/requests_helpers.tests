@@ -5,13 +5,13 @@ import ./book { Book }
 import ./changes { Change }
 import ./dates { Asked, Calendar }
 import ./requests { Findings, Request, Surroundings }
-import ./terms
+import ./drafts
 
 pub fn findings_in(body: Str, subject: Str = "MOT-1001") -> Findings {
   book = Book.parse("MOT-1001\nHOM-2002")
   calendar = Calendar { today: Date { year: 2027, month: 1, day: 7 } }
   requests.read(body.lines(), book, calendar, Surroundings {
-    subject: terms.read(subject, book, calendar),
+    subject: drafts.plain_terms(subject, book, calendar),
   })
 }
 

@@ -46,12 +46,6 @@ pub fn Margins.take_in_dates(edit self, edit sentence: List<Term>) -> Bool {
 // Words that say what something is changed to. `date` is their one spelling, if they're a date.
 pub data Value { start: Int, end: Int, date: Text? = none }
 
-pub fn read(sentence: Str, book: Book, calendar: Calendar) -> List<Term> {
-  var placed = place(courtesies.split(sentence), book, calendar)
-  _ = placed.margins.take_in_dates(edit placed.terms)
-  copy placed.margins.inside(placed.terms)
-}
-
 // The words come from `courtesies.split` or `names.split`. No timing is read in the values, which
 // have to be in order.
 pub fn place(said: Said, book: Book, calendar: Calendar, values: [Value] = []) -> Placed {

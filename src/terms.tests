@@ -1,7 +1,8 @@
 import time { Date }
+import ./drafts
 
 fn terms_of(sentence: Str) -> List<Term> {
-  read(sentence, Book.parse("MOT-1001\n12-03-45"), Calendar {
+  drafts.plain_terms(sentence, Book.parse("MOT-1001\n12-03-45"), Calendar {
     today: Date { year: 2027, month: 1, day: 7 },
   })
 }

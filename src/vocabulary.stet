@@ -253,6 +253,9 @@ pub fn is_small_print(text: [Text]) -> Bool {
     or (text.has("received") and text.has("error"))
 }
 
+// A date beside one of these is for every request near it, as in "make these changes on 1 March".
+pub fn speaks_of_all(word: Str) -> Bool { word is "changes" | "action" }
+
 // In a sentence that asks for nothing, these tie a starting date to what's asked for elsewhere.
 pub fn ties_date_to_change(word: Str) -> Bool {
   word is "effective" | "effect" | "wef" | "start" | "starts" | "starting" | "commence"
