@@ -9,6 +9,7 @@ import ./quotes
 import ./sentences
 import ./terms { Term, word_in }
 import ./vocabulary
+import ./words
 
 // `words` leave out its courtesies and punctuation.
 pub data Sequel { words: List<Text>, wording: Text }
@@ -31,10 +32,23 @@ pub type Role =
   | header  // Another message begins.
   | other
 
+const name_phrases: List<Text> = ["his name is", "her name is"]
+const name_label = "name:"
+const name_openings: List<List<Text>> = (name_phrases + [name_label]).map(each => words.split(each))
+
+// Whether the sentences around this one are worth searching for a driver's name. It's asked before
+// they're split into words, so it's looser than `role_of`.
+pub fn may_name_driver(text: Str) -> Bool {
+  lower = text.lower_ascii()
+  lower.contains("driver")
+    or name_phrases.any(phrase => lower.contains(phrase))
+    or lower.starts_with(name_label)
+}
+
 // `said` is the sentence without its courtesies.
 pub fn role_of(text: Str, said: [Text]) -> Role {
   match said {
-    ["his" | "her", "name", "is", ..] | ["name", ",", ..] => :name
+    _ if name_openings.any(opening => said.first_items(opening.size) == opening) => :name
     ["it", "is", "now", ..] => :value
     _ if is_sign_off(text, said) => :sign_off
     [] => :courtesy
