@@ -3,10 +3,11 @@ import ./book { Book, Policy }
 import ./changes { Change }
 import ./clauses
 import ./dates { Asked, Calendar }
+import ./doubts { Doubt }
 import ./drafts
 import ./mail { Heading, Mail }
 import ./quotes
-import ./requests { Doubt, Findings, Request, Surroundings }
+import ./requests { Findings, Request, Surroundings }
 import ./sentences
 import ./sequels
 import ./terms { Term }

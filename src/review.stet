@@ -1,10 +1,11 @@
 // Accounts for every message: it's behind an endorsement, or it's flagged for the handler, or both.
 import ./book { Policy }
 import ./changes { Change }
+import ./doubts { Doubt }
 import ./endorsements { Endorsement, Key, Mention }
 import ./mail { Heading }
 import ./messages { Message }
-import ./requests { Doubt, Request }
+import ./requests { Request }
 import ./sequels
 import ./traits { Traits }
 
