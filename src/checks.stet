@@ -55,7 +55,7 @@ spec fn shows_difference(checks: [Check], repeat: Mention, endorsement: Endorsem
   every other in [endorsement.first] + endorsement.repeats {
     if not repeat.is_quoted
         and other.is_before(repeat)
-        and repeat.request.traits.differs(other.request.traits) {
+        and repeat.request.clues.traits.differs(other.request.clues.traits) {
       checks.has(:may_differ(repeat.number, repeat.request.wording))
     }
   }
@@ -107,7 +107,7 @@ fn checks_for(
       checks.push(:may_differ(repeat.number, repeat.request.wording))
     }
 
-    if repeat.request.sequel is some(sequel) and other_sequels.has(repeat.number) {
+    if repeat.request.clues.sequel is some(sequel) and other_sequels.has(repeat.number) {
       checks.push(:may_differ(repeat.number, sequel.wording))
     }
 
@@ -136,12 +136,12 @@ fn other_date(resend: Mention, effective: Date?) -> Check? {
 // Few mentions have traits of their own, so each needn't be compared with all before it.
 fn earliest_by_traits(mentions: [Mention]) -> Map<Traits, Mention> {
   claim every mention in mentions {
-    result.get(mention.request.traits) is some(first) and not mention.is_before(first)
+    result.get(mention.request.clues.traits) is some(first) and not mention.is_before(first)
   }
 
   var earliest = Map<Traits, Mention>()
   for mention in mentions {
-    given = mention.request.traits
+    given = mention.request.clues.traits
     if earliest.get(given) is some(first) and not mention.is_before(first) { continue }
     earliest[given] = mention
   }
@@ -151,7 +151,7 @@ fn earliest_by_traits(mentions: [Mention]) -> Map<Traits, Mention> {
 
 // A quote is only pointed out if it's the first with its traits.
 fn may_differ(repeat: Mention, earliest: Map<Traits, Mention>) -> Bool {
-  given = repeat.request.traits
+  given = repeat.request.clues.traits
   is_old_quote = repeat.is_quoted and earliest.get(given) is some(first) and first.is_before(repeat)
   not is_old_quote
     and earliest.any((other, first) => first.is_before(repeat) and given.differs(other))
@@ -160,13 +160,13 @@ fn may_differ(repeat: Mention, earliest: Map<Traits, Mention>) -> Bool {
 // Returns the numbers of the resends whose sequel isn't the first request's, or isn't another
 // earlier one's. A quote has to be the first with its sequel, and to follow a request that has one.
 fn find_other_sequels(endorsement: Endorsement) -> Set<Int> {
-  followed = endorsement.repeats.filter(repeat => repeat.request.sequel is not none)
+  followed = endorsement.repeats.filter(repeat => repeat.request.clues.sequel is not none)
   if followed.is_empty() { return Set() }
-  first = endorsement.first.request.sequel
+  first = endorsement.first.request.clues.sequel
   var found = Set<Int>(), has_sequel = first is not none
   var sent = Set.of([sequels.words_in(first)]), quoted = Set<List<Text>>()
   for repeat in followed.sorted_by(each => (each.sent.at, each.number)) {
-    said = sequels.words_in(repeat.request.sequel)
+    said = sequels.words_in(repeat.request.clues.sequel)
     if repeat.is_quoted {
       if has_sequel and not sent.has(said) and not quoted.has(said) { found.add(repeat.number) }
       quoted.add(said)

@@ -314,7 +314,7 @@ fn Message.add_lookalikes(edit self, own: Findings, quoted: Findings) {
     lookalikes(own.requests, @own).map(each => Doubt { reason: :unread, wording: each.wording })
   followed = with_other_sequels(own.requests, @own).map(each => Doubt {
     reason: :unread,
-    wording: "{each.wording} {each.sequel?.wording else ""}",
+    wording: "{each.wording} {each.clues.sequel?.wording else ""}",
   })
 
   @doubts = Set.of(@doubts + shown + followed).keys()
@@ -323,31 +323,33 @@ fn Message.add_lookalikes(edit self, own: Findings, quoted: Findings) {
   kept = @own + @quoted
   @quoted_lookalikes = Set.of(
     lookalikes(quoted.requests, kept)
-      + with_other_sequels(quoted.requests, kept.filter(each => each.sequel is not none))
+      + with_other_sequels(quoted.requests, kept.filter(each => each.clues.sequel is not none))
   ).keys()
 }
 
 // Returns those that were taken for a request that's kept, and have a sequel that it hasn't.
 fn with_other_sequels(found: [Request], kept: [Request]) -> List<Request> {
-  followed = found.filter(request => request.sequel is not none)
+  followed = found.filter(request => request.clues.sequel is not none)
   if followed.is_empty() { return [] }
-  words_of =
-    Map.of(kept, request => ((request.policy, request.change), sequels.words_in(request.sequel)))
+  words_of = Map.of(
+    kept,
+    request => ((request.policy, request.change), sequels.words_in(request.clues.sequel)),
+  )
   followed.filter(
     request => words_of.get((request.policy, request.change)) is some(other)
-      and other != sequels.words_in(request.sequel)
+      and other != sequels.words_in(request.clues.sequel)
   )
 }
 
 // Returns those that were taken for a request that's kept, and have a birth date or another trait
 // that it hasn't.
 fn lookalikes(found: [Request], kept: [Request]) -> List<Request> {
-  marked = found.filter(request => request.traits != Traits {})
+  marked = found.filter(request => request.clues.traits != Traits {})
   if marked.is_empty() { return [] }
-  traits_of = Map.of(kept, request => ((request.policy, request.change), request.traits))
+  traits_of = Map.of(kept, request => ((request.policy, request.change), request.clues.traits))
   marked.filter(
     request => traits_of.get((request.policy, request.change)) is some(other)
-      and other != request.traits
+      and other != request.clues.traits
   )
 }
 

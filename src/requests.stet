@@ -2,6 +2,7 @@
 // `context` gives it a policy and a date, and `doubts` chooses the sentences to show.
 import ./book { Book, Policy }
 import ./changes { Change, has_details, is_detail, is_identifier }
+import ./clues { Clues }
 import ./context { Context }
 import ./dates { Asked, Calendar }
 import ./days
@@ -14,9 +15,7 @@ import ./remarks { is_aside }
 import ./sentences { Sentence }
 import ./sequels { Sequel }
 import ./terms { Term }
-import ./traits { Traits }
 import ./vehicles
-import ./vocabulary { Action }
 
 // `wording` is the sentence that asks.
 pub data Request {
@@ -24,8 +23,7 @@ pub data Request {
   change: Change,
   asked: Asked,
   wording: Text,
-  traits: Traits = Traits {},
-  sequel: Sequel? = none,  // The next sentence, if the request leaves open who or what it's for.
+  clues: Clues = Clues {},
 }
 
 pub data Findings {
@@ -91,19 +89,7 @@ fn Findings.add_requests(edit self, sentence: Sentence, within: Context, nearby:
       continue
     }
 
-    var around = Traits { births: nearby.births, names: sentence.doubtful_names }
-    var sequel: Sequel? = none
-    if nearby.next is some(found) {
-      if sequels.is_open(clause, sentence.wording) {
-        sequel = Sequel.of(found.wording)
-      } else if found.role == :name {
-        // "Add Mr Roe" has a name, but may still be for another Roe.
-        around.names += Sequel.of(found.wording).words
-          .filter(word => not vocabulary.is_filler(word))
-      }
-    }
-
-    given = traits.of(clause, around)
+    clues = Clues.of(clause, sentence, nearby)
     shared_date = within.date_of(clause, has_aside, nearby.has_end)
     for named in within.policies_of(clause) {
       policy = named else {
@@ -114,14 +100,7 @@ fn Findings.add_requests(edit self, sentence: Sentence, within: Context, nearby:
       for at, change in wanted {
         own_date = own_dates[index][at]
         asked = if own_date == :not_given { shared_date } else { own_date }
-        @requests.push(Request {
-          policy,
-          change,
-          asked,
-          wording: sentence.wording,
-          traits: given,
-          sequel,
-        })
+        @requests.push(Request { policy, change, asked, wording: sentence.wording, clues })
       }
     }
   }

@@ -136,7 +136,7 @@ fn flag(mailbox: [Message], strays: [Mention]) -> List<Flagged> {
   made = Set.of(
     mailbox.flat_map(
       message => message.own
-        .filter(each => each.traits != Traits {} or each.sequel is not none)
+        .filter(each => each.clues.traits != Traits {} or each.clues.sequel is not none)
         .map(identity)
     )
   )
@@ -215,7 +215,7 @@ fn mentions_of(message: Message) -> List<Mention> {
 type Identity = (Policy, Change, Traits, List<Text>)
 
 fn identity(request: Request) -> Identity {
-  (request.policy, request.change, request.traits, sequels.words_in(request.sequel))
+  (request.policy, request.change, request.clues.traits, sequels.words_in(request.clues.sequel))
 }
 
 // `shown` has the doubts of every message, so what's kept off the list isn't shown again each time

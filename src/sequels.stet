@@ -18,6 +18,11 @@ pub fn Sequel.of(wording: Str) -> Sequel {
   Sequel { words: sentences.words_of(wording).filter(word => word != ","), wording }
 }
 
+// The words that count in a sentence such as "His name is Tom Roe".
+pub fn name_in(wording: Str) -> List<Text> {
+  sentences.words_of(wording).filter(word => not vocabulary.is_filler(word))
+}
+
 // With no sequel, there are no words.
 pub fn words_in(sequel: Sequel?) -> List<Text> {
   if sequel is some(found) { found.words } else { [] }

@@ -1,5 +1,4 @@
-// What a request says that's no part of its change, since a repeat may leave it out, but that can
-// still show two requests to be different.
+// Reads the clues that say which driver or vehicle a request is for.
 import ./changes
 import ./clauses { Clause }
 import ./dates
@@ -26,16 +25,16 @@ pub fn Traits.differs(self, other: Traits) -> Bool {
 
 fn conflict(a: [Text], b: [Text]) -> Bool { not a.is_empty() and not b.is_empty() and a != b }
 
-// `nearby` has what the clause's sentence and those around it say of a driver.
-pub fn of(clause: Clause, nearby: Traits) -> Traits {
+// The birth dates and names from outside the clause only count if it may be about a driver.
+pub fn of(clause: Clause, nearby_births: [Text], names: [Text]) -> Traits {
   all = clause.before + clause.asked
   is_of_driver = not changes.is_of_vehicles(clause)
     and changes.may_be_of_driver(clause.action, changes.topics_in(all))
   births = births_in(all)
   Traits {
-    births: if births.is_empty() and is_of_driver { nearby.births } else { births },
+    births: if births.is_empty() and is_of_driver { copy nearby_births } else { births },
     kinds: if all.any(changes.is_plate) { [] } else { kinds_in(all) },
-    names: if is_of_driver { nearby.names } else { [] },
+    names: if is_of_driver { copy names } else { [] },
   }
 }
 
