@@ -2,11 +2,11 @@
 import time { Date }
 import ./book { Policy }
 import ./endorsements { Endorsement, Mention }
+import ./lookalikes { Kind }
 import ./register { Decision }
 import ./requests { Request }
 import ./sequels
 import ./standings { Standing }
-import ./traits { Traits }
 import ./vocabulary { Topic }
 
 // Each `number` is a message's.
@@ -14,7 +14,7 @@ pub type Check =
   | no_details                              // So different requests may have been grouped.
   | other_date(number: Int, date: Date?)    // A repeat asks for it, and it's none if it's unclear.
   | asked_again(number: Int, after: Int)    // A repeat follows a change that may have undone it.
-  | may_differ(number: Int, wording: Text)  // A repeat has other traits, or another sequel.
+  | may_differ(number: Int, wording: Text)  // A repeat has another clue.
   | flagged(number: Int)
   | register_has(date: Date?)  // The mail has an earlier request than the row, with another date.
   | first_asked(date: Date, wording: Text)  // The row has an earlier request than the mail.
@@ -95,20 +95,17 @@ fn checks_for(
     checks.push(check)
   }
 
-  earliest = earliest_by_traits([first] + endorsement.repeats)
-  other_sequels = find_other_sequels(endorsement)
+  differing = Kind.all.map(kind => (kind, lookalikes.in_entry(endorsement, kind)))
   for at, repeat in endorsement.repeats {
     invariant every done in endorsement.repeats[..at] {
       shows_difference(checks, done, endorsement)
     }
 
     if flagged.has(repeat.number) { checks.push(:flagged(repeat.number)) }
-    if may_differ(repeat, earliest) {
-      checks.push(:may_differ(repeat.number, repeat.request.wording))
-    }
-
-    if repeat.request.clues.sequel is some(sequel) and other_sequels.has(repeat.number) {
-      checks.push(:may_differ(repeat.number, sequel.wording))
+    for (kind, numbers) in differing {
+      if not numbers.has(repeat.number) { continue }
+      wording = kind.other_sentence(repeat.request) else repeat.request.wording
+      checks.push(:may_differ(repeat.number, wording))
     }
 
     if repeat.is_quoted { continue }
@@ -131,51 +128,4 @@ fn other_date(resend: Mention, effective: Date?) -> Check? {
     :unclear => :other_date(resend.number, none)
     :on(_) | :not_given => none
   }
-}
-
-// Few mentions have traits of their own, so each needn't be compared with all before it.
-fn earliest_by_traits(mentions: [Mention]) -> Map<Traits, Mention> {
-  claim every mention in mentions {
-    result.get(mention.request.clues.traits) is some(first) and not mention.is_before(first)
-  }
-
-  var earliest = Map<Traits, Mention>()
-  for mention in mentions {
-    given = mention.request.clues.traits
-    if earliest.get(given) is some(first) and not mention.is_before(first) { continue }
-    earliest[given] = mention
-  }
-
-  earliest
-}
-
-// A quote is only pointed out if it's the first with its traits.
-fn may_differ(repeat: Mention, earliest: Map<Traits, Mention>) -> Bool {
-  given = repeat.request.clues.traits
-  is_old_quote = repeat.is_quoted and earliest.get(given) is some(first) and first.is_before(repeat)
-  not is_old_quote
-    and earliest.any((other, first) => first.is_before(repeat) and given.differs(other))
-}
-
-// Returns the numbers of the resends whose sequel isn't the first request's, or isn't another
-// earlier one's. A quote has to be the first with its sequel, and to follow a request that has one.
-fn find_other_sequels(endorsement: Endorsement) -> Set<Int> {
-  followed = endorsement.repeats.filter(repeat => repeat.request.clues.sequel is not none)
-  if followed.is_empty() { return Set() }
-  first = endorsement.first.request.clues.sequel
-  var found = Set<Int>(), has_sequel = first is not none
-  var sent = Set.of([sequels.words_in(first)]), quoted = Set<List<Text>>()
-  for repeat in followed.sorted_by(each => (each.sent.at, each.number)) {
-    said = sequels.words_in(repeat.request.clues.sequel)
-    if repeat.is_quoted {
-      if has_sequel and not sent.has(said) and not quoted.has(said) { found.add(repeat.number) }
-      quoted.add(said)
-    } else {
-      sent.add(said)
-      has_sequel = true
-      if sent.size > 1 { found.add(repeat.number) }
-    }
-  }
-
-  found
 }

@@ -5,13 +5,13 @@ import ./clauses
 import ./dates { Asked, Calendar }
 import ./doubts { Doubt }
 import ./drafts
+import ./lookalikes { Kind }
 import ./mail { Heading, Mail }
 import ./quotes
 import ./requests { Findings, Request, Surroundings }
 import ./sentences
 import ./sequels
 import ./terms { Term }
-import ./traits { Traits }
 import ./vocabulary
 import ./words
 
@@ -25,8 +25,7 @@ pub data Message {
   quoted: List<Request> = [],
   doubts: List<Doubt> = [],
   quoted_kept_off: List<Doubt> = [],
-  // Each has another's change, and its own traits or sequel.
-  quoted_lookalikes: List<Request> = [],
+  quoted_lookalikes: List<Request> = [],  // Each has another's change, and its own clues.
 }
 
 // Each message's number is its place in the mailbox, from 1, so no two can be mixed up.
@@ -310,47 +309,22 @@ fn Message.add_lookalikes(edit self, own: Findings, quoted: Findings) {
 
   claim every doubt in old @doubts { @doubts.has(doubt) }
 
-  shown =
-    lookalikes(own.requests, @own).map(each => Doubt { reason: :unread, wording: each.wording })
-  followed = with_other_sequels(own.requests, @own).map(each => Doubt {
-    reason: :unread,
-    wording: "{each.wording} {each.clues.sequel?.wording else ""}",
+  shown = Kind.all.flat_map(kind => {
+    lookalikes.in_message(own.requests, @own, kind, is_quoted: false).map(each => Doubt {
+      reason: :unread,
+      wording: if kind.other_sentence(each) is some(next) {
+        "{each.wording} {next}"
+      } else {
+        each.wording
+      },
+    })
   })
 
-  @doubts = Set.of(@doubts + shown + followed).keys()
-
-  // A quote may run on into an older message, so its sequel only counts against another.
+  @doubts = Set.of(@doubts + shown).keys()
   kept = @own + @quoted
   @quoted_lookalikes = Set.of(
-    lookalikes(quoted.requests, kept)
-      + with_other_sequels(quoted.requests, kept.filter(each => each.clues.sequel is not none))
+    Kind.all.flat_map(kind => lookalikes.in_message(quoted.requests, kept, kind, is_quoted: true))
   ).keys()
-}
-
-// Returns those that were taken for a request that's kept, and have a sequel that it hasn't.
-fn with_other_sequels(found: [Request], kept: [Request]) -> List<Request> {
-  followed = found.filter(request => request.clues.sequel is not none)
-  if followed.is_empty() { return [] }
-  words_of = Map.of(
-    kept,
-    request => ((request.policy, request.change), sequels.words_in(request.clues.sequel)),
-  )
-  followed.filter(
-    request => words_of.get((request.policy, request.change)) is some(other)
-      and other != sequels.words_in(request.clues.sequel)
-  )
-}
-
-// Returns those that were taken for a request that's kept, and have a birth date or another trait
-// that it hasn't.
-fn lookalikes(found: [Request], kept: [Request]) -> List<Request> {
-  marked = found.filter(request => request.clues.traits != Traits {})
-  if marked.is_empty() { return [] }
-  traits_of = Map.of(kept, request => ((request.policy, request.change), request.clues.traits))
-  marked.filter(
-    request => traits_of.get((request.policy, request.change)) is some(other)
-      and other != request.clues.traits
-  )
 }
 
 // The message has these findings as its sender's own, and no other requests. Each request is there

@@ -1,13 +1,13 @@
 // Accounts for every message: it's behind an endorsement, or it's flagged for the handler, or both.
-import ./book { Policy }
 import ./changes { Change }
+import ./clues { Clues }
 import ./doubts { Doubt }
 import ./endorsements { Endorsement, Key, Mention }
+import ./lookalikes { Identity }
 import ./mail { Heading }
 import ./messages { Message }
 import ./requests { Request }
 import ./sequels
-import ./traits { Traits }
 
 pub type Concern =
   | no_policy
@@ -135,9 +135,7 @@ fn flag(mailbox: [Message], strays: [Mention]) -> List<Flagged> {
   shown = Set.of(mailbox.flat_map(message => message.doubts))
   made = Set.of(
     mailbox.flat_map(
-      message => message.own
-        .filter(each => each.clues.traits != Traits {} or each.clues.sequel is not none)
-        .map(identity)
+      message => message.own.filter(each => each.clues != Clues {}).map(each => Identity.of(each))
     )
   )
 
@@ -212,12 +210,6 @@ fn mentions_of(message: Message) -> List<Mention> {
     + message.quoted.map(request => Mention { number, sent, request, is_quoted: true })
 }
 
-type Identity = (Policy, Change, Traits, List<Text>)
-
-fn identity(request: Request) -> Identity {
-  (request.policy, request.change, request.clues.traits, sequels.words_in(request.clues.sequel))
-}
-
 // `shown` has the doubts of every message, so what's kept off the list isn't shown again each time
 // it's quoted. `made` does the same for lookalikes.
 fn concerns_of(
@@ -240,7 +232,7 @@ fn concerns_of(
   if message.is_unmarked_forward { concerns.push(:unmarked_forward) }
   concerns += strays.map(stray => Concern.only_quoted(stray.request))
   concerns += message.quoted_lookalikes
-    .filter(request => not made.has(identity(request)))
+    .filter(request => not made.has(Identity.of(request)))
     .map(request => Concern.only_quoted(request))
   concerns += message.doubts.map(doubt => Concern.doubt(doubt))
   concerns += message.quoted_kept_off
