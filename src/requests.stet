@@ -1,7 +1,7 @@
 // Reads a text's requests. `neighbors` gives each the details that its sentence leaves out,
 // `context` gives it a policy and a date, and `doubts` chooses the sentences to show.
 import ./book { Book, Policy }
-import ./changes { Change, has_details, is_detail, is_identifier }
+import ./changes { Change }
 import ./clues { Clues }
 import ./context { Context }
 import ./dates { Asked, Calendar }
@@ -13,7 +13,7 @@ import ./paperwork
 import ./paragraphs
 import ./remarks { is_aside }
 import ./sentences { Sentence }
-import ./sequels { Sequel }
+import ./sequels
 import ./terms { Term }
 import ./vehicles
 

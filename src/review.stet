@@ -1,5 +1,5 @@
 // Accounts for every message: it's behind an endorsement, or it's flagged for the handler, or both.
-import ./changes { Change }
+import ./changes
 import ./clues { Clues }
 import ./doubts { Doubt }
 import ./endorsements { Endorsement, Key, Mention }

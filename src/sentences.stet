@@ -1,8 +1,8 @@
 // Reads one sentence by itself.
 import unicode
 import ./book { Book }
-import ./changes { has_details, is_identifier }
-import ./clauses { Clause, Clauses }
+import ./changes { has_details }
+import ./clauses { Clauses }
 import ./courtesies
 import ./dates { Calendar }
 import ./drafts { Draft, Pass }
