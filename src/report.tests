@@ -171,7 +171,7 @@ fn Letter.heading(self, number: Int) -> Text { "#{number}  2027-01-0{@day}  ann@
 
 fn Letter.is_old(self, since: Day?) -> Bool { since is some(first_day) and @day < first_day }
 
-// Works out the report from the rules in SPEC.md and NOTES.md, but for its Check lines.
+// Works out the report from the rules in SPEC.md, README.md and NOTES.md, but for its Check lines.
 fn expected_lines(letters: [Letter], since: Day?) -> List<Text> {
   in_order =
     List.filled_by(letters.size, at => (at + 1, letters[at])).sorted_by(((_, letter)) => letter.day)
