@@ -11,9 +11,9 @@ pub data Clues {
   sequel: Sequel? = none,  // The next sentence, if the request leaves open who or what it's for.
 }
 
-// The next sentence is one clue at most. It's a sequel if the clause is open. If it isn't, only a
-// name there counts, and as a trait: "Add Mr Roe. His name is Tom Roe." may be for another Roe than
-// Al.
+// The next sentence gives one clue at most. It's a sequel if the clause is open. Otherwise only a
+// name in it counts, and that's a trait, since a resend of "Add Mr Roe" may leave out "His name is
+// Tom Roe".
 pub fn Clues.of(clause: Clause, sentence: Sentence, nearby: Nearby) -> Clues {
   var sequel: Sequel? = none, full_name = List<Text>()
   if nearby.next is some(next) {

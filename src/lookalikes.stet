@@ -46,7 +46,7 @@ fn Kind.clue_in(self, request: Request) -> Clue {
 }
 
 // A message keeps one request for each change. This returns the others that it has, if their clue
-// isn't just the same as the kept one's.
+// isn't just the same as the kept one's. Here even a trait that the kept one lacks is enough.
 pub fn in_message(found: [Request], kept: [Request], kind: Kind, is_quoted: Bool) -> List<Request> {
   with_clue = found.filter(request => kind.is_in(request))
   if with_clue.is_empty() { return [] }

@@ -9,7 +9,10 @@ import ./words
 pub data Traits {
   births: List<Text> = [],
   kinds: List<Text> = [],  // Of vehicle, if there's no registration.
-  names: List<Text> = [],  // Words that may be part of a name, and aren't among the details.
+
+  // Words of a name that aren't among the details: small ones that may be part of it, and then any
+  // that the next sentence gives, as in "Add Mr Roe. His name is Tom Roe."
+  names: List<Text> = [],
 }
 
 // Whether both give one of these, and don't agree on it.
