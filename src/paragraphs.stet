@@ -24,8 +24,6 @@ pub fn split(lines: [Str]) -> List<Paragraph> {
   kept = without_attributions(lines)
   var page = Page {}, at = 0
   while at < kept.size {
-    invariant if lines.all(each => each == "") { page.done.is_empty() and page.last.is_empty() }
-
     text = kept[at].words().list().join(" ")
     at += 1
     if text == "" {

@@ -125,6 +125,7 @@ pub proof fn reads_nothing_of_a_bare_quote(lines: [Str]) {
   require is_all_quoted(lines)
   claim split(lines).above_marker().all(line => line == "")
 
+  // Only the sender's lines are read, and here there are none.
   reads_just_the_senders_lines(lines)
 }
 
